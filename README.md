@@ -1,0 +1,3 @@
+# divelog
+
+Turns divers' depth recordings into a boat's dive log.

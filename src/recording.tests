@@ -1,0 +1,45 @@
+import ./sheet { Mistake }
+
+fn depths(text: Str) -> List<List<Int>> {
+  parse(text).map(stretch => stretch.samples.map(sample => Int(sample.depth)))
+}
+
+test "samples are read in meters or feet, however the file was saved" {
+  expect parse("time,depth_m\n1970-01-01 00:01:05,12.5\n")[0].samples
+    == [Sample { time: 65, depth: 1250 }]
+  expect depths("\u{feff}Time; Depth_M;temp\r\n2027-01-04 08:00; 1,5;24\r\n;;\r\n") == [[150]]
+  expect depths("depth_ft,time\n10,2027-01-04T08:00:00\n") == [[305]]
+  expect depths("time,depth_m\n") == [[]]
+}
+
+test "a reset starts a new stretch, on a sample's row or on its own" {
+  text = """
+    time,depth_m,clock
+    2027-01-04 08:00,1,
+    2000-01-01 00:00,2,reset
+    2000-01-01 00:01,3,
+    ,,Reset
+    2000-01-01 00:00,4,
+    """
+  expect depths(text) == [[100], [200, 300], [400]]
+}
+
+test "a repeated row counts once" {
+  expect depths("time,depth_m\n2027-01-04 08:00,5\n2027-01-04 08:00,5\n") == [[500]]
+}
+
+test "a bad row is refused by its line" {
+  row = each(
+    "2027-01-04 07:59,5,",
+    "2027-01-04 08:00,6,",
+    "08:01,5,",
+    "2027-01-04 08:01,deep,",
+    "2027-01-04 08:01,5,rest",
+    "2027-01-04 08:01,5,,",
+  )
+  expect parse("time,depth_m,clock\n2027-01-04 08:00,5,\n{row}\n") fails Mistake { line: 3, .. }
+}
+
+test "a missing column is refused" {
+  expect parse(each("", "time,depth\n", "when,depth_m\n")) fails Mistake { line: 1, .. }
+}

@@ -1,0 +1,10 @@
+#!/bin/sh
+# Tries the built program, $PROGRAM, from an empty folder.
+set -eu
+
+"$PROGRAM" --help | grep -q usage
+
+code=0
+"$PROGRAM" missing.csv missing.csv 2> err || code=$?
+test "$code" = 2
+grep -q 'no such file or folder' err
