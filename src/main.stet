@@ -2,13 +2,19 @@
 import cli
 import io
 import system
+import ./dives
 import ./recording
 import ./sheet
+import ./units
 
 // Turns divers' depth recordings into a boat's dive log.
-data Options { recordings: Recordings }
+data Options {
+  recordings: Recordings,
+  surfacing: Surfacing = 10m,  // the longest surfacing that doesn't end a dive
+}
 
 type Recordings = List<cli.File> where it.size > 0
+type Surfacing = Duration where it >= 1m, "must be at least 1m"
 
 Options is cli.Cli { recordings as "RECORDING" }
 
@@ -25,8 +31,11 @@ fn load<T: Owned>(file: cli.File, parse: fn(Str) -> T fails sheet.Mistake) -> T 
 fn run(options: Options) {
   var output = ""
   for file in options.recordings {
-    stretches = load(file, text => recording.parse(text))
-    output.add("{file.text()}: {stretches.sum(stretch => stretch.samples.size)} samples\n")
+    for stretch in load(file, text => recording.parse(text)) {
+      for dive in dives.cut(stretch, options.surfacing.seconds()) {
+        output.add("{units.time_text(dive.start())} {units.depth_text(dive.max_depth())}\n")
+      }
+    }
   }
 
   io.with_stdout(print => print(output)) catch e {

@@ -3,10 +3,10 @@ import server/scenarios { CommandResult, run_command, write_file }
 
 fn with_tool(scene: fn()) { scenarios.run(main, autostart: false, scene) }
 
-test "a recording is read" with scenarios {
+test "a recording's dives are listed" with scenarios {
   with_tool(() => {
     write_file("Ann.csv", "time,depth_m\n2027-01-04 08:00,0\n2027-01-04 08:01,12\n")
-    expect run_command("Ann.csv") == CommandResult { stdout: "Ann.csv: 2 samples\n" }
+    expect run_command("Ann.csv") == CommandResult { stdout: "2027-01-04 08:01 12.0 m\n" }
   })
 }
 
