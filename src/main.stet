@@ -2,13 +2,15 @@
 import cli
 import io
 import system
-import ./dives
 import ./recording
+import ./roster
 import ./sheet
+import ./trip { Trip }
 import ./units
 
 // Turns divers' depth recordings into a boat's dive log.
 data Options {
+  roster: cli.File,
   recordings: Recordings,
   surfacing: Surfacing = 10m,  // the longest surfacing that doesn't end a dive
 }
@@ -16,7 +18,7 @@ data Options {
 type Recordings = List<cli.File> where it.size > 0
 type Surfacing = Duration where it >= 1m, "must be at least 1m"
 
-Options is cli.Cli { recordings as "RECORDING" }
+Options is cli.Cli { roster as "ROSTER", recordings as "RECORDING" }
 
 // The ways that a run can fail. Each one holds the message for the user.
 type Failure = bad_input(Text) | read_failed(Text) | write_failed(Text)
@@ -28,13 +30,29 @@ fn load<T: Owned>(file: cli.File, parse: fn(Str) -> T fails sheet.Mistake) -> T 
   }
 }
 
+// A device is known by its file's name, without the folder and the .csv.
+fn device_name(path: Str) -> Text {
+  name = path.split('/').last() else path
+  if name.lower_ascii().ends_with(".csv") { name[..name.size - ".csv".size] } else { name }
+}
+
+fn load_trip(options: Options) -> Trip {
+  var loaded = Trip { roster: load(options.roster, text => roster.parse(text)) }
+  for file in options.recordings {
+    stretches = load(file, text => recording.parse(text))
+    loaded.add_device(device_name(file.text()), stretches, options.surfacing.seconds()) catch e {
+      fail Failure.bad_input("{file.text()}: {e.message}")
+    }
+  }
+
+  loaded
+}
+
 fn run(options: Options) {
   var output = ""
-  for file in options.recordings {
-    for stretch in load(file, text => recording.parse(text)) {
-      for dive in dives.cut(stretch, options.surfacing.seconds()) {
-        output.add("{units.time_text(dive.start())} {units.depth_text(dive.max_depth())}\n")
-      }
+  for series in load_trip(options).series {
+    for dive in series.dives {
+      output.add("{series.name()} {units.time_text(dive.start())}\n")
     }
   }
 

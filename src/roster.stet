@@ -1,0 +1,79 @@
+// The boat's roster: when and where each outing was, and who was to dive with whom.
+import unicode
+import ./sheet { Sheet }
+import ./units { Time }
+
+// A position in the roster's guests.
+pub type Guest = Size
+
+pub data Outing { start: Time, site: Text, teams: List<List<Guest>> }
+
+// Guests are in the order they're first named, and outings in the order they start.
+pub data Roster { guests: List<Text> = [], outings: List<Outing> = [] }
+
+// Each row is one team. Rows with the same start and site are one outing.
+pub fn parse(text: Str) -> Roster {
+  var rows = Sheet(text)
+  for column in ["start", "site", "divers"] { rows.need_column(column) }
+
+  var roster = Roster {}
+  while rows.next_row() { roster.add_team(rows) }
+  if roster.outings.is_empty() { fail rows.mistake("the roster has no outings") }
+
+  roster.outings.sort_by(outing => outing.start)
+  roster
+}
+
+fn Roster.add_team(edit self, rows: Sheet) {
+  start = rows.time("start")
+  site = rows.cell("site")
+  found = @outings.find_where(outing => outing.start == start and is_same_name(outing.site, site))
+  at = found else @outings.size
+  if found is none { @outings.push(Outing { start, site, teams: [] }) }
+
+  var team = List<Guest>()
+  for written in rows.cell("divers").split('+') {
+    name = unicode.trim(written)
+    if name.is_empty() { fail rows.mistake("a diver's name is missing") }
+    guest = @find_guest(name) else @guests.size
+    if guest == @guests.size { @guests.push(name) }
+
+    if team.has(guest) { fail rows.mistake("{name} is in this team twice") }
+    for other, outing in @outings {
+      if other != at and outing.start == start and outing.has(guest) {
+        fail rows.mistake("{name} is at {outing.site} at the same time")
+      }
+    }
+
+    team.push(guest)
+  }
+
+  @outings[at].teams.push(team)
+}
+
+fn is_same_name(a: Str, b: Str) -> Bool { unicode.name_key(a) == unicode.name_key(b) }
+
+pub fn Roster.find_guest(self, name: Str) -> Guest? {
+  @guests.find_where(guest => is_same_name(guest, name))
+}
+
+// A recording is named for its guest, as "Ann" is, or as "Ann (backup)" for another computer.
+pub fn Roster.find_owner(self, device: Str) -> Guest? {
+  if @find_guest(device) is some(guest) { return guest }
+  (name, label) = device.cut_last('(')
+  if (try label).ends_with(")") { @find_guest(name) } else { none }
+}
+
+pub fn Outing.has(self, guest: Guest) -> Bool { @teams.any(team => team.has(guest)) }
+
+// Lists each two guests who share a team, once. A guide may be in several teams.
+pub fn Outing.partners(self) -> List<(Guest, Guest)> {
+  var pairs = List<(Guest, Guest)>()
+  for team in @teams {
+    for at, first in team {
+      for second in team[at + 1..] { pairs.push_unique((min(first, second), max(first, second))) }
+    }
+  }
+
+  pairs
+}

@@ -1,0 +1,32 @@
+// Everything that the operator collected: the roster, and each device's dives.
+import ./dives { Dive }
+import ./recording { Stretch }
+import ./roster { Guest, Roster }
+import ./units { Seconds }
+
+// The dives that one device recorded between two resets. It's this that gets a clock offset.
+pub data Series { device: Text, guest: Guest, resets_before: Size, dives: List<Dive> }
+
+// A device's series are next to each other, in the order they were recorded.
+pub data Trip { roster: Roster, series: List<Series> = [] }
+
+pub table DeviceError | message: Str {
+  unknown_guest       | "no guest on the roster has this file's name"
+  repeated            | "another recording has the same name"
+}
+
+pub fn Trip.add_device(edit self, device: Str, stretches: [Stretch], surfacing: Seconds) {
+  guest = @roster.find_owner(device) else fail DeviceError.unknown_guest
+  if @series.any(series => series.device == device) { fail DeviceError.repeated }
+
+  for resets_before, stretch in stretches {
+    @series.push(Series { device, guest, resets_before, dives: dives.cut(stretch, surfacing) })
+  }
+
+  // The order of the files on the command line mustn't change the log.
+  @series.sort_by(series => (series.guest, series.device[..]))
+}
+
+pub fn Series.name(self) -> Text {
+  if @resets_before == 0 { @device } else { "{@device}, after reset {@resets_before}" }
+}
