@@ -1,0 +1,105 @@
+// The ways of laying a series of dives over a guest's schedule. Each comes from one clock offset,
+// and not from counting dives off against outings, so a skipped outing leaves a gap.
+import ./dives { Dive }
+import ./schedule { Schedule }
+import ./units { Seconds }
+
+// A position in the series's dives, and one in the roster's outings.
+pub data Pair { dive: Size, outing: Size }
+
+// The offset is how far the watch is ahead of the boat's clock. Nearby ones may give the same
+// pairs.
+pub type Alignment { pub readonly offset: Seconds, pub readonly pairs: List<Pair> }
+  // No dive has two outings, no outing has two dives, and later dives are on later outings.
+  claim every later in 0..@pairs.size {
+    every earlier in 0..later {
+      @pairs[earlier].dive < @pairs[later].dive and @pairs[earlier].outing < @pairs[later].outing
+    }
+  }
+
+spec fn is_in_order(dives: [Dive]) -> Bool {
+  every at in 1..dives.size { dives[at - 1].samples[0].time <= dives[at].samples[0].time }
+}
+
+spec fn is_filled(pairs: [Pair], outing: Size) -> Bool {
+  any pair in pairs { pair.outing == outing }
+}
+
+// Pairs each dive with the outing whose window it starts in. If several start in one window, as
+// after a false start, the longest gets it. The dives have to be in order.
+pub fn at_offset(dives: [Dive], schedule: Schedule, offset: Seconds) -> Alignment {
+  // The one offset puts every paired dive in its own outing's window, and in no other's.
+  claim result.offset == offset
+  claim every pair in result.pairs {
+    pair.dive < dives.size and any window in schedule.windows {
+      window.outing == pair.outing and window.holds(dives[pair.dive].start() - offset)
+    }
+  }
+
+  claim every pair in result.pairs {
+    every window in schedule.windows {
+      if window.holds(dives[pair.dive].start() - offset) { window.outing == pair.outing }
+    }
+  }
+
+  // An outing is left empty only if no dive starts in its window.
+  claim if is_in_order(dives) {
+    every dive in dives {
+      every window in schedule.windows {
+        if window.holds(dive.start() - offset) { is_filled(result.pairs, window.outing) }
+      }
+    }
+  }
+
+  windows = schedule.windows
+  var pairs = List<Pair>(), next = 0
+  for at, dive in dives {
+    invariant 0 <= next <= windows.size
+    invariant every pair in pairs {
+      pair.dive < at and (next == windows.size or pair.outing <= windows[next].outing)
+    }
+
+    invariant every later in 0..pairs.size {
+      every earlier in 0..later {
+        pairs[earlier].dive < pairs[later].dive and pairs[earlier].outing < pairs[later].outing
+      }
+    }
+
+    invariant if is_in_order(dives) and at < dives.size {
+      every window in windows[..next] { window.to < dives[at].start() - offset }
+    }
+
+    time = dive.start() - offset
+    while next < windows.size and windows[next].to < time { next += 1 }
+    if next == windows.size or time < windows[next].from { continue }
+
+    outing = windows[next].outing
+    if pairs.last() is some(last) and last.outing == outing {
+      if dive.length() > dives[last.dive].length() { pairs[pairs.size - 1].dive = at }
+    } else {
+      pairs.push(Pair { dive: at, outing })
+    }
+  }
+
+  Alignment { offset, pairs }
+}
+
+// Lists every alignment worth considering. Any offset can be lowered until one of its dives is at
+// the very end of its window, without losing a pair, so only those offsets are tried.
+pub fn candidates(dives: [Dive], schedule: Schedule) -> List<Alignment> {
+  var offsets = dives.flat_map(dive => schedule.windows.map(window => dive.start() - window.to))
+  offsets.sort()
+  offsets.dedup()
+  offsets.map(offset => at_offset(dives, schedule, offset))
+}
+
+pub fn Alignment.outing_of(self, dive: Size) -> Size? {
+  @pairs.first_where(pair => pair.dive == dive)?.outing
+}
+
+// Two alignments agree if they have a pair in common, and put no dive on different outings. They
+// then tell the same story, apart from a dive or two at the edge of a window.
+pub fn Alignment.agrees_with(self, other: Alignment) -> Bool {
+  @pairs.any(pair => other.pairs.has(pair))
+    and @pairs.all(pair => (other.outing_of(pair.dive) else pair.outing) == pair.outing)
+}

@@ -1,0 +1,59 @@
+// When a dive has to start, by the boat's clock, to count as one of a guest's outings.
+import ./roster { Guest, Outing }
+import ./units { Seconds, Time }
+
+// The outing is a position in the roster's outings. Both ends are part of the window.
+pub data Window { outing: Size, from: Time, to: Time }
+
+pub fn Window.holds(self, time: Time) -> Bool { @from <= time <= @to }
+
+pub type Schedule { pub readonly windows: List<Window> }
+  // The windows are in the roster's order, and no moment is in two of them.
+  claim every later in 0..@windows.size {
+    every earlier in 0..later {
+      @windows[earlier].outing < @windows[later].outing
+        and @windows[earlier].to < @windows[later].from
+    }
+  }
+
+// Each of the guest's outings gets the times within `leeway` of its start. Where two outings are
+// close together, they meet halfway.
+pub fn Schedule.new(outings: [Outing], guest: Guest, leeway: Seconds) -> Schedule {
+  require leeway >= 0
+  claim every window in result.windows {
+    window.outing < outings.size
+      and outings[window.outing].has(guest)
+      and window.from >= outings[window.outing].start - leeway
+      and window.to <= outings[window.outing].start + leeway
+      and window.holds(outings[window.outing].start)
+  }
+
+  var windows = List<Window>()
+  for at, outing in outings {
+    if not outing.has(guest) { continue }
+    var from = outing.start - leeway
+    if edit windows.last() is some(previous) {
+      previous_start = outings[previous.outing].start
+      if previous_start >= outing.start { panic("a guest's outings start one after another") }
+      halfway = previous_start + (outing.start - previous_start) / 2
+      previous.to = min(previous.to, halfway)
+      from = max(from, halfway + 1)
+    }
+
+    windows.push(Window { outing: at, from, to: outing.start + leeway })
+  }
+
+  Schedule { windows }
+}
+
+test "a guest has a window for each of their outings, and close ones meet halfway" {
+  outings = [(0, 0), (500, 1), (1000, 0), (1100, 0)].map(((start, guest)) => {
+    Outing { start, site: "Reef", teams: [[guest]] }
+  })
+
+  expect Schedule(outings, 0, 100).windows == [
+    Window { outing: 0, from: -100, to: 100 },
+    Window { outing: 2, from: 900, to: 1050 },
+    Window { outing: 3, from: 1051, to: 1200 },
+  ]
+}
