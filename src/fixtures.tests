@@ -1,6 +1,8 @@
 // Builds recordings and dives for the tests.
 import ./dives { Dive }
 import ./recording { Sample, Stretch }
+import ./roster { Outing, Roster }
+import ./trip { Trip }
 import ./units { Depth, Time, minute }
 
 // Each point is a time in seconds and a depth in centimeters.
@@ -17,4 +19,29 @@ pub fn stretch_of(points: [(Time, Int)]) -> Stretch {
 pub fn dive_of(points: [(Time, Int)]) -> Dive {
   [dive] = dives.cut(stretch_of(points), 60 * minute) else panic("the points aren't one dive")
   dive
+}
+
+// A dive that stays at one depth for this many minutes.
+pub data Plunge { start: Time, depth: Int = 1800, minutes: Int = 45 }
+
+pub fn stretch_with(plunges: [Plunge], offset: Int = 0) -> Stretch {
+  var points = List<(Time, Int)>()
+  for plunge in plunges {
+    for at in 0..=plunge.minutes {
+      depth = if at == plunge.minutes { 0 } else { plunge.depth }
+      points.push((plunge.start + offset + at * minute, depth))
+    }
+  }
+
+  stretch_of(points)
+}
+
+// A trip on which Ann, Bo and Cy are one team on every outing. It has no recordings yet.
+pub fn trip_with_outings(starts: [Time]) -> Trip {
+  outings = starts.map(start => Outing { start, site: "Reef", teams: [[0, 1, 2]] })
+  Trip { roster: Roster { guests: ["Ann", "Bo", "Cy"], outings } }
+}
+
+pub fn record(edit trip: Trip, device: Str, stretches: [Stretch]) {
+  trip.add_device(device, stretches, 10 * minute) catch _ { panic("the device was refused") }
 }

@@ -2,21 +2,22 @@
 import cli
 import io
 import system
+import ./matching
 import ./recording
 import ./roster
 import ./sheet
 import ./trip { Trip }
-import ./units
 
 // Turns divers' depth recordings into a boat's dive log.
 data Options {
   roster: cli.File,
   recordings: Recordings,
-  surfacing: Surfacing = 10m,  // the longest surfacing that doesn't end a dive
+  surfacing: Length = 10m,  // the longest surfacing that doesn't end a dive
+  leeway: Length = 30m,     // how early or late a dive may start for its outing
 }
 
 type Recordings = List<cli.File> where it.size > 0
-type Surfacing = Duration where it >= 1m, "must be at least 1m"
+type Length = Duration where it >= 1m, "must be at least 1m"
 
 Options is cli.Cli { roster as "ROSTER", recordings as "RECORDING" }
 
@@ -50,10 +51,10 @@ fn load_trip(options: Options) -> Trip {
 
 fn run(options: Options) {
   var output = ""
-  for series in load_trip(options).series {
-    for dive in series.dives {
-      output.add("{series.name()} {units.time_text(dive.start())}\n")
-    }
+  loaded = load_trip(options)
+  for at, outcome in matching.match_trip(loaded, options.leeway.seconds()) {
+    count = if outcome is :matched(chosen) { chosen.pairs.size } else { 0 }
+    output.add("{loaded.series[at].name()}: {count} matched\n")
   }
 
   io.with_stdout(print => print(output)) catch e {

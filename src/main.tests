@@ -13,9 +13,9 @@ fn refusal(exit_code: u8, message: Str) -> CommandResult {
   CommandResult { exit_code, stderr: "divelog: {message}\n" }
 }
 
-test "a recording's dives are listed" with scenarios {
+test "a recording's dives are matched" with scenarios {
   with_tool(() => {
-    expect run_command("roster.csv Ann.csv") == CommandResult { stdout: "Ann 2027-01-04 08:01\n" }
+    expect run_command("roster.csv Ann.csv") == CommandResult { stdout: "Ann: 1 matched\n" }
   })
 }
 

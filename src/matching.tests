@@ -1,0 +1,79 @@
+import ./fixtures { Plunge, record, stretch_with, trip_with_outings }
+import ./units { Time, day, hour, minute }
+
+// Outings at 08:00, 11:00 and 15:00 every day.
+fn start_of(outing: Int) -> Time { outing / 3 * day + [8, 11, 15][outing % 3] * hour }
+
+fn trip_of_days(days: Size) -> Trip {
+  trip_with_outings(List.filled_by(days * 3, at => start_of(at)))
+}
+
+fn dives_on(outings: [Int]) -> List<Plunge> {
+  outings.map(outing => Plunge { start: start_of(outing) })
+}
+
+// Gives the outing of each series's dives, with a dash for none, or the reason that it has none.
+fn outcomes(trip: Trip) -> List<Text> {
+  var found = List<Text>()
+  for at, outcome in match_trip(trip, 30 * minute) {
+    found.push(match outcome {
+      :matched(chosen) => List
+        .filled_by(trip.series[at].dives.size, dive => {
+          if chosen.outing_of(dive) is some(outing) { "{outing}" } else { "-" }
+        })
+        .join(" ")
+      :unmatched(:no_dives) => "no dives"
+      :unmatched(:ambiguous(_)) => "ambiguous"
+    })
+  }
+
+  found
+}
+
+test "skipped dives leave gaps, whatever the watch says" {
+  offset = each(0, 3 * hour, -4 * hour, day, -9000 * day + 17)
+  var trip = trip_of_days(2)
+  record(edit trip, "Ann", [stretch_with(dives_on([0, 2, 3, 5]), offset)])
+  record(edit trip, "Bo", [stretch_with(dives_on([1, 2, 3, 4, 5]), -offset)])
+  record(edit trip, "Cy", [stretch_with([])])
+  expect outcomes(trip) == ["0 2 3 5", "1 2 3 4 5", "no dives"]
+}
+
+test "skipping the first day looks like skipping the last, so neither is guessed" {
+  var trip = trip_of_days(3)
+  record(edit trip, "Ann", [stretch_with(dives_on([3, 4, 5, 6, 7, 8]))])
+  expect outcomes(trip) == ["ambiguous"]
+}
+
+test "a dive that isn't on the roster doesn't disturb the others" {
+  var trip = trip_of_days(1)
+  record(edit trip, "Ann", [stretch_with(dives_on([0, 1, 2]) + [Plunge { start: 21 * hour }])])
+  expect outcomes(trip) == ["0 1 2 -"]
+}
+
+test "a false start doesn't take the outing, or cast doubt on the rest" {
+  var trip = trip_of_days(1)
+  false_start = Plunge { start: 8 * hour, minutes: 4 }
+  second_try = Plunge { start: 8 * hour + 20 * minute }
+  record(edit trip, "Ann", [stretch_with([false_start, second_try] + dives_on([1, 2]))])
+  expect outcomes(trip) == ["- 0 1 2"]
+}
+
+test "a clock that jumps with no reset recorded still gets one offset" {
+  var trip = trip_of_days(2)
+  after_jump = dives_on([4, 5]).map(plunge => Plunge { start: plunge.start + 2 * hour })
+  record(edit trip, "Ann", [stretch_with(dives_on([0, 1, 2, 3]) + after_jump)])
+  expect outcomes(trip) == ["0 1 2 3 - -"]
+}
+
+// With no profiles to go by, this is all that the timing of three days can show.
+test "whichever dives are skipped, none is matched to the wrong outing" {
+  for pattern in 1..512 {
+    dived = List.filled_by(9, at => at).filter(outing => (pattern >> outing) % 2 == 1)
+    var trip = trip_of_days(3)
+    record(edit trip, "Ann", [stretch_with(dives_on(dived), 3 * hour)])
+    [outcome] = outcomes(trip) else panic("there's one series")
+    expect outcome == "ambiguous" or outcome == dived.map(outing => "{outing}").join(" ")
+    if dived.has(0) and dived.has(8) { expect outcome != "ambiguous" }
+  }
+}
