@@ -8,7 +8,7 @@
 ## Rules that must always hold
 1. My dive computer gets one clock offset, unless a reset is recorded.
 2. If I skip a dive, my later dives are never shifted onto the wrong outings.
-3. Each dive that I recorded matches at most one outing, and no outing gets two dives from one computer.
+3. Each dive that I recorded matches at most one outing, and no outing gets two dives from my computer unless it was reset between them.
 4. No dive of mine is lost: it's in my logbook even if it matches nothing, and a brief surfacing doesn't make it two.
 5. The guides hear of every fast ascent, and of every long depth difference between assigned partners.
 6. A wrong watch clock never makes partners who stayed together look as if they drifted apart.

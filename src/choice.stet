@@ -2,7 +2,7 @@
 // unmatched dive, so nothing here settles a tie by guessing.
 import ./alignment { Alignment }
 
-// The total is how many of the device's dives can be matched if this alignment is right.
+// The total is how many outings the device can fill, across its resets, if this alignment is right.
 pub data Candidate { alignment: Alignment, total: Int }
 
 fn Candidate.outnumbers(self, rival: Candidate) -> Bool { @total > rival.total }

@@ -1,45 +1,127 @@
-// Matches each series of a trip to the roster.
+// Matches each series of a trip to the roster. One match is evidence for others, so this goes in
+// rounds, and each round judges every series against the matches of the round before.
 import ./alignment { Alignment }
 import ./choice { Candidate }
+import ./order { Room }
 import ./schedule { Schedule }
-import ./trip { Series, Trip }
+import ./trip { Trip }
 import ./units { Seconds }
 
 pub type Outcome = matched(Alignment) | unmatched(Doubt)
 
 pub type Doubt =
   | no_dives
-  | ambiguous(List<Alignment>)  // These fit about as well as each other.
+  | ambiguous(List<Alignment>)  // None of these is clearly the best.
+  | out_of_order                // The device's other series leave no room for this one.
+
+// Each list has an item for each of the trip's series.
+type Matcher {
+  trip: read Trip,
+  options: List<List<Alignment>>,
+  held: List<Alignment?>,   // The match so far.
+  withdrawn: List<Doubt?>,  // Why a match was taken back. That series isn't tried again.
+}
 
 // Returns an outcome for each of the trip's series.
 pub fn match_trip(trip: Trip, leeway: Seconds) -> List<Outcome> {
-  trip.series.map(series => {
-    options =
-      alignment.candidates(series.dives, Schedule(trip.roster.outings, series.guest, leeway))
-    judge(rank(series, options))
+  options = trip.series.map(series => {
+    alignment.candidates(series.dives, Schedule(trip.roster.outings, series.guest, leeway))
   })
+
+  count = trip.series.size
+  var matcher = Matcher {
+    trip,
+    options,
+    held: List.filled(count, none),
+    withdrawn: List.filled(count, none),
+  }
+
+  // This ends, since each round but the last adds a match or withdraws a series for good.
+  loop {
+    outcomes = List.filled_by(count, at => matcher.judge(at))
+    if not matcher.adopt(outcomes) { return outcomes }
+  }
+}
+
+pub fn Outcome.alignment(self) -> Alignment? {
+  if self is :matched(chosen) { chosen } else { none }
+}
+
+// Returns false if the round changed nothing.
+fn Matcher.adopt(edit self, outcomes: [Outcome]) -> Bool {
+  var has_withdrawn = false
+  for at, outcome in outcomes {
+    if @held[at] is not none and outcome is :unmatched(doubt) {
+      @withdrawn[at] = doubt
+      has_withdrawn = true
+    }
+  }
+
+  // Other matches may have rested on one that was withdrawn, so they all start again.
+  next = outcomes.map(outcome => if has_withdrawn { none } else { outcome.alignment() })
+  has_changed = next != @held
+  @held = next
+  has_changed
+}
+
+fn Matcher.judge(self, at: Size) -> Outcome {
+  if @withdrawn[at] is some(doubt) { return :unmatched(doubt) }
+  if @options[at].is_empty() { return :unmatched(:no_dives) }
+
+  room = @room_around(at)
+  candidates = @rank(at, room)
+  if candidates[0].total <= room.total_without() { return :unmatched(:out_of_order) }
+
+  winner = candidates.first_where(candidate => {
+    is_eligible = (@held[at] else candidate.alignment) == candidate.alignment
+    is_eligible and candidate.is_convincing(candidates)
+  }) else return :unmatched(:ambiguous(leaders(candidates)))
+
+  :matched(winner.alignment)
 }
 
 // Puts the best first. Of those that tell the same story, that's the one with most time under
 // water.
-fn rank(series: Series, options: [Alignment]) -> List<Candidate> {
-  var candidates = options.map(option => Candidate { alignment: option, total: option.pairs.size })
+fn Matcher.rank(self, at: Size, room: Room) -> List<Candidate> {
+  dives = @trip.series[at].dives
+  siblings = @trip.siblings(at)
+  var candidates = @options[at].map(option => {
+    total = if @keeps_order(at, option, siblings) { room.total_with(option) } else { 0 }
+    Candidate { alignment: option, total }
+  })
+
   candidates.sort_by(candidate => {
-    (-candidate.total, -candidate.alignment.pairs.sum(pair => series.dives[pair.dive].length()))
+    (-candidate.total, -candidate.alignment.pairs.sum(pair => dives[pair.dive].length()))
   })
 
   candidates
-}
-
-fn judge(candidates: [Candidate]) -> Outcome {
-  if candidates.is_empty() { return :unmatched(:no_dives) }
-  winner = candidates.first_where(candidate => candidate.is_convincing(candidates))
-    else return :unmatched(:ambiguous(leaders(candidates)))
-  :matched(winner.alignment)
 }
 
 fn leaders(candidates: [Candidate]) -> List<Alignment> {
   candidates.filter_map(candidate => {
     if candidate.total == candidates[0].total { candidate.alignment } else { none }
   })
+}
+
+// Says whether this alignment of a series is in order with the matches of those other series.
+fn Matcher.keeps_order(self, at: Size, option: Alignment, others: [Size]) -> Bool {
+  others.all(other => {
+    if other == at { return true }
+    held = @held[other] else return true
+    if other < at { order.is_in_order(held, option) } else { order.is_in_order(option, held) }
+  })
+}
+
+fn Matcher.room_around(self, at: Size) -> Room {
+  var earlier = List<List<Alignment>>(), later = List<List<Alignment>>()
+  siblings = @trip.siblings(at)
+  for other in siblings {
+    possible = @options[other].filter(option => {
+      (@held[other] else option) == option and @keeps_order(other, option, siblings)
+    })
+
+    if other < at { earlier.push(possible) } else { later.push(possible) }
+  }
+
+  Room(earlier, later, @trip.roster.outings.size)
 }

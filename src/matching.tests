@@ -24,6 +24,7 @@ fn outcomes(trip: Trip) -> List<Text> {
         .join(" ")
       :unmatched(:no_dives) => "no dives"
       :unmatched(:ambiguous(_)) => "ambiguous"
+      :unmatched(:out_of_order) => "out of order"
     })
   }
 
@@ -75,5 +76,67 @@ test "whichever dives are skipped, none is matched to the wrong outing" {
     [outcome] = outcomes(trip) else panic("there's one series")
     expect outcome == "ambiguous" or outcome == dived.map(outing => "{outing}").join(" ")
     if dived.has(0) and dived.has(8) { expect outcome != "ambiguous" }
+  }
+}
+
+test "each side of a reset gets its own offset, and their order settles both" {
+  var trip = trip_of_days(3)
+  record(edit trip, "Ann", [
+    stretch_with(dives_on([0, 1, 2]), hour),
+    stretch_with([]),
+    stretch_with(dives_on([3, 5]), -9000 * day),
+    stretch_with(dives_on([6, 7, 8]), -9001 * day),
+  ])
+  expect outcomes(trip) == ["0 1 2", "no dives", "3 5", "6 7 8"]
+}
+
+test "a day skipped beside a reset could be on either side of it, so neither side is guessed" {
+  var trip = trip_of_days(4)
+  before_reset = stretch_with(dives_on([0, 1, 2, 3, 4, 5]))
+  record(edit trip, "Ann", [before_reset, stretch_with(dives_on([9, 10, 11]))])
+  expect outcomes(trip) == ["ambiguous", "ambiguous"]
+}
+
+test "a reset in the water doesn't push the later dives on by a day" {
+  var trip = trip_of_days(3)
+  first_half = Plunge { start: start_of(4), minutes: 20 }
+  second_half = Plunge { start: start_of(4) + 21 * minute, minutes: 20 }
+  record(edit trip, "Ann", [
+    stretch_with(dives_on([0, 1, 2, 3]) + [first_half]),
+    stretch_with([second_half] + dives_on([5, 6, 7, 8]), -9000 * day),
+  ])
+  expect outcomes(trip) == ["0 1 2 3 4", "4 5 6 7 8"]
+}
+
+test "dives before a reset aren't matched if the later ones need every outing" {
+  var trip = trip_of_days(2)
+  pool_dive = stretch_with([Plunge { start: -5 * day, depth: 400 }])
+  record(edit trip, "Ann", [pool_dive, stretch_with(dives_on([0, 1, 2, 3, 4, 5]))])
+  expect outcomes(trip) == ["out of order", "0 1 2 3 4 5"]
+}
+
+type Step = skip | dive | reset_and_dive
+
+test "with any skips and resets, no dive is matched to the wrong outing" (steps: [Step; 9]) {
+  var dived: List<List<Int>> = [[]]
+  for outing, step in steps {
+    if step is :reset_and_dive { dived.push([]) }
+    if step is not :skip { dived[dived.size - 1].push(outing) }
+  }
+
+  var trip = trip_of_days(3)
+  record(
+    edit trip,
+    "Ann",
+    List.filled_by(dived.size, at => stretch_with(dives_on(dived[at]), -at * day)),
+  )
+  for at, outcome in outcomes(trip) {
+    truth = if dived[at].is_empty() {
+      "no dives"
+    } else {
+      dived[at].map(outing => "{outing}").join(" ")
+    }
+
+    expect outcome == truth or (outcome == "ambiguous" and steps.has(:skip))
   }
 }

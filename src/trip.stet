@@ -27,6 +27,16 @@ pub fn Trip.add_device(edit self, device: Str, stretches: [Stretch], surfacing: 
   @series.sort_by(series => (series.guest, series.device[..]))
 }
 
+// The positions of the other series that the same device recorded.
+pub fn Trip.siblings(self, at: Size) -> List<Size> {
+  var found = List<Size>()
+  for other, series in @series {
+    if other != at and series.device == @series[at].device { found.push(other) }
+  }
+
+  found
+}
+
 pub fn Series.name(self) -> Text {
   if @resets_before == 0 { @device } else { "{@device}, after reset {@resets_before}" }
 }
