@@ -2,7 +2,8 @@
 import cli
 import io
 import system
-import ./matching
+import ./log { BoatLog }
+import ./logbook
 import ./recording
 import ./roster
 import ./sheet
@@ -51,10 +52,11 @@ fn load_trip(options: Options) -> Trip {
 
 fn run(options: Options) {
   var output = ""
-  loaded = load_trip(options)
-  for at, outcome in matching.match_trip(loaded, options.leeway.seconds()) {
-    count = if outcome is :matched(chosen) { chosen.pairs.size } else { 0 }
-    output.add("{loaded.series[at].name()}: {count} matched\n")
+  boat_log = BoatLog(load_trip(options), options.leeway.seconds())
+  for guest, name in boat_log.trip.roster.guests {
+    output.add(
+      "{name}: {logbook.entries(boat_log, guest).count(entry => entry is :dived(_, _))} matched\n"
+    )
   }
 
   io.with_stdout(print => print(output)) catch e {

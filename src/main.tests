@@ -15,7 +15,8 @@ fn refusal(exit_code: u8, message: Str) -> CommandResult {
 
 test "a recording's dives are matched" with scenarios {
   with_tool(() => {
-    expect run_command("roster.csv Ann.csv") == CommandResult { stdout: "Ann: 1 matched\n" }
+    expect run_command("roster.csv Ann.csv")
+      == CommandResult { stdout: "Ann: 1 matched\nBo: 0 matched\n" }
   })
 }
 

@@ -1,0 +1,66 @@
+// One guest's logbook: their dives and the outings that they have no dive for, in order of time.
+import ./log { BoatLog, DatedDive }
+import ./roster { Guest }
+import ./units { Seconds, Time }
+
+// The time at the surface before a dive.
+pub type Break = first_dive | lasted(Seconds) | unknown
+
+pub type Entry = dived(DatedDive, Break) | missed(outing: Size)
+
+pub fn entries(boat_log: BoatLog, guest: Guest) -> List<Entry> {
+  dives = without_copies(boat_log, boat_log.dated_dives(guest))
+  var all = dives.map(dive => Entry.dived(dive, :first_dive))
+  for at, outing in boat_log.trip.roster.outings {
+    if outing.has(guest) and not dives.any(dive => dive.outing == at) { all.push(:missed(at)) }
+  }
+
+  all.sort_by(entry => start_of(boat_log, entry))
+  set_breaks(edit all, boat_log.undated_series(guest).size > 0)
+  all
+}
+
+fn start_of(boat_log: BoatLog, entry: Entry) -> Time {
+  match entry {
+    :dived(dive, _) => dive.start()
+    :missed(outing) => boat_log.trip.roster.outings[outing].start
+  }
+}
+
+// Where two computers recorded the same dive, keeps the one that's on an outing, or else the
+// longer.
+fn without_copies(boat_log: BoatLog, take dives: List<DatedDive>) -> List<DatedDive> {
+  dives.sort_by(dated => (dated.outing is none, -dated.dive.length()))
+  series = boat_log.trip.series
+  var kept = List<DatedDive>()
+  for dive in dives {
+    is_copy = kept.any(other => {
+      other.overlaps(dive) and series[other.series].device != series[dive.series].device
+    })
+
+    if not is_copy { kept.push(dive) }
+  }
+
+  kept
+}
+
+// A break that's shown as longer than it was could mislead a diver. So it's unknown if the last
+// dive's end wasn't recorded, or if one of the guest's undated dives may have come in between.
+fn set_breaks(edit all: List<Entry>, has_undated: Bool) {
+  var previous: DatedDive? = none, has_missed = false
+  for at in 0..all.size {
+    :dived(dive, _) = copy all[at] else {
+      has_missed = true
+      continue
+    }
+
+    if previous is some(last) {
+      may_hide_dive = has_undated and (has_missed or last.series != dive.series)
+      is_unknown = may_hide_dive or last.dive.is_cut_short() or last.overlaps(dive)
+      all[at] = :dived(dive, if is_unknown { :unknown } else { :lasted(dive.start() - last.end()) })
+    }
+
+    previous = dive
+    has_missed = false
+  }
+}

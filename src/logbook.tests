@@ -1,0 +1,60 @@
+import ./fixtures { Plunge, record, stretch_of, stretch_with, trip_with_outings }
+import ./trip { Trip }
+import ./units { day, hour, minute }
+
+fn one_day() -> Trip {
+  trip_with_outings([8 * hour, 11 * hour, 15 * hour, 20 * hour])
+}
+
+fn at_hours(hours: [Int]) -> List<Plunge> { hours.map(start => Plunge { start: start * hour }) }
+
+// Describes each entry of Ann's logbook by its start, its length and the break before it.
+fn describe(trip: Trip) -> List<Text> {
+  boat_log = BoatLog(trip, 30 * minute)
+  entries(boat_log, 0).map(entry => match entry {
+    :missed(outing) => "missed {outing}"
+    :dived(dated, before) => {
+      rest = match before {
+        :first_dive => "-"
+        :lasted(length) => "{length / minute}"
+        :unknown => "?"
+      }
+
+      "{units.time_of_day_text(dated.start())} {dated.dive.length() / minute} {rest}"
+    }
+  })
+}
+
+test "a break runs from one recorded dive to the next, even one that isn't on the roster" {
+  var trip = one_day()
+  record(edit trip, "Ann", [stretch_with(at_hours([8, 15, 17, 20]), 5 * day + 77)])
+  expect describe(trip) == ["08:00 45 -", "missed 1", "15:00 45 375", "17:00 45 75", "20:00 45 135"]
+}
+
+test "a break across a reset is by the boat's clock" {
+  var trip = one_day()
+  record(edit trip, "Ann", [stretch_with(at_hours([8, 11]), day), stretch_with(at_hours([15, 20]))])
+  expect describe(trip) == ["08:00 45 -", "11:00 45 135", "15:00 45 195", "20:00 45 255"]
+}
+
+test "a dive with two computers is listed once, from the longer recording" {
+  var trip = one_day()
+  record(edit trip, "Ann", [stretch_with(at_hours([8, 11, 15]), hour)])
+  longer = Plunge { start: 11 * hour, minutes: 50 }
+  record(edit trip, "Ann (backup)", [stretch_with([longer] + at_hours([15, 20]), -day)])
+  expect describe(trip) == ["08:00 45 -", "11:00 50 135", "15:00 45 190", "20:00 45 255"]
+}
+
+test "a break is unknown if an undated dive may be inside it" {
+  var trip = one_day()
+  record(edit trip, "Ann", [stretch_with(at_hours([8, 15, 20]))])
+  record(edit trip, "Ann (rental)", [stretch_with([Plunge { start: 0, depth: 700 }])])
+  expect describe(trip) == ["08:00 45 -", "missed 1", "15:00 45 ?", "20:00 45 255"]
+}
+
+test "a break is unknown after a recording that stops at depth" {
+  var trip = trip_with_outings([8 * hour, 11 * hour])
+  points = [(0, 1800), (600, 1800), (3 * hour, 1800), (3 * hour + 60, 0)]
+  record(edit trip, "Ann", [stretch_of(points)])
+  expect describe(trip) == ["08:00 10 -", "11:00 1 ?"]
+}
