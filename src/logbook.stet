@@ -1,4 +1,5 @@
 // One guest's logbook: their dives and the outings that they have no dive for, in order of time.
+import ./dives { Dive }
 import ./log { BoatLog, DatedDive }
 import ./roster { Guest }
 import ./units { Seconds, Time }
@@ -44,8 +45,8 @@ fn without_copies(boat_log: BoatLog, take dives: List<DatedDive>) -> List<DatedD
   kept
 }
 
-// A break that's shown as longer than it was could mislead a diver. So it's unknown if the last
-// dive's end wasn't recorded, or if one of the guest's undated dives may have come in between.
+// A break that's shown as longer than it was could mislead a diver, so it's unknown if one of the
+// guest's undated dives may have come in between.
 fn set_breaks(edit all: List<Entry>, has_undated: Bool) {
   var previous: DatedDive? = none, has_missed = false
   for at in 0..all.size {
@@ -56,11 +57,17 @@ fn set_breaks(edit all: List<Entry>, has_undated: Bool) {
 
     if previous is some(last) {
       may_hide_dive = has_undated and (has_missed or last.series != dive.series)
-      is_unknown = may_hide_dive or last.dive.is_cut_short() or last.overlaps(dive)
-      all[at] = :dived(dive, if is_unknown { :unknown } else { :lasted(dive.start() - last.end()) })
+      length = dive.start() - last.end()
+      all[at] = :dived(dive, if may_hide_dive { :unknown } else { break_after(last.dive, length) })
     }
 
     previous = dive
     has_missed = false
   }
+}
+
+// It's also unknown if the dive's end wasn't recorded, or if two clocks put the next dive before
+// it.
+pub fn break_after(dive: Dive, length: Seconds) -> Break {
+  if dive.is_cut_short() or length < 0 { :unknown } else { :lasted(length) }
 }

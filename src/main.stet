@@ -3,8 +3,8 @@ import cli
 import io
 import system
 import ./log { BoatLog }
-import ./logbook
 import ./recording
+import ./report
 import ./roster
 import ./sheet
 import ./trip { Trip }
@@ -51,14 +51,7 @@ fn load_trip(options: Options) -> Trip {
 }
 
 fn run(options: Options) {
-  var output = ""
-  boat_log = BoatLog(load_trip(options), options.leeway.seconds())
-  for guest, name in boat_log.trip.roster.guests {
-    output.add(
-      "{name}: {logbook.entries(boat_log, guest).count(entry => entry is :dived(_, _))} matched\n"
-    )
-  }
-
+  output = report.text(BoatLog(load_trip(options), options.leeway.seconds()))
   io.with_stdout(print => print(output)) catch e {
     fail Failure.write_failed("the output is incomplete: {e.text()}")
   }

@@ -13,10 +13,68 @@ fn refusal(exit_code: u8, message: Str) -> CommandResult {
   CommandResult { exit_code, stderr: "divelog: {message}\n" }
 }
 
-test "a recording's dives are matched" with scenarios {
+test "each guest gets a logbook, whether or not their dives are matched" with scenarios {
   with_tool(() => {
-    expect run_command("roster.csv Ann.csv")
-      == CommandResult { stdout: "Ann: 1 matched\nBo: 0 matched\n" }
+    write_file(
+      "roster.csv",
+      """
+        start,site,divers
+        2027-01-04 08:00,Reef,Ann + Bo + Cy
+        2027-01-04 11:00,Wall,Ann + Bo
+        2027-01-04 15:00,Wreck,Ann
+        """,
+    )
+    write_file(
+      "Ann.csv",
+      """
+        time,depth_m
+        2027-01-04 07:00,4
+        2027-01-04 07:05,0
+        2027-01-04 07:10,20
+        2027-01-04 07:20,10
+        2027-01-04 07:25,0
+        2027-01-04 14:00,12
+        2027-01-04 14:10,12
+        """,
+    )
+    write_file("Bo.csv", "time,depth_m\n2027-01-04 08:01,9\n2027-01-04 08:05,0\n")
+    expect run_command("roster.csv Bo.csv Ann.csv") == CommandResult {
+      stdout: """
+        LOGBOOKS
+
+        Ann: 2 dives, 35 min
+          Date        In     Site   With      Time     Max  Average       Break  Notes
+          2027-01-04  08:00  Reef   Bo, Cy  25 min  20.0 m    9.4 m           -  1 surfacing
+          2027-01-04  -      Wall                                                no dive recorded
+          2027-01-04  15:00  Wreck          10 min  12.0 m   12.0 m  6 h 35 min  recording stops at depth
+
+        Bo: 0 dives, 0 min, and 1 unmatched
+          Date        In  Site  With  Time  Max  Average  Break  Notes
+          2027-01-04  -   Reef                                   no dive matched
+          2027-01-04  -   Wall                                   no dive matched
+          Unmatched dives from Bo, by the watch's own clock:
+          Date        In      Time    Max  Average  Break  Notes
+          2027-01-04  08:01  4 min  9.0 m    4.5 m      ?
+
+        Cy: no recording
+          Date        In  Site  With  Time  Max  Average  Break  Notes
+          2027-01-04  -   Reef                                   no dive recorded
+
+        CLOCKS
+
+          Ann  1 h behind
+          Bo   not matched: it could be 1 min ahead or 2 h 59 min behind
+
+        """,
+    }
+  })
+}
+
+test "a site's name can't control the terminal" with scenarios {
+  with_tool(() => {
+    write_file("roster.csv", "start,site,divers\n2027-01-04 08:00,R\u{1b}[2J,Ann + B\u{1b}o\n")
+    result = run_command("roster.csv Ann.csv")
+    expect result.exit_code == 0 and not result.stdout.contains("\u{1b}")
   })
 }
 

@@ -77,3 +77,7 @@ pub fn Outing.partners(self) -> List<(Guest, Guest)> {
 
   pairs
 }
+
+pub fn Outing.partners_of(self, guest: Guest) -> List<Guest> {
+  @partners().filter_map(((a, b)) => if a == guest { b } else if b == guest { a } else { none })
+}

@@ -1,0 +1,155 @@
+// Lays the boat's log out as text.
+import printf
+import unicode { Align }
+import ./alignment { Alignment }
+import ./clocks
+import ./dives { Dive }
+import ./log { BoatLog, DatedDive }
+import ./logbook { Break }
+import ./matching { Doubt }
+import ./roster { Guest, Outing }
+import ./trip { Series }
+import ./units { Seconds, date_text, depth_text, minutes_text, seconds_text, time_of_day_text }
+
+const headings: List<Text> = [
+  "Date", "In", "Site", "With", "Time", "Max", "Average", "Break", "Notes",
+]
+
+const columns: List<Align> = [:left, :left, :left, :left, :right, :right, :right, :right]
+
+pub fn text(boat_log: BoatLog) -> Text {
+  var parts: List<Text> = ["LOGBOOKS\n"]
+  for guest in 0..boat_log.trip.roster.guests.size { parts.push(logbook_text(boat_log, guest)) }
+  parts.push("CLOCKS\n")
+  parts.push(clocks_text(boat_log))
+  parts.join("\n")
+}
+
+// Names and sites come from other people's files, so they mustn't be able to control the terminal.
+fn line(text: Str) -> Text { "{printf.replace_control_chars(text)}\n" }
+
+fn indented_table(rows: [List<Text>], alignments: [Align]) -> Text {
+  unicode.format_table(rows, alignments).lines().map(row => "  {row.trim_end()}\n").join("")
+}
+
+fn logbook_text(boat_log: BoatLog, guest: Guest) -> Text {
+  var rows: List<List<Text>> = [headings], lengths = List<Seconds>()
+  undated = boat_log.undated_series(guest)
+  for entry in logbook.entries(boat_log, guest) {
+    match entry {
+      :dived(dated, before) => {
+        rows.push(dated_row(boat_log, guest, dated, before))
+        lengths.push(dated.dive.length())
+      }
+      :missed(outing) =>
+        rows.push(missed_row(boat_log.trip.roster.outings[outing], undated.size > 0))
+    }
+  }
+
+  var summary = "{lengths.size.with_noun("dive", "dives")}, {minutes_text(lengths.sum())}"
+  if not boat_log.trip.series.any(series => series.guest == guest) { summary = "no recording" }
+  undated_count = undated.sum(at => boat_log.trip.series[at].dives.size)
+  if undated_count > 0 { summary.add(", and {undated_count} unmatched") }
+
+  var page = line("{boat_log.trip.roster.guests[guest]}: {summary}") + indented_table(rows, columns)
+  for at in undated { page.add(undated_text(boat_log.trip.series[at])) }
+  page
+}
+
+fn dated_row(boat_log: BoatLog, guest: Guest, dated: DatedDive, before: Break) -> List<Text> {
+  var site = "(not on the roster)", partners = List<Text>()
+  if dated.outing is some(at) {
+    outing = boat_log.trip.roster.outings[at]
+    site = outing.site
+    partners = outing.partners_of(guest).map(partner => boat_log.trip.roster.guests[partner])
+  }
+
+  start = dated.start()
+  [date_text(start), time_of_day_text(start), site, partners.join(", ")]
+    + dive_cells(dated.dive, before)
+}
+
+fn missed_row(outing: Outing, has_undated: Bool) -> List<Text> {
+  note = if has_undated { "no dive matched" } else { "no dive recorded" }
+  [date_text(outing.start), "-", outing.site, "", "", "", "", "", note]
+}
+
+fn undated_text(series: Series) -> Text {
+  var rows: List<List<Text>> = [headings[..2] + headings[4..]]
+  for at, dive in series.dives {
+    before = if series.dives.get(at - 1) is some(last) {
+      logbook.break_after(last, dive.start() - last.end())
+    } else {
+      :unknown
+    }
+
+    rows.push([date_text(dive.start()), time_of_day_text(dive.start())] + dive_cells(dive, before))
+  }
+
+  line("  Unmatched dives from {series.name()}, by the watch's own clock:")
+    + indented_table(rows, columns[2..])
+}
+
+fn dive_cells(dive: Dive, before: Break) -> List<Text> {
+  var notes = List<Text>()
+  if dive.surfacings() > 0 {
+    notes.push(dive.surfacings().with_noun("surfacing", "surfacings"))
+  }
+
+  if dive.is_cut_short() { notes.push("recording stops at depth") }
+  break_text = match before {
+    :first_dive => "-"
+    :lasted(length) => minutes_text(length)
+    :unknown => "?"
+  }
+
+  [
+    minutes_text(dive.length()),
+    depth_text(dive.max_depth()),
+    depth_text(dive.average_depth()),
+    break_text,
+    notes.join(", "),
+  ]
+}
+
+fn clocks_text(boat_log: BoatLog) -> Text {
+  var rows = List<List<Text>>()
+  for at, series in boat_log.trip.series {
+    finding = match boat_log.outcomes[at] {
+      :matched(_) => offset_text(boat_log.offsets[at] else panic("a matched series has an offset"))
+      :unmatched(doubt) => doubt_text(boat_log, series, doubt)
+    }
+
+    rows.push([series.name(), finding])
+  }
+
+  indented_table(rows, [])
+}
+
+fn offset_text(offset: Seconds) -> Text {
+  if offset == 0 { return "on time" }
+  "{seconds_text(offset.abs())} {if offset > 0 { "ahead" } else { "behind" }}"
+}
+
+fn doubt_text(boat_log: BoatLog, series: Series, doubt: Doubt) -> Text {
+  match doubt {
+    :no_dives => "no dives"
+    :ambiguous(options) => "not matched: it could be {offsets_text(boat_log, series, options)}"
+    :out_of_order => "not matched: the dives on the other side of a reset leave no outing free"
+  }
+}
+
+// Gives the two smallest offsets that tell different stories.
+fn offsets_text(boat_log: BoatLog, series: Series, options: [Alignment]) -> Text {
+  var stories = List<Alignment>()
+  for option in options.sorted_by(
+    option => clocks.roster_offset(boat_log.trip, series, option).abs()
+  ) {
+    if not stories.any(story => story.agrees_with(option)) { stories.push(option) }
+    if stories.size > 2 { break }
+  }
+
+  shown = stories.first_items(2)
+    .map(story => offset_text(clocks.roster_offset(boat_log.trip, series, story)))
+  shown.join(" or ") + if stories.size == 2 { "" } else { ", among others" }
+}
