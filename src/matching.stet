@@ -4,8 +4,9 @@ import ./alignment { Alignment }
 import ./choice { Candidate }
 import ./order { Room }
 import ./schedule { Schedule }
+import ./shape { Shape }
 import ./trip { Trip }
-import ./units { Seconds }
+import ./units { Centimeters, Seconds }
 
 pub type Outcome = matched(Alignment) | unmatched(Doubt)
 
@@ -13,11 +14,13 @@ pub type Doubt =
   | no_dives
   | ambiguous(List<Alignment>)  // None of these is clearly the best.
   | out_of_order                // The device's other series leave no room for this one.
+  | foreign                     // The dives seem to be from another trip.
 
 // Each list has an item for each of the trip's series.
 type Matcher {
   trip: read Trip,
   options: List<List<Alignment>>,
+  shapes: List<List<Shape>>,
   held: List<Alignment?>,   // The match so far.
   withdrawn: List<Doubt?>,  // Why a match was taken back. That series isn't tried again.
 }
@@ -32,6 +35,7 @@ pub fn match_trip(trip: Trip, leeway: Seconds) -> List<Outcome> {
   var matcher = Matcher {
     trip,
     options,
+    shapes: trip.series.map(series => series.dives.map(dive => Shape(dive))),
     held: List.filled(count, none),
     withdrawn: List.filled(count, none),
   }
@@ -70,14 +74,16 @@ fn Matcher.judge(self, at: Size) -> Outcome {
 
   room = @room_around(at)
   candidates = @rank(at, room)
-  if candidates[0].total <= room.total_without() { return :unmatched(:out_of_order) }
+  least = room.total_without()
+  if candidates[0].total <= least { return :unmatched(:out_of_order) }
 
   winner = candidates.first_where(candidate => {
-    is_eligible = (@held[at] else candidate.alignment) == candidate.alignment
+    is_eligible =
+      candidate.total > least and (@held[at] else candidate.alignment) == candidate.alignment
     is_eligible and candidate.is_convincing(candidates)
-  }) else return :unmatched(:ambiguous(leaders(candidates)))
+  }) else return :unmatched(:ambiguous(choice.contenders(candidates)))
 
-  :matched(winner.alignment)
+  if winner.is_foreign() { :unmatched(:foreign) } else { :matched(winner.alignment) }
 }
 
 // Puts the best first. Of those that tell the same story, that's the one with most time under
@@ -85,9 +91,10 @@ fn Matcher.judge(self, at: Size) -> Outcome {
 fn Matcher.rank(self, at: Size, room: Room) -> List<Candidate> {
   dives = @trip.series[at].dives
   siblings = @trip.siblings(at)
+  nearest = @nearest_mismatches(at)
   var candidates = @options[at].map(option => {
     total = if @keeps_order(at, option, siblings) { room.total_with(option) } else { 0 }
-    Candidate { alignment: option, total }
+    Candidate { alignment: option, total, mismatch: average_mismatch(option, nearest) }
   })
 
   candidates.sort_by(candidate => {
@@ -97,10 +104,33 @@ fn Matcher.rank(self, at: Size, room: Room) -> List<Candidate> {
   candidates
 }
 
-fn leaders(candidates: [Candidate]) -> List<Alignment> {
-  candidates.filter_map(candidate => {
-    if candidate.total == candidates[0].total { candidate.alignment } else { none }
-  })
+// For each of the series's dives and each outing, says how far that dive is from the most similar
+// one that another device has on the outing. It needn't be a partner's, as partners often skip
+// together.
+fn Matcher.nearest_mismatches(self, at: Size) -> List<List<Centimeters?>> {
+  own = @trip.series[at]
+  outings = @trip.roster.outings
+  unknown: List<Centimeters?> = List.filled(outings.size, none)
+  var nearest = List.filled(own.dives.size, unknown)
+  for other, held in @held {
+    if @trip.series[other].device == own.device { continue }
+    for pair in (held else continue).pairs {
+      if not outings[pair.outing].has(own.guest) { continue }
+      for dive, own_shape in @shapes[at] {
+        mismatch = own_shape.mismatch(@shapes[other][pair.dive])
+        nearest[dive][pair.outing] = min(mismatch, nearest[dive][pair.outing] else mismatch)
+      }
+    }
+  }
+
+  nearest
+}
+
+// This is none unless at least half of the dives have something to be compared with.
+fn average_mismatch(option: Alignment, nearest: [List<Centimeters?>]) -> Centimeters? {
+  known = option.pairs.filter_map(pair => nearest[pair.dive][pair.outing])
+  if known.is_empty() or 2 * known.size < option.pairs.size { return none }
+  known.sum() / known.size
 }
 
 // Says whether this alignment of a series is in order with the matches of those other series.

@@ -25,6 +25,7 @@ fn outcomes(trip: Trip) -> List<Text> {
       :unmatched(:no_dives) => "no dives"
       :unmatched(:ambiguous(_)) => "ambiguous"
       :unmatched(:out_of_order) => "out of order"
+      :unmatched(:foreign) => "foreign"
     })
   }
 
@@ -139,4 +140,76 @@ test "with any skips and resets, no dive is matched to the wrong outing" (steps:
 
     expect outcome == truth or (outcome == "ambiguous" and steps.has(:skip))
   }
+}
+
+// Each outing has its own depth, and the diver stays this far below it.
+fn shaped_dives_on(outings: [Int], below: Int = 0) -> List<Plunge> {
+  outings.map(outing => Plunge { start: start_of(outing), depth: 800 + 300 * outing + below })
+}
+
+// Bo dives every outing of three days, so his timing alone matches him.
+fn trip_with_witness() -> Trip {
+  var trip = trip_of_days(3)
+  record(edit trip, "Bo", [stretch_with(shaped_dives_on([0, 1, 2, 3, 4, 5, 6, 7, 8]), -hour)])
+  trip
+}
+
+test "profiles settle which outings were skipped, even against a watch that looks right" {
+  for pattern in 1..512 by 3 {
+    dived = List.filled_by(9, at => at).filter(outing => (pattern >> outing) % 2 == 1)
+    var trip = trip_with_witness()
+    record(edit trip, "Ann", [stretch_with(shaped_dives_on(dived, below: 60), -day)])
+    expect outcomes(trip)[0] == dived.map(outing => "{outing}").join(" ")
+  }
+}
+
+test "a match by profile is evidence for the next" {
+  var trip = trip_of_days(3)
+  record(edit trip, "Ann", [stretch_with(shaped_dives_on([0, 1, 2, 5, 6, 7, 8]))])
+  record(edit trip, "Bo", [stretch_with(shaped_dives_on([3, 4, 5, 6]))])
+  record(edit trip, "Cy", [stretch_with(shaped_dives_on([4]))])
+  expect outcomes(trip) == ["0 1 2 5 6 7 8", "3 4 5 6", "4"]
+}
+
+test "profiles settle nothing if they're all the same, or if an outing has nobody to compare with" {
+  var same = trip_of_days(2)
+  record(edit same, "Ann", [stretch_with(dives_on([4]))])
+  record(edit same, "Bo", [stretch_with(dives_on([0, 1, 2, 3, 4, 5]))])
+  expect outcomes(same)[0] == "ambiguous"
+
+  // Ann was alone on outing 4, and happened to dive just as Bo did on outing 1.
+  var alone = trip_of_days(2)
+  record(edit alone, "Ann", [stretch_with(shaped_dives_on([1]), day)])
+  record(edit alone, "Bo", [stretch_with(shaped_dives_on([0, 1, 2, 3, 5]))])
+  expect outcomes(alone)[0] == "ambiguous"
+}
+
+test "profiles veto a shift that unlisted dives made look best" {
+  var trip = trip_with_witness()
+  day_before = dives_on([0, 1, 2]).map(plunge => Plunge { start: plunge.start - day })
+  record(edit trip, "Ann", [stretch_with(day_before + shaped_dives_on([0, 1, 2, 3, 4, 5]))])
+
+  // It could as well be Bo who dived on a day that the roster lacks, until Cy bears him out.
+  expect outcomes(trip) == ["ambiguous", "ambiguous"]
+
+  record(edit trip, "Cy", [stretch_with(shaped_dives_on([0, 1, 2, 3, 4, 5, 6, 7, 8]))])
+  expect outcomes(trip) == ["ambiguous", "0 1 2 3 4 5 6 7 8", "0 1 2 3 4 5 6 7 8"]
+}
+
+test "last year's trip doesn't take the place of this year's, even on two partners' computers" {
+  var trip = trip_with_witness()
+  last_year =
+    dives_on([0, 1, 2, 3, 4, 5, 6, 7, 8]).map(plunge => Plunge { start: plunge.start - 364 * day })
+  for name in ["Ann", "Cy"] {
+    record(edit trip, name, [stretch_with(last_year + shaped_dives_on([0, 1, 7, 8]))])
+  }
+
+  this_year = "- - - - - - - - - 0 1 7 8"
+  expect outcomes(trip) == [this_year, "0 1 2 3 4 5 6 7 8", this_year]
+}
+
+test "a recording of only another trip isn't matched" {
+  var trip = trip_with_witness()
+  record(edit trip, "Ann", [stretch_with(dives_on([0, 1, 2, 3, 4, 5, 6, 7, 8]), -364 * day)])
+  expect outcomes(trip) == ["foreign", "0 1 2 3 4 5 6 7 8"]
 }

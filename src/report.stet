@@ -136,6 +136,7 @@ fn doubt_text(boat_log: BoatLog, series: Series, doubt: Doubt) -> Text {
     :no_dives => "no dives"
     :ambiguous(options) => "not matched: it could be {offsets_text(boat_log, series, options)}"
     :out_of_order => "not matched: the dives on the other side of a reset leave no outing free"
+    :foreign => "not matched: both its dates and its profiles seem to be from another trip"
   }
 }
 
