@@ -97,6 +97,10 @@ pub fn Alignment.outing_of(self, dive: Size) -> Size? {
   @pairs.first_where(pair => pair.dive == dive)?.outing
 }
 
+pub fn Alignment.dive_on(self, outing: Size) -> Size? {
+  @pairs.first_where(pair => pair.outing == outing)?.dive
+}
+
 // Two alignments agree if they have a pair in common, and put no dive on different outings. They
 // then tell the same story, apart from a dive or two at the edge of a window.
 pub fn Alignment.agrees_with(self, other: Alignment) -> Bool {

@@ -1,8 +1,12 @@
-// Compares dives by their profiles alone, with no clock involved.
+// Compares dives by their profiles, whatever their clocks say.
 import ./dives { Dive }
-import ./units { Centimeters }
+import ./units { Centimeters, Seconds, minute }
 
 const step_seconds = 30
+
+// Clocks are compared more finely, and partners are taken to leave the surface this close together.
+const fine_step_seconds = 5
+const most_lag = 5 * minute
 
 // A dive's depth at even steps from its start.
 pub type Shape { depths: List<Centimeters> }
@@ -18,4 +22,31 @@ pub fn Shape.mismatch(self, other: Shape) -> Centimeters {
   var total = @depths[shared..].sum() + other.depths[shared..].sum()
   for at in 0..shared { total += (@depths[at] - other.depths[at]).abs() }
   total / max(@depths.size, other.depths.size)
+}
+
+// Given two recordings of one dive, returns how far the first's watch is ahead of the second's.
+// This lines up their changes of depth and not the depths. Otherwise, a partner who stays a little
+// deeper through a slow ascent would seem to be doing the same thing minutes later.
+pub fn clock_lead(first: Dive, second: Dive) -> Seconds {
+  reach = most_lag / fine_step_seconds
+  count = max(first.length(), second.length()) / fine_step_seconds + 2 * reach
+  fixed = depth_changes(first, -most_lag, count)
+  sliding = depth_changes(second, -2 * most_lag, count + 2 * reach)
+
+  shifts = List.filled_by(2 * reach + 1, at => at)
+  best = shifts.min_by(shift => {
+    var total = 0
+    for at, change in fixed { total += (change - sliding[at + shift]).abs() }
+    (total, (shift - reach).abs())
+  }) else panic("there's always a shift to try")
+
+  first.start() - second.start() - (best - reach) * fine_step_seconds
+}
+
+// Each change is over a whole step, so that it stands out from the sensor's noise.
+fn depth_changes(dive: Dive, from: Seconds, count: Size) -> List<Centimeters> {
+  List.filled_by(count, at => {
+    time = dive.start() + from + at * fine_step_seconds
+    dive.depth_at(time + step_seconds) - dive.depth_at(time)
+  })
 }

@@ -11,3 +11,23 @@ test "a dive that has ended counts as being at the surface" {
   long = Shape(dive_of([(0, 1200), (90, 1200)]))
   expect short.mismatch(long) == 700 and long.mismatch(short) == 700
 }
+
+test "a partner who goes down late and then follows along is lined up by the rest of the dive" {
+  course: List<(Int, Int)> = [
+    (600, 1000),
+    (660, 2500),
+    (1500, 2500),
+    (1600, 1200),
+    (2400, 1200),
+    (2520, 0),
+  ]
+  prompt = dive_of([(0, 110), (60, 1000)] + course)
+  late = dive_of(([(120, 110), (180, 1000)] + course).map(((time, depth)) => (time + 7000, depth)))
+  expect clock_lead(late, prompt) == 7000 and clock_lead(prompt, late) == -7000
+}
+
+test "a partner who stays deeper through a slow ascent isn't taken to be later" {
+  upper = dive_of([(0, 110), (120, 2500), (3000, 500), (3060, 0)])
+  lower = dive_of([(0, 110), (120, 2700), (3000, 700), (3060, 0)])
+  expect clock_lead(lower, upper) == 0
+}
