@@ -18,6 +18,7 @@ const longest_last_step = 5 * minute
 // The samples from the first one under water to the first one back at the surface, if there is one.
 // Their times are by the watch.
 pub type Dive { pub readonly samples: List<Sample> } where samples.size > 0
+  claim every at in 1..@samples.size { @samples[at - 1].time < @samples[at].time }
 
 // The positions of a dive's first and last samples under water.
 data Span { first: Size, last: Size }
@@ -27,7 +28,7 @@ fn is_under_water(sample: Sample) -> Bool { sample.depth > surface_depth }
 // A dive ends when its diver isn't seen under water for longer than `surfacing`. Many computers
 // record nothing at the surface, so a gap in the recording counts too.
 pub fn cut(stretch: Stretch, surfacing: Seconds) -> List<Dive> {
-  dives = find_spans(stretch.samples, surfacing).map(span => dive_in(stretch.samples, span))
+  dives = find_spans(stretch.samples, surfacing).map(span => dive_in(stretch, span))
   dives.filter(dive => dive.max_depth() >= dip_depth or dive.length() >= dip_length)
 }
 
@@ -65,7 +66,8 @@ fn find_spans(samples: [Sample], surfacing: Seconds) -> List<Span> {
   spans
 }
 
-fn dive_in(samples: [Sample], span: Span) -> Dive {
+fn dive_in(stretch: Stretch, span: Span) -> Dive {
+  samples = stretch.samples
   var kept = copy samples[span.first..span.last + 1]
   if samples.get(span.last + 1) is some(next)
       and not is_under_water(next)

@@ -5,6 +5,7 @@ import system
 import ./log { BoatLog }
 import ./recording
 import ./report
+import ./review { Limits }
 import ./roster
 import ./sheet
 import ./trip { Trip }
@@ -13,12 +14,15 @@ import ./trip { Trip }
 data Options {
   roster: cli.File,
   recordings: Recordings,
-  surfacing: Length = 10m,  // the longest surfacing that doesn't end a dive
-  leeway: Length = 30m,     // how early or late a dive may start for its outing
+  surfacing: Length = 10m,   // the longest surfacing that doesn't end a dive
+  leeway: Length = 30m,      // how early or late a dive may start for its outing
+  ascent_rate: Meters = 10,  // the fastest ascent that isn't noted, in meters a minute
 }
 
 type Recordings = List<cli.File> where it.size > 0
 type Length = Duration where it >= 1m, "must be at least 1m"
+type Tenths = Decimal(1)
+type Meters = Tenths where 0 < it <= 1000, "must be from 0.1 to 1000"
 
 Options is cli.Cli { roster as "ROSTER", recordings as "RECORDING" }
 
@@ -50,8 +54,11 @@ fn load_trip(options: Options) -> Trip {
   loaded
 }
 
+fn centimeters(length: Meters) -> Int { length.units * 10 }
+
 fn run(options: Options) {
-  output = report.text(BoatLog(load_trip(options), options.leeway.seconds()))
+  limits = Limits { ascent_rate: centimeters(options.ascent_rate) }
+  output = report.text(BoatLog(load_trip(options), options.leeway.seconds()), limits)
   io.with_stdout(print => print(output)) catch e {
     fail Failure.write_failed("the output is incomplete: {e.text()}")
   }

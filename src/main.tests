@@ -60,13 +60,28 @@ test "each guest gets a logbook, whether or not their dives are matched" with sc
           Date        In  Site  With  Time  Max  Average  Break  Notes
           2027-01-04  -   Reef                                   no dive recorded
 
-        CLOCKS
+        FOR THE GUIDES
 
+        Ascents faster than 10.0 m/min
+          none
+
+        Watches, against the boat's clock
           Ann  1 h behind
           Bo   not matched: it could be 1 min ahead or 2 h 59 min behind
 
         """,
     }
+  })
+}
+
+test "a fast ascent is noted, by a limit that can be changed" with scenarios {
+  with_tool(() => {
+    write_file("Ann.csv", one_dive + "2027-01-04 08:02,0\n")
+    expect run_command("roster.csv Ann.csv").stdout
+      .contains("\n  2027-01-04 08:00  Reef  Ann  12.0 m to 0.0 m in 1 min, at up to 12.0 m/min\n")
+    expect run_command("roster.csv Ann.csv --ascent-rate 12.5").stdout
+      .contains("12.5 m/min\n  none\n")
+    expect run_command("roster.csv Ann.csv --ascent-rate 0").exit_code == 2
   })
 }
 

@@ -7,20 +7,25 @@ import ./dives { Dive }
 import ./log { BoatLog, DatedDive }
 import ./logbook { Break }
 import ./matching { Doubt }
+import ./review { AscentNote, Limits }
 import ./roster { Guest, Outing }
 import ./trip { Series }
-import ./units { Seconds, date_text, depth_text, minutes_text, seconds_text, time_of_day_text }
+import ./units {
+  Centimeters, Seconds, date_text, depth_text, minutes_text, seconds_text, time_of_day_text,
+}
 
 const headings: List<Text> = [
   "Date", "In", "Site", "With", "Time", "Max", "Average", "Break", "Notes",
 ]
 
 const columns: List<Align> = [:left, :left, :left, :left, :right, :right, :right, :right]
+const off_roster = "(not on the roster)"
 
-pub fn text(boat_log: BoatLog) -> Text {
+pub fn text(boat_log: BoatLog, limits: Limits) -> Text {
   var parts: List<Text> = ["LOGBOOKS\n"]
   for guest in 0..boat_log.trip.roster.guests.size { parts.push(logbook_text(boat_log, guest)) }
-  parts.push("CLOCKS\n")
+  parts.push("FOR THE GUIDES\n")
+  parts.push(ascents_text(boat_log, limits))
   parts.push(clocks_text(boat_log))
   parts.join("\n")
 }
@@ -30,6 +35,10 @@ fn line(text: Str) -> Text { "{printf.replace_control_chars(text)}\n" }
 
 fn indented_table(rows: [List<Text>], alignments: [Align]) -> Text {
   unicode.format_table(rows, alignments).lines().map(row => "  {row.trim_end()}\n").join("")
+}
+
+fn section(title: Str, rows: [List<Text>]) -> Text {
+  line(title) + if rows.is_empty() { "  none\n" } else { indented_table(rows, []) }
 }
 
 fn logbook_text(boat_log: BoatLog, guest: Guest) -> Text {
@@ -57,7 +66,7 @@ fn logbook_text(boat_log: BoatLog, guest: Guest) -> Text {
 }
 
 fn dated_row(boat_log: BoatLog, guest: Guest, dated: DatedDive, before: Break) -> List<Text> {
-  var site = "(not on the roster)", partners = List<Text>()
+  var site = off_roster, partners = List<Text>()
   if dated.outing is some(at) {
     outing = boat_log.trip.roster.outings[at]
     site = outing.site
@@ -112,6 +121,38 @@ fn dive_cells(dive: Dive, before: Break) -> List<Text> {
   ]
 }
 
+fn ascents_text(boat_log: BoatLog, limits: Limits) -> Text {
+  var rows = List<List<Text>>()
+  for guest, name in boat_log.trip.roster.guests {
+    for note in review.fast_ascents(boat_log, guest, limits) {
+      rows.push(ascent_row(boat_log, name, note))
+    }
+  }
+
+  section("Ascents faster than {rate_text(limits.ascent_rate)}", rows)
+}
+
+fn ascent_row(boat_log: BoatLog, name: Str, note: AscentNote) -> List<Text> {
+  (from, to) = (note.ascent.from, note.ascent.to)
+  site = if note.outing is some(at) {
+    boat_log.trip.roster.outings[at].site
+  } else if note.offset is none {
+    "(by the watch)"
+  } else {
+    off_roster
+  }
+
+  rise = "{depth_text(from.depth)} to {depth_text(to.depth)} in {seconds_text(to.time - from.time)}"
+  [
+    units.time_text(from.time - (note.offset else 0)),
+    site,
+    name,
+    "{rise}, at up to {rate_text(note.ascent.peak_rate)}",
+  ]
+}
+
+fn rate_text(rate: Centimeters) -> Text { "{depth_text(rate.round_up(10))}/min" }
+
 fn clocks_text(boat_log: BoatLog) -> Text {
   var rows = List<List<Text>>()
   for at, series in boat_log.trip.series {
@@ -123,7 +164,7 @@ fn clocks_text(boat_log: BoatLog) -> Text {
     rows.push([series.name(), finding])
   }
 
-  indented_table(rows, [])
+  section("Watches, against the boat's clock", rows)
 }
 
 fn offset_text(offset: Seconds) -> Text {
