@@ -68,9 +68,14 @@ pub fn Candidate.is_convincing(self, candidates: [Candidate]) -> Bool {
   candidates.all(rival => @holds_against(rival))
 }
 
-// Says whether the dives seem to be from another trip, by both their dates and their profiles.
+// Says whether the dives seem to be from another trip, by both their dates and their profiles. One
+// or two odd dives don't show that, since they may be just the drifts that the guides should hear
+// of.
 pub fn Candidate.is_foreign(self) -> Bool {
-  @may_be_old_trip() and @mismatch is some(mismatch) and mismatch > unlike
+  @alignment.pairs.size > 2
+    and @may_be_old_trip()
+    and @mismatch is some(mismatch)
+    and mismatch > unlike
 }
 
 // Returns the best of the candidates, which comes first, and those that it doesn't hold against.

@@ -14,13 +14,16 @@ import ./trip { Trip }
 data Options {
   roster: cli.File,
   recordings: Recordings,
-  surfacing: Length = 10m,   // the longest surfacing that doesn't end a dive
-  leeway: Length = 30m,      // how early or late a dive may start for its outing
-  ascent_rate: Meters = 10,  // the fastest ascent that isn't noted, in meters a minute
+  surfacing: Surfacing = 10m,  // the longest surfacing that doesn't end a dive
+  leeway: Length = 30m,        // how early or late a dive may start for its outing
+  ascent_rate: Meters = 10,    // the fastest ascent that isn't noted, in meters a minute
+  apart: Meters = 5,           // the greatest depth between partners that isn't noted, in meters
+  apart_for: Length = 2m,      // how long partners have to be apart for it to be noted
 }
 
 type Recordings = List<cli.File> where it.size > 0
-type Length = Duration where it >= 1m, "must be at least 1m"
+type Length = Duration where it >= 1s, "must be at least 1s"
+type Surfacing = Duration where it >= 1m, "must be at least 1m"  // Samples can be this far apart.
 type Tenths = Decimal(1)
 type Meters = Tenths where 0 < it <= 1000, "must be from 0.1 to 1000"
 
@@ -57,7 +60,12 @@ fn load_trip(options: Options) -> Trip {
 fn centimeters(length: Meters) -> Int { length.units * 10 }
 
 fn run(options: Options) {
-  limits = Limits { ascent_rate: centimeters(options.ascent_rate) }
+  limits = Limits {
+    ascent_rate: centimeters(options.ascent_rate),
+    apart: centimeters(options.apart),
+    apart_for: options.apart_for.seconds(),
+  }
+
   output = report.text(BoatLog(load_trip(options), options.leeway.seconds()), limits)
   io.with_stdout(print => print(output)) catch e {
     fail Failure.write_failed("the output is incomplete: {e.text()}")

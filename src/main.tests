@@ -65,6 +65,13 @@ test "each guest gets a logbook, whether or not their dives are matched" with sc
         Ascents faster than 10.0 m/min
           none
 
+        Partners over 5.0 m apart for 2 min or more
+          none
+
+        Not compared with a partner who dived
+          2027-01-04 08:00  Reef  Bo  no dive matched
+          2027-01-04 08:00  Reef  Cy  no dive recorded
+
         Watches, against the boat's clock
           Ann  1 h behind
           Bo   not matched: it could be 1 min ahead or 2 h 59 min behind
@@ -82,6 +89,19 @@ test "a fast ascent is noted, by a limit that can be changed" with scenarios {
     expect run_command("roster.csv Ann.csv --ascent-rate 12.5").stdout
       .contains("12.5 m/min\n  none\n")
     expect run_command("roster.csv Ann.csv --ascent-rate 0").exit_code == 2
+  })
+}
+
+test "a drift is noted, by limits that can be changed" with scenarios {
+  with_tool(() => {
+    write_file("Ann.csv", one_dive + "2027-01-04 08:10,12\n2027-01-04 08:12,0\n")
+    write_file("Bo.csv", "time,depth_m\n2000-01-01 00:00,12\n2000-01-01 00:02,0\n")
+    expect run_command("roster.csv Ann.csv Bo.csv").stdout.contains(
+      "\n  2027-01-04 08:00  Reef  Ann and Bo  9 min 19 s, at worst Ann at 12.0 m and Bo at the surface\n"
+    )
+    for option in ["--apart 12", "--apart-for 10m"] {
+      expect run_command("roster.csv Ann.csv Bo.csv {option}").stdout.contains("or more\n  none\n")
+    }
   })
 }
 

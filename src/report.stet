@@ -20,12 +20,15 @@ const headings: List<Text> = [
 
 const columns: List<Align> = [:left, :left, :left, :left, :right, :right, :right, :right]
 const off_roster = "(not on the roster)"
+const cut_short = "recording stops at depth"
 
 pub fn text(boat_log: BoatLog, limits: Limits) -> Text {
   var parts: List<Text> = ["LOGBOOKS\n"]
   for guest in 0..boat_log.trip.roster.guests.size { parts.push(logbook_text(boat_log, guest)) }
   parts.push("FOR THE GUIDES\n")
   parts.push(ascents_text(boat_log, limits))
+  parts.push(drifts_text(boat_log, limits))
+  parts.push(gaps_text(boat_log))
   parts.push(clocks_text(boat_log))
   parts.join("\n")
 }
@@ -51,7 +54,7 @@ fn logbook_text(boat_log: BoatLog, guest: Guest) -> Text {
         lengths.push(dated.dive.length())
       }
       :missed(outing) =>
-        rows.push(missed_row(boat_log.trip.roster.outings[outing], undated.size > 0))
+        rows.push(missed_row(boat_log.trip.roster.outings[outing], missed_text(boat_log, guest)))
     }
   }
 
@@ -78,8 +81,11 @@ fn dated_row(boat_log: BoatLog, guest: Guest, dated: DatedDive, before: Break) -
     + dive_cells(dated.dive, before)
 }
 
-fn missed_row(outing: Outing, has_undated: Bool) -> List<Text> {
-  note = if has_undated { "no dive matched" } else { "no dive recorded" }
+fn missed_text(boat_log: BoatLog, guest: Guest) -> Text {
+  if boat_log.undated_series(guest).is_empty() { "no dive recorded" } else { "no dive matched" }
+}
+
+fn missed_row(outing: Outing, note: Str) -> List<Text> {
   [date_text(outing.start), "-", outing.site, "", "", "", "", "", note]
 }
 
@@ -105,7 +111,7 @@ fn dive_cells(dive: Dive, before: Break) -> List<Text> {
     notes.push(dive.surfacings().with_noun("surfacing", "surfacings"))
   }
 
-  if dive.is_cut_short() { notes.push("recording stops at depth") }
+  if dive.is_cut_short() { notes.push(cut_short) }
   break_text = match before {
     :first_dive => "-"
     :lasted(length) => minutes_text(length)
@@ -152,6 +158,57 @@ fn ascent_row(boat_log: BoatLog, name: Str, note: AscentNote) -> List<Text> {
 }
 
 fn rate_text(rate: Centimeters) -> Text { "{depth_text(rate.round_up(10))}/min" }
+
+fn drifts_text(boat_log: BoatLog, limits: Limits) -> Text {
+  var rows = List<List<Text>>()
+  names = boat_log.trip.roster.guests
+  for at, outing in boat_log.trip.roster.outings {
+    for note in review.drifts(boat_log, at, limits) {
+      (first, second) = (names[note.guests.0], names[note.guests.1])
+      (a, b) = note.drift.depths
+      rows.push([
+        units.time_text(note.drift.start),
+        outing.site,
+        "{first} and {second}",
+        "{seconds_text(note.drift.length)}, at worst {first} at {level_text(a)} and {second} at {level_text(b)}",
+      ])
+    }
+  }
+
+  section(
+    "Partners over {depth_text(limits.apart)} apart for {seconds_text(limits.apart_for)} or more",
+    rows,
+  )
+}
+
+fn level_text(depth: Centimeters) -> Text {
+  if depth == 0 { "the surface" } else { depth_text(depth) }
+}
+
+fn gaps_text(boat_log: BoatLog) -> Text {
+  var rows = List<List<Text>>()
+  for guest, name in boat_log.trip.roster.guests {
+    var own = List<List<Text>>()
+    for at, outing in boat_log.trip.roster.outings {
+      gap = review.gap(boat_log, at, guest) else continue
+      reason = match gap {
+        :no_dive => missed_text(boat_log, guest)
+        :cut_short => cut_short
+      }
+
+      own.push([units.time_text(outing.start), outing.site, name, reason])
+    }
+
+    // A guide with no computer would otherwise take a row for each outing.
+    if own.size > 1 and boat_log.dated_dives(guest).is_empty() {
+      own = [["every outing", "", name, missed_text(boat_log, guest)]]
+    }
+
+    rows.append(own)
+  }
+
+  section("Not compared with a partner who dived", rows)
+}
 
 fn clocks_text(boat_log: BoatLog) -> Text {
   var rows = List<List<Text>>()

@@ -1,10 +1,12 @@
 // What the guides should look at.
 import ./ascents { Ascent }
+import ./drift { Drift }
 import ./log { BoatLog, DatedDive }
 import ./roster { Guest }
-import ./units { Centimeters, Seconds }
+import ./units { Centimeters, Seconds, Time }
 
-pub data Limits { ascent_rate: Centimeters }
+// Partners have drifted if their depths differ by more than `apart` for `apart_for` or longer.
+pub data Limits { ascent_rate: Centimeters, apart: Centimeters, apart_for: Seconds }
 
 // With no offset, the ascent is known only by the watch's time.
 pub data AscentNote { series: Size, offset: Seconds?, outing: Size?, ascent: Ascent }
@@ -40,4 +42,41 @@ fn is_same_ascent(note: AscentNote, dated: DatedDive, ascent: Ascent) -> Bool {
   shift = (note.offset else return false) - dated.offset
   note.ascent.from.time <= ascent.to.time + shift
     and ascent.from.time + shift <= note.ascent.to.time
+}
+
+pub data DriftNote { guests: (Guest, Guest), drift: Drift }
+
+// Compares each two partners on the outing, for as long as either of them was diving.
+pub fn drifts(boat_log: BoatLog, outing: Size, limits: Limits) -> List<DriftNote> {
+  var notes = List<DriftNote>()
+  for guests in boat_log.trip.roster.outings[outing].partners() {
+    (first, second) = (boat_log.dated_dives(guests.0), boat_log.dated_dives(guests.1))
+    (own_start, own_end) = time_on(first, outing) else continue
+    (their_start, their_end) = time_on(second, outing) else continue
+    (from, to) = (min(own_start, their_start), max(own_end, their_end))
+    for found in drift.find(first, second, from, to, limits.apart, limits.apart_for) {
+      notes.push(DriftNote { guests, drift: found })
+    }
+  }
+
+  notes.sort_by(note => note.drift.start)
+  notes
+}
+
+fn time_on(dives: [DatedDive], outing: Size) -> (Time, Time)? {
+  matched = dives.filter(dated => dated.outing == outing)
+  (try matched.map(dated => dated.start()).min(), try matched.map(dated => dated.end()).max())
+}
+
+// Why a guest couldn't be compared with a partner who dived.
+pub type Gap = no_dive | cut_short
+
+// Without these, the guides would take the lack of a drift to mean that all was well.
+pub fn gap(boat_log: BoatLog, outing: Size, guest: Guest) -> Gap? {
+  partners = boat_log.trip.roster.outings[outing].partners_of(guest)
+  if partners.all(partner => time_on(boat_log.dated_dives(partner), outing) is none) { return none }
+
+  matched = boat_log.dated_dives(guest).filter(dated => dated.outing == outing)
+  last = matched.max_by(dated => dated.end()) else return :no_dive
+  if last.dive.is_cut_short() { :cut_short } else { none }
 }

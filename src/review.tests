@@ -1,7 +1,7 @@
-import ./fixtures { Plunge, record, stretch_with, trip_with_outings }
+import ./fixtures { Plunge, record, stretch_of, stretch_with, trip_with_outings }
 import ./units { day, hour, minute }
 
-const limits = Limits { ascent_rate: 1000 }
+const limits = Limits { ascent_rate: 1000, apart: 500, apart_for: 2 * minute }
 
 // A plunge comes up in one minute, so it's too fast from any deeper than 10 m.
 test "a fast ascent is noted once, whether its dive is matched, unlisted or undated" {
@@ -18,4 +18,27 @@ test "a fast ascent is noted once, whether its dive is matched, unlisted or unda
   expect fast_ascents(boat_log, 0, limits).map(note => (note.offset, note.outing))
     == [(hour, 0), (hour, none)]
   expect fast_ascents(boat_log, 1, limits).map(note => note.offset) == [none]
+}
+
+test "only assigned partners are compared, and each pair of them is" {
+  var trip = trip_with_outings([8 * hour])
+  for name, depth in Map.of_pairs([("Ann", 1000), ("Bo", 1400), ("Cy", 1800)]) {
+    record(edit trip, name, [stretch_with([Plunge { start: depth * day, depth }])])
+  }
+
+  expect drifts(BoatLog(trip, 30 * minute), 0, limits).map(note => note.guests) == [(0, 2)]
+  trip.roster.outings[0].teams = [[0, 1], [2]]
+  expect drifts(BoatLog(trip, 30 * minute), 0, limits).is_empty()
+}
+
+test "a partner with no dive, or with half of one, is a gap and not a drift" {
+  var trip = trip_with_outings([8 * hour])
+  expect gap(BoatLog(trip, 30 * minute), 0, 1) is none
+
+  record(edit trip, "Ann", [stretch_with([Plunge { start: 0 }])])
+  record(edit trip, "Cy", [stretch_of([(0, 1800), (600, 1800)])])
+  boat_log = BoatLog(trip, 30 * minute)
+  expect drifts(boat_log, 0, limits).is_empty()
+  expect gap(boat_log, 0, 0) is none
+  expect gap(boat_log, 0, 1) == :no_dive and gap(boat_log, 0, 2) == :cut_short
 }
