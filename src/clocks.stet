@@ -1,6 +1,7 @@
 // Works out one clock offset for each series that was matched. The roster's times are only good to
 // some minutes, which is too rough for comparing depths. So partners' watches are first set against
-// each other by their profiles, and then each such group is set against the roster as a whole.
+// each other by their profiles, and then each such group is set as a whole against the boat's
+// clock, or against the roster if none of its watches was checked.
 import ./alignment { Alignment }
 import ./shape
 import ./trip { Series, Trip }
@@ -73,6 +74,9 @@ fn group_around(first: Size, links: [List<Link>]) -> Map<Size, Seconds> {
 
 // Returns how far the group's first watch is ahead of the boat's clock.
 fn group_offset(trip: Trip, matches: [Alignment?], group: Map<Size, Seconds>) -> Seconds {
+  checked = group.filter_map((member, ahead) => (try trip.series[member].checked_offset) - ahead)
+  if checked.size > 0 { return median(checked) }
+
   var leads = List<Seconds>()
   for member, ahead in group {
     chosen = matches[member] else panic("only matched series are linked")

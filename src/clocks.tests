@@ -1,4 +1,4 @@
-import ./fixtures { Plunge, record, stretch_with, trip_with_outings }
+import ./fixtures { Plunge, checked_stretch_with, record, stretch_with, trip_with_outings }
 import ./log { BoatLog }
 import ./units { day, hour, minute }
 
@@ -34,4 +34,12 @@ test "a partner ties the two sides of a reset together, and an unmatched series 
   record(edit trip, "Bo", [morning, stretch_with(dives_at([(14, 0), (21, 10)]), -9000 * day)])
   record(edit trip, "Cy", [stretch_with(dives_at([(6, 0)]))])
   expect BoatLog(trip, 30 * minute).offsets == [0, hour, -9000 * day, none]
+}
+
+test "a checked watch sets its partners' times, and needs no outing of its own" {
+  var trip = one_day()
+  record(edit trip, "Ann", [stretch_with(dives_at([(6, 9), (9, 9), (14, 9)]), day)])
+  record(edit trip, "Bo", [checked_stretch_with(dives_at([(9, 9)]), hour)])
+  record(edit trip, "Cy", [checked_stretch_with(dives_at([(18, 0)]), 5)])
+  expect BoatLog(trip, 30 * minute).offsets == [day, hour, 5]
 }

@@ -36,6 +36,13 @@ pub fn stretch_with(plunges: [Plunge], offset: Int = 0) -> Stretch {
   stretch_of(points)
 }
 
+// The same, from a watch that was checked against the boat's clock.
+pub fn checked_stretch_with(plunges: [Plunge], offset: Int) -> Stretch {
+  var stretch = stretch_with(plunges, offset)
+  stretch.checked_offset = offset
+  stretch
+}
+
 // A trip on which Ann, Bo and Cy are one team on every outing. It has no recordings yet.
 pub fn trip_with_outings(starts: [Time]) -> Trip {
   outings = starts.map(start => Outing { start, site: "Reef", teams: [[0, 1, 2]] })

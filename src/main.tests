@@ -75,6 +75,7 @@ test "each guest gets a logbook, whether or not their dives are matched" with sc
         Watches, against the boat's clock
           Ann  1 h behind
           Bo   not matched: it could be 1 min ahead or 2 h 59 min behind
+          To settle one, write the boat's time in the clock column of a row of its recording.
 
         """,
     }

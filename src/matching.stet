@@ -5,7 +5,7 @@ import ./choice { Candidate }
 import ./order { Room }
 import ./schedule { Schedule }
 import ./shape { Shape }
-import ./trip { Trip }
+import ./trip { Series, Trip }
 import ./units { Centimeters, Seconds }
 
 pub type Outcome = matched(Alignment) | unmatched(Doubt)
@@ -28,7 +28,7 @@ type Matcher {
 // Returns an outcome for each of the trip's series.
 pub fn match_trip(trip: Trip, leeway: Seconds) -> List<Outcome> {
   options = trip.series.map(series => {
-    alignment.candidates(series.dives, Schedule(trip.roster.outings, series.guest, leeway))
+    options_for(series, Schedule(trip.roster.outings, series.guest, leeway))
   })
 
   count = trip.series.size
@@ -40,11 +40,19 @@ pub fn match_trip(trip: Trip, leeway: Seconds) -> List<Outcome> {
     withdrawn: List.filled(count, none),
   }
 
+  matcher.start_again()
+
   // This ends, since each round but the last adds a match or withdraws a series for good.
   loop {
     outcomes = List.filled_by(count, at => matcher.judge(at))
     if not matcher.adopt(outcomes) { return outcomes }
   }
+}
+
+fn options_for(series: Series, schedule: Schedule) -> List<Alignment> {
+  if series.dives.is_empty() { return [] }
+  offset = series.checked_offset else return alignment.candidates(series.dives, schedule)
+  [alignment.at_offset(series.dives, schedule, offset)]
 }
 
 pub fn Outcome.alignment(self) -> Alignment? {
@@ -61,16 +69,34 @@ fn Matcher.adopt(edit self, outcomes: [Outcome]) -> Bool {
     }
   }
 
-  // Other matches may have rested on one that was withdrawn, so they all start again.
-  next = outcomes.map(outcome => if has_withdrawn { none } else { outcome.alignment() })
+  // Other matches may have rested on one that was withdrawn.
+  if has_withdrawn {
+    @start_again()
+    return true
+  }
+
+  next = outcomes.map(outcome => outcome.alignment())
   has_changed = next != @held
   @held = next
   has_changed
 }
 
+// Keeps only the matches of the watches that were checked against the boat's clock.
+fn Matcher.start_again(edit self) {
+  for at, series in @trip.series {
+    is_known = series.checked_offset is not none and @withdrawn[at] is none
+    @held[at] = if is_known { @options[at].first() } else { none }
+  }
+}
+
 fn Matcher.judge(self, at: Size) -> Outcome {
   if @withdrawn[at] is some(doubt) { return :unmatched(doubt) }
   if @options[at].is_empty() { return :unmatched(:no_dives) }
+  if @trip.series[at].checked_offset is not none {
+    only = @options[at][0]
+    is_in_order = @keeps_order(at, only, @trip.siblings(at))
+    return if is_in_order { :matched(only) } else { :unmatched(:out_of_order) }
+  }
 
   room = @room_around(at)
   candidates = @rank(at, room)

@@ -1,4 +1,4 @@
-import ./fixtures { Plunge, record, stretch_with, trip_with_outings }
+import ./fixtures { Plunge, checked_stretch_with, record, stretch_with, trip_with_outings }
 import ./units { Time, day, hour, minute }
 
 // Outings at 08:00, 11:00 and 15:00 every day.
@@ -212,4 +212,23 @@ test "a recording of only another trip isn't matched" {
   var trip = trip_with_witness()
   record(edit trip, "Ann", [stretch_with(dives_on([0, 1, 2, 3, 4, 5, 6, 7, 8]), -364 * day)])
   expect outcomes(trip) == ["foreign", "0 1 2 3 4 5 6 7 8"]
+}
+
+test "one checked watch settles its own dives, and its partners' by their profiles" {
+  var trip = trip_of_days(3)
+  record(edit trip, "Ann", [checked_stretch_with(shaped_dives_on([3, 4, 5]), day)])
+  record(edit trip, "Bo", [checked_stretch_with(shaped_dives_on([0, 1, 2, 6, 7, 8]), 0)])
+  record(edit trip, "Cy", [stretch_with(shaped_dives_on([3, 5]), -day)])
+  expect outcomes(trip) == ["3 4 5", "0 1 2 6 7 8", "3 5"]
+}
+
+test "a check on one side of a reset narrows the other, and checks can't turn time back" {
+  var trip = trip_of_days(3)
+  last_day = stretch_with(dives_on([6, 7, 8]))
+  record(edit trip, "Ann", [checked_stretch_with(dives_on([3, 4, 5]), day), last_day])
+  record(edit trip, "Bo", [
+    checked_stretch_with(dives_on([4]), 0),
+    checked_stretch_with(dives_on([3]), 0),
+  ])
+  expect outcomes(trip) == ["3 4 5", "6 7 8", "out of order", "out of order"]
 }

@@ -1,11 +1,18 @@
 // Reads what one dive computer recorded.
 import ./sheet { Sheet }
-import ./units { Depth, DepthUnit, Time }
+import ./units { Depth, DepthUnit, Seconds, Time, minute }
+
+// A person who reads two clocks may be out by this much.
+const reading_error = 5 * minute
 
 pub data Sample { time: Time, depth: Depth }
 
 // The part of a recording between two resets, all of which was timed by the same clock.
-pub type Stretch { pub readonly samples: List<Sample> = [] }
+pub type Stretch {
+  pub readonly samples: List<Sample> = [],
+  // How far the watch is ahead of the boat's clock, if somebody compared them.
+  pub checked_offset: Seconds? = none,
+}
   claim every at in 1..@samples.size { @samples[at - 1].time < @samples[at].time }
 
 // Returns false if the sample can't come next. Exports often repeat a row, which does no harm.
@@ -29,7 +36,7 @@ pub fn parse(text: Str) -> List<Stretch> {
     if clock.equals_no_case_ascii("reset") {
       stretches.push(replace(edit current, Stretch()))
     } else if not clock.is_empty() {
-      fail rows.mistake("the clock column has \"{clock}\", but should be empty or say reset")
+      add_check(edit current, rows)
     }
 
     if not rows.cell(column).is_empty() { add_sample(edit current, rows, column, unit) }
@@ -54,4 +61,20 @@ fn add_sample(edit stretch: Stretch, rows: Sheet, column: Str, unit: DepthUnit) 
       "the time doesn't move forward; if the clock was changed, write reset in a clock column"
     )
   }
+}
+
+// The clock column holds what the boat's clock showed at the row's time.
+fn add_check(edit stretch: Stretch, rows: Sheet) {
+  boat_time = units.parse_time(rows.cell("clock")) else fail rows.mistake(
+    "\"{rows.cell("clock")}\" is neither reset nor a time like 2027-01-04 08:00"
+  )
+  offset = rows.time("time") - boat_time
+  first = stretch.checked_offset else offset
+  if (offset - first).abs() > reading_error {
+    fail rows.mistake(
+      "this boat time disagrees with an earlier one, and there's no reset between them"
+    )
+  }
+
+  stretch.checked_offset = first
 }

@@ -43,3 +43,15 @@ test "a bad row is refused by its line" {
 test "a missing column is refused" {
   expect parse(each("", "time,depth\n", "when,depth_m\n")) fails Mistake { line: 1, .. }
 }
+
+test "a boat time gives its own stretch an offset, and a second one has to agree" {
+  text = """
+    time,depth_m,clock
+    2027-01-04 08:00,1,
+    2000-01-01 00:00,2,reset
+    2000-01-01 01:00,,2000-01-01 00:00
+    2000-01-01 02:00,0,2000-01-01 01:05
+    """
+  expect parse(text).map(stretch => stretch.checked_offset) == [none, 3600]
+  expect parse(text + "\n2000-01-01 03:00,,2000-01-01 02:06") fails Mistake { line: 6, .. }
+}

@@ -22,6 +22,9 @@ const columns: List<Align> = [:left, :left, :left, :left, :right, :right, :right
 const off_roster = "(not on the roster)"
 const cut_short = "recording stops at depth"
 
+const how_to_settle =
+  "  To settle one, write the boat's time in the clock column of a row of its recording.\n"
+
 pub fn text(boat_log: BoatLog, limits: Limits) -> Text {
   var parts: List<Text> = ["LOGBOOKS\n"]
   for guest in 0..boat_log.trip.roster.guests.size { parts.push(logbook_text(boat_log, guest)) }
@@ -221,7 +224,10 @@ fn clocks_text(boat_log: BoatLog) -> Text {
     rows.push([series.name(), finding])
   }
 
-  section("Watches, against the boat's clock", rows)
+  page = section("Watches, against the boat's clock", rows)
+  has_undated =
+    boat_log.outcomes.any(outcome => outcome is :unmatched(doubt) and doubt is not :no_dives)
+  if has_undated { page + how_to_settle } else { page }
 }
 
 fn offset_text(offset: Seconds) -> Text {
@@ -233,7 +239,7 @@ fn doubt_text(boat_log: BoatLog, series: Series, doubt: Doubt) -> Text {
   match doubt {
     :no_dives => "no dives"
     :ambiguous(options) => "not matched: it could be {offsets_text(boat_log, series, options)}"
-    :out_of_order => "not matched: the dives on the other side of a reset leave no outing free"
+    :out_of_order => "not matched: it doesn't fit in order with the dives across a reset"
     :foreign => "not matched: both its dates and its profiles seem to be from another trip"
   }
 }

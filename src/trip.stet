@@ -5,7 +5,13 @@ import ./roster { Guest, Roster }
 import ./units { Seconds }
 
 // The dives that one device recorded between two resets. It's this that gets a clock offset.
-pub data Series { device: Text, guest: Guest, resets_before: Size, dives: List<Dive> }
+pub data Series {
+  device: Text,
+  guest: Guest,
+  resets_before: Size,
+  dives: List<Dive>,
+  checked_offset: Seconds?,
+}
 
 // A device's series are next to each other, in the order they were recorded.
 pub data Trip { roster: Roster, series: List<Series> = [] }
@@ -20,7 +26,13 @@ pub fn Trip.add_device(edit self, device: Str, stretches: [Stretch], surfacing: 
   if @series.any(series => series.device == device) { fail DeviceError.repeated }
 
   for resets_before, stretch in stretches {
-    @series.push(Series { device, guest, resets_before, dives: dives.cut(stretch, surfacing) })
+    @series.push(Series {
+      device,
+      guest,
+      resets_before,
+      dives: dives.cut(stretch, surfacing),
+      checked_offset: stretch.checked_offset,
+    })
   }
 
   // The order of the files on the command line mustn't change the log.
