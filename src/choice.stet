@@ -1,86 +1,124 @@
 // Chooses among the alignments of a series, or declines to. A wrong logbook does more harm than an
-// unmatched dive, so nothing here settles a tie by guessing.
+// unmatched dive, so nothing here settles a close call by guessing.
 import ./alignment { Alignment }
 import ./units { Centimeters, day }
 
-// Profiles are alike if they're this close on average, and unlike if they're further apart than
+// Two profiles are alike if they're this close on average, and unlike if they're further apart than
 // this.
 const alike = 150
 const unlike = 400
 
-// A lead that's smaller than this may be no more than a sensor's error.
-const smallest_lead = 50
+// If one profile is closer than another by less than this, it may be only a sensor's error.
+const smallest_gain = 50
+
+// What profiles have to score to settle a close call. See `points`.
+const convincing_points = 5
+
+// How many more outings an alignment has to fill than its rival, to win by timing alone.
+pub type Lead = Int where 1 <= it <= 3
 
 pub data Candidate {
   alignment: Alignment,
   // How many outings the device can fill, across its resets, if this alignment is right.
   total: Int,
-  // How far its dives are from the most similar ones on the same outings, if enough are known.
-  mismatch: Centimeters?,
+  // For each pair, how far its dive is from the most similar one that's known on its outing.
+  mismatches: List<Centimeters?>,
+} where mismatches.size == alignment.pairs.size
+
+// If the roster accounts for every dive, the true alignment can't be behind, so any lead will do.
+// If not, a shifted one can get ahead by putting unlisted dives on outings that the guest skipped.
+// That takes skipped outings, so the more are left empty, the greater the lead has to be.
+pub fn needed_lead(is_roster_complete: Bool, empty_outings: Size) -> Lead {
+  if is_roster_complete { 1 } else { min(1 + empty_outings / 2, 3) }
 }
 
-// A computer may still hold last year's trip, which can fit the roster as well as this year's does.
-fn Candidate.may_be_old_trip(self) -> Bool { @alignment.offset.abs() > 14 * day }
-fn Candidate.has_right_date(self) -> Bool { @alignment.offset.abs() <= day }
-
-fn Candidate.outnumbers(self, rival: Candidate) -> Bool {
-  @total > rival.total and not (@may_be_old_trip() and rival.has_right_date())
-}
-
-fn Candidate.is_alike(self) -> Bool { @mismatch is some(mismatch) and mismatch <= alike }
-
-// Having nobody to compare with is no evidence either way.
-fn Candidate.looks_better(self, rival: Candidate) -> Bool {
-  own = @mismatch else return false
-  theirs = rival.mismatch else return false
-  @is_alike() and theirs >= 2 * own and theirs - own >= smallest_lead
-}
-
-// A rival with few dives can look good by luck, and profiles that are alike need no other
-// explanation.
-fn Candidate.is_vetoed_by(self, rival: Candidate) -> Bool {
-  2 * rival.alignment.pairs.size >= @alignment.pairs.size
-    and rival.looks_better(self)
-    and not @is_alike()
-}
-
-// The number of dives comes first. Profiles settle a tie, and can veto a lead.
-fn Candidate.holds_against(self, rival: Candidate) -> Bool {
-  if rival.outnumbers(self) { return false }
-  is_ahead = if @outnumbers(rival) { not @is_vetoed_by(rival) } else { @looks_better(rival) }
-  is_ahead or @alignment.agrees_with(rival.alignment)
-}
-
-pub fn Candidate.is_convincing(self, candidates: [Candidate]) -> Bool {
-  // If another story fits as many dives, this one's profiles are close, and at least twice as
-  // close.
+pub fn Candidate.is_convincing(self, candidates: [Candidate], lead: Lead) -> Bool {
+  // Every other story fills clearly fewer outings, or has worse profiles.
   claim if result {
     every rival in candidates {
-      if rival.total >= @total and not @alignment.agrees_with(rival.alignment) {
-        @mismatch is some(own)
-          and rival.mismatch is some(theirs)
-          and own <= 150
-          and 2 * own <= theirs
-      }
+      @alignment.agrees_with(rival.alignment)
+        or @total - rival.total >= lead
+        or @looks_better(rival)
     }
   }
 
-  candidates.all(rival => @holds_against(rival))
+  // With nobody else's dives to go by, a tie is never settled.
+  claim if result and @mismatches.all(mismatch => mismatch is none) {
+    every rival in candidates {
+      rival.total < @total or @alignment.agrees_with(rival.alignment)
+    }
+  }
+
+  candidates.all(rival => @holds_against(rival, lead))
+}
+
+// Returns the best of the candidates, which comes first, and those that it doesn't hold against.
+pub fn contenders(ranked: [Candidate], lead: Lead) -> List<Alignment> {
+  best = ranked[0]
+  rivals = ranked.filter(rival => not best.holds_against(rival, lead))
+  [best.alignment] + rivals.map(rival => rival.alignment)
 }
 
 // Says whether the dives seem to be from another trip, by both their dates and their profiles. One
 // or two odd dives don't show that, since they may be just the drifts that the guides should hear
 // of.
 pub fn Candidate.is_foreign(self) -> Bool {
-  @alignment.pairs.size > 2
-    and @may_be_old_trip()
-    and @mismatch is some(mismatch)
-    and mismatch > unlike
+  known = @known_mismatches()
+  @may_be_old_trip() and known.size > 2 and known.sum() > unlike * known.size
 }
 
-// Returns the best of the candidates, which comes first, and those that it doesn't hold against.
-pub fn contenders(ranked: [Candidate]) -> List<Alignment> {
-  best = ranked[0]
-  rivals = ranked.filter(rival => not best.holds_against(rival))
-  [best.alignment] + rivals.map(rival => rival.alignment)
+// The number of outings comes first. Profiles settle a close call, and can veto a lead.
+fn Candidate.holds_against(self, rival: Candidate, lead: Lead) -> Bool {
+  if rival.outnumbers(self, lead) { return false }
+  if @outnumbers(rival, lead) and not @is_vetoed_by(rival) { return true }
+  if @alignment.agrees_with(rival.alignment) { @total >= rival.total } else { @looks_better(rival) }
+}
+
+// A computer may still hold last year's trip, which can fit the roster as well as this year's does.
+fn Candidate.outnumbers(self, rival: Candidate, lead: Lead) -> Bool {
+  @total - rival.total >= lead and not (@may_be_old_trip() and rival.has_right_date())
+}
+
+fn Candidate.may_be_old_trip(self) -> Bool { @alignment.offset.abs() > 14 * day }
+fn Candidate.has_right_date(self) -> Bool { @alignment.offset.abs() <= day }
+
+// A rival with few dives can look good by luck, and profiles that are alike need no explaining.
+fn Candidate.is_vetoed_by(self, rival: Candidate) -> Bool {
+  if 2 * rival.alignment.pairs.size < @alignment.pairs.size { return false }
+  known = @known_mismatches()
+  known.sum() > alike * known.size and rival.looks_better(self)
+}
+
+fn Candidate.known_mismatches(self) -> List<Centimeters> {
+  @mismatches.filter_map(mismatch => mismatch)
+}
+
+// Compares the two a dive at a time. Having nobody to compare with is no evidence either way, so
+// this needs half of the dives to be comparable. If there are only one or two, each has to score in
+// full.
+fn Candidate.looks_better(self, rival: Candidate) -> Bool {
+  same_dives =
+    @alignment.pairs.map(pair => rival.alignment.pairs.find_where(other => other.dive == pair.dive))
+  shares_dives = same_dives.any(position => position is not none)
+
+  var compared = 0, score = 0
+  for at, same_dive in same_dives {
+    // Alignments with no dive in common, such as two trips', are compared in order.
+    counterpart = if shares_dives { same_dive else continue } else { at }
+    own = @mismatches[at] else continue
+    theirs = (rival.mismatches.get(counterpart) else continue) else continue
+    compared += 1
+    score += points(own, theirs) - 2 * points(theirs, own)
+  }
+
+  compared > 0
+    and 2 * compared >= min(@alignment.pairs.size, rival.alignment.pairs.size)
+    and score >= min(2 * compared, convincing_points)
+}
+
+// A profile scores one point for being closer, and two for being alike where the other plainly
+// isn't.
+fn points(own: Centimeters, theirs: Centimeters) -> Int {
+  if theirs - own < smallest_gain { return 0 }
+  if own <= alike and theirs - own >= alike { 2 } else { 1 }
 }

@@ -21,8 +21,9 @@ type Matcher {
   trip: read Trip,
   options: List<List<Alignment>>,
   shapes: List<List<Shape>>,
-  held: List<Alignment?>,   // The match so far.
-  withdrawn: List<Doubt?>,  // Why a match was taken back. That series isn't tried again.
+  is_roster_complete: Bool,  // Every series has an alignment that leaves no dive over.
+  held: List<Alignment?>,    // The match so far.
+  withdrawn: List<Doubt?>,   // Why a match was taken back. That series isn't tried again.
 }
 
 // Returns an outcome for each of the trip's series.
@@ -32,10 +33,15 @@ pub fn match_trip(trip: Trip, leeway: Seconds) -> List<Outcome> {
   })
 
   count = trip.series.size
+  leftovers = List.filled_by(count, at => {
+    trip.series[at].dives.size - (options[at].map(option => option.pairs.size).max() else 0)
+  })
+
   var matcher = Matcher {
     trip,
     options,
     shapes: trip.series.map(series => series.dives.map(dive => Shape(dive))),
+    is_roster_complete: leftovers.sum() == 0,
     held: List.filled(count, none),
     withdrawn: List.filled(count, none),
   }
@@ -103,11 +109,14 @@ fn Matcher.judge(self, at: Size) -> Outcome {
   least = room.total_without()
   if candidates[0].total <= least { return :unmatched(:out_of_order) }
 
+  guest = @trip.series[at].guest
+  empty_outings = @trip.roster.outings.count(outing => outing.has(guest)) - candidates[0].total
+  lead = choice.needed_lead(@is_roster_complete, empty_outings)
   winner = candidates.first_where(candidate => {
     is_eligible =
       candidate.total > least and (@held[at] else candidate.alignment) == candidate.alignment
-    is_eligible and candidate.is_convincing(candidates)
-  }) else return :unmatched(:ambiguous(choice.contenders(candidates)))
+    is_eligible and candidate.is_convincing(candidates, lead)
+  }) else return :unmatched(:ambiguous(choice.contenders(candidates, lead)))
 
   if winner.is_foreign() { :unmatched(:foreign) } else { :matched(winner.alignment) }
 }
@@ -120,7 +129,8 @@ fn Matcher.rank(self, at: Size, room: Room) -> List<Candidate> {
   nearest = @nearest_mismatches(at)
   var candidates = @options[at].map(option => {
     total = if @keeps_order(at, option, siblings) { room.total_with(option) } else { 0 }
-    Candidate { alignment: option, total, mismatch: average_mismatch(option, nearest) }
+    mismatches = option.pairs.map(pair => nearest[pair.dive][pair.outing])
+    Candidate { alignment: option, total, mismatches }
   })
 
   candidates.sort_by(candidate => {
@@ -150,13 +160,6 @@ fn Matcher.nearest_mismatches(self, at: Size) -> List<List<Centimeters?>> {
   }
 
   nearest
-}
-
-// This is none unless at least half of the dives have something to be compared with.
-fn average_mismatch(option: Alignment, nearest: [List<Centimeters?>]) -> Centimeters? {
-  known = option.pairs.filter_map(pair => nearest[pair.dive][pair.outing])
-  if known.is_empty() or 2 * known.size < option.pairs.size { return none }
-  known.sum() / known.size
 }
 
 // Says whether this alignment of a series is in order with the matches of those other series.

@@ -63,9 +63,15 @@ test "a false start doesn't take the outing, or cast doubt on the rest" {
 
 test "a clock that jumps with no reset recorded still gets one offset" {
   var trip = trip_of_days(2)
-  after_jump = dives_on([4, 5]).map(plunge => Plunge { start: plunge.start + 2 * hour })
-  record(edit trip, "Ann", [stretch_with(dives_on([0, 1, 2, 3]) + after_jump)])
-  expect outcomes(trip) == ["0 1 2 3 - -"]
+  after_jump =
+    shaped_dives_on([4, 5]).map(plunge => Plunge { ..plunge, start: plunge.start + 90 * minute })
+  record(edit trip, "Ann", [stretch_with(shaped_dives_on([0, 1, 2, 3]) + after_jump)])
+
+  // With dives left over, four outings against the next day's three is too close to call.
+  expect outcomes(trip) == ["ambiguous"]
+
+  record(edit trip, "Bo", [stretch_with(shaped_dives_on([0, 1, 2, 3, 4, 5]))])
+  expect outcomes(trip) == ["0 1 2 3 - -", "0 1 2 3 4 5"]
 }
 
 // With no profiles to go by, this is all that the timing of three days can show.
@@ -165,10 +171,10 @@ test "profiles settle which outings were skipped, even against a watch that look
 
 test "a match by profile is evidence for the next" {
   var trip = trip_of_days(3)
-  record(edit trip, "Ann", [stretch_with(shaped_dives_on([0, 1, 2, 5, 6, 7, 8]))])
+  record(edit trip, "Ann", [stretch_with(shaped_dives_on([0, 1, 2, 3, 5, 6, 7, 8]))])
   record(edit trip, "Bo", [stretch_with(shaped_dives_on([3, 4, 5, 6]))])
   record(edit trip, "Cy", [stretch_with(shaped_dives_on([4]))])
-  expect outcomes(trip) == ["0 1 2 5 6 7 8", "3 4 5 6", "4"]
+  expect outcomes(trip) == ["0 1 2 3 5 6 7 8", "3 4 5 6", "4"]
 }
 
 test "profiles settle nothing if they're all the same, or if an outing has nobody to compare with" {
@@ -231,4 +237,12 @@ test "a check on one side of a reset narrows the other, and checks can't turn ti
     checked_stretch_with(dives_on([3]), 0),
   ])
   expect outcomes(trip) == ["3 4 5", "6 7 8", "out of order", "out of order"]
+}
+
+test "an unlisted dive doesn't shift a guest who skipped the last day" {
+  // Outing 3 was left off the roster. A day later, every dive that Ann made would have an outing.
+  var trip = trip_with_outings([0, 1, 2, 4, 5, 6, 7, 8].map(outing => start_of(outing)))
+  record(edit trip, "Ann", [stretch_with(shaped_dives_on([1, 2, 3, 4, 5]))])
+  record(edit trip, "Bo", [stretch_with(shaped_dives_on([0, 1, 2, 3, 4, 5, 6, 7, 8]))])
+  expect outcomes(trip) == ["1 2 - 3 4", "0 1 2 - 3 4 5 6 7"]
 }
