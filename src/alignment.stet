@@ -107,3 +107,13 @@ pub fn Alignment.agrees_with(self, other: Alignment) -> Bool {
   @pairs.any(pair => other.pairs.has(pair))
     and @pairs.all(pair => (other.outing_of(pair.dive) else pair.outing) == pair.outing)
 }
+
+// Keeps the first of those that agree.
+pub fn distinct_stories(alignments: [Alignment]) -> List<Alignment> {
+  var stories = List<Alignment>()
+  for next in alignments {
+    if not stories.any(story => story.agrees_with(next)) { stories.push(next) }
+  }
+
+  stories
+}

@@ -93,9 +93,7 @@ fn Candidate.known_mismatches(self) -> List<Centimeters> {
   @mismatches.filter_map(mismatch => mismatch)
 }
 
-// Compares the two a dive at a time. Having nobody to compare with is no evidence either way, so
-// this needs half of the dives to be comparable. If there are only one or two, each has to score in
-// full.
+// Compares the two a dive at a time. Having nobody to compare with is no evidence either way.
 fn Candidate.looks_better(self, rival: Candidate) -> Bool {
   same_dives =
     @alignment.pairs.map(pair => rival.alignment.pairs.find_where(other => other.dive == pair.dive))
@@ -111,9 +109,12 @@ fn Candidate.looks_better(self, rival: Candidate) -> Bool {
     score += points(own, theirs) - 2 * points(theirs, own)
   }
 
-  compared > 0
-    and 2 * compared >= min(@alignment.pairs.size, rival.alignment.pairs.size)
-    and score >= min(2 * compared, convincing_points)
+  if score >= convincing_points { return true }
+
+  // A short series can't score that, so half of its dives have to be compared, and all score in
+  // full.
+  fewest = min(@alignment.pairs.size, rival.alignment.pairs.size)
+  compared > 0 and 2 * compared >= fewest and score == 2 * compared
 }
 
 // A profile scores one point for being closer, and two for being alike where the other plainly

@@ -3,6 +3,7 @@
 import ./alignment { Alignment }
 import ./choice { Candidate }
 import ./order { Room }
+import ./pooling
 import ./schedule { Schedule }
 import ./shape { Shape }
 import ./trip { Series, Trip }
@@ -15,10 +16,12 @@ pub type Doubt =
   | ambiguous(List<Alignment>)  // None of these is clearly the best.
   | out_of_order                // The device's other series leave no room for this one.
   | foreign                     // The dives seem to be from another trip.
+  | adrift                      // The whole boat's dives fit about as well at another time.
 
 // Each list has an item for each of the trip's series.
 type Matcher {
   trip: read Trip,
+  schedules: List<Schedule>,
   options: List<List<Alignment>>,
   shapes: List<List<Shape>>,
   is_roster_complete: Bool,  // Every series has an alignment that leaves no dive over.
@@ -28,17 +31,30 @@ type Matcher {
 
 // Returns an outcome for each of the trip's series.
 pub fn match_trip(trip: Trip, leeway: Seconds) -> List<Outcome> {
-  options = trip.series.map(series => {
-    options_for(series, Schedule(trip.roster.outings, series.guest, leeway))
-  })
+  var matcher = Matcher(trip, leeway)
+  outcomes = matcher.settle()
+  if trip.series.any(series => series.checked_offset is not none and series.dives.size > 0) {
+    return outcomes
+  }
 
+  // If the roster is complete, a lead in timing can't mislead.
+  if outcomes.any(outcome => outcome is :matched(_)) {
+    if matcher.is_roster_complete or matcher.is_pinned() { return outcomes }
+  }
+
+  matcher.try_each_story() else outcomes.map(outcome => {
+    if outcome is :matched(_) { Outcome.unmatched(:adrift) } else { outcome }
+  })
+}
+
+fn Matcher.new(trip: Trip, leeway: Seconds) -> Matcher {
+  schedules = trip.series.map(series => Schedule(trip.roster.outings, series.guest, leeway))
   count = trip.series.size
-  leftovers = List.filled_by(count, at => {
-    trip.series[at].dives.size - (options[at].map(option => option.pairs.size).max() else 0)
-  })
-
+  options = List.filled_by(count, at => options_for(trip.series[at], schedules[at]))
+  leftovers = List.filled_by(count, at => trip.series[at].dives.size - most_pairs(options[at]))
   var matcher = Matcher {
     trip,
+    schedules,
     options,
     shapes: trip.series.map(series => series.dives.map(dive => Shape(dive))),
     is_roster_complete: leftovers.sum() == 0,
@@ -47,12 +63,59 @@ pub fn match_trip(trip: Trip, leeway: Seconds) -> List<Outcome> {
   }
 
   matcher.start_again()
+  matcher
+}
 
-  // This ends, since each round but the last adds a match or withdraws a series for good.
+fn most_pairs(options: [Alignment]) -> Int { options.map(option => option.pairs.size).max() else 0 }
+
+// Runs rounds until one changes nothing. That comes, since each of the others adds a match or
+// withdraws a series for good. The match of the `supposed` series isn't questioned, but goes if any
+// is withdrawn.
+fn Matcher.settle(edit self, supposed: Size? = none) -> List<Outcome> {
   loop {
-    outcomes = List.filled_by(count, at => matcher.judge(at))
-    if not matcher.adopt(outcomes) { return outcomes }
+    outcomes = List.filled_by(@held.size, at => {
+      if supposed == at and @held[at] is some(story) { Outcome.matched(story) } else { @judge(at) }
+    })
+
+    if not @adopt(outcomes) { return outcomes }
   }
+}
+
+// Where no guest's timing is enough, everyone's together may be. This supposes each story of the
+// longest series in turn, and lets the others follow it. It succeeds if exactly one then stands up.
+fn Matcher.try_each_story(edit self) -> List<Outcome>? {
+  first = try @options.find_max_by(options => most_pairs(options))
+  @forget()
+  contenders = match @judge(first) {
+    :matched(only) => [only].map(story => story)
+    :unmatched(:ambiguous(several)) => several
+    :unmatched(_) => return none
+  }
+
+  var found = List<List<Outcome>>()
+  for story in alignment.distinct_stories(contenders) {
+    @forget()
+    @held[first] = story
+    _ = @settle(supposed: first)
+    outcomes = @settle()
+    if @held[first] == story and @has_matched_most() and @is_pinned() { found.push(outcomes) }
+  }
+
+  if found.size == 1 { found[0] } else { none }
+}
+
+fn Matcher.has_matched_most(self) -> Bool {
+  matched = @held.filter_map(held => held).sum(chosen => chosen.pairs.size)
+  2 * matched > @options.sum(options => most_pairs(options))
+}
+
+fn Matcher.is_pinned(self) -> Bool {
+  pooling.is_pinned(@trip, @schedules, @held, @is_roster_complete)
+}
+
+fn Matcher.forget(edit self) {
+  @withdrawn = List.filled(@withdrawn.size, none)
+  @start_again()
 }
 
 fn options_for(series: Series, schedule: Schedule) -> List<Alignment> {
@@ -109,8 +172,7 @@ fn Matcher.judge(self, at: Size) -> Outcome {
   least = room.total_without()
   if candidates[0].total <= least { return :unmatched(:out_of_order) }
 
-  guest = @trip.series[at].guest
-  empty_outings = @trip.roster.outings.count(outing => outing.has(guest)) - candidates[0].total
+  empty_outings = @schedules[at].windows.size - candidates[0].total
   lead = choice.needed_lead(@is_roster_complete, empty_outings)
   winner = candidates.first_where(candidate => {
     is_eligible =

@@ -26,6 +26,7 @@ fn outcomes(trip: Trip) -> List<Text> {
       :unmatched(:ambiguous(_)) => "ambiguous"
       :unmatched(:out_of_order) => "out of order"
       :unmatched(:foreign) => "foreign"
+      :unmatched(:adrift) => "adrift"
     })
   }
 
@@ -245,4 +246,27 @@ test "an unlisted dive doesn't shift a guest who skipped the last day" {
   record(edit trip, "Ann", [stretch_with(shaped_dives_on([1, 2, 3, 4, 5]))])
   record(edit trip, "Bo", [stretch_with(shaped_dives_on([0, 1, 2, 3, 4, 5, 6, 7, 8]))])
   expect outcomes(trip) == ["1 2 - 3 4", "0 1 2 - 3 4 5 6 7"]
+}
+
+test "guests who skip opposite ends of the trip settle each other" {
+  var trip = trip_of_days(3)
+  record(edit trip, "Ann", [stretch_with(shaped_dives_on([3, 4, 5, 6, 7, 8]), -day)])
+  record(edit trip, "Bo", [stretch_with(shaped_dives_on([0, 1, 2, 3, 4, 5]), day)])
+  expect outcomes(trip) == ["3 4 5 6 7 8", "0 1 2 3 4 5"]
+}
+
+test "guests who skip the same end of the trip don't" {
+  var trip = trip_of_days(3)
+  record(edit trip, "Ann", [stretch_with(shaped_dives_on([3, 4, 5, 6, 7, 8]))])
+  record(edit trip, "Bo", [stretch_with(shaped_dives_on([3, 4, 5, 6, 7, 8]))])
+  expect outcomes(trip) == ["ambiguous", "ambiguous"]
+}
+
+test "nobody is matched if the boat's dives would fill the roster just as well a day later" {
+  var trip = trip_of_days(2)
+  week = shaped_dives_on([0, 1, 2, 3, 4, 5])
+  day_before = dives_on([0, 1, 2]).map(plunge => Plunge { start: plunge.start - day, depth: 3500 })
+  record(edit trip, "Ann", [stretch_with(week)])
+  record(edit trip, "Bo", [stretch_with(day_before + week)])
+  expect outcomes(trip) == ["adrift", "adrift"]
 }

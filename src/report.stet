@@ -241,20 +241,15 @@ fn doubt_text(boat_log: BoatLog, series: Series, doubt: Doubt) -> Text {
     :ambiguous(options) => "not matched: it could be {offsets_text(boat_log, series, options)}"
     :out_of_order => "not matched: it doesn't fit in order with the dives across a reset"
     :foreign => "not matched: both its dates and its profiles seem to be from another trip"
+    :adrift => "not matched: the whole boat's dives fit other outings about as well"
   }
 }
 
 // Gives the two smallest offsets that tell different stories.
 fn offsets_text(boat_log: BoatLog, series: Series, options: [Alignment]) -> Text {
-  var stories = List<Alignment>()
-  for option in options.sorted_by(
-    option => clocks.roster_offset(boat_log.trip, series, option).abs()
-  ) {
-    if not stories.any(story => story.agrees_with(option)) { stories.push(option) }
-    if stories.size > 2 { break }
-  }
-
-  shown = stories.first_items(2)
-    .map(story => offset_text(clocks.roster_offset(boat_log.trip, series, story)))
-  shown.join(" or ") + if stories.size == 2 { "" } else { ", among others" }
+  offsets = alignment.distinct_stories(options)
+    .map(story => clocks.roster_offset(boat_log.trip, series, story))
+  shown =
+    offsets.sorted_by(offset => offset.abs()).first_items(2).map(offset => offset_text(offset))
+  shown.join(" or ") + if offsets.size == 2 { "" } else { ", among others" }
 }

@@ -19,6 +19,7 @@ class Truth:
     dives: dict = field(default_factory=dict)  # (guest, site) -> the deepest sample
     bolts: set = field(default_factory=set)  # (guest, site)
     drifts: set = field(default_factory=set)  # (the first of two partners, site)
+    irregular: set = field(default_factory=set)  # the sites that the roster lacks or mistimes
 
 
 def site_course(rng):
@@ -56,7 +57,8 @@ def diver_depths(rng, course, step, event):
     return depths
 
 
-def make_trip(rng, folder, pair_count, steps, skip_chance):
+def make_trip(rng, folder, pair_count, steps, skip_chance, sloppiness):
+    """With the chance `sloppiness` each, an outing is left off the roster, or is 90 minutes late."""
     truth = Truth()
     pairs = [(f"A{n}", f"B{n}") for n in range(pair_count)]
     guests = [guest for pair in pairs for guest in pair]
@@ -75,8 +77,13 @@ def make_trip(rng, folder, pair_count, steps, skip_chance):
     for number, (day, hour) in enumerate(outings):
         site, planned = f"Site{number}", FIRST_DAY + timedelta(days=day, hours=hour)
         course, delay = site_course(rng), rng.randint(-300, 900)
+        is_listed, is_late = rng.random() >= sloppiness, rng.random() < sloppiness
+        if not is_listed or is_late:
+            truth.irregular.add(site)
+        delay += 5400 * is_late
         for pair in pairs:
-            roster.append(f"{planned:%Y-%m-%d %H:%M},{site},{' + '.join(pair)}")
+            if is_listed:
+                roster.append(f"{planned:%Y-%m-%d %H:%M},{site},{' + '.join(pair)}")
             start = planned + timedelta(seconds=delay + rng.randint(0, 300))
             pace, scale = rng.uniform(0.92, 1.08), rng.uniform(0.9, 1.1)
             team_course = [(time * pace, depth * scale) for time, depth in course]
@@ -116,6 +123,7 @@ def check(truth, report):
         for site, deepest in re.findall(r"\d:\d\d  (Site\d+) .*? min +([\d.]+) m", page):
             matched[guest, site] = float(deepest)
         unmatched += len(re.findall(r"\d:\d\d +(?:1 h )?\d+ min", page))
+        unmatched += page.count("(not on the roster)")
 
     wrong = [key for key, deepest in matched.items() if truth.dives.get(key) != deepest]
     assert not wrong, f"these dives are on the wrong outings: {wrong}"
@@ -124,7 +132,7 @@ def check(truth, report):
     ascents, drifts = review.split("\n\n")[:2]
     noted = {(guest, site) for site, guest in re.findall(r"(Site\d+) +(\w+)", ascents)}
     assert noted == truth.bolts & matched.keys(), f"the ascents are wrong: {noted ^ truth.bolts}"
-    assert len(noted) + ascents.count("(by the watch)") == len(truth.bolts), "an ascent was lost"
+    assert ascents.count("at up to") == len(truth.bolts), "an ascent was lost"
 
     noted = {(guest, site) for site, guest in re.findall(r"(Site\d+) +(\w+)", drifts)}
     expected = {
@@ -136,14 +144,16 @@ def check(truth, report):
     return len(matched)
 
 
-def try_trip(seed, pair_count, steps, skip_chance):
+def try_trip(seed, pair_count, steps, skip_chance, sloppiness=0):
     print(f"seed {seed}, {pair_count} pairs, skipping {skip_chance}:", end=" ", flush=True)
     with tempfile.TemporaryDirectory(dir=".") as folder:
-        truth, files = make_trip(random.Random(seed), folder, pair_count, steps, skip_chance)
+        rng = random.Random(seed)
+        truth, files = make_trip(rng, folder, pair_count, steps, skip_chance, sloppiness)
         report = subprocess.check_output([os.environ["PROGRAM"], *files], text=True)
     count = check(truth, report)
-    print(f"{count} of {len(truth.dives)} dives matched")
-    return count / len(truth.dives)
+    regular = sum(site not in truth.irregular for _, site in truth.dives)
+    print(f"{count} of {regular} dives matched")
+    return count / regular
 
 
 if __name__ == "__main__":
@@ -153,3 +163,10 @@ if __name__ == "__main__":
     # Small parties that skip a lot leave little to go by. Declining is fine, but a guess isn't.
     for seed in range(1, 13):
         try_trip(seed, 1 + seed % 3, [10, 20], [0.1, 0.4, 0.7, 0.85][seed % 4])
+
+    # A roster with mistakes in it can make a shifted week fit better than the true one.
+    shares = [
+        try_trip(seed, 3 + seed % 4, [10, 20], [0.1, 0.4][seed % 2], sloppiness=0.08)
+        for seed in range(13, 34)
+    ]
+    assert sum(shares) > len(shares) / 2
