@@ -16,7 +16,7 @@ pub type Doubt =
   | ambiguous(List<Alignment>)  // None of these is clearly the best.
   | out_of_order                // The device's other series leave no room for this one.
   | foreign                     // The dives seem to be from another trip.
-  | adrift                      // The whole boat's dives fit about as well at another time.
+  | adrift                      // It fits, but the rest of the boat's dives don't bear it out.
 
 // Each list has an item for each of the trip's series.
 type Matcher {
@@ -39,7 +39,7 @@ pub fn match_trip(trip: Trip, leeway: Seconds) -> List<Outcome> {
 
   // If the roster is complete, a lead in timing can't mislead.
   if outcomes.any(outcome => outcome is :matched(_)) {
-    if matcher.is_roster_complete or matcher.is_pinned() { return outcomes }
+    if matcher.is_roster_complete or matcher.is_borne_out() { return outcomes }
   }
 
   matcher.try_each_story() else outcomes.map(outcome => {
@@ -98,19 +98,17 @@ fn Matcher.try_each_story(edit self) -> List<Outcome>? {
     @held[first] = story
     _ = @settle(supposed: first)
     outcomes = @settle()
-    if @held[first] == story and @has_matched_most() and @is_pinned() { found.push(outcomes) }
+    if @held[first] == story and @is_borne_out() { found.push(outcomes) }
   }
 
   if found.size == 1 { found[0] } else { none }
 }
 
-fn Matcher.has_matched_most(self) -> Bool {
+// Says whether most of the boat is matched, and wouldn't fit as well at another time.
+fn Matcher.is_borne_out(self) -> Bool {
   matched = @held.filter_map(held => held).sum(chosen => chosen.pairs.size)
   2 * matched > @options.sum(options => most_pairs(options))
-}
-
-fn Matcher.is_pinned(self) -> Bool {
-  pooling.is_pinned(@trip, @schedules, @held, @is_roster_complete)
+    and pooling.is_pinned(@trip, @schedules, @held, @is_roster_complete)
 }
 
 fn Matcher.forget(edit self) {

@@ -270,3 +270,20 @@ test "nobody is matched if the boat's dives would fill the roster just as well a
   record(edit trip, "Bo", [stretch_with(day_before + week)])
   expect outcomes(trip) == ["adrift", "adrift"]
 }
+
+test "a roster of one day isn't given another day's dives" {
+  var trip = trip_of_days(1)
+  record(edit trip, "Ann", [stretch_with(shaped_dives_on([0, 1, 3, 4, 5]))])
+  record(edit trip, "Bo", [stretch_with(shaped_dives_on([0, 1, 2, 3, 4, 5]))])
+  expect outcomes(trip) == ["adrift", "adrift"]
+}
+
+test "a guide's dives from the week before don't cast doubt on the guests'" {
+  var trip = trip_with_witness()
+  week = shaped_dives_on([0, 1, 2, 3, 4, 5, 6, 7, 8])
+  week_before = week.map(plunge => Plunge { start: plunge.start - 7 * day, depth: 4500 })
+  record(edit trip, "Ann", [stretch_with(week)])
+  record(edit trip, "Cy", [stretch_with(week_before + week)])
+  every_outing = "0 1 2 3 4 5 6 7 8"
+  expect outcomes(trip) == [every_outing, every_outing, "- - - - - - - - - {every_outing}"]
+}
