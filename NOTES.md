@@ -1,8 +1,9 @@
 # Notes
 
 ## Open questions
-- **What if two clock offsets fit a guest's dives equally well?** On a boat that keeps the same hours every day, skipping the first day looks just like skipping the last with a watch that's a day out. The spec says that dives are never shifted, so unless the profiles settle it, those dives stay unmatched and the review says so.
-- **Which files come in?** The spec names no format, so the roster and the recordings are CSV.
+- **What if two clock offsets fit a guest's dives equally well?** On a boat that keeps the same hours every day, skipping the first day looks just like skipping the last with a watch that's a day out. The spec says that dives are never shifted, so unless the profiles settle it, those dives stay unmatched and the review says so. That a watch looks about right isn't taken as evidence. Should it be?
+- **May the roster be wrong?** Rule 2 can't be promised if it leaves outings out or mistimes them, since a shifted week may then fit perfectly. The program declines where it sees signs of that. Writing the boat's time in each recording removes the doubt.
+- **Which files come in?** The spec names no format, so the roster and the recordings are CSV. Each computer is taken to be one guest's for the whole trip.
 - **What's brief, fast or long?** The spec gives no numbers, so each is an option with a default.
 
 ## Rules that must always hold
@@ -10,5 +11,21 @@
 2. If I skip a dive, my later dives are never shifted onto the wrong outings.
 3. Each dive that I recorded matches at most one outing, and no outing gets two dives from my computer unless it was reset between them.
 4. No dive of mine is lost: it's in my logbook even if it matches nothing, and a brief surfacing doesn't make it two.
-5. The guides hear of every fast ascent, and of every long depth difference between assigned partners.
+5. The guides hear of every fast ascent, and of every long depth difference between assigned partners, or else that the partners couldn't be compared.
 6. A wrong watch clock never makes partners who stayed together look as if they drifted apart.
+
+## Other rules
+- A diver is under water below 1 m. A dip that's shallower than 3 m and shorter than 3 minutes isn't a dive.
+- A surfacing runs from one sample under water to the next, so a gap in the recording counts as one. A dive's time and average depth include its surfacings.
+- A recording whose last sample of a dive is below 6 m "stops at depth". The diver's depth after that is unknown, and isn't taken to be the surface.
+- Depths run from 0 to 1,000 m. A reading up to 2 m above the surface counts as 0, and a row with no depth is skipped.
+- Times have no zone, and fractions of a second are dropped. A time that doesn't move forward without a reset is a mistake, unless the row is a repeat.
+- Files may be separated by commas, semicolons or tabs. Names are compared without regard to case.
+- A guest may be in several teams on one outing, as a guide is, but not at two sites at once.
+- If two of a computer's dives start within an outing's leeway, the longer is matched. The other is logged as not on the roster, as is any dive that fits no outing.
+- A dive that two computers recorded is logged once, from the longer recording.
+- A break is the time since the last recorded dive ended. It's shown as ? if that end wasn't recorded, or if an unmatched dive may lie in between.
+- Dives before a reset are never on later outings than dives after it.
+- A watch that seems over two weeks wrong may hold an earlier trip. That reading never wins by timing alone against one with the right date, and isn't matched if three or more profiles are, on average, unlike everyone else's.
+- Two boat times in a recording, with no reset between them, have to agree within 5 minutes. With no boat time, clocks are set so that the typical dive starts when the roster says.
+- A partner who has surfaced is compared as being at 0 m. Coming back within the limit for up to 30 seconds doesn't end a time apart.

@@ -1,3 +1,69 @@
 # divelog
 
-Turns divers' depth recordings into a boat's dive log.
+Turns divers' depth recordings into a boat's dive log. It cuts each recording into dives, matches them to the roster however wrong the watch's clock is, and prints each guest's logbook. For the guides, it lists fast ascents and the times that partners drifted apart in depth.
+
+    stet build -o tmp/divelog
+    tmp/divelog example/roster.csv example/recordings/*.csv
+
+That prints [example/report.txt](example/report.txt). In it, Cy skips the first day with a watch that's a day fast, and Bo's computer is reset overnight:
+
+    Cy: 2 dives, 1 h 46 min
+      Date        In     Site          With       Time     Max  Average       Break  Notes
+      2027-01-04  -      Shark Reef                                                  no dive recorded
+      2027-01-04  -      Jackson Reef                                                no dive recorded
+      2027-01-05  07:57  Thistlegorm   Ann, Bo  52 min  23.3 m   13.8 m           -
+      2027-01-05  11:29  Dunraven      Ann, Bo  54 min  27.9 m   20.6 m  2 h 41 min
+
+    Partners over 5.0 m apart for 2 min or more
+      2027-01-05 08:06  Thistlegorm  Bo and Cy   9 min 49 s, at worst Bo at 26.8 m and Cy at 16.4 m
+
+It's a record for review, and not a tool for planning dives.
+
+## The files
+
+The **roster** has a row for each team on each outing, with the time that they were to enter the water. A guest who sat a dive out may stay on it.
+
+    start,site,divers
+    2027-01-04 08:00,Shark Reef,Ann + Bo
+    2027-01-04 08:00,Shark Reef,Cy + Dee
+
+A **recording** is one computer's, and is named for its guest: `Ann.csv`, or `Ann (backup).csv` for a second one. It has `time`, by the watch, and `depth_m` or `depth_ft`. Other columns are ignored, apart from an optional `clock`:
+
+    time,depth_m,clock
+    2027-01-04 07:00:10,1.8,
+    2027-01-04 07:00:20,4.1,
+    2000-01-01 00:00:00,0,reset
+    2000-01-06 09:12:00,,2027-01-10 18:00
+
+- `reset` says that the clock was changed just before this row, by a new battery or by hand.
+- A time says what the boat's clock showed at that row's time. It's rarely needed, but it settles a watch that the report lists as not matched, and often the other watches too.
+
+## Options
+
+| Option | Default | |
+|-|-|-|
+| `--surfacing` | `10m` | the longest surfacing that doesn't end a dive |
+| `--leeway` | `30m` | how early or late a dive may start for its outing |
+| `--ascent-rate` | `10` | the fastest rise of 3 m or more that isn't noted, in meters a minute |
+| `--apart` | `5` | the greatest depth between partners that isn't noted, in meters |
+| `--apart-for` | `2m` | how long partners have to be apart for it to be noted |
+
+It exits with 0 once the report is printed, even if some dives are unmatched. It exits with 1 for a mistake in a file, 2 for a wrong option or a file that can't be read, and 3 if output was lost.
+
+## How it matches
+
+A watch's dives are slid along the guest's outings as one piece, so a skipped outing leaves a gap. The offset that fills the most outings wins. A close call goes to the offset whose profiles look most like the other divers' on those outings. If that doesn't settle it, the dives are listed as unmatched, by the watch's own times. Partners' clocks are then lined up by their profiles, before their depths are compared.
+
+This relies on the roster. If it leaves out outings or is more than the leeway out, a shifted week can fit better than the true one. The program then asks for more evidence, but can still be misled, mostly by a small party or by guests who skipped most dives. In made-up weeks with such a roster, about 1 in 60 had a wrong match. With a true roster, none of 1,200 did.
+
+## What's proved, and what's tested
+
+Proved:
+- Each dive matches at most one outing. Between resets, no outing gets two of a computer's dives, and later dives are on later outings.
+- Between resets, one offset puts every matched dive within the leeway of an outing that the guest is listed for, whichever outings were skipped. Choosing that offset is only tested, and so is fine-tuning it against partners for the report.
+- Without other divers' profiles, a tie between offsets that tell different stories is never settled. What counts as a different story is only tested.
+- Cutting a recording leaves out no sample under water, and never splits a dive at a brief surfacing. That a long one does split it, and that each dive reaches the logbook, are only tested.
+- Wherever a diver rose 3 m or more too fast, a fast rise is found, and none is found anywhere else. Joining rises into the guides' notes is only tested.
+- Given two partners' difference in depth at each second, no long time apart is missed. Working out those differences is only tested.
+
+The rest is tested too: reading the files, the order of dives across resets, comparing profiles, surface breaks and the report. That a skipped dive never shifts the later ones is tested on every pattern of skips over three days, and on made-up weeks whose truth is known (test/week.py). No real dive computer's data has been tried. A week of 40 guests, sampled every second, takes under a second and about 65 MB.
