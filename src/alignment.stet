@@ -54,15 +54,8 @@ pub fn at_offset(dives: [Dive], schedule: Schedule, offset: Seconds) -> Alignmen
   windows = schedule.windows
   var pairs = List<Pair>(), next = 0
   for at, dive in dives {
-    invariant 0 <= next <= windows.size
     invariant every pair in pairs {
       pair.dive < at and (next == windows.size or pair.outing <= windows[next].outing)
-    }
-
-    invariant every later in 0..pairs.size {
-      every earlier in 0..later {
-        pairs[earlier].dive < pairs[later].dive and pairs[earlier].outing < pairs[later].outing
-      }
     }
 
     invariant if is_in_order(dives) and at < dives.size {

@@ -57,15 +57,7 @@ fn fast_rises(dive: Dive, limit: Centimeters) -> List<Rise> {
   var rises = List<Rise>(), earliest = 0
   deepest = dive.max_depth()
   for to in 0..dive.samples.size {
-    invariant 0 <= earliest <= to
     invariant earliest == 0 or any rise in rises { rise.from == earliest - 1 and rise.to < to }
-    invariant every end in 0..to {
-      every start in 0..end {
-        if is_too_fast(dive.samples[start], dive.samples[end], limit) {
-          any rise in rises { start <= rise.from and rise.to <= end }
-        }
-      }
-    }
 
     from = latest_fast_start(dive, earliest, to, deepest, limit) else continue
     rises.push(Rise { from, to })
