@@ -30,7 +30,7 @@ Partners over 5.0 m apart for 2 min or more
   2027-01-05 08:06  Thistlegorm  Bo and Cy   9 min 49 s, at worst Bo at 26.8 m and Cy at 16.4 m
   2027-01-05 08:06  Thistlegorm  Ann and Bo  9 min 47 s, at worst Ann at 17.8 m and Bo at 28.2 m
 
-Not compared with a partner who dived
+Not compared with their partners
   2027-01-04 08:00  Shark Reef    Cy  no dive recorded
   2027-01-04 11:30  Jackson Reef  Cy  no dive recorded
 

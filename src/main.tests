@@ -68,9 +68,10 @@ test "each guest gets a logbook, whether or not their dives are matched" with sc
         Partners over 5.0 m apart for 2 min or more
           none
 
-        Not compared with a partner who dived
-          2027-01-04 08:00  Reef  Bo  no dive matched
-          2027-01-04 08:00  Reef  Cy  no dive recorded
+        Not compared with their partners
+          2027-01-04 11:00  Wall  Ann  no dive recorded
+          2027-01-04 08:00  Reef  Bo   no dive matched
+          2027-01-04 08:00  Reef  Cy   no dive recorded
 
         Watches, against the boat's clock
           Ann  1 h behind

@@ -210,7 +210,7 @@ fn gaps_text(boat_log: BoatLog) -> Text {
     rows.append(own)
   }
 
-  section("Not compared with a partner who dived", rows)
+  section("Not compared with their partners", rows)
 }
 
 fn clocks_text(boat_log: BoatLog) -> Text {

@@ -68,15 +68,20 @@ fn time_on(dives: [DatedDive], outing: Size) -> (Time, Time)? {
   (try matched.map(dated => dated.start()).min(), try matched.map(dated => dated.end()).max())
 }
 
-// Why a guest couldn't be compared with a partner who dived.
+// Why a guest couldn't be compared with a partner who dived, or may have.
 pub type Gap = no_dive | cut_short
 
 // Without these, the guides would take the lack of a drift to mean that all was well.
 pub fn gap(boat_log: BoatLog, outing: Size, guest: Guest) -> Gap? {
   partners = boat_log.trip.roster.outings[outing].partners_of(guest)
-  if partners.all(partner => time_on(boat_log.dated_dives(partner), outing) is none) { return none }
+  if not partners.any(partner => may_have_dived(boat_log, outing, partner)) { return none }
 
   matched = boat_log.dated_dives(guest).filter(dated => dated.outing == outing)
   last = matched.max_by(dated => dated.end()) else return :no_dive
   if last.dive.is_cut_short() { :cut_short } else { none }
+}
+
+fn may_have_dived(boat_log: BoatLog, outing: Size, guest: Guest) -> Bool {
+  time_on(boat_log.dated_dives(guest), outing) is not none
+    or boat_log.undated_series(guest).size > 0
 }

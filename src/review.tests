@@ -42,3 +42,13 @@ test "a partner with no dive, or with half of one, is a gap and not a drift" {
   expect gap(boat_log, 0, 0) is none
   expect gap(boat_log, 0, 1) == :no_dive and gap(boat_log, 0, 2) == :cut_short
 }
+
+test "partners who are both unmatched are a gap too" {
+  var trip = trip_with_outings([8 * hour, 11 * hour])
+  for name in ["Ann", "Bo"] {
+    record(edit trip, name, [stretch_with([Plunge { start: 0 }])])
+  }
+
+  boat_log = BoatLog(trip, 30 * minute)
+  expect gap(boat_log, each(0, 1), each(0, 1)) == :no_dive
+}
