@@ -48,7 +48,7 @@ test "every rise that's too fast is in an ascent, and ascents don't overlap" (
   var points: List<(Int, Int)> = [(0, 2000)]
   for (wait, step) in steps {
     (time, depth) = points[points.size - 1]
-    points.push((time + wait, max(depth + step * 100, 200)))
+    points.push((time + wait, (depth + step * 100).clamp(200, 100_000)))
   }
 
   found = ascents_in(points)
