@@ -33,11 +33,13 @@ type Matcher {
 pub fn match_trip(trip: Trip, leeway: Seconds) -> List<Outcome> {
   var matcher = Matcher(trip, leeway)
   outcomes = matcher.settle()
+
+  // A checked watch ties the others to the boat's clock.
   if trip.series.any(series => series.checked_offset is not none and series.dives.size > 0) {
     return outcomes
   }
 
-  // If the roster is complete, a lead in timing can't mislead.
+  // If the roster seems to lack some dives, one guest's timing isn't enough.
   if outcomes.any(outcome => outcome is :matched(_)) {
     if matcher.is_roster_complete or matcher.is_borne_out() { return outcomes }
   }
@@ -87,7 +89,7 @@ fn Matcher.try_each_story(edit self) -> List<Outcome>? {
   first = try @options.find_max_by(options => most_pairs(options))
   @forget()
   contenders = match @judge(first) {
-    :matched(only) => [only].map(story => story)
+    :matched(only) => List.filled(1, only)
     :unmatched(:ambiguous(several)) => several
     :unmatched(_) => return none
   }
