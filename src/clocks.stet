@@ -1,14 +1,20 @@
 // Works out one clock offset for each series that was matched. The roster's times are only good to
 // some minutes, which is too rough for comparing depths. So partners' watches are first set against
 // each other by their profiles, and then each such group is set as a whole against the boat's
-// clock, or against the roster if none of its watches was checked.
+// clock, or against the roster if none of its watches was checked. Profiles can't tell a watch
+// that's wrong from a diver who went down late, so they may only fine-tune a watch that was
+// checked.
 import ./alignment { Alignment }
+import ./recording { reading_error }
 import ./shape
 import ./trip { Series, Trip }
-import ./units { Seconds }
+import ./units { Seconds, minute }
 
-// By one dive that they shared, a series's watch is this far ahead of the other's.
-data Link { other: Size, ahead: Seconds }
+// Two watches that were each checked to the minute can still disagree by this much.
+const rounding_error = 2 * minute - 1
+
+// By the dive that they shared on this outing, a series's watch is this far ahead of the other's.
+data Link { other: Size, outing: Size, ahead: Seconds }
 
 // Returns how far each series's watch is ahead of the boat's clock, or none if it isn't matched.
 pub fn offsets(trip: Trip, matches: [Alignment?]) -> List<Seconds?> {
@@ -16,12 +22,47 @@ pub fn offsets(trip: Trip, matches: [Alignment?]) -> List<Seconds?> {
   var found: List<Seconds?> = List.filled(matches.size, none)
   for at, chosen in matches {
     if chosen is none or found[at] is not none { continue }
-    group = group_around(at, links)
-    shift = group_offset(trip, matches, group)
-    for member, ahead in group { found[member] = shift + ahead }
+    for member, offset in group_offsets(trip, matches, links, at) { found[member] = offset }
   }
 
   found
+}
+
+// Returns the offsets of the first series and of all that links lead to from it.
+fn group_offsets(
+  trip: Trip,
+  matches: [Alignment?],
+  links: [List<Link>],
+  first: Size,
+) -> Map<Size, Seconds> {
+  group = spread(Map.of_pairs([(first, 0)]), links)
+  shift = group_offset(trip, matches, group)
+  seems_misread = group.any((member, _) => has_misread_check(trip, member, links[member]))
+  tolerance = if seems_misread { reading_error } else { rounding_error }
+
+  var offsets = Map<Size, Seconds>(), checked = Map<Size, Seconds>(), is_overruled = false
+  for member, ahead in group {
+    offsets[member] = shift + ahead
+    written = trip.series[member].checked_offset else continue
+    is_near = (shift + ahead - written).abs() <= tolerance
+    checked[member] = if is_near { shift + ahead } else { written }
+    if not is_near { is_overruled = true }
+  }
+
+  // The watches that weren't checked follow the ones that were.
+  if is_overruled { spread(checked, links) } else { offsets }
+}
+
+// Says whether a watch's boat time is a few minutes out from another's by the profiles of several
+// outings. On one outing, that may be just a late start.
+fn has_misread_check(trip: Trip, at: Size, links: [Link]) -> Bool {
+  own = trip.series[at].checked_offset else return false
+  outings = links.filter_map(link => {
+    error = (link.ahead - (own - (try trip.series[link.other].checked_offset))).abs()
+    if rounding_error < error <= reading_error { link.outing } else { none }
+  })
+
+  Set.of(outings).size > 1
 }
 
 // The offset that has the typical dive starting on time.
@@ -44,6 +85,7 @@ fn links_of(trip: Trip, matches: [Alignment?], at: Size) -> List<Link> {
       theirs = (matches[other] else continue).dive_on(pair.outing) else continue
       links.push(Link {
         other,
+        outing: pair.outing,
         ahead: shape.clock_lead(own.dives[pair.dive], series.dives[theirs]),
       })
     }
@@ -52,11 +94,10 @@ fn links_of(trip: Trip, matches: [Alignment?], at: Size) -> List<Link> {
   links
 }
 
-// Returns the series that links lead to from the first, each with how far its watch is ahead of the
-// first's. The best linked joins next, and the median keeps one odd dive from moving a clock.
-fn group_around(first: Size, links: [List<Link>]) -> Map<Size, Seconds> {
-  var group = Map<Size, Seconds>()
-  group[first] = 0
+// Given how far some watches are ahead of one clock, adds the series that links lead to from them.
+// The best linked joins next, and the median keeps one odd dive from moving a clock.
+fn spread(take known: Map<Size, Seconds>, links: [List<Link>]) -> Map<Size, Seconds> {
+  var group = known
   loop {
     estimates = List.filled_by(links.size, at => {
       links[at].filter_map(link => if group.has(at) {
@@ -75,7 +116,9 @@ fn group_around(first: Size, links: [List<Link>]) -> Map<Size, Seconds> {
 // Returns how far the group's first watch is ahead of the boat's clock.
 fn group_offset(trip: Trip, matches: [Alignment?], group: Map<Size, Seconds>) -> Seconds {
   checked = group.filter_map((member, ahead) => (try trip.series[member].checked_offset) - ahead)
-  if checked.size > 0 { return median(checked) }
+
+  // This isn't halfway between two boat times, since that would make both of them wrong.
+  if checked.size > 0 { return checked.sorted()[(checked.size - 1) / 2] }
 
   var leads = List<Seconds>()
   for member, ahead in group {

@@ -43,3 +43,39 @@ test "a checked watch sets its partners' times, and needs no outing of its own" 
   record(edit trip, "Cy", [checked_stretch_with(dives_at([(18, 0)]), 5)])
   expect BoatLog(trip, 30 * minute).offsets == [day, hour, 5]
 }
+
+// Each diver is given by their dives, and by how many seconds their boat time is out, if they wrote
+// one down. Every watch is really on time.
+fn offsets_of(divers: [(List<(Int, Int)>, Int?)]) -> List<Seconds?> {
+  var trip = one_day()
+  for guest, (starts, error) in divers {
+    var stretch = stretch_with(dives_at(starts))
+    stretch.checked_offset = error
+    record(edit trip, ["Ann", "Bo", "Cy"][guest], [stretch])
+  }
+
+  BoatLog(trip, 30 * minute).offsets
+}
+
+test "going down late doesn't move a checked watch" {
+  expect offsets_of([([(6, 0)], 0), ([(6, each(-20, -2, 2, 4, 9, 20))], 0)]) == [0, 0]
+  expect offsets_of([([(6, 0), (9, 0)], 0), ([(6, 5), (9, 0)], 0)]) == [0, 0]
+}
+
+test "boat times that were written to the minute are fine-tuned, so that partners agree" {
+  expect offsets_of([([(6, 0)], 59), ([(6, 0)], -59)]) == [-59, -59]
+
+  // Bo's late start doesn't undo that for the others.
+  expect offsets_of([([(6, 0)], 0), ([(6, 20)], 0), ([(6, 0)], 50)]) == [0, 0, 0]
+}
+
+test "a boat time that two outings show to be misread is corrected, by up to 5 minutes" {
+  both: List<(Int, Int)> = [(6, 0), (9, 0)]
+  expect offsets_of([(both, 0), (both, 300)]) == [0, 0]
+  expect offsets_of([(both, 0), (both, 301)]) == [0, 301]
+}
+
+test "a watch that wasn't checked follows the checked one that it dived with most" {
+  with_bo: List<(Int, Int)> = [(6, 20), (9, 0), (14, 0)]
+  expect offsets_of([([(6, 0)], 0), (with_bo, 0), (with_bo, none)]) == [0, 0, 0]
+}

@@ -107,6 +107,25 @@ test "a drift is noted, by limits that can be changed" with scenarios {
   })
 }
 
+test "a partner who goes down late is apart, if boat times show the watches to be right"
+    with scenarios {
+  with_tool(() => {
+    for (name, late) in [("Ann", 0), ("Bo", 20)] {
+      var rows = "time,depth_m,clock\n2027-01-04 07:00,,2027-01-04 07:00\n"
+      for at in 0..=39 {
+        rows.add("2027-01-04 08:{(late + at).zero_pad(2)},{if at < 39 { 20 } else { 0 }},\n")
+      }
+
+      write_file("{name}.csv", rows)
+    }
+
+    printed = run_command("roster.csv Ann.csv Bo.csv").stdout
+    expect printed.contains("08:00  Reef  Bo ") and printed.contains("08:20  Reef  Ann ")
+    expect printed.contains("08:00  Reef  Ann and Bo  20 min, at worst Ann at 20.0 m and Bo at the")
+    expect printed.ends_with("  Ann  on time\n  Bo   on time\n")
+  })
+}
+
 test "a site's name can't control the terminal" with scenarios {
   with_tool(() => {
     write_file("roster.csv", "start,site,divers\n2027-01-04 08:00,R\u{1b}[2J,Ann + B\u{1b}o\n")

@@ -3,7 +3,7 @@ import ./sheet { Sheet }
 import ./units { Depth, DepthUnit, Seconds, Time, minute }
 
 // A person who reads two clocks may be out by this much.
-const reading_error = 5 * minute
+pub const reading_error = 5 * minute
 
 pub data Sample { time: Time, depth: Depth }
 
