@@ -43,6 +43,10 @@ pub fn BoatLog.undated_series(self, guest: Guest) -> List<Size> {
   found
 }
 
+pub fn BoatLog.is_same_device(self, first: Size, second: Size) -> Bool {
+  @trip.series[first].device == @trip.series[second].device
+}
+
 pub fn DatedDive.start(self) -> Time { @dive.start() - @offset }
 pub fn DatedDive.end(self) -> Time { @dive.end() - @offset }
 

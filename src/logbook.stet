@@ -32,11 +32,10 @@ fn start_of(boat_log: BoatLog, entry: Entry) -> Time {
 // longer.
 fn without_copies(boat_log: BoatLog, take dives: List<DatedDive>) -> List<DatedDive> {
   dives.sort_by(dated => (dated.outing is none, -dated.dive.length()))
-  series = boat_log.trip.series
   var kept = List<DatedDive>()
   for dive in dives {
     is_copy = kept.any(other => {
-      other.overlaps(dive) and series[other.series].device != series[dive.series].device
+      other.overlaps(dive) and not boat_log.is_same_device(other.series, dive.series)
     })
 
     if not is_copy { kept.push(dive) }

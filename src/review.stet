@@ -16,7 +16,7 @@ pub fn fast_ascents(boat_log: BoatLog, guest: Guest, limits: Limits) -> List<Asc
   var notes = List<AscentNote>()
   for dated in boat_log.dated_dives(guest) {
     for ascent in ascents.find(dated.dive, limits.ascent_rate) {
-      if notes.any(note => is_same_ascent(note, dated, ascent)) { continue }
+      if notes.any(note => is_same_ascent(boat_log, note, dated, ascent)) { continue }
       notes.push(AscentNote {
         series: dated.series,
         offset: dated.offset,
@@ -38,7 +38,9 @@ pub fn fast_ascents(boat_log: BoatLog, guest: Guest, limits: Limits) -> List<Asc
   notes
 }
 
-fn is_same_ascent(note: AscentNote, dated: DatedDive, ascent: Ascent) -> Bool {
+// One computer never records an ascent twice, though rough clocks can make two seem to overlap.
+fn is_same_ascent(boat_log: BoatLog, note: AscentNote, dated: DatedDive, ascent: Ascent) -> Bool {
+  if boat_log.is_same_device(note.series, dated.series) { return false }
   shift = (note.offset else return false) - dated.offset
   note.ascent.from.time <= ascent.to.time + shift
     and ascent.from.time + shift <= note.ascent.to.time

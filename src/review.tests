@@ -1,4 +1,6 @@
-import ./fixtures { Plunge, record, stretch_of, stretch_with, trip_with_outings }
+import ./fixtures {
+  Plunge, checked_stretch_with, record, stretch_of, stretch_with, trip_with_outings,
+}
 import ./units { day, hour, minute }
 
 const limits = Limits { ascent_rate: 1000, apart: 500, apart_for: 2 * minute }
@@ -51,4 +53,14 @@ test "partners who are both unmatched are a gap too" {
 
   boat_log = BoatLog(trip, 30 * minute)
   expect gap(boat_log, each(0, 1), each(0, 1)) == :no_dive
+}
+
+test "two ascents by one computer are both noted, even if a reset puts them at the same time" {
+  var trip = trip_with_outings([8 * hour])
+  record(edit trip, "Ann", [
+    checked_stretch_with([Plunge { start: 8 * hour, minutes: 4 }], 0),
+    checked_stretch_with([Plunge { start: 8 * hour + minute, depth: 3000, minutes: 4 }], -day),
+  ])
+  notes = fast_ascents(BoatLog(trip, 30 * minute), 0, limits)
+  expect notes.map(note => note.ascent.from.depth) == [1800, 3000]
 }
