@@ -34,6 +34,11 @@ pub fn find(
   })
 }
 
+// Says whether the diver's depth is known at every second from `from` to `to`.
+pub fn is_recorded(dives: [DatedDive], from: Time, to: Time) -> Bool {
+  not dives.any(dated => dated.dive.is_cut_short()) or not track(dives, from, to).has(none)
+}
+
 // A diver's depth at each second. Outside a dive they're at the surface, but once a recording stops
 // at depth, nothing is known until the next one starts.
 fn track(dives: [DatedDive], from: Time, to: Time) -> List<Centimeters?> {

@@ -53,9 +53,7 @@ pub fn drifts(boat_log: BoatLog, outing: Size, limits: Limits) -> List<DriftNote
   var notes = List<DriftNote>()
   for guests in boat_log.trip.roster.outings[outing].partners() {
     (first, second) = (boat_log.dated_dives(guests.0), boat_log.dated_dives(guests.1))
-    (own_start, own_end) = time_on(first, outing) else continue
-    (their_start, their_end) = time_on(second, outing) else continue
-    (from, to) = (min(own_start, their_start), max(own_end, their_end))
+    (from, to) = time_compared(first, second, outing) else continue
     for found in drift.find(first, second, from, to, limits.apart, limits.apart_for) {
       notes.push(DriftNote { guests, drift: found })
     }
@@ -63,6 +61,13 @@ pub fn drifts(boat_log: BoatLog, outing: Size, limits: Limits) -> List<DriftNote
 
   notes.sort_by(note => note.drift.start)
   notes
+}
+
+// Runs from when the first of two divers went down on the outing until the last came up.
+fn time_compared(first: [DatedDive], second: [DatedDive], outing: Size) -> (Time, Time)? {
+  (own_start, own_end) = try time_on(first, outing)
+  (their_start, their_end) = try time_on(second, outing)
+  (min(own_start, their_start), max(own_end, their_end))
 }
 
 fn time_on(dives: [DatedDive], outing: Size) -> (Time, Time)? {
@@ -78,9 +83,18 @@ pub fn gap(boat_log: BoatLog, outing: Size, guest: Guest) -> Gap? {
   partners = boat_log.trip.roster.outings[outing].partners_of(guest)
   if not partners.any(partner => may_have_dived(boat_log, outing, partner)) { return none }
 
-  matched = boat_log.dated_dives(guest).filter(dated => dated.outing == outing)
+  own = boat_log.dated_dives(guest)
+  matched = own.filter(dated => dated.outing == outing)
   last = matched.max_by(dated => dated.end()) else return :no_dive
-  if last.dive.is_cut_short() { :cut_short } else { none }
+  if last.dive.is_cut_short() { return :cut_short }
+
+  // A recording may also stop at depth and start again.
+  for partner in partners {
+    (from, to) = time_compared(own, boat_log.dated_dives(partner), outing) else continue
+    if not drift.is_recorded(own, from, to) { return :cut_short }
+  }
+
+  none
 }
 
 fn may_have_dived(boat_log: BoatLog, outing: Size, guest: Guest) -> Bool {

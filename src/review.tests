@@ -64,3 +64,17 @@ test "two ascents by one computer are both noted, even if a reset puts them at t
   notes = fast_ascents(BoatLog(trip, 30 * minute), 0, limits)
   expect notes.map(note => note.ascent.from.depth) == [1800, 3000]
 }
+
+test "a recording that stops at depth and starts again leaves a gap, unless a backup covers it" {
+  var trip = trip_with_outings([8 * hour])
+  whole = checked_stretch_with([Plunge { start: 8 * hour }], 0)
+  points = List.filled_by(46, at => (at * minute, if at < 45 { 1800 } else { 0 }))
+  var broken = stretch_of(points[..5] + points[20..])
+  broken.checked_offset = -8 * hour
+  record(edit trip, "Ann", [whole])
+  record(edit trip, "Bo", [broken])
+  expect gap(BoatLog(trip, 30 * minute), 0, 1) == :cut_short
+
+  record(edit trip, "Bo (backup)", [whole])
+  expect gap(BoatLog(trip, 30 * minute), 0, 1) is none
+}
