@@ -10,7 +10,7 @@ pub type Break = first_dive | lasted(Seconds) | unknown
 pub type Entry = dived(DatedDive, Break) | missed(outing: Size)
 
 pub fn entries(boat_log: BoatLog, guest: Guest) -> List<Entry> {
-  dives = without_copies(boat_log, boat_log.dated_dives(guest))
+  dives = logged_dives(boat_log, guest)
   var all = dives.map(dive => Entry.dived(dive, :first_dive))
   for at, outing in boat_log.trip.roster.outings {
     if outing.has(guest) and not dives.any(dive => dive.outing == at) { all.push(:missed(at)) }
@@ -30,7 +30,8 @@ fn start_of(boat_log: BoatLog, entry: Entry) -> Time {
 
 // Where two computers recorded the same dive, keeps the one that's on an outing, or else the
 // longer.
-fn without_copies(boat_log: BoatLog, take dives: List<DatedDive>) -> List<DatedDive> {
+pub fn logged_dives(boat_log: BoatLog, guest: Guest) -> List<DatedDive> {
+  var dives = boat_log.dated_dives(guest)
   dives.sort_by(dated => (dated.outing is none, -dated.dive.length()))
   var kept = List<DatedDive>()
   for dive in dives {

@@ -126,6 +126,29 @@ test "a partner who goes down late is apart, if boat times show the watches to b
   })
 }
 
+test "partners who both dive too late for their outing aren't passed over in silence"
+    with scenarios {
+  with_tool(() => {
+    for (name, depth) in [("Ann", 25), ("Bo", 8)] {
+      write_file(
+        "{name}.csv",
+        """
+          time,depth_m,clock
+          2027-01-04 09:00,{depth},2027-01-04 09:00
+          2027-01-04 09:05,{depth},
+          2027-01-04 09:10,0,
+          """,
+      )
+    }
+
+    expect run_command("roster.csv Ann.csv Bo.csv").stdout.contains("""
+      Not compared with their partners
+        2027-01-04 09:00  (not on the roster)  Ann  a dive of 10 min
+        2027-01-04 09:00  (not on the roster)  Bo   a dive of 10 min
+      """)
+  })
+}
+
 test "a site's name can't control the terminal" with scenarios {
   with_tool(() => {
     write_file("roster.csv", "start,site,divers\n2027-01-04 08:00,R\u{1b}[2J,Ann + B\u{1b}o\n")

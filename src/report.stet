@@ -208,6 +208,10 @@ fn gaps_text(boat_log: BoatLog) -> Text {
     }
 
     rows.append(own)
+    for dated in review.unlisted_dives(boat_log, guest) {
+      length = minutes_text(dated.dive.length())
+      rows.push([units.time_text(dated.start()), off_roster, name, "a dive of {length}"])
+    }
   }
 
   section("Not compared with their partners", rows)

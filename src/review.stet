@@ -2,8 +2,9 @@
 import ./ascents { Ascent }
 import ./drift { Drift }
 import ./log { BoatLog, DatedDive }
+import ./logbook
 import ./roster { Guest }
-import ./units { Centimeters, Seconds, Time }
+import ./units { Centimeters, Seconds, Time, day }
 
 // Partners have drifted if their depths differ by more than `apart` for `apart_for` or longer.
 pub data Limits { ascent_rate: Centimeters, apart: Centimeters, apart_for: Seconds }
@@ -100,4 +101,15 @@ pub fn gap(boat_log: BoatLog, outing: Size, guest: Guest) -> Gap? {
 fn may_have_dived(boat_log: BoatLog, outing: Size, guest: Guest) -> Bool {
   time_on(boat_log.dated_dives(guest), outing) is not none
     or boat_log.undated_series(guest).size > 0
+}
+
+// Lists the guest's dives that aren't on the roster, and so have no partners to be compared with,
+// such as a false start or an outing that ran very late. Those of another trip are left out.
+pub fn unlisted_dives(boat_log: BoatLog, guest: Guest) -> List<DatedDive> {
+  shared = boat_log.trip.roster.outings.filter(outing => outing.partners_of(guest).size > 0)
+  logbook.logged_dives(boat_log, guest)
+    .filter(dated => {
+      dated.outing is none and shared.any(outing => (dated.start() - outing.start).abs() <= day)
+    })
+    .sorted_by(dated => dated.start())
 }

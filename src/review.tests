@@ -78,3 +78,22 @@ test "a recording that stops at depth and starts again leaves a gap, unless a ba
   record(edit trip, "Bo (backup)", [whole])
   expect gap(BoatLog(trip, 30 * minute), 0, 1) is none
 }
+
+test "a false start and a very late dive are listed as not compared, but last month's dive isn't" {
+  var trip = trip_with_outings([8 * hour, 11 * hour])
+  plunges = [
+    Plunge { start: -30 * day },
+    Plunge { start: 8 * hour, minutes: 10 },
+    Plunge { start: 8 * hour + 22 * minute },
+    Plunge { start: 12 * hour },
+  ]
+  for device in ["Ann", "Ann (backup)"] {
+    record(edit trip, device, [checked_stretch_with(plunges, hour)])
+  }
+
+  expect unlisted_dives(BoatLog(trip, 30 * minute), 0).map(dated => dated.start())
+    == [8 * hour, 12 * hour]
+
+  for edit outing in trip.roster.outings { outing.teams = [[0], [1, 2]] }
+  expect unlisted_dives(BoatLog(trip, 30 * minute), 0).is_empty()
+}
