@@ -18,21 +18,102 @@ const longest_last_step = 5 * minute
 // The samples from the first one under water to the first one back at the surface, if there is one.
 // Their times are by the watch.
 pub type Dive { pub readonly samples: List<Sample> } where samples.size > 0
-  claim every at in 1..@samples.size { @samples[at - 1].time < @samples[at].time }
+  claim every later in 0..@samples.size {
+    every earlier in 0..later { @samples[earlier].time < @samples[later].time }
+  }
 
 // The positions of a dive's first and last samples under water.
 data Span { first: Size, last: Size }
 
-fn is_under_water(sample: Sample) -> Bool { sample.depth > surface_depth }
+fn is_under_water(sample: Sample) -> Bool {
+  claim result == (sample.depth > 100)
+
+  sample.depth > surface_depth
+}
+
+// Each dive is over before the next begins.
+pub spec fn are_in_order(dives: [Dive]) -> Bool {
+  every later in 0..dives.size {
+    every earlier in 0..later { dives[earlier].end() < dives[later].start() }
+  }
+}
+
+spec fn covers(dive: Dive, sample: Sample) -> Bool { dive.start() <= sample.time <= dive.end() }
+
+// From one position to the other, the diver is never long out of the water.
+spec fn is_unbroken(samples: [Sample], first: Int, last: Int, surfacing: Int) -> Bool {
+  every at, sample in samples {
+    if first < at <= last and is_under_water(sample) {
+      any before in 0..at {
+        first <= before
+          and is_under_water(samples[before])
+          and sample.time - samples[before].time <= surfacing
+      }
+    }
+  }
+}
+
+// The dive is the span's samples as they were recorded, and at most one more, at the surface.
+spec fn is_copy_of(dive: Dive, samples: [Sample], span: Span) -> Bool {
+  span.first <= span.last < samples.size
+    and span.last < span.first + dive.samples.size <= min(span.last + 2, samples.size)
+    and every at, sample in dive.samples {
+      sample == samples[span.first + at]
+        and (span.first + at <= span.last or not is_under_water(sample))
+    }
+}
 
 // A dive ends when its diver isn't seen under water for longer than `surfacing`. Many computers
 // record nothing at the surface, so a gap in the recording counts too.
 pub fn cut(stretch: Stretch, surfacing: Seconds) -> List<Dive> {
+  claim are_in_order(result)
+
+  // Each dive is a part of the recording that begins under water and has no long surfacing in it.
+  claim every dive in result {
+    is_under_water(dive.samples[0]) and any span: Span {
+      is_copy_of(dive, stretch.samples, span)
+        and is_unbroken(stretch.samples, span.first, span.last, surfacing)
+    }
+  }
+
+  // A brief surfacing never ends a dive, or begins one.
+  claim every dive in result {
+    every a in stretch.samples {
+      every b in stretch.samples {
+        if is_under_water(a) and is_under_water(b) and 0 < b.time - a.time <= surfacing {
+          covers(dive, a) == covers(dive, b)
+        }
+      }
+    }
+  }
+
+  // Whatever reaches 3 m, or lasts for 3 minutes, is in a dive.
+  claim every sample in stretch.samples {
+    if sample.depth >= 300 {
+      any dive in result { covers(dive, sample) }
+    }
+  }
+
+  claim every first, a in stretch.samples {
+    every last, b in stretch.samples {
+      if is_under_water(a)
+          and is_under_water(b)
+          and b.time - a.time >= 180
+          and is_unbroken(stretch.samples, first, last, surfacing) {
+        any dive in result { covers(dive, a) and covers(dive, b) }
+      }
+    }
+  }
+
   dives = find_spans(stretch.samples, surfacing).map(span => dive_in(stretch, span))
   dives.filter(dive => dive.max_depth() >= dip_depth or dive.length() >= dip_length)
 }
 
 fn find_spans(samples: [Sample], surfacing: Seconds) -> List<Span> {
+  proved require every later in 0..samples.size {
+    every earlier in 0..later { samples[earlier].time < samples[later].time }
+  }
+
   // Each span begins and ends under water.
   claim every span in result {
     span.first <= span.last < samples.size
@@ -48,10 +129,15 @@ fn find_spans(samples: [Sample], surfacing: Seconds) -> List<Span> {
   }
 
   // Spans don't overlap, and a brief surfacing never splits one.
-  claim every at in 1..result.size {
-    result[at - 1].last < result[at].first
-      and samples[result[at].first].time - samples[result[at - 1].last].time > surfacing
+  claim every later in 0..result.size {
+    every earlier in 0..later {
+      result[earlier].last < result[later].first
+        and samples[result[later].first].time - samples[result[earlier].last].time > surfacing
+    }
   }
+
+  // A long surfacing always does.
+  claim every span in result { is_unbroken(samples, span.first, span.last, surfacing) }
 
   var spans = List<Span>()
   for at, sample in samples {
@@ -67,6 +153,9 @@ fn find_spans(samples: [Sample], surfacing: Seconds) -> List<Span> {
 }
 
 fn dive_in(stretch: Stretch, span: Span) -> Dive {
+  require span.first <= span.last < stretch.samples.size
+  claim is_copy_of(result, stretch.samples, span)
+
   samples = stretch.samples
   var kept = copy samples[span.first..span.last + 1]
   if samples.get(span.last + 1) is some(next)
@@ -83,6 +172,9 @@ pub fn Dive.end(self) -> Time { @samples[@samples.size - 1].time }
 pub fn Dive.length(self) -> Seconds { @end() - @start() }
 
 pub fn Dive.max_depth(self) -> Depth {
+  claim every sample in @samples { sample.depth <= result }
+  claim any sample in @samples { sample.depth == result }
+
   @samples.map(sample => sample.depth).max() else panic("a dive has a sample")
 }
 

@@ -13,7 +13,9 @@ pub type Stretch {
   // How far the watch is ahead of the boat's clock, if somebody compared them.
   pub checked_offset: Seconds? = none,
 }
-  claim every at in 1..@samples.size { @samples[at - 1].time < @samples[at].time }
+  claim every later in 0..@samples.size {
+    every earlier in 0..later { @samples[earlier].time < @samples[later].time }
+  }
 
 // Returns false if the sample can't come next. Exports often repeat a row, which does no harm.
 pub fn Stretch.add(edit self, sample: Sample) -> Bool {
