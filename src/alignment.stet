@@ -1,6 +1,6 @@
 // The ways of laying a series of dives over a guest's schedule. Each comes from one clock offset,
 // and not from counting dives off against outings, so a skipped outing leaves a gap.
-import ./dives { Dive }
+import ./dives { Dive, are_in_order }
 import ./schedule { Schedule }
 import ./units { Seconds }
 
@@ -17,17 +17,15 @@ pub type Alignment { pub readonly offset: Seconds, pub readonly pairs: List<Pair
     }
   }
 
-spec fn is_in_order(dives: [Dive]) -> Bool {
-  every at in 1..dives.size { dives[at - 1].samples[0].time <= dives[at].samples[0].time }
-}
-
 spec fn is_filled(pairs: [Pair], outing: Size) -> Bool {
   any pair in pairs { pair.outing == outing }
 }
 
 // Pairs each dive with the outing whose window it starts in. If several start in one window, as
-// after a false start, the longest gets it. The dives have to be in order.
+// after a false start, the longest gets it.
 pub fn at_offset(dives: [Dive], schedule: Schedule, offset: Seconds) -> Alignment {
+  proved require are_in_order(dives)
+
   // The one offset puts every paired dive in its own outing's window, and in no other's.
   claim result.offset == offset
   claim every pair in result.pairs {
@@ -43,11 +41,9 @@ pub fn at_offset(dives: [Dive], schedule: Schedule, offset: Seconds) -> Alignmen
   }
 
   // An outing is left empty only if no dive starts in its window.
-  claim if is_in_order(dives) {
-    every dive in dives {
-      every window in schedule.windows {
-        if window.holds(dive.start() - offset) { is_filled(result.pairs, window.outing) }
-      }
+  claim every dive in dives {
+    every window in schedule.windows {
+      if window.holds(dive.start() - offset) { is_filled(result.pairs, window.outing) }
     }
   }
 
@@ -58,7 +54,7 @@ pub fn at_offset(dives: [Dive], schedule: Schedule, offset: Seconds) -> Alignmen
       pair.dive < at and (next == windows.size or pair.outing <= windows[next].outing)
     }
 
-    invariant if is_in_order(dives) and at < dives.size {
+    invariant if at < dives.size {
       every window in windows[..next] { window.to < dives[at].start() - offset }
     }
 
@@ -80,6 +76,8 @@ pub fn at_offset(dives: [Dive], schedule: Schedule, offset: Seconds) -> Alignmen
 // Lists every alignment worth considering. Any offset can be lowered until one of its dives is at
 // the very end of its window, without losing a pair, so only those offsets are tried.
 pub fn candidates(dives: [Dive], schedule: Schedule) -> List<Alignment> {
+  proved require are_in_order(dives)
+
   var offsets = dives.flat_map(dive => schedule.windows.map(window => dive.start() - window.to))
   offsets.sort()
   offsets.dedup()

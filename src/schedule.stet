@@ -16,16 +16,47 @@ pub type Schedule { pub readonly windows: List<Window> }
     }
   }
 
+// The time is within the leeway of this outing of the guest's, and nearer to it than to any other.
+pub spec fn is_due(outings: [Outing], guest: Int, leeway: Int, at: Int, time: Int) -> Bool {
+  0 <= at < outings.size
+    and is_listed(outings[at], guest)
+    and (time - outings[at].start).abs() <= leeway
+    and every other, outing in outings {
+      if other != at and is_listed(outing, guest) {
+        (time - outings[at].start).abs() < (time - outing.start).abs()
+      }
+    }
+}
+
+pub spec fn is_listed(outing: Outing, guest: Int) -> Bool {
+  any team in outing.teams {
+    any member in team { member == guest }
+  }
+}
+
 // Each of the guest's outings gets the times within `leeway` of its start. Where two outings are
 // close together, they meet halfway.
 pub fn Schedule.new(outings: [Outing], guest: Guest, leeway: Seconds) -> Schedule {
   require leeway >= 0
   claim every window in result.windows {
     window.outing < outings.size
-      and outings[window.outing].has(guest)
+      and is_listed(outings[window.outing], guest)
       and window.from >= outings[window.outing].start - leeway
       and window.to <= outings[window.outing].start + leeway
       and window.holds(outings[window.outing].start)
+  }
+
+  // No outing of the guest's is left out, and no window is narrower than it has to be.
+  claim every at, outing in outings {
+    if is_listed(outing, guest) {
+      any window in result.windows { window.outing == at }
+    }
+  }
+
+  claim every window in result.windows {
+    every time: Int {
+      if is_due(outings, guest, leeway, window.outing, time) { window.holds(time) }
+    }
   }
 
   var windows = List<Window>()

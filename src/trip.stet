@@ -5,13 +5,14 @@ import ./roster { Guest, Roster }
 import ./units { Seconds }
 
 // The dives that one device recorded between two resets. It's this that gets a clock offset.
-pub data Series {
-  device: Text,
-  guest: Guest,
-  resets_before: Size,
-  dives: List<Dive>,
-  checked_offset: Seconds?,
+pub type Series {
+  pub readonly device: Text,
+  pub readonly guest: Guest,
+  pub readonly resets_before: Size,
+  pub readonly dives: List<Dive>,
+  pub readonly checked_offset: Seconds?,
 }
+  claim dives.are_in_order(@dives)
 
 // A device's series are next to each other, in the order they were recorded.
 pub data Trip { roster: Roster, series: List<Series> = [] }
@@ -22,6 +23,22 @@ pub table DeviceError | message: Str {
 }
 
 pub fn Trip.add_device(edit self, device: Str, stretches: [Stretch], surfacing: Seconds) {
+  // Each stretch becomes one series of the device's owner, with all its dives and its boat time.
+  claim if succeeds {
+    @series.size == (old @series).size + stretches.size and every at, stretch in stretches {
+      any series in @series {
+        series.device == device
+          and series.guest == @roster.find_owner(device)
+          and series.resets_before == at
+          and series.dives == dives.cut(stretch, surfacing)
+          and series.checked_offset == stretch.checked_offset
+      }
+    }
+  }
+
+  // Other devices' series are kept.
+  claim every series in old @series { @series.has(series) }
+
   guest = @roster.find_owner(device) else fail DeviceError.unknown_guest
   if @series.any(series => series.device == device) { fail DeviceError.repeated }
 
