@@ -54,6 +54,10 @@ pub fn Candidate.is_convincing(self, candidates: [Candidate], lead: Lead) -> Boo
 
 // Returns the best of the candidates, which comes first, and those that it doesn't hold against.
 pub fn contenders(ranked: [Candidate], lead: Lead) -> List<Alignment> {
+  claim every story in result {
+    any candidate in ranked { candidate.alignment == story }
+  }
+
   best = ranked[0]
   rivals = ranked.filter(rival => not best.holds_against(rival, lead))
   [best.alignment] + rivals.map(rival => rival.alignment)

@@ -21,6 +21,7 @@ pub type Doubt =
 // Each list has an item for each of the trip's series.
 type Matcher {
   trip: read Trip,
+  leeway: Seconds,
   schedules: List<Schedule>,
   options: List<List<Alignment>>,
   shapes: List<List<Shape>>,
@@ -28,9 +29,44 @@ type Matcher {
   held: List<Alignment?>,    // The match so far.
   withdrawn: List<Doubt?>,   // Why a match was taken back. That series isn't tried again.
 }
+  claim @options.size == @trip.series.size and @held.size == @trip.series.size
+  claim every at, options in @options {
+    every option in options { is_fit(@trip, @leeway, at, option) }
+  }
+
+  claim every at, withdrawn in @withdrawn {
+    if withdrawn is some(doubt) { is_sound(@trip, @leeway, at, :unmatched(doubt)) }
+  }
+
+  claim every at, held in @held {
+    if held is some(chosen) { is_fit(@trip, @leeway, at, chosen) }
+  }
+
+// The alignment lays the series's own dives on its own guest's outings, at its boat time if it has
+// one.
+spec fn is_fit(trip: Trip, leeway: Int, at: Int, chosen: Alignment) -> Bool {
+  series = trip.series.get(at) else return false
+  chosen.is_layout(series.dives, trip.roster.outings, series.guest, leeway)
+    and (series.checked_offset else chosen.offset) == chosen.offset
+}
+
+spec fn is_sound(trip: Trip, leeway: Int, at: Int, outcome: Outcome) -> Bool {
+  match outcome {
+    :matched(chosen) => is_fit(trip, leeway, at, chosen)
+    :unmatched(:ambiguous(several)) => every story in several { is_fit(trip, leeway, at, story) }
+    :unmatched(_) => true
+  }
+}
+
+pub spec fn are_sound(trip: Trip, leeway: Int, outcomes: [Outcome]) -> Bool {
+  outcomes.size == trip.series.size
+    and every at, outcome in outcomes { is_sound(trip, leeway, at, outcome) }
+}
 
 // Returns an outcome for each of the trip's series.
 pub fn match_trip(trip: Trip, leeway: Seconds) -> List<Outcome> {
+  claim are_sound(trip, leeway, result)
+
   var matcher = Matcher(trip, leeway)
   outcomes = matcher.settle()
 
@@ -50,12 +86,28 @@ pub fn match_trip(trip: Trip, leeway: Seconds) -> List<Outcome> {
 }
 
 fn Matcher.new(trip: Trip, leeway: Seconds) -> Matcher {
+  claim result.trip == trip and result.leeway == leeway
+
   schedules = trip.series.map(series => Schedule(trip.roster.outings, series.guest, leeway))
   count = trip.series.size
   options = List.filled_by(count, at => options_for(trip.series[at], schedules[at]))
+  prove every at, series in trip.series {
+    every option in options[at] { is_fit(trip, leeway, at, option) }
+  } by {
+    alignment.following_is_layout(
+      option,
+      series.dives,
+      schedules[at],
+      trip.roster.outings,
+      series.guest,
+      leeway,
+    )
+  }
+
   leftovers = List.filled_by(count, at => trip.series[at].dives.size - most_pairs(options[at]))
   var matcher = Matcher {
     trip,
+    leeway,
     schedules,
     options,
     shapes: trip.series.map(series => series.dives.map(dive => Shape(dive))),
@@ -74,6 +126,8 @@ fn most_pairs(options: [Alignment]) -> Int { options.map(option => option.pairs.
 // withdraws a series for good. The match of the `supposed` series isn't questioned, but goes if any
 // is withdrawn.
 fn Matcher.settle(edit self, supposed: Size? = none) -> List<Outcome> {
+  claim are_sound(@trip, @leeway, result)
+
   loop {
     outcomes = List.filled_by(@held.size, at => {
       if supposed == at and @held[at] is some(story) { Outcome.matched(story) } else { @judge(at) }
@@ -86,6 +140,8 @@ fn Matcher.settle(edit self, supposed: Size? = none) -> List<Outcome> {
 // Where no guest's timing is enough, everyone's together may be. This supposes each story of the
 // longest series in turn, and lets the others follow it. It succeeds if exactly one then stands up.
 fn Matcher.try_each_story(edit self) -> List<Outcome>? {
+  claim if result is some(outcomes) { are_sound(@trip, @leeway, outcomes) }
+
   first = try @options.find_max_by(options => most_pairs(options))
   @forget()
   contenders = match @judge(first) {
@@ -119,6 +175,11 @@ fn Matcher.forget(edit self) {
 }
 
 fn options_for(series: Series, schedule: Schedule) -> List<Alignment> {
+  claim every option in result {
+    option.follows(series.dives, schedule)
+      and (series.checked_offset else option.offset) == option.offset
+  }
+
   if series.dives.is_empty() { return [] }
   offset = series.checked_offset else return alignment.candidates(series.dives, schedule)
   [alignment.at_offset(series.dives, schedule, offset)]
@@ -130,6 +191,8 @@ pub fn Outcome.alignment(self) -> Alignment? {
 
 // Returns false if the round changed nothing.
 fn Matcher.adopt(edit self, outcomes: [Outcome]) -> Bool {
+  proved require are_sound(@trip, @leeway, outcomes)
+
   var has_withdrawn = false
   for at, outcome in outcomes {
     if @held[at] is not none and outcome is :unmatched(doubt) {
@@ -159,6 +222,8 @@ fn Matcher.start_again(edit self) {
 }
 
 fn Matcher.judge(self, at: Size) -> Outcome {
+  claim is_sound(@trip, @leeway, at, result)
+
   if @withdrawn[at] is some(doubt) { return :unmatched(doubt) }
   if @options[at].is_empty() { return :unmatched(:no_dives) }
   if @trip.series[at].checked_offset is not none {
@@ -186,6 +251,8 @@ fn Matcher.judge(self, at: Size) -> Outcome {
 // Puts the best first. Of those that tell the same story, that's the one with most time under
 // water.
 fn Matcher.rank(self, at: Size, room: Room) -> List<Candidate> {
+  claim every candidate in result { @options[at].has(candidate.alignment) }
+
   dives = @trip.series[at].dives
   siblings = @trip.siblings(at)
   nearest = @nearest_mismatches(at)

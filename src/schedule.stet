@@ -5,7 +5,7 @@ import ./units { Seconds, Time }
 // The outing is a position in the roster's outings. Both ends are part of the window.
 pub data Window { outing: Size, from: Time, to: Time }
 
-pub fn Window.holds(self, time: Time) -> Bool { @from <= time <= @to }
+pub spec fn Window.holds(self, time: Int) -> Bool { @from <= time <= @to }
 
 pub type Schedule { pub readonly windows: List<Window> }
   // The windows are in the roster's order, and no moment is in two of them.
@@ -34,11 +34,8 @@ pub spec fn is_listed(outing: Outing, guest: Int) -> Bool {
   }
 }
 
-// Each of the guest's outings gets the times within `leeway` of its start. Where two outings are
-// close together, they meet halfway.
-pub fn Schedule.new(outings: [Outing], guest: Guest, leeway: Seconds) -> Schedule {
-  require leeway >= 0
-  claim every window in result.windows {
+pub spec fn Schedule.is_for(self, outings: [Outing], guest: Int, leeway: Int) -> Bool {
+  is_narrow = every window in @windows {
     window.outing < outings.size
       and is_listed(outings[window.outing], guest)
       and window.from >= outings[window.outing].start - leeway
@@ -46,18 +43,34 @@ pub fn Schedule.new(outings: [Outing], guest: Guest, leeway: Seconds) -> Schedul
       and window.holds(outings[window.outing].start)
   }
 
-  // No outing of the guest's is left out, and no window is narrower than it has to be.
-  claim every at, outing in outings {
+  is_complete = every at, outing in outings {
     if is_listed(outing, guest) {
-      any window in result.windows { window.outing == at }
+      any window in @windows { window.outing == at }
     }
   }
 
-  claim every window in result.windows {
-    every time: Int {
-      if is_due(outings, guest, leeway, window.outing, time) { window.holds(time) }
+  // A window is narrower than the leeway only where another of the guest's outings is as near.
+  is_narrow and is_complete and every window in @windows {
+    start = outings[window.outing].start
+    reaches_back = window.from == start - leeway or any other in outings {
+      is_listed(other, guest)
+        and other.start < start
+        and 2 * (window.from - 1) <= other.start + start
     }
+
+    reaches_on = window.to == start + leeway or any other in outings {
+      is_listed(other, guest) and other.start > start and 2 * (window.to + 1) >= other.start + start
+    }
+
+    reaches_back and reaches_on
   }
+}
+
+// Each of the guest's outings gets the times within `leeway` of its start. Where two outings are
+// close together, they meet halfway.
+pub fn Schedule.new(outings: [Outing], guest: Guest, leeway: Seconds) -> Schedule {
+  require leeway >= 0
+  claim result.is_for(outings, guest, leeway)
 
   var windows = List<Window>()
   for at, outing in outings {
