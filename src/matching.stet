@@ -63,9 +63,34 @@ pub spec fn are_sound(trip: Trip, leeway: Int, outcomes: [Outcome]) -> Bool {
     and every at, outcome in outcomes { is_sound(trip, leeway, at, outcome) }
 }
 
+// Dives before a reset are never on later outings than dives after it.
+spec fn are_in_order(trip: Trip, outcomes: [Outcome]) -> Bool {
+  outcomes.size == trip.series.size and every later in 0..outcomes.size {
+    every earlier in 0..later {
+      if trip.series[earlier].device == trip.series[later].device
+          and outcomes[earlier] is :matched(a)
+          and outcomes[later] is :matched(b) {
+        order.precedes(a, b)
+      }
+    }
+  }
+}
+
+// This alignment of a series is in order with the matches of its device's earlier series.
+spec fn Matcher.follows_earlier(self, at: Int, option: Alignment) -> Bool {
+  every other, held in @held {
+    if other < at < @held.size
+        and @trip.series[other].device == @trip.series[at].device
+        and held is some(earlier) {
+      order.precedes(earlier, option)
+    }
+  }
+}
+
 // Returns an outcome for each of the trip's series.
 pub fn match_trip(trip: Trip, leeway: Seconds) -> List<Outcome> {
   claim are_sound(trip, leeway, result)
+  claim are_in_order(trip, result)
 
   var matcher = Matcher(trip, leeway)
   outcomes = matcher.settle()
@@ -127,6 +152,7 @@ fn most_pairs(options: [Alignment]) -> Int { options.map(option => option.pairs.
 // is withdrawn.
 fn Matcher.settle(edit self, supposed: Size? = none) -> List<Outcome> {
   claim are_sound(@trip, @leeway, result)
+  claim if supposed is none { are_in_order(@trip, result) }
 
   loop {
     outcomes = List.filled_by(@held.size, at => {
@@ -140,7 +166,9 @@ fn Matcher.settle(edit self, supposed: Size? = none) -> List<Outcome> {
 // Where no guest's timing is enough, everyone's together may be. This supposes each story of the
 // longest series in turn, and lets the others follow it. It succeeds if exactly one then stands up.
 fn Matcher.try_each_story(edit self) -> List<Outcome>? {
-  claim if result is some(outcomes) { are_sound(@trip, @leeway, outcomes) }
+  claim if result is some(outcomes) {
+    are_sound(@trip, @leeway, outcomes) and are_in_order(@trip, outcomes)
+  }
 
   first = try @options.find_max_by(options => most_pairs(options))
   @forget()
@@ -192,6 +220,7 @@ pub fn Outcome.alignment(self) -> Alignment? {
 // Returns false if the round changed nothing.
 fn Matcher.adopt(edit self, outcomes: [Outcome]) -> Bool {
   proved require are_sound(@trip, @leeway, outcomes)
+  claim result or every at, outcome in outcomes { (old @held)[at] == outcome.alignment() }
 
   var has_withdrawn = false
   for at, outcome in outcomes {
@@ -223,6 +252,7 @@ fn Matcher.start_again(edit self) {
 
 fn Matcher.judge(self, at: Size) -> Outcome {
   claim is_sound(@trip, @leeway, at, result)
+  claim if result is :matched(chosen) { @follows_earlier(at, chosen) }
 
   if @withdrawn[at] is some(doubt) { return :unmatched(doubt) }
   if @options[at].is_empty() { return :unmatched(:no_dives) }
@@ -252,6 +282,9 @@ fn Matcher.judge(self, at: Size) -> Outcome {
 // water.
 fn Matcher.rank(self, at: Size, room: Room) -> List<Candidate> {
   claim every candidate in result { @options[at].has(candidate.alignment) }
+  claim every candidate in result {
+    candidate.total == 0 or @follows_earlier(at, candidate.alignment)
+  }
 
   dives = @trip.series[at].dives
   siblings = @trip.siblings(at)

@@ -2,10 +2,14 @@
 // before it. The two sides may share one outing, since a computer can reset in the water.
 import ./alignment { Alignment }
 
-pub fn is_in_order(earlier: Alignment, later: Alignment) -> Bool {
-  claim result == every a in earlier.pairs {
+pub spec fn precedes(earlier: Alignment, later: Alignment) -> Bool {
+  every a in earlier.pairs {
     every b in later.pairs { a.outing <= b.outing }
   }
+}
+
+pub fn is_in_order(earlier: Alignment, later: Alignment) -> Bool {
+  claim result == precedes(earlier, later)
 
   last = earlier.pairs.last() else return true
   first = later.pairs.first() else return true
@@ -44,6 +48,8 @@ pub fn Room.total_with(self, alignment: Alignment) -> Int {
 
 // The most outings that the device can fill if the series is left unmatched.
 pub fn Room.total_without(self) -> Int {
+  claim result >= 0
+
   var most = 0
   for count, filled in @before { most = max(most, filled + @after[@after.size - 1 - count]) }
   most

@@ -17,6 +17,15 @@ pub type Series {
 // A device's series are next to each other, in the order they were recorded.
 pub data Trip { roster: Roster, series: List<Series> = [] }
 
+spec fn are_as_recorded(series: [Series]) -> Bool {
+  every later in 0..series.size {
+    every earlier in 0..later {
+      (a, b) = (series[earlier], series[later])
+      if a.device == b.device { a.guest == b.guest and a.resets_before < b.resets_before }
+    }
+  }
+}
+
 pub table DeviceError | message: Str {
   unknown_guest       | "no guest on the roster has this file's name"
   repeated            | "another recording has the same name"
@@ -38,6 +47,7 @@ pub fn Trip.add_device(edit self, device: Str, stretches: [Stretch], surfacing: 
 
   // Other devices' series are kept.
   claim every series in old @series { @series.has(series) }
+  claim if are_as_recorded(old @series) { are_as_recorded(@series) }
 
   guest = @roster.find_owner(device) else fail DeviceError.unknown_guest
   if @series.any(series => series.device == device) { fail DeviceError.repeated }
@@ -58,6 +68,11 @@ pub fn Trip.add_device(edit self, device: Str, stretches: [Stretch], surfacing: 
 
 // The positions of the other series that the same device recorded.
 pub fn Trip.siblings(self, at: Size) -> List<Size> {
+  require at < @series.size
+  claim every other, series in @series {
+    result.has(other) == (other != at and series.device == @series[at].device)
+  }
+
   var found = List<Size>()
   for other, series in @series {
     if other != at and series.device == @series[at].device { found.push(other) }
