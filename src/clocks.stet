@@ -16,13 +16,62 @@ const rounding_error = 2 * minute - 1
 // By the dive that they shared on this outing, a series's watch is this far ahead of the other's.
 data Link { other: Size, outing: Size, ahead: Seconds }
 
+spec fn is_matched(matches: [Alignment?], at: Int) -> Bool {
+  0 <= at < matches.size and matches[at] is not none
+}
+
+// If the series has a boat time, the offset is within `error` of what that says.
+pub spec fn is_near_boat_time(trip: Trip, at: Int, offset: Int, error: Int) -> Bool {
+  series = trip.series.get(at) else return false
+  (offset - (series.checked_offset else offset)).abs() <= error
+}
+
+// Some watch with a boat time is on two outings, which it takes to show that time to be misread.
+spec fn may_be_misread(trip: Trip, matches: [Alignment?]) -> Bool {
+  any at, series in trip.series {
+    series.checked_offset is not none
+      and matches.get(at) is some(some(chosen))
+      and chosen.pairs.size > 1
+  }
+}
+
+spec fn most_error(trip: Trip, matches: [Alignment?]) -> Int {
+  if may_be_misread(trip, matches) { 300 } else { 119 }
+}
+
+// Each link is between two matched series, on an outing of the first's.
+spec fn are_own_links(matches: [Alignment?], at: Int, links: [Link]) -> Bool {
+  every link in links {
+    is_matched(matches, link.other)
+      and matches.get(at) is some(some(chosen))
+      and any pair in chosen.pairs { pair.outing == link.outing }
+  }
+}
+
 // Returns how far each series's watch is ahead of the boat's clock, or none if it isn't matched.
 pub fn offsets(trip: Trip, matches: [Alignment?]) -> List<Seconds?> {
+  require matches.size == trip.series.size
+  claim result.size == matches.size
+  claim every at, chosen in matches { (result[at] is none) == (chosen is none) }
+  claim every at, found in result {
+    if found is some(offset) {
+      is_near_boat_time(trip, at, offset, most_error(trip, matches))
+    }
+  }
+
   links = List.filled_by(matches.size, at => links_of(trip, matches, at))
   var found: List<Seconds?> = List.filled(matches.size, none)
   for at, chosen in matches {
+    invariant every done in 0..at { matches[done] is none or found[done] is not none }
+
     if chosen is none or found[at] is not none { continue }
-    for member, offset in group_offsets(trip, matches, links, at) { found[member] = offset }
+    group = group_offsets(trip, matches, links, at)
+    for position, (member, offset) in group {
+      invariant every done in 0..at { matches[done] is none or found[done] is not none }
+      invariant every done in 0..position { found[group[done].0] is not none }
+
+      found[member] = offset
+    }
   }
 
   found
@@ -34,35 +83,67 @@ fn group_offsets(
   matches: [Alignment?],
   links: [List<Link>],
   first: Size,
-) -> Map<Size, Seconds> {
+) -> List<(Size, Seconds)> {
+  proved require matches.size == trip.series.size
+  proved require is_matched(matches, first) and links.size == matches.size
+  proved require every at, own in links { are_own_links(matches, at, own) }
+  claim any found in result { found.0 == first }
+  claim every (member, offset) in result {
+    is_matched(matches, member)
+      and is_near_boat_time(trip, member, offset, most_error(trip, matches))
+  }
+
   group = spread(Map.of_pairs([(first, 0)]), links)
   shift = group_offset(trip, matches, group)
   seems_misread = group.any((member, _) => has_misread_check(trip, member, links[member]))
   tolerance = if seems_misread { reading_error } else { rounding_error }
 
-  var offsets = Map<Size, Seconds>(), checked = Map<Size, Seconds>(), is_overruled = false
+  prove tolerance <= most_error(trip, matches)
+  prove every member, _ in group { is_matched(matches, member) }
+
+  var checked = Map<Size, Seconds>(), is_overruled = false
   for member, ahead in group {
-    offsets[member] = shift + ahead
+    invariant every done, its_ahead in group {
+      if not _rest.has(done)
+          and trip.series.get(done) is some(series)
+          and series.checked_offset is some(time) {
+        checked.get(done) is some(kept)
+          and (kept - time).abs() <= tolerance
+          and (is_overruled or kept == shift + its_ahead)
+      }
+    }
+
     written = trip.series[member].checked_offset else continue
     is_near = (shift + ahead - written).abs() <= tolerance
     checked[member] = if is_near { shift + ahead } else { written }
     if not is_near { is_overruled = true }
   }
 
+  if not is_overruled { return group.map((member, ahead) => (member, shift + ahead)) }
+
   // The watches that weren't checked follow the ones that were.
-  if is_overruled { spread(checked, links) } else { offsets }
+  followed = spread(checked, links)
+  group.map(
+    (member, _) => (member, followed.get(member) else panic("every link has one that leads back"))
+  )
 }
 
 // Says whether a watch's boat time is a few minutes out from another's by the profiles of several
 // outings. On one outing, that may be just a late start.
 fn has_misread_check(trip: Trip, at: Size, links: [Link]) -> Bool {
+  claim if result {
+    trip.series[at].checked_offset is not none and any a in links {
+      any b in links { a.outing != b.outing }
+    }
+  }
+
   own = trip.series[at].checked_offset else return false
   outings = links.filter_map(link => {
     error = (link.ahead - (own - (try trip.series[link.other].checked_offset))).abs()
     if rounding_error < error <= reading_error { link.outing } else { none }
   })
 
-  Set.of(outings).size > 1
+  outings.any(outing => outing != outings[0])
 }
 
 // The offset that has the typical dive starting on time.
@@ -76,6 +157,8 @@ fn leads_on_roster(trip: Trip, series: Series, chosen: Alignment) -> List<Second
 
 // Links a series to its guest's partners' devices, and to the guest's own other devices.
 fn links_of(trip: Trip, matches: [Alignment?], at: Size) -> List<Link> {
+  claim are_own_links(matches, at, result)
+
   own = trip.series[at]
   var links = List<Link>()
   for pair in (matches[at] else return []).pairs {
@@ -97,6 +180,11 @@ fn links_of(trip: Trip, matches: [Alignment?], at: Size) -> List<Link> {
 // Given how far some watches are ahead of one clock, adds the series that links lead to from them.
 // The best linked joins next, and the median keeps one odd dive from moving a clock.
 fn spread(take known: Map<Size, Seconds>, links: [List<Link>]) -> Map<Size, Seconds> {
+  claim every member, ahead in old known { result.get(member) == ahead }
+  claim every member, _ in result {
+    (old known).has(member) or (member < links.size and links[member].size > 0)
+  }
+
   var group = known
   loop {
     estimates = List.filled_by(links.size, at => {

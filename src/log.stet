@@ -7,12 +7,27 @@ import ./trip { Trip }
 import ./units { Seconds, Time }
 
 // There's an outcome and an offset for each of the trip's series. An unmatched one has no offset.
-pub data BoatLog { trip: Trip, outcomes: List<Outcome>, offsets: List<Seconds?> }
+pub type BoatLog {
+  pub readonly trip: Trip,
+  pub readonly outcomes: List<Outcome>,
+  pub readonly offsets: List<Seconds?>,
+}
+  claim @outcomes.size == @trip.series.size and @offsets.size == @trip.series.size
+  claim every at, outcome in @outcomes { (outcome is :matched(_)) == (@offsets[at] is not none) }
+
+  // Profiles never take a watch more than 5 minutes from its boat time.
+  claim every at, found in @offsets {
+    if found is some(offset) { clocks.is_near_boat_time(@trip, at, offset, 300) }
+  }
 
 // A dive whose time on the boat's clock is known, though it may not be on the roster.
 pub data DatedDive { dive: read Dive, series: Size, offset: Seconds, outing: Size? }
 
 pub fn BoatLog.new(take trip: Trip, leeway: Seconds) -> BoatLog {
+  claim result.trip == old trip
+  claim matching.are_sound(result.trip, leeway, result.outcomes)
+  claim matching.are_in_order(result.trip, result.outcomes)
+
   outcomes = matching.match_trip(trip, leeway)
   offsets = clocks.offsets(trip, outcomes.map(outcome => outcome.alignment()))
   BoatLog { trip, outcomes, offsets }

@@ -64,7 +64,7 @@ pub spec fn are_sound(trip: Trip, leeway: Int, outcomes: [Outcome]) -> Bool {
 }
 
 // Dives before a reset are never on later outings than dives after it.
-spec fn are_in_order(trip: Trip, outcomes: [Outcome]) -> Bool {
+pub spec fn are_in_order(trip: Trip, outcomes: [Outcome]) -> Bool {
   outcomes.size == trip.series.size and every later in 0..outcomes.size {
     every earlier in 0..later {
       if trip.series[earlier].device == trip.series[later].device
