@@ -33,8 +33,43 @@ pub fn BoatLog.new(take trip: Trip, leeway: Seconds) -> BoatLog {
   BoatLog { trip, outcomes, offsets }
 }
 
+// The dive is this series's, with the series's one offset, and on the outing that it was matched
+// to.
+pub spec fn BoatLog.is_dive_at(self, dated: DatedDive, position: Int) -> Bool {
+  series = @trip.series.get(dated.series) else return false
+  :matched(chosen) = @outcomes[dated.series] else return false
+  0 <= position < series.dives.size
+    and series.dives[position] == dated.dive
+    and @offsets[dated.series] == dated.offset
+    and match dated.outing {
+      some(outing) => any pair in chosen.pairs { pair.dive == position and pair.outing == outing }
+      none => every pair in chosen.pairs { pair.dive != position }
+    }
+}
+
+pub spec fn BoatLog.is_dive_of(self, guest: Int, dated: DatedDive) -> Bool {
+  @trip.series.get(dated.series) is some(series)
+    and series.guest == guest
+    and any position in 0..series.dives.size { @is_dive_at(dated, position) }
+}
+
+// These are all of the guest's dives that have an offset, and no others.
+pub spec fn BoatLog.are_dated_dives(self, guest: Int, dives: [DatedDive]) -> Bool {
+  are_own = every dated in dives { @is_dive_of(guest, dated) }
+
+  are_own and every at, series in @trip.series {
+    if series.guest == guest and @offsets[at] is not none {
+      every position in 0..series.dives.size {
+        any dated in dives { dated.series == at and @is_dive_at(dated, position) }
+      }
+    }
+  }
+}
+
 // Lists the dives from all of the guest's devices, so a dive with two computers is here twice.
 pub fn BoatLog.dated_dives(self, guest: Guest) -> List<DatedDive> {
+  claim @are_dated_dives(guest, result)
+
   var found = List<DatedDive>()
   for at, series in @trip.series {
     if series.guest != guest { continue }
@@ -50,6 +85,11 @@ pub fn BoatLog.dated_dives(self, guest: Guest) -> List<DatedDive> {
 
 // Lists the guest's series whose dives have only the watch's times.
 pub fn BoatLog.undated_series(self, guest: Guest) -> List<Size> {
+  claim every at in result { at < @trip.series.size }
+  claim every at, series in @trip.series {
+    result.has(at) == (series.guest == guest and @offsets[at] is none and series.dives.size > 0)
+  }
+
   var found = List<Size>()
   for at, series in @trip.series {
     if series.guest == guest and @offsets[at] is none and series.dives.size > 0 { found.push(at) }
@@ -60,6 +100,12 @@ pub fn BoatLog.undated_series(self, guest: Guest) -> List<Size> {
 
 pub fn BoatLog.is_same_device(self, first: Size, second: Size) -> Bool {
   @trip.series[first].device == @trip.series[second].device
+}
+
+pub spec fn BoatLog.are_two_devices(self, first: Int, second: Int) -> Bool {
+  @trip.series.get(first) is some(a)
+    and @trip.series.get(second) is some(b)
+    and a.device != b.device
 }
 
 pub fn DatedDive.start(self) -> Time { @dive.start() - @offset }

@@ -9,7 +9,41 @@ pub type Break = first_dive | lasted(Seconds) | unknown
 
 pub type Entry = dived(DatedDive, Break) | missed(outing: Size)
 
+spec fn dive_in(entry: Entry) -> DatedDive? {
+  if entry is :dived(dated, _) { dated } else { none }
+}
+
+// What's logged is this dive of this series, or another computer's recording that overlaps it.
+spec fn stands_for(
+  boat_log: BoatLog,
+  logged: DatedDive,
+  series: Int,
+  dive: Dive,
+  offset: Int,
+) -> Bool {
+  if logged.series == series { return logged.dive == dive }
+  boat_log.are_two_devices(logged.series, series)
+    and logged.dive.start() - logged.offset <= dive.end() - offset
+    and dive.start() - offset <= logged.dive.end() - logged.offset
+}
+
 pub fn entries(boat_log: BoatLog, guest: Guest) -> List<Entry> {
+  // No dive is lost. Those with no offset are left to `undated_series`.
+  claim every at, series in boat_log.trip.series {
+    if series.guest == guest and boat_log.offsets[at] is some(offset) {
+      every dive in series.dives {
+        any entry in result {
+          entry is :dived(logged, _) and stands_for(boat_log, logged, at, dive, offset)
+        }
+      }
+    }
+  }
+
+  // The logbook has no other dives.
+  claim every entry in result {
+    if entry is :dived(logged, _) { boat_log.is_dive_of(guest, logged) }
+  }
+
   dives = logged_dives(boat_log, guest)
   var all = dives.map(dive => Entry.dived(dive, :first_dive))
   for at, outing in boat_log.trip.roster.outings {
@@ -31,10 +65,26 @@ fn start_of(boat_log: BoatLog, entry: Entry) -> Time {
 // Where two computers recorded the same dive, keeps the one that's on an outing, or else the
 // longer.
 pub fn logged_dives(boat_log: BoatLog, guest: Guest) -> List<DatedDive> {
+  claim every logged in result { boat_log.is_dive_of(guest, logged) }
+  claim every at, series in boat_log.trip.series {
+    if series.guest == guest and boat_log.offsets[at] is some(offset) {
+      every dive in series.dives {
+        any logged in result { stands_for(boat_log, logged, at, dive, offset) }
+      }
+    }
+  }
+
   var dives = boat_log.dated_dives(guest)
   dives.sort_by(dated => (dated.outing is none, -dated.dive.length()))
   var kept = List<DatedDive>()
-  for dive in dives {
+  prove boat_log.are_dated_dives(guest, dives)
+  for at, dive in dives {
+    invariant every done in dives[..at] {
+      any logged in kept {
+        stands_for(boat_log, logged, done.series, done.dive, done.offset)
+      }
+    }
+
     is_copy = kept.any(other => {
       other.overlaps(dive) and not boat_log.is_same_device(other.series, dive.series)
     })
@@ -48,6 +98,9 @@ pub fn logged_dives(boat_log: BoatLog, guest: Guest) -> List<DatedDive> {
 // A break that's shown as longer than it was could mislead a diver, so it's unknown if one of the
 // guest's undated dives may have come in between.
 fn set_breaks(edit all: List<Entry>, has_undated: Bool) {
+  claim all.size == (old all).size
+    and every at, entry in all { dive_in(entry) == dive_in((old all)[at]) }
+
   var previous: DatedDive? = none, has_missed = false
   for at in 0..all.size {
     :dived(dive, _) = copy all[at] else {
