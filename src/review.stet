@@ -1,5 +1,6 @@
 // What the guides should look at.
 import ./ascents { Ascent }
+import ./dives { Dive }
 import ./drift { Drift }
 import ./log { BoatLog, DatedDive }
 import ./logbook
@@ -12,39 +13,118 @@ pub data Limits { ascent_rate: Centimeters, apart: Centimeters, apart_for: Secon
 // With no offset, the ascent is known only by the watch's time.
 pub data AscentNote { series: Size, offset: Seconds?, outing: Size?, ascent: Ascent }
 
+// The note is of the ascent in this series, or of one that another computer recorded at that time.
+spec fn AscentNote.stands_for(self, boat_log: BoatLog, series: Int, ascent: Ascent) -> Bool {
+  if @series == series { return @ascent == ascent }
+  boat_log.are_two_devices(@series, series)
+    and @offset is some(own)
+    and boat_log.offsets[series] is some(theirs)
+    and @ascent.from.time - own <= ascent.to.time - theirs
+    and ascent.from.time - theirs <= @ascent.to.time - own
+}
+
+// The note is of a real ascent of the guest's, and is timed by its series's one offset.
+spec fn AscentNote.is_true(self, boat_log: BoatLog, guest: Int, limit: Int) -> Bool {
+  boat_log.trip.series.get(@series) is some(series)
+    and series.guest == guest
+    and @offset == boat_log.offsets[@series]
+    and any dive in series.dives { @ascent.is_real(dive, limit) }
+}
+
+// Wherever the diver rose too fast, between any two samples, there's a note from this series.
+spec fn are_rises_noted(dive: Dive, series: Int, limit: Int, notes: [AscentNote]) -> Bool {
+  every to in 0..dive.samples.size {
+    every from in 0..to {
+      if ascents.is_too_fast(dive.samples[from], dive.samples[to], limit) {
+        any note in notes {
+          note.series == series
+            and note.ascent.overlaps(dive.samples[from].time, dive.samples[to].time)
+        }
+      }
+    }
+  }
+}
+
 // Looks at every dive, matched or not. An ascent that two computers recorded is noted once.
 pub fn fast_ascents(boat_log: BoatLog, guest: Guest, limits: Limits) -> List<AscentNote> {
+  claim every found in recorded_ascents(boat_log, guest, limits.ascent_rate) {
+    any note in result { note.stands_for(boat_log, found.series, found.ascent) }
+  }
+
+  claim every note in result { note.is_true(boat_log, guest, limits.ascent_rate) }
+
+  recorded = recorded_ascents(boat_log, guest, limits.ascent_rate)
   var notes = List<AscentNote>()
-  for dated in boat_log.dated_dives(guest) {
-    for ascent in ascents.find(dated.dive, limits.ascent_rate) {
-      if notes.any(note => is_same_ascent(boat_log, note, dated, ascent)) { continue }
-      notes.push(AscentNote {
-        series: dated.series,
-        offset: dated.offset,
-        outing: dated.outing,
-        ascent,
-      })
+  for at, found in recorded {
+    invariant every done in recorded[..at] {
+      any note in notes { note.stands_for(boat_log, done.series, done.ascent) }
+    }
+
+    if not notes.any(note => is_same_ascent(boat_log, note, found)) { notes.push(found) }
+  }
+
+  // Those with only the watch's times come last, in the order they were recorded.
+  notes.sort_by(note => if note.offset is some(offset) {
+    (false, note.ascent.from.time - offset)
+  } else {
+    (true, 0)
+  })
+
+  notes
+}
+
+fn recorded_ascents(boat_log: BoatLog, guest: Guest, limit: Centimeters) -> List<AscentNote> {
+  claim every at, series in boat_log.trip.series {
+    if series.guest == guest {
+      every dive in series.dives { are_rises_noted(dive, at, limit, result) }
     }
   }
 
-  notes.sort_by(note => note.ascent.from.time - (note.offset else panic("these are all dated")))
-  for series in boat_log.undated_series(guest) {
-    for dive in boat_log.trip.series[series].dives {
-      for ascent in ascents.find(dive, limits.ascent_rate) {
-        notes.push(AscentNote { series, offset: none, outing: none, ascent })
+  claim every note in result { note.is_true(boat_log, guest, limit) }
+
+  var notes = List<AscentNote>()
+  for at, series in boat_log.trip.series {
+    invariant every done in 0..at {
+      if boat_log.trip.series[done].guest == guest {
+        every dive in boat_log.trip.series[done].dives { are_rises_noted(dive, done, limit, notes) }
       }
     }
+
+    if series.guest == guest { notes.append(ascents_in_series(boat_log, at, limit)) }
+  }
+
+  notes
+}
+
+fn ascents_in_series(boat_log: BoatLog, at: Size, limit: Centimeters) -> List<AscentNote> {
+  require at < boat_log.trip.series.size
+  claim every dive in boat_log.trip.series[at].dives { are_rises_noted(dive, at, limit, result) }
+  claim every note in result {
+    note.is_true(boat_log, boat_log.trip.series[at].guest, limit)
+  }
+
+  (offset, chosen) = (boat_log.offsets[at], boat_log.outcomes[at].alignment())
+  dives = boat_log.trip.series[at].dives
+  var notes = List<AscentNote>()
+  for position, dive in dives {
+    invariant every done in dives[..position] { are_rises_noted(done, at, limit, notes) }
+
+    outing = chosen?.outing_of(position)
+    found =
+      ascents.find(dive, limit).map(ascent => AscentNote { series: at, offset, outing, ascent })
+    prove are_rises_noted(dive, at, limit, found)
+    notes.append(found)
   }
 
   notes
 }
 
 // One computer never records an ascent twice, though rough clocks can make two seem to overlap.
-fn is_same_ascent(boat_log: BoatLog, note: AscentNote, dated: DatedDive, ascent: Ascent) -> Bool {
-  if boat_log.is_same_device(note.series, dated.series) { return false }
-  shift = (note.offset else return false) - dated.offset
-  note.ascent.from.time <= ascent.to.time + shift
-    and ascent.from.time + shift <= note.ascent.to.time
+fn is_same_ascent(boat_log: BoatLog, first: AscentNote, second: AscentNote) -> Bool {
+  if boat_log.is_same_device(first.series, second.series) { return false }
+  shift = (first.offset else return false) - (second.offset else return false)
+  first.ascent.from.time <= second.ascent.to.time + shift
+    and second.ascent.from.time + shift <= first.ascent.to.time
 }
 
 pub data DriftNote { guests: (Guest, Guest), drift: Drift }
