@@ -60,6 +60,15 @@ spec fn is_apart(differences: [Centimeters], first: Int, last: Int, apart: Int) 
   }
 }
 
+// The divers are apart at some point in any 31 seconds of the spell.
+spec fn has_no_reunion(differences: [Centimeters], spell: Spell, apart: Int) -> Bool {
+  every from in spell.first..spell.last + 1 {
+    any at, difference in differences {
+      from <= at <= min(from + 30, spell.last) and difference > apart
+    }
+  }
+}
+
 // There's a difference for each second.
 fn long_spells(differences: [Centimeters], apart: Centimeters, shortest: Seconds) -> List<Spell> {
   // Each spell is long, and begins and ends with the divers apart.
@@ -69,6 +78,9 @@ fn long_spells(differences: [Centimeters], apart: Centimeters, shortest: Seconds
       and differences[spell.first] > apart
       and differences[spell.last] > apart
   }
+
+  // No spell runs across a long time together.
+  claim every spell in result { has_no_reunion(differences, spell, apart) }
 
   // No long time apart is missed, or reported in part.
   claim every last in 0..differences.size {
@@ -86,6 +98,8 @@ fn long_spells(differences: [Centimeters], apart: Centimeters, shortest: Seconds
         and differences[spell.first] > apart
         and differences[spell.last] > apart
     }
+
+    invariant every spell in spells { has_no_reunion(differences, spell, apart) }
 
     invariant every last in 0..at {
       every first in 0..last + 1 {
