@@ -203,8 +203,24 @@ pub fn Dive.surfacings(self) -> Int {
 // Says whether the recording stops well below the surface, as when a battery dies.
 pub fn Dive.is_cut_short(self) -> Bool { @samples[@samples.size - 1].depth > safety_stop_depth }
 
+// The depth is a sample's at that time, or else is on the line between the samples around it.
+pub spec fn Dive.reads(self, time: Int, depth: Int) -> Bool {
+  any at, to in @samples {
+    if to.time == time {
+      depth == to.depth
+    } else {
+      @samples.get(at - 1) is some(from)
+        and from.time < time < to.time
+        and depth
+          == from.depth + (to.depth - from.depth) * (time - from.time) / (to.time - from.time)
+    }
+  }
+}
+
 // Draws a straight line between samples. Before and after the dive, the depth is zero.
 pub fn Dive.depth_at(self, time: Time) -> Centimeters {
+  claim if @start() <= time <= @end() { @reads(time, result) } else { result == 0 }
+
   if not @start() <= time <= @end() { return 0 }
   at = @samples.partition_point(sample => sample.time < time)
   to = @samples[at]

@@ -11,6 +11,58 @@ pub data Drift { start: Time, length: Seconds, depths: (Centimeters, Centimeters
 // The first and last seconds of a spell apart.
 data Spell { first: Size, last: Size }
 
+// One of the diver's computers has this depth at this time by the boat's clock, or none has a dive
+// then and it's the surface.
+spec fn is_at(dives: [DatedDive], time: Int, depth: Int) -> Bool {
+  (any dated in dives { dated.dive.reads(time + dated.offset, depth) })
+    or (depth == 0 and every dated in dives {
+      not dated.dive.start() <= time + dated.offset <= dated.dive.end()
+    })
+}
+
+// Two divers are far apart at this time by some two of their computers.
+spec fn may_be_apart(first: [DatedDive], second: [DatedDive], time: Int, apart: Int) -> Bool {
+  any a: Int {
+    any b: Int {
+      is_at(first, time, a) and is_at(second, time, b) and (a - b).abs() > apart
+    }
+  }
+}
+
+// They're far apart all this time, whichever of their computers is read.
+spec fn stay_apart(
+  first: [DatedDive],
+  second: [DatedDive],
+  start: Int,
+  end: Int,
+  apart: Int,
+) -> Bool {
+  every time in start..end + 1 {
+    every a: Int {
+      every b: Int {
+        if is_at(first, time, a) and is_at(second, time, b) { (a - b).abs() > apart }
+      }
+    }
+  }
+}
+
+// The divers are apart at the drift's start, and at some point in any 31 seconds up to its end.
+spec fn Drift.is_real(self, first: [DatedDive], second: [DatedDive], apart: Int) -> Bool {
+  may_be_apart(first, second, @start, apart) and every time in @start..@start + @length {
+    is_soon_apart(first, second, time, min(time + 30, @start + @length - 1), apart)
+  }
+}
+
+spec fn is_soon_apart(
+  first: [DatedDive],
+  second: [DatedDive],
+  start: Int,
+  end: Int,
+  apart: Int,
+) -> Bool {
+  any time in start..end + 1 { may_be_apart(first, second, time, apart) }
+}
+
 // Compares two divers from `from` to `to`, by the boat's clock.
 pub fn find(
   first: [DatedDive],
@@ -20,28 +72,95 @@ pub fn find(
   apart: Centimeters,
   shortest: Seconds,
 ) -> List<Drift> {
+  require from <= to, apart >= 0
+
+  // No long time apart is missed, or reported in part, unless a depth isn't known.
+  claim if is_recorded(first, from, to) and is_recorded(second, from, to) {
+    every end in from..to + 1 {
+      every start in from..end + 1 {
+        if end + 1 - start >= shortest and stay_apart(first, second, start, end, apart) {
+          any drift in result { drift.start <= start and end < drift.start + drift.length }
+        }
+      }
+    }
+  }
+
+  claim every drift in result {
+    drift.length >= shortest and drift.is_real(first, second, apart)
+  }
+
   (own, theirs) = (track(first, from, to), track(second, from, to))
   differences = List.filled_by(own.size, at => {
     if own[at] is some(a) and theirs[at] is some(b) { (a - b).abs() } else { 0 }
   })
 
-  long_spells(differences, apart, shortest).map(spell => {
+  prove every at, difference in differences {
+    if difference > apart { may_be_apart(first, second, from + at, apart) }
+  }
+
+  spells = long_spells(differences, apart, shortest)
+  drifts = spells.map(spell => {
     peak = differences[spell.first..spell.last + 1].find_max_by(difference => difference)
       else panic("a spell lasts at least a second")
     (some(a), some(b)) = (own[spell.first + peak], theirs[spell.first + peak])
       else panic("depths that differ are both known")
     Drift { start: from + spell.first, length: spell.last + 1 - spell.first, depths: (a, b) }
   })
+
+  prove every at, drift in drifts {
+    drift.start == from + spells[at].first
+      and drift.length == spells[at].last + 1 - spells[at].first
+  }
+
+  prove every at, drift in drifts { drift.is_real(first, second, apart) } by {
+    spell_is_real(first, second, from, apart, differences, spells[at], drift)
+  }
+
+  prove every end in from..to + 1 {
+    every start in from..end + 1 {
+      if not own.has(none)
+          and not theirs.has(none)
+          and end + 1 - start >= shortest
+          and stay_apart(first, second, start, end, apart) {
+        any drift in drifts { drift.start <= start and end < drift.start + drift.length }
+      }
+    }
+  } by {
+    prove every at, difference in differences {
+      if start - from <= at <= end - from { difference > apart }
+    } by {
+      prove own[at] is some(a)
+        and theirs[at] is some(b)
+        and is_at(first, from + at, a)
+        and is_at(second, from + at, b)
+    }
+
+    prove is_apart(differences, start - from, end - from, apart)
+    prove any spell in spells { spell.first <= start - from and end - from <= spell.last }
+  }
+
+  drifts
 }
 
 // Says whether the diver's depth is known at every second from `from` to `to`.
 pub fn is_recorded(dives: [DatedDive], from: Time, to: Time) -> Bool {
+  require from <= to
+  claim result == every depth in track(dives, from, to) { depth is not none }
+
   not dives.any(dated => dated.dive.is_cut_short()) or not track(dives, from, to).has(none)
 }
 
 // A diver's depth at each second. Outside a dive they're at the surface, but once a recording stops
 // at depth, nothing is known until the next one starts.
 fn track(dives: [DatedDive], from: Time, to: Time) -> List<Centimeters?> {
+  claim result.size == to + 1 - from
+  claim every at, known in result {
+    match known {
+      some(depth) => is_at(dives, from + at, depth)
+      none => any dated in dives { dated.dive.is_cut_short() }
+    }
+  }
+
   nearby = dives.filter(dated => dated.start() <= to and dated.end() >= from)
   List.filled_by(to + 1 - from, at => {
     time = from + at
@@ -63,10 +182,12 @@ spec fn is_apart(differences: [Centimeters], first: Int, last: Int, apart: Int) 
 // The divers are apart at some point in any 31 seconds of the spell.
 spec fn has_no_reunion(differences: [Centimeters], spell: Spell, apart: Int) -> Bool {
   every from in spell.first..spell.last + 1 {
-    any at, difference in differences {
-      from <= at <= min(from + 30, spell.last) and difference > apart
-    }
+    is_ever_apart(differences, from, min(from + 30, spell.last), apart)
   }
+}
+
+spec fn is_ever_apart(differences: [Centimeters], first: Int, last: Int, apart: Int) -> Bool {
+  any at, difference in differences { first <= at <= last and difference > apart }
 }
 
 // There's a difference for each second.
@@ -124,4 +245,30 @@ fn long_spells(differences: [Centimeters], apart: Centimeters, shortest: Seconds
   }
 
   spells.filter(spell => spell.last + 1 - spell.first >= shortest)
+}
+
+proof fn spell_is_real(
+  first: [DatedDive],
+  second: [DatedDive],
+  from: Int,
+  apart: Int,
+  differences: [Centimeters],
+  spell: Spell,
+  drift: Drift,
+) {
+  require every at, difference in differences {
+    if difference > apart { may_be_apart(first, second, from + at, apart) }
+  }
+
+  require spell.first < differences.size,
+    differences[spell.first] > apart,
+    has_no_reunion(differences, spell, apart)
+  require drift.start == from + spell.first, drift.length == spell.last + 1 - spell.first
+  claim drift.is_real(first, second, apart)
+
+  prove every time in drift.start..drift.start + drift.length {
+    is_soon_apart(first, second, time, min(time + 30, drift.start + drift.length - 1), apart)
+  } by {
+    prove is_ever_apart(differences, time - from, min(time - from + 30, spell.last), apart)
+  }
 }
