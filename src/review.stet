@@ -131,21 +131,86 @@ pub data DriftNote { guests: (Guest, Guest), drift: Drift }
 
 // Compares each two partners on the outing, for as long as either of them was diving.
 pub fn drifts(boat_log: BoatLog, outing: Size, limits: Limits) -> List<DriftNote> {
-  var notes = List<DriftNote>()
-  for guests in boat_log.trip.roster.outings[outing].partners() {
-    (first, second) = (boat_log.dated_dives(guests.0), boat_log.dated_dives(guests.1))
-    (from, to) = time_compared(first, second, outing) else continue
-    for found in drift.find(first, second, from, to, limits.apart, limits.apart_for) {
-      notes.push(DriftNote { guests, drift: found })
+  require outing < boat_log.trip.roster.outings.size
+
+  // Each drift between two partners is noted.
+  claim every a: Guest {
+    every b: Guest {
+      if a < b and boat_log.trip.roster.outings[outing].are_partners(a, b) {
+        every found in drifts_between(boat_log, outing, (a, b), limits) {
+          result.has(DriftNote { guests: (a, b), drift: found })
+        }
+      }
     }
+  }
+
+  // Nothing else is.
+  claim every note in result {
+    boat_log.trip.roster.outings[outing].partners().has(note.guests)
+      and drifts_between(boat_log, outing, note.guests, limits).has(note.drift)
+  }
+
+  var notes = List<DriftNote>()
+  pairs = boat_log.trip.roster.outings[outing].partners()
+  for at, guests in pairs {
+    invariant every done in pairs[..at] {
+      every found in drifts_between(boat_log, outing, done, limits) {
+        notes.has(DriftNote { guests: done, drift: found })
+      }
+    }
+
+    invariant every note in notes {
+      pairs.has(note.guests)
+        and drifts_between(boat_log, outing, note.guests, limits).has(note.drift)
+    }
+
+    between = drifts_between(boat_log, outing, guests, limits)
+    notes.append(between.map(found => DriftNote { guests, drift: found }))
   }
 
   notes.sort_by(note => note.drift.start)
   notes
 }
 
+fn drifts_between(
+  boat_log: BoatLog,
+  outing: Size,
+  guests: (Guest, Guest),
+  limits: Limits,
+) -> List<Drift> {
+  claim {
+    (first, second) = (boat_log.dated_dives(guests.0), boat_log.dated_dives(guests.1))
+    match time_compared(first, second, outing) {
+      some((from, to)) =>
+        result == drift.find(first, second, from, to, limits.apart, limits.apart_for)
+      none => result.is_empty()
+    }
+  }
+
+  (first, second) = (boat_log.dated_dives(guests.0), boat_log.dated_dives(guests.1))
+  (from, to) = time_compared(first, second, outing) else return []
+  drift.find(first, second, from, to, limits.apart, limits.apart_for)
+}
+
+spec fn is_on(dives: [DatedDive], outing: Size) -> Bool {
+  any dated in dives { dated.outing == outing }
+}
+
+spec fn are_within(dives: [DatedDive], outing: Size, from: Int, to: Int) -> Bool {
+  every dated in dives {
+    if dated.outing == outing {
+      from <= dated.dive.start() - dated.offset and dated.dive.end() - dated.offset <= to
+    }
+  }
+}
+
 // Runs from when the first of two divers went down on the outing until the last came up.
 fn time_compared(first: [DatedDive], second: [DatedDive], outing: Size) -> (Time, Time)? {
+  claim (result is not none) == (is_on(first, outing) and is_on(second, outing))
+  claim if result is some((from, to)) {
+    are_within(first, outing, from, to) and are_within(second, outing, from, to)
+  }
+
   (own_start, own_end) = try time_on(first, outing)
   (their_start, their_end) = try time_on(second, outing)
   (min(own_start, their_start), max(own_end, their_end))
@@ -161,6 +226,27 @@ pub type Gap = no_dive | cut_short
 
 // Without these, the guides would take the lack of a drift to mean that all was well.
 pub fn gap(boat_log: BoatLog, outing: Size, guest: Guest) -> Gap? {
+  require outing < boat_log.trip.roster.outings.size
+
+  // If a partner dived and there's no gap, the guest's depth is known for all of their dives.
+  claim every partner: Guest {
+    (own, theirs) = (boat_log.dated_dives(guest), boat_log.dated_dives(partner))
+    if result is none
+        and boat_log.trip.roster.outings[outing].are_partners(guest, partner)
+        and is_on(theirs, outing) {
+      time_compared(own, theirs, outing) is some((from, to)) and drift.is_recorded(own, from, to)
+    }
+  }
+
+  // A partner whose dives are unmatched may have dived too.
+  claim every partner: Guest {
+    if result is none
+        and boat_log.trip.roster.outings[outing].are_partners(guest, partner)
+        and boat_log.undated_series(partner).size > 0 {
+      is_on(boat_log.dated_dives(guest), outing)
+    }
+  }
+
   partners = boat_log.trip.roster.outings[outing].partners_of(guest)
   if not partners.any(partner => may_have_dived(boat_log, outing, partner)) { return none }
 
@@ -186,6 +272,16 @@ fn may_have_dived(boat_log: BoatLog, outing: Size, guest: Guest) -> Bool {
 // Lists the guest's dives that aren't on the roster, and so have no partners to be compared with,
 // such as a false start or an outing that ran very late. Those of another trip are left out.
 pub fn unlisted_dives(boat_log: BoatLog, guest: Guest) -> List<DatedDive> {
+  claim every dated in logbook.logged_dives(boat_log, guest) {
+    every outing in boat_log.trip.roster.outings {
+      if dated.outing is none
+          and (dated.dive.start() - dated.offset - outing.start).abs() <= 86_400
+          and any partner: Guest { outing.are_partners(guest, partner) } {
+        result.has(dated)
+      }
+    }
+  }
+
   shared = boat_log.trip.roster.outings.filter(outing => outing.partners_of(guest).size > 0)
   logbook.logged_dives(boat_log, guest)
     .filter(dated => {

@@ -66,12 +66,50 @@ pub fn Roster.find_owner(self, device: Str) -> Guest? {
 
 pub fn Outing.has(self, guest: Guest) -> Bool { @teams.any(team => team.has(guest)) }
 
+pub spec fn Outing.are_partners(self, a: Int, b: Int) -> Bool {
+  a != b and any team in @teams {
+    (any x in team { x == a }) and (any y in team { y == b })
+  }
+}
+
+// The team's first `count` members are each paired with all who come after them.
+spec fn are_paired(team: [Guest], count: Int, pairs: [(Guest, Guest)]) -> Bool {
+  every i, a in team {
+    every j, b in team {
+      if i < count and i < j { pairs.has((min(a, b), max(a, b))) }
+    }
+  }
+}
+
 // Lists each two guests who share a team, once. A guide may be in several teams.
 pub fn Outing.partners(self) -> List<(Guest, Guest)> {
+  claim every (a, b) in result {
+    a <= b and any team in @teams { team.has(a) and team.has(b) }
+  }
+
+  claim every a: Guest {
+    every b: Guest {
+      if a < b and @are_partners(a, b) { result.has((a, b)) }
+    }
+  }
+
   var pairs = List<(Guest, Guest)>()
-  for team in @teams {
+  for count, team in @teams {
+    invariant every done in @teams[..count] { are_paired(done, done.size, pairs) }
+
     for at, first in team {
-      for second in team[at + 1..] { pairs.push_unique((min(first, second), max(first, second))) }
+      invariant every done in @teams[..count] { are_paired(done, done.size, pairs) }
+      invariant are_paired(team, at, pairs)
+
+      for next in at + 1..team.size {
+        invariant every done in @teams[..count] { are_paired(done, done.size, pairs) }
+        invariant are_paired(team, at, pairs)
+        invariant every other in at + 1..next {
+          pairs.has((min(first, team[other]), max(first, team[other])))
+        }
+
+        pairs.push_unique((min(first, team[next]), max(first, team[next])))
+      }
     }
   }
 
@@ -79,5 +117,9 @@ pub fn Outing.partners(self) -> List<(Guest, Guest)> {
 }
 
 pub fn Outing.partners_of(self, guest: Guest) -> List<Guest> {
+  claim every other: Guest {
+    if @are_partners(guest, other) { result.has(other) }
+  }
+
   @partners().filter_map(((a, b)) => if a == guest { b } else if b == guest { a } else { none })
 }
