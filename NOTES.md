@@ -3,7 +3,7 @@
 ## Open questions
 - **What if two clock offsets fit a guest's dives equally well?** On a boat that keeps the same hours every day, skipping the first day looks just like skipping the last with a watch that's a day out. The spec says that dives are never shifted, so unless the profiles settle it, those dives stay unmatched and the review says so. That a watch looks about right isn't taken as evidence. Should it be?
 - **May the roster be wrong?** Rule 2 can't be promised if it leaves outings out or mistimes them, since a shifted week may then fit perfectly. The program declines where it sees signs of that. Writing the boat's time in each recording removes the doubt.
-- **Did a partner go down late, or is their watch wrong?** The same profile some minutes later could be either, so rules 5 and 6 pull against each other. Without a boat time in both recordings it's taken to be the watch, unless other shared dives say otherwise. So a late start on partners' only shared dive goes unnoted, and on one of just two it's split between both. With both boat times, it's taken to be a late start, beyond the small allowance below.
+- **Did a partner go down late, or is their watch wrong?** The same profile some minutes later could be either, so rules 5 and 6 pull against each other. Without a boat time in both recordings it's taken to be the watch, unless other shared dives say otherwise. So a late start on partners' only shared dive goes unnoted, and on one of just two it's split between both. With both boat times, it's taken to be a late start, beyond the small allowance below. So a boat time that's misread by 2 minutes or more can give a false note, if that watch shared only one dive. Is that the better mistake?
 - **Which files come in?** The spec names no format, so the roster and the recordings are CSV. Each computer is taken to be one guest's for the whole trip.
 - **What's brief, fast or long?** The spec gives no numbers, so each is an option with a default.
 

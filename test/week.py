@@ -57,8 +57,11 @@ def diver_depths(rng, course, step, event):
     return depths
 
 
-def make_trip(rng, folder, pair_count, steps, skip_chance, sloppiness):
-    """With the chance `sloppiness` each, an outing is left off the roster, or is 90 minutes late."""
+def make_trip(rng, folder, pair_count, steps, skip_chance, sloppiness, misreading):
+    """With the chance `sloppiness` each, an outing is left off the roster, or is 90 minutes late.
+
+    Unless `misreading` is None, each recording ends with a boat time, up to that many seconds out.
+    """
     truth = Truth()
     pairs = [(f"A{n}", f"B{n}") for n in range(pair_count)]
     guests = [guest for pair in pairs for guest in pair]
@@ -106,6 +109,12 @@ def make_trip(rng, folder, pair_count, steps, skip_chance, sloppiness):
                     shown = start + timedelta(seconds=offset[guest] + at * step[guest])
                     rows[guest].append(f"{shown},{depth},")
 
+    if misreading is not None:
+        evening = FIRST_DAY + timedelta(days=7)
+        for guest in guests:
+            shown = evening + timedelta(seconds=offset[guest] + rng.randint(0, misreading))
+            rows[guest].append(f"{shown},,{evening}")
+
     files = []
     for name, lines in [("roster", roster), *rows.items()]:
         files.append(os.path.join(folder, name + ".csv"))
@@ -144,11 +153,13 @@ def check(truth, report):
     return len(matched)
 
 
-def try_trip(seed, pair_count, steps, skip_chance, sloppiness=0):
+def try_trip(seed, pair_count, steps, skip_chance, sloppiness=0, misreading=None):
     print(f"seed {seed}, {pair_count} pairs, skipping {skip_chance}:", end=" ", flush=True)
     with tempfile.TemporaryDirectory(dir=".") as folder:
         rng = random.Random(seed)
-        truth, files = make_trip(rng, folder, pair_count, steps, skip_chance, sloppiness)
+        truth, files = make_trip(
+            rng, folder, pair_count, steps, skip_chance, sloppiness, misreading
+        )
         report = subprocess.check_output([os.environ["PROGRAM"], *files], text=True)
     count = check(truth, report)
     regular = sum(site not in truth.irregular for _, site in truth.dives)
@@ -170,3 +181,7 @@ if __name__ == "__main__":
         for seed in range(13, 34)
     ]
     assert sum(shares) > len(shares) / 2
+
+    # Boat times that were rounded, or misread by some minutes, mustn't put partners apart.
+    for seed in range(34, 40):
+        assert try_trip(seed, 3, [10, 20], 0.1, misreading=[59, 240][seed % 2]) > 0.95
