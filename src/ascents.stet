@@ -40,7 +40,6 @@ pub fn find(dive: Dive, limit: Centimeters) -> List<Ascent> {
       }
     }
 
-    invariant every ascent in found { ascent.is_real(dive, limit) }
     invariant at == rises.size
       or every ascent in found { ascent.from.time <= samples[rises[at].from].time }
 

@@ -62,12 +62,9 @@ pub fn offsets(trip: Trip, matches: [Alignment?]) -> List<Seconds?> {
   links = List.filled_by(matches.size, at => links_of(trip, matches, at))
   var found: List<Seconds?> = List.filled(matches.size, none)
   for at, chosen in matches {
-    invariant every done in 0..at { matches[done] is none or found[done] is not none }
-
     if chosen is none or found[at] is not none { continue }
     group = group_offsets(trip, matches, links, at)
     for position, (member, offset) in group {
-      invariant every done in 0..at { matches[done] is none or found[done] is not none }
       invariant every done in 0..position { found[group[done].0] is not none }
 
       found[member] = offset

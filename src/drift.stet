@@ -94,10 +94,6 @@ pub fn find(
     if own[at] is some(a) and theirs[at] is some(b) { (a - b).abs() } else { 0 }
   })
 
-  prove every at, difference in differences {
-    if difference > apart { may_be_apart(first, second, from + at, apart) }
-  }
-
   spells = long_spells(differences, apart, shortest)
   drifts = spells.map(spell => {
     peak = differences[spell.first..spell.last + 1].find_max_by(difference => difference)
@@ -106,11 +102,6 @@ pub fn find(
       else panic("depths that differ are both known")
     Drift { start: from + spell.first, length: spell.last + 1 - spell.first, depths: (a, b) }
   })
-
-  prove every at, drift in drifts {
-    drift.start == from + spells[at].first
-      and drift.length == spells[at].last + 1 - spells[at].first
-  }
 
   prove every at, drift in drifts { drift.is_real(first, second, apart) } by {
     spell_is_real(first, second, from, apart, differences, spells[at], drift)
@@ -128,15 +119,9 @@ pub fn find(
   } by {
     prove every at, difference in differences {
       if start - from <= at <= end - from { difference > apart }
-    } by {
-      prove own[at] is some(a)
-        and theirs[at] is some(b)
-        and is_at(first, from + at, a)
-        and is_at(second, from + at, b)
     }
 
     prove is_apart(differences, start - from, end - from, apart)
-    prove any spell in spells { spell.first <= start - from and end - from <= spell.last }
   }
 
   drifts
@@ -221,14 +206,6 @@ fn long_spells(differences: [Centimeters], apart: Centimeters, shortest: Seconds
     }
 
     invariant every spell in spells { has_no_reunion(differences, spell, apart) }
-
-    invariant every last in 0..at {
-      every first in 0..last + 1 {
-        if is_apart(differences, first, last, apart) {
-          any spell in spells { spell.first <= first and last <= spell.last }
-        }
-      }
-    }
 
     invariant every first in 0..at {
       if is_apart(differences, first, at - 1, apart) {

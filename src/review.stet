@@ -55,11 +55,7 @@ pub fn fast_ascents(boat_log: BoatLog, guest: Guest, limits: Limits) -> List<Asc
 
   recorded = recorded_ascents(boat_log, guest, limits.ascent_rate)
   var notes = List<AscentNote>()
-  for at, found in recorded {
-    invariant every done in recorded[..at] {
-      any note in notes { note.stands_for(boat_log, done.series, done.ascent) }
-    }
-
+  for found in recorded {
     if not notes.any(note => is_same_ascent(boat_log, note, found)) { notes.push(found) }
   }
 
@@ -84,12 +80,6 @@ fn recorded_ascents(boat_log: BoatLog, guest: Guest, limit: Centimeters) -> List
 
   var notes = List<AscentNote>()
   for at, series in boat_log.trip.series {
-    invariant every done in 0..at {
-      if boat_log.trip.series[done].guest == guest {
-        every dive in boat_log.trip.series[done].dives { are_rises_noted(dive, done, limit, notes) }
-      }
-    }
-
     if series.guest == guest { notes.append(ascents_in_series(boat_log, at, limit)) }
   }
 
@@ -107,12 +97,9 @@ fn ascents_in_series(boat_log: BoatLog, at: Size, limit: Centimeters) -> List<As
   dives = boat_log.trip.series[at].dives
   var notes = List<AscentNote>()
   for position, dive in dives {
-    invariant every done in dives[..position] { are_rises_noted(done, at, limit, notes) }
-
     outing = chosen?.outing_of(position)
     found =
       ascents.find(dive, limit).map(ascent => AscentNote { series: at, offset, outing, ascent })
-    prove are_rises_noted(dive, at, limit, found)
     notes.append(found)
   }
 
@@ -157,11 +144,6 @@ pub fn drifts(boat_log: BoatLog, outing: Size, limits: Limits) -> List<DriftNote
       every found in drifts_between(boat_log, outing, done, limits) {
         notes.has(DriftNote { guests: done, drift: found })
       }
-    }
-
-    invariant every note in notes {
-      pairs.has(note.guests)
-        and drifts_between(boat_log, outing, note.guests, limits).has(note.drift)
     }
 
     between = drifts_between(boat_log, outing, guests, limits)

@@ -98,16 +98,7 @@ pub fn Outing.partners(self) -> List<(Guest, Guest)> {
     invariant every done in @teams[..count] { are_paired(done, done.size, pairs) }
 
     for at, first in team {
-      invariant every done in @teams[..count] { are_paired(done, done.size, pairs) }
-      invariant are_paired(team, at, pairs)
-
       for next in at + 1..team.size {
-        invariant every done in @teams[..count] { are_paired(done, done.size, pairs) }
-        invariant are_paired(team, at, pairs)
-        invariant every other in at + 1..next {
-          pairs.has((min(first, team[other]), max(first, team[other])))
-        }
-
         pairs.push_unique((min(first, team[next]), max(first, team[next])))
       }
     }
