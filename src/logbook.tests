@@ -1,4 +1,6 @@
-import ./fixtures { Plunge, record, stretch_of, stretch_with, trip_with_outings }
+import ./fixtures {
+  Plunge, checked_stretch_with, record, stretch_of, stretch_with, trip_with_outings,
+}
 import ./trip { Trip }
 import ./units { day, hour, minute }
 
@@ -57,4 +59,12 @@ test "a break is unknown after a recording that stops at depth" {
   points = [(0, 1800), (600, 1800), (3 * hour, 1800), (3 * hour + 60, 0)]
   record(edit trip, "Ann", [stretch_of(points)])
   expect describe(trip) == ["08:00 10 -", "11:00 1 ?"]
+}
+
+test "of two recordings of a dive, one that's on an outing is logged before a longer one" {
+  var trip = trip_with_outings([8 * hour])
+  early = Plunge { start: 7 * hour + 20 * minute, minutes: 85 }
+  record(edit trip, "Ann", [checked_stretch_with([early], 0)])
+  record(edit trip, "Ann (backup)", [checked_stretch_with(at_hours([8]), 0)])
+  expect describe(trip) == ["08:00 45 -"]
 }

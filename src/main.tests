@@ -149,6 +149,25 @@ test "partners who both dive too late for their outing aren't passed over in sil
   })
 }
 
+test "how brief a surfacing is, and how late a dive may start, can be changed" with scenarios {
+  with_tool(() => {
+    write_file(
+      "Ann.csv",
+      """
+        time,depth_m,clock
+        2027-01-04 08:20,9,2027-01-04 08:20
+        2027-01-04 08:22,0,
+        2027-01-04 08:28,9,
+        2027-01-04 08:30,0,
+        """,
+    )
+    printed = run_command("roster.csv Ann.csv").stdout
+    expect printed.contains("Ann: 1 dive,") and printed.contains("08:20  Reef")
+    expect run_command("roster.csv Ann.csv --surfacing 7m").stdout.contains("Ann: 2 dives,")
+    expect run_command("roster.csv Ann.csv --leeway 19m").stdout.contains("08:20  (not on the")
+  })
+}
+
 test "a site's name can't control the terminal" with scenarios {
   with_tool(() => {
     write_file("roster.csv", "start,site,divers\n2027-01-04 08:00,R\u{1b}[2J,Ann + B\u{1b}o\n")

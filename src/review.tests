@@ -97,3 +97,27 @@ test "a false start and a very late dive are listed as not compared, but last mo
   for edit outing in trip.roster.outings { outing.teams = [[0], [1, 2]] }
   expect unlisted_dives(BoatLog(trip, 30 * minute), 0).is_empty()
 }
+
+test "a dive that one partner makes later isn't a drift on the outing before" {
+  var trip = trip_with_outings([8 * hour])
+  together = Plunge { start: 8 * hour }
+  record(edit trip, "Ann", [checked_stretch_with([together, Plunge { start: 9 * hour }], 0)])
+  record(edit trip, "Bo", [checked_stretch_with([together], 0)])
+  expect drifts(BoatLog(trip, 30 * minute), 0, limits).is_empty()
+}
+
+test "partners whose recordings stop at depth together are both gaps" {
+  var trip = trip_with_outings([8 * hour])
+  for name in ["Ann", "Bo"] {
+    record(edit trip, name, [stretch_of([(0, 1800), (600, 1800)])])
+  }
+
+  expect gap(BoatLog(trip, 30 * minute), 0, each(0, 1)) == :cut_short
+}
+
+test "a guest's ascents are in order of time, whichever computer recorded them" {
+  var trip = trip_with_outings([8 * hour, 11 * hour])
+  record(edit trip, "Ann", [checked_stretch_with([Plunge { start: 11 * hour }], -day)])
+  record(edit trip, "Ann (backup)", [checked_stretch_with([Plunge { start: 8 * hour }], 0)])
+  expect fast_ascents(BoatLog(trip, 30 * minute), 0, limits).map(note => note.outing) == [0, 1]
+}
