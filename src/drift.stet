@@ -132,17 +132,18 @@ pub fn is_recorded(dives: [DatedDive], from: Time, to: Time) -> Bool {
   require from <= to
   claim result == every depth in track(dives, from, to) { depth is not none }
 
-  not dives.any(dated => dated.dive.is_cut_short()) or not track(dives, from, to).has(none)
+  not dives.any(dated => dated.dive.is_cut_short() or dated.is_resumed)
+    or not track(dives, from, to).has(none)
 }
 
 // A diver's depth at each second. Outside a dive they're at the surface, but once a recording stops
-// at depth, nothing is known until the next one starts.
+// at depth, nothing is known until the next one starts. Nor is it before a dive that was resumed.
 fn track(dives: [DatedDive], from: Time, to: Time) -> List<Centimeters?> {
   claim result.size == to + 1 - from
   claim every at, known in result {
     match known {
       some(depth) => is_at(dives, from + at, depth)
-      none => any dated in dives { dated.dive.is_cut_short() }
+      none => any dated in dives { dated.dive.is_cut_short() or dated.is_resumed }
     }
   }
 
@@ -153,6 +154,7 @@ fn track(dives: [DatedDive], from: Time, to: Time) -> List<Centimeters?> {
       return dated.dive.depth_at(time + dated.offset)
     }
 
+    if nearby.any(dated => dated.is_resumed and time < dated.start()) { return none }
     latest = nearby.filter(dated => dated.end() < time).max_by(dated => dated.end()) else return 0
     if latest.dive.is_cut_short() { none } else { 0 }
   })

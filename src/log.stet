@@ -21,7 +21,13 @@ pub type BoatLog {
   }
 
 // A dive whose time on the boat's clock is known, though it may not be on the roster.
-pub data DatedDive { dive: read Dive, series: Size, offset: Seconds, outing: Size? }
+pub data DatedDive {
+  dive: read Dive,
+  series: Size,
+  offset: Seconds,
+  outing: Size?,
+  is_resumed: Bool = false,  // It began before a reset, and that part has only the watch's times.
+}
 
 pub fn BoatLog.new(take trip: Trip, leeway: Seconds) -> BoatLog {
   claim result.trip == old trip
@@ -76,11 +82,19 @@ pub fn BoatLog.dated_dives(self, guest: Guest) -> List<DatedDive> {
     :matched(chosen) = @outcomes[at] else continue
     offset = @offsets[at] else panic("a matched series has an offset")
     for position, dive in series.dives {
-      found.push(DatedDive { dive, series: at, offset, outing: chosen.outing_of(position) })
+      is_resumed = position == 0 and dive.starts_at_depth() and @follows_undated_half(at)
+      outing = chosen.outing_of(position)
+      found.push(DatedDive { dive, series: at, offset, outing, is_resumed })
     }
   }
 
   found
+}
+
+// Says whether the series before this one's reset is unmatched, and stops at depth.
+fn BoatLog.follows_undated_half(self, at: Size) -> Bool {
+  if at == 0 or not @is_same_device(at - 1, at) or @offsets[at - 1] is not none { return false }
+  @trip.series[at - 1].dives.last() is some(last) and last.is_cut_short()
 }
 
 // Lists the guest's series whose dives have only the watch's times.

@@ -121,3 +121,14 @@ test "a guest's ascents are in order of time, whichever computer recorded them" 
   record(edit trip, "Ann (backup)", [checked_stretch_with([Plunge { start: 8 * hour }], 0)])
   expect fast_ascents(BoatLog(trip, 30 * minute), 0, limits).map(note => note.outing) == [0, 1]
 }
+
+test "the unmatched half of a dive, before a reset, isn't taken for time at the surface" {
+  var trip = trip_with_outings([8 * hour])
+  first_half = stretch_of([(0, 1800), (10 * minute, 1800), (19 * minute, 1800)])
+  second_half = checked_stretch_with([Plunge { start: 8 * hour + 20 * minute, minutes: 25 }], -day)
+  record(edit trip, "Ann", [first_half, second_half])
+  record(edit trip, "Bo", [checked_stretch_with([Plunge { start: 8 * hour }], 0)])
+  boat_log = BoatLog(trip, 30 * minute)
+  expect boat_log.offsets == [none, -day, 0]
+  expect drifts(boat_log, 0, limits).is_empty() and gap(boat_log, 0, 0) == :cut_short
+}
