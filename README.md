@@ -36,7 +36,7 @@ A **recording** is one computer's, and is named for its guest: `Ann.csv`, or `An
     2000-01-06 09:12:00,,2027-01-10 18:00
 
 - `reset` says that the clock was changed just before this row, by a new battery or by hand.
-- A time says what the boat's clock showed at that row's time. It's rarely needed, but it settles a watch that the report lists as not matched, and often the other watches too.
+- A time says what the boat's clock showed at that row's time. It's rarely needed, but it settles a watch that the report lists as not matched, and often the other watches too. In both partners' recordings, it also shows when one of them went down late.
 
 ## Options
 
@@ -52,18 +52,34 @@ It exits with 0 once the report is printed, even if some dives are unmatched. It
 
 ## How it matches
 
-A watch's dives are slid along the guest's outings as one piece, so a skipped outing leaves a gap. The offset that fills the most outings wins. A close call goes to the offset whose profiles look most like the other divers' on those outings. If that doesn't settle it, the dives are listed as unmatched, by the watch's own times. Partners' clocks are then lined up by their profiles, before their depths are compared.
+A watch's dives are slid along the guest's outings as one piece, so a skipped outing leaves a gap. The offset that fills the most outings wins. A close call goes to the offset whose profiles look most like the other divers' on those outings. If that doesn't settle it, the dives are listed as unmatched, by the watch's own times. Partners' clocks are then lined up by their profiles, before their depths are compared, though a watch with a boat time is only fine-tuned.
 
 This relies on the roster. If it leaves out outings or is more than the leeway out, a shifted week can fit better than the true one. The program then asks for more evidence, but can still be misled, mostly by a small party or by guests who skipped most dives. In made-up weeks with such a roster, about 1 in 60 had a wrong match. With a true roster, none of 1,200 did.
 
 ## What's proved, and what's tested
 
-Proved:
-- Each dive matches at most one outing. Between resets, no outing gets two of a computer's dives, and later dives are on later outings.
-- Between resets, one offset puts every matched dive within the leeway of an outing that the guest is listed for, whichever outings were skipped. Choosing that offset is only tested, and so is fine-tuning it against partners for the report.
-- Without other divers' profiles, a tie between offsets that tell different stories is never settled. What counts as a different story is only tested.
-- Cutting a recording leaves out no sample under water, and never splits a dive at a brief surfacing. That a long one does split it, and that each dive reaches the logbook, are only tested.
-- Wherever a diver rose 3 m or more too fast, a fast rise is found, and none is found anywhere else. Joining rises into the guides' notes is only tested.
-- Given two partners' difference in depth at each second, no long time apart is missed. Working out those differences is only tested.
+The proofs run from the samples that were read to the logbooks and notes that are to be printed. They're about runs that finish, and don't rule out a panic.
 
-The rest is tested too: reading the files, the order of dives across resets, comparing profiles, surface breaks and the report. That a skipped dive never shifts the later ones is tested on every pattern of skips over three days, and on made-up weeks whose truth is known (test/week.py). No real dive computer's data has been tried. A week of 40 guests, sampled every second, takes under a second and about 65 MB.
+**Cutting.** Proved: a recording's dives are unaltered parts of it, in order. A brief surfacing never splits one, and a long one always does. Whatever reaches 3 m or lasts 3 minutes is in a dive. That lesser dips are left out is only tested.
+
+**Matching.** Proved, of what the whole matching returns:
+- Each dive matches at most one outing. Between resets, no outing gets two of a computer's dives. Later dives are never on earlier outings, even across a reset.
+- Between resets, one offset puts each matched dive within the leeway of an outing that its guest is listed for, and no other of their outings is nearer. If any dive starts within an outing's leeway at that offset, and is nearer to it than to their others, the outing gets a dive. If a boat time was written, the offset is the one that it gives.
+
+It's only tested that the right offset is chosen, or any at all. Of that choice, just one step is proved: without other divers' profiles, a tie between offsets that tell different stories isn't settled. What counts as a different story is only tested.
+
+**Clocks.** Proved: between resets, the logbook and the notes time all of a computer's dives by one offset, or else list them all as unmatched. That offset is never more than 5 minutes from what a written boat time gives. The tighter limit in NOTES.md, and how the offset is worked out from partners' profiles and the roster, are only tested.
+
+**Logbooks.** Proved: each dive is in its guest's logbook or among their unmatched dives, unless an overlapping recording from their other computer is logged in its place. A logbook has nobody else's dives. That none is there twice, which of two recordings is kept, and the breaks are only tested.
+
+**Fast ascents.** Proved: wherever a diver rose 3 m or more too fast within a dive, matched or not, the guides get a note of an ascent that overlaps it, or of their other computer's that overlaps that ascent. Each note has such a rise in it, and no slow water outside one. The peak rate's exact value is only tested.
+
+**Partners.** Proved, at the offsets that the report uses:
+- If one partner has a dive on an outing, then either the other is listed as not compared, or both have one and the other's depth is known from the first going down to the last coming up.
+- If both depths are known, each long time apart is noted, in full. With a second computer, that's each time that is apart whichever is read.
+- Each note is long, begins with the partners apart, and never runs across more than 30 seconds together.
+- A logged dive that isn't on the roster is listed as not compared, if it's within a day of an outing on which its diver had a partner.
+
+That nobody is listed as not compared without cause, and the depths given for the worst moment, are only tested.
+
+**Only tested:** reading the files and options, comparing profiles, and printing the report. That a skipped dive never shifts the later ones is tested on every pattern of skips over three days, and on made-up weeks whose truth is known (test/week.py). That wrong watches don't put partners apart is tested on those weeks and on generated clocks. NOTES.md has the cases in which a late start can't be told from a wrong clock. No real dive computer's data has been tried. A week of 40 guests, sampled every second, takes under a second and about 65 MB.
