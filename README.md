@@ -64,7 +64,7 @@ The proofs run from the samples that were read to the logbooks and notes that ar
 
 **Matching.** Proved, of what the whole matching returns:
 - Each dive matches at most one outing. Between resets, no outing gets two of a computer's dives. Later dives are never on earlier outings, even across a reset.
-- Between resets, one offset puts each matched dive within the leeway of an outing that its guest is listed for, and no other of their outings is nearer. If any dive starts within an outing's leeway at that offset, and is nearer to it than to their others, the outing gets a dive. If a boat time was written, the offset is the one that it gives.
+- Between resets, one offset puts each matched dive within the leeway of an outing that its guest is listed for. If a dive starts within an outing's leeway at that offset, and is nearer to it than to their others, then that outing gets a dive, and the dive gets no other outing. If a boat time was written, the offset is the one that it gives.
 
 It's only tested that the right offset is chosen, or any at all. Of that choice, just one step is proved: without other divers' profiles, a tie between offsets that tell different stories isn't settled. What counts as a different story is only tested.
 
