@@ -287,3 +287,14 @@ test "a guide's dives from the week before don't cast doubt on the guests'" {
   every_outing = "0 1 2 3 4 5 6 7 8"
   expect outcomes(trip) == [every_outing, every_outing, "- - - - - - - - - {every_outing}"]
 }
+
+test "the second half of a dive, after a reset, isn't put on an outing that was skipped" {
+  var trip = trip_of_days(1)
+  first_half = Plunge { start: start_of(1), minutes: 20 }
+  second_half = Plunge { start: start_of(1) + 21 * minute, minutes: 20 }
+  record(edit trip, "Ann", [
+    stretch_with(dives_on([0]) + [first_half]),
+    stretch_with([second_half], -9000 * day),
+  ])
+  expect outcomes(trip)[1] == "ambiguous"
+}
