@@ -1,4 +1,5 @@
 import ./fixtures { Plunge, checked_stretch_with, record, stretch_with, trip_with_outings }
+import ./recording { Stretch }
 import ./units { Time, day, hour, minute }
 
 // Outings at 08:00, 11:00 and 15:00 every day.
@@ -297,4 +298,63 @@ test "the second half of a dive, after a reset, isn't put on an outing that was 
     stretch_with([second_half], -9000 * day),
   ])
   expect outcomes(trip)[1] == "ambiguous"
+}
+
+// What a guest does on one outing. The last three leave a part of it on each side of a reset.
+type Turn = skip | dive | reset_and_dive | reset_at_depth | reset_in_shallows | reset_at_surface
+
+// Each part of a dive has its outing, and the depth of its last sample.
+data Part { outing: Int, plunge: Plunge, last_depth: Int = 0 }
+
+// Returns the parts that each series holds.
+fn parts_of(turns: [Turn]) -> List<List<Part>> {
+  var series: List<List<Part>> = [[]]
+  for outing, turn in turns {
+    if turn is :skip { continue }
+    split: (Int, Int)? = match turn {
+      :reset_at_depth => (35, 1800)
+      :reset_in_shallows => (40, 500)
+      :reset_at_surface => (5, 0)
+      else => none
+    }
+
+    var plunge = Plunge { start: start_of(outing) }
+    if split is some((minutes, last_depth)) {
+      series[series.size - 1].push(Part {
+        outing,
+        plunge: Plunge { ..plunge, minutes },
+        last_depth,
+      })
+
+      plunge = Plunge { start: plunge.start + (minutes + 1) * minute, minutes: 45 - minutes }
+    }
+
+    if turn is not :dive { series.push([]) }
+    series[series.size - 1].push(Part { outing, plunge })
+  }
+
+  series
+}
+
+fn stretch_of_parts(parts: [Part], offset: Int) -> Stretch {
+  fixtures.stretch_of(parts.flat_map(part => {
+    stretch_with([part.plunge], offset).samples.map(sample => {
+      (sample.time, if sample.depth == 0 { part.last_depth } else { Int(sample.depth) })
+    })
+  }))
+}
+
+test "wherever a reset falls in an outing, no dive is matched to the wrong one" (turns: [Turn; 6]) {
+  series = parts_of(turns)
+  var trip = trip_of_days(2)
+  record(
+    edit trip,
+    "Ann",
+    List.filled_by(series.size, at => stretch_of_parts(series[at], -at * day)),
+  )
+  for at, outcome in match_trip(trip, 30 * minute) {
+    for pair in (outcome.alignment() else continue).pairs {
+      expect pair.outing == series[at][pair.dive].outing
+    }
+  }
 }
