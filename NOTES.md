@@ -27,7 +27,7 @@
 - A dive that isn't on the roster is listed as not compared, if it's within a day of an outing on which its diver had a partner. If neither of two partners has a recording, only their logbooks say so.
 - A dive that two computers recorded is logged once, from the recording that's on an outing, or else the longer. Their fast ascents are noted once where they overlap.
 - A break is the time since the last recorded dive ended. It's shown as ? if that end wasn't recorded, or if an unmatched dive may lie in between.
-- Dives before a reset are never on later outings than dives after it.
+- Dives before a reset are never on later outings than dives after it. If the last dive before a reset ends under water, or is no longer than the leeway, the next may be the rest of the same outing. The dives between two resets are only matched if they fill an outing that the computer's others don't.
 - A watch that seems over two weeks wrong may hold an earlier trip. That reading never wins by timing alone against one with the right date, and isn't matched if three or more profiles are, on average, unlike everyone else's.
 - Two boat times in a recording, with no reset between them, have to agree within 5 minutes. With no boat time in a group of partners, clocks are set so that the typical dive starts when the roster says.
 - Partners' profiles may move a watch from its boat time by under 2 minutes, which allows for times written to the minute. That becomes 5 minutes, for all whose dives are linked, if two outings show a boat time to be 2 to 5 minutes out from a partner's. Where profiles ask for more, the boat time stands.

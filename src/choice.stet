@@ -19,7 +19,8 @@ pub type Lead = Int where 1 <= it <= 3
 
 pub data Candidate {
   alignment: Alignment,
-  // How many outings the device can fill, across its resets, if this alignment is right.
+  // How many outings the device can fill, across its resets, if this alignment is right. One that
+  // a reset may have split counts twice.
   total: Int,
   // For each pair, how far its dive is from the most similar one that's known on its outing.
   mismatches: List<Centimeters?>,

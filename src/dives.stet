@@ -203,6 +203,8 @@ pub fn Dive.surfacings(self) -> Int {
 // Says whether the recording stops well below the surface, as when a battery dies.
 pub fn Dive.is_cut_short(self) -> Bool { @samples[@samples.size - 1].depth > safety_stop_depth }
 
+pub fn Dive.ends_under_water(self) -> Bool { is_under_water(@samples[@samples.size - 1]) }
+
 pub fn Dive.starts_at_depth(self) -> Bool { @samples[0].depth > safety_stop_depth }
 
 // The depth is a sample's at that time, or else is on the line between the samples around it.

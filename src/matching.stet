@@ -2,7 +2,7 @@
 // rounds, and each round judges every series against the matches of the round before.
 import ./alignment { Alignment }
 import ./choice { Candidate }
-import ./order { Room }
+import ./order { Room, Sharing }
 import ./pooling
 import ./schedule { Schedule }
 import ./shape { Shape }
@@ -262,17 +262,21 @@ fn Matcher.judge(self, at: Size) -> Outcome {
     return if is_in_order { :matched(only) } else { :unmatched(:out_of_order) }
   }
 
-  room = @room_around(at)
-  candidates = @rank(at, room)
-  least = room.total_without()
-  if candidates[0].total <= least { return :unmatched(:out_of_order) }
+  candidates = @rank(at, @room_around(at, @sharing_for(at)))
 
-  empty_outings = @schedules[at].windows.size - candidates[0].total
+  // A match has to add an outing, since any stray dive could be said to share one.
+  room = @room_around(at, :once)
+  least = room.total_without()
+  useful = candidates.filter(candidate => {
+    candidate.total > 0 and room.total_with(candidate.alignment) > least
+  })
+
+  best = useful.first() else return :unmatched(:out_of_order)
+  empty_outings = @schedules[at].windows.size - room.total_with(best.alignment)
   lead = choice.needed_lead(@is_roster_complete, empty_outings)
-  winner = candidates.first_where(candidate => {
-    is_eligible =
-      candidate.total > least and (@held[at] else candidate.alignment) == candidate.alignment
-    is_eligible and candidate.is_convincing(candidates, lead)
+  winner = useful.first_where(candidate => {
+    (@held[at] else candidate.alignment) == candidate.alignment
+      and candidate.is_convincing(candidates, lead)
   }) else return :unmatched(:ambiguous(choice.contenders(candidates, lead)))
 
   if winner.is_foreign() { :unmatched(:foreign) } else { :matched(winner.alignment) }
@@ -333,7 +337,19 @@ fn Matcher.keeps_order(self, at: Size, option: Alignment, others: [Size]) -> Boo
   })
 }
 
-fn Matcher.room_around(self, at: Size) -> Room {
+// A reset may have come during an outing: under water, or after a dive so short that there was time
+// to go down again. Both parts then have to count, or moving one to a skipped outing would win.
+fn Matcher.sharing_for(self, at: Size) -> Sharing {
+  own = (@trip.siblings(at) + [at]).sorted()
+  may_be_split = own[..own.size - 1].any(before_reset => {
+    last = @trip.series[before_reset].dives.last() else return false
+    last.ends_under_water() or last.length() <= @leeway
+  })
+
+  if may_be_split { :twice } else { :once }
+}
+
+fn Matcher.room_around(self, at: Size, sharing: Sharing) -> Room {
   var earlier = List<List<Alignment>>(), later = List<List<Alignment>>()
   siblings = @trip.siblings(at)
   for other in siblings {
@@ -344,5 +360,5 @@ fn Matcher.room_around(self, at: Size) -> Room {
     if other < at { earlier.push(possible) } else { later.push(possible) }
   }
 
-  Room(earlier, later, @trip.roster.outings.size)
+  Room(earlier, later, @trip.roster.outings.size, sharing)
 }

@@ -16,34 +16,44 @@ pub fn is_in_order(earlier: Alignment, later: Alignment) -> Bool {
   last.outing <= first.outing
 }
 
+// How often an outing counts if it has a dive from each side of a reset.
+pub type Sharing = once | twice
+
 // How many outings a device's other series can fill around one series. `before[n]` counts what the
 // earlier series can fill of the first n outings, and `after[n]` what the later ones can of the
 // last n.
-pub type Room { before: List<Int>, after: List<Int> }
+pub type Room { before: List<Int>, after: List<Int>, sharing: Sharing }
 
 // The outings that an alignment spans, and how many of them it fills.
 data Reach { first: Size, last: Size, count: Int }
 
 // Each of the other series is given as the alignments that it could have.
-pub fn Room.new(earlier: [List<Alignment>], later: [List<Alignment>], outing_count: Size) -> Room {
+pub fn Room.new(
+  earlier: [List<Alignment>],
+  later: [List<Alignment>],
+  outing_count: Size,
+  sharing: Sharing,
+) -> Room {
   var before = List.filled(outing_count + 1, 0), after = List.filled(outing_count + 1, 0)
   for options in earlier {
-    before = extended(before, options.filter_map(option => reach_of(option)))
+    before = extended(before, options.filter_map(option => reach_of(option)), sharing)
   }
 
   for _, options in reverse later {
-    after =
-      extended(after, options.filter_map(option => (try reach_of(option)).mirrored(outing_count)))
+    reaches = options.filter_map(option => (try reach_of(option)).mirrored(outing_count))
+    after = extended(after, reaches, sharing)
   }
 
-  Room { before, after }
+  Room { before, after, sharing }
 }
 
 // The most outings that the device can fill if the series has this alignment.
 pub fn Room.total_with(self, alignment: Alignment) -> Int {
   reach = reach_of(alignment) else return @total_without()
   mirrored = reach.mirrored(@after.size - 1)
-  filled_up_to(@before, reach.first) + reach.count + filled_up_to(@after, mirrored.first)
+  filled_up_to(@before, reach.first, @sharing)
+    + reach.count
+    + filled_up_to(@after, mirrored.first, @sharing)
 }
 
 // The most outings that the device can fill if the series is left unmatched.
@@ -66,14 +76,19 @@ fn Reach.mirrored(self, outing_count: Size) -> Reach {
   Reach { first: outing_count - 1 - @last, last: outing_count - 1 - @first, count: @count }
 }
 
-// What can be filled ahead of a series that begins on this outing. A shared outing counts once.
-fn filled_up_to(most: [Int], outing: Size) -> Int { max(most[outing], most[outing + 1] - 1) }
+// What can be filled ahead of a series that begins on this outing.
+fn filled_up_to(most: [Int], outing: Size, sharing: Sharing) -> Int {
+  match sharing {
+    :once => max(most[outing], most[outing + 1] - 1)
+    :twice => most[outing + 1]
+  }
+}
 
 // Adds one more series, which takes one of these reaches or none.
-fn extended(most: [Int], reaches: [Reach]) -> List<Int> {
+fn extended(most: [Int], reaches: [Reach], sharing: Sharing) -> List<Int> {
   var next = copy most
   for reach in reaches {
-    total = filled_up_to(most, reach.first) + reach.count
+    total = filled_up_to(most, reach.first, sharing) + reach.count
     for count in reach.last + 1..next.size { next[count] = max(next[count], total) }
   }
 
