@@ -358,3 +358,31 @@ test "wherever a reset falls in an outing, no dive is matched to the wrong one" 
     }
   }
 }
+
+test "a dive from before the trip doesn't push a guest who skipped the last day on by a day" {
+  var trip = trip_of_days(2)
+  at_home = stretch_with([Plunge { start: -5 * day }])
+  record(edit trip, "Ann", [at_home, stretch_with(dives_on([0, 1, 2]))])
+  expect outcomes(trip) == ["ambiguous", "ambiguous"]
+}
+
+test "last year's trip doesn't take the place of this year's, if the watches were set in between" {
+  var trip = trip_of_days(2)
+  last_year = stretch_with(dives_on([0, 1, 2, 3, 4, 5]), -364 * day)
+  for name in ["Ann", "Bo"] {
+    record(edit trip, name, [last_year, stretch_with(shaped_dives_on([0, 1, 2, 4, 5]))])
+  }
+
+  expect outcomes(trip)[each(1, 3)] == "0 1 2 4 5"
+}
+
+test "partners' old dives don't vouch for each other against dives with the right date" {
+  var trip = trip_of_days(2)
+  last_year = shaped_dives_on([0, 1, 2, 3, 4, 5], below: 2000)
+    .map(plunge => Plunge { ..plunge, start: plunge.start - 364 * day })
+  for name in ["Ann", "Bo"] {
+    record(edit trip, name, [stretch_with(last_year + shaped_dives_on([3, 4, 5]))])
+  }
+
+  expect outcomes(trip) == ["ambiguous", "ambiguous"]
+}
