@@ -386,3 +386,45 @@ test "partners' old dives don't vouch for each other against dives with the righ
 
   expect outcomes(trip) == ["ambiguous", "ambiguous"]
 }
+
+type OldDives = Int where 1 <= it <= 6
+
+test "whatever two partners' computers still hold, each match is of this trip's own dive" (
+  old_count: OldDives,
+  is_dived: [Bool; 6],
+  is_reset: [Bool; 2],
+  has_witness: Bool,
+) {
+  every_outing = List.filled_by(6, at => at)
+
+  // With no dive on this trip, old dives are just like those of a watch that was never set.
+  dived = every_outing.filter(outing => is_dived[outing] or outing == 4)
+  last_year = shaped_dives_on(every_outing[..old_count], below: 2000)
+    .map(plunge => Plunge { ..plunge, start: plunge.start - 364 * day })
+
+  var trip = trip_of_days(2)
+  if has_witness {
+    record(edit trip, "Cy", [stretch_with(shaped_dives_on(every_outing))])
+  }
+
+  for guest, name in ["Ann", "Bo"] {
+    parts: List<List<Plunge>> = if is_reset[guest] {
+      [last_year, shaped_dives_on(dived)]
+    } else {
+      [last_year + shaped_dives_on(dived)]
+    }
+
+    record(edit trip, name, parts.map(plunges => stretch_with(plunges)))
+  }
+
+  for at, outcome in match_trip(trip, 30 * minute) {
+    dives = trip.series[at].dives
+    pairs = outcome.alignment()?.pairs else []
+    expect pairs.all(pair => dives[pair.dive].start() == start_of(pair.outing))
+
+    // Dives from the first outing to the last fit only one way, and the witness bears them out.
+    if has_witness and dived.has(0) and dived.has(5) {
+      expect pairs.size == dives.count(dive => dive.start() > 0)
+    }
+  }
+}
