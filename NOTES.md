@@ -28,7 +28,8 @@
 - A dive that two computers recorded is logged once, from the recording that's on an outing, or else the longer. Their fast ascents are noted once where they overlap.
 - A break is the time since the last recorded dive ended. It's shown as ? if that end wasn't recorded, or if an unmatched dive may lie in between.
 - Dives before a reset are never on later outings than dives after it. If the last dive before a reset ends under water, or is no longer than the leeway, the next may be the rest of the same outing. The dives between two resets are only matched if they fill an outing that the computer's others don't.
-- A watch that seems over two weeks wrong may hold an earlier trip. That reading never wins by timing alone against one with the right date, and isn't matched if three or more profiles are, on average, unlike everyone else's.
+- A watch that seems over two weeks wrong may hold an earlier trip. That reading isn't matched if three or more profiles are, on average, unlike every other computer's. If the computer also has dives with the right date, or a later reset, it needs profiles that are like other computers', or a match before an earlier reset.
+- Dives before a reset may be from before the trip. They don't settle the dives after it until they, or earlier ones, are matched.
 - Two boat times in a recording, with no reset between them, have to agree within 5 minutes. With no boat time in a group of partners, clocks are set so that the typical dive starts when the roster says.
 - Partners' profiles may move a watch from its boat time by under 2 minutes, which allows for times written to the minute. That becomes 5 minutes, for all whose dives are linked, if two outings show a boat time to be 2 to 5 minutes out from a partner's. Where profiles ask for more, the boat time stands.
 - A partner who has surfaced is compared as being at 0 m. Coming back within the limit for up to 30 seconds doesn't end a time apart.

@@ -3,7 +3,7 @@
 import ./dives { Dive, are_in_order }
 import ./roster { Outing }
 import ./schedule { Schedule, is_due, is_listed }
-import ./units { Seconds }
+import ./units { Seconds, day }
 
 // A position in the series's dives, and one in the roster's outings.
 pub data Pair { dive: Size, outing: Size }
@@ -132,6 +132,9 @@ pub fn Alignment.outing_of(self, dive: Size) -> Size? {
 pub fn Alignment.dive_on(self, outing: Size) -> Size? {
   @pairs.first_where(pair => pair.outing == outing)?.dive
 }
+
+pub fn Alignment.may_be_old_trip(self) -> Bool { @offset.abs() > 14 * day }
+pub fn Alignment.has_right_date(self) -> Bool { @offset.abs() <= day }
 
 // Two alignments agree if they have a pair in common, and put no dive on different outings. They
 // then tell the same story, apart from a dive or two at the edge of a window.

@@ -1,7 +1,7 @@
 // Chooses among the alignments of a series, or declines to. A wrong logbook does more harm than an
 // unmatched dive, so nothing here settles a close call by guessing.
 import ./alignment { Alignment }
-import ./units { Centimeters, day }
+import ./units { Centimeters }
 
 // Two profiles are alike if they're this close on average, and unlike if they're further apart than
 // this.
@@ -69,7 +69,13 @@ pub fn contenders(ranked: [Candidate], lead: Lead) -> List<Alignment> {
 // of.
 pub fn Candidate.is_foreign(self) -> Bool {
   known = @known_mismatches()
-  @may_be_old_trip() and known.size > 2 and known.sum() > unlike * known.size
+  @alignment.may_be_old_trip() and known.size > 2 and known.sum() > unlike * known.size
+}
+
+// Says whether there are other dives to compare with, and these are like them on average.
+pub fn Candidate.looks_alike(self) -> Bool {
+  known = @known_mismatches()
+  known.size > 0 and known.sum() <= alike * known.size
 }
 
 // The number of outings comes first. Profiles settle a close call, and can veto a lead.
@@ -81,11 +87,9 @@ fn Candidate.holds_against(self, rival: Candidate, lead: Lead) -> Bool {
 
 // A computer may still hold last year's trip, which can fit the roster as well as this year's does.
 fn Candidate.outnumbers(self, rival: Candidate, lead: Lead) -> Bool {
-  @total - rival.total >= lead and not (@may_be_old_trip() and rival.has_right_date())
+  @total - rival.total >= lead
+    and not (@alignment.may_be_old_trip() and rival.alignment.has_right_date())
 }
-
-fn Candidate.may_be_old_trip(self) -> Bool { @alignment.offset.abs() > 14 * day }
-fn Candidate.has_right_date(self) -> Bool { @alignment.offset.abs() <= day }
 
 // A rival with few dives can look good by luck, and profiles that are alike need no explaining.
 fn Candidate.is_vetoed_by(self, rival: Candidate) -> Bool {

@@ -16,6 +16,7 @@ pub type Doubt =
   | ambiguous(List<Alignment>)  // None of these is clearly the best.
   | out_of_order                // The device's other series leave no room for this one.
   | foreign                     // The dives seem to be from another trip.
+  | too_early                   // Its dates suggest an earlier trip, and no profile denies it.
   | adrift                      // It fits, but the rest of the boat's dives don't bear it out.
 
 // Each list has an item for each of the trip's series.
@@ -180,6 +181,9 @@ fn Matcher.try_each_story(edit self) -> List<Outcome>? {
 
   var found = List<List<Outcome>>()
   for story in alignment.distinct_stories(contenders) {
+    // Partners who made an earlier trip together would bear each other out.
+    if @may_be_before_trip(first, story) { continue }
+
     @forget()
     @held[first] = story
     _ = @settle(supposed: first)
@@ -279,7 +283,24 @@ fn Matcher.judge(self, at: Size) -> Outcome {
       and candidate.is_convincing(candidates, lead)
   }) else return :unmatched(:ambiguous(choice.contenders(candidates, lead)))
 
-  if winner.is_foreign() { :unmatched(:foreign) } else { :matched(winner.alignment) }
+  if winner.is_foreign() { return :unmatched(:foreign) }
+  if @may_be_before_trip(at, winner.alignment) and not winner.looks_alike() {
+    return :unmatched(:too_early)
+  }
+
+  :matched(winner.alignment)
+}
+
+// Says whether the alignment's dates are far out, and this trip could be elsewhere in the
+// recording: in dives that have the right date, or after a reset.
+fn Matcher.may_be_before_trip(self, at: Size, option: Alignment) -> Bool {
+  if not option.may_be_old_trip() or @follows_match(at) { return false }
+  @options[at].any(other => other.has_right_date()) or @trip.siblings(at).any(other => other > at)
+}
+
+// Says whether an earlier series of the device is on an outing, so that the trip had begun.
+fn Matcher.follows_match(self, at: Size) -> Bool {
+  @trip.siblings(at).any(other => other < at and @held[other] is some(held) and held.pairs.size > 0)
 }
 
 // Puts the best first. Of those that tell the same story, that's the one with most time under
@@ -353,6 +374,9 @@ fn Matcher.room_around(self, at: Size, sharing: Sharing) -> Room {
   var earlier = List<List<Alignment>>(), later = List<List<Alignment>>()
   siblings = @trip.siblings(at)
   for other in siblings {
+    // Dives that may be from before the trip need no room in it.
+    if other < at and @held[other] is none and not @follows_match(other) { continue }
+
     possible = @options[other].filter(option => {
       (@held[other] else option) == option and @keeps_order(other, option, siblings)
     })

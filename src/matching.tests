@@ -27,6 +27,7 @@ fn outcomes(trip: Trip) -> List<Text> {
       :unmatched(:ambiguous(_)) => "ambiguous"
       :unmatched(:out_of_order) => "out of order"
       :unmatched(:foreign) => "foreign"
+      :unmatched(:too_early) => "too early"
       :unmatched(:adrift) => "adrift"
     })
   }
@@ -373,7 +374,17 @@ test "last year's trip doesn't take the place of this year's, if the watches wer
     record(edit trip, name, [last_year, stretch_with(shaped_dives_on([0, 1, 2, 4, 5]))])
   }
 
-  expect outcomes(trip)[each(1, 3)] == "0 1 2 4 5"
+  expect outcomes(trip) == ["out of order", "0 1 2 4 5", "out of order", "0 1 2 4 5"]
+}
+
+test "a dive with an old date, before a reset, only fills an outing if its profile belongs there" {
+  (below, expected) = each((0, "0"), (-400, "too early"))
+  var trip = trip_with_witness()
+  record(edit trip, "Ann", [
+    stretch_with(shaped_dives_on([0], below), -364 * day),
+    stretch_with(shaped_dives_on([1, 2, 3, 4, 5, 6, 7, 8])),
+  ])
+  expect outcomes(trip)[0] == expected
 }
 
 test "partners' old dives don't vouch for each other against dives with the right date" {
