@@ -1,4 +1,6 @@
-import ./fixtures { Plunge, checked_stretch_with, record, stretch_with, trip_with_outings }
+import ./fixtures {
+  Plunge, checked_stretch_with, dive_of, record, stretch_of, stretch_with, trip_with_outings,
+}
 import ./log { BoatLog }
 import ./units { day, hour, minute }
 
@@ -78,4 +80,42 @@ test "a boat time that two outings show to be misread is corrected, by up to 5 m
 test "a watch that wasn't checked follows the checked one that it dived with most" {
   with_bo: List<(Int, Int)> = [(6, 20), (9, 0), (14, 0)]
   expect offsets_of([([(6, 0)], 0), (with_bo, 0), (with_bo, none)]) == [0, 0, 0]
+}
+
+// The samples of a dive of 50 minutes on three levels. The diver is on that course from one minute
+// to the other, and takes two minutes to get there from the surface, or back. Later dives are
+// deeper.
+fn multilevel(start: Int, joins: Int = 0, leaves: Int = 50) -> List<(Int, Int)> {
+  corners = [
+    (0, 150),
+    (2, 2800),
+    (14, 2800),
+    (17, 1900),
+    (28, 1900),
+    (31, 1200),
+    (42, 1200),
+    (45, 500),
+    (48, 500),
+    (50, 0),
+  ]
+  course = dive_of(corners.map(((at, depth)) => (at * minute, depth * start / (8 * hour))))
+  List.filled_by(301, at => {
+    time = at * 10
+    away = max(joins * minute - time, time - leaves * minute).clamp(0, 120)
+    (start + time, course.depth_at(time) * (120 - away) / 120)
+  })
+}
+
+// Ann makes every dive in full. Returns how far Bo's watch is found to be ahead of hers.
+fn lead_on_ann(points: [(Int, Int)], starts: [Int]) -> Int {
+  var trip = trip_with_outings(starts)
+  record(edit trip, "Ann", [stretch_of(starts.flat_map(start => multilevel(start)))])
+  record(edit trip, "Bo", [stretch_of(points)])
+  [some(ann), some(bo)] = BoatLog(trip, 30 * minute).offsets else panic("both are matched")
+  bo - ann
+}
+
+test "catching up with a partner on one of two dives doesn't move a clock for the other" {
+  points = multilevel(8 * hour, joins: 10) + multilevel(11 * hour)
+  expect lead_on_ann(points, [8 * hour, 11 * hour]) == 0
 }
