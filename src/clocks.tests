@@ -119,3 +119,29 @@ test "catching up with a partner on one of two dives doesn't move a clock for th
   points = multilevel(8 * hour, joins: 10) + multilevel(11 * hour)
   expect lead_on_ann(points, [8 * hour, 11 * hour]) == 0
 }
+
+type Minute = Int where 3 <= it <= 28
+type Mishap = joins_late | leaves_early | records_late | stops_recording
+
+test "a watch is set right by any part of a dive that partners made together" (
+  mishap: Mishap,
+  at: Minute,
+  lead: i16,
+  has_second_dive: Bool,
+) {
+  whole = multilevel(8 * hour)
+  var points: List<(Int, Int)> = match mishap {
+    :joins_late => multilevel(8 * hour, joins: at)
+    :leaves_early => multilevel(8 * hour, leaves: at)
+    :records_late => copy whole[at * 6..]
+    :stops_recording => copy whole[..at * 6]
+  }
+
+  var starts: List<Int> = [8 * hour]
+  if has_second_dive {
+    starts.push(11 * hour)
+    points.append(multilevel(11 * hour))
+  }
+
+  expect lead_on_ann(points.map(((time, depth)) => (time + lead, depth)), starts) == lead
+}
