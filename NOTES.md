@@ -3,7 +3,7 @@
 ## Open questions
 - **What if two clock offsets fit a guest's dives equally well?** On a boat that keeps the same hours every day, skipping the first day looks just like skipping the last with a watch that's a day out. The spec says that dives are never shifted, so unless the profiles settle it, those dives stay unmatched and the review says so. That a watch looks about right isn't taken as evidence. Should it be?
 - **May the roster be wrong?** Rule 2 can't be promised if it leaves outings out or mistimes them, since a shifted week may then fit perfectly. The program declines where it sees signs of that. Writing the boat's time in each recording removes the doubt.
-- **Did a partner go down late, or is their watch wrong?** The same profile some minutes later could be either, so rules 5 and 6 pull against each other. Without a boat time in both recordings it's taken to be the watch, unless other shared dives say otherwise. So a late start on partners' only shared dive goes unnoted, and on one of just two it's split between both. With both boat times, it's taken to be a late start, beyond the small allowance below. So a boat time that's misread by 2 minutes or more can give a false note, if that watch shared only one dive. Is that the better mistake?
+- **Did a partner go down late, or is their watch wrong?** The same profile some minutes later could be either, so rules 5 and 6 pull against each other. Without a boat time in both recordings it's taken to be the watch, unless other shared dives say otherwise. So a dive that's late from start to end goes unnoted if it's partners' only shared one, and if it's one of just two, the delay is split between both, which can give a false note on the other. With both boat times, it's taken to be a late start, beyond the small allowance below. So a boat time that's misread by 2 minutes or more can give a false note, if that watch shared only one dive. Is that the better mistake?
 - **Which files come in?** The spec names no format, so the roster and the recordings are CSV. Each computer is taken to be one guest's for the whole trip.
 - **What's brief, fast or long?** The spec gives no numbers, so each is an option with a default.
 
@@ -31,5 +31,6 @@
 - A watch that seems over two weeks wrong may hold an earlier trip. That reading isn't matched if three or more profiles are, on average, unlike every other computer's. If the computer also has dives with the right date, or a later reset, it needs profiles that are like other computers', or a match before an earlier reset.
 - Dives before a reset may be from before the trip. They don't settle the dives after it until they, or earlier ones, are matched.
 - Two boat times in a recording, with no reset between them, have to agree within 5 minutes. With no boat time in a group of partners, clocks are set so that the typical dive starts when the roster says.
+- Watches are lined up by shared dives whose lengths are within 2 minutes, and by others only where there are none. The shorter is then taken to start with the longer, unless it's plainly more like the longer's end.
 - Partners' profiles may move a watch from its boat time by under 2 minutes, which allows for times written to the minute. That becomes 5 minutes, for all whose dives are linked, if two outings show a boat time to be 2 to 5 minutes out from a partner's. Where profiles ask for more, the boat time stands.
 - A partner who has surfaced is compared as being at 0 m. Coming back within the limit for up to 30 seconds doesn't end a time apart.

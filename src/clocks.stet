@@ -13,8 +13,11 @@ import ./units { Seconds, minute }
 // Two watches that were each checked to the minute can still disagree by this much.
 const rounding_error = 2 * minute - 1
 
+// Recordings of a dive that was shared from start to end differ in length by no more than this.
+const length_error = 2 * minute
+
 // By the dive that they shared on this outing, a series's watch is this far ahead of the other's.
-data Link { other: Size, outing: Size, ahead: Seconds }
+data Link { other: Size, outing: Size, ahead: Seconds, is_whole_dive: Bool }
 
 spec fn is_matched(matches: [Alignment?], at: Int) -> Bool {
   0 <= at < matches.size and matches[at] is not none
@@ -163,10 +166,12 @@ fn links_of(trip: Trip, matches: [Alignment?], at: Size) -> List<Link> {
     for other, series in trip.series {
       if series.device == own.device or not companions.has(series.guest) { continue }
       theirs = (matches[other] else continue).dive_on(pair.outing) else continue
+      (dive, their_dive) = (own.dives[pair.dive], series.dives[theirs])
       links.push(Link {
         other,
         outing: pair.outing,
-        ahead: shape.clock_lead(own.dives[pair.dive], series.dives[theirs]),
+        ahead: shape.clock_lead(dive, their_dive),
+        is_whole_dive: (dive.length() - their_dive.length()).abs() <= length_error,
       })
     }
   }
@@ -175,7 +180,8 @@ fn links_of(trip: Trip, matches: [Alignment?], at: Size) -> List<Link> {
 }
 
 // Given how far some watches are ahead of one clock, adds the series that links lead to from them.
-// The best linked joins next, and the median keeps one odd dive from moving a clock.
+// The best linked joins next, and the median keeps one odd dive from moving a clock. Dives
+// that were shared only in part are the last resort, since one of just two would move the median.
 fn spread(take known: Map<Size, Seconds>, links: [List<Link>]) -> Map<Size, Seconds> {
   claim every member, ahead in old known { result.get(member) == ahead }
   claim every member, _ in result {
@@ -184,8 +190,12 @@ fn spread(take known: Map<Size, Seconds>, links: [List<Link>]) -> Map<Size, Seco
 
   var group = known
   loop {
+    has_whole_dive = group.any((member, _) => {
+      links[member].any(link => link.is_whole_dive and not group.has(link.other))
+    })
+
     estimates = List.filled_by(links.size, at => {
-      links[at].filter_map(link => if group.has(at) {
+      links[at].filter_map(link => if group.has(at) or (has_whole_dive and not link.is_whole_dive) {
         none
       } else {
         (try group.get(link.other)) + link.ahead

@@ -143,5 +143,17 @@ test "a watch is set right by any part of a dive that partners made together" (
     points.append(multilevel(11 * hour))
   }
 
-  expect lead_on_ann(points.map(((time, depth)) => (time + lead, depth)), starts) == lead
+  found = lead_on_ann(points.map(((time, depth)) => (time + lead, depth)), starts)
+
+  // A start that's up to 2 minutes late fits as well by its way down as by the rest of the dive.
+  slack = if mishap is :joins_late and at <= 4 { (at - 2) * minute } else { 0 }
+  expect lead <= found <= lead + slack
+}
+
+test "a dive that partners shared in full outweighs one that they didn't" {
+  var trip = trip_with_outings([6 * hour, 9 * hour])
+  alone = Plunge { start: 6 * hour + 10 * minute, minutes: 42 }
+  record(edit trip, "Ann", [stretch_with(dives_at([(6, 0), (9, 0)]))])
+  record(edit trip, "Bo", [stretch_with([alone] + dives_at([(9, 0)]), hour)])
+  expect BoatLog(trip, 30 * minute).offsets == [0, hour]
 }

@@ -4,9 +4,16 @@ import ./units { Centimeters, Seconds, minute }
 
 const step_seconds = 30
 
-// Clocks are compared more finely, and partners are taken to leave the surface this close together.
+// Clocks are compared more finely, and partners are taken to go down, or else to come up, this
+// close together.
 const fine_step_seconds = 5
 const most_lag = 5 * minute
+
+// A diver who goes down late has caught up after this long.
+const descent_length = 3 * minute
+
+// One partner may keep this far below the other all through a dive.
+const most_steady = 300
 
 // A dive's depth at even steps from its start.
 pub type Shape { depths: List<Centimeters> }
@@ -28,10 +35,23 @@ pub fn Shape.mismatch(self, other: Shape) -> Centimeters {
 // This lines up their changes of depth and not the depths. Otherwise, a partner who stays a little
 // deeper through a slow ascent would seem to be doing the same thing minutes later.
 pub fn clock_lead(first: Dive, second: Dive) -> Seconds {
+  if first.length() > second.length() { return -clock_lead(second, first) }
+
+  // The shorter may be plainly the end of the longer, after a late start or a reset. Its way down
+  // is then its own, and is left out. A mere bounce would look like the end of any dive.
+  spare = second.length() - first.length()
+  is_late = first.length() > descent_length
+    and 2 * unlikeness(first, second, spare) < unlikeness(first, second, 0)
+  (delay, from) = if is_late {
+    (spare, min(descent_length, first.length() / 2))
+  } else {
+    (0, -most_lag)
+  }
+
   reach = most_lag / fine_step_seconds
-  count = max(first.length(), second.length()) / fine_step_seconds + 2 * reach
-  fixed = depth_changes(first, -most_lag, count)
-  sliding = depth_changes(second, -2 * most_lag, count + 2 * reach)
+  count = second.length() / fine_step_seconds + 2 * reach
+  fixed = depth_changes(first, from, count)
+  sliding = depth_changes(second, delay + from - most_lag, count + 2 * reach)
 
   shifts = List.filled_by(2 * reach + 1, at => at)
   best = shifts.min_by(shift => {
@@ -40,7 +60,19 @@ pub fn clock_lead(first: Dive, second: Dive) -> Seconds {
     (total, (shift - reach).abs())
   }) else panic("there's always a shift to try")
 
-  first.start() - second.start() - (best - reach) * fine_step_seconds
+  first.start() - second.start() - delay - (best - reach) * fine_step_seconds
+}
+
+// Adds up how far a dive is from the part of a longer one that begins after `delay`, apart from a
+// small, steady difference in depth.
+fn unlikeness(shorter: Dive, longer: Dive, delay: Seconds) -> Centimeters {
+  differences = List.filled_by(shorter.length() / step_seconds + 1, at => {
+    time = at * step_seconds
+    shorter.depth_at(shorter.start() + time) - longer.depth_at(longer.start() + delay + time)
+  })
+
+  steady = differences.sorted()[differences.size / 2].clamp(-most_steady, most_steady)
+  differences.sum(difference => (difference - steady).abs())
 }
 
 // Each change is over a whole step, so that it stands out from the sensor's noise.
