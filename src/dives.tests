@@ -61,3 +61,8 @@ test "each deep sample is in one dive, with no long surfacing inside it" (steps:
 
   expect deep_times == expected
 }
+
+test "a surfacing counts even if the computer records nothing during it" {
+  dive = dive_of([(0, 500), (60, 500), (120, 500), (600, 500), (660, 500), (720, 500)])
+  expect dive.surfacings() == 1 and dive.depth_at(300) == 0 and dive.average_depth() == 166
+}

@@ -1,6 +1,7 @@
 import ./fixtures {
   Plunge, checked_stretch_with, record, stretch_of, stretch_with, trip_with_outings,
 }
+import ./recording { Stretch }
 import ./units { day, hour, minute }
 
 const limits = Limits { ascent_rate: 1000, apart: 500, apart_for: 2 * minute }
@@ -131,4 +132,36 @@ test "the unmatched half of a dive, before a reset, isn't taken for time at the 
   boat_log = BoatLog(trip, 30 * minute)
   expect boat_log.offsets == [none, -day, 0]
   expect drifts(boat_log, 0, limits).is_empty() and gap(boat_log, 0, 0) == :cut_short
+}
+
+// A checked watch's samples along these corners, which are in minutes from 08:00. It has none in
+// the minutes that are `lost`.
+fn sampled(corners: [(Int, Int)], lost: (Int, Int) = (0, 0)) -> Stretch {
+  course = fixtures.dive_of(corners.map(((at, depth)) => (at * minute, depth)))
+  points = List.filled_by(course.end() / 10 + 1, at => (at * 10, course.depth_at(at * 10)))
+  var stretch = stretch_of(points.filter(point => not lost.0 * minute <= point.0 < lost.1 * minute))
+  stretch.checked_offset = -8 * hour
+  stretch
+}
+
+fn log_of(ann: [Stretch], bo: [Stretch]) -> BoatLog {
+  var trip = trip_with_outings([8 * hour])
+  record(edit trip, "Ann", ann)
+  record(edit trip, "Bo", bo)
+  BoatLog(trip, 30 * minute)
+}
+
+const level: List<(Int, Int)> = [(0, 150), (2, 2000), (25, 2000), (30, 0)]
+
+test "minutes that are missing from a recording aren't passed off as compared" {
+  dip = level[..2] + [(10, 2000), (12, 3000), (16, 3000), (18, 2000)] + level[2..]
+  expect gap(log_of([sampled(level)], [sampled(dip, lost: (10, 18))]), 0, 1) is not none
+}
+
+test "a dive that's unmatched after a change of battery isn't taken for time at the surface" {
+  both: List<(Int, Int)> = [(0, 150), (1, 800), (3, 0), (8, 0), (10, 2000), (40, 2000), (45, 0)]
+  var after_reset = sampled(both, lost: (0, 5))
+  after_reset.checked_offset = none
+  boat_log = log_of([sampled(both)], [sampled(both, lost: (5, 46)), after_reset])
+  expect drifts(boat_log, 0, limits).is_empty() and gap(boat_log, 0, 1) is not none
 }
