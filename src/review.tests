@@ -165,3 +165,36 @@ test "a dive that's unmatched after a change of battery isn't taken for time at 
   boat_log = log_of([sampled(both)], [sampled(both, lost: (5, 46)), after_reset])
   expect drifts(boat_log, 0, limits).is_empty() and gap(boat_log, 0, 1) is not none
 }
+
+type Level = Int where 7 <= it <= 40
+type Minute = Int where 2 <= it <= 14
+type Loss = samples | clock_before | clock_after
+
+test "whatever part of a dive is lost, the guides hear of that, and not of a drift" (
+  levels: [Level; 8],
+  from: Minute,
+  length: Minute,
+  loss: Loss,
+) {
+  middle = List.filled_by(8, at => (1 + 4 * at, 100 * levels[at]))
+  corners = level[..1] + middle + [(35, 0)]
+  var before = sampled(corners, lost: (from, 36)), after = sampled(corners, lost: (0, from))
+  if loss is :clock_before { before.checked_offset = none } else { after.checked_offset = none }
+  bo: List<Stretch> = if loss is :samples {
+    [sampled(corners, lost: (from, from + length))]
+  } else {
+    [before, after]
+  }
+
+  boat_log = log_of([sampled(corners)], bo)
+  expect drifts(boat_log, 0, limits).is_empty()
+  expect gap(boat_log, 0, 0) is none and gap(boat_log, 0, 1) == :cut_short
+}
+
+test "partners who surface together aren't apart, if one's computer sleeps meanwhile" (
+  length: Minute,
+) {
+  corners = level + [(30 + length, 0), (31 + length, 3000), (50, 3000), (55, 0)]
+  boat_log = log_of([sampled(corners)], [sampled(corners, lost: (30, 31 + length))])
+  expect drifts(boat_log, 0, limits).is_empty() and gap(boat_log, 0, 1) is none
+}
