@@ -17,7 +17,11 @@ const longest_last_step = 5 * minute
 
 // The samples from the first one under water to the first one back at the surface, if there is one.
 // Their times are by the watch.
-pub type Dive { pub readonly samples: List<Sample> } where samples.size > 0
+pub type Dive {
+  pub readonly samples: List<Sample>,
+  longest_step: Seconds,  // If two samples are further apart, the recording paused between them.
+  holes: List<(Time, Time)>,
+} where samples.size > 0
   claim every later in 0..@samples.size {
     every earlier in 0..later { @samples[earlier].time < @samples[later].time }
   }
@@ -164,8 +168,37 @@ fn dive_in(stretch: Stretch, span: Span) -> Dive {
     kept.push(next)
   }
 
-  Dive { samples: kept }
+  longest_step = max(2 * usual_step(kept), minute)
+  Dive { samples: kept, longest_step, holes: find_holes(kept, longest_step) }
 }
+
+fn usual_step(samples: [Sample]) -> Seconds {
+  if samples.size < 2 { return 0 }
+  steps = List.filled_by(samples.size - 1, at => samples[at + 1].time - samples[at].time)
+  steps.sorted()[steps.size / 2]
+}
+
+// As at the end of a dive, a recording that pauses in shallow water means that the diver came up.
+fn Dive.surfaces_between(self, from: Sample, to: Sample) -> Bool {
+  to.time - from.time > @longest_step and from.depth <= safety_stop_depth
+}
+
+// If it pauses at depth, nothing is known until it goes on.
+fn find_holes(samples: [Sample], longest_step: Seconds) -> List<(Time, Time)> {
+  var holes = List<(Time, Time)>()
+  for at in 1..samples.size {
+    (from, to) = (samples[at - 1], samples[at])
+    if to.time - from.time > longest_step and from.depth > safety_stop_depth {
+      holes.push((from.time, to.time))
+    }
+  }
+
+  holes
+}
+
+pub fn Dive.has_hole(self) -> Bool { @holes.size > 0 }
+
+pub fn Dive.has_hole_at(self, time: Time) -> Bool { @holes.any(((from, to)) => from < time < to) }
 
 pub fn Dive.start(self) -> Time { @samples[0].time }
 pub fn Dive.end(self) -> Time { @samples[@samples.size - 1].time }
@@ -184,6 +217,7 @@ pub fn Dive.average_depth(self) -> Centimeters {
   var twice_area = 0
   for at in 1..@samples.size {
     (from, to) = (@samples[at - 1], @samples[at])
+    if @surfaces_between(from, to) { continue }
     twice_area += (from.depth + to.depth) * (to.time - from.time)
   }
 
@@ -194,7 +228,10 @@ pub fn Dive.average_depth(self) -> Centimeters {
 pub fn Dive.surfacings(self) -> Int {
   var count = 0
   for at in 1..@samples.size {
-    if is_under_water(@samples[at]) and not is_under_water(@samples[at - 1]) { count += 1 }
+    (from, to) = (@samples[at - 1], @samples[at])
+    if is_under_water(to) and (not is_under_water(from) or @surfaces_between(from, to)) {
+      count += 1
+    }
   }
 
   count
@@ -203,11 +240,16 @@ pub fn Dive.surfacings(self) -> Int {
 // Says whether the recording stops well below the surface, as when a battery dies.
 pub fn Dive.is_cut_short(self) -> Bool { @samples[@samples.size - 1].depth > safety_stop_depth }
 
-pub fn Dive.ends_under_water(self) -> Bool { is_under_water(@samples[@samples.size - 1]) }
+// Says whether a reset after this dive may have come during its outing: under water, or with time
+// left to go down again.
+pub fn Dive.may_go_on(self, leeway: Seconds) -> Bool {
+  is_under_water(@samples[@samples.size - 1]) or @length() <= leeway
+}
 
 pub fn Dive.starts_at_depth(self) -> Bool { @samples[0].depth > safety_stop_depth }
 
-// The depth is a sample's at that time, or else is on the line between the samples around it.
+// The depth is a sample's at that time, or else is on the line between the samples around it. In a
+// pause that begins at 6 m or less, it's the surface.
 pub spec fn Dive.reads(self, time: Int, depth: Int) -> Bool {
   any at, to in @samples {
     if to.time == time {
@@ -216,12 +258,17 @@ pub spec fn Dive.reads(self, time: Int, depth: Int) -> Bool {
       @samples.get(at - 1) is some(from)
         and from.time < time < to.time
         and depth
-          == from.depth + (to.depth - from.depth) * (time - from.time) / (to.time - from.time)
+          == if to.time - from.time > @longest_step and from.depth <= 600 {
+            0
+          } else {
+            from.depth + (to.depth - from.depth) * (time - from.time) / (to.time - from.time)
+          }
     }
   }
 }
 
-// Draws a straight line between samples. Before and after the dive, the depth is zero.
+// Draws a straight line between samples. Outside the dive, and in a surfacing that wasn't recorded,
+// the depth is zero.
 pub fn Dive.depth_at(self, time: Time) -> Centimeters {
   claim if @start() <= time <= @end() { @reads(time, result) } else { result == 0 }
 
@@ -230,5 +277,6 @@ pub fn Dive.depth_at(self, time: Time) -> Centimeters {
   to = @samples[at]
   if to.time == time { return to.depth }
   from = @samples[at - 1]
+  if @surfaces_between(from, to) { return 0 }
   from.depth + (to.depth - from.depth) * (time - from.time) / (to.time - from.time)
 }

@@ -132,31 +132,33 @@ pub fn is_recorded(dives: [DatedDive], from: Time, to: Time) -> Bool {
   require from <= to
   claim result == every depth in track(dives, from, to) { depth is not none }
 
-  not dives.any(dated => dated.dive.is_cut_short() or dated.is_resumed)
-    or not track(dives, from, to).has(none)
+  not dives.any(dated => dated.is_incomplete()) or not track(dives, from, to).has(none)
 }
 
 // A diver's depth at each second. Outside a dive they're at the surface, but once a recording stops
-// at depth, nothing is known until the next one starts. Nor is it before a dive that was resumed.
+// at depth, nothing is known until the next one starts. Nor is it in a hole, or where an
+// unmatched part of the dive may be.
 fn track(dives: [DatedDive], from: Time, to: Time) -> List<Centimeters?> {
   claim result.size == to + 1 - from
   claim every at, known in result {
     match known {
       some(depth) => is_at(dives, from + at, depth)
-      none => any dated in dives { dated.dive.is_cut_short() or dated.is_resumed }
+      none => any dated in dives { dated.is_incomplete() }
     }
   }
 
   nearby = dives.filter(dated => dated.start() <= to and dated.end() >= from)
   List.filled_by(to + 1 - from, at => {
     time = from + at
-    if nearby.first_where(dated => dated.start() <= time <= dated.end()) is some(dated) {
-      return dated.dive.depth_at(time + dated.offset)
-    }
+    recorded = nearby.first_where(dated => {
+      dated.start() <= time <= dated.end() and not dated.dive.has_hole_at(time + dated.offset)
+    })
 
+    if recorded is some(dated) { return dated.dive.depth_at(time + dated.offset) }
+    if nearby.any(dated => dated.start() <= time <= dated.end()) { return none }
     if nearby.any(dated => dated.is_resumed and time < dated.start()) { return none }
     latest = nearby.filter(dated => dated.end() < time).max_by(dated => dated.end()) else return 0
-    if latest.dive.is_cut_short() { none } else { 0 }
+    if latest.has_unknown_end() { none } else { 0 }
   })
 }
 

@@ -11,6 +11,7 @@ pub type BoatLog {
   pub readonly trip: Trip,
   pub readonly outcomes: List<Outcome>,
   pub readonly offsets: List<Seconds?>,
+  leeway: Seconds,
 }
   claim @outcomes.size == @trip.series.size and @offsets.size == @trip.series.size
   claim every at, outcome in @outcomes { (outcome is :matched(_)) == (@offsets[at] is not none) }
@@ -26,7 +27,8 @@ pub data DatedDive {
   series: Size,
   offset: Seconds,
   outing: Size?,
-  is_resumed: Bool = false,  // It began before a reset, and that part has only the watch's times.
+  is_resumed: Bool = false,    // It may have begun before a reset, in a dive that's unmatched.
+  is_continued: Bool = false,  // It may have gone on after a reset, likewise.
 }
 
 pub fn BoatLog.new(take trip: Trip, leeway: Seconds) -> BoatLog {
@@ -36,7 +38,7 @@ pub fn BoatLog.new(take trip: Trip, leeway: Seconds) -> BoatLog {
 
   outcomes = matching.match_trip(trip, leeway)
   offsets = clocks.offsets(trip, outcomes.map(outcome => outcome.alignment()))
-  BoatLog { trip, outcomes, offsets }
+  BoatLog { trip, outcomes, offsets, leeway }
 }
 
 // The dive is this series's, with the series's one offset, and on the outing that it was matched
@@ -82,19 +84,33 @@ pub fn BoatLog.dated_dives(self, guest: Guest) -> List<DatedDive> {
     :matched(chosen) = @outcomes[at] else continue
     offset = @offsets[at] else panic("a matched series has an offset")
     for position, dive in series.dives {
-      is_resumed = position == 0 and dive.starts_at_depth() and @follows_undated_half(at)
+      is_resumed = position == 0 and @follows_undated_part(at)
+      is_continued =
+        position == series.dives.size - 1 and dive.may_go_on(@leeway) and @precedes_undated(at)
       outing = chosen.outing_of(position)
-      found.push(DatedDive { dive, series: at, offset, outing, is_resumed })
+      found.push(DatedDive { dive, series: at, offset, outing, is_resumed, is_continued })
     }
   }
 
   found
 }
 
-// Says whether the series before this one's reset is unmatched, and stops at depth.
-fn BoatLog.follows_undated_half(self, at: Size) -> Bool {
-  if at == 0 or not @is_same_device(at - 1, at) or @offsets[at - 1] is not none { return false }
-  @trip.series[at - 1].dives.last() is some(last) and last.is_cut_short()
+// Says whether the device's last dive before this series is unmatched, and may have gone on.
+fn BoatLog.follows_undated_part(self, at: Size) -> Bool {
+  previous = @siblings_with_dives(at).filter(other => other < at).max() else return false
+  @offsets[previous] is none
+    and @trip.series[previous].dives.last() is some(last)
+    and last.may_go_on(@leeway)
+}
+
+// Says whether the device's first dive after this series is unmatched.
+fn BoatLog.precedes_undated(self, at: Size) -> Bool {
+  next = @siblings_with_dives(at).filter(other => other > at).min() else return false
+  @offsets[next] is none
+}
+
+fn BoatLog.siblings_with_dives(self, at: Size) -> List<Size> {
+  @trip.siblings(at).filter(other => @trip.series[other].dives.size > 0)
 }
 
 // Lists the guest's series whose dives have only the watch's times.
@@ -127,4 +143,10 @@ pub fn DatedDive.end(self) -> Time { @dive.end() - @offset }
 
 pub fn DatedDive.overlaps(self, other: DatedDive) -> Bool {
   @start() <= other.end() and other.start() <= @end()
+}
+
+pub fn DatedDive.has_unknown_end(self) -> Bool { @is_continued or @dive.is_cut_short() }
+
+pub fn DatedDive.is_incomplete(self) -> Bool {
+  @is_resumed or @has_unknown_end() or @dive.has_hole()
 }

@@ -358,13 +358,12 @@ fn Matcher.keeps_order(self, at: Size, option: Alignment, others: [Size]) -> Boo
   })
 }
 
-// A reset may have come during an outing: under water, or after a dive so short that there was time
-// to go down again. Both parts then have to count, or moving one to a skipped outing would win.
+// If a reset may have split an outing, both parts have to count, or moving one to a skipped outing
+// would win.
 fn Matcher.sharing_for(self, at: Size) -> Sharing {
   own = (@trip.siblings(at) + [at]).sorted()
   may_be_split = own[..own.size - 1].any(before_reset => {
-    last = @trip.series[before_reset].dives.last() else return false
-    last.ends_under_water() or last.length() <= @leeway
+    @trip.series[before_reset].dives.last() is some(last) and last.may_go_on(@leeway)
   })
 
   if may_be_split { :twice } else { :once }

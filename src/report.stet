@@ -114,7 +114,7 @@ fn dive_cells(dive: Dive, before: Break) -> List<Text> {
     notes.push(dive.surfacings().with_noun("surfacing", "surfacings"))
   }
 
-  if dive.is_cut_short() { notes.push(cut_short) }
+  if dive.is_cut_short() or dive.has_hole() { notes.push(cut_short) }
   break_text = match before {
     :first_dive => "-"
     :lasted(length) => minutes_text(length)
@@ -196,7 +196,7 @@ fn gaps_text(boat_log: BoatLog) -> Text {
       gap = review.gap(boat_log, at, guest) else continue
       reason = match gap {
         :no_dive => missed_text(boat_log, guest)
-        :cut_short => cut_short
+        :cut_short => "{cut_short} or at a reset"
       }
 
       own.push([units.time_text(outing.start), outing.site, name, reason])

@@ -177,7 +177,7 @@ test "whatever part of a dive is lost, the guides hear of that, and not of a dri
   loss: Loss,
 ) {
   middle = List.filled_by(8, at => (1 + 4 * at, 100 * levels[at]))
-  corners = level[..1] + middle + [(35, 0)]
+  corners = level[..1] + middle + [(34, 0)]
   var before = sampled(corners, lost: (from, 36)), after = sampled(corners, lost: (0, from))
   if loss is :clock_before { before.checked_offset = none } else { after.checked_offset = none }
   bo: List<Stretch> = if loss is :samples {

@@ -48,8 +48,15 @@ pub fn clock_lead(first: Dive, second: Dive) -> Seconds {
     (0, -most_lag)
   }
 
+  // A recording that stops at depth doesn't end with an ascent.
+  until = if first.is_cut_short() {
+    first.length() - step_seconds
+  } else {
+    second.length() + most_lag
+  }
+
   reach = most_lag / fine_step_seconds
-  count = second.length() / fine_step_seconds + 2 * reach
+  count = (until - from) / fine_step_seconds
   fixed = depth_changes(first, from, count)
   sliding = depth_changes(second, delay + from - most_lag, count + 2 * reach)
 
