@@ -63,3 +63,8 @@ test "every rise that's too fast is in an ascent, and ascents don't overlap" (
   expect found.all(ascent => ascent.2 > 1000)
   for at in 1..found.size { expect found[at - 1].1 < found[at].0 }
 }
+
+test "a bolt from the safety stop counts its last meter" {
+  points = [(0, 380), (60, 380), (62, 280), (64, 190), (66, 90), (68, 0), (70, 0)]
+  expect ascents_in(points) == [(60, 68, 2850)]
+}
