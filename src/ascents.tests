@@ -68,3 +68,16 @@ test "a bolt from the safety stop counts its last meter" {
   points = [(0, 380), (60, 380), (62, 280), (64, 190), (66, 90), (68, 0), (70, 0)]
   expect ascents_in(points) == [(60, 68, 2850)]
 }
+
+type Stop = Int where 300 <= it <= 600
+type Speed = Int where 17 <= it <= 100  // In centimeters a second, so each is over the limit.
+
+test "a fast rise to the surface is noted, however often it's sampled" (
+  stop: Stop,
+  speed: Speed,
+  wait: Wait,
+) {
+  steps = stop.ceil_div(speed * wait)
+  points = List.filled_by(steps + 3, at => (at * wait, max(steps - at, 0) * speed * wait))
+  expect ascents_in(points) == [(0, steps * wait, speed * 60)]
+}
