@@ -16,7 +16,7 @@
 6. A wrong watch clock never makes partners who stayed together look as if they drifted apart.
 
 ## Other rules
-- A diver is under water below 1 m. A dip that's shallower than 3 m and shorter than 3 minutes isn't a dive.
+- A diver is under water below 1 m. A dip that's shallower than 3 m and shorter than 3 minutes isn't a dive. A dive ends at its shallowest sample within 30 seconds of the last one under water, or else at the next, if that comes within 5 minutes.
 - A surfacing runs from one sample under water to the next, so a gap in the recording counts as one. A dive's time and average depth include its surfacings.
 - A recording whose last sample of a dive is below 6 m "stops at depth". The diver's depth after that is unknown, and isn't taken to be the surface. The guides are told of it even if the recording starts again during the dive. If a reset may have split an outing, and the dives on one side of it are unmatched, the depth on that side is unknown too.
 - A recording pauses if a step between samples is over a minute, and over twice that dive's usual step. From 6 m or less, that's a surfacing. From deeper, it stops at depth until the next sample.

@@ -15,7 +15,11 @@ const safety_stop_depth = 600
 // A surface sample that comes later than this doesn't say when the diver came up.
 const longest_last_step = 5 * minute
 
-// The samples from the first one under water to the first one back at the surface, if there is one.
+// A diver who is on their way up has reached the surface this long after they were last under
+// water.
+const last_meter_length = 30
+
+// The samples from the first one under water to the top of the last rise, if that was recorded.
 // Their times are by the watch.
 pub type Dive {
   pub readonly samples: List<Sample>,
@@ -57,13 +61,14 @@ spec fn is_unbroken(samples: [Sample], first: Int, last: Int, surfacing: Int) ->
   }
 }
 
-// The dive is the span's samples as they were recorded, and at most one more, at the surface.
+// The dive is the span's samples as they were recorded, and perhaps a few more, at the surface.
 spec fn is_copy_of(dive: Dive, samples: [Sample], span: Span) -> Bool {
   span.first <= span.last < samples.size
-    and span.last < span.first + dive.samples.size <= min(span.last + 2, samples.size)
+    and span.last < span.first + dive.samples.size <= samples.size
     and every at, sample in dive.samples {
       sample == samples[span.first + at]
         and (span.first + at <= span.last or not is_under_water(sample))
+        and (span.first + at <= span.last + 1 or sample.time - samples[span.last].time <= 30)
     }
 }
 
@@ -159,17 +164,36 @@ fn find_spans(samples: [Sample], surfacing: Seconds) -> List<Span> {
 fn dive_in(stretch: Stretch, span: Span) -> Dive {
   require span.first <= span.last < stretch.samples.size
   claim is_copy_of(result, stretch.samples, span)
-
-  samples = stretch.samples
-  var kept = copy samples[span.first..span.last + 1]
-  if samples.get(span.last + 1) is some(next)
-      and not is_under_water(next)
-      and next.time - samples[span.last].time <= longest_last_step {
-    kept.push(next)
+  claim every at, sample in stretch.samples {
+    if is_under_water(sample) { covers(result, sample) == (span.first <= at <= span.last) }
   }
 
+  kept = copy stretch.samples[span.first..top_of_rise(stretch, span.last) + 1]
   longest_step = max(2 * usual_step(kept), minute)
   Dive { samples: kept, longest_step, holes: find_holes(kept, longest_step) }
+}
+
+// Given a dive's last sample under water, finds where it ends. The last meter has to be kept, as it
+// may be what makes an ascent long enough to note.
+fn top_of_rise(stretch: Stretch, last: Size) -> Size {
+  require last < stretch.samples.size
+  claim last <= result < stretch.samples.size
+  claim every at, sample in stretch.samples {
+    if last < at <= result {
+      not is_under_water(sample)
+        and (at == last + 1 or sample.time - stretch.samples[last].time <= 30)
+    }
+  }
+
+  samples = stretch.samples
+  var top = last
+  for at in last + 1..samples.size {
+    longest = if at == last + 1 { longest_last_step } else { last_meter_length }
+    if is_under_water(samples[at]) or samples[at].time - samples[last].time > longest { break }
+    if samples[at].depth < samples[top].depth { top = at }
+  }
+
+  top
 }
 
 fn usual_step(samples: [Sample]) -> Seconds {

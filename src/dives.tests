@@ -4,8 +4,9 @@ fn times(points: [(Time, Int)]) -> List<(Time, Time)> {
   cut(stretch_of(points), 10 * minute).map(dive => (dive.start(), dive.end()))
 }
 
-test "a dive runs from the first sample under water to the first back at the surface" {
+test "a dive runs from the first sample under water to the top of its last rise" {
   expect times([(0, 0), (10, 100), (20, 101), (300, 900), (600, 50), (610, 0)]) == [(20, 600)]
+  expect times([(0, 900), (10, 90), (20, 20), (30, 20), (31, 0)]) == [(0, 20)]
   expect times([]).is_empty() and times([(0, 0), (600, 100)]).is_empty()
 }
 
