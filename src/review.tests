@@ -198,3 +198,12 @@ test "partners who surface together aren't apart, if one's computer sleeps meanw
   boat_log = log_of([sampled(corners)], [sampled(corners, lost: (30, 31 + length))])
   expect drifts(boat_log, 0, limits).is_empty() and gap(boat_log, 0, 1) is none
 }
+
+test "a computer that stops during an ascent doesn't hide the rest of it from the backup" {
+  var trip = trip_with_outings([8 * hour])
+  bolt: List<(Int, Int)> = [(0, 150), (2, 4200), (10, 4200), (11, 3000), (12, 0)]
+  record(edit trip, "Ann", [sampled(bolt, lost: (11, 13))])
+  record(edit trip, "Ann (backup)", [sampled(bolt)])
+  notes = fast_ascents(BoatLog(trip, 30 * minute), 0, limits)
+  expect notes.map(note => (note.ascent.to.depth, note.ascent.peak_rate)) == [(0, 3000)]
+}
