@@ -13,7 +13,8 @@ pub data Limits { ascent_rate: Centimeters, apart: Centimeters, apart_for: Secon
 // With no offset, the ascent is known only by the watch's time.
 pub data AscentNote { series: Size, offset: Seconds?, outing: Size?, ascent: Ascent }
 
-// The note is of the ascent in this series, or of one that another computer recorded at that time.
+// The note is of the ascent in this series, or of one that another computer recorded at that time,
+// which is at least as fast and less than 3 m shorter.
 spec fn AscentNote.stands_for(self, boat_log: BoatLog, series: Int, ascent: Ascent) -> Bool {
   if @series == series { return @ascent == ascent }
   boat_log.are_two_devices(@series, series)
@@ -21,6 +22,8 @@ spec fn AscentNote.stands_for(self, boat_log: BoatLog, series: Int, ascent: Asce
     and boat_log.offsets[series] is some(theirs)
     and @ascent.from.time - own <= ascent.to.time - theirs
     and ascent.from.time - theirs <= @ascent.to.time - own
+    and @ascent.peak_rate >= ascent.peak_rate
+    and (ascent.from.depth - ascent.to.depth) - (@ascent.from.depth - @ascent.to.depth) < 300
 }
 
 // The note is of a real ascent of the guest's, and is timed by its series's one offset.
