@@ -56,6 +56,13 @@ pub fn find(dive: Dive, limit: Centimeters) -> List<Ascent> {
   found
 }
 
+pub fn Ascent.height(self) -> Centimeters { @from.depth - @to.depth }
+
+// Two computers never agree exactly, so a difference in height that's too small to note is let go.
+pub fn Ascent.is_as_bad_as(self, other: Ascent) -> Bool {
+  @peak_rate >= other.peak_rate and other.height() - @height() < shortest_rise
+}
+
 pub spec fn Ascent.overlaps(self, from: Int, to: Int) -> Bool {
   @from.time < to and from < @to.time
 }

@@ -48,7 +48,8 @@ spec fn are_rises_noted(dive: Dive, series: Int, limit: Int, notes: [AscentNote]
   }
 }
 
-// Looks at every dive, matched or not. An ascent that two computers recorded is noted once.
+// Looks at every dive, matched or not. An ascent that two computers recorded is noted from the
+// faster reading, and from both if the other saw much more of it.
 pub fn fast_ascents(boat_log: BoatLog, guest: Guest, limits: Limits) -> List<AscentNote> {
   claim every found in recorded_ascents(boat_log, guest, limits.ascent_rate) {
     any note in result { note.stands_for(boat_log, found.series, found.ascent) }
@@ -56,17 +57,18 @@ pub fn fast_ascents(boat_log: BoatLog, guest: Guest, limits: Limits) -> List<Asc
 
   claim every note in result { note.is_true(boat_log, guest, limits.ascent_rate) }
 
-  recorded = recorded_ascents(boat_log, guest, limits.ascent_rate)
+  var recorded = recorded_ascents(boat_log, guest, limits.ascent_rate)
+  recorded.sort_by(found => (-found.ascent.peak_rate, -found.ascent.height()))
   var notes = List<AscentNote>()
   for found in recorded {
-    if not notes.any(note => is_same_ascent(boat_log, note, found)) { notes.push(found) }
+    if not notes.any(note => says_as_much(boat_log, note, found)) { notes.push(found) }
   }
 
   // Those with only the watch's times come last, in the order they were recorded.
   notes.sort_by(note => if note.offset is some(offset) {
-    (false, note.ascent.from.time - offset)
+    (false, 0, note.ascent.from.time - offset)
   } else {
-    (true, 0)
+    (true, note.series, note.ascent.from.time)
   })
 
   notes
@@ -107,6 +109,10 @@ fn ascents_in_series(boat_log: BoatLog, at: Size, limit: Centimeters) -> List<As
   }
 
   notes
+}
+
+fn says_as_much(boat_log: BoatLog, note: AscentNote, other: AscentNote) -> Bool {
+  is_same_ascent(boat_log, note, other) and note.ascent.is_as_bad_as(other.ascent)
 }
 
 // One computer never records an ascent twice, though rough clocks can make two seem to overlap.
