@@ -195,3 +195,13 @@ test "each recording has to be a guest's, and be given once" with scenarios {
       == refusal(1, "./Ann.csv: another recording has the same name")
   })
 }
+
+test "the guides hear of partners who both handed in no recording" with scenarios {
+  with_tool(() => {
+    write_file("roster.csv", one_outing + "2027-01-04 08:00,Reef,Cy + Di\n")
+    printed = run_command("roster.csv Ann.csv").stdout
+    for name in ["Cy", "Di"] {
+      expect printed.contains("08:00  Reef  {name}  no dive recorded")
+    }
+  })
+}
