@@ -238,6 +238,15 @@ pub fn gap(boat_log: BoatLog, outing: Size, guest: Guest) -> Gap? {
     }
   }
 
+  // Partners are passed over only if one of them has a recording to show that they sat it out.
+  claim every partner: Guest {
+    if result is none and boat_log.trip.roster.outings[outing].are_partners(guest, partner) {
+      any series in boat_log.trip.series {
+        (series.guest == guest or series.guest == partner) and series.dives.size > 0
+      }
+    }
+  }
+
   partners = boat_log.trip.roster.outings[outing].partners_of(guest)
   if not partners.any(partner => may_have_dived(boat_log, outing, partner)) { return none }
 
