@@ -25,7 +25,7 @@
 - Files may be separated by commas, semicolons or tabs. Names are compared without regard to case.
 - A guest may be in several teams on one outing, as a guide is, but not at two sites at once.
 - If two of a computer's dives start within an outing's leeway, the longer is matched. The other is logged as not on the roster, as is any dive that fits no outing.
-- A dive that isn't on the roster is listed as not compared, if it's within a day of an outing on which its diver had a partner. If neither of two partners has a recording, only their logbooks say so.
+- A dive that isn't on the roster is listed as not compared, if it's within a day of an outing on which its diver had a partner. So are two partners who have no recorded dives at all. Otherwise, an outing on which neither has a dive is taken to be skipped.
 - A dive that two computers recorded is logged once, from the recording that's on an outing, or else the longer. Where their fast ascents overlap, the faster is noted, and so is the other if it rises at least 3 m further.
 - A break is the time since the last recorded dive ended. It's shown as ? if that end wasn't recorded, or if an unmatched dive may lie in between.
 - Dives before a reset are never on later outings than dives after it. If the last dive before a reset ends under water, or is no longer than the leeway, the next may be the rest of the same outing. The dives between two resets are only matched if they fill an outing that the computer's others don't.

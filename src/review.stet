@@ -248,6 +248,11 @@ pub fn gap(boat_log: BoatLog, outing: Size, guest: Guest) -> Gap? {
   }
 
   partners = boat_log.trip.roster.outings[outing].partners_of(guest)
+  if not boat_log.trip.has_dives(guest)
+      and partners.any(partner => not boat_log.trip.has_dives(partner)) {
+    return :no_dive
+  }
+
   if not partners.any(partner => may_have_dived(boat_log, outing, partner)) { return none }
 
   own = boat_log.dated_dives(guest)

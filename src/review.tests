@@ -36,7 +36,7 @@ test "only assigned partners are compared, and each pair of them is" {
 
 test "a partner with no dive, or with half of one, is a gap and not a drift" {
   var trip = trip_with_outings([8 * hour])
-  expect gap(BoatLog(trip, 30 * minute), 0, 1) is none
+  expect gap(BoatLog(trip, 30 * minute), 0, 1) == :no_dive
 
   record(edit trip, "Ann", [stretch_with([Plunge { start: 0 }])])
   record(edit trip, "Cy", [stretch_of([(0, 1800), (600, 1800)])])
@@ -206,4 +206,10 @@ test "a computer that stops during an ascent doesn't hide the rest of it from th
   record(edit trip, "Ann (backup)", [sampled(bolt)])
   notes = fast_ascents(BoatLog(trip, 30 * minute), 0, limits)
   expect notes.map(note => (note.ascent.to.depth, note.ascent.peak_rate)) == [(0, 3000)]
+}
+
+test "an outing that a guest skipped is no gap of theirs, even if a partner has no recording" {
+  var trip = trip_with_outings([8 * hour, 11 * hour])
+  record(edit trip, "Ann", [sampled(level)])
+  expect gap(BoatLog(trip, 30 * minute), 1, 0) is none
 }

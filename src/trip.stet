@@ -66,6 +66,10 @@ pub fn Trip.add_device(edit self, device: Str, stretches: [Stretch], surfacing: 
   @series.sort_by(series => (series.guest, series.device[..]))
 }
 
+pub fn Trip.has_dives(self, guest: Guest) -> Bool {
+  @series.any(series => series.guest == guest and series.dives.size > 0)
+}
+
 // The positions of the other series that the same device recorded.
 pub fn Trip.siblings(self, at: Size) -> List<Size> {
   require at < @series.size
