@@ -439,3 +439,11 @@ test "whatever two partners' computers still hold, each match is of this trip's 
     }
   }
 }
+
+test "a checked watch that's on no outing doesn't let another day's dives onto the roster" {
+  var trip = trip_of_days(1)
+  record(edit trip, "Ann", [stretch_with(shaped_dives_on([0, 1, 3, 4, 5]))])
+  record(edit trip, "Bo", [stretch_with(shaped_dives_on([0, 1, 2, 3, 4, 5]))])
+  record(edit trip, "Cy", [checked_stretch_with(dives_on([9]), 0)])
+  expect outcomes(trip) == ["adrift", "adrift", "-"]
+}
