@@ -447,3 +447,13 @@ test "a checked watch that's on no outing doesn't let another day's dives onto t
   record(edit trip, "Cy", [checked_stretch_with(dives_on([9]), 0)])
   expect outcomes(trip) == ["adrift", "adrift", "-"]
 }
+
+test "a checked watch that's on no outing is no evidence for the others" (is_dived: [Bool; 6]) {
+  every_outing = List.filled_by(6, at => at)
+  var trip = trip_of_days(1)
+  record(edit trip, "Ann", [stretch_with(shaped_dives_on(every_outing.filter(at => is_dived[at])))])
+  record(edit trip, "Bo", [stretch_with(shaped_dives_on(every_outing))])
+  without_cy = outcomes(trip)
+  record(edit trip, "Cy", [checked_stretch_with(dives_on([9]), 0)])
+  expect outcomes(trip) == without_cy + ["-"]
+}
