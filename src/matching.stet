@@ -96,18 +96,18 @@ pub fn match_trip(trip: Trip, leeway: Seconds) -> List<Outcome> {
   var matcher = Matcher(trip, leeway)
   outcomes = matcher.settle()
 
-  // A checked watch ties the others to the boat's clock.
-  if trip.series.any(series => series.checked_offset is not none and series.dives.size > 0) {
-    return outcomes
+  // A checked watch ties the others to the boat's clock, if it's on an outing.
+  for at, series in trip.series {
+    if series.checked_offset is not none and outcomes[at].is_on_roster() { return outcomes }
   }
 
   // If the roster seems to lack some dives, one guest's timing isn't enough.
-  if outcomes.any(outcome => outcome is :matched(_)) {
+  if outcomes.any(outcome => outcome.is_on_roster()) {
     if matcher.is_roster_complete or matcher.is_borne_out() { return outcomes }
   }
 
   matcher.try_each_story() else outcomes.map(outcome => {
-    if outcome is :matched(_) { Outcome.unmatched(:adrift) } else { outcome }
+    if outcome.is_on_roster() { Outcome.unmatched(:adrift) } else { outcome }
   })
 }
 
@@ -197,8 +197,10 @@ fn Matcher.try_each_story(edit self) -> List<Outcome>? {
 // Says whether most of the boat is matched, and wouldn't fit as well at another time.
 fn Matcher.is_borne_out(self) -> Bool {
   matched = @held.filter_map(held => held).sum(chosen => chosen.pairs.size)
+  on_roster =
+    @held.map(held => if held is some(chosen) and chosen.pairs.size > 0 { held } else { none })
   2 * matched > @options.sum(options => most_pairs(options))
-    and pooling.is_pinned(@trip, @schedules, @held, @is_roster_complete)
+    and pooling.is_pinned(@trip, @schedules, on_roster, @is_roster_complete)
 }
 
 fn Matcher.forget(edit self) {
@@ -220,6 +222,8 @@ fn options_for(series: Series, schedule: Schedule) -> List<Alignment> {
 pub fn Outcome.alignment(self) -> Alignment? {
   if self is :matched(chosen) { chosen } else { none }
 }
+
+fn Outcome.is_on_roster(self) -> Bool { self is :matched(chosen) and chosen.pairs.size > 0 }
 
 // Returns false if the round changed nothing.
 fn Matcher.adopt(edit self, outcomes: [Outcome]) -> Bool {
