@@ -68,3 +68,12 @@ test "of two recordings of a dive, one that's on an outing is logged before a lo
   record(edit trip, "Ann (backup)", [checked_stretch_with(at_hours([8]), 0)])
   expect describe(trip) == ["08:00 45 -"]
 }
+
+test "a dive isn't shown as the first if an undated one may have come before it" {
+  var trip = one_day()
+  record(edit trip, "Ann", [
+    stretch_with(at_hours([11])),
+    checked_stretch_with(at_hours([15, 20]), 0),
+  ])
+  expect describe(trip) == ["missed 0", "missed 1", "15:00 45 ?", "20:00 45 255"]
+}
