@@ -77,3 +77,27 @@ test "a dive isn't shown as the first if an undated one may have come before it"
   ])
   expect describe(trip) == ["missed 0", "missed 1", "15:00 45 ?", "20:00 45 255"]
 }
+
+type Computer = neither | own | rental
+
+test "whichever dives are undated, each break is the true one or is unknown" (worn: [Computer; 4]) {
+  var own = List<Int>(), rental = List<Int>(), truths = List<Text>(), previous: Int? = none
+  for at, start in [8, 11, 15, 20] {
+    match worn[at] {
+      :neither => continue
+      :own => own.push(start)
+      :rental => rental.push(start)
+    }
+
+    rest = if previous is some(last) { "{(start - last) * 60 - 45}" } else { "-" }
+    truths.push("{start.zero_pad(2)}:00 45 {rest}")
+    previous = start
+  }
+
+  var trip = one_day()
+  record(edit trip, "Ann", [checked_stretch_with(at_hours(own), day)])
+  record(edit trip, "Ann (rental)", [stretch_with(at_hours(rental))])
+  for entry in describe(trip).filter(entry => not entry.starts_with("missed")) {
+    expect truths.has(entry) or (entry.ends_with("?") and rental.size > 0)
+  }
+}
