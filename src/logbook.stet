@@ -112,6 +112,8 @@ fn set_breaks(edit all: List<Entry>, has_undated: Bool) {
       may_hide_dive = has_undated and (has_missed or last.series != dive.series)
       length = dive.start() - last.end()
       all[at] = :dived(dive, if may_hide_dive { :unknown } else { break_after(last.dive, length) })
+    } else if (has_undated and has_missed) or dive.is_resumed {
+      all[at] = :dived(dive, :unknown)
     }
 
     previous = dive
