@@ -15,8 +15,7 @@ const safety_stop_depth = 600
 // A surface sample that comes later than this doesn't say when the diver came up.
 const longest_last_step = 5 * minute
 
-// A diver who is on their way up has reached the surface this long after they were last under
-// water.
+// A diver who is coming up reaches the surface this soon after their last sample under water.
 const last_meter_length = 30
 
 // The samples from the first one under water to the top of the last rise, if that was recorded.
@@ -24,7 +23,7 @@ const last_meter_length = 30
 pub type Dive {
   pub readonly samples: List<Sample>,
   longest_step: Seconds,  // If two samples are further apart, the recording paused between them.
-  holes: List<(Time, Time)>,
+  holes: List<(Time, Time)>,  // The pauses that begin at depth.
 } where samples.size > 0
   claim every later in 0..@samples.size {
     every earlier in 0..later { @samples[earlier].time < @samples[later].time }
@@ -269,8 +268,6 @@ pub fn Dive.is_cut_short(self) -> Bool { @samples[@samples.size - 1].depth > saf
 pub fn Dive.may_go_on(self, leeway: Seconds) -> Bool {
   is_under_water(@samples[@samples.size - 1]) or @length() <= leeway
 }
-
-pub fn Dive.starts_at_depth(self) -> Bool { @samples[0].depth > safety_stop_depth }
 
 // The depth is a sample's at that time, or else is on the line between the samples around it. In a
 // pause that begins at 6 m or less, it's the surface.
