@@ -3,9 +3,11 @@
 ## Open questions
 - **What if two clock offsets fit a guest's dives equally well?** On a boat that keeps the same hours every day, skipping the first day looks just like skipping the last with a watch that's a day out. The spec says that dives are never shifted, so unless the profiles settle it, those dives stay unmatched and the review says so. That a watch looks about right isn't taken as evidence. Should it be?
 - **May the roster be wrong?** Rule 2 can't be promised if it leaves outings out or mistimes them, since a shifted week may then fit perfectly. The program declines where it sees signs of that. Writing the boat's time in each recording removes the doubt.
+- **May a recording hold dives from before the trip?** They can look just like those of a watch that was never set. So a guest who made no dive on this trip can be given their last one's. And a lone dive before a reset, or a false start, can fill an earlier outing that they skipped, if its date is near or its profile happens to fit. The alternative is to ask for a boat time for every watch whose date is wrong, and before every reset.
+- **May a boat time be written out of order?** A row with only a boat time is accepted wherever it stands between two resets, so that one noted on arrival can be added at the end. But then a watch that was set back before it was read, with no reset written, moves all its dives. The alternative is to refuse a row whose time goes back.
 - **Did a partner go down late, or is their watch wrong?** The same profile some minutes later could be either, so rules 5 and 6 pull against each other. Without a boat time in both recordings it's taken to be the watch, unless other shared dives say otherwise. So a dive that's late from start to end goes unnoted if it's partners' only shared one, and if it's one of just two, the delay is split between both, which can give a false note on the other. With both boat times, it's taken to be a late start, beyond the small allowance below. So a boat time that's misread by 2 minutes or more can give a false note, if that watch shared only one dive. Is that the better mistake?
-- **Which files come in?** The spec names no format, so the roster and the recordings are CSV. Each computer is taken to be one guest's for the whole trip.
-- **What's brief, fast or long?** The spec gives no numbers, so each is an option with a default.
+- **Which files come in?** The spec names no format, so the roster and the recordings are CSV. Each computer is taken to be one guest's for the whole trip. A recording with several samples in a second is refused, as is a row with fewer cells than the header. Should either be read?
+- **What's brief, fast or long?** The spec gives no numbers, so each is an option with a default. A recording that ends at 6 m or less is taken to have surfaced, and one that begins at depth to have just gone down, so a computer that dies in the shallows or wakes late can give a false note. The alternative is to list many sound dives as not compared.
 
 ## Rules that must always hold
 1. My dive computer gets one clock offset, unless a reset is recorded.
@@ -21,9 +23,10 @@
 - A recording whose last sample of a dive is below 6 m "stops at depth". The diver's depth after that is unknown, and isn't taken to be the surface. The guides are told of it even if the recording starts again during the dive. If a reset may have split an outing, and the dives on one side of it are unmatched, the depth on that side is unknown too.
 - A recording pauses if a step between samples is over a minute, and over twice that dive's usual step. From 6 m or less, that's a surfacing. From deeper, it stops at depth until the next sample.
 - Depths run from 0 to 1,000 m. A reading up to 2 m above the surface counts as 0, and a row with no depth is skipped.
-- Times have no zone, and fractions of a second are dropped. A time that doesn't move forward without a reset is a mistake, unless the row is a repeat.
+- Times have no zone, and fractions of a second are dropped. A sample's time that doesn't move forward without a reset is a mistake, unless the row is a repeat.
 - Files may be separated by commas, semicolons or tabs. Names are compared without regard to case.
 - A guest may be in several teams on one outing, as a guide is, but not at two sites at once.
+- With no boat time, the leeway only limits how far a watch's dives are from each other. So one that's up to twice the leeway later than the rest is still matched.
 - If two of a computer's dives start within an outing's leeway, the longer is matched. The other is logged as not on the roster, as is any dive that fits no outing.
 - A dive that isn't on the roster is listed as not compared, if it's within a day of an outing on which its diver had a partner. So are two partners who have no recorded dives at all. Otherwise, an outing on which neither has a dive is taken to be skipped.
 - A dive that two computers recorded is logged once, from the recording that's on an outing, or else the longer. Where their fast ascents overlap, the faster is noted, and so is the other if it rises at least 3 m further.

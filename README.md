@@ -54,17 +54,17 @@ It exits with 0 once the report is printed, even if some dives are unmatched. It
 
 A watch's dives are slid along the guest's outings as one piece, so a skipped outing leaves a gap. The offset that fills the most outings wins. A close call goes to the offset whose profiles look most like the other divers' on those outings. If that doesn't settle it, the dives are listed as unmatched, by the watch's own times. Partners' clocks are then lined up by their profiles, before their depths are compared, though a watch with a boat time is only fine-tuned.
 
-This relies on the roster. If it leaves out outings or is more than the leeway out, a shifted week can fit better than the true one. The program then asks for more evidence, but can still be misled, mostly by a small party or by guests who skipped most dives. In made-up weeks with such a roster, about 1 in 60 had a wrong match. With a true roster, none of 1,200 did.
+This relies on the roster. If it leaves out outings or is more than the leeway out, a shifted week can fit better than the true one. The program then asks for more evidence, but can still be misled, mostly by a small party or by guests who skipped most dives. In made-up weeks with such a roster, 7 of 600 had a wrong match. With a true roster and only this trip's dives, each recorded whole, none of 600 did. Dives from before the trip, or a false start before a reset, gave a wrong match in up to 8 of 500 made-up trips, so it's best to export only this trip's dives. NOTES.md has those cases.
 
 ## What's proved, and what's tested
 
 The proofs run from the samples that were read to the logbooks and notes that are to be printed. They're about runs that finish, and don't rule out a panic.
 
-**Cutting.** Proved: a recording's dives are unaltered parts of it, in order. A brief surfacing never splits one, and a long one always does. Whatever reaches 3 m or lasts 3 minutes is in a dive. That lesser dips are left out is only tested.
+**Cutting.** Proved: a recording's dives are unaltered parts of it, in order. A brief surfacing never splits one, and a long one always does. Whatever reaches 3 m or lasts 3 minutes is in a dive. That lesser dips are left out, and that a dive keeps its last meter up to the surface, are only tested.
 
 **Matching.** Proved, of what the whole matching returns:
 - Each dive matches at most one outing. Between resets, no outing gets two of a computer's dives. Later dives are never on earlier outings, even across a reset.
-- Between resets, one offset puts each matched dive within the leeway of an outing that its guest is listed for. If a dive starts within an outing's leeway at that offset, and is nearer to it than to their others, then that outing gets a dive, and the dive gets no other outing. If a boat time was written, the offset is the one that it gives.
+- Between resets, one offset puts each matched dive within the leeway of an outing that its guest is listed for. If a dive starts within an outing's leeway at that offset, and is nearer to it than to their others, then that outing gets a dive, and the dive gets no other outing. If a boat time was written, the offset is the one that it gives. The report's own offset is worked out afterward, and may differ.
 
 It's only tested that the right offset is chosen, or any at all. Of that choice, just one step is proved: without other divers' profiles, a tie between offsets that tell different stories isn't settled. What counts as a different story is only tested.
 
@@ -72,14 +72,15 @@ It's only tested that the right offset is chosen, or any at all. Of that choice,
 
 **Logbooks.** Proved: each dive is in its guest's logbook or among their unmatched dives, unless an overlapping recording from their other computer is logged in its place. A logbook has nobody else's dives. That none is there twice, which of two recordings is kept, and the breaks are only tested.
 
-**Fast ascents.** Proved: wherever a diver rose 3 m or more too fast within a dive, matched or not, the guides get a note of an ascent that overlaps it, or of their other computer's that overlaps that ascent. Each note has such a rise in it, and no slow water outside one. The peak rate's exact value is only tested.
+**Fast ascents.** Proved: wherever a diver rose 3 m or more too fast within a dive, matched or not, the guides get a note of an ascent that overlaps it, or of their other computer's that overlaps that ascent, is at least as fast, and is less than 3 m shorter. Each note has such a rise in it, and no slow water outside one. The peak rate's exact value is only tested.
 
 **Partners.** Proved, at the offsets that the report uses:
 - If one partner has a dive on an outing, then either the other is listed as not compared, or both have one and the other's depth is known from the first going down to the last coming up.
+- If neither partner has any recorded dive, both are listed as not compared.
 - If both depths are known, each long time apart is noted, in full. With a second computer, that's each time that is apart whichever is read.
 - Each note is long, begins with the partners apart, and never runs across more than 30 seconds together.
 - A logged dive that isn't on the roster is listed as not compared, if it's within a day of an outing on which its diver had a partner.
 
-That nobody is listed as not compared without cause, and the depths given for the worst moment, are only tested.
+Which depths count as known is only tested, including what's taken for a pause in a recording. So are the depths given for the worst moment, and that nobody is listed as not compared without cause.
 
 **Only tested:** reading the files and options, comparing profiles, and printing the report. That a skipped dive never shifts the later ones is tested on every pattern of skips over three days, and on made-up weeks whose truth is known (test/week.py). That wrong watches don't put partners apart is tested on those weeks and on generated clocks. NOTES.md has the cases in which a late start can't be told from a wrong clock. No real dive computer's data has been tried. A week of 40 guests, sampled every second, takes under a second and about 65 MB.
