@@ -1,5 +1,6 @@
 // These tests run the real main on a simulated machine.
 import server/scenarios { CommandResult, run_command, write_file }
+import ./units
 
 const one_outing = "start,site,divers\n2027-01-04 08:00,Reef,Ann + Bo\n"
 const one_dive = "time,depth_m\n2027-01-04 08:00,0\n2027-01-04 08:01,12\n"
@@ -203,5 +204,173 @@ test "the guides hear of partners who both handed in no recording" with scenario
     for name in ["Cy", "Di"] {
       expect printed.contains("08:00  Reef  {name}  no dive recorded")
     }
+  })
+}
+
+const two_outings = """
+  start,site,divers
+  2027-01-04 08:00,Shark Reef,Ann + Bo
+  2027-01-04 11:00,Jackson Reef,Ann + Bo
+  """
+
+const four_outings_alone = """
+  start,site,divers
+  2027-01-04 08:00,Shark Reef,Ann
+  2027-01-04 11:00,Jackson Reef,Ann
+  2027-01-04 14:00,Thistlegorm,Ann
+  2027-01-04 17:00,Dunraven,Ann
+  """
+
+const checked_header = "time,depth_m,clock\n2027-01-04 07:00,,2027-01-04 07:00\n"
+
+// A row for each of the depths, `step` seconds apart. "12*3" stands for "12 12 12".
+fn rows_from(start: Str, step: Int, depths: Str) -> Text {
+  var rows = "", time = units.parse_time(start) else panic("not a time")
+  for word in depths.words() {
+    (depth, count) = word.cut('*')
+    for _ in 0..((count else "1").to_int() else panic("not a count")) {
+      rows.add("{units.time_text(time)}:{(time % 60).zero_pad(2)},{depth},\n")
+      time += step
+    }
+  }
+
+  rows
+}
+
+// Ann and Bo make the first dive together. These are their rows of the second.
+fn report_on_second_dive(ann: Str, bo: Str) -> CommandResult {
+  first = rows_from("2027-01-04 08:00", 10, "0 2 4 6 8 10 12*25 11 10 9 8 7 6 5 4 3 2 1 0")
+  write_file("roster.csv", two_outings)
+  write_file("Ann.csv", checked_header + first + ann)
+  write_file("Bo.csv", checked_header + first + bo)
+  run_command("roster.csv Ann.csv Bo.csv")
+}
+
+const way_down = "0 1.7 3.3 5 6.7 8.3 10 11.7 13.3 15 16.7 18.3"
+const to_the_stop = "18.8 17.6 16.4 15.1 13.9 12.7 11.5 10.3 9 7.8 6.6"
+const from_the_stop = "4.5 3.6 2.7 1.8 0.9 0"
+
+fn whole_second_dive() -> Text {
+  rows_from("2027-01-04 11:00", 10, "{way_down} 20*37 {to_the_stop} 5.4*31 {from_the_stop}")
+}
+
+// The guides' part of a report on watches that are right, with no fast ascent or drift.
+fn quiet_review(not_compared: Str, watches: Str = "Ann  on time\n  Bo   on time") -> Text {
+  """
+    FOR THE GUIDES
+
+    Ascents faster than 10.0 m/min
+      none
+
+    Partners over 5.0 m apart for 2 min or more
+      none
+
+    Not compared with their partners
+      {not_compared}
+
+    Watches, against the boat's clock
+      {watches}
+
+    """
+}
+
+const bo_stops = "2027-01-04 11:00  Jackson Reef  Bo  recording stops at depth or at a reset"
+
+test "a computer that dies at the safety stop isn't taken to have surfaced" with scenarios {
+  with_tool(() => {
+    bo = rows_from("2027-01-04 11:00", 10, "{way_down} 20*37 {to_the_stop} 5.4*3")
+    logbooks = """
+      LOGBOOKS
+
+      Ann: 2 dives, 23 min
+        Date        In     Site          With    Time     Max  Average       Break  Notes
+        2027-01-04  08:00  Shark Reef    Bo     7 min  12.0 m    9.6 m           -
+        2027-01-04  11:00  Jackson Reef  Bo    16 min  20.0 m   12.3 m  2 h 53 min
+
+      Bo: 2 dives, 17 min
+        Date        In     Site          With    Time     Max  Average       Break  Notes
+        2027-01-04  08:00  Shark Reef    Ann    7 min  12.0 m    9.6 m           -
+        2027-01-04  11:00  Jackson Reef  Ann   10 min  20.0 m   16.4 m  2 h 53 min  recording stops at depth
+
+
+      """
+    expect report_on_second_dive(whole_second_dive(), bo)
+      == CommandResult { stdout: logbooks + quiet_review(bo_stops) }
+  })
+}
+
+test "the guides hear of a computer that dies on a shallow dive" with scenarios {
+  with_tool(() => {
+    ann = rows_from("2027-01-04 11:00", 10, "0 0.8 1.5 2.2 3 3.8 4.5*85 3.8 3 2.2 1.5 0.8 0")
+    bo = rows_from("2027-01-04 11:00", 10, "0 0.8 1.5 2.2 3 3.8 4.5*25")
+    logbooks = """
+      LOGBOOKS
+
+      Ann: 2 dives, 23 min
+        Date        In     Site          With    Time     Max  Average       Break  Notes
+        2027-01-04  08:00  Shark Reef    Bo     7 min  12.0 m    9.6 m           -
+        2027-01-04  11:00  Jackson Reef  Bo    16 min   4.5 m    4.3 m  2 h 53 min
+
+      Bo: 2 dives, 12 min
+        Date        In     Site          With   Time     Max  Average       Break  Notes
+        2027-01-04  08:00  Shark Reef    Ann   7 min  12.0 m    9.6 m           -
+        2027-01-04  11:00  Jackson Reef  Ann   5 min   4.5 m    4.3 m  2 h 53 min  recording stops at depth
+
+
+      """
+    expect report_on_second_dive(ann, bo)
+      == CommandResult { stdout: logbooks + quiet_review(bo_stops) }
+  })
+}
+
+test "a pause at the safety stop isn't a surfacing" with scenarios {
+  with_tool(() => {
+    bo = rows_from("2027-01-04 11:00", 10, "{way_down} 20*37 {to_the_stop} 5.4*3")
+      + rows_from("2027-01-04 11:14:20", 10, "5.4*5 {from_the_stop}")
+    logbooks = """
+      LOGBOOKS
+
+      Ann: 2 dives, 23 min
+        Date        In     Site          With    Time     Max  Average       Break  Notes
+        2027-01-04  08:00  Shark Reef    Bo     7 min  12.0 m    9.6 m           -
+        2027-01-04  11:00  Jackson Reef  Bo    16 min  20.0 m   12.3 m  2 h 53 min
+
+      Bo: 2 dives, 23 min
+        Date        In     Site          With    Time     Max  Average       Break  Notes
+        2027-01-04  08:00  Shark Reef    Ann    7 min  12.0 m    9.6 m           -
+        2027-01-04  11:00  Jackson Reef  Ann   16 min  20.0 m   12.3 m  2 h 53 min  recording stops at depth
+
+
+      """
+    expect report_on_second_dive(whole_second_dive(), bo)
+      == CommandResult { stdout: logbooks + quiet_review(bo_stops) }
+  })
+}
+
+test "how deep a sound recording may end depends on its step" with scenarios {
+  with_tool(() => {
+    write_file("roster.csv", four_outings_alone)
+    write_file(
+      "Ann.csv",
+      checked_header
+        + rows_from("2027-01-04 08:00", 20, "2 4 6 8*4 6.7 5.3 4")
+        + rows_from("2027-01-04 11:00", 20, "2 4 6 8*4 6.7 5.4 4.1")
+        + rows_from("2027-01-04 14:00", 10, "2 3 4 5 6 7 8*7 7.2 6.3 5.5 4.7 3.8 3")
+        + rows_from("2027-01-04 17:00", 30, "2 5 8*3 7 6"),
+    )
+    logbooks = """
+      LOGBOOKS
+
+      Ann: 4 dives, 12 min
+        Date        In     Site          With   Time    Max  Average       Break  Notes
+        2027-01-04  08:00  Shark Reef          3 min  8.0 m    6.3 m           -
+        2027-01-04  11:00  Jackson Reef        3 min  8.0 m    6.4 m  2 h 57 min  recording stops at depth
+        2027-01-04  14:00  Thistlegorm         3 min  8.0 m    6.2 m           ?
+        2027-01-04  17:00  Dunraven            3 min  8.0 m    6.7 m  2 h 57 min
+
+
+      """
+    expect run_command("roster.csv Ann.csv")
+      == CommandResult { stdout: logbooks + quiet_review("none", "Ann  on time") }
   })
 }
