@@ -213,3 +213,31 @@ test "an outing that a guest skipped is no gap of theirs, even if a partner has 
   record(edit trip, "Ann", [sampled(level)])
   expect gap(BoatLog(trip, 30 * minute), 1, 0) is none
 }
+
+type Step = Int where 1 <= it <= 60
+type Decimeters = Int where 11 <= it <= 70
+
+// Samples at these depths, from `start` seconds after 08:00.
+fn stepped(depths: [Int], step: Step, start: Int = 0) -> List<(Int, Int)> {
+  List.filled_by(depths.size, at => (start + at * step, depths[at]))
+}
+
+fn checked(points: [(Int, Int)]) -> Stretch {
+  var stretch = stretch_of(points)
+  stretch.checked_offset = -8 * hour
+  stretch
+}
+
+test "a recording that ends or pauses means a surfacing only if the surface was within reach" (
+  step: Step,
+  decimeters: Decimeters,
+  is_pause: Bool,
+) {
+  ann = stepped([150] + List.filled(20 * minute / step, 10 * decimeters) + [0], step)
+  bo = ann.filter(point => point.0 < 10 * minute or (is_pause and point.0 >= 15 * minute))
+  boat_log = log_of([checked(ann)], [checked(bo)])
+  is_at_depth = decimeters > 60 or (decimeters > 30 and 5 * decimeters > 10 * step)
+  expect (gap(boat_log, 0, 1) == :cut_short) == is_at_depth
+  expect drifts(boat_log, 0, Limits { ..limits, apart: 100 }).is_empty() == is_at_depth
+  expect boat_log.trip.series[1].dives[0].surfacings() == Int(is_pause and not is_at_depth)
+}
