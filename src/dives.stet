@@ -9,9 +9,6 @@ const surface_depth = 100
 const dip_depth = 300
 const dip_length = 3 * minute
 
-// A sound recording's last sample is no deeper than this, even if samples are a minute apart.
-const safety_stop_depth = 600
-
 // A surface sample that comes later than this doesn't say when the diver came up.
 const longest_last_step = 5 * minute
 
@@ -22,7 +19,7 @@ const last_meter_length = 30
 // Their times are by the watch.
 pub type Dive {
   pub readonly samples: List<Sample>,
-  longest_step: Seconds,  // If two samples are further apart, the recording paused between them.
+  step: Seconds,              // The usual time between two samples.
   holes: List<(Time, Time)>,  // The pauses that begin at depth.
 } where samples.size > 0
   claim every later in 0..@samples.size {
@@ -168,8 +165,8 @@ fn dive_in(stretch: Stretch, span: Span) -> Dive {
   }
 
   kept = copy stretch.samples[span.first..top_of_rise(stretch, span.last) + 1]
-  longest_step = max(2 * usual_step(kept), minute)
-  Dive { samples: kept, longest_step, holes: find_holes(kept, longest_step) }
+  step = usual_step(kept)
+  Dive { samples: kept, step, holes: find_holes(kept, step) }
 }
 
 // Given a dive's last sample under water, finds where it ends. The last meter has to be kept, as it
@@ -201,19 +198,29 @@ fn usual_step(samples: [Sample]) -> Seconds {
   steps.sorted()[steps.size / 2]
 }
 
+fn is_pause(from: Sample, to: Sample, step: Seconds) -> Bool {
+  to.time - from.time > max(2 * step, minute)
+}
+
+// Says whether a recording that ends or pauses after this sample leaves the diver too deep to have
+// just come up. That's below 1 m for every 5 seconds of the step, but 3 m at least and 6 m at most.
+fn stops_at_depth(last: Sample, step: Seconds) -> Bool {
+  claim result == not is_within_reach(last.depth, step)
+
+  last.depth > (20 * step).clamp(300, 600)
+}
+
 // As at the end of a dive, a recording that pauses in shallow water means that the diver came up.
 fn Dive.surfaces_between(self, from: Sample, to: Sample) -> Bool {
-  to.time - from.time > @longest_step and from.depth <= safety_stop_depth
+  is_pause(from, to, @step) and not stops_at_depth(from, @step)
 }
 
 // If it pauses at depth, nothing is known until it goes on.
-fn find_holes(samples: [Sample], longest_step: Seconds) -> List<(Time, Time)> {
+fn find_holes(samples: [Sample], step: Seconds) -> List<(Time, Time)> {
   var holes = List<(Time, Time)>()
   for at in 1..samples.size {
     (from, to) = (samples[at - 1], samples[at])
-    if to.time - from.time > longest_step and from.depth > safety_stop_depth {
-      holes.push((from.time, to.time))
-    }
+    if is_pause(from, to, step) and stops_at_depth(from, step) { holes.push((from.time, to.time)) }
   }
 
   holes
@@ -261,7 +268,7 @@ pub fn Dive.surfacings(self) -> Int {
 }
 
 // Says whether the recording stops well below the surface, as when a battery dies.
-pub fn Dive.is_cut_short(self) -> Bool { @samples[@samples.size - 1].depth > safety_stop_depth }
+pub fn Dive.is_cut_short(self) -> Bool { stops_at_depth(@samples[@samples.size - 1], @step) }
 
 // Says whether a reset after this dive may have come during its outing: under water, or with time
 // left to go down again.
@@ -269,8 +276,12 @@ pub fn Dive.may_go_on(self, leeway: Seconds) -> Bool {
   is_under_water(@samples[@samples.size - 1]) or @length() <= leeway
 }
 
+spec fn is_within_reach(depth: Int, step: Int) -> Bool {
+  depth <= 300 or (depth <= 600 and 5 * depth <= 100 * step)
+}
+
 // The depth is a sample's at that time, or else is on the line between the samples around it. In a
-// pause that begins at 6 m or less, it's the surface.
+// pause that begins within reach of the surface, it's the surface.
 pub spec fn Dive.reads(self, time: Int, depth: Int) -> Bool {
   any at, to in @samples {
     if to.time == time {
@@ -279,7 +290,7 @@ pub spec fn Dive.reads(self, time: Int, depth: Int) -> Bool {
       @samples.get(at - 1) is some(from)
         and from.time < time < to.time
         and depth
-          == if to.time - from.time > @longest_step and from.depth <= 600 {
+          == if to.time - from.time > max(2 * @step, 60) and is_within_reach(from.depth, @step) {
             0
           } else {
             from.depth + (to.depth - from.depth) * (time - from.time) / (to.time - from.time)

@@ -67,3 +67,14 @@ test "a surfacing counts even if the computer records nothing during it" {
   dive = dive_of([(0, 500), (60, 500), (120, 500), (600, 500), (660, 500), (720, 500)])
   expect dive.surfacings() == 1 and dive.depth_at(300) == 0 and dive.average_depth() == 166
 }
+
+test stops_at_depth {
+  Sample { time: 0, depth: 300 }, 0  => false
+  Sample { time: 0, depth: 301 }, 15 => true
+  Sample { time: 0, depth: 440 }, 22 => false
+  Sample { time: 0, depth: 441 }, 22 => true
+  Sample { time: 0, depth: 600 }, 30 => false
+  Sample { time: 0, depth: 601 }, 60 => true
+}
+
+expect dive_of([(0, 301)]).is_cut_short() and not dive_of([(0, 300)]).is_cut_short()
