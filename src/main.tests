@@ -374,3 +374,57 @@ test "how deep a sound recording may end depends on its step" with scenarios {
       == CommandResult { stdout: logbooks + quiet_review("none", "Ann  on time") }
   })
 }
+
+test "a computer that wakes late isn't taken to have just gone down" with scenarios {
+  with_tool(() => {
+    bo = rows_from("2027-01-04 11:05", 10, "20*19 {to_the_stop} 5.4*31 {from_the_stop}")
+    bo_starts = "2027-01-04 11:00  Jackson Reef  Bo  recording starts at depth"
+    logbooks = """
+      LOGBOOKS
+
+      Ann: 2 dives, 23 min
+        Date        In     Site          With    Time     Max  Average       Break  Notes
+        2027-01-04  08:00  Shark Reef    Bo     7 min  12.0 m    9.6 m           -
+        2027-01-04  11:00  Jackson Reef  Bo    16 min  20.0 m   12.3 m  2 h 53 min
+
+      Bo: 2 dives, 18 min
+        Date        In     Site          With    Time     Max  Average  Break  Notes
+        2027-01-04  08:00  Shark Reef    Ann    7 min  12.0 m    9.6 m      -
+        2027-01-04  11:05  Jackson Reef  Ann   11 min  20.0 m   10.5 m      ?  recording starts at depth
+
+
+      """
+    expect report_on_second_dive(whole_second_dive(), bo)
+      == CommandResult { stdout: logbooks + quiet_review(bo_starts) }
+  })
+}
+
+test "how deep a sound recording may start depends on its step" with scenarios {
+  with_tool(() => {
+    rise = "4.7 4.3 4 3.7 3.3 3 2.7 2.3 2 1.7 1.3 1 0.7 0.3 0"
+    deeper_rise = "4.7 4.4 4.1 3.7 3.4 3 2.7 2.4 2 1.7 1.4 1 0.7 0.3 0"
+    write_file("roster.csv", four_outings_alone)
+    write_file(
+      "Ann.csv",
+      checked_header
+        + rows_from("2027-01-04 08:00", 10, "6.1*7 5.8 5.4 5.1 {deeper_rise}")
+        + rows_from("2027-01-04 11:00", 10, "6*7 5.7 5.3 5 {rise}")
+        + rows_from("2027-01-04 14:00", 30, "15*3 12.5 10 7.5 5 2.5 0")
+        + rows_from("2027-01-04 17:00", 30, "15.1*3 12.6 10.1 7.6 5 2.5 0"),
+    )
+    logbooks = """
+      LOGBOOKS
+
+      Ann: 4 dives, 16 min
+        Date        In     Site          With   Time     Max  Average       Break  Notes
+        2027-01-04  08:00  Shark Reef          4 min   6.1 m    4.0 m           -  recording starts at depth
+        2027-01-04  11:00  Jackson Reef        4 min   6.0 m    3.9 m  2 h 56 min
+        2027-01-04  14:00  Thistlegorm         4 min  15.0 m    9.4 m  2 h 56 min
+        2027-01-04  17:00  Dunraven            4 min  15.1 m    9.4 m           ?  recording starts at depth
+
+
+      """
+    expect run_command("roster.csv Ann.csv")
+      == CommandResult { stdout: logbooks + quiet_review("none", "Ann  on time") }
+  })
+}
