@@ -241,3 +241,40 @@ test "a recording that ends or pauses means a surfacing only if the surface was 
   expect drifts(boat_log, 0, Limits { ..limits, apart: 100 }).is_empty() == is_at_depth
   expect boat_log.trip.series[1].dives[0].surfacings() == Int(is_pause and not is_at_depth)
 }
+
+type Meters = Int where 2 <= it <= 35
+
+test "the time before a recording is at the surface only if its first depth was within reach" (
+  step: Step,
+  meters: Meters,
+  is_deeper: Bool,
+) {
+  depth = 100 * meters + Int(is_deeper)
+  ann = stepped([150] + List.filled(20 * minute / step, depth) + [0], step)
+  boat_log = log_of([checked(ann)], [checked(ann.filter(point => point.0 >= 10 * minute))])
+  is_at_depth = depth > 600 and 2 * depth > 100 * step
+  expect gap(boat_log, 0, 0) is none and (gap(boat_log, 0, 1) is not none) == is_at_depth
+  expect drifts(boat_log, 0, Limits { ..limits, apart: 100 }).is_empty() == is_at_depth
+}
+
+// Each of Bo's computers may wake in the first half of a shared dive, and may die in the second.
+test "whenever two computers wake and die, the guides hear just of what neither recorded" (
+  levels: [Level; 8],
+  wakes: [Minute?; 2],
+  dies: [Minute?; 2],
+) {
+  corners = level[..1] + List.filled_by(8, at => (1 + 4 * at, 100 * levels[at])) + [(34, 0)]
+  whole = sampled(corners)
+  spans = List.filled_by(2, at => (wakes[at] else 0, 15 + (dies[at] else 20)))
+  var trip = trip_with_outings([8 * hour])
+  record(edit trip, "Ann", [whole])
+  for at, (from, to) in spans {
+    points = whole.samples.map(sample => (sample.time, Int(sample.depth)))
+    kept = points.filter(point => from * minute <= point.0 <= to * minute)
+    record(edit trip, ["Bo", "Bo (backup)"][at], [checked(kept)])
+  }
+
+  boat_log = BoatLog(trip, 30 * minute)
+  expect drifts(boat_log, 0, limits).is_empty()
+  expect (gap(boat_log, 0, 1) is none) == (wakes.has(none) and dies.has(none))
+}
