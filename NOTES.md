@@ -21,6 +21,7 @@
 - A diver is under water below 1 m. A dip that's shallower than 3 m and shorter than 3 minutes isn't a dive. A dive ends at its shallowest sample within 30 seconds of the last one under water, or else at the next, if that comes within 5 minutes.
 - A surfacing runs from one sample under water to the next, so a gap in the recording counts as one. A dive's time and average depth include its surfacings.
 - A recording "stops at depth" if a dive's last sample is deeper than 1 m for every 5 seconds of that dive's usual step, but at least 3 m and at most 6 m. The usual step is the median time between samples, or 0 for a dive of one sample. The diver's depth after that is unknown, and isn't taken to be the surface. The guides are told of it even if the recording starts again during the dive. If a reset may have split an outing, and the dives on one side of it are unmatched, the depth on that side is unknown too.
+- A dive "starts at depth" if its first sample is deeper than both 6 m and 1 m for every 2 seconds of its usual step. Its row says so, matched or not, and the diver's depth since their previous dive is unknown, unless their other computer recorded it. If a partner dived, or may have, and no other computer of theirs was running at that start, they're listed as not compared. So they are on any outing whose compared time has some of that unknown depth. Any other reason for listing them is given instead.
 - A recording pauses if a step between samples is over a minute, and over twice that dive's usual step. By the same depth as at a dive's end, that's either a surfacing, or it stops at depth until the next sample.
 - Depths run from 0 to 1,000 m. A reading up to 2 m above the surface counts as 0, and a row with no depth is skipped.
 - Times have no zone, and fractions of a second are dropped. A sample's time that doesn't move forward without a reset is a mistake, unless the row is a repeat.
@@ -30,11 +31,11 @@
 - If two of a computer's dives start within an outing's leeway, the longer is matched. The other is logged as not on the roster, as is any dive that fits no outing.
 - A dive that isn't on the roster is listed as not compared, if it's within a day of an outing on which its diver had a partner. So are two partners who have no recorded dives at all. Otherwise, an outing on which neither has a dive is taken to be skipped.
 - A dive that two computers recorded is logged once, from the recording that's on an outing, or else the longer. Where their fast ascents overlap, the faster is noted, and so is the other if it rises at least 3 m further.
-- A break is the time since the last recorded dive ended. It's shown as ? if that end wasn't recorded, or if an unmatched dive may lie in between, or on an outing before the first logged dive.
+- A break is the time since the last recorded dive ended. It's shown as ? if that end wasn't recorded, if this dive starts at depth and isn't the first, or if an unmatched dive may lie in between, or on an outing before the first logged dive.
 - Dives before a reset are never on later outings than dives after it. If the last dive before a reset ends under water, or is no longer than the leeway, the next may be the rest of the same outing. The dives between two resets are only matched if they fill an outing that the computer's others don't.
 - A watch that seems over two weeks wrong may hold an earlier trip. That reading isn't matched if three or more profiles are, on average, unlike every other computer's. If the computer also has dives with the right date, or a later reset, it needs profiles that are like other computers', or a match before an earlier reset.
 - Dives before a reset may be from before the trip. They don't settle the dives after it until they, or earlier ones, are matched.
 - Two boat times in a recording, with no reset between them, have to agree within 5 minutes. With no boat time in a group of partners, clocks are set so that the typical dive starts when the roster says.
 - Watches are lined up by shared dives whose lengths are within 2 minutes, and by others only where there are none. The shorter is then taken to start with the longer, unless it's plainly more like the longer's end.
-- Partners' profiles may move a watch from its boat time by under 2 minutes, which allows for times written to the minute. That becomes 5 minutes, for all whose dives are linked, if two outings show a boat time to be 2 to 5 minutes out from a partner's. Where profiles ask for more, the boat time stands.
+- Partners' profiles may move a watch from its boat time by under 2 minutes, which allows for times written to the minute. That becomes 5 minutes, for all whose dives are linked, if two outings show a boat time to be 2 to 5 minutes out from a partner's. Where profiles ask for more, the boat time stands. Two watches with boat times aren't lined up by a dive if it starts at depth in either recording and also ends at depth in either.
 - A partner who has surfaced is compared as being at 0 m. Coming back within the limit for up to 30 seconds doesn't end a time apart.

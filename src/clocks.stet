@@ -167,6 +167,9 @@ fn links_of(trip: Trip, matches: [Alignment?], at: Size) -> List<Link> {
       if series.device == own.device or not companions.has(series.guest) { continue }
       theirs = (matches[other] else continue).dive_on(pair.outing) else continue
       (dive, their_dive) = (own.dives[pair.dive], series.dives[theirs])
+      are_checked = own.checked_offset is not none and series.checked_offset is not none
+      if are_checked and not shape.share_an_end(dive, their_dive) { continue }
+
       links.push(Link {
         other,
         outing: pair.outing,

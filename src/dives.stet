@@ -270,6 +270,19 @@ pub fn Dive.surfacings(self) -> Int {
 // Says whether the recording stops well below the surface, as when a battery dies.
 pub fn Dive.is_cut_short(self) -> Bool { stops_at_depth(@samples[@samples.size - 1], @step) }
 
+// Says whether the first sample is too deep for a diver who just went down, as when a computer
+// wakes late. That's below both 6 m and 1 m for every 2 seconds of the step.
+pub fn Dive.starts_at_depth(self) -> Bool { @samples[0].depth > max(600, 50 * @step) }
+
+// Says how far the recording follows the diver on the way to this time. That's the time itself if
+// the computer was running as it came, and otherwise that of the last sample before it.
+pub fn Dive.recorded_until(self, time: Time) -> Time? {
+  if time == @start() and not @starts_at_depth() { return time }
+  at = @samples.partition_point(sample => sample.time < time)
+  from = try @samples.get(at - 1)
+  if @samples.get(at) is some(to) and not is_pause(from, to, @step) { time } else { from.time }
+}
+
 // Says whether a reset after this dive may have come during its outing: under water, or with time
 // left to go down again.
 pub fn Dive.may_go_on(self, leeway: Seconds) -> Bool {

@@ -78,3 +78,11 @@ test stops_at_depth {
 }
 
 expect dive_of([(0, 301)]).is_cut_short() and not dive_of([(0, 300)]).is_cut_short()
+
+test "a dive starts at depth below both 6 m and 1 m for every 2 seconds of its step" {
+  (step, deepest) = each((1, 600), (12, 600), (13, 650), (60, 3000))
+  expect not dive_of([(0, deepest), (step, 0)]).starts_at_depth()
+  expect dive_of([(0, deepest + 1), (step, 0)]).starts_at_depth()
+}
+
+expect dive_of([(0, 601)]).starts_at_depth() and not dive_of([(0, 600)]).starts_at_depth()

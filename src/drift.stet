@@ -11,6 +11,9 @@ pub data Drift { start: Time, length: Seconds, depths: (Centimeters, Centimeters
 // The first and last seconds of a spell apart.
 data Spell { first: Size, last: Size }
 
+// A diver's depth at one time, or why it isn't known.
+type Reading = known(Centimeters) | stopped | not_started
+
 // One of the diver's computers has this depth at this time by the boat's clock, or none has a dive
 // then and it's the surface.
 spec fn is_at(dives: [DatedDive], time: Int, depth: Int) -> Bool {
@@ -91,14 +94,14 @@ pub fn find(
 
   (own, theirs) = (track(first, from, to), track(second, from, to))
   differences = List.filled_by(own.size, at => {
-    if own[at] is some(a) and theirs[at] is some(b) { (a - b).abs() } else { 0 }
+    if own[at] is :known(a) and theirs[at] is :known(b) { (a - b).abs() } else { 0 }
   })
 
   spells = long_spells(differences, apart, shortest)
   drifts = spells.map(spell => {
     peak = differences[spell.first..spell.last + 1].find_max_by(difference => difference)
       else panic("a spell lasts at least a second")
-    (some(a), some(b)) = (own[spell.first + peak], theirs[spell.first + peak])
+    (:known(a), :known(b)) = (own[spell.first + peak], theirs[spell.first + peak])
       else panic("depths that differ are both known")
     Drift { start: from + spell.first, length: spell.last + 1 - spell.first, depths: (a, b) }
   })
@@ -109,8 +112,8 @@ pub fn find(
 
   prove every end in from..to + 1 {
     every start in from..end + 1 {
-      if not own.has(none)
-          and not theirs.has(none)
+      if are_known(own)
+          and are_known(theirs)
           and end + 1 - start >= shortest
           and stay_apart(first, second, start, end, apart) {
         any drift in drifts { drift.start <= start and end < drift.start + drift.length }
@@ -127,38 +130,66 @@ pub fn find(
   drifts
 }
 
+spec fn are_known(readings: [Reading]) -> Bool {
+  every reading in readings { reading is :known(_) }
+}
+
 // Says whether the diver's depth is known at every second from `from` to `to`.
 pub fn is_recorded(dives: [DatedDive], from: Time, to: Time) -> Bool {
   require from <= to
-  claim result == every depth in track(dives, from, to) { depth is not none }
+  claim result == are_known(track(dives, from, to))
 
-  not dives.any(dated => dated.is_incomplete()) or not track(dives, from, to).has(none)
+  not dives.any(dated => dated.is_incomplete())
+    or track(dives, from, to).all(reading => reading is :known(_))
+}
+
+// Says whether a stop at depth, or a reset, leaves some of that time unknown.
+pub fn is_interrupted(dives: [DatedDive], from: Time, to: Time) -> Bool {
+  track(dives, from, to).has(:stopped)
 }
 
 // A diver's depth at each second. Outside a dive they're at the surface, but once a recording stops
 // at depth, nothing is known until the next one starts. Nor is it in a hole, or where an
-// unmatched part of the dive may be.
-fn track(dives: [DatedDive], from: Time, to: Time) -> List<Centimeters?> {
+// unmatched part of the dive may be, or from whatever was last recorded until a start at depth.
+fn track(dives: [DatedDive], from: Time, to: Time) -> List<Reading> {
   claim result.size == to + 1 - from
-  claim every at, known in result {
-    match known {
-      some(depth) => is_at(dives, from + at, depth)
-      none => any dated in dives { dated.is_incomplete() }
+  claim every at, reading in result {
+    match reading {
+      :known(depth) => is_at(dives, from + at, depth)
+      :stopped | :not_started => any dated in dives { dated.is_incomplete() }
     }
   }
 
   nearby = dives.filter(dated => dated.start() <= to and dated.end() >= from)
+  missed = missed_starts(dives)
   List.filled_by(to + 1 - from, at => {
     time = from + at
-    recorded = nearby.first_where(dated => {
-      dated.start() <= time <= dated.end() and not dated.dive.has_hole_at(time + dated.offset)
-    })
+    depth = depth_at(nearby, time) else return :stopped
+    is_missed = missed.any(start => (start.last_recorded else time - 1) < time < start.time)
+    if is_missed { :not_started } else { :known(depth) }
+  })
+}
 
-    if recorded is some(dated) { return dated.dive.depth_at(time + dated.offset) }
-    if nearby.any(dated => dated.start() <= time <= dated.end()) { return none }
-    if nearby.any(dated => dated.is_resumed and time < dated.start()) { return none }
-    latest = nearby.filter(dated => dated.end() < time).max_by(dated => dated.end()) else return 0
-    if latest.has_unknown_end() { none } else { 0 }
+// This takes each dive to begin with its recording, unless a reset may have split it.
+fn depth_at(dives: [DatedDive], time: Time) -> Centimeters? {
+  recorded = dives.first_where(dated => {
+    dated.start() <= time <= dated.end() and not dated.dive.has_hole_at(time + dated.offset)
+  })
+
+  if recorded is some(dated) { return dated.dive.depth_at(time + dated.offset) }
+  if dives.any(dated => dated.start() <= time <= dated.end()) { return none }
+  if dives.any(dated => dated.is_resumed and time < dated.start()) { return none }
+  latest = dives.filter(dated => dated.end() < time).max_by(dated => dated.end()) else return 0
+  if latest.has_unknown_end() { none } else { 0 }
+}
+
+// When a recording starts at depth, and how far any of the diver's computers had followed them.
+data MissedStart { time: Time, last_recorded: Time? }
+
+fn missed_starts(dives: [DatedDive]) -> List<MissedStart> {
+  dives.filter(dated => dated.dive.starts_at_depth()).map(late => MissedStart {
+    time: late.start(),
+    last_recorded: dives.filter_map(dated => dated.recorded_until(late.start())).max(),
   })
 }
 

@@ -111,7 +111,10 @@ fn set_breaks(edit all: List<Entry>, has_undated: Bool) {
     if previous is some(last) {
       may_hide_dive = has_undated and (has_missed or last.series != dive.series)
       length = dive.start() - last.end()
-      all[at] = :dived(dive, if may_hide_dive { :unknown } else { break_after(last.dive, length) })
+      all[at] = :dived(
+        dive,
+        if may_hide_dive { :unknown } else { break_between(last.dive, dive.dive, length) },
+      )
     } else if (has_undated and has_missed) or dive.is_resumed {
       all[at] = :dived(dive, :unknown)
     }
@@ -121,8 +124,12 @@ fn set_breaks(edit all: List<Entry>, has_undated: Bool) {
   }
 }
 
-// It's also unknown if the dive's end wasn't recorded, or if two clocks put the next dive before
-// it.
-pub fn break_after(dive: Dive, length: Seconds) -> Break {
-  if dive.is_cut_short() or length < 0 { :unknown } else { :lasted(length) }
+// It's also unknown if either of its ends wasn't recorded, or if two clocks put the next dive
+// before the last.
+pub fn break_between(last: Dive, next: Dive, length: Seconds) -> Break {
+  if last.is_cut_short() or next.starts_at_depth() or length < 0 {
+    :unknown
+  } else {
+    :lasted(length)
+  }
 }

@@ -20,6 +20,7 @@ const headings: List<Text> = [
 
 const columns: List<Align> = [:left, :left, :left, :left, :right, :right, :right, :right]
 const off_roster = "(not on the roster)"
+const starts_at_depth = "recording starts at depth"
 const cut_short = "recording stops at depth"
 
 const how_to_settle =
@@ -96,7 +97,7 @@ fn undated_text(series: Series) -> Text {
   var rows: List<List<Text>> = [headings[..2] + headings[4..]]
   for at, dive in series.dives {
     before = if series.dives.get(at - 1) is some(last) {
-      logbook.break_after(last, dive.start() - last.end())
+      logbook.break_between(last, dive, dive.start() - last.end())
     } else {
       :unknown
     }
@@ -114,6 +115,7 @@ fn dive_cells(dive: Dive, before: Break) -> List<Text> {
     notes.push(dive.surfacings().with_noun("surfacing", "surfacings"))
   }
 
+  if dive.starts_at_depth() { notes.push(starts_at_depth) }
   if dive.is_cut_short() or dive.has_hole() { notes.push(cut_short) }
   break_text = match before {
     :first_dive => "-"
@@ -197,6 +199,7 @@ fn gaps_text(boat_log: BoatLog) -> Text {
       reason = match gap {
         :no_dive => missed_text(boat_log, guest)
         :cut_short => "{cut_short} or at a reset"
+        :starts_at_depth => starts_at_depth
       }
 
       own.push([units.time_text(outing.start), outing.site, name, reason])

@@ -101,3 +101,15 @@ test "partners who stay together never drift apart, however wrong their watches 
   expect lines_under(page, "Partners") == ["  none"]
   expect lines_under(page, "Not compared").all(row => row.contains("Cy"))
 }
+
+test "a start at depth is noted between the other notes, and hides the break, matched or not" {
+  sound: List<(Int, Int)> = [(0, 150), (10, 900), (20, 0)]
+  broken: List<(Int, Int)> = [(0, 900), (10, 0), (20, 900), (30, 900)]
+  var stretch = stretch_of(sound + broken.map(((time, depth)) => (time + 3 * hour, depth)))
+  stretch.checked_offset = each(-8 * hour, none)
+  var trip = trip_with_outings([8 * hour, 11 * hour, 14 * hour])
+  record(edit trip, "Ann", [stretch])
+  page = text(BoatLog(trip, 30 * minute), limits)
+  expect page.contains("Unmatched") == (stretch.checked_offset is none)
+  expect page.contains("?  1 surfacing, recording starts at depth, recording stops at depth\n")
+}

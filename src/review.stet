@@ -213,7 +213,7 @@ fn time_on(dives: [DatedDive], outing: Size) -> (Time, Time)? {
 }
 
 // Why a guest couldn't be compared with a partner who dived, or may have.
-pub type Gap = no_dive | cut_short
+pub type Gap = no_dive | cut_short | starts_at_depth
 
 // Without these, the guides would take the lack of a drift to mean that all was well.
 pub fn gap(boat_log: BoatLog, outing: Size, guest: Guest) -> Gap? {
@@ -260,13 +260,24 @@ pub fn gap(boat_log: BoatLog, outing: Size, guest: Guest) -> Gap? {
   last = matched.max_by(dated => dated.end()) else return :no_dive
   if last.dive.is_cut_short() { return :cut_short }
 
-  // A recording may also stop at depth and start again.
+  // A recording may also stop at depth and start again. That reason outranks a start at depth.
+  var has_missed_start = matched.any(dated => is_start_missed(boat_log, dated, own))
   for partner in partners {
     (from, to) = time_compared(own, boat_log.dated_dives(partner), outing) else continue
-    if not drift.is_recorded(own, from, to) { return :cut_short }
+    if drift.is_recorded(own, from, to) { continue }
+    if drift.is_interrupted(own, from, to) { return :cut_short }
+    has_missed_start = true
   }
 
-  none
+  if has_missed_start { :starts_at_depth } else { none }
+}
+
+// Says whether the dive starts at depth, at a time that no other computer of the guest's recorded.
+fn is_start_missed(boat_log: BoatLog, dated: DatedDive, own: [DatedDive]) -> Bool {
+  dated.dive.starts_at_depth() and not own.any(other => {
+    not boat_log.is_same_device(other.series, dated.series)
+      and other.recorded_until(dated.start()) == dated.start()
+  })
 }
 
 fn may_have_dived(boat_log: BoatLog, outing: Size, guest: Guest) -> Bool {

@@ -196,7 +196,10 @@ test "partners who surface together aren't apart, if one's computer sleeps meanw
 ) {
   corners = level + [(30 + length, 0), (31 + length, 3000), (50, 3000), (55, 0)]
   boat_log = log_of([sampled(corners)], [sampled(corners, lost: (30, 31 + length))])
-  expect drifts(boat_log, 0, limits).is_empty() and gap(boat_log, 0, 1) is none
+  expect drifts(boat_log, 0, limits).is_empty()
+
+  // After over 10 minutes it's another dive, whose recording starts at 30 m.
+  expect gap(boat_log, 0, 1) == if length < 9 { none } else { :starts_at_depth }
 }
 
 test "a computer that stops during an ascent doesn't hide the rest of it from the backup" {
@@ -277,4 +280,55 @@ test "whenever two computers wake and die, the guides hear just of what neither 
   boat_log = BoatLog(trip, 30 * minute)
   expect drifts(boat_log, 0, limits).is_empty()
   expect (gap(boat_log, 0, 1) is none) == (wakes.has(none) and dies.has(none))
+}
+
+test "a backup that has neither end of a dive isn't moved from its boat time" {
+  corners = level[..1] + [(1, 800), (5, 700), (25, 700), (29, 3200), (34, 0)]
+  points = sampled(corners).samples.map(sample => (sample.time, Int(sample.depth)))
+  var trip = trip_with_outings([8 * hour])
+  record(edit trip, "Ann", [checked(points)])
+  record(edit trip, "Bo", [checked(points[..=17 * 6])])
+  record(edit trip, "Bo (backup)", [checked(points[2 * 6..=28 * 6])])
+  expect BoatLog(trip, 30 * minute).offsets == [-8 * hour, -8 * hour, -8 * hour]
+}
+
+test "a start at depth is a gap even if the partner has the same, unless a backup recorded it" {
+  late = sampled(level, lost: (0, 5))
+  var trip = trip_with_outings([8 * hour])
+  for device in ["Ann", "Bo", "Bo (backup)", "Cy"] { record(edit trip, device, [late]) }
+  expect gap(BoatLog(trip, 30 * minute), 0, each(0, 1)) == :starts_at_depth
+
+  record(edit trip, "Bo (rental)", [sampled(level)])
+  expect gap(BoatLog(trip, 30 * minute), 0, 1) is none
+}
+
+test "a backup that was asleep didn't record a start at depth" {
+  var trip = trip_with_outings([8 * hour])
+  corners = level[..1] + [(1, 200)] + level[1..]
+  record(edit trip, "Ann", [sampled(corners)])
+  record(edit trip, "Bo", [sampled(corners, lost: (0, 5))])
+  record(edit trip, "Bo (backup)", [sampled(corners, lost: (1, 8))])
+  boat_log = BoatLog(trip, 30 * minute)
+  expect drifts(boat_log, 0, limits).is_empty() and gap(boat_log, 0, 1) == :starts_at_depth
+}
+
+test "a stop at depth is the reason given, if the recording also starts at depth" {
+  late = sampled(level, lost: (0, 5)).samples.map(sample => (sample.time, Int(sample.depth)))
+  bo = checked(each(copy late[..60], late[..60] + late[90..]))
+  expect gap(log_of([sampled(level)], [bo]), 0, 1) == :cut_short
+}
+
+test "a late start leaves the depth unknown back to the previous dive, and no further" {
+  var trip = trip_with_outings([8 * hour, 11 * hour, 14 * hour])
+  dives_of = [20, 10].map(minutes => [0, 3, 6].flat_map(start => {
+    stepped([150] + List.filled(6 * minutes, 2000) + [0], 10, start * hour)
+  }))
+
+  // Bo comes up early each time, and his computer misses the start of the last dive.
+  record(edit trip, "Ann", [checked(dives_of[0])])
+  record(edit trip, "Bo", [checked(dives_of[1].filter(point => point.0 != 6 * hour))])
+  boat_log = BoatLog(trip, 30 * minute)
+  expect [0, 1, 2].map(outing => drifts(boat_log, outing, limits).size) == [1, 0, 1]
+  expect [0, 1, 2].map(outing => gap(boat_log, outing, 1))
+    == [none, :starts_at_depth, :starts_at_depth]
 }

@@ -31,6 +31,13 @@ pub fn Shape.mismatch(self, other: Shape) -> Centimeters {
   total / max(@depths.size, other.depths.size)
 }
 
+// Says whether both recordings have the way down, or both have the way up. If not, lining them up
+// is too rough to improve on boat times.
+pub fn share_an_end(first: Dive, second: Dive) -> Bool {
+  not (first.starts_at_depth() or second.starts_at_depth())
+    or not (first.is_cut_short() or second.is_cut_short())
+}
+
 // Given two recordings of one dive, returns how far the first's watch is ahead of the second's.
 // This lines up their changes of depth and not the depths. Otherwise, a partner who stays a little
 // deeper through a slow ascent would seem to be doing the same thing minutes later.
@@ -44,6 +51,8 @@ pub fn clock_lead(first: Dive, second: Dive) -> Seconds {
     and 2 * unlikeness(first, second, spare) < unlikeness(first, second, 0)
   (delay, from) = if is_late {
     (spare, min(descent_length, first.length() / 2))
+  } else if first.starts_at_depth() {
+    (0, 0)  // The diver wasn't at the surface before it.
   } else {
     (0, -most_lag)
   }
@@ -56,7 +65,7 @@ pub fn clock_lead(first: Dive, second: Dive) -> Seconds {
   }
 
   reach = most_lag / fine_step_seconds
-  count = (until - from) / fine_step_seconds
+  count = if until > from { (until - from) / fine_step_seconds } else { 0 }
   fixed = depth_changes(first, from, count)
   sliding = depth_changes(second, delay + from - most_lag, count + 2 * reach)
 

@@ -31,3 +31,11 @@ test "a partner who stays deeper through a slow ascent isn't taken to be later" 
   lower = dive_of([(0, 110), (120, 2700), (3000, 700), (3060, 0)])
   expect clock_lead(lower, upper) == 0
 }
+
+test "a recording that starts at depth isn't lined up as if it began with a descent" {
+  corners: List<(Int, Int)> = [(0, 110), (120, 2500), (600, 2500), (900, 1200), (3000, 1200)]
+  whole = dive_of(corners + [(3120, 0)])
+  woken = dive_of(List.filled_by(90, at => (7200 + 10 * at, whole.depth_at(200 + 10 * at))))
+  expect clock_lead(woken, whole) == 7000
+  expect clock_lead(dive_of([(7000, 2500)]), whole) == 7000
+}
