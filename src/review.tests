@@ -332,3 +332,19 @@ test "a late start leaves the depth unknown back to the previous dive, and no fu
   expect [0, 1, 2].map(outing => gap(boat_log, outing, 1))
     == [none, :starts_at_depth, :starts_at_depth]
 }
+
+test "a stop at depth on a false start isn't time at the surface, though one on an outing ends" {
+  var trip = trip_with_outings([8 * hour, 11 * hour])
+  dive = [150] + List.filled(180, 2000) + [0]
+  ann = stepped(dive, 10) + stepped(dive, 10, 3 * hour)
+
+  // Bo goes down 15 minutes after Ann each time, and his first two recordings stop at depth.
+  bo = stepped([150, 900, 900], 10, -5 * minute)
+    + stepped(dive[..30], 10, 15 * minute)
+    + stepped(dive, 10, 3 * hour + 15 * minute)
+  record(edit trip, "Ann", [checked(ann)])
+  record(edit trip, "Bo", [checked(bo)])
+  boat_log = BoatLog(trip, 30 * minute)
+  expect drifts(boat_log, 0, limits).is_empty()
+  expect drifts(boat_log, 1, limits).size == 2 and gap(boat_log, 1, 1) is none
+}
