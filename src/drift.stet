@@ -148,6 +148,34 @@ pub fn is_interrupted(dives: [DatedDive], from: Time, to: Time) -> Bool {
   track(dives, from, to).has(:stopped)
 }
 
+// A recording stopped at depth before this time, and none has run since. A dive on an outing is
+// taken to be over, though, if it stopped before the dives that are compared began, at `from`.
+spec fn follows_stop(dives: [DatedDive], from: Int, time: Int) -> Bool {
+  any stop in dives {
+    end = stop.dive.end() - stop.offset
+    stop.dive.is_cut_short()
+      and end < time
+      and (stop.outing is none or from <= end)
+      and every other in dives {
+        other == stop
+          or other.dive.end() - other.offset < end
+          or time < other.dive.start() - other.offset
+      }
+  }
+}
+
+// No recording runs from this time until one starts at depth.
+spec fn precedes_late_start(dives: [DatedDive], time: Int) -> Bool {
+  any late in dives {
+    start = late.dive.start() - late.offset
+    time < start and every other in dives {
+      other.dive.end() - other.offset < time
+        or start < other.dive.start() - other.offset
+        or (start == other.dive.start() - other.offset and other.dive.starts_at_depth())
+    }
+  }
+}
+
 // A diver's depth at each second. Outside a dive they're at the surface, but once a recording stops
 // at depth, nothing is known until the next one starts. Nor is it in a hole, or where an
 // unmatched part of the dive may be, or from whatever was last recorded until a start at depth.
@@ -158,6 +186,15 @@ fn track(dives: [DatedDive], from: Time, to: Time) -> List<Reading> {
       :known(depth) => is_at(dives, from + at, depth)
       :stopped | :not_started => any dated in dives { dated.is_incomplete() }
     }
+  }
+
+  // The time that a stop or a start at depth leaves out is never given a depth, even the surface.
+  claim every at, reading in result {
+    if follows_stop(dives, from, from + at) { reading is not :known(_) }
+  }
+
+  claim every at, reading in result {
+    if precedes_late_start(dives, from + at) { reading is not :known(_) }
   }
 
   nearby = dives.filter(dated => dated.start() <= to and dated.end() >= from)
