@@ -20,7 +20,7 @@
 ## Other rules
 - A diver is under water below 1 m. A dip that's shallower than 3 m and shorter than 3 minutes isn't a dive. A dive ends at its shallowest sample within 30 seconds of the last one under water, or else at the next, if that comes within 5 minutes.
 - A surfacing runs from one sample under water to the next, so a gap in the recording counts as one. A dive's time and average depth include its surfacings.
-- A recording "stops at depth" if a dive's last sample is deeper than 1 m for every 5 seconds of that dive's usual step, but at least 3 m and at most 6 m. The usual step is the median time between samples, or 0 for a dive of one sample. The diver's depth after that is unknown, and isn't taken to be the surface. The guides are told of it even if the recording starts again during the dive. If a reset may have split an outing, and the dives on one side of it are unmatched, the depth on that side is unknown too.
+- A recording "stops at depth" if a dive's last sample is deeper than 1 m for every 5 seconds of that dive's usual step, but at least 3 m and at most 6 m. The usual step is the median time between samples, or 0 for a dive of one sample. The diver's depth after that is unknown, and isn't taken to be the surface, though a dive on an outing is taken to be over by a later outing's dives. The guides are told of it even if the recording starts again during the dive. If a reset may have split an outing, and the dives on one side of it are unmatched, the depth on that side is unknown too.
 - A dive "starts at depth" if its first sample is deeper than both 6 m and 1 m for every 2 seconds of its usual step. Its row says so, matched or not, and the diver's depth since their previous dive is unknown, unless their other computer recorded it. If a partner dived, or may have, and no other computer of theirs was running at that start, they're listed as not compared. So they are on any outing whose compared time has some of that unknown depth. Any other reason for listing them is given instead.
 - A recording pauses if a step between samples is over a minute, and over twice that dive's usual step. By the same depth as at a dive's end, that's either a surfacing, or it stops at depth until the next sample.
 - Depths run from 0 to 1,000 m. A reading up to 2 m above the surface counts as 0, and a row with no depth is skipped.

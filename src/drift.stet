@@ -197,7 +197,10 @@ fn track(dives: [DatedDive], from: Time, to: Time) -> List<Reading> {
     if precedes_late_start(dives, from + at) { reading is not :known(_) }
   }
 
-  nearby = dives.filter(dated => dated.start() <= to and dated.end() >= from)
+  nearby = dives.filter(dated => {
+    dated.start() <= to and (dated.end() >= from or may_last_until(dated, dives, from))
+  })
+
   missed = missed_starts(dives)
   List.filled_by(to + 1 - from, at => {
     time = from + at
@@ -205,6 +208,13 @@ fn track(dives: [DatedDive], from: Time, to: Time) -> List<Reading> {
     is_missed = missed.any(start => (start.last_recorded else time - 1) < time < start.time)
     if is_missed { :not_started } else { :known(depth) }
   })
+}
+
+// A dive that's on no outing, such as a false start, may go on unrecorded into the next one's time.
+fn may_last_until(dated: DatedDive, dives: [DatedDive], time: Time) -> Bool {
+  dated.outing is none
+    and dated.dive.is_cut_short()
+    and not dives.any(other => dated.end() < other.end() < time)
 }
 
 // This takes each dive to begin with its recording, unless a reset may have split it.
