@@ -428,3 +428,24 @@ test "how deep a sound recording may start depends on its step" with scenarios {
       == CommandResult { stdout: logbooks + quiet_review("none", "Ann  on time") }
   })
 }
+
+test "a boat time that was read after the watch was set back is refused" with scenarios {
+  with_tool(() => {
+    write_file(
+      "roster.csv",
+      """
+        start,site,divers
+        2027-01-04 08:00,Shark Reef,Bo
+        2027-01-05 08:00,Jackson Reef,Bo
+        2027-01-06 08:00,Thistlegorm,Bo
+        """,
+    )
+    rows = ["05", "06"].map(day => rows_from("2027-01-{day} 08:00", 60, "0 12*5 6 0")).join("")
+    write_file("Bo.csv", "time,depth_m,clock\n{rows}2027-01-05 18:00,,2027-01-05 18:00\n")
+    expect run_command("roster.csv Bo.csv") == refusal(
+      1,
+      "Bo.csv:18: this row's time is before the last sample above it; "
+        + "write reset if the clock was changed, or else move the row up",
+    )
+  })
+}
