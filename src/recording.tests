@@ -1,4 +1,5 @@
 import ./sheet { Mistake }
+import ./units { day }
 
 fn depths(text: Str) -> List<List<Int>> {
   parse(text).map(stretch => stretch.samples.map(sample => Int(sample.depth)))
@@ -54,4 +55,36 @@ test "a boat time gives its own stretch an offset, and a second one has to agree
     """
   expect parse(text).map(stretch => stretch.checked_offset) == [none, 3600]
   expect parse(text + "\n2000-01-01 03:00,,2000-01-01 02:06") fails Mistake { line: 6, .. }
+}
+
+fn written(time: Time) -> Text { "{units.time_text(time)}:{(time % 60).zero_pad(2)}" }
+
+type Row = sample | no_depth | reset
+type Lead = Int where -70 <= it <= 70
+
+test "a boat time is refused just if its watch had gone back a minute, with no reset" (
+  above: [Row],
+  lead: Lead,
+  is_day_back: Bool,
+) {
+  var text = "time,depth_m,clock\n", now = 2 * day, last_sample: Time? = none
+  for row in above {
+    now += 10
+    text.add(
+      written(now) + match row {
+        :sample => ",9,\n"
+        :no_depth => ",,\n"
+        :reset => ",,reset\n"
+      }
+    )
+    if row is :sample { last_sample = now } else if row is :reset { last_sample = none }
+  }
+
+  watch = now + lead - if is_day_back { day } else { 0 }
+  text.add("{written(watch)},,{written(day)}\n")
+  if last_sample is some(last) and last - watch >= 60 {
+    expect parse(text) fails Mistake { .. }
+  } else {
+    expect parse(text).last()?.checked_offset == watch - day
+  }
 }
