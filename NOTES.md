@@ -24,7 +24,7 @@
 - A dive "starts at depth" if its first sample is deeper than both 6 m and 1 m for every 2 seconds of its usual step. Its row says so, matched or not, and the diver's depth since their previous dive is unknown, unless their other computer recorded it. If a partner dived, or may have, and no other computer of theirs was running at that start, they're listed as not compared. So they are on any outing whose compared time has some of that unknown depth. Any other reason for listing them is given instead.
 - A recording pauses if a step between samples is over a minute, and over twice that dive's usual step. By the same depth as at a dive's end, that's either a surfacing, or it stops at depth until the next sample.
 - Depths run from 0 to 1,000 m. A reading up to 2 m above the surface counts as 0, and a row with no depth is skipped.
-- Times have no zone, and fractions of a second are dropped. A sample's time that doesn't move forward without a reset is a mistake, unless the row is a repeat.
+- Times have no zone, and fractions of a second are dropped. A sample's time that doesn't move forward without a reset is a mistake, unless the row is a repeat. So is a row with a boat time whose watch time is a minute or more before the last sample above it, with no reset between them.
 - Files may be separated by commas, semicolons or tabs. Names are compared without regard to case.
 - A guest may be in several teams on one outing, as a guide is, but not at two sites at once.
 - With no boat time, the leeway only limits how far a watch's dives are from each other. So one that's up to twice the leeway later than the rest is still matched.

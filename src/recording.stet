@@ -70,7 +70,17 @@ fn add_check(edit stretch: Stretch, rows: Sheet) {
   boat_time = units.parse_time(rows.cell("clock")) else fail rows.mistake(
     "\"{rows.cell("clock")}\" is neither reset nor a time like 2027-01-04 08:00"
   )
-  offset = rows.time("time") - boat_time
+  watch_time = rows.time("time")
+
+  // A watch that's read to the minute may seem to be just behind its last sample.
+  if stretch.samples.last() is some(last) and last.time - watch_time >= minute {
+    fail rows.mistake(
+      "this row's time is before the last sample above it; "
+        + "write reset if the clock was changed, or else move the row up"
+    )
+  }
+
+  offset = watch_time - boat_time
   first = stretch.checked_offset else offset
   if (offset - first).abs() > reading_error {
     fail rows.mistake(

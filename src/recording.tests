@@ -88,3 +88,9 @@ test "a boat time is refused just if its watch had gone back a minute, with no r
     expect parse(text).last()?.checked_offset == watch - day
   }
 }
+
+test "a boat time may be 59 seconds before the last sample, but not a minute" {
+  text = "time,depth_m,clock\n2027-01-04 08:01:00,5,\n"
+  expect parse(text + "2027-01-04 08:00:01,,2027-01-04 08:00")[0].checked_offset == 1
+  expect parse(text + "2027-01-04 08:00:00,,2027-01-04 08:00") fails Mistake { line: 3, .. }
+}
