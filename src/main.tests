@@ -449,3 +449,22 @@ test "a boat time that was read after the watch was set back is refused" with sc
     )
   })
 }
+
+test "a boat time can be added without filling the clock column of the other rows" with scenarios {
+  with_tool(() => {
+    write_file("roster.csv", "start,site,divers\n2027-01-04 08:00,Shark Reef,Ann\n")
+    rows = rows_from("2027-01-04 08:00", 30, "0 6 12*9 9.6 7.2 4.8 2.4 0").replace(",\n", "\n")
+    write_file("Ann.csv", "time,depth_m,clock\n{rows}2027-01-04 08:07,,2027-01-04 08:07\n")
+    logbooks = """
+      LOGBOOKS
+
+      Ann: 1 dive, 7 min
+        Date        In     Site        With   Time     Max  Average  Break  Notes
+        2027-01-04  08:00  Shark Reef        7 min  12.0 m    9.6 m      -
+
+
+      """
+    expect run_command("roster.csv Ann.csv")
+      == CommandResult { stdout: logbooks + quiet_review("none", "Ann  on time") }
+  })
+}
