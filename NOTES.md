@@ -25,7 +25,7 @@
 - A recording pauses if a step between samples is over a minute, and over twice that dive's usual step. By the same depth as at a dive's end, that's either a surfacing, or it stops at depth until the next sample.
 - Depths run from 0 to 1,000 m. A reading up to 2 m above the surface counts as 0, and a row with no depth is skipped.
 - Times have no zone, and fractions of a second are dropped. A sample's time that doesn't move forward without a reset is a mistake, unless the row is a repeat. So is a row with a boat time whose watch time is a minute or more before the last sample above it, with no reset between them.
-- Files may be separated by commas, semicolons or tabs. Names are compared without regard to case.
+- Files may be separated by commas, semicolons or tabs. Cells that are missing from a row's end are empty, and a row with too many is refused. Names are compared without regard to case.
 - A guest may be in several teams on one outing, as a guide is, but not at two sites at once.
 - With no boat time, the leeway only limits how far a watch's dives are from each other. So one that's up to twice the leeway later than the rest is still matched.
 - If two of a computer's dives start within an outing's leeway, the longer is matched. The other is logged as not on the roster, as is any dive that fits no outing.

@@ -94,3 +94,8 @@ test "a boat time may be 59 seconds before the last sample, but not a minute" {
   expect parse(text + "2027-01-04 08:00:01,,2027-01-04 08:00")[0].checked_offset == 1
   expect parse(text + "2027-01-04 08:00:00,,2027-01-04 08:00") fails Mistake { line: 3, .. }
 }
+
+test "a row with only a time doesn't make decimal commas pass for separators" {
+  expect depths("time;depth_m\n2027-01-04 08:00\n2027-01-04 08:01;1,5\n2027-01-04 08:02;2,5\n")
+    == [[150, 250]]
+}

@@ -48,3 +48,11 @@ test "a roster needs its columns and an outing" {
     ..,
   }
 }
+
+test "a row may leave off its last cells, but not its divers" {
+  expect parse("start,site,divers,notes\n2027-01-04 08:00,Reef,Ann\n").guests == ["Ann"]
+  expect parse("start,site,divers\n2027-01-04 08:00,Reef\n") fails Mistake {
+    line: 2,
+    message: "a diver's name is missing",
+  }
+}
