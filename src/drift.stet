@@ -197,24 +197,24 @@ fn track(dives: [DatedDive], from: Time, to: Time) -> List<Reading> {
     if precedes_late_start(dives, from + at) { reading is not :known(_) }
   }
 
-  nearby = dives.filter(dated => {
-    dated.start() <= to and (dated.end() >= from or may_last_until(dated, dives, from))
-  })
-
+  nearby = dives.filter(dated => dated.start() <= to and dated.end() >= from)
+  is_left_open = follows_open_dive(dives, from)
   missed = missed_starts(dives)
   List.filled_by(to + 1 - from, at => {
     time = from + at
     depth = depth_at(nearby, time) else return :stopped
     is_missed = missed.any(start => (start.last_recorded else time - 1) < time < start.time)
-    if is_missed { :not_started } else { :known(depth) }
+    if is_missed { return :not_started }
+    if is_left_open and nearby.all(dated => time < dated.start()) { return :stopped }
+    :known(depth)
   })
 }
 
-// A dive that's on no outing, such as a false start, may go on unrecorded into the next one's time.
-fn may_last_until(dated: DatedDive, dives: [DatedDive], time: Time) -> Bool {
-  dated.outing is none
-    and dated.dive.is_cut_short()
-    and not dives.any(other => dated.end() < other.end() < time)
+// Says whether the last dive before this time stops at depth and is on no outing. It may then be a
+// false start that's still going on.
+fn follows_open_dive(dives: [DatedDive], time: Time) -> Bool {
+  last = dives.filter(dated => dated.end() < time).max_by(dated => dated.end()) else return false
+  last.outing is none and last.dive.is_cut_short()
 }
 
 // This takes each dive to begin with its recording, unless a reset may have split it.

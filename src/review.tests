@@ -348,3 +348,10 @@ test "a stop at depth on a false start isn't time at the surface, though one on 
   expect drifts(boat_log, 0, limits).is_empty()
   expect drifts(boat_log, 1, limits).size == 2 and gap(boat_log, 1, 1) is none
 }
+
+test "after a false start that stops at depth, the reason is the way that the dive itself starts" {
+  (first_depth, reason) = each((150, Gap.cut_short), (2000, Gap.starts_at_depth))
+  dive = [first_depth] + List.filled(90, 2000) + [0]
+  bo = stepped([150, 900, 900], 10, -5 * minute) + stepped(dive, 10, 15 * minute)
+  expect gap(log_of([sampled(level)], [checked(bo)]), 0, 1) == reason
+}
