@@ -207,7 +207,7 @@ fn is_pause(from: Sample, to: Sample, step: Seconds) -> Bool {
 fn stops_at_depth(last: Sample, step: Seconds) -> Bool {
   claim result == not is_within_reach(last.depth, step)
 
-  last.depth > (20 * step).clamp(300, 600)
+  last.depth > 20 * step.clamp(15, 30)
 }
 
 // As at the end of a dive, a recording that pauses in shallow water means that the diver came up.
@@ -277,6 +277,9 @@ pub fn Dive.starts_at_depth(self) -> Bool { @samples[0].depth > max(600, 50 * @s
 // Says how far the recording follows the diver on the way to this time. That's the time itself if
 // the computer was running as it came, and otherwise that of the last sample before it.
 pub fn Dive.recorded_until(self, time: Time) -> Time? {
+  claim (result is none) == (time < @start() or (time == @start() and @starts_at_depth()))
+  claim if result is some(until) { until <= min(time, @end()) }
+
   if time == @start() and not @starts_at_depth() { return time }
   at = @samples.partition_point(sample => sample.time < time)
   from = try @samples.get(at - 1)

@@ -234,6 +234,12 @@ fn depth_at(dives: [DatedDive], time: Time) -> Centimeters? {
 data MissedStart { time: Time, last_recorded: Time? }
 
 fn missed_starts(dives: [DatedDive]) -> List<MissedStart> {
+  claim every time: Int {
+    if precedes_late_start(dives, time) {
+      any start in result { (start.last_recorded else time - 1) < time < start.time }
+    }
+  }
+
   dives.filter(dated => dated.dive.starts_at_depth()).map(late => MissedStart {
     time: late.start(),
     last_recorded: dives.filter_map(dated => dated.recorded_until(late.start())).max(),

@@ -261,15 +261,15 @@ pub fn gap(boat_log: BoatLog, outing: Size, guest: Guest) -> Gap? {
   if last.dive.is_cut_short() { return :cut_short }
 
   // A recording may also stop at depth and start again. That reason outranks a start at depth.
-  var has_missed_start = matched.any(dated => is_start_missed(boat_log, dated, own))
-  for partner in partners {
-    (from, to) = time_compared(own, boat_log.dated_dives(partner), outing) else continue
-    if drift.is_recorded(own, from, to) { continue }
-    if drift.is_interrupted(own, from, to) { return :cut_short }
-    has_missed_start = true
+  compared =
+    partners.filter_map(partner => time_compared(own, boat_log.dated_dives(partner), outing))
+  incomplete = compared.filter(((from, to)) => not drift.is_recorded(own, from, to))
+  if incomplete.any(((from, to)) => drift.is_interrupted(own, from, to)) { return :cut_short }
+  if incomplete.size > 0 or matched.any(dated => is_start_missed(boat_log, dated, own)) {
+    return :starts_at_depth
   }
 
-  if has_missed_start { :starts_at_depth } else { none }
+  none
 }
 
 // Says whether the dive starts at depth, at a time that no other computer of the guest's recorded.
