@@ -1,13 +1,8 @@
 # Notes
 
 ## Open questions
-- **What if two clock offsets fit a guest's dives equally well?** On a boat that keeps the same hours every day, skipping the first day looks just like skipping the last with a watch that's a day out. The spec says that dives are never shifted, so unless the profiles settle it, those dives stay unmatched and the review says so. That a watch looks about right isn't taken as evidence. Should it be?
-- **May the roster be wrong?** Rule 2 can't be promised if it leaves outings out or mistimes them, since a shifted week may then fit perfectly. The program declines where it sees signs of that. Writing the boat's time in each recording removes the doubt.
-- **May a recording hold dives from before the trip?** They can look just like those of a watch that was never set. So a guest who made no dive on this trip can be given their last one's. And a lone dive before a reset, or a false start, can fill an earlier outing that they skipped, if its date is near or its profile happens to fit. The alternative is to ask for a boat time for every watch whose date is wrong, and before every reset.
-- **May a boat time be written out of order?** A row with only a boat time is accepted wherever it stands between two resets, so that one noted on arrival can be added at the end. But then a watch that was set back before it was read, with no reset written, moves all its dives. The alternative is to refuse a row whose time goes back.
-- **Did a partner go down late, or is their watch wrong?** The same profile some minutes later could be either, so rules 5 and 6 pull against each other. Without a boat time in both recordings it's taken to be the watch, unless other shared dives say otherwise. So a dive that's late from start to end goes unnoted if it's partners' only shared one, and if it's one of just two, the delay is split between both, which can give a false note on the other. With both boat times, it's taken to be a late start, beyond the small allowance below. So a boat time that's misread by 2 minutes or more can give a false note, if that watch shared only one dive. Is that the better mistake?
-- **Which files come in?** The spec names no format, so the roster and the recordings are CSV. Each computer is taken to be one guest's for the whole trip. A recording with several samples in a second is refused, as is a row with fewer cells than the header. Should either be read?
-- **What's brief, fast or long?** The spec gives no numbers, so each is an option with a default. A recording that ends at 6 m or less is taken to have surfaced, and one that begins at depth to have just gone down, so a computer that dies in the shallows or wakes late can give a false note. The alternative is to list many sound dives as not compared.
+- **Should a start at depth reach back into the outing before?** The depth is unknown since the diver's previous dive, as the ticket says. So if their partner came up after them on that earlier dive, even by seconds, they're listed as not compared on that outing too, and the partner's time alone isn't noted as a drift. The alternative is to stop the unknown time at the end of the earlier outing's dives.
+- **Should a stop at depth reach on into the next outing?** It doesn't, as before: a dive on an outing is taken to be over by a later outing's dives. So one who then goes down late, with a sound recording, is at the surface until they do. Rule 7 could also be read as leaving that time unknown.
 
 ## Rules that must always hold
 1. My dive computer gets one clock offset, unless a reset is recorded.
@@ -16,15 +11,18 @@
 4. No dive of mine is lost: it's in my logbook even if it matches nothing, and a brief surfacing doesn't make it two.
 5. The guides hear of every fast ascent, and of every long depth difference between assigned partners, or else that the partners couldn't be compared.
 6. A wrong watch clock never makes partners who stayed together look as if they drifted apart.
+7. Where my recording starts or stops at depth, the missing time never counts as time at the surface.
 
 ## Other rules
+- If two offsets fit a guest's dives equally well, and profiles don't settle it, the dives stay unmatched. That a watch looks right isn't evidence.
+- The roster is trusted, and a wrong date or a reset needs no boat time. Each computer is one guest's for the whole trip.
 - A diver is under water below 1 m. A dip that's shallower than 3 m and shorter than 3 minutes isn't a dive. A dive ends at its shallowest sample within 30 seconds of the last one under water, or else at the next, if that comes within 5 minutes.
 - A surfacing runs from one sample under water to the next, so a gap in the recording counts as one. A dive's time and average depth include its surfacings.
 - A recording "stops at depth" if a dive's last sample is deeper than 1 m for every 5 seconds of that dive's usual step, but at least 3 m and at most 6 m. The usual step is the median time between samples, or 0 for a dive of one sample. The diver's depth after that is unknown, and isn't taken to be the surface, though a dive on an outing is taken to be over by a later outing's dives. The guides are told of it even if the recording starts again during the dive. If a reset may have split an outing, and the dives on one side of it are unmatched, the depth on that side is unknown too.
-- A dive "starts at depth" if its first sample is deeper than both 6 m and 1 m for every 2 seconds of its usual step. Its row says so, matched or not, and the diver's depth since their previous dive is unknown, unless their other computer recorded it. If a partner dived, or may have, and no other computer of theirs was running at that start, they're listed as not compared. So they are on any outing whose compared time has some of that unknown depth. Any other reason for listing them is given instead.
+- A dive "starts at depth" if its first sample is deeper than both 6 m and 1 m for every 2 seconds of its usual step. Its row says so, matched or not, and the diver's depth since their previous dive is unknown, unless their other computer recorded it. If a partner dived, or may have, and no other computer of theirs was running at that start, they're listed as not compared. They're also listed on any outing where a partner was under water during that unknown time. If they have no dive on the outing, or their recording of it also stops at depth or at a reset, that reason is given instead.
 - A recording pauses if a step between samples is over a minute, and over twice that dive's usual step. By the same depth as at a dive's end, that's either a surfacing, or it stops at depth until the next sample.
 - Depths run from 0 to 1,000 m. A reading up to 2 m above the surface counts as 0, and a row with no depth is skipped.
-- Times have no zone, and fractions of a second are dropped. A sample's time that doesn't move forward without a reset is a mistake, unless the row is a repeat. So is a row with a boat time whose watch time is a minute or more before the last sample above it, with no reset between them.
+- Times have no zone, and fractions of a second are dropped. A sample's time that doesn't move forward without a reset is a mistake, as with several in a second, unless the row is a repeat. So is a row with a boat time whose watch time is a minute or more before the last sample above it, with no reset between them.
 - Files may be separated by commas, semicolons or tabs. Cells that are missing from a row's end are empty, and a row with too many is refused. Names are compared without regard to case.
 - A guest may be in several teams on one outing, as a guide is, but not at two sites at once.
 - With no boat time, the leeway only limits how far a watch's dives are from each other. So one that's up to twice the leeway later than the rest is still matched.

@@ -36,7 +36,16 @@ A **recording** is one computer's, and is named for its guest: `Ann.csv`, or `An
     2000-01-06 09:12:00,,2027-01-10 18:00
 
 - `reset` says that the clock was changed just before this row, by a new battery or by hand.
-- A time says what the boat's clock showed at that row's time. It's rarely needed, but it settles a watch that the report lists as not matched, and often the other watches too. In both partners' recordings, it also shows when one of them went down late.
+- A time says what the boat's clock showed at that row's time. It's rarely needed, but it settles a watch that the report lists as not matched, and often the other watches too. In both partners' recordings, it also shows when one of them went down late. Its row is refused if its `time` is a minute or more before the last sample above it, with no reset between them. Write `reset` if the clock was changed, or else move the row up.
+
+In both kinds of file, a row may leave off its last cells, so adding a `clock` column only takes the header and the new row.
+
+A recording may have only part of a dive. Its logbook row then says so, and the missing time isn't taken for time at the surface. The guides are told that the diver wasn't compared, unless a second computer fills the gap. It's judged by the dive's usual step between samples:
+
+| Note | When | Sampled every 10 s | Every 30 s |
+|-|-|-|-|
+| recording starts at depth | the first sample is deeper than both 6 m and 1 m for every 2 s | below 6 m | below 15 m |
+| recording stops at depth | it ends or pauses deeper than 1 m for every 5 s, but at least 3 m and at most 6 m | below 3 m | below 6 m |
 
 ## Options
 
@@ -54,7 +63,16 @@ It exits with 0 once the report is printed, even if some dives are unmatched. It
 
 A watch's dives are slid along the guest's outings as one piece, so a skipped outing leaves a gap. The offset that fills the most outings wins. A close call goes to the offset whose profiles look most like the other divers' on those outings. If that doesn't settle it, the dives are listed as unmatched, by the watch's own times. Partners' clocks are then lined up by their profiles, before their depths are compared, though a watch with a boat time is only fine-tuned.
 
-This relies on the roster. If it leaves out outings or is more than the leeway out, a shifted week can fit better than the true one. The program then asks for more evidence, but can still be misled, mostly by a small party or by guests who skipped most dives. In made-up weeks with such a roster, 7 of 600 had a wrong match. With a true roster and only this trip's dives, each recorded whole, none of 600 did. Dives from before the trip, or a false start before a reset, gave a wrong match in up to 8 of 500 made-up trips, so it's best to export only this trip's dives. NOTES.md has those cases.
+This relies on the roster. If it leaves out outings or is more than the leeway out, a shifted week can fit better than the true one. The program then asks for more evidence, but can still be misled, mostly by a small party or by guests who skipped most dives. In made-up weeks with such a roster, 7 of 600 had a wrong match. With a true roster and only this trip's dives, each recorded whole, none of 600 did. Dives from before the trip, or a false start before a reset, gave a wrong match in up to 8 of 500 made-up trips, so it's best to export only this trip's dives.
+
+## What it can't tell
+
+- **A recording that ends or begins within the depths above** looks whole. The diver is taken to have surfaced, or to have just gone down, which can give a false note or hide a true one. A pause that begins within those depths is a surfacing, however deep the same dive's next sample is.
+- **A clock change that leaves no trace** isn't found. That's one with no `reset`, after which the rows' times still move forward, as when a watch is set forward, or back by less than the time since its last sample. The dives on one side of it may be unmatched or on the wrong outings, and a boat time that's read after it moves the earlier dives.
+- **A late partner can look like a wrong watch.** Without a boat time in both recordings, the same profile some minutes later is taken to be the watch, unless other shared dives say otherwise. So a dive that's late from start to end goes unnoted if it's partners' only shared one. If it's one of just two, the delay is split between both, which can give a false note on the other.
+- **A late partner can also look like a misread boat time.** With both boat times, a delay of under 2 minutes is put down to rounding, and one of up to 5 minutes on two outings to misreading. Any other is a late start, so a boat time that's misread by 2 minutes or more can give a false note, if that watch shared only one dive.
+- **Part of a dive may not line two watches up.** If partners' only shared dive starts at depth, and they didn't record coming up together, a watch can be set minutes wrong and give a false note. Boat times in both recordings keep that to the allowances above.
+- **Dives from before the trip** can look like those of a watch that was never set. A guest who made no dive on this trip can be given their last one's, and a lone dive before a reset, or a false start, can fill an earlier outing that they skipped.
 
 ## What's proved, and what's tested
 
@@ -80,7 +98,9 @@ It's only tested that the right offset is chosen, or any at all. Of that choice,
 - If both depths are known, each long time apart is noted, in full. With a second computer, that's each time that is apart whichever is read.
 - Each note is long, begins with the partners apart, and never runs across more than 30 seconds together.
 - A logged dive that isn't on the roster is listed as not compared, if it's within a day of an outing on which its diver had a partner.
+- A diver's depth isn't known in the time before a start at depth, back to their previous recording, if no other recording began by then. Nor is it after a dive that ends at depth, until their next recording, if no other ran as late and that dive wasn't on an earlier outing.
+- The depth below which a recording stops at depth is the one in the table above, given the dive's usual step.
 
-Which depths count as known is only tested, including what's taken for a pause in a recording. So are the depths given for the worst moment, and that nobody is listed as not compared without cause.
+The rest of which depths count as known is only tested, including the usual step, what's taken for a pause or a start at depth, and where two computers overlap. So are the reason that's given for not comparing, the depths given for the worst moment, and that nobody is listed as not compared without cause.
 
-**Only tested:** reading the files and options, comparing profiles, and printing the report. That a skipped dive never shifts the later ones is tested on every pattern of skips over three days, and on made-up weeks whose truth is known (test/week.py). That wrong watches don't put partners apart is tested on those weeks and on generated clocks. NOTES.md has the cases in which a late start can't be told from a wrong clock. No real dive computer's data has been tried. A week of 40 guests, sampled every second, takes under a second and about 65 MB.
+**Only tested:** reading the files and options, comparing profiles, and printing the report. That a skipped dive never shifts the later ones is tested on every pattern of skips over three days, and on made-up weeks whose truth is known (test/week.py). That wrong watches don't put partners apart is tested on those weeks and on generated clocks. No real dive computer's data has been tried. A week of 40 guests, sampled every second, takes under a second and about 65 MB.
