@@ -66,10 +66,11 @@ spec fn is_soon_apart(
   any time in start..end + 1 { may_be_apart(first, second, time, apart) }
 }
 
-// Compares two divers from `from` to `to`, by the boat's clock.
+// Compares two divers on an outing, from `from` to `to`, by the boat's clock.
 pub fn find(
   first: [DatedDive],
   second: [DatedDive],
+  outing: Size,
   from: Time,
   to: Time,
   apart: Centimeters,
@@ -78,7 +79,7 @@ pub fn find(
   require from <= to, apart >= 0
 
   // No long time apart is missed, or reported in part, unless a depth isn't known.
-  claim if is_recorded(first, from, to) and is_recorded(second, from, to) {
+  claim if is_recorded(first, outing, from, to) and is_recorded(second, outing, from, to) {
     every end in from..to + 1 {
       every start in from..end + 1 {
         if end + 1 - start >= shortest and stay_apart(first, second, start, end, apart) {
@@ -92,7 +93,7 @@ pub fn find(
     drift.length >= shortest and drift.is_real(first, second, apart)
   }
 
-  (own, theirs) = (track(first, from, to), track(second, from, to))
+  (own, theirs) = (track(first, outing, from, to), track(second, outing, from, to))
   differences = List.filled_by(own.size, at => {
     if own[at] is :known(a) and theirs[at] is :known(b) { (a - b).abs() } else { 0 }
   })
@@ -135,17 +136,17 @@ spec fn are_known(readings: [Reading]) -> Bool {
 }
 
 // Says whether the diver's depth is known at every second from `from` to `to`.
-pub fn is_recorded(dives: [DatedDive], from: Time, to: Time) -> Bool {
+pub fn is_recorded(dives: [DatedDive], outing: Size, from: Time, to: Time) -> Bool {
   require from <= to
-  claim result == are_known(track(dives, from, to))
+  claim result == are_known(track(dives, outing, from, to))
 
   not dives.any(dated => dated.is_incomplete())
-    or track(dives, from, to).all(reading => reading is :known(_))
+    or track(dives, outing, from, to).all(reading => reading is :known(_))
 }
 
 // Says whether a stop at depth, or a reset, leaves some of that time unknown.
-pub fn is_interrupted(dives: [DatedDive], from: Time, to: Time) -> Bool {
-  track(dives, from, to).has(:stopped)
+pub fn is_interrupted(dives: [DatedDive], outing: Size, from: Time, to: Time) -> Bool {
+  track(dives, outing, from, to).has(:stopped)
 }
 
 // A recording stopped at depth before this time, and none has run since. A dive on an outing is
@@ -164,11 +165,11 @@ spec fn follows_stop(dives: [DatedDive], from: Int, time: Int) -> Bool {
   }
 }
 
-// No recording runs from this time until one starts at depth.
-spec fn precedes_late_start(dives: [DatedDive], time: Int) -> Bool {
+// No recording runs from this time until one starts at depth, which isn't on a later outing.
+spec fn precedes_late_start(dives: [DatedDive], outing: Size, time: Int) -> Bool {
   any late in dives {
     start = late.dive.start() - late.offset
-    time < start and every other in dives {
+    time < start and (late.outing else outing) <= outing and every other in dives {
       other.dive.end() - other.offset < time
         or start < other.dive.start() - other.offset
         or (start == other.dive.start() - other.offset and other.dive.starts_at_depth())
@@ -179,7 +180,7 @@ spec fn precedes_late_start(dives: [DatedDive], time: Int) -> Bool {
 // A diver's depth at each second. Outside a dive they're at the surface, but once a recording stops
 // at depth, nothing is known until the next one starts. Nor is it in a hole, or where an
 // unmatched part of the dive may be, or from whatever was last recorded until a start at depth.
-fn track(dives: [DatedDive], from: Time, to: Time) -> List<Reading> {
+fn track(dives: [DatedDive], outing: Size, from: Time, to: Time) -> List<Reading> {
   claim result.size == to + 1 - from
   claim every at, reading in result {
     match reading {
@@ -194,12 +195,12 @@ fn track(dives: [DatedDive], from: Time, to: Time) -> List<Reading> {
   }
 
   claim every at, reading in result {
-    if precedes_late_start(dives, from + at) { reading is not :known(_) }
+    if precedes_late_start(dives, outing, from + at) { reading is not :known(_) }
   }
 
   nearby = dives.filter(dated => dated.start() <= to and dated.end() >= from)
   is_left_open = follows_open_dive(dives, from)
-  missed = missed_starts(dives)
+  missed = missed_starts(dives, outing)
   List.filled_by(to + 1 - from, at => {
     time = from + at
     depth = depth_at(nearby, time) else return :stopped
@@ -233,14 +234,16 @@ fn depth_at(dives: [DatedDive], time: Time) -> Centimeters? {
 // When a recording starts at depth, and how far any of the diver's computers had followed them.
 data MissedStart { time: Time, last_recorded: Time? }
 
-fn missed_starts(dives: [DatedDive]) -> List<MissedStart> {
+// A dive on a later outing is taken not to have begun during this one.
+fn missed_starts(dives: [DatedDive], outing: Size) -> List<MissedStart> {
   claim every time: Int {
-    if precedes_late_start(dives, time) {
+    if precedes_late_start(dives, outing, time) {
       any start in result { (start.last_recorded else time - 1) < time < start.time }
     }
   }
 
-  dives.filter(dated => dated.dive.starts_at_depth()).map(late => MissedStart {
+  so_far = dives.filter(dated => (dated.outing else outing) <= outing)
+  so_far.filter(dated => dated.dive.starts_at_depth()).map(late => MissedStart {
     time: late.start(),
     last_recorded: dives.filter_map(dated => dated.recorded_until(late.start())).max(),
   })

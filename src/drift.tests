@@ -26,7 +26,7 @@ fn drifts_from_ann(dives: [List<(Int, Int)>]) -> List<Drift> {
     partner.push(DatedDive { dive, series: 1, offset: 1000, outing: 0 })
   }
 
-  find([ann], partner, 0, 2400, 500, 120)
+  find([ann], partner, 0, 0, 2400, 500, 120)
 }
 
 test "a drift has its start, its length and the depths at its worst" {

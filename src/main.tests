@@ -468,3 +468,48 @@ test "a boat time can be added without filling the clock column of the other row
       == CommandResult { stdout: logbooks + quiet_review("none", "Ann  on time") }
   })
 }
+
+const slope = "19.3 19.2 19.1 19 18.9 18.8 18.7 18.6 18.4 18.3 18.2 18.1 18 15 12 9 6 3 0"
+const to_20_m = "2 6.5 11 15.5 20 19.9 19.8 19.7 19.6 19.4 {slope}"
+
+test "a start at depth doesn't hide a drift on the outing before" with scenarios {
+  with_tool(() => {
+    [long, short] = [47, 17].map(count => {
+      rows_from("2027-01-04 08:00", 30, "2 6.5 11 15.5 20*{count} 17.5 15 12.5 10 7.5 5 2.5 0")
+    }) else panic("there are two")
+
+    write_file("roster.csv", two_outings)
+    write_file("Ann.csv", checked_header + long + rows_from("2027-01-04 11:00", 30, to_20_m))
+    write_file("Bo.csv", checked_header + short + rows_from("2027-01-04 11:05", 30, slope))
+    stdout = """
+      LOGBOOKS
+
+      Ann: 2 dives, 43 min
+        Date        In     Site          With    Time     Max  Average       Break  Notes
+        2027-01-04  08:00  Shark Reef    Bo    29 min  20.0 m   18.0 m           -
+        2027-01-04  11:00  Jackson Reef  Bo    14 min  20.0 m   15.7 m  2 h 31 min
+
+      Bo: 2 dives, 23 min
+        Date        In     Site          With    Time     Max  Average  Break  Notes
+        2027-01-04  08:00  Shark Reef    Ann   14 min  20.0 m   15.9 m      -
+        2027-01-04  11:05  Jackson Reef  Ann    9 min  19.3 m   15.4 m      ?  recording starts at depth
+
+      FOR THE GUIDES
+
+      Ascents faster than 10.0 m/min
+        none
+
+      Partners over 5.0 m apart for 2 min or more
+        2027-01-04 08:11  Shark Reef  Ann and Bo  16 min 59 s, at worst Ann at 20.0 m and Bo at the surface
+
+      Not compared with their partners
+        2027-01-04 11:00  Jackson Reef  Bo  recording starts at depth
+
+      Watches, against the boat's clock
+        Ann  on time
+        Bo   on time
+
+      """
+    expect run_command("roster.csv Ann.csv Bo.csv") == CommandResult { stdout }
+  })
+}

@@ -173,14 +173,14 @@ fn drifts_between(
     (first, second) = (boat_log.dated_dives(guests.0), boat_log.dated_dives(guests.1))
     match time_compared(first, second, outing) {
       some((from, to)) =>
-        result == drift.find(first, second, from, to, limits.apart, limits.apart_for)
+        result == drift.find(first, second, outing, from, to, limits.apart, limits.apart_for)
       none => result.is_empty()
     }
   }
 
   (first, second) = (boat_log.dated_dives(guests.0), boat_log.dated_dives(guests.1))
   (from, to) = time_compared(first, second, outing) else return []
-  drift.find(first, second, from, to, limits.apart, limits.apart_for)
+  drift.find(first, second, outing, from, to, limits.apart, limits.apart_for)
 }
 
 spec fn is_on(dives: [DatedDive], outing: Size) -> Bool {
@@ -225,7 +225,8 @@ pub fn gap(boat_log: BoatLog, outing: Size, guest: Guest) -> Gap? {
     if result is none
         and boat_log.trip.roster.outings[outing].are_partners(guest, partner)
         and is_on(theirs, outing) {
-      time_compared(own, theirs, outing) is some((from, to)) and drift.is_recorded(own, from, to)
+      time_compared(own, theirs, outing) is some((from, to))
+        and drift.is_recorded(own, outing, from, to)
     }
   }
 
@@ -263,8 +264,11 @@ pub fn gap(boat_log: BoatLog, outing: Size, guest: Guest) -> Gap? {
   // A recording may also stop at depth and start again. That reason outranks a start at depth.
   compared =
     partners.filter_map(partner => time_compared(own, boat_log.dated_dives(partner), outing))
-  incomplete = compared.filter(((from, to)) => not drift.is_recorded(own, from, to))
-  if incomplete.any(((from, to)) => drift.is_interrupted(own, from, to)) { return :cut_short }
+  incomplete = compared.filter(((from, to)) => not drift.is_recorded(own, outing, from, to))
+  if incomplete.any(((from, to)) => drift.is_interrupted(own, outing, from, to)) {
+    return :cut_short
+  }
+
   if incomplete.size > 0 or matched.any(dated => is_start_missed(boat_log, dated, own)) {
     return :starts_at_depth
   }

@@ -318,7 +318,7 @@ test "a stop at depth is the reason given, if the recording also starts at depth
   expect gap(log_of([sampled(level)], [bo]), 0, 1) == :cut_short
 }
 
-test "a late start leaves the depth unknown back to the previous dive, and no further" {
+test "a late start reaches back to the previous dive only if it's on no outing, and no further" {
   var trip = trip_with_outings([8 * hour, 11 * hour, 14 * hour])
   dives_of = [20, 10].map(minutes => [0, 3, 6].flat_map(start => {
     stepped([150] + List.filled(6 * minutes, 2000) + [0], 10, start * hour)
@@ -328,9 +328,13 @@ test "a late start leaves the depth unknown back to the previous dive, and no fu
   record(edit trip, "Ann", [checked(dives_of[0])])
   record(edit trip, "Bo", [checked(dives_of[1].filter(point => point.0 != 6 * hour))])
   boat_log = BoatLog(trip, 30 * minute)
-  expect [0, 1, 2].map(outing => drifts(boat_log, outing, limits).size) == [1, 0, 1]
-  expect [0, 1, 2].map(outing => gap(boat_log, outing, 1))
-    == [none, :starts_at_depth, :starts_at_depth]
+  expect [0, 1, 2].map(outing => drifts(boat_log, outing, limits).size) == [1, 1, 1]
+  expect [0, 1, 2].map(outing => gap(boat_log, outing, 1)) == [none, none, :starts_at_depth]
+
+  trip.roster.outings.truncate(2)
+  unlisted = BoatLog(trip, 30 * minute)
+  expect [0, 1].map(outing => drifts(unlisted, outing, limits).size) == [1, 0]
+  expect [0, 1].map(outing => gap(unlisted, outing, 1)) == [none, :starts_at_depth]
 }
 
 test "a stop at depth on a false start isn't time at the surface, though one on an outing ends" {
