@@ -7,7 +7,7 @@ import ./units { Seconds, Time }
 // The time at the surface before a dive.
 pub type Break = first_dive | lasted(Seconds) | unknown
 
-pub type Entry = dived(DatedDive, Break) | missed(outing: Size)
+pub type Entry = dived(DatedDive, Break) | missed(outing: Size) | sat_out(outing: Size)
 
 spec fn dive_in(entry: Entry) -> DatedDive? {
   if entry is :dived(dated, _) { dated } else { none }
@@ -48,6 +48,7 @@ pub fn entries(boat_log: BoatLog, guest: Guest) -> List<Entry> {
   var all = dives.map(dive => Entry.dived(dive, :first_dive))
   for at, outing in boat_log.trip.roster.outings {
     if outing.has(guest) and not dives.any(dive => dive.outing == at) { all.push(:missed(at)) }
+    if outing.is_sat_out_by(guest) { all.push(:sat_out(at)) }
   }
 
   all.sort_by(entry => start_of(boat_log, entry))
@@ -58,7 +59,7 @@ pub fn entries(boat_log: BoatLog, guest: Guest) -> List<Entry> {
 fn start_of(boat_log: BoatLog, entry: Entry) -> Time {
   match entry {
     :dived(dive, _) => dive.start()
-    :missed(outing) => boat_log.trip.roster.outings[outing].start
+    :missed(outing) | :sat_out(outing) => boat_log.trip.roster.outings[outing].start
   }
 }
 
@@ -104,7 +105,7 @@ fn set_breaks(edit all: List<Entry>, has_undated: Bool) {
   var previous: DatedDive? = none, has_missed = false
   for at in 0..all.size {
     :dived(dive, _) = copy all[at] else {
-      has_missed = true
+      if all[at] is :missed(_) { has_missed = true }
       continue
     }
 

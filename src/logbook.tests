@@ -15,6 +15,7 @@ fn describe(trip: Trip) -> List<Text> {
   boat_log = BoatLog(trip, 30 * minute)
   entries(boat_log, 0).map(entry => match entry {
     :missed(outing) => "missed {outing}"
+    :sat_out(outing) => "sat out {outing}"
     :dived(dated, before) => {
       rest = match before {
         :first_dive => "-"

@@ -2,6 +2,8 @@
 import cli
 import io
 import system
+import ./corrected
+import ./corrections
 import ./log { BoatLog }
 import ./recording
 import ./report
@@ -14,6 +16,7 @@ import ./trip { Trip }
 data Options {
   roster: cli.File,
   recordings: Recordings,
+  corrections: cli.File?,      // who dived when, who sat out, and which dives are old
   surfacing: Surfacing = 10m,  // the longest surfacing that doesn't end a dive
   leeway: Length = 30m,        // how early or late a dive may start for its outing
   ascent_rate: Meters = 10,    // the fastest ascent that isn't noted, in meters a minute
@@ -27,16 +30,20 @@ type Surfacing = Duration where it >= 1m, "must be at least 1m"  // Samples can 
 type Tenths = Decimal(1)
 type Meters = Tenths where 0 < it <= 1000, "must be from 0.1 to 1000"
 
-Options is cli.Cli { roster as "ROSTER", recordings as "RECORDING" }
+Options is cli.Cli {
+  roster as "ROSTER", recordings as "RECORDING", corrections as "--corrections FILE"
+}
 
 // The ways that a run can fail. Each one holds the message for the user.
 type Failure = bad_input(Text) | read_failed(Text) | write_failed(Text)
 
 fn load<T: Owned>(file: cli.File, parse: fn(Str) -> T fails sheet.Mistake) -> T {
   text = io.read_text(file.path()) catch e { fail Failure.read_failed("{e}") }
-  parse(text) catch e {
-    fail Failure.bad_input("{file.text()}:{e.line}: {e.message}")
-  }
+  parse(text) catch e { fail mistake_in(file, e) }
+}
+
+fn mistake_in(file: cli.File, mistake: sheet.Mistake) -> Failure {
+  :bad_input("{file.text()}:{mistake.line}: {mistake.message}")
 }
 
 // A device is known by its file's name, without the folder and the .csv.
@@ -57,6 +64,14 @@ fn load_trip(options: Options) -> Trip {
   loaded
 }
 
+fn load_log(options: Options) -> BoatLog {
+  loaded = load_trip(options)
+  leeway = options.leeway.seconds()
+  file = options.corrections else return BoatLog(loaded, leeway)
+  written = load(file, text => corrections.parse(text, loaded))
+  corrected.boat_log(loaded, written, leeway) catch e { fail mistake_in(file, e) }
+}
+
 fn centimeters(length: Meters) -> Int { length.units * 10 }
 
 fn run(options: Options) {
@@ -66,7 +81,7 @@ fn run(options: Options) {
     apart_for: options.apart_for.seconds(),
   }
 
-  output = report.text(BoatLog(load_trip(options), options.leeway.seconds()), limits)
+  output = report.text(load_log(options), limits)
   io.with_stdout(print => print(output)) catch e {
     fail Failure.write_failed("the output is incomplete: {e.text()}")
   }

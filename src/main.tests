@@ -513,3 +513,92 @@ test "a start at depth doesn't hide a drift on the outing before" with scenarios
     expect run_command("roster.csv Ann.csv Bo.csv") == CommandResult { stdout }
   })
 }
+
+const to_10_m = "2 6 10*15 7.5 5 2.5 0"
+const to_28_m = "2 8.5 15 21.5 28*9 25.1 22.2 19.4 16.5 13.6 10.8 7.9 5*3 2.5 0"
+
+// One team has an outing every three hours from 08:00.
+fn write_roster(team: Str, count: Size) {
+  sites = ["Shark Reef", "Jackson Reef", "Thistlegorm", "Dunraven", "Ras Ghozlani"]
+  rows =
+    List.filled_by(count, at => "2027-01-04 {(8 + 3 * at).zero_pad(2)}:00,{sites[at]},{team}\n")
+  write_file("roster.csv", "start,site,divers\n" + rows.join(""))
+}
+
+// Each dive is its start and its depths.
+fn write_recording(name: Str, dives: [(Str, Str)]) {
+  rows = dives.map(((start, depths)) => rows_from(start, 30, depths))
+  write_file("{name}.csv", "time,depth_m,clock\n" + rows.join(""))
+}
+
+fn run_corrected(recordings: Str, rows: [Str]) -> CommandResult {
+  write_file("fixes.csv", "name,dive,outing\n" + rows.join("\n"))
+  run_command("--corrections fixes.csv roster.csv {recordings}")
+}
+
+test "corrections may have no rows, but have to be readable and have their columns" with scenarios {
+  with_tool(() => {
+    expect run_corrected("Ann.csv", []) == run_command("roster.csv Ann.csv")
+    expect run_command("--corrections none.csv roster.csv Ann.csv")
+      == refusal(2, `"none.csv": no such file or folder`)
+    expect run_command("--corrections Ann.csv roster.csv Ann.csv")
+      == refusal(1, "Ann.csv:1: there's no column named name")
+  })
+}
+
+test "guests who sat out are matched and compared as if not on the outing" with scenarios {
+  with_tool(() => {
+    write_roster("Ann + Bo + Cy", 3)
+    write_recording("Ann", [
+      ("2027-01-04 08:00", to_28_m),
+      ("2027-01-04 11:00", to_10_m),
+      ("2027-01-04 14:00", to_20_m),
+    ])
+    write_recording("Bo", [("2027-01-04 09:00", to_28_m), ("2027-01-04 15:00", to_20_m)])
+    write_recording("Cy", [("2027-01-04 11:00", to_20_m)])
+    rows = [
+      "Cy,sat out,2027-01-04 08:00",
+      "Cy,sat out,2027-01-04 11:00",
+      "Bo,Sat out,2027-01-04 11:00",
+    ]
+    stdout = """
+      LOGBOOKS
+
+      Ann: 3 dives, 36 min
+        Date        In     Site          With      Time     Max  Average       Break  Notes
+        2027-01-04  08:00  Shark Reef    Bo      12 min  28.0 m   18.0 m           -
+        2027-01-04  11:00  Jackson Reef          10 min  10.0 m    8.6 m  2 h 48 min
+        2027-01-04  14:00  Thistlegorm   Bo, Cy  14 min  20.0 m   15.7 m  2 h 50 min
+
+      Bo: 2 dives, 26 min
+        Date        In     Site          With       Time     Max  Average       Break  Notes
+        2027-01-04  08:00  Shark Reef    Ann      12 min  28.0 m   18.0 m           -
+        2027-01-04  -      Jackson Reef                                                sat out
+        2027-01-04  14:00  Thistlegorm   Ann, Cy  14 min  20.0 m   15.7 m  5 h 48 min
+
+      Cy: 1 dive, 14 min
+        Date        In     Site          With       Time     Max  Average  Break  Notes
+        2027-01-04  -      Shark Reef                                             sat out
+        2027-01-04  -      Jackson Reef                                           sat out
+        2027-01-04  14:00  Thistlegorm   Ann, Bo  14 min  20.0 m   15.7 m      -
+
+      FOR THE GUIDES
+
+      Ascents faster than 10.0 m/min
+        none
+
+      Partners over 5.0 m apart for 2 min or more
+        none
+
+      Not compared with their partners
+        2027-01-04 11:00  Jackson Reef  Ann  no partner dived
+
+      Watches, against the boat's clock
+        Ann  on time
+        Bo   1 h ahead
+        Cy   3 h behind
+
+      """
+    expect run_corrected("Ann.csv Bo.csv Cy.csv", rows) == CommandResult { stdout }
+  })
+}

@@ -13,6 +13,7 @@ pub type Outcome = matched(Alignment) | unmatched(Doubt)
 
 pub type Doubt =
   | no_dives
+  | no_outings                  // Its guest sat out all of theirs.
   | ambiguous(List<Alignment>)  // None of these is clearly the best.
   | out_of_order                // The device's other series leave no room for this one.
   | foreign                     // The dives seem to be from another trip.
@@ -263,7 +264,8 @@ fn Matcher.judge(self, at: Size) -> Outcome {
   claim if result is :matched(chosen) { @follows_earlier(at, chosen) }
 
   if @withdrawn[at] is some(doubt) { return :unmatched(doubt) }
-  if @options[at].is_empty() { return :unmatched(:no_dives) }
+  if @trip.series[at].dives.is_empty() { return :unmatched(:no_dives) }
+  if @options[at].is_empty() { return :unmatched(:no_outings) }
   if @trip.series[at].checked_offset is not none {
     only = @options[at][0]
     is_in_order = @keeps_order(at, only, @trip.siblings(at))

@@ -24,6 +24,7 @@ fn outcomes(trip: Trip) -> List<Text> {
         })
         .join(" ")
       :unmatched(:no_dives) => "no dives"
+      :unmatched(:no_outings) => "no outings"
       :unmatched(:ambiguous(_)) => "ambiguous"
       :unmatched(:out_of_order) => "out of order"
       :unmatched(:foreign) => "foreign"

@@ -59,6 +59,7 @@ fn logbook_text(boat_log: BoatLog, guest: Guest) -> Text {
       }
       :missed(outing) =>
         rows.push(missed_row(boat_log.trip.roster.outings[outing], missed_text(boat_log, guest)))
+      :sat_out(outing) => rows.push(missed_row(boat_log.trip.roster.outings[outing], "sat out"))
     }
   }
 
@@ -193,21 +194,25 @@ fn level_text(depth: Centimeters) -> Text {
 fn gaps_text(boat_log: BoatLog) -> Text {
   var rows = List<List<Text>>()
   for guest, name in boat_log.trip.roster.guests {
-    var own = List<List<Text>>()
+    var own = List<List<Text>>(), alone = List<List<Text>>()
     for at, outing in boat_log.trip.roster.outings {
       gap = review.gap(boat_log, at, guest) else continue
       reason = match gap {
         :no_dive => missed_text(boat_log, guest)
         :cut_short => "{cut_short} or at a reset"
         :starts_at_depth => starts_at_depth
+        :no_partner => "no partner dived"
       }
 
-      own.push([units.time_text(outing.start), outing.site, name, reason])
+      row: List<Text> = [units.time_text(outing.start), outing.site, name, reason]
+      own.push(row)
+      if gap is :no_partner { alone.push(row) }
     }
 
     // A guide with no computer would otherwise take a row for each outing.
-    if own.size > 1 and boat_log.dated_dives(guest).is_empty() {
+    if own.size - alone.size > 1 and boat_log.dated_dives(guest).is_empty() {
       own = [["every outing", "", name, missed_text(boat_log, guest)]]
+      own.append(alone)
     }
 
     rows.append(own)
@@ -245,6 +250,7 @@ fn offset_text(offset: Seconds) -> Text {
 fn doubt_text(boat_log: BoatLog, series: Series, doubt: Doubt) -> Text {
   match doubt {
     :no_dives => "no dives"
+    :no_outings => "not matched: its guest sat out every outing"
     :ambiguous(options) => "not matched: it could be {offsets_text(boat_log, series, options)}"
     :out_of_order => "not matched: it doesn't fit in order with the dives across a reset"
     :foreign => "not matched: both its dates and its profiles seem to be from another trip"

@@ -212,8 +212,8 @@ fn time_on(dives: [DatedDive], outing: Size) -> (Time, Time)? {
   (try matched.map(dated => dated.start()).min(), try matched.map(dated => dated.end()).max())
 }
 
-// Why a guest couldn't be compared with a partner who dived, or may have.
-pub type Gap = no_dive | cut_short | starts_at_depth
+// Why a guest couldn't be compared with a partner who dived, or may have, or else that none did.
+pub type Gap = no_dive | cut_short | starts_at_depth | no_partner
 
 // Without these, the guides would take the lack of a drift to mean that all was well.
 pub fn gap(boat_log: BoatLog, outing: Size, guest: Guest) -> Gap? {
@@ -246,6 +246,11 @@ pub fn gap(boat_log: BoatLog, outing: Size, guest: Guest) -> Gap? {
         (series.guest == guest or series.guest == partner) and series.dives.size > 0
       }
     }
+  }
+
+  if boat_log.trip.roster.outings[outing].is_left_alone(guest)
+      and may_have_dived(boat_log, outing, guest) {
+    return :no_partner
   }
 
   partners = boat_log.trip.roster.outings[outing].partners_of(guest)

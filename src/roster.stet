@@ -6,7 +6,11 @@ import ./units { Time }
 // A position in the roster's guests.
 pub type Guest = Size
 
-pub data Outing { start: Time, site: Text, teams: List<List<Guest>> }
+// A guest who sat the outing out is among its absences, and in none of its teams.
+pub data Outing { start: Time, site: Text, teams: List<List<Guest>>, absences: List<Absence> = [] }
+
+// The partners are those whom the guest left in their teams.
+pub data Absence { guest: Guest, partners: List<Guest> }
 
 // Guests are in the order they're first named, and outings in the order they start.
 pub data Roster { guests: List<Text> = [], outings: List<Outing> = [] }
@@ -113,4 +117,20 @@ pub fn Outing.partners_of(self, guest: Guest) -> List<Guest> {
   }
 
   @partners().filter_map(((a, b)) => if a == guest { b } else if b == guest { a } else { none })
+}
+
+pub fn Outing.sit_out(edit self, guest: Guest) {
+  @absences.push(Absence { guest, partners: @partners_of(guest) })
+  @teams = @teams.map(team => team.filter(member => member != guest))
+}
+
+pub fn Outing.is_sat_out_by(self, guest: Guest) -> Bool {
+  @absences.any(absence => absence.guest == guest)
+}
+
+// Says whether the guest was given partners, and they all sat out.
+pub fn Outing.is_left_alone(self, guest: Guest) -> Bool {
+  @absences.any(absence => absence.partners.has(guest))
+    and @has(guest)
+    and @partners_of(guest).is_empty()
 }

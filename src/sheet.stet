@@ -57,4 +57,6 @@ pub fn Sheet.time(self, column: Str) -> Time {
   units.parse_time(text) else fail @mistake("\"{text}\" isn't a time like 2027-01-04 08:00")
 }
 
-pub fn Sheet.mistake(self, message: Str) -> Mistake { Mistake { line: @reader.line, message } }
+pub fn Sheet.line(self) -> Int { @reader.line }
+
+pub fn Sheet.mistake(self, message: Str) -> Mistake { Mistake { line: @line(), message } }

@@ -1,0 +1,91 @@
+// These tests go from a file's rows to the printed page.
+import ./fixtures { Plunge, checked_stretch_with, record, stretch_with, trip_with_outings }
+import ./report
+import ./review { Limits }
+import ./units { day, hour, minute }
+
+const limits = Limits { ascent_rate: 1000, apart: 500, apart_for: 2 * minute }
+
+fn one_day() -> Trip {
+  trip_with_outings([8 * hour, 11 * hour, 14 * hour, 17 * hour])
+}
+
+fn at_hours(hours: [Int]) -> List<Plunge> { hours.map(start => Plunge { start: start * hour }) }
+
+// Returns the report with single spaces, or the mistake. In both the rows and the answer, an @
+// stands for the first day's date.
+fn page(trip: Trip, rows: [Str]) -> Text {
+  text = "name,dive,outing,reset\n" + rows.join("\n").replace("@", "1970-01-01 ")
+  made = boat_log(trip, corrections.parse(text, trip), 30 * minute) catch e {
+    return "{e.line}: {e.message}".replace("1970-01-01 ", "@")
+  }
+
+  lines = report.text(made, limits).lines().map(line => line.words().list().join(" "))
+  lines.join("\n").replace("1970-01-01 ", "@")
+}
+
+fn not_compared(trip: Trip, rows: [Str]) -> List<Text> {
+  printed = page(trip, rows)
+  part = printed.split_text("\n\n").first_where(part => part.starts_with("Not compared"))
+    else panic("there's no report")
+  part.lines()[1..].map(row => "{row}")
+}
+
+test "a guest who sat out needs no recording, and is nobody's partner there" {
+  var trip = trip_with_outings([8 * hour])
+  for name in ["Ann", "Bo"] { record(edit trip, name, [stretch_with(at_hours([8]))]) }
+  expect not_compared(trip, []) == ["@08:00 Reef Cy no dive recorded"]
+
+  rows = ["cy,SAT OUT,@08:00", "Cy,sat out,@08:00"]
+  expect not_compared(trip, rows) == ["none"]
+  expect page(trip, rows).contains("@08:00 Reef Bo 45 min")
+  expect page(trip, rows).count("@- Reef sat out\n") == 1
+}
+
+test "no partner dived is said of one who dived, if they had partners and all sat out" {
+  var trip = one_day()
+  trip.roster.outings[2].teams = [[0], [1, 2]]
+  trip.roster.outings[0].teams = [[0, 1], [0, 2]]
+  record(edit trip, "Ann", [checked_stretch_with(at_hours([8, 11, 14]), day)])
+  rows = ["08", "11", "14", "17"].map(start => "Bo,sat out,@{start}:00")
+    + ["08", "14", "17"].map(start => "Cy,sat out,@{start}:00")
+  expect not_compared(trip, [rows.join("\n")])
+    == ["@08:00 Reef Ann no partner dived", "@11:00 Reef Cy no dive recorded"]
+}
+
+test "no partner dived keeps its own row, for one whose dives are all unmatched" {
+  var trip = one_day()
+  for name in ["Ann", "Bo"] { record(edit trip, name, [stretch_with(at_hours([8]))]) }
+  expect not_compared(trip, ["Bo,sat out,@11:00", "Cy,sat out,@11:00"])[..2]
+    == ["every outing Ann no dive matched", "@11:00 Reef Ann no partner dived"]
+}
+
+test "an outing that was sat out can't hide an unmatched dive in a break" {
+  var trip = one_day()
+  record(edit trip, "Ann", [checked_stretch_with(at_hours([8, 14]), 0)])
+  record(edit trip, "Ann (rental)", [stretch_with([Plunge { start: 0, depth: 700 }])])
+  expect page(trip, []).contains("@14:00 Reef Bo, Cy 45 min 18.0 m 17.8 m ?")
+  expect page(trip, ["Ann,sat out,@11:00"]).contains("17.8 m 5 h 15 min")
+}
+
+test "the dives of a guest who sat out everything are still logged" {
+  var trip = trip_with_outings([8 * hour])
+  record(edit trip, "Ann", [stretch_with(at_hours([8]))])
+  record(edit trip, "Bo", [checked_stretch_with(at_hours([8]), 0)])
+  printed = page(trip, ["Ann,sat out,@08:00", "Bo,sat out,@08:00"])
+  expect printed.contains("Ann: 0 dives, 0 min, and 1 unmatched")
+  expect printed.contains("Ann not matched: its guest sat out every outing")
+  expect printed.contains("@08:00 (not on the roster) 45 min")
+}
+
+test "a sat out row has to name a guest, and one of their outings" {
+  var trip = one_day()
+  trip.roster.outings[0].teams = [[1, 2]]
+  expect page(trip, ["Ann (backup),sat out,@11:00"])
+    == `2: no guest on the roster is named "Ann (backup)"`
+  expect page(trip, ["", "Ann,sat out,@08:00"]) == "3: Ann has no outing at @08:00"
+  expect page(trip, ["Ann,sat out,@11:01"]) == "2: Ann has no outing at @11:01"
+  expect page(trip, ["Ann,sat out,@11:00,1"]) == "2: a sat out row takes no reset"
+  expect page(trip, ["Ann,sat out,before trip"])
+    == `2: "before trip" isn't a time like 2027-01-04 08:00`
+}
