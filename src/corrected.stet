@@ -14,5 +14,6 @@ pub fn boat_log(take trip: Trip, file: Corrections, leeway: Seconds) -> BoatLog 
 fn apply(edit trip: Trip, correction: Correction) {
   match correction {
     :sat_out(guest, outing) => trip.roster.outings[outing].sit_out(guest)
+    :before_trip(place) => trip.leave_out(place.series, place.dive + 1)
   }
 }

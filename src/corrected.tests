@@ -89,3 +89,44 @@ test "a sat out row has to name a guest, and one of their outings" {
   expect page(trip, ["Ann,sat out,before trip"])
     == `2: "before trip" isn't a time like 2027-01-04 08:00`
 }
+
+test "before trip leaves out a computer's earlier dives, across resets, and counts them" {
+  var trip = one_day(), clean = one_day()
+  (stale, fresh) = (at_hours([8, 11]), at_hours([32, 35, 41]))
+  record(edit trip, "Ann", [stretch_with(stale + fresh)])
+  record(edit trip, "Ann (backup)", [stretch_with(stale), stretch_with(stale + fresh)])
+  record(edit clean, "Ann", [stretch_with(stale[1..] + fresh)])
+  record(edit clean, "Ann (backup)", [stretch_with([]), stretch_with(fresh)])
+  rows = [
+    "ann (BACKUP),@11:00,Before Trip,1",
+    "Ann (backup),@08:00,before trip,0",
+    "Ann (backup),@08:00,before trip,1",
+    "Ann,@08:00,before trip",
+  ]
+  counted = """
+    Left out from Ann: 1 dive before the trip
+    Left out from Ann (backup): 4 dives before the trip
+    """
+  expected = page(clean, []).replace("\n\nBo:", "\n{counted}\n\nBo:")
+  expect page(trip, rows) == expected and page(trip, rows.reversed() + rows) == expected
+}
+
+test "a dive is named by any time from the minute that it starts until its end" {
+  var trip = one_day()
+  record(edit trip, "Ann", [stretch_with(at_hours([8]), 40)])
+  expect page(trip, ["Ann,@{each("08:00", "08:45:40")},before trip"]).contains("Left out")
+  time = each("07:59:59", "08:45:41")
+  expect page(trip, ["Ann,@{time},before trip"]) == "2: Ann has no dive at @{time}"
+}
+
+test "a row has to name a recording, and exactly one of its dives" {
+  var trip = one_day()
+  record(edit trip, "Ann", [stretch_with(at_hours([8])), stretch_with(at_hours([8]))])
+  record(edit trip, "Bo (backup)", [stretch_with(at_hours([8]))])
+  expect page(trip, ["Bo,@08:00,before trip"]) == `2: no recording is named "Bo"`
+  expect page(trip, ["Ann,first,before trip"]) == `2: "first" isn't a time like 2027-01-04 08:00`
+  expect page(trip, ["Ann,@08:00,before trip"])
+    == "2: Ann has more than one dive at @08:00; give another time, or a reset column"
+  expect page(trip, ["Ann,@08:00,before trip,2"]) == "2: Ann has no dive at @08:00 after 2 resets"
+  expect page(trip, ["Ann,@08:00,before trip,-1"]) == `2: "-1" isn't a number of resets`
+}

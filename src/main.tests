@@ -602,3 +602,40 @@ test "guests who sat out are matched and compared as if not on the outing" with 
     expect run_corrected("Ann.csv Bo.csv Cy.csv", rows) == CommandResult { stdout }
   })
 }
+
+test "dives from before the trip are left out, and counted" with scenarios {
+  with_tool(() => {
+    write_roster("Ann", 2)
+    write_recording("Ann", [
+      ("2026-03-10 08:00", "2 8.5 15*9 0"),
+      ("2026-03-10 11:00", to_10_m),
+      ("2027-01-04 11:00", to_20_m),
+    ])
+    rows = ["Ann,2026-03-10 11:00,before trip", "Ann,sat out,2027-01-04 08:00"]
+    stdout = """
+      LOGBOOKS
+
+      Ann: 1 dive, 14 min
+        Date        In     Site          With    Time     Max  Average  Break  Notes
+        2027-01-04  -      Shark Reef                                          sat out
+        2027-01-04  11:00  Jackson Reef        14 min  20.0 m   15.7 m      -
+        Left out from Ann: 2 dives before the trip
+
+      FOR THE GUIDES
+
+      Ascents faster than 10.0 m/min
+        none
+
+      Partners over 5.0 m apart for 2 min or more
+        none
+
+      Not compared with their partners
+        none
+
+      Watches, against the boat's clock
+        Ann  on time
+
+      """
+    expect run_corrected("Ann.csv", rows) == CommandResult { stdout }
+  })
+}

@@ -70,7 +70,22 @@ fn logbook_text(boat_log: BoatLog, guest: Guest) -> Text {
 
   var page = line("{boat_log.trip.roster.guests[guest]}: {summary}") + indented_table(rows, columns)
   for at in undated { page.add(undated_text(boat_log.trip.series[at])) }
-  page
+  page + left_out_text(boat_log, guest)
+}
+
+fn left_out_text(boat_log: BoatLog, guest: Guest) -> Text {
+  var counts = Map<Text, Int>()
+  for series in boat_log.trip.series {
+    if series.guest == guest and series.left_out > 0 {
+      counts.get_or_insert(series.device, 0) += series.left_out
+    }
+  }
+
+  lines = counts.map((device, count) => {
+    line("  Left out from {device}: {count.with_noun("dive", "dives")} before the trip")
+  })
+
+  lines.join("")
 }
 
 fn dated_row(boat_log: BoatLog, guest: Guest, dated: DatedDive, before: Break) -> List<Text> {

@@ -55,7 +55,7 @@ fn Roster.add_team(edit self, rows: Sheet) {
   @outings[at].teams.push(team)
 }
 
-fn is_same_name(a: Str, b: Str) -> Bool { unicode.name_key(a) == unicode.name_key(b) }
+pub fn is_same_name(a: Str, b: Str) -> Bool { unicode.name_key(a) == unicode.name_key(b) }
 
 pub fn Roster.find_guest(self, name: Str) -> Guest? {
   @guests.find_where(guest => is_same_name(guest, name))

@@ -11,6 +11,7 @@ pub type Series {
   pub readonly resets_before: Size,
   pub readonly dives: List<Dive>,
   pub readonly checked_offset: Seconds?,
+  pub readonly left_out: Size = 0,  // How many dives came before these, and before the trip.
 }
   claim dives.are_in_order(@dives)
 
@@ -64,6 +65,22 @@ pub fn Trip.add_device(edit self, device: Str, stretches: [Stretch], surfacing: 
 
   // The order of the files on the command line mustn't change the log.
   @series.sort_by(series => (series.guest, series.device[..]))
+}
+
+// Leaves out the first `count` dives that a series recorded, and its device's earlier series.
+pub fn Trip.leave_out(edit self, at: Size, count: Size) {
+  device = @series[at].device
+  for edit earlier in @series[..at] {
+    if earlier.device == device { earlier.leave_out(earlier.left_out + earlier.dives.size) }
+  }
+
+  @series[at].leave_out(count)
+}
+
+fn Series.leave_out(edit self, count: Size) {
+  if count <= @left_out { return }
+  @dives.remove_range(0, count - @left_out)
+  @left_out = count
 }
 
 pub fn Trip.has_dives(self, guest: Guest) -> Bool {
