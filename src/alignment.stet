@@ -8,6 +8,24 @@ import ./units { Seconds, day }
 // A position in the series's dives, and one in the roster's outings.
 pub data Pair { dive: Size, outing: Size }
 
+// Says whether these are two dives on two outings, with the later dive on the later outing.
+pub fn Pair.is_in_order_with(self, other: Pair) -> Bool {
+  (@dive < other.dive and @outing < other.outing) or (@dive > other.dive and @outing > other.outing)
+}
+
+pub spec fn are_consistent(named: [Pair]) -> Bool {
+  every a in named {
+    every b in named { a == b or a.is_in_order_with(b) }
+  }
+}
+
+// No named pair has this dive or this outing, or lies between the two.
+spec fn is_free(named: [Pair], dive: Int, outing: Int) -> Bool {
+  every pair in named {
+    (dive < pair.dive and outing < pair.outing) or (dive > pair.dive and outing > pair.outing)
+  }
+}
+
 // The offset is how far the watch is ahead of the boat's clock. Nearby ones may give the same
 // pairs.
 pub type Alignment { pub readonly offset: Seconds, pub readonly pairs: List<Pair> }
@@ -22,48 +40,69 @@ spec fn is_filled(pairs: [Pair], outing: Size) -> Bool {
   any pair in pairs { pair.outing == outing }
 }
 
-// Says what an alignment of these dives on this schedule has to be.
-pub spec fn Alignment.follows(self, dives: [Dive], schedule: Schedule) -> Bool {
-  // The one offset puts every paired dive in its own outing's window, and in no other's.
+// Says what an alignment of these dives on this schedule has to be, around the pairs that the
+// operator named.
+pub spec fn Alignment.follows(self, dives: [Dive], named: [Pair], schedule: Schedule) -> Bool {
+  has_named = every pair in named { pair.dive >= dives.size or @pairs.has(pair) }
+
+  // The one offset puts every other paired dive in its own outing's window, and in no other's.
   is_inside = every pair in @pairs {
-    pair.dive < dives.size
-      and any window in schedule.windows {
-        window.outing == pair.outing and window.holds(dives[pair.dive].start() - @offset)
-      }
-      and every window in schedule.windows {
-        if window.holds(dives[pair.dive].start() - @offset) { window.outing == pair.outing }
-      }
+    named.has(pair)
+      or (pair.dive < dives.size
+        and any window in schedule.windows {
+          window.outing == pair.outing and window.holds(dives[pair.dive].start() - @offset)
+        }
+        and every window in schedule.windows {
+          if window.holds(dives[pair.dive].start() - @offset) { window.outing == pair.outing }
+        })
   }
 
-  // An outing is left empty only if no dive starts in its window.
-  is_inside and every dive in dives {
+  // An outing is left empty only if no dive that's free to take it starts in its window.
+  has_named and is_inside and every position, dive in dives {
     every window in schedule.windows {
-      if window.holds(dive.start() - @offset) { is_filled(@pairs, window.outing) }
+      if window.holds(dive.start() - @offset) and is_free(named, position, window.outing) {
+        is_filled(@pairs, window.outing)
+      }
     }
   }
 }
 
-// Says the same in the roster's own terms, for one guest's outings.
-pub spec fn Alignment.is_layout(
-  self,
+pub spec fn are_on_time(
+  pairs: [Pair],
   dives: [Dive],
+  offset: Int,
   outings: [Outing],
   guest: Int,
   leeway: Int,
 ) -> Bool {
-  is_on_time = every pair in @pairs {
+  every pair in pairs {
     pair.dive < dives.size
       and pair.outing < outings.size
       and is_listed(outings[pair.outing], guest)
-      and (dives[pair.dive].start() - @offset - outings[pair.outing].start).abs() <= leeway
+      and (dives[pair.dive].start() - offset - outings[pair.outing].start).abs() <= leeway
   }
+}
 
-  // An outing that a dive is due on gets a dive, and that dive gets no other outing.
-  is_on_time and every position, dive in dives {
+// Says the same as `follows` in the roster's own terms, for one guest's outings.
+pub spec fn Alignment.is_layout(
+  self,
+  dives: [Dive],
+  named: [Pair],
+  outings: [Outing],
+  guest: Int,
+  leeway: Int,
+) -> Bool {
+  is_on_time = are_on_time(@pairs, dives, @offset, outings, guest, leeway)
+  has_named = every pair in named { pair.dive >= dives.size or @pairs.has(pair) }
+
+  // An outing that a dive is due on gets a dive, and that dive gets no other outing, unless a named
+  // pair rules that out.
+  is_on_time and has_named and every position, dive in dives {
     every at in 0..outings.size {
       if is_due(outings, guest, leeway, at, dive.start() - @offset) {
-        is_filled(@pairs, at)
-          and every pair in @pairs { pair.dive != position or pair.outing == at }
+        (is_filled(@pairs, at) or not is_free(named, position, at)) and every pair in @pairs {
+          pair.dive != position or pair.outing == at or named.has(pair)
+        }
       }
     }
   }
@@ -72,30 +111,44 @@ pub spec fn Alignment.is_layout(
 pub proof fn following_is_layout(
   chosen: Alignment,
   dives: [Dive],
+  named: [Pair],
   schedule: Schedule,
   outings: [Outing],
   guest: Int,
   leeway: Int,
 ) {
-  require chosen.follows(dives, schedule), schedule.is_for(outings, guest, leeway)
-  claim chosen.is_layout(dives, outings, guest, leeway)
+  require chosen.follows(dives, named, schedule), schedule.is_for(outings, guest, leeway)
+  require are_on_time(named, dives, chosen.offset, outings, guest, leeway)
+  claim chosen.is_layout(dives, named, outings, guest, leeway)
 }
 
 // Pairs each dive with the outing whose window it starts in. If several start in one window, as
-// after a false start, the longest gets it.
-pub fn at_offset(dives: [Dive], schedule: Schedule, offset: Seconds) -> Alignment {
-  proved require are_in_order(dives)
-  claim result.offset == offset and result.follows(dives, schedule)
+// after a false start, the longest gets it. The named pairs are kept, and any that would clash with
+// one isn't made.
+pub fn at_offset(
+  dives: [Dive],
+  schedule: Schedule,
+  offset: Seconds,
+  named: [Pair] = [],
+) -> Alignment {
+  proved require are_in_order(dives) and are_consistent(named)
+  claim result.offset == offset and result.follows(dives, named, schedule)
 
   windows = schedule.windows
   var pairs = List<Pair>(), next = 0
   for at, dive in dives {
     invariant every pair in pairs {
-      pair.dive < at and (next == windows.size or pair.outing <= windows[next].outing)
+      pair.dive < at
+        and (named.has(pair) or next == windows.size or pair.outing <= windows[next].outing)
     }
 
     invariant if at < dives.size {
       every window in windows[..next] { window.to < dives[at].start() - offset }
+    }
+
+    if named.first_where(pair => pair.dive == at) is some(pair) {
+      pairs.push(pair)
+      continue
     }
 
     time = dive.start() - offset
@@ -103,6 +156,8 @@ pub fn at_offset(dives: [Dive], schedule: Schedule, offset: Seconds) -> Alignmen
     if next == windows.size or time < windows[next].from { continue }
 
     outing = windows[next].outing
+    if not named.all(pair => pair.is_in_order_with(Pair { dive: at, outing })) { continue }
+
     if pairs.last() is some(last) and last.outing == outing {
       if dive.length() > dives[last.dive].length() { pairs[pairs.size - 1].dive = at }
     } else {
@@ -117,12 +172,39 @@ pub fn at_offset(dives: [Dive], schedule: Schedule, offset: Seconds) -> Alignmen
 // the very end of its window, without losing a pair, so only those offsets are tried.
 pub fn candidates(dives: [Dive], schedule: Schedule) -> List<Alignment> {
   proved require are_in_order(dives)
-  claim every found in result { found.follows(dives, schedule) }
+  claim every found in result { found.follows(dives, [], schedule) }
 
   var offsets = dives.flat_map(dive => schedule.windows.map(window => dive.start() - window.to))
   offsets.sort()
   offsets.dedup()
   offsets.map(offset => at_offset(dives, schedule, offset))
+}
+
+// Lists every alignment with an offset from `low` to `high`. The pairs only change where a dive
+// enters a window or leaves one.
+pub fn between(
+  dives: [Dive],
+  named: [Pair],
+  schedule: Schedule,
+  low: Seconds,
+  high: Seconds,
+) -> List<Alignment> {
+  proved require are_in_order(dives) and are_consistent(named)
+  claim every found in result {
+    low <= found.offset <= high and found.follows(dives, named, schedule)
+  }
+
+  var offsets: List<Seconds> = [low]
+  for dive in dives {
+    for window in schedule.windows {
+      offsets.extend([dive.start() - window.to, dive.start() - window.from + 1])
+    }
+  }
+
+  offsets
+    .filter(offset => low <= offset <= high)
+    .sorted()
+    .map(offset => at_offset(dives, schedule, offset, named))
 }
 
 pub fn Alignment.outing_of(self, dive: Size) -> Size? {

@@ -60,3 +60,24 @@ test "no offset fills outings that the candidates miss" (dive_gaps: Gaps, outing
       )
   }
 }
+
+test "a named dive gets its outing, even from a longer one" {
+  dives = [dive_of([(0, 900), (5, 0)]), dive_of([(20, 900), (70, 0)])]
+  named = [Pair { dive: 0, outing: 0 }]
+  expect at_offset(dives, schedule_of([0], 100), 0, named).pairs == named
+}
+
+test "a named dive may be nearer to another outing, which only a dive in order with it can take" {
+  (dives, schedule) = (dives_at([22, 25, 28]), schedule_of([0, 40], 30))
+  expect outings(at_offset(dives, schedule, 0, [Pair { dive: 1, outing: 0 }]), 3) == [none, 0, 1]
+}
+
+test "no offset between two gives pairs that aren't listed" (dive_gaps: Gaps, outing_gaps: Gaps) {
+  dives = dives_at(running_totals(dive_gaps))
+  schedule = schedule_of(running_totals(outing_gaps), 2)
+  named = [Pair { dive: 1, outing: 1 }]
+  found = between(dives, named, schedule, -9, 9).map(listed => listed.pairs)
+  for offset in -9..=9 {
+    expect found.has(at_offset(dives, schedule, offset, named).pairs)
+  }
+}

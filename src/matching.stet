@@ -48,7 +48,7 @@ type Matcher {
 // one.
 spec fn is_fit(trip: Trip, leeway: Int, at: Int, chosen: Alignment) -> Bool {
   series = trip.series.get(at) else return false
-  chosen.is_layout(series.dives, trip.roster.outings, series.guest, leeway)
+  chosen.is_layout(series.dives, [], trip.roster.outings, series.guest, leeway)
     and (series.checked_offset else chosen.offset) == chosen.offset
 }
 
@@ -124,6 +124,7 @@ fn Matcher.new(trip: Trip, leeway: Seconds) -> Matcher {
     alignment.following_is_layout(
       option,
       series.dives,
+      [],
       schedules[at],
       trip.roster.outings,
       series.guest,
@@ -211,7 +212,7 @@ fn Matcher.forget(edit self) {
 
 fn options_for(series: Series, schedule: Schedule) -> List<Alignment> {
   claim every option in result {
-    option.follows(series.dives, schedule)
+    option.follows(series.dives, [], schedule)
       and (series.checked_offset else option.offset) == option.offset
   }
 
