@@ -1,7 +1,8 @@
 // Matches each series of a trip to the roster. One match is evidence for others, so this goes in
 // rounds, and each round judges every series against the matches of the round before.
-import ./alignment { Alignment }
+import ./alignment { Alignment, Pair }
 import ./choice { Candidate }
+import ./named
 import ./order { Room, Sharing }
 import ./pooling
 import ./schedule { Schedule }
@@ -45,10 +46,10 @@ type Matcher {
   }
 
 // The alignment lays the series's own dives on its own guest's outings, at its boat time if it has
-// one.
-spec fn is_fit(trip: Trip, leeway: Int, at: Int, chosen: Alignment) -> Bool {
+// one, and keeps its named dives.
+pub spec fn is_fit(trip: Trip, leeway: Int, at: Int, chosen: Alignment) -> Bool {
   series = trip.series.get(at) else return false
-  chosen.is_layout(series.dives, [], trip.roster.outings, series.guest, leeway)
+  chosen.is_layout(series.dives, series.named, trip.roster.outings, series.guest, leeway)
     and (series.checked_offset else chosen.offset) == chosen.offset
 }
 
@@ -97,8 +98,9 @@ pub fn match_trip(trip: Trip, leeway: Seconds) -> List<Outcome> {
   var matcher = Matcher(trip, leeway)
   outcomes = matcher.settle()
 
-  // A checked watch ties the others to the boat's clock, if it's on an outing.
+  // A named dive ties the others to the roster, and so does a checked watch that's on an outing.
   for at, series in trip.series {
+    if series.is_named() { return outcomes }
     if series.checked_offset is not none and outcomes[at].is_on_roster() { return outcomes }
   }
 
@@ -117,9 +119,18 @@ fn Matcher.new(trip: Trip, leeway: Seconds) -> Matcher {
 
   schedules = trip.series.map(series => Schedule(trip.roster.outings, series.guest, leeway))
   count = trip.series.size
-  options = List.filled_by(count, at => options_for(trip.series[at], schedules[at]))
+  options = List.filled_by(count, at => {
+    if trip.series[at].is_named() {
+      named.stories(trip, at, leeway)
+    } else {
+      options_for(trip.series[at], schedules[at])
+    }
+  })
+
   prove every at, series in trip.series {
-    every option in options[at] { is_fit(trip, leeway, at, option) }
+    every option in options[at] {
+      if not series.is_named() { is_fit(trip, leeway, at, option) }
+    }
   } by {
     alignment.following_is_layout(
       option,
@@ -252,12 +263,27 @@ fn Matcher.adopt(edit self, outcomes: [Outcome]) -> Bool {
   has_changed
 }
 
-// Keeps only the matches of the watches that were checked against the boat's clock.
+// Keeps only the matches of the watches that were checked against the boat's clock, or that named
+// dives settle.
 fn Matcher.start_again(edit self) {
-  for at, series in @trip.series {
-    is_known = series.checked_offset is not none and @withdrawn[at] is none
+  for at in 0..@held.size {
+    is_known = @is_given(at) and @withdrawn[at] is none
     @held[at] = if is_known { @options[at].first() } else { none }
   }
+}
+
+// Says whether a boat time or named dives leave the series just one alignment.
+fn Matcher.is_given(self, at: Size) -> Bool {
+  series = @trip.series[at]
+  series.checked_offset is not none or (series.is_named() and @options[at].size == 1)
+}
+
+// The series's match so far. Until it has one, named dives still settle what all its stories share.
+fn Matcher.known_pairs(self, at: Size) -> List<Pair> {
+  if @held[at] is some(chosen) { return chosen.pairs }
+  if not @trip.series[at].is_named() { return [] }
+  first = @options[at].first() else return []
+  first.pairs.filter(pair => @options[at].all(story => story.pairs.has(pair)))
 }
 
 fn Matcher.judge(self, at: Size) -> Outcome {
@@ -266,8 +292,13 @@ fn Matcher.judge(self, at: Size) -> Outcome {
 
   if @withdrawn[at] is some(doubt) { return :unmatched(doubt) }
   if @trip.series[at].dives.is_empty() { return :unmatched(:no_dives) }
-  if @options[at].is_empty() { return :unmatched(:no_outings) }
-  if @trip.series[at].checked_offset is not none {
+
+  is_named = @trip.series[at].is_named()
+  if @options[at].is_empty() {
+    return :unmatched(if is_named { :out_of_order } else { :no_outings })
+  }
+
+  if @is_given(at) {
     only = @options[at][0]
     is_in_order = @keeps_order(at, only, @trip.siblings(at))
     return if is_in_order { :matched(only) } else { :unmatched(:out_of_order) }
@@ -275,11 +306,12 @@ fn Matcher.judge(self, at: Size) -> Outcome {
 
   candidates = @rank(at, @room_around(at, @sharing_for(at)))
 
-  // A match has to add an outing, since any stray dive could be said to share one.
+  // Unless a dive is named, a match has to add an outing, since any stray dive could be said to
+  // share one.
   room = @room_around(at, :once)
   least = room.total_without()
   useful = candidates.filter(candidate => {
-    candidate.total > 0 and room.total_with(candidate.alignment) > least
+    candidate.total > 0 and (is_named or room.total_with(candidate.alignment) > least)
   })
 
   best = useful.first() else return :unmatched(:out_of_order)
@@ -290,6 +322,7 @@ fn Matcher.judge(self, at: Size) -> Outcome {
       and candidate.is_convincing(candidates, lead)
   }) else return :unmatched(:ambiguous(choice.contenders(candidates, lead)))
 
+  if is_named { return :matched(winner.alignment) }
   if winner.is_foreign() { return :unmatched(:foreign) }
   if @may_be_before_trip(at, winner.alignment) and not winner.looks_alike() {
     return :unmatched(:too_early)
@@ -307,7 +340,7 @@ fn Matcher.may_be_before_trip(self, at: Size, option: Alignment) -> Bool {
 
 // Says whether an earlier series of the device is on an outing, so that the trip had begun.
 fn Matcher.follows_match(self, at: Size) -> Bool {
-  @trip.siblings(at).any(other => other < at and @held[other] is some(held) and held.pairs.size > 0)
+  @trip.siblings(at).any(other => other < at and @known_pairs(other).size > 0)
 }
 
 // Puts the best first. Of those that tell the same story, that's the one with most time under
@@ -342,9 +375,9 @@ fn Matcher.nearest_mismatches(self, at: Size) -> List<List<Centimeters?>> {
   outings = @trip.roster.outings
   unknown: List<Centimeters?> = List.filled(outings.size, none)
   var nearest = List.filled(own.dives.size, unknown)
-  for other, held in @held {
-    if @trip.series[other].device == own.device { continue }
-    for pair in (held else continue).pairs {
+  for other, series in @trip.series {
+    if series.device == own.device { continue }
+    for pair in @known_pairs(other) {
       if not outings[pair.outing].has(own.guest) { continue }
       for dive, own_shape in @shapes[at] {
         mismatch = own_shape.mismatch(@shapes[other][pair.dive])
@@ -356,12 +389,14 @@ fn Matcher.nearest_mismatches(self, at: Size) -> List<List<Centimeters?>> {
   nearest
 }
 
-// Says whether this alignment of a series is in order with the matches of those other series.
+// Says whether this alignment of a series is in order with the matches of those other series. One
+// with a named dive has to be matched in the end, so it's left a story until then.
 fn Matcher.keeps_order(self, at: Size, option: Alignment, others: [Size]) -> Bool {
   others.all(other => {
     if other == at { return true }
-    held = @held[other] else return true
-    if other < at { order.is_in_order(held, option) } else { order.is_in_order(option, held) }
+    if @held[other] is some(held) { return order.fit_together(at, option, other, held) }
+    not @trip.series[other].is_named()
+      or @options[other].any(story => order.fit_together(at, option, other, story))
   })
 }
 
@@ -381,7 +416,8 @@ fn Matcher.room_around(self, at: Size, sharing: Sharing) -> Room {
   siblings = @trip.siblings(at)
   for other in siblings {
     // Dives that may be from before the trip need no room in it.
-    if other < at and @held[other] is none and not @follows_match(other) { continue }
+    is_placed = @held[other] is not none or @trip.series[other].is_named()
+    if other < at and not is_placed and not @follows_match(other) { continue }
 
     possible = @options[other].filter(option => {
       (@held[other] else option) == option and @keeps_order(other, option, siblings)

@@ -458,3 +458,59 @@ test "a checked watch that's on no outing is no evidence for the others" (is_div
   record(edit trip, "Cy", [checked_stretch_with(dives_on([9]), 0)])
   expect outcomes(trip) == without_cy + ["-"]
 }
+
+test "whichever dives are skipped, naming one puts them all on their outings" {
+  for pattern in 1..512 {
+    dived = List.filled_by(9, at => at).filter(outing => (pattern >> outing) % 2 == 1)
+    var trip = trip_of_days(3)
+    record(edit trip, "Ann", [stretch_with(dives_on(dived), -9000 * day)])
+    trip.series[0].name_dive(pattern % dived.size, dived[pattern % dived.size])
+    expect outcomes(trip) == [dived.map(outing => "{outing}").join(" ")]
+  }
+}
+
+test "a named dive is matched whatever its dates, its profile and the other dives suggest" {
+  var trip = trip_with_witness()
+  plunges = shaped_dives_on([0, 1, 2, 3], below: 3000)
+  record(edit trip, "Ann", [stretch_with(plunges, -300 * day), stretch_with([])])
+  trip.series[0].name_dive(0, 6)
+  expect outcomes(trip)[0] == "6 7 8 -"
+}
+
+test "a named dive settles the dives across a reset, or leaves them no room" {
+  var trip = trip_of_days(2)
+  record(edit trip, "Ann", [stretch_with(dives_on([0])), stretch_with(dives_on([3, 4, 5]))])
+  trip.series[0].name_dive(0, 2)
+  expect outcomes(trip) == ["2", "3 4 5"]
+
+  record(edit trip, "Bo", [stretch_with(dives_on([0, 1, 2, 3, 4])), stretch_with(dives_on([5]))])
+  trip.series[3].name_dive(0, 0)
+  expect outcomes(trip)[2..] == ["out of order", "0"]
+}
+
+test "dives on both sides of a reset can be named for one outing" {
+  var trip = trip_of_days(1)
+  half = stretch_with([Plunge { start: 0, minutes: 20 }])
+  record(edit trip, "Ann", [half, half])
+  for edit series in trip.series { series.name_dive(0, 1) }
+  expect outcomes(trip) == ["1", "1"]
+}
+
+test "others' profiles can settle which outings follow a named dive" {
+  var trip = trip_with_outings([8, 11, 12, 14, 15, 17, 18].map(at => at * hour))
+  [ann, bo] = [30 * minute, 0].map(late => List.filled_by(4, at => {
+    Plunge { start: (8 + 3 * at) * hour + min(at, 1) * late, depth: 1000 + 600 * at }
+  })) else panic("there are two")
+
+  record(edit trip, "Ann", [stretch_with(ann)])
+  trip.series[0].name_dive(0, 0)
+  expect outcomes(trip) == ["ambiguous"]
+
+  record(edit trip, "Bo", [checked_stretch_with(bo, 0)])
+  expect outcomes(trip) == ["ambiguous", "0 1 3 5"]
+
+  // It takes a dive to compare with on each of the two outings.
+  shallow = [12, 15, 18].map(at => Plunge { start: at * hour, depth: 600 })
+  record(edit trip, "Cy", [checked_stretch_with(shallow, 0)])
+  expect outcomes(trip) == ["0 1 3 5", "0 1 3 5", "2 4 6"]
+}

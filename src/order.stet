@@ -16,6 +16,11 @@ pub fn is_in_order(earlier: Alignment, later: Alignment) -> Bool {
   last.outing <= first.outing
 }
 
+// The same for two of a device's series, whichever comes first.
+pub fn fit_together(at: Size, own: Alignment, other: Size, theirs: Alignment) -> Bool {
+  if other < at { is_in_order(theirs, own) } else { is_in_order(own, theirs) }
+}
+
 // How often an outing counts if it has a dive from each side of a reset.
 pub type Sharing = once | twice
 

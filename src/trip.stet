@@ -1,4 +1,5 @@
 // Everything that the operator collected: the roster, and each device's dives.
+import ./alignment { Pair }
 import ./dives { Dive }
 import ./recording { Stretch }
 import ./roster { Guest, Roster }
@@ -11,9 +12,11 @@ pub type Series {
   pub readonly resets_before: Size,
   pub readonly dives: List<Dive>,
   pub readonly checked_offset: Seconds?,
-  pub readonly left_out: Size = 0,  // How many dives came before these, and before the trip.
+  pub readonly left_out: Size = 0,      // How many dives came before these, and before the trip.
+  pub readonly named: List<Pair> = [],  // The dives whose outings the operator gave.
 }
   claim dives.are_in_order(@dives)
+  claim alignment.are_consistent(@named) and every pair in @named { pair.dive < @dives.size }
 
 // A device's series are next to each other, in the order they were recorded.
 pub data Trip { roster: Roster, series: List<Series> = [] }
@@ -67,6 +70,39 @@ pub fn Trip.add_device(edit self, device: Str, stretches: [Stretch], surfacing: 
   @series.sort_by(series => (series.guest, series.device[..]))
 }
 
+// The ways that a correction can contradict what's known already.
+pub table Clash | message: Str {
+  left_out      | "a dive can't be both on an outing and before the trip"
+  sat_out       | "a guest can't both dive on an outing and sit it out"
+  two_outings   | "an earlier row gives this dive another outing"
+  two_dives     | "an earlier row gives this outing another dive, with no reset between them"
+  out_of_order  | "with an earlier row, this puts a later dive on an earlier outing"
+}
+
+// The dive's position counts any that were left out.
+pub fn Series.name_dive(edit self, position: Size, outing: Size) {
+  require position < @left_out + @dives.size
+
+  pair = Pair { dive: Size.of(position - @left_out) else fail Clash.left_out, outing }
+  if @named.has(pair) { return }
+  if @named.any(other => other.dive == pair.dive) { fail Clash.two_outings }
+  if @named.any(other => other.outing == outing) { fail Clash.two_dives }
+  if not @named.all(other => other.is_in_order_with(pair)) { fail Clash.out_of_order }
+  @named.push(pair)
+}
+
+pub fn Series.is_named(self) -> Bool { @named.size > 0 }
+
+pub fn Trip.sit_out(edit self, guest: Guest, outing: Size) {
+  for series in @series {
+    if series.guest == guest and series.named.any(pair => pair.outing == outing) {
+      fail Clash.sat_out
+    }
+  }
+
+  @roster.outings[outing].sit_out(guest)
+}
+
 // Leaves out the first `count` dives that a series recorded, and its device's earlier series.
 pub fn Trip.leave_out(edit self, at: Size, count: Size) {
   device = @series[at].device
@@ -79,7 +115,10 @@ pub fn Trip.leave_out(edit self, at: Size, count: Size) {
 
 fn Series.leave_out(edit self, count: Size) {
   if count <= @left_out { return }
-  @dives.remove_range(0, count - @left_out)
+  more = count - @left_out
+  if @named.any(pair => pair.dive < more) { fail Clash.left_out }
+  @dives.remove_range(0, more)
+  @named = @named.map(pair => Pair { ..pair, dive: pair.dive - more })
   @left_out = count
 }
 
