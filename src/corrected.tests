@@ -130,3 +130,72 @@ test "a row has to name a recording, and exactly one of its dives" {
   expect page(trip, ["Ann,@08:00,before trip,2"]) == "2: Ann has no dive at @08:00 after 2 resets"
   expect page(trip, ["Ann,@08:00,before trip,-1"]) == `2: "-1" isn't a number of resets`
 }
+
+test "of two rows that can't hold together, the second is refused, before any later mistake" {
+  var trip = one_day()
+  record(edit trip, "Ann", [stretch_with(at_hours([1, 4])), stretch_with(at_hours([9]))])
+  (row, clash) = each(
+    ("Ann,@01:00,@14:00", Clash.two_outings),
+    ("Ann,@04:00,@11:00", Clash.two_dives),
+    ("Ann,@04:00,@08:00", Clash.out_of_order),
+    ("Ann,@04:00,@17:00", Clash.leeway),
+    ("Ann,sat out,@11:00", Clash.sat_out),
+    ("Ann,@01:00,before trip", Clash.left_out),
+    ("Ann,@09:00,before trip", Clash.left_out),
+    ("Ann,@09:00,@08:00", Clash.across_reset),
+    ("Ann,@09:00,@11:00", Clash.across_reset),
+  )
+  (first, second) = each(("Ann,@01:00,@11:00", row), (row, "Ann,@01:00,@11:00"))
+  last = each("", "Zed", "Ann,sat out,@14:00", "Ann,@01:00,@08:00")
+  expect page(trip, [first, "Bo,sat out,@08:00", second, last]) == "4: {clash.message}"
+}
+
+test "named dives may be up to twice the leeway from each other, and once from a boat time" {
+  var trip = one_day()
+  excess = each(0, 1)
+  plunges = [
+    Plunge { start: 7 * hour + 30 * minute - excess },
+    Plunge { start: 11 * hour + 30 * minute },
+  ]
+  record(edit trip, "Ann", [stretch_with(plunges)])
+  record(edit trip, "Bo", [checked_stretch_with(plunges, 0)])
+  expect page(trip, ["Ann,@07:30,@08:00", "Ann,@11:30,@11:00"])
+    .starts_with(if excess == 0 { "LOGBOOKS" } else { "3: {Clash.leeway.message}" })
+  expect page(trip, ["Bo,@07:30,@08:00"])
+    .starts_with(if excess == 0 { "LOGBOOKS" } else { "2: {Clash.boat_time.message}" })
+}
+
+test "a dive can be named for an outing, though its boat time puts it nearer to another" {
+  var trip = trip_with_outings([8 * hour, 8 * hour + 40 * minute])
+  trip.roster.outings[0].site = "Wall"
+  record(edit trip, "Ann", [checked_stretch_with([Plunge { start: 8 * hour + 25 * minute }], 0)])
+  expect page(trip, []).contains("@08:25 Reef Bo")
+  expect page(trip, ["Ann,@08:25,@08:00"]).contains("@08:25 Wall Bo")
+}
+
+test "a row can't go against a boat time across a reset, unless those dives are left out" {
+  var trip = one_day()
+  record(edit trip, "Ann", [checked_stretch_with(at_hours([14]), 0), stretch_with(at_hours([1]))])
+  rows = ["Ann,@01:00,@11:00", "Ann,@14:00,before trip"]
+  expect page(trip, rows[..1]) == "2: {Clash.across_reset.message}"
+  expect page(trip, rows).contains("@11:00 Reef Bo")
+    and page(trip, rows) == page(trip, rows.reversed())
+}
+
+test "a dive isn't pushed off the roster to keep the order across a reset" {
+  var trip = one_day()
+  plunges = [Plunge { start: 8 * hour }, Plunge { start: 14 * hour + 10 * minute }]
+  record(edit trip, "Ann", [stretch_with(plunges), stretch_with(at_hours([1]))])
+  expect page(trip, ["Ann,@08:00,@08:00", "Ann,@01:00,@11:00"]) == "3: {Clash.across_reset.message}"
+}
+
+test "a row that leaves another dive in doubt is refused, until any other row settles that" {
+  var trip = trip_with_outings([8 * hour, 11 * hour, 12 * hour])
+  record(edit trip, "Ann", [
+    stretch_with(at_hours([8]) + [Plunge { start: 11 * hour + 30 * minute }]),
+  ])
+  expect page(trip, ["Bo,sat out,@08:00", "Ann,@08:00,@08:00"])
+    == "3: it's still in doubt which outing another dive from Ann was; add a row for that dive"
+  expect page(trip, ["Ann,@08:00,@08:00", each("Ann,@11:30,@12:00", "Ann,sat out,@11:00")])
+    .contains("@11:45 Reef Bo")
+}

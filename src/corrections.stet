@@ -7,9 +7,14 @@ import ./units { minute }
 // A position in the trip's series, and one in the dives that it had before any were left out.
 pub data Place { series: Size, dive: Size }
 
-pub type Correction = sat_out(guest: Guest, outing: Size) | before_trip(Place)
+pub type Correction =
+  | dived(Place, outing: Size)
+  | sat_out(guest: Guest, outing: Size)
+  | before_trip(Place)
 
 pub data Row { line: Int, correction: Correction }
+
+pub fn Row.mistake(self, message: Str) -> Mistake { Mistake { line: @line, message } }
 
 // The rows above the file's first mistake. That's held back, as one of them may be refused first.
 pub data Corrections { rows: List<Row> = [], mistake: Mistake? = none }
@@ -32,7 +37,7 @@ fn read_row(rows: Sheet, trip: Trip) -> Correction {
   if rows.cell("dive").equals_no_case_ascii("sat out") { return read_sat_out(rows, trip) }
   place = read_dive(rows, trip)
   if rows.cell("outing").equals_no_case_ascii("before trip") { return :before_trip(place) }
-  fail rows.mistake("the outing isn't before trip")
+  :dived(place, read_outing(rows, trip, trip.series[place.series].guest))
 }
 
 fn read_sat_out(rows: Sheet, trip: Trip) -> Correction {

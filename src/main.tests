@@ -77,7 +77,7 @@ test "each guest gets a logbook, whether or not their dives are matched" with sc
         Watches, against the boat's clock
           Ann  1 h behind
           Bo   not matched: it could be 1 min ahead or 2 h 59 min behind
-          To settle one, write the boat's time in the clock column of a row of its recording.
+          To settle one, name a dive's outing with --corrections, or write a boat time in its recording.
 
         """,
     }
@@ -637,5 +637,211 @@ test "dives from before the trip are left out, and counted" with scenarios {
 
       """
     expect run_corrected("Ann.csv", rows) == CommandResult { stdout }
+  })
+}
+
+const to_5_m = "2 3.5 5*13 2.5 0"
+
+fn write_two_dives_of_four() {
+  write_roster("Ann + Bo", 4)
+  write_recording("Ann", [("2027-01-04 12:00", to_10_m), ("2027-01-04 15:00", to_20_m)])
+  write_recording("Bo", [("2027-01-04 08:57", to_10_m), ("2027-01-04 11:57", to_20_m)])
+}
+
+test "one named dive settles its watch, and a partner's" with scenarios {
+  with_tool(() => {
+    write_two_dives_of_four()
+    rows = ["Ann,2027-01-04 12:00,2027-01-04 11:00"]
+    stdout = """
+      LOGBOOKS
+
+      Ann: 2 dives, 24 min
+        Date        In     Site          With    Time     Max  Average       Break  Notes
+        2027-01-04  -      Shark Reef                                               no dive recorded
+        2027-01-04  11:00  Jackson Reef  Bo    10 min  10.0 m    8.6 m           -
+        2027-01-04  14:00  Thistlegorm   Bo    14 min  20.0 m   15.7 m  2 h 50 min
+        2027-01-04  -      Dunraven                                                 no dive recorded
+
+      Bo: 2 dives, 24 min
+        Date        In     Site          With    Time     Max  Average       Break  Notes
+        2027-01-04  -      Shark Reef                                               no dive recorded
+        2027-01-04  11:00  Jackson Reef  Ann   10 min  10.0 m    8.6 m           -
+        2027-01-04  14:00  Thistlegorm   Ann   14 min  20.0 m   15.7 m  2 h 50 min
+        2027-01-04  -      Dunraven                                                 no dive recorded
+
+      FOR THE GUIDES
+
+      Ascents faster than 10.0 m/min
+        none
+
+      Partners over 5.0 m apart for 2 min or more
+        none
+
+      Not compared with their partners
+        none
+
+      Watches, against the boat's clock
+        Ann  1 h ahead
+        Bo   2 h 3 min behind
+
+      """
+    expect run_corrected("Ann.csv Bo.csv", rows) == CommandResult { stdout }
+  })
+}
+
+test "rows that need two offsets are refused at the second" with scenarios {
+  with_tool(() => {
+    write_two_dives_of_four()
+    rows = [
+      "Ann,2027-01-04 12:00,2027-01-04 11:00",
+      "Ann,2027-01-04 15:00,2027-01-04 17:00",
+      "Bo,sat out,2027-01-04 08:00",
+    ]
+    expect run_corrected("Ann.csv Bo.csv", rows) == refusal(
+      1,
+      "fixes.csv:3: no one offset keeps both this dive and an earlier row's within the leeway",
+    )
+  })
+}
+
+test "a named dive isn't a boat time, and its row may be repeated" with scenarios {
+  with_tool(() => {
+    write_roster("Ann + Bo", 5)
+    write_recording("Ann", [
+      ("2027-01-04 12:20", to_10_m),
+      ("2027-01-04 15:00", to_20_m),
+      ("2027-01-04 17:50", to_5_m),
+    ])
+    write_recording("Bo", [
+      ("2027-01-05 11:20", to_10_m),
+      ("2027-01-05 14:00", to_20_m),
+      ("2027-01-05 16:50", to_5_m),
+    ])
+    rows = [
+      "Ann,2027-01-04 12:20,2027-01-04 11:00",
+      "bo,2027-01-05 16:55:30,2027-01-04 17:00",
+      "Ann,2027-01-04 12:20,2027-01-04 11:00",
+    ]
+    stdout = """
+      LOGBOOKS
+
+      Ann: 3 dives, 32 min
+        Date        In     Site          With    Time     Max  Average       Break  Notes
+        2027-01-04  -      Shark Reef                                               no dive recorded
+        2027-01-04  11:20  Jackson Reef  Bo    10 min  10.0 m    8.6 m           -
+        2027-01-04  14:00  Thistlegorm   Bo    14 min  20.0 m   15.7 m  2 h 30 min
+        2027-01-04  16:50  Dunraven      Bo     8 min   5.0 m    4.5 m  2 h 36 min
+        2027-01-04  -      Ras Ghozlani                                             no dive recorded
+
+      Bo: 3 dives, 32 min
+        Date        In     Site          With    Time     Max  Average       Break  Notes
+        2027-01-04  -      Shark Reef                                               no dive recorded
+        2027-01-04  11:20  Jackson Reef  Ann   10 min  10.0 m    8.6 m           -
+        2027-01-04  14:00  Thistlegorm   Ann   14 min  20.0 m   15.7 m  2 h 30 min
+        2027-01-04  16:50  Dunraven      Ann    8 min   5.0 m    4.5 m  2 h 36 min
+        2027-01-04  -      Ras Ghozlani                                             no dive recorded
+
+      FOR THE GUIDES
+
+      Ascents faster than 10.0 m/min
+        none
+
+      Partners over 5.0 m apart for 2 min or more
+        none
+
+      Not compared with their partners
+        none
+
+      Watches, against the boat's clock
+        Ann  1 h ahead
+        Bo   1 d ahead
+
+      """
+    expect run_corrected("Ann.csv Bo.csv", rows) == CommandResult { stdout }
+  })
+}
+
+test "a named dive takes its outing from a longer one" with scenarios {
+  with_tool(() => {
+    write_roster("Ann + Bo", 2)
+    write_recording("Ann", [
+      ("2027-01-04 08:00", to_5_m),
+      ("2027-01-04 08:20", to_28_m),
+      ("2027-01-04 11:00", to_10_m),
+    ])
+    write_recording("Bo", [("2027-01-04 09:00", to_5_m), ("2027-01-04 12:00", to_10_m)])
+    rows = ["Ann,2027-01-04 08:00,2027-01-04 08:00"]
+    stdout = """
+      LOGBOOKS
+
+      Ann: 3 dives, 30 min
+        Date        In     Site                 With    Time     Max  Average       Break  Notes
+        2027-01-04  08:00  Shark Reef           Bo     8 min   5.0 m    4.5 m           -
+        2027-01-04  08:20  (not on the roster)        12 min  28.0 m   18.0 m      12 min
+        2027-01-04  11:00  Jackson Reef         Bo    10 min  10.0 m    8.6 m  2 h 28 min
+
+      Bo: 2 dives, 18 min
+        Date        In     Site          With    Time     Max  Average       Break  Notes
+        2027-01-04  08:00  Shark Reef    Ann    8 min   5.0 m    4.5 m           -
+        2027-01-04  11:00  Jackson Reef  Ann   10 min  10.0 m    8.6 m  2 h 52 min
+
+      FOR THE GUIDES
+
+      Ascents faster than 10.0 m/min
+        none
+
+      Partners over 5.0 m apart for 2 min or more
+        none
+
+      Not compared with their partners
+        2027-01-04 08:20  (not on the roster)  Ann  a dive of 12 min
+
+      Watches, against the boat's clock
+        Ann  on time
+        Bo   1 h ahead
+
+      """
+    expect run_corrected("Ann.csv Bo.csv", rows) == CommandResult { stdout }
+  })
+}
+
+test "the reset column tells apart two dives at the same watch time" with scenarios {
+  with_tool(() => {
+    write_roster("Bo", 4)
+    dives = [to_28_m, to_20_m].map(depths => rows_from("2000-01-01 00:10", 30, depths))
+    write_file("Bo.csv", "time,depth_m,clock\n" + dives.join(",,reset\n"))
+    fixes = """
+      name,dive,outing,reset
+      Bo,2000-01-01 00:10,2027-01-04 14:00,1
+      Bo,2000-01-01 00:10,2027-01-04 08:00,0
+      """
+    write_file("fixes.csv", fixes)
+    stdout = """
+      LOGBOOKS
+
+      Bo: 2 dives, 26 min
+        Date        In     Site          With    Time     Max  Average       Break  Notes
+        2027-01-04  08:00  Shark Reef          12 min  28.0 m   18.0 m           -
+        2027-01-04  -      Jackson Reef                                             no dive recorded
+        2027-01-04  14:00  Thistlegorm         14 min  20.0 m   15.7 m  5 h 48 min
+        2027-01-04  -      Dunraven                                                 no dive recorded
+
+      FOR THE GUIDES
+
+      Ascents faster than 10.0 m/min
+        none
+
+      Partners over 5.0 m apart for 2 min or more
+        none
+
+      Not compared with their partners
+        none
+
+      Watches, against the boat's clock
+        Bo                 9865 d 7 h 50 min behind
+        Bo, after reset 1  9865 d 13 h 50 min behind
+
+      """
+    expect run_command("--corrections fixes.csv roster.csv Bo.csv") == CommandResult { stdout }
   })
 }

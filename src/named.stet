@@ -9,8 +9,6 @@ import ./units { Seconds }
 // Both ends are included.
 pub data Offsets { low: Seconds, high: Seconds }
 
-pub fn Offsets.is_empty(self) -> Bool { @low > @high }
-
 fn Offsets.intersection(self, other: Offsets) -> Offsets {
   Offsets { low: max(@low, other.low), high: min(@high, other.high) }
 }
@@ -26,7 +24,7 @@ pub fn within_leeway(trip: Trip, at: Size, leeway: Seconds) -> Offsets? {
 }
 
 // What a series's named dives and boat time allow between them, or none if it has neither.
-pub fn own_offsets(trip: Trip, at: Size, leeway: Seconds) -> Offsets? {
+fn own_offsets(trip: Trip, at: Size, leeway: Seconds) -> Offsets? {
   allowed = within_leeway(trip, at, leeway)
   checked = trip.series[at].checked_offset else return allowed
   exact = Offsets { low: checked, high: checked }

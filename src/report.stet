@@ -23,8 +23,7 @@ const off_roster = "(not on the roster)"
 const starts_at_depth = "recording starts at depth"
 const cut_short = "recording stops at depth"
 
-const how_to_settle =
-  "  To settle one, write the boat's time in the clock column of a row of its recording.\n"
+const how_to_settle = "  To settle one, name a dive's outing with --corrections, or write a boat time in its recording.\n"
 
 pub fn text(boat_log: BoatLog, limits: Limits) -> Text {
   var parts: List<Text> = ["LOGBOOKS\n"]

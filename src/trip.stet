@@ -77,6 +77,9 @@ pub table Clash | message: Str {
   two_outings   | "an earlier row gives this dive another outing"
   two_dives     | "an earlier row gives this outing another dive, with no reset between them"
   out_of_order  | "with an earlier row, this puts a later dive on an earlier outing"
+  leeway        | "no one offset keeps both this dive and an earlier row's within the leeway"
+  boat_time     | "by its recording's boat time, this dive isn't within that outing's leeway"
+  across_reset  | "this can't hold with the order of the computer's dives across a reset"
 }
 
 // The dive's position counts any that were left out.
