@@ -199,3 +199,159 @@ test "a row that leaves another dive in doubt is refused, until any other row se
   expect page(trip, ["Ann,@08:00,@08:00", each("Ann,@11:30,@12:00", "Ann,sat out,@11:00")])
     .contains("@11:45 Reef Bo")
 }
+
+test "a second computer's longer recording stands in for a named dive only on its outing" {
+  var trip = trip_with_outings([8 * hour, 8 * hour + 40 * minute])
+  trip.roster.outings[0].site = "Wall"
+  for (device, minutes) in [("Ann", 45), ("Ann (backup)", 46)] {
+    plunge = Plunge { start: 8 * hour + 25 * minute, depth: 300, minutes }
+    record(edit trip, device, [checked_stretch_with([plunge], 0)])
+  }
+
+  expect page(trip, ["Ann,@08:25,@08:40"]).contains("@08:25 Reef Bo, Cy 46 min")
+  moved = page(trip, ["Ann,@08:25,@08:00"])
+  expect moved.contains("Ann: 1 dive,") and moved.contains("@08:25 Wall Bo, Cy 45 min")
+  both = page(trip, ["Ann,@08:25,@08:00", "Ann (backup),@08:25,@08:40"])
+  expect both.contains("Wall Bo, Cy 45 min") and both.contains("Reef Bo, Cy 46 min")
+}
+
+test "a second computer doesn't hand a named dive's outing back to the longer dive" {
+  var trip = trip_with_outings([8 * hour])
+  plunges = [Plunge { start: 8 * hour, minutes: 8 }, Plunge { start: 8 * hour + 20 * minute }]
+  for device in ["Ann", "Ann (backup)"] { record(edit trip, device, [stretch_with(plunges)]) }
+  expect page(trip, ["Ann,@08:00,@08:00"]).contains("Reef Bo, Cy 8 min")
+}
+
+// Each turn is an outing: how late its dive is, if it has one, and whether a reset comes first.
+type Delay = Int where -25 <= it <= 25
+data Turn { delay: Delay?, is_reset: Bool }
+data Computer { turns: [Turn; 4], is_checked: Bool }
+type Index = Int where 0 <= it < 4
+type Owner = Int where 0 <= it < 3
+
+type Wish =
+  | truly(Owner, Index)
+  | dived(Owner, Index, Index)
+  | sat_out(Owner, Index)
+  | before_trip(Owner, Index)
+
+type Wishes = List<Wish> where it.size <= 5
+
+const devices: List<Text> = ["Ann", "Ann (backup)", "Bo"]
+const owners: List<Text> = ["Ann", "Ann", "Bo"]
+
+// The last two are close enough for a dive to be in doubt.
+const starts: List<Int> = [8 * hour, 11 * hour, 14 * hour, 15 * hour + 10 * minute]
+
+// A dive's depth says which turn it was made on.
+fn trip_of(computers: [Computer]) -> Trip {
+  var trip = trip_with_outings(starts)
+  for at in 0..4 { trip.roster.outings[at].site = "Site{at}" }
+  for owner, computer in computers {
+    var parts: List<List<Plunge>> = [[]]
+    for at, turn in computer.turns {
+      if turn.is_reset { parts.push([]) }
+      start = starts[at] + (turn.delay else continue) * minute
+      parts[parts.size - 1].push(Plunge { start, depth: 1000 + 500 * at, minutes: 7 })
+    }
+
+    var stretches = parts.map(plunges => stretch_with(plunges))
+    if computer.is_checked { stretches[0].checked_offset = 0 }
+    record(edit trip, devices[owner], stretches)
+  }
+
+  trip
+}
+
+// Returns none if the wish is about a turn that has no dive.
+fn row_for(wish: Wish, computers: [Computer]) -> Text? {
+  (owner, turn, outing) = match wish {
+    :sat_out(who, at) => return "{owners[who]},sat out,{units.time_text(starts[at])}"
+    :truly(who, at) => (who, at, units.time_text(starts[at]))
+    :dived(who, at, other) => (who, at, units.time_text(starts[other]))
+    :before_trip(who, at) => (who, at, "before trip")
+  }
+
+  start = starts[turn] + (try computers[owner].turns[turn].delay) * minute
+  "{devices[owner]},{units.time_text(start)},{outing}"
+}
+
+fn logbook_in(printed: Str, owner: Owner) -> Str {
+  printed.split_text("\n\n").first_where(part => part.starts_with("{owners[owner]}:"))
+    else panic("there's no such logbook")
+}
+
+test "any rows, in either order, are refused or are all true on the page" (
+  computers: [Computer; 3],
+  wishes: Wishes,
+) {
+  trip = trip_of(computers)
+  rows = wishes.filter_map(wish => row_for(wish, computers))
+  (printed, backward) = (page(trip, [rows.join("\n")]), page(trip, [rows.reversed().join("\n")]))
+  if not printed.starts_with("LOGBOOKS") and not backward.starts_with("LOGBOOKS") { return }
+
+  expect printed == backward
+  var left_out = [0; 3]
+  for wish in wishes.filter(each_one => row_for(each_one, computers) is not none) {
+    (owner, turn, outing) = match wish {
+      :truly(who, at) => (who, at, at)
+      :dived(who, at, other) => (who, at, other)
+      :sat_out(who, at) => {
+        expect logbook_in(printed, who).count("Site{at}") == 1
+        expect logbook_in(printed, who).contains("Site{at} sat out")
+        continue
+      }
+      :before_trip(who, at) => {
+        count = computers[who].turns[..=at].count(earlier => earlier.delay is not none)
+        left_out[who] = max(left_out[who], count)
+        continue
+      }
+    }
+
+    // If both of Ann's computers have a row for an outing, it's one dive, and either may be logged.
+    is_twice = owner < 2
+      and rows.any(
+        row => row.starts_with("{devices[1 - owner]},")
+          and row.ends_with(units.time_text(starts[outing]))
+      )
+    expect logbook_in(printed, owner).lines().any(line => {
+      line.contains("Site{outing}")
+        and line.contains(if is_twice { "7 min" } else { "7 min {10 + 5 * turn}.0 m" })
+    })
+  }
+
+  for owner, count in left_out {
+    expect printed.count("Left out from {devices[owner]}: ") == Int(count > 0)
+    expect count == 0 or printed.contains("Left out from {devices[owner]}: {count} dive")
+  }
+}
+
+test "true rows are refused only for a doubt, and never if every dive is named" (
+  computers: [Computer; 3],
+  are_given: [[Bool; 4]; 3],
+) {
+  var all = List<Text>(), given = List<Text>()
+  for owner in 0..3 {
+    for at in 0..4 {
+      has_dived = [0, 1, 2].any(
+        own => owners[own] == owners[owner] and computers[own].turns[at].delay is not none
+      )
+      wish: Wish = if has_dived { :truly(owner, at) } else { :sat_out(owner, at) }
+      row = row_for(wish, computers) else continue
+      all.push(row)
+      if are_given[owner][at] { given.push(row) }
+    }
+  }
+
+  trip = trip_of(computers)
+  expect page(trip, [all.join("\n")]).starts_with("LOGBOOKS")
+  printed = page(trip, [given.join("\n")])
+  expect printed.starts_with("LOGBOOKS") or printed.contains("still in doubt")
+}
+
+test "a different dive, which a second computer has on the outing, doesn't hide a named one" {
+  var trip = one_day()
+  record(edit trip, "Ann", [stretch_with(at_hours([8, 17]))])
+  record(edit trip, "Ann (backup)", [stretch_with([Plunge { start: hour, depth: 900 }])])
+  expect page(trip, ["Ann (backup),@01:00,@08:00"]).contains("Reef Bo, Cy 45 min 9.0 m")
+}

@@ -6,6 +6,9 @@ import ./roster { Guest }
 import ./trip { Trip }
 import ./units { Seconds, Time }
 
+// Two computers on one diver never differ by more than this, in centimeters.
+const same_diver = 300
+
 // There's an outcome and an offset for each of the trip's series. An unmatched one has no offset.
 pub type BoatLog {
   pub readonly trip: Trip,
@@ -128,6 +131,11 @@ pub fn BoatLog.undated_series(self, guest: Guest) -> List<Size> {
   found
 }
 
+// Says whether the operator gave this dive its outing. A series has just one dive on each.
+pub fn BoatLog.is_named(self, dated: DatedDive) -> Bool {
+  @trip.series[dated.series].named.any(pair => dated.outing == pair.outing)
+}
+
 pub fn BoatLog.is_same_device(self, first: Size, second: Size) -> Bool {
   @trip.series[first].device == @trip.series[second].device
 }
@@ -143,6 +151,13 @@ pub fn DatedDive.end(self) -> Time { @dive.end() - @offset }
 
 pub fn DatedDive.overlaps(self, other: DatedDive) -> Bool {
   @start() <= other.end() and other.start() <= @end()
+}
+
+// Says whether this recording shows all that the other does, and on the same outing.
+pub fn DatedDive.retraces(self, other: DatedDive) -> Bool {
+  @outing == other.outing and other.dive.samples.all(sample => {
+    (@dive.depth_at(sample.time - other.offset + @offset) - sample.depth).abs() <= same_diver
+  })
 }
 
 pub fn DatedDive.recorded_until(self, time: Time) -> Time? {

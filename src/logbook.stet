@@ -64,7 +64,8 @@ fn start_of(boat_log: BoatLog, entry: Entry) -> Time {
 }
 
 // Where two computers recorded the same dive, keeps the one that's on an outing, or else the
-// longer.
+// longer. The other computer may be wrongly matched, so a named dive gives way only to a recording
+// that retraces it, or that's named for the same outing.
 pub fn logged_dives(boat_log: BoatLog, guest: Guest) -> List<DatedDive> {
   claim every logged in result { boat_log.is_dive_of(guest, logged) }
   claim every at, series in boat_log.trip.series {
@@ -76,7 +77,11 @@ pub fn logged_dives(boat_log: BoatLog, guest: Guest) -> List<DatedDive> {
   }
 
   var dives = boat_log.dated_dives(guest)
-  dives.sort_by(dated => (dated.outing is none, -dated.dive.length()))
+  named = dives.filter(dated => boat_log.is_named(dated))
+  dives.sort_by(dated => {
+    (not named.any(given => dated.retraces(given)), dated.outing is none, -dated.dive.length())
+  })
+
   var kept = List<DatedDive>()
   prove boat_log.are_dated_dives(guest, dives)
   for at, dive in dives {
@@ -87,13 +92,21 @@ pub fn logged_dives(boat_log: BoatLog, guest: Guest) -> List<DatedDive> {
     }
 
     is_copy = kept.any(other => {
-      other.overlaps(dive) and not boat_log.is_same_device(other.series, dive.series)
+      other.overlaps(dive)
+        and not boat_log.is_same_device(other.series, dive.series)
+        and may_stand_in(boat_log, other, dive)
     })
 
     if not is_copy { kept.push(dive) }
   }
 
   kept
+}
+
+fn may_stand_in(boat_log: BoatLog, other: DatedDive, dive: DatedDive) -> Bool {
+  not boat_log.is_named(dive)
+    or other.retraces(dive)
+    or (boat_log.is_named(other) and other.outing == dive.outing)
 }
 
 // A break that's shown as longer than it was could mislead a diver, so it's unknown if one of the
