@@ -242,6 +242,8 @@ fn missed_starts(dives: [DatedDive], outing: Size) -> List<MissedStart> {
     }
   }
 
+  claim result.is_empty() or any dated in dives { dated.dive.starts_at_depth() }
+
   so_far = dives.filter(dated => (dated.outing else outing) <= outing)
   so_far.filter(dated => dated.dive.starts_at_depth()).map(late => MissedStart {
     time: late.start(),
