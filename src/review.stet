@@ -248,6 +248,12 @@ pub fn gap(boat_log: BoatLog, outing: Size, guest: Guest) -> Gap? {
     }
   }
 
+  // One who dived with none of their partners is never passed over.
+  claim if boat_log.trip.roster.outings[outing].is_left_alone(guest)
+      and (is_on(boat_log.dated_dives(guest), outing) or boat_log.undated_series(guest).size > 0) {
+    result == :no_partner
+  }
+
   if boat_log.trip.roster.outings[outing].is_left_alone(guest)
       and may_have_dived(boat_log, outing, guest) {
     return :no_partner

@@ -120,6 +120,11 @@ pub fn Outing.partners_of(self, guest: Guest) -> List<Guest> {
 }
 
 pub fn Outing.sit_out(edit self, guest: Guest) {
+  claim every other: Guest { @has(other) == (other != guest and (old self).has(other)) }
+  claim every other: Guest {
+    @is_sat_out_by(other) == (other == guest or (old self).is_sat_out_by(other))
+  }
+
   @absences.push(Absence { guest, partners: @partners_of(guest) })
   @teams = @teams.map(team => team.filter(member => member != guest))
 }

@@ -82,9 +82,33 @@ pub table Clash | message: Str {
   across_reset  | "this can't hold with the order of the computer's dives across a reset"
 }
 
+// The position counts any dives that were left out.
+pub spec fn Series.names(self, position: Int, outing: Int) -> Bool {
+  any pair in @named { @left_out + pair.dive == position and pair.outing == outing }
+}
+
+// The series has lost only its first dives, has counted them, and has forgotten no named one.
+pub spec fn Series.is_rest_of(self, before: Series) -> Bool {
+  lost = @left_out - before.left_out
+  @device == before.device
+    and @guest == before.guest
+    and @checked_offset == before.checked_offset
+    and lost >= 0
+    and lost + @dives.size == before.dives.size
+    and (every at, dive in @dives { dive == before.dives[lost + at] })
+    and every pair in before.named { @names(before.left_out + pair.dive, pair.outing) }
+}
+
+pub spec fn Trip.is_rest_of(self, before: Trip) -> Bool {
+  @series.size == before.series.size
+    and every at, series in @series { series.is_rest_of(before.series[at]) }
+}
+
 // The dive's position counts any that were left out.
 pub fn Series.name_dive(edit self, position: Size, outing: Size) {
   require position < @left_out + @dives.size
+  claim @is_rest_of(old self) and @left_out == old @left_out
+  claim if succeeds { @names(position, outing) }
 
   pair = Pair { dive: Size.of(position - @left_out) else fail Clash.left_out, outing }
   if @named.has(pair) { return }
@@ -108,6 +132,19 @@ pub fn Trip.sit_out(edit self, guest: Guest, outing: Size) {
 
 // Leaves out the first `count` dives that a series recorded, and its device's earlier series.
 pub fn Trip.leave_out(edit self, at: Size, count: Size) {
+  require at < @series.size
+  claim @is_rest_of(old self) and @roster == old @roster
+  claim if succeeds {
+    every other, series in @series {
+      before = (old @series)[other]
+      if other < at and series.device == @series[at].device {
+        series.dives.is_empty()
+      } else {
+        series.left_out == max(before.left_out, if other == at { count } else { 0 })
+      }
+    }
+  }
+
   device = @series[at].device
   for edit earlier in @series[..at] {
     if earlier.device == device { earlier.leave_out(earlier.left_out + earlier.dives.size) }
@@ -117,6 +154,9 @@ pub fn Trip.leave_out(edit self, at: Size, count: Size) {
 }
 
 fn Series.leave_out(edit self, count: Size) {
+  claim @is_rest_of(old self)
+  claim if succeeds { @left_out == max(old @left_out, count) }
+
   if count <= @left_out { return }
   more = count - @left_out
   if @named.any(pair => pair.dive < more) { fail Clash.left_out }
