@@ -20,6 +20,7 @@ class Truth:
     bolts: set = field(default_factory=set)  # (guest, site)
     drifts: set = field(default_factory=set)  # (the first of two partners, site)
     irregular: set = field(default_factory=set)  # the sites that the roster lacks or mistimes
+    corrections: list = field(default_factory=list)  # a true row for each guest on each outing
 
 
 def site_course(rng):
@@ -101,6 +102,11 @@ def make_trip(rng, folder, pair_count, steps, skip_chance, sloppiness, misreadin
                 if reset[guest] == number:
                     rows[guest].append(",,reset")
                     offset[guest] = wrong_clock()
+                under_water = start + timedelta(seconds=offset[guest] + 300)
+                dive, resets = under_water, int(reset[guest] <= number)
+                if guest not in divers:
+                    dive, resets = "sat out", ""
+                truth.corrections.append(f"{guest},{dive},{planned},{resets}")
             for guest in divers:
                 own_event = event if guest == pair[1] else None
                 depths = diver_depths(rng, team_course, step[guest], own_event)
@@ -153,13 +159,20 @@ def check(truth, report):
     return len(matched)
 
 
-def try_trip(seed, pair_count, steps, skip_chance, sloppiness=0, misreading=None):
+def try_trip(seed, pair_count, steps, skip_chance, sloppiness=0, misreading=None, corrected=0):
+    """The operator writes each of the true corrections with the chance `corrected`."""
     print(f"seed {seed}, {pair_count} pairs, skipping {skip_chance}:", end=" ", flush=True)
     with tempfile.TemporaryDirectory(dir=".") as folder:
         rng = random.Random(seed)
         truth, files = make_trip(
             rng, folder, pair_count, steps, skip_chance, sloppiness, misreading
         )
+        if corrected:
+            rows = [row for row in truth.corrections if rng.random() < corrected]
+            rng.shuffle(rows)
+            files += ["--corrections", os.path.join(folder, "fixes.csv")]
+            with open(files[-1], "w") as file:
+                file.write("\n".join(["name,dive,outing,reset", *rows]) + "\n")
         report = subprocess.check_output([os.environ["PROGRAM"], *files], text=True)
     count = check(truth, report)
     regular = sum(site not in truth.irregular for _, site in truth.dives)
@@ -185,3 +198,8 @@ if __name__ == "__main__":
     # Boat times that were rounded, or misread by some minutes, mustn't put partners apart.
     for seed in range(34, 40):
         assert try_trip(seed, 3, [10, 20], 0.1, misreading=[59, 240][seed % 2]) > 0.95
+
+    # True corrections are never refused or misleading, and all of them leave nothing unmatched.
+    assert try_trip(40, 20, [10, 20], 0.4, corrected=1) == 1
+    for seed in range(41, 53):
+        try_trip(seed, 1 + seed % 3, [10, 20], [0.4, 0.85][seed % 2], corrected=0.1)
