@@ -71,14 +71,25 @@ pub fn boat_log(take trip: Trip, file: Corrections, leeway: Seconds) -> BoatLog 
   // Any row may settle a doubt, so this has to wait for all of them.
   for row in file.rows {
     if row.correction is :dived(place, _) and made.outcomes[place.series] is :unmatched(_) {
-      fail row.mistake(
-        "it's still in doubt which outing another dive from {made.trip.series[place.series].name()} was; "
-          + "add a row for that dive"
-      )
+      fail row.mistake(doubt_text(made, place.series, leeway))
     }
   }
 
   made
+}
+
+fn doubt_text(made: BoatLog, at: Size, leeway: Seconds) -> Text {
+  stories = match made.outcomes[at] {
+    :unmatched(:ambiguous(contenders)) if contenders.size > 1 => copy contenders
+    else => named.stories(made.trip, at, leeway)
+  }
+
+  [first, second, ..] = stories else panic("a named series with one story is matched")
+  moved = first.pairs.first_where(
+    pair => (second.outing_of(pair.dive) else pair.outing) != pair.outing
+  ) else panic("stories that share a named dive differ on another")
+  start = units.time_text(made.trip.series[at].dives[moved.dive].start())
+  "it's still in doubt which outing this watch's dive at {start} was; add another row for it"
 }
 
 fn apply_all(edit trip: Trip, file: Corrections, leeway: Seconds) {

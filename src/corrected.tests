@@ -195,7 +195,7 @@ test "a row that leaves another dive in doubt is refused, until any other row se
     stretch_with(at_hours([8]) + [Plunge { start: 11 * hour + 30 * minute }]),
   ])
   expect page(trip, ["Bo,sat out,@08:00", "Ann,@08:00,@08:00"])
-    == "3: it's still in doubt which outing another dive from Ann was; add a row for that dive"
+    == "3: it's still in doubt which outing this watch's dive at @11:30 was; add another row for it"
   expect page(trip, ["Ann,@08:00,@08:00", each("Ann,@11:30,@12:00", "Ann,sat out,@11:00")])
     .contains("@11:45 Reef Bo")
 }
