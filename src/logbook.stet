@@ -76,6 +76,13 @@ pub fn logged_dives(boat_log: BoatLog, guest: Guest) -> List<DatedDive> {
     }
   }
 
+  // No other computer's recording takes a named dive off its outing.
+  claim every dated in boat_log.dated_dives(guest) {
+    if boat_log.is_named(dated) {
+      any logged in result { logged.outing == dated.outing }
+    }
+  }
+
   var dives = boat_log.dated_dives(guest)
   named = dives.filter(dated => boat_log.is_named(dated))
   dives.sort_by(dated => {
@@ -88,6 +95,12 @@ pub fn logged_dives(boat_log: BoatLog, guest: Guest) -> List<DatedDive> {
     invariant every done in dives[..at] {
       any logged in kept {
         stands_for(boat_log, logged, done.series, done.dive, done.offset)
+      }
+    }
+
+    invariant every done in dives[..at] {
+      if boat_log.is_named(done) {
+        any logged in kept { logged.outing == done.outing }
       }
     }
 
