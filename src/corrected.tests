@@ -204,7 +204,7 @@ test "a second computer's longer recording stands in for a named dive only on it
   var trip = trip_with_outings([8 * hour, 8 * hour + 40 * minute])
   trip.roster.outings[0].site = "Wall"
   for (device, minutes) in [("Ann", 45), ("Ann (backup)", 46)] {
-    plunge = Plunge { start: 8 * hour + 25 * minute, depth: 300, minutes }
+    plunge = Plunge { start: 8 * hour + 25 * minute, depth: 150, minutes }
     record(edit trip, device, [checked_stretch_with([plunge], 0)])
   }
 
@@ -352,6 +352,6 @@ test "true rows are refused only for a doubt, and never if every dive is named" 
 test "a different dive, which a second computer has on the outing, doesn't hide a named one" {
   var trip = one_day()
   record(edit trip, "Ann", [stretch_with(at_hours([8, 17]))])
-  record(edit trip, "Ann (backup)", [stretch_with([Plunge { start: hour, depth: 900 }])])
-  expect page(trip, ["Ann (backup),@01:00,@08:00"]).contains("Reef Bo, Cy 45 min 9.0 m")
+  record(edit trip, "Ann (backup)", [stretch_with([Plunge { start: hour, depth: 1640 }])])
+  expect page(trip, ["Ann (backup),@01:00,@08:00"]).contains("Reef Bo, Cy 45 min 16.4 m")
 }

@@ -6,8 +6,8 @@ import ./roster { Guest }
 import ./trip { Trip }
 import ./units { Seconds, Time }
 
-// Two computers on one diver never differ by more than this, in centimeters.
-const same_diver = 300
+// Recordings that ever differ by more centimeters than this may be of different dives.
+const same_dive = 150
 
 // There's an outcome and an offset for each of the trip's series. An unmatched one has no offset.
 pub type BoatLog {
@@ -156,7 +156,7 @@ pub fn DatedDive.overlaps(self, other: DatedDive) -> Bool {
 // Says whether this recording shows all that the other does, and on the same outing.
 pub fn DatedDive.retraces(self, other: DatedDive) -> Bool {
   @outing == other.outing and other.dive.samples.all(sample => {
-    (@dive.depth_at(sample.time - other.offset + @offset) - sample.depth).abs() <= same_diver
+    (@dive.depth_at(sample.time - other.offset + @offset) - sample.depth).abs() <= same_dive
   })
 }
 
