@@ -47,10 +47,28 @@ A recording may have only part of a dive. Its logbook row then says so, and the 
 | recording starts at depth | the first sample is deeper than both 6 m and 1 m for every 2 s | below 6 m | below 15 m |
 | recording stops at depth | it ends or pauses deeper than 1 m for every 5 s, but at least 3 m and at most 6 m | below 3 m | below 6 m |
 
+## Correcting the log
+
+`--corrections FILE` tells it what the recordings don't show. The file is read like the roster, and its rows may come in any order:
+
+    name,dive,outing
+    Cy,2027-01-06 08:02,2027-01-05 08:00
+    Cy,sat out,2027-01-04 08:00
+    Ann (backup),2026-03-10 11:00,before trip
+
+`name` is a recording's, or for `sat out` a guest's. `dive` is any watch time from the minute that a dive starts until its end. `outing` is the roster's start for one of that guest's outings. If a watch showed the same time twice, a `reset` column says how many resets came before the dive.
+
+- **A dive and an outing** matches them, whatever dates, profiles or a longer dive suggest. The watch's other dives between the same resets follow, and help to settle other watches. If one of them could still be either of two outings, the row is refused until you add one for that dive. It isn't a boat time, so clocks are set as without it.
+- **`sat out`** takes the guest off that outing, apart from a note in their logbook. Anyone who is left with no partner, and has a dive there or unmatched dives, is listed for the guides with "no partner dived".
+- **`before trip`** leaves out that dive and its computer's earlier ones, across resets. The logbook ends by counting them.
+
+There's no report if a row is malformed, names nothing or several dives, or can't hold with the rows above it, a boat time, the leeway or the order of dives across a reset. The message gives the first such line.
+
 ## Options
 
 | Option | Default | |
 |-|-|-|
+| `--corrections` | | a file of corrections, as above |
 | `--surfacing` | `10m` | the longest surfacing that doesn't end a dive |
 | `--leeway` | `30m` | how early or late a dive may start for its outing |
 | `--ascent-rate` | `10` | the fastest rise of 3 m or more that isn't noted, in meters a minute |
@@ -63,7 +81,7 @@ It exits with 0 once the report is printed, even if some dives are unmatched. It
 
 A watch's dives are slid along the guest's outings as one piece, so a skipped outing leaves a gap. The offset that fills the most outings wins. A close call goes to the offset whose profiles look most like the other divers' on those outings. If that doesn't settle it, the dives are listed as unmatched, by the watch's own times. Partners' clocks are then lined up by their profiles, before their depths are compared, though a watch with a boat time is only fine-tuned.
 
-This relies on the roster. If it leaves out outings or is more than the leeway out, a shifted week can fit better than the true one. The program then asks for more evidence, but can still be misled, mostly by a small party or by guests who skipped most dives. In made-up weeks with such a roster, 7 of 600 had a wrong match. With a true roster and only this trip's dives, each recorded whole, none of 600 did. Dives from before the trip, or a false start before a reset, gave a wrong match in up to 8 of 500 made-up trips, so it's best to export only this trip's dives.
+This relies on the roster. If it leaves out outings or is more than the leeway out, a shifted week can fit better than the true one. The program then asks for more evidence, but can still be misled, mostly by a small party or by guests who skipped most dives. In made-up weeks with such a roster, 7 of 600 had a wrong match. With a true roster and only this trip's dives, each recorded whole, none of 600 did. Dives from before the trip, or a false start before a reset, gave a wrong match in up to 8 of 500 made-up trips, so it's best to export only this trip's dives, or to mark the others `before trip`.
 
 ## What it can't tell
 
@@ -73,6 +91,7 @@ This relies on the roster. If it leaves out outings or is more than the leeway o
 - **A late partner can also look like a misread boat time.** With both boat times, a delay of under 2 minutes is put down to rounding, and one of up to 5 minutes on two outings to misreading. Any other is a late start, so a boat time that's misread by 2 minutes or more can give a false note, if that watch shared only one dive.
 - **Part of a dive may not line two watches up.** If partners' only shared dive starts at depth, and they didn't record coming up together, a watch can be set minutes wrong and give a false note. Boat times in both recordings keep that to the allowances above.
 - **Dives from before the trip** can look like those of a watch that was never set. A guest who made no dive on this trip can be given their last one's, and a lone dive before a reset, or a false start, can fill an earlier outing that they skipped.
+- **A correction that's wrong but possible** is believed, and can mislead other watches too. And a row speaks for one recording: if you name a short dive over a longer one, name it for each computer that has both, or their clocks may be lined up by different dives.
 
 ## What's proved, and what's tested
 
@@ -82,9 +101,17 @@ The proofs run from the samples that were read to the logbooks and notes that ar
 
 **Matching.** Proved, of what the whole matching returns:
 - Each dive matches at most one outing. Between resets, no outing gets two of a computer's dives. Later dives are never on earlier outings, even across a reset.
-- Between resets, one offset puts each matched dive within the leeway of an outing that its guest is listed for. If a dive starts within an outing's leeway at that offset, and is nearer to it than to their others, then that outing gets a dive, and the dive gets no other outing. If a boat time was written, the offset is the one that it gives. The report's own offset is worked out afterward, and may differ.
+- Between resets, one offset puts each matched dive within the leeway of an outing that its guest is listed for. If a dive starts within an outing's leeway at that offset, and is nearer to it than to their others, then that outing gets a dive, and the dive gets no other outing, unless a correction names that dive or one that it would be out of order with. If a boat time was written, the offset is the one that it gives. The report's own offset is worked out afterward, and may differ.
 
 It's only tested that the right offset is chosen, or any at all. Of that choice, just one step is proved: without other divers' profiles, a tie between offsets that tell different stories isn't settled. What counts as a different story is only tested.
+
+**Corrections.** Proved, of the rows as they were read, whenever a log is made:
+- Each named dive is matched to its outing, and a second computer's recording never leaves that outing without a logged dive. That the watch was matched at all is checked on every run.
+- A guest who sat out is in none of that outing's teams, and so has no dive matched to it. Someone who is found to have lost all their partners, and has a dive there or unmatched dives, is listed as not compared. Finding them is only tested.
+- A dive from before the trip is left out with its computer's earlier ones. No other is, and their count is kept.
+- All that's proved of matching still holds. That, and what follows, is about the dives and the teams that the corrections leave.
+
+It's only tested that a row finds the dive that it means, that rows which can hold are accepted, which line is refused, that their order doesn't change the report, and that the page shows each correction.
 
 **Clocks.** Proved: between resets, the logbook and the notes time all of a computer's dives by one offset, or else list them all as unmatched. That offset is never more than 5 minutes from what a written boat time gives. The tighter limit in NOTES.md, and how the offset is worked out from partners' profiles and the roster, are only tested.
 
@@ -98,9 +125,9 @@ It's only tested that the right offset is chosen, or any at all. Of that choice,
 - If both depths are known, each long time apart is noted, in full. With a second computer, that's each time that is apart whichever is read.
 - Each note is long, begins with the partners apart, and never runs across more than 30 seconds together.
 - A logged dive that isn't on the roster is listed as not compared, if it's within a day of an outing on which its diver had a partner.
-- A diver's depth isn't known in the time before a start at depth, back to their previous recording, if no other recording began by then. Nor is it after a dive that ends at depth, until their next recording, if no other ran as late and that dive wasn't on an earlier outing.
+- A diver's depth isn't known in the time before a start at depth, back to their previous recording, if no other recording began by then and that dive isn't on a later outing. Nor is it after a dive that ends at depth, until their next recording, if no other ran as late and that dive wasn't on an earlier outing.
 - The depth below which a recording stops at depth is the one in the table above, given the dive's usual step.
 
 The rest of which depths count as known is only tested, including the usual step, what's taken for a pause or a start at depth, and where two computers overlap. So are the reason that's given for not comparing, the depths given for the worst moment, and that nobody is listed as not compared without cause.
 
-**Only tested:** reading the files and options, comparing profiles, and printing the report. That a skipped dive never shifts the later ones is tested on every pattern of skips over three days, and on made-up weeks whose truth is known (test/week.py). That wrong watches don't put partners apart is tested on those weeks and on generated clocks. No real dive computer's data has been tried. A week of 40 guests, sampled every second, takes under a second and about 65 MB.
+**Only tested:** reading the files and options, comparing profiles, and printing the report. That a skipped dive never shifts the later ones is tested on every pattern of skips over three days, and on made-up weeks whose truth is known (test/week.py). That wrong watches don't put partners apart is tested on those weeks and on generated clocks. No real dive computer's data has been tried. A week of 40 guests, sampled every second, takes about a second and 65 MB, even with a correction for every guest on every outing.
