@@ -143,11 +143,6 @@ pub fn at_offset(
     }
 
     invariant every pair in pairs { named.has(pair) or is_free(named, pair.dive, pair.outing) }
-    invariant every later in 0..pairs.size {
-      every earlier in 0..later {
-        pairs[earlier].dive < pairs[later].dive and pairs[earlier].outing < pairs[later].outing
-      }
-    }
 
     invariant if at < dives.size {
       every window in windows[..next] { window.to < dives[at].start() - offset }

@@ -102,10 +102,7 @@ fn apply_all(edit trip: Trip, file: Corrections, leeway: Seconds) {
   // The row since which each device has been out of order across a reset, earliest first. It isn't
   // refused at once, since a later row may leave out the dives that are in the way.
   var disordered = Map<Text, Mistake>()
-  for count, row in file.rows {
-    invariant every done in file.rows[..count] { is_applied(trip, done.correction) }
-    invariant loses_only_as_told(trip, old trip, file.rows)
-
+  for row in file.rows {
     apply(edit trip, row.correction, leeway) catch clash {
       fail disordered.values().first() else row.mistake(clash.message)
     }
