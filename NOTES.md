@@ -1,10 +1,8 @@
 # Notes
 
 ## Open questions
-- **Should "sat out" be refused if a boat time or a named dive puts one of the guest's dives at that hour?** It isn't. The guest is matched as if not on the outing, so that dive is logged as not on the roster.
-- **May a guest with no recorded dives have dived?** For "no partner dived", only one with a dive on the outing, or with unmatched dives, is listed. That's what "may have" already meant of a partner.
-- **Should a start at depth that's on no outing still reach back into the outing before?** It does, as before, since it may be the rest of that outing's dive. The ticket only speaks of one that's on an outing.
-- **Does the order across a reset cover dives that are on no outing?** For corrections it does: rows are refused if they'd have any dive before a reset start over 5 minutes later than one after it.
+- **Does a partner's "not compared" row belong on a guest's page?** It's there if it's for an outing on which the two were partners. Otherwise the page would say "none" twice of a dive that was never compared, against rule 5.
+- **Does a partner's dive that isn't on the roster belong there too?** It's left off, since it's on no outing and so has no partners. If it leaves the guest's own dive uncompared, the partner's row for that outing says so.
 
 ## Rules that must always hold
 1. My dive computer gets one clock offset, unless a reset is recorded.
@@ -16,6 +14,8 @@
 7. Where my recording starts or stops at depth, the missing time never counts as time at the surface, though a dive on one outing leaves no time missing on another.
 8. If a report is printed, every one of the operator's corrections is true in it. None is silently dropped or bent, and none overrides rule 1 or 3.
 9. A dive is left out only when the operator says so, and the logbook then counts it.
+10. My page never disagrees with the full report on a time, a depth, an outing or a watch.
+11. My page never shows anyone else's logbook or fast ascents.
 
 ## Other rules
 - If two offsets fit a guest's dives equally well, and profiles don't settle it, the dives stay unmatched. That a watch looks right isn't evidence.
@@ -23,7 +23,7 @@
 - A diver is under water below 1 m. A dip that's shallower than 3 m and shorter than 3 minutes isn't a dive. A dive ends at its shallowest sample within 30 seconds of the last one under water, or else at the next, if that comes within 5 minutes.
 - A surfacing runs from one sample under water to the next, so a gap in the recording counts as one. A dive's time and average depth include its surfacings.
 - A recording "stops at depth" if a dive's last sample is deeper than 1 m for every 5 seconds of that dive's usual step, but at least 3 m and at most 6 m. The usual step is the median time between samples, or 0 for a dive of one sample. The diver's depth after that is unknown, and isn't taken to be the surface, though a dive on an outing is taken to be over by a later outing's dives. The guides are told of it even if the recording starts again during the dive. If a reset may have split an outing, and the dives on one side of it are unmatched, the depth on that side is unknown too.
-- A dive "starts at depth" if its first sample is deeper than both 6 m and 1 m for every 2 seconds of its usual step. Its row says so, matched or not, and the diver's depth since their previous dive is unknown, unless their other computer recorded it. If the dive is on an outing, that leaves no time unknown on an earlier outing. If a partner dived, or may have, and no other computer of theirs was running at that start, they're listed as not compared. They're also listed on any outing where a partner was under water during that unknown time. If they have no dive on the outing, or their recording of it also stops at depth or at a reset, that reason is given instead.
+- A dive "starts at depth" if its first sample is deeper than both 6 m and 1 m for every 2 seconds of its usual step. Its row says so, matched or not, and the diver's depth since their previous dive is unknown, unless their other computer recorded it. If the dive is on an outing, that leaves no time unknown on an earlier outing. If it's on none, it does reach back, since it may be the rest of that outing's dive. If a partner dived, or may have, and no other computer of theirs was running at that start, they're listed as not compared. They're also listed on any outing where a partner was under water during that unknown time. If they have no dive on the outing, or their recording of it also stops at depth or at a reset, that reason is given instead.
 - A recording pauses if a step between samples is over a minute, and over twice that dive's usual step. By the same depth as at a dive's end, that's either a surfacing, or it stops at depth until the next sample.
 - Depths run from 0 to 1,000 m. A reading up to 2 m above the surface counts as 0, and a row with no depth is skipped.
 - Times have no zone, and fractions of a second are dropped. A sample's time that doesn't move forward without a reset is a mistake, as with several in a second, unless the row is a repeat. So is a row with a boat time whose watch time is a minute or more before the last sample above it, with no reset between them.
@@ -46,3 +46,8 @@
 - Doubt about those dives is judged once all the rows hold together, and is blamed on the first row that names a dive between the same resets. A clash with the order across a reset is no mistake if a later row removes it.
 - Leaving dives out keeps their recording's boat times, and its count of resets. If none is left between two resets, that watch is listed with "no dives".
 - If a guest sat out every outing, their dives stay unmatched, unless they have a boat time.
+- "Sat out" isn't refused if a boat time or a named dive puts one of the guest's dives at that hour. That dive is logged as not on the roster.
+- "No partner dived" is never said of a guest with no recorded dives.
+- For corrections, the order across a reset covers dives that are on no outing: rows are refused if they'd have any dive before a reset start over 5 minutes later than one after it.
+- A partner's "every outing" row is on a guest's page, unchanged, if it stands for an outing that they shared. A guest who sat out is nobody's partner on that outing, so its rows aren't on their page.
+- The name after `--guest` is looked up last, so a mistake in a file is reported before a wrong name.
