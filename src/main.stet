@@ -8,7 +8,8 @@ import ./log { BoatLog }
 import ./recording
 import ./report
 import ./review { Limits }
-import ./roster
+import ./roster { Roster }
+import ./scope { Scope }
 import ./sheet
 import ./trip { Trip }
 
@@ -17,6 +18,7 @@ data Options {
   roster: cli.File,
   recordings: Recordings,
   corrections: cli.File?,      // who dived when, who sat out, and which dives are old
+  guest: Text?,                // print only this guest's page
   surfacing: Surfacing = 10m,  // the longest surfacing that doesn't end a dive
   leeway: Length = 30m,        // how early or late a dive may start for its outing
   ascent_rate: Meters = 10,    // the fastest ascent that isn't noted, in meters a minute
@@ -31,11 +33,14 @@ type Tenths = Decimal(1)
 type Meters = Tenths where 0 < it <= 1000, "must be from 0.1 to 1000"
 
 Options is cli.Cli {
-  roster as "ROSTER", recordings as "RECORDING", corrections as "--corrections FILE"
+  roster as "ROSTER",
+  recordings as "RECORDING",
+  corrections as "--corrections FILE",
+  guest as "--guest NAME"
 }
 
 // The ways that a run can fail. Each one holds the message for the user.
-type Failure = bad_input(Text) | read_failed(Text) | write_failed(Text)
+type Failure = bad_input(Text) | bad_option(Text) | read_failed(Text) | write_failed(Text)
 
 fn load<T: Owned>(file: cli.File, parse: fn(Str) -> T fails sheet.Mistake) -> T {
   text = io.read_text(file.path()) catch e { fail Failure.read_failed("{e}") }
@@ -72,6 +77,13 @@ fn load_log(options: Options) -> BoatLog {
   corrected.boat_log(loaded, written, leeway) catch e { fail mistake_in(file, e) }
 }
 
+fn find_scope(guest: Text?, listed: Roster) -> Scope {
+  name = guest else return :boat
+  found = listed.find_guest(name)
+    else fail Failure.bad_option("no guest on the roster is named \"{name}\"")
+  :guest(found)
+}
+
 fn centimeters(length: Meters) -> Int { length.units * 10 }
 
 fn run(options: Options) {
@@ -81,7 +93,9 @@ fn run(options: Options) {
     apart_for: options.apart_for.seconds(),
   }
 
-  output = report.text(load_log(options), limits)
+  // Even one guest's page needs the whole log, since others' dives settle their watch.
+  boat_log = load_log(options)
+  output = report.text(boat_log, limits, find_scope(options.guest, boat_log.trip.roster))
   io.with_stdout(print => print(output)) catch e {
     fail Failure.write_failed("the output is incomplete: {e.text()}")
   }
@@ -97,7 +111,7 @@ fn main() -> u8 {
   run(options) catch failure {
     return match failure {
       :bad_input(message) => report_error(1, message)
-      :read_failed(message) => report_error(2, message)
+      :bad_option(message) | :read_failed(message) => report_error(2, message)
       :write_failed(message) => report_error(3, message)
     }
   }

@@ -845,3 +845,263 @@ test "the reset column tells apart two dives at the same watch time" with scenar
     expect run_command("--corrections fixes.csv roster.csv Bo.csv") == CommandResult { stdout }
   })
 }
+
+// Each dive is its depths. They're three hours apart from 08:00, by a watch that has a boat time.
+fn write_checked(name: Str, dives: [Str]) {
+  var rows = copy checked_header
+  for at, depths in dives {
+    rows.add(rows_from("2027-01-04 {(8 + 3 * at).zero_pad(2)}:00", 30, depths))
+  }
+
+  write_file("{name}.csv", rows)
+}
+
+fn write_two_teams(first: Str, second: Str) {
+  var rows = "start,site,divers\n"
+  for outing in ["2027-01-04 08:00,Shark Reef", "2027-01-04 11:00,Jackson Reef"] {
+    rows.add("{outing},{first}\n{outing},{second}\n")
+  }
+
+  write_file("roster.csv", rows)
+}
+
+const from_20_m = "17.5 15 12.5 10 7.5 5 2.5 0"
+const bolt = "2 8.5 15*9 5*7 2.5 0"
+const two_pairs = "roster.csv Ann.csv Bo.csv Cy.csv Dee.csv"
+
+// Bo comes up long before Ann. Cy and Dee come up too fast, and Dee has no second dive.
+fn write_two_pairs() {
+  write_two_teams("Ann + Bo", "Cy + Dee")
+  write_checked("Ann", ["2 6.5 11 15.5 20*47 {from_20_m}", to_20_m])
+  write_checked("Bo", ["2 6.5 11 15.5 20*17 {from_20_m}", to_20_m])
+  write_checked("Cy", [bolt, to_10_m])
+  write_checked("Dee", [bolt])
+}
+
+test "a guest's page has their time apart, and nothing of another team's" with scenarios {
+  with_tool(() => {
+    write_two_pairs()
+    stdout = """
+      LOGBOOKS
+
+      Bo: 2 dives, 28 min
+        Date        In     Site          With    Time     Max  Average       Break  Notes
+        2027-01-04  08:00  Shark Reef    Ann   14 min  20.0 m   15.9 m           -
+        2027-01-04  11:00  Jackson Reef  Ann   14 min  20.0 m   15.7 m  2 h 46 min
+
+      FOR THE GUIDES
+
+      Ascents faster than 10.0 m/min
+        none
+
+      Partners over 5.0 m apart for 2 min or more
+        2027-01-04 08:11  Shark Reef  Ann and Bo  16 min 59 s, at worst Ann at 20.0 m and Bo at the surface
+
+      Not compared with their partners
+        none
+
+      Watches, against the boat's clock
+        Bo  on time
+
+      """
+    expect run_command("--guest Bo {two_pairs}") == CommandResult { stdout }
+  })
+}
+
+test "a guest's page has their own fast ascent, and not their partner's" with scenarios {
+  with_tool(() => {
+    write_two_pairs()
+    stdout = """
+      LOGBOOKS
+
+      Dee: 1 dive, 10 min
+        Date        In     Site          With    Time     Max  Average  Break  Notes
+        2027-01-04  08:00  Shark Reef    Cy    10 min  15.0 m    9.6 m      -
+        2027-01-04  -      Jackson Reef                                        no dive recorded
+
+      FOR THE GUIDES
+
+      Ascents faster than 10.0 m/min
+        2027-01-04 08:05  Shark Reef  Dee  15.0 m to 5.0 m in 30 s, at up to 20.0 m/min
+
+      Partners over 5.0 m apart for 2 min or more
+        none
+
+      Not compared with their partners
+        2027-01-04 11:00  Jackson Reef  Dee  no dive recorded
+
+      Watches, against the boat's clock
+        Dee  on time
+
+      """
+    expect run_command("--guest dee {two_pairs}") == CommandResult { stdout }
+  })
+}
+
+test "a time apart between a guest's two partners isn't on their page" with scenarios {
+  with_tool(() => {
+    write_roster("Ann + Bo + Cy", 1)
+    write_checked("Ann", ["2 5.5 9 12.5 16*13 14 12 10 8 6 4 2 0"])
+    write_checked("Bo", ["2 6.5 11 15.5 20*13 {from_20_m}"])
+    write_checked("Cy", ["2 4.5 7 9.5 12*13 10.5 9 7.5 6 4.5 3 1.5 0"])
+    files = "roster.csv Ann.csv Bo.csv Cy.csv"
+    expect run_command(files).stdout.contains("Bo and Cy")
+    stdout = """
+      LOGBOOKS
+
+      Ann: 1 dive, 12 min
+        Date        In     Site        With      Time     Max  Average  Break  Notes
+        2027-01-04  08:00  Shark Reef  Bo, Cy  12 min  16.0 m   12.2 m      -
+
+      FOR THE GUIDES
+
+      Ascents faster than 10.0 m/min
+        none
+
+      Partners over 5.0 m apart for 2 min or more
+        none
+
+      Not compared with their partners
+        none
+
+      Watches, against the boat's clock
+        Ann  on time
+
+      """
+    expect run_command("--guest Ann {files}") == CommandResult { stdout }
+  })
+}
+
+const ann_and_anna = "roster.csv Ann.csv 'Ann (backup).csv' Anna.csv"
+
+fn write_ann_and_anna() {
+  write_two_teams("Ann", "Anna")
+  write_recording("Ann", [("2027-01-04 09:00", to_28_m), ("2027-01-04 12:00", to_10_m)])
+  write_recording("Ann (backup)", [("2027-01-04 06:00", to_28_m), ("2027-01-04 09:00", to_10_m)])
+  write_recording("Anna", [("2027-01-04 09:00", "2 6 10 14 18*37 15 12 9 6 3 0")])
+}
+
+test "a guest's page has all their watches, and no advice on another's" with scenarios {
+  with_tool(() => {
+    write_ann_and_anna()
+    stdout = """
+      LOGBOOKS
+
+      Ann: 2 dives, 22 min
+        Date        In     Site          With    Time     Max  Average       Break  Notes
+        2027-01-04  08:00  Shark Reef          12 min  28.0 m   18.0 m           -
+        2027-01-04  11:00  Jackson Reef        10 min  10.0 m    8.6 m  2 h 48 min
+
+      FOR THE GUIDES
+
+      Ascents faster than 10.0 m/min
+        none
+
+      Partners over 5.0 m apart for 2 min or more
+        none
+
+      Not compared with their partners
+        none
+
+      Watches, against the boat's clock
+        Ann           1 h ahead
+        Ann (backup)  2 h behind
+
+      """
+    expect run_command("--guest Ann {ann_and_anna}") == CommandResult { stdout }
+  })
+}
+
+test "a guest's page has their unmatched dives, and the advice" with scenarios {
+  with_tool(() => {
+    write_ann_and_anna()
+    stdout = """
+      LOGBOOKS
+
+      Anna: 0 dives, 0 min, and 1 unmatched
+        Date        In  Site          With  Time  Max  Average  Break  Notes
+        2027-01-04  -   Shark Reef                                     no dive matched
+        2027-01-04  -   Jackson Reef                                   no dive matched
+        Unmatched dives from Anna, by the watch's own clock:
+        Date        In       Time     Max  Average  Break  Notes
+        2027-01-04  09:00  23 min  18.0 m   16.1 m      ?
+
+      FOR THE GUIDES
+
+      Ascents faster than 10.0 m/min
+        none
+
+      Partners over 5.0 m apart for 2 min or more
+        none
+
+      Not compared with their partners
+        none
+
+      Watches, against the boat's clock
+        Anna  not matched: it could be 1 h ahead or 2 h behind
+        To settle one, name a dive's outing with --corrections, or write a boat time in its recording.
+
+      """
+    expect run_command("--guest Anna {ann_and_anna}") == CommandResult { stdout }
+  })
+}
+
+test "a partner's correction settles the watch on a guest's page" with scenarios {
+  with_tool(() => {
+    write_two_dives_of_four()
+    rows = ["Ann,2027-01-04 12:00,2027-01-04 11:00"]
+    stdout = """
+      LOGBOOKS
+
+      Bo: 2 dives, 24 min
+        Date        In     Site          With    Time     Max  Average       Break  Notes
+        2027-01-04  -      Shark Reef                                               no dive recorded
+        2027-01-04  11:00  Jackson Reef  Ann   10 min  10.0 m    8.6 m           -
+        2027-01-04  14:00  Thistlegorm   Ann   14 min  20.0 m   15.7 m  2 h 50 min
+        2027-01-04  -      Dunraven                                                 no dive recorded
+
+      FOR THE GUIDES
+
+      Ascents faster than 10.0 m/min
+        none
+
+      Partners over 5.0 m apart for 2 min or more
+        none
+
+      Not compared with their partners
+        none
+
+      Watches, against the boat's clock
+        Bo  2 h 3 min behind
+
+      """
+    expect run_corrected("Ann.csv Bo.csv --guest Bo", rows) == CommandResult { stdout }
+  })
+}
+
+test "only a guest on the roster has a page, and they needn't have a recording" with scenarios {
+  with_tool(() => {
+    write_ann_and_anna()
+    for name in ["Ann (backup)", "An", "Zoë", ""] {
+      expect run_command("--guest '{name}' {ann_and_anna}")
+        == refusal(2, "no guest on the roster is named \"{name}\"")
+    }
+
+    page = run_command("--guest ANNA roster.csv Ann.csv").stdout
+    expect page.starts_with("LOGBOOKS\n\nAnna: no recording\n")
+    expect page.ends_with(quiet_review("none", watches: "none"))
+  })
+}
+
+test "a mistake in someone else's file leaves a guest with no page" with scenarios {
+  with_tool(() => {
+    write_two_pairs()
+    expect run_corrected("Ann.csv --guest Ann", ["Cy,sat out,2027-01-04 09:00"])
+      == refusal(1, "fixes.csv:2: Cy has no outing at 2027-01-04 09:00")
+    write_file("Dee.csv", "time,depth_m,clock\n2027-01-04 08:00:00,deep,\n")
+    for name in ["Ann", "Zed"] {
+      expect run_command("--guest {name} {two_pairs}")
+        == refusal(1, `Dee.csv:2: "deep" isn't a depth from 0 to 1,000 m`)
+    }
+  })
+}

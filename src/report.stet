@@ -9,6 +9,7 @@ import ./logbook { Break }
 import ./matching { Doubt }
 import ./review { AscentNote, Limits }
 import ./roster { Guest, Outing }
+import ./scope { Scope }
 import ./trip { Series }
 import ./units {
   Centimeters, Seconds, date_text, depth_text, minutes_text, seconds_text, time_of_day_text,
@@ -25,14 +26,17 @@ const cut_short = "recording stops at depth"
 
 const how_to_settle = "  To settle one, name a dive's outing with --corrections, or write a boat time in its recording.\n"
 
-pub fn text(boat_log: BoatLog, limits: Limits) -> Text {
+pub fn text(boat_log: BoatLog, limits: Limits, scope: Scope = :boat) -> Text {
   var parts: List<Text> = ["LOGBOOKS\n"]
-  for guest in 0..boat_log.trip.roster.guests.size { parts.push(logbook_text(boat_log, guest)) }
+  for guest in 0..boat_log.trip.roster.guests.size {
+    if scope.has(guest) { parts.push(logbook_text(boat_log, guest)) }
+  }
+
   parts.push("FOR THE GUIDES\n")
-  parts.push(ascents_text(boat_log, limits))
-  parts.push(drifts_text(boat_log, limits))
-  parts.push(gaps_text(boat_log))
-  parts.push(clocks_text(boat_log))
+  parts.push(ascents_text(boat_log, limits, scope))
+  parts.push(drifts_text(boat_log, limits, scope))
+  parts.push(gaps_text(boat_log, scope))
+  parts.push(clocks_text(boat_log, scope))
   parts.join("\n")
 }
 
@@ -147,9 +151,10 @@ fn dive_cells(dive: Dive, before: Break) -> List<Text> {
   ]
 }
 
-fn ascents_text(boat_log: BoatLog, limits: Limits) -> Text {
+fn ascents_text(boat_log: BoatLog, limits: Limits, scope: Scope) -> Text {
   var rows = List<List<Text>>()
   for guest, name in boat_log.trip.roster.guests {
+    if not scope.has(guest) { continue }
     for note in review.fast_ascents(boat_log, guest, limits) {
       rows.push(ascent_row(boat_log, name, note))
     }
@@ -179,11 +184,12 @@ fn ascent_row(boat_log: BoatLog, name: Str, note: AscentNote) -> List<Text> {
 
 fn rate_text(rate: Centimeters) -> Text { "{depth_text(rate.round_up(10))}/min" }
 
-fn drifts_text(boat_log: BoatLog, limits: Limits) -> Text {
+fn drifts_text(boat_log: BoatLog, limits: Limits, scope: Scope) -> Text {
   var rows = List<List<Text>>()
   names = boat_log.trip.roster.guests
   for at, outing in boat_log.trip.roster.outings {
     for note in review.drifts(boat_log, at, limits) {
+      if not scope.has(note.guests.0) and not scope.has(note.guests.1) { continue }
       (first, second) = (names[note.guests.0], names[note.guests.1])
       (a, b) = note.drift.depths
       rows.push([
@@ -205,9 +211,10 @@ fn level_text(depth: Centimeters) -> Text {
   if depth == 0 { "the surface" } else { depth_text(depth) }
 }
 
-fn gaps_text(boat_log: BoatLog) -> Text {
+fn gaps_text(boat_log: BoatLog, scope: Scope) -> Text {
   var rows = List<List<Text>>()
   for guest, name in boat_log.trip.roster.guests {
+    if not scope.has(guest) { continue }
     var own = List<List<Text>>(), alone = List<List<Text>>()
     for at, outing in boat_log.trip.roster.outings {
       gap = review.gap(boat_log, at, guest) else continue
@@ -239,20 +246,20 @@ fn gaps_text(boat_log: BoatLog) -> Text {
   section("Not compared with their partners", rows)
 }
 
-fn clocks_text(boat_log: BoatLog) -> Text {
-  var rows = List<List<Text>>()
+fn clocks_text(boat_log: BoatLog, scope: Scope) -> Text {
+  var rows = List<List<Text>>(), has_undated = false
   for at, series in boat_log.trip.series {
+    if not scope.has(series.guest) { continue }
     finding = match boat_log.outcomes[at] {
       :matched(_) => offset_text(boat_log.offsets[at] else panic("a matched series has an offset"))
       :unmatched(doubt) => doubt_text(boat_log, series, doubt)
     }
 
     rows.push([series.name(), finding])
+    if boat_log.outcomes[at] is :unmatched(doubt) and doubt is not :no_dives { has_undated = true }
   }
 
   page = section("Watches, against the boat's clock", rows)
-  has_undated =
-    boat_log.outcomes.any(outcome => outcome is :unmatched(doubt) and doubt is not :no_dives)
   if has_undated { page + how_to_settle } else { page }
 }
 
