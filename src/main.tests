@@ -1105,3 +1105,85 @@ test "a mistake in someone else's file leaves a guest with no page" with scenari
     }
   })
 }
+
+fn not_compared(result: CommandResult) -> List<Text> {
+  part = result.stdout.split_text("\n\n").first_where(part => part.starts_with("Not compared"))
+    else panic("there's no report")
+  part.lines()[1..].map(row => "{row.trim()}")
+}
+
+test "a guest hears that a partner wasn't compared, only where they were partners" with scenarios {
+  with_tool(() => {
+    write_file(
+      "roster.csv",
+      """
+        start,site,divers
+        2027-01-04 08:00,Reef,Ann + Bo
+        2027-01-04 08:00,Reef,Cy
+        2027-01-04 11:00,Long Wall,Ann
+        2027-01-04 11:00,Long Wall,Bo + Cy
+        """,
+    )
+    for name in ["Ann", "Cy"] { write_checked(name, [to_10_m, to_20_m]) }
+    write_checked("Bo", ["2 6 10*5"])
+    files = "roster.csv Ann.csv Bo.csv Cy.csv"
+    expect not_compared(run_command("--guest Ann {files}"))
+      == ["2027-01-04 08:00  Reef  Bo  recording stops at depth or at a reset"]
+    expect not_compared(run_command("--guest Cy {files}"))
+      == ["2027-01-04 11:00  Long Wall  Bo  no dive recorded"]
+  })
+}
+
+test "a guide's row for every outing is on the pages of those whom it stands for" with scenarios {
+  with_tool(() => {
+    write_file(
+      "roster.csv",
+      """
+        start,site,divers
+        2027-01-04 08:00,Reef,Ann + Guide
+        2027-01-04 08:00,Reef,Bo + Cy
+        2027-01-04 11:00,Wall,Bo + Guide
+        2027-01-04 14:00,Wreck,Cy + Guide
+        """,
+    )
+    for name in ["Ann", "Cy"] { write_checked(name, [to_10_m]) }
+    write_checked("Bo", [to_10_m, to_20_m])
+    files = "roster.csv Ann.csv Bo.csv Cy.csv"
+    for option in ["", "--guest Ann", "--guest Bo", "--guest Guide"] {
+      expect not_compared(run_command("{option} {files}"))
+        == ["every outing    Guide  no dive recorded"]
+    }
+
+    // Cy skipped their one outing with the guide.
+    expect not_compared(run_command("--guest Cy {files}")) == ["none"]
+  })
+}
+
+test "a guest's page shows their corrections, and no row of an outing that they sat out"
+    with scenarios {
+  with_tool(() => {
+    write_roster("Ann + Bo", 1)
+    write_recording("Bo", [("2026-03-10 11:00", to_10_m)])
+    rows = ["Bo,2026-03-10 11:00,before trip", "Bo,sat out,2027-01-04 08:00"]
+    ann = run_corrected("Ann.csv Bo.csv --guest Ann", rows)
+    expect not_compared(ann) == ["2027-01-04 08:00  Shark Reef  Ann  no partner dived"]
+    expect not ann.stdout.contains("Bo")
+
+    bo = run_corrected("Ann.csv Bo.csv --guest Bo", rows)
+    expect bo.stdout.contains("sat out\n  Left out from Bo: 1 dive before the trip\n")
+    expect bo.stdout.ends_with(quiet_review("none", watches: "Bo  no dives"))
+  })
+}
+
+test "a dive that isn't on the roster is only on its own diver's page" with scenarios {
+  with_tool(() => {
+    write_checked("Ann", [to_10_m])
+    write_file("Bo.csv", checked_header + rows_from("2027-01-04 09:00", 30, to_10_m))
+    expect not_compared(run_command("--guest Ann roster.csv Ann.csv Bo.csv"))
+      == ["2027-01-04 08:00  Reef  Bo  no dive recorded"]
+    expect not_compared(run_command("--guest Bo roster.csv Ann.csv Bo.csv")) == [
+      "2027-01-04 08:00  Reef                 Bo  no dive recorded",
+      "2027-01-04 09:00  (not on the roster)  Bo  a dive of 10 min",
+    ]
+  })
+}

@@ -214,29 +214,8 @@ fn level_text(depth: Centimeters) -> Text {
 fn gaps_text(boat_log: BoatLog, scope: Scope) -> Text {
   var rows = List<List<Text>>()
   for guest, name in boat_log.trip.roster.guests {
+    rows.append(gap_rows(boat_log, guest, name, scope))
     if not scope.has(guest) { continue }
-    var own = List<List<Text>>(), alone = List<List<Text>>()
-    for at, outing in boat_log.trip.roster.outings {
-      gap = review.gap(boat_log, at, guest) else continue
-      reason = match gap {
-        :no_dive => missed_text(boat_log, guest)
-        :cut_short => "{cut_short} or at a reset"
-        :starts_at_depth => starts_at_depth
-        :no_partner => "no partner dived"
-      }
-
-      row: List<Text> = [units.time_text(outing.start), outing.site, name, reason]
-      own.push(row)
-      if gap is :no_partner { alone.push(row) }
-    }
-
-    // A guide with no computer would otherwise take a row for each outing.
-    if own.size - alone.size > 1 and boat_log.dated_dives(guest).is_empty() {
-      own = [["every outing", "", name, missed_text(boat_log, guest)]]
-      own.append(alone)
-    }
-
-    rows.append(own)
     for dated in review.unlisted_dives(boat_log, guest) {
       length = minutes_text(dated.dive.length())
       rows.push([units.time_text(dated.start()), off_roster, name, "a dive of {length}"])
@@ -244,6 +223,35 @@ fn gaps_text(boat_log: BoatLog, scope: Scope) -> Text {
   }
 
   section("Not compared with their partners", rows)
+}
+
+fn gap_rows(boat_log: BoatLog, guest: Guest, name: Str, scope: Scope) -> List<List<Text>> {
+  var rows = List<List<Text>>(), alone = List<List<Text>>()
+  var with_partners = 0  // This counts the whole boat's, so every scope words a row the same way.
+  for at, outing in boat_log.trip.roster.outings {
+    gap = review.gap(boat_log, at, guest) else continue
+    if gap is not :no_partner { with_partners += 1 }
+    if not scope.has_gap_of(guest, outing) { continue }
+
+    reason = match gap {
+      :no_dive => missed_text(boat_log, guest)
+      :cut_short => "{cut_short} or at a reset"
+      :starts_at_depth => starts_at_depth
+      :no_partner => "no partner dived"
+    }
+
+    row: List<Text> = [units.time_text(outing.start), outing.site, name, reason]
+    rows.push(row)
+    if gap is :no_partner { alone.push(row) }
+  }
+
+  // A guide with no computer would otherwise take a row for each outing.
+  if with_partners > 1 and rows.size > alone.size and boat_log.dated_dives(guest).is_empty() {
+    rows = [["every outing", "", name, missed_text(boat_log, guest)]]
+    rows.append(alone)
+  }
+
+  rows
 }
 
 fn clocks_text(boat_log: BoatLog, scope: Scope) -> Text {
