@@ -113,3 +113,77 @@ test "a start at depth is noted between the other notes, and hides the break, ma
   expect page.contains("Unmatched") == (stretch.checked_offset is none)
   expect page.contains("?  1 surfacing, recording starts at depth, recording stops at depth\n")
 }
+
+table Teams | members: Str {
+  together  | "Ann Bo Cy"
+  cy_alone  | "Ann Bo, Cy"
+  ann_alone | "Ann, Bo Cy"
+  cy_guides | "Ann Cy, Bo Cy"
+}
+
+data Plan { teams: Teams, is_bo_out: Bool }
+
+fn Plan.are_partners(self, a: Str, b: Str) -> Bool {
+  if @is_bo_out and (a == "Bo" or b == "Bo") { return false }
+  @teams.members.split(',').any(team => team.contains(a) and team.contains(b))
+}
+
+fn planned_log(divers: [Diver?; 3], plans: [Plan; 4]) -> BoatLog {
+  var trip = trip_with_outings(starts)
+  for at, plan in plans {
+    edit outing = trip.roster.outings[at]
+    outing.teams = plan.teams.members.split(',').map(team => {
+      team.words().map(name => names.find_where(listed => listed == name) else panic("not a guest"))
+    })
+
+    if plan.is_bo_out { outing.sit_out(1) }
+  }
+
+  for guest, diver in divers {
+    if diver is some(recorded) { record(edit trip, names[guest], stretches_of(recorded)) }
+  }
+
+  BoatLog(trip, 30 * minute)
+}
+
+// The same lines, whatever their columns' widths.
+fn rows_under(page: Str, heading: Str) -> List<Text> {
+  lines_under(page, heading).map(row => row.words().list().join(" "))
+}
+
+// Cuts each page out of the full report's text, as the operator did by hand.
+test "a guest's page is the part of the full report that concerns them" (
+  divers: [Diver?; 3],
+  plans: [Plan; 4],
+) {
+  boat_log = planned_log(divers, plans)
+  full = text(boat_log, limits)
+  for guest, name in names {
+    page = text(boat_log, limits, :guest(guest))
+    book = full.split_text("\n\n").first_where(part => part.starts_with("{name}: "))
+      else panic("there's no logbook")
+    expect page.starts_with("LOGBOOKS\n\n{book}\n\nFOR THE GUIDES\n")
+
+    for heading in ["Ascents", "Partners", "Not compared", "Watches"] {
+      var kept = rows_under(full, heading).filter(row => {
+        row.replace(",", "").words().has(name)
+          or (heading == "Not compared" and is_partners_row(row, name, boat_log, plans))
+      })
+
+      if kept.is_empty() { kept.push("none") }
+      if kept.any(row => row.contains("not matched")) { kept.push(how_to_settle.trim()) }
+      expect rows_under(page, heading) == kept
+    }
+  }
+}
+
+fn is_partners_row(row: Str, name: Str, boat_log: BoatLog, plans: [Plan; 4]) -> Bool {
+  other = names.find_where(listed => row.words().has(listed)) else return false
+  for at, plan in plans {
+    is_on_outing = row.starts_with("{units.time_text(starts[at])} Reef")
+      or (row.starts_with("every outing") and review.gap(boat_log, at, other) is not none)
+    if is_on_outing and plan.are_partners(name, names[other]) { return true }
+  }
+
+  false
+}

@@ -159,6 +159,23 @@ def check(truth, report):
     return len(matched)
 
 
+def check_page(guest, page, report):
+    """Pairs never change here, so they're partners on every outing that neither sat out."""
+    parts, own = report.split("\n\n"), page.split("\n\n")
+    logbook = [part for part in parts if part.startswith(f"{guest}: ")]
+    assert own[:-4] == ["LOGBOOKS", *logbook, "FOR THE GUIDES"], f"{guest}'s logbook is wrong"
+    for whole, part in zip(parts[-4:], own[-4:]):
+        heading, *rows = whole.splitlines()
+        concerns = rf"\b{guest}\b"
+        if heading.startswith("Not compared"):
+            concerns += rf"|(Site\d+|every outing) +[AB]{guest[1:]}\b(?! +no partner dived)"
+        kept = [row for row in rows if re.search(concerns, row)] or ["none"]
+        if any("not matched" in row for row in kept):
+            kept.append(rows[-1])
+        expected = [row.split() for row in [heading, *kept]]
+        assert [row.split() for row in part.splitlines()] == expected, f"{guest}: {heading}"
+
+
 def try_trip(seed, pair_count, steps, skip_chance, sloppiness=0, misreading=None, corrected=0):
     """The operator writes each of the true corrections with the chance `corrected`."""
     print(f"seed {seed}, {pair_count} pairs, skipping {skip_chance}:", end=" ", flush=True)
@@ -173,7 +190,10 @@ def try_trip(seed, pair_count, steps, skip_chance, sloppiness=0, misreading=None
             files += ["--corrections", os.path.join(folder, "fixes.csv")]
             with open(files[-1], "w") as file:
                 file.write("\n".join(["name,dive,outing,reset", *rows]) + "\n")
-        report = subprocess.check_output([os.environ["PROGRAM"], *files], text=True)
+        command = [os.environ["PROGRAM"], *files]
+        report = subprocess.check_output(command, text=True)
+        guest = f"{rng.choice('AB')}{rng.randrange(pair_count)}"
+        check_page(guest, subprocess.check_output([*command, "--guest", guest], text=True), report)
     count = check(truth, report)
     regular = sum(site not in truth.irregular for _, site in truth.dives)
     print(f"{count} of {regular} dives matched")
