@@ -27,6 +27,20 @@ const cut_short = "recording stops at depth"
 const how_to_settle = "  To settle one, name a dive's outing with --corrections, or write a boat time in its recording.\n"
 
 pub fn text(boat_log: BoatLog, limits: Limits, scope: Scope = :boat) -> Text {
+  // No one else's logbook or fast ascents are even looked up for a guest's page.
+  claim before logbook_text(_, shown) {
+    if scope is :guest(chosen) { shown == chosen }
+  }
+
+  claim before review.fast_ascents(_, shown, _) {
+    if scope is :guest(chosen) { shown == chosen }
+  }
+
+  // Their own always are.
+  claim if scope is :guest(chosen) and chosen < boat_log.trip.roster.guests.size {
+    logbook_text(guest: chosen) called and review.fast_ascents(guest: chosen) called
+  }
+
   var parts: List<Text> = ["LOGBOOKS\n"]
   for guest in 0..boat_log.trip.roster.guests.size {
     if scope.has(guest) { parts.push(logbook_text(boat_log, guest)) }
@@ -226,6 +240,15 @@ fn gaps_text(boat_log: BoatLog, scope: Scope) -> Text {
 }
 
 fn gap_rows(boat_log: BoatLog, guest: Guest, name: Str, scope: Scope) -> List<List<Text>> {
+  // A guest's page is never silent where they, or a partner of theirs, couldn't be compared.
+  claim every at, outing in boat_log.trip.roster.outings {
+    if scope is :guest(chosen)
+        and (chosen == guest or outing.are_partners(guest, chosen))
+        and review.gap(boat_log, at, guest) is not none {
+      result.size > 0
+    }
+  }
+
   var rows = List<List<Text>>(), alone = List<List<Text>>()
   var with_partners = 0  // This counts the whole boat's, so every scope words a row the same way.
   for at, outing in boat_log.trip.roster.outings {
