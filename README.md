@@ -64,18 +64,27 @@ A recording may have only part of a dive. Its logbook row then says so, and the 
 
 There's no report if a row is malformed, names nothing or several dives, or can't hold with the rows above it, a boat time, the leeway or the order of dives across a reset. The message gives the first such line.
 
+## One guest's page
+
+`--guest NAME` prints the report for one guest on the roster, in any case. Give it everyone's files as usual, since the others' dives settle that guest's watch and are compared with theirs:
+
+    tmp/divelog --guest cy example/roster.csv example/recordings/*.csv
+
+The page has their whole logbook, their fast ascents, their times apart and all their watches. Under "Not compared" it has their own rows, and a partner's for an outing that they shared. The advice on settling a watch is only printed if one of theirs is not matched.
+
 ## Options
 
 | Option | Default | |
 |-|-|-|
 | `--corrections` | | a file of corrections, as above |
+| `--guest` | | print only this guest's page |
 | `--surfacing` | `10m` | the longest surfacing that doesn't end a dive |
 | `--leeway` | `30m` | how early or late a dive may start for its outing |
 | `--ascent-rate` | `10` | the fastest rise of 3 m or more that isn't noted, in meters a minute |
 | `--apart` | `5` | the greatest depth between partners that isn't noted, in meters |
 | `--apart-for` | `2m` | how long partners have to be apart for it to be noted |
 
-It exits with 0 once the report is printed, even if some dives are unmatched. It exits with 1 for a mistake in a file, 2 for a wrong option or a file that can't be read, and 3 if output was lost.
+It exits with 0 once the report is printed, even if some dives are unmatched. It exits with 1 for a mistake in a file, 2 for a wrong option, a `--guest` who isn't on the roster or a file that can't be read, and 3 if output was lost.
 
 ## How it matches
 
@@ -129,5 +138,7 @@ It's only tested that a row finds the dive that it means, that rows which can ho
 - The depth below which a recording stops at depth is the one in the table above, given the dive's usual step.
 
 The rest of which depths count as known is only tested, including the usual step, what's taken for a pause or a start at depth, and where two computers overlap. So are the reason that's given for not comparing, the depths given for the worst moment, and that nobody is listed as not compared without cause.
+
+**A guest's page.** Proved: making it lays out that guest's logbook and looks up their fast ascents, and nobody else's. If they, or a partner on an outing, couldn't be compared there, at least one "not compared" row is made for that diver. Finding the guest by name, what those rows say, and that the printed page is exactly the guest's part of the full report are only tested, the last on generated trips and made-up weeks.
 
 **Only tested:** reading the files and options, comparing profiles, and printing the report. That a skipped dive never shifts the later ones is tested on every pattern of skips over three days, and on made-up weeks whose truth is known (test/week.py). That wrong watches don't put partners apart is tested on those weeks and on generated clocks. No real dive computer's data has been tried. A week of 40 guests, sampled every second, takes about a second and 65 MB, even with a correction for every guest on every outing.
