@@ -104,15 +104,16 @@ This relies on the roster. If it leaves out outings or is more than the leeway o
 
 ## What's proved, and what's tested
 
-The proofs run from the samples that were read to the logbooks and notes that are to be printed. They're about runs that finish, and don't rule out a panic.
+The proofs run from the samples that were read to the logbooks and notes that are to be printed. They're about runs that finish, and don't rule out a panic. They don't show that a dive is on the right outing, or that a watch's offset from the boat's clock is the true one. [REVIEWS.md](REVIEWS.md) has cases where each is wrong.
 
-**Cutting.** Proved: a recording's dives are unaltered parts of it, in order. A brief surfacing never splits one, and a long one always does. Whatever reaches 3 m or lasts 3 minutes is in a dive. That lesser dips are left out, and that a dive keeps its last meter up to the surface, are only tested.
+**Cutting.** Proved: a recording's dives are unaltered parts of it, in order. A brief surfacing never splits one, unless the computer is reset during it. A long one always does. Whatever reaches 3 m or lasts 3 minutes is in a dive. That lesser dips are left out, and that a dive keeps its last meter up to the surface, are only tested.
 
 **Matching.** Proved, of what the whole matching returns:
 - Each dive matches at most one outing. Between resets, no outing gets two of a computer's dives. Later dives are never on earlier outings, even across a reset.
-- Between resets, one offset puts each matched dive within the leeway of an outing that its guest is listed for. If a dive starts within an outing's leeway at that offset, and is nearer to it than to their others, then that outing gets a dive, and the dive gets no other outing, unless a correction names that dive or one that it would be out of order with. If a boat time was written, the offset is the one that it gives. The report's own offset is worked out afterward, and may differ.
+- Between resets, one offset puts each matched dive within the leeway of an outing that its guest is listed for. If a boat time was written, the offset is the one that it gives.
+- At that offset, a dive can only go to the nearest of its guest's outings. If it starts within that outing's leeway, the outing isn't left empty. The exception is where a correction names that dive, or one that it would be out of order with.
 
-It's only tested that the right offset is chosen, or any at all. Of that choice, just one step is proved: without other divers' profiles, a tie between offsets that tell different stories isn't settled. What counts as a different story is only tested.
+It's only tested that the right offset is chosen, or any at all. Just one step of that choice is proved: with no other computer's profiles to go by, it doesn't pick between offsets that disagree and fill as many outings. Telling whether they disagree is only tested.
 
 **Corrections.** Proved, of the rows as they were read, whenever a log is made:
 - Each named dive is matched to its outing, and a second computer's recording never leaves that outing without a logged dive. That the watch was matched at all is checked on every run.
@@ -122,23 +123,30 @@ It's only tested that the right offset is chosen, or any at all. Of that choice,
 
 It's only tested that a row finds the dive that it means, that rows which can hold are accepted, which line is refused, that their order doesn't change the report, and that the page shows each correction.
 
-**Clocks.** Proved: between resets, the logbook and the notes time all of a computer's dives by one offset, or else list them all as unmatched. That offset is never more than 5 minutes from what a written boat time gives. The tighter limit in NOTES.md, and how the offset is worked out from partners' profiles and the roster, are only tested.
+**Clocks.** The report's offset is worked out after matching, and may differ from the one above. Proved: between resets, the logbook and the notes time all of a computer's dives by one offset, or else list them all as unmatched. That offset is never more than 5 minutes from what a written boat time gives. With no boat time, no limit is proved, and a dive's printed start can be outside its outing's leeway. The tighter limit in NOTES.md, and how the offset is worked out from partners' profiles and the roster, are only tested.
 
-**Logbooks.** Proved: each dive is in its guest's logbook or among their unmatched dives, unless an overlapping recording from their other computer is logged in its place. A logbook has nobody else's dives. That none is there twice, which of two recordings is kept, and the breaks are only tested.
+**Logbooks.** Proved: each dive is in its guest's logbook or among their unmatched dives, unless an overlapping recording from their other computer is logged in its place. Any overlap is enough, so the one that's logged may lack the deepest part of the dive. A logbook has nobody else's dives. That none is there twice, which of two recordings is kept, and the breaks are only tested.
 
-**Fast ascents.** Proved: wherever a diver rose 3 m or more too fast within a dive, matched or not, the guides get a note of an ascent that overlaps it, or of their other computer's that overlaps that ascent, is at least as fast, and is less than 3 m shorter. Each note has such a rise in it, and no slow water outside one. The peak rate's exact value is only tested.
+**Fast ascents.** Proved, for matched and unmatched dives alike:
+- Wherever a dive's samples show a rise of 3 m or more that's too fast, at least part of it is noted for the guides. The note may instead be of an overlapping ascent on the diver's other computer, which is at least as fast and less than 3 m shorter.
+- Each note has such a rise in it. Every part of the note is in such a rise, or is itself over the limit.
 
-**Partners.** Proved, at the offsets that the report uses:
+The exact depths and peak rate in a note, and its site, are only tested.
+
+**Partners.** A "known" depth is one that was recorded, or the surface where the diver is taken to be out of the water. Proved, at the offsets that the report uses:
 - If one partner has a dive on an outing, then either the other is listed as not compared, or both have one and the other's depth is known from the first going down to the last coming up.
 - If neither partner has any recorded dive, both are listed as not compared.
 - If both depths are known, each long time apart is noted, in full. With a second computer, that's each time that is apart whichever is read.
 - Each note is long, begins with the partners apart, and never runs across more than 30 seconds together.
 - A logged dive that isn't on the roster is listed as not compared, if it's within a day of an outing on which its diver had a partner.
-- A diver's depth isn't known in the time before a start at depth, back to their previous recording, if no other recording began by then and that dive isn't on a later outing. Nor is it after a dive that ends at depth, until their next recording, if no other ran as late and that dive wasn't on an earlier outing.
+- If a recording starts at depth, the diver's depth since their previous recording isn't known. The exceptions are where another of their recordings had begun by then, or the dive is on a later outing than the one that's compared.
+- If a recording ends at depth, their depth until their next recording isn't known. The exceptions are where another of their recordings ran as late, or the dive is on an earlier outing.
 - The depth below which a recording stops at depth is the one in the table above, given the dive's usual step.
 
-The rest of which depths count as known is only tested, including the usual step, what's taken for a pause or a start at depth, and where two computers overlap. So are the reason that's given for not comparing, the depths given for the worst moment, and that nobody is listed as not compared without cause.
+The rest of which depths count as known is only tested, including the usual step, what's taken for a pause or a start at depth, and where two computers overlap. So are the reason that's given for not comparing, and the depths given for the worst moment. It's also only tested that time at an unknown depth isn't taken for time apart, and that nobody is listed as not compared without cause.
 
-**A guest's page.** Proved: making it lays out that guest's logbook and looks up their fast ascents, and nobody else's. If they, or a partner on an outing, couldn't be compared there, at least one "not compared" row is made for that diver. Finding the guest by name, what those rows say, and that the printed page is exactly the guest's part of the full report are only tested, the last on generated trips and made-up weeks.
+**A guest's page.** Proved: the page is made from that guest's logbook and fast ascents, and nobody else's. One step of its "Not compared" list is proved too: when the page asks about the guest or a partner, it gets at least one row if that diver couldn't be compared. For a partner, that's on an outing that the two shared.
+
+It's only tested that the page asks about every partner, that it lists every such outing, and that the name finds the right guest. That the printed page agrees with the full report is only tested too, on generated trips and made-up weeks.
 
 **Only tested:** reading the files and options, comparing profiles, and printing the report. That a skipped dive never shifts the later ones is tested on every pattern of skips over three days, and on made-up weeks whose truth is known (test/week.py). That wrong watches don't put partners apart is tested on those weeks and on generated clocks. No real dive computer's data has been tried. A week of 40 guests, sampled every second, takes about a second and 65 MB, even with a correction for every guest on every outing.
