@@ -1187,3 +1187,182 @@ test "a dive that isn't on the roster is only on its own diver's page" with scen
     ]
   })
 }
+
+// One team has outings at 08:00 and 12:00, for up to two days.
+fn write_usual_roster(team: Str, count: Size) {
+  outings = ["04 08:00,Reef", "04 12:00,Wall", "05 08:00,Wreck", "05 12:00,Bay"]
+  rows = outings[..count].map(outing => "2027-01-{outing},{team}\n")
+  write_file("roster.csv", "start,site,divers\n" + rows.join(""))
+}
+
+// The depths, in meters, of a diver who takes these many steps to reach `to`.
+fn ramp(from: Int, to: Int, steps: Size) -> Text {
+  depths = List.filled_by(steps, at => {
+    tenths = (from * steps + (to - from) * (at + 1)).mul_div(10, steps, :half_even)
+      else panic("not a depth")
+    "{tenths / 10}.{tenths % 10}"
+  })
+
+  depths.join(" ")
+}
+
+// The depths of a level dive with a safety stop, for samples that are 30 seconds apart.
+fn flat(meters: Int, minutes: Int = 45) -> Text {
+  "2 {ramp(2, meters, 4)} {meters}*{2 * minutes - 20} {ramp(meters, 5, 8)} 5*6 2.5 0"
+}
+
+test "a dive that's like the skipped one isn't moved there from a right watch's time"
+    with scenarios {
+  with_tool(() => {
+    write_usual_roster("Ann + Bo", 2)
+    write_recording("Ann", [("2027-01-04 08:00", flat(18)), ("2027-01-04 12:00", flat(28))])
+    write_recording("Bo", [("2027-01-04 12:00", flat(18))])
+    expect run_command("roster.csv Ann.csv Bo.csv") == CommandResult {
+      stdout: """
+        LOGBOOKS
+
+        Ann: 2 dives, 1 h 30 min
+          Date        In     Site  With    Time     Max  Average       Break  Notes
+          2027-01-04  08:00  Reef  Bo    45 min  18.0 m   15.9 m           -
+          2027-01-04  12:00  Wall  Bo    45 min  28.0 m   24.3 m  3 h 15 min
+
+        Bo: 0 dives, 0 min, and 1 unmatched
+          Date        In  Site  With  Time  Max  Average  Break  Notes
+          2027-01-04  -   Reef                                   no dive matched
+          2027-01-04  -   Wall                                   no dive matched
+          Unmatched dives from Bo, by the watch's own clock:
+          Date        In       Time     Max  Average  Break  Notes
+          2027-01-04  12:00  45 min  18.0 m   15.9 m      ?
+
+        FOR THE GUIDES
+
+        Ascents faster than 10.0 m/min
+          none
+
+        Partners over 5.0 m apart for 2 min or more
+          none
+
+        Not compared with their partners
+          every outing    Bo  no dive matched
+
+        Watches, against the boat's clock
+          Ann  on time
+          Bo   not matched: it could be on time or 4 h ahead
+          To settle one, name a dive's outing with --corrections, or write a boat time in its recording.
+
+        """,
+    }
+  })
+}
+
+test "a spare's only dive isn't moved onto the outing before, and lost" with scenarios {
+  with_tool(() => {
+    write_usual_roster("Ann + Bo", 2)
+    write_recording("Ann", [("2027-01-04 08:00", flat(18))])
+    write_recording("Ann (spare)", [("2027-01-04 12:00", flat(19))])
+    write_recording("Bo", [
+      ("2027-01-04 08:00", flat(18)),
+      ("2027-01-04 12:00", flat(19, minutes: 35)),
+    ])
+    expect run_command("roster.csv Ann.csv 'Ann (spare).csv' Bo.csv") == CommandResult {
+      stdout: """
+        LOGBOOKS
+
+        Ann: 1 dive, 45 min, and 1 unmatched
+          Date        In     Site  With    Time     Max  Average  Break  Notes
+          2027-01-04  08:00  Reef  Bo    45 min  18.0 m   15.9 m      -
+          2027-01-04  -      Wall                                        no dive matched
+          Unmatched dives from Ann (spare), by the watch's own clock:
+          Date        In       Time     Max  Average  Break  Notes
+          2027-01-04  12:00  45 min  19.0 m   16.7 m      ?
+
+        Bo: 2 dives, 1 h 20 min
+          Date        In     Site  With    Time     Max  Average       Break  Notes
+          2027-01-04  08:00  Reef  Ann   45 min  18.0 m   15.9 m           -
+          2027-01-04  12:00  Wall  Ann   35 min  19.0 m   16.0 m  3 h 15 min
+
+        FOR THE GUIDES
+
+        Ascents faster than 10.0 m/min
+          none
+
+        Partners over 5.0 m apart for 2 min or more
+          none
+
+        Not compared with their partners
+          2027-01-04 12:00  Wall  Ann  no dive matched
+
+        Watches, against the boat's clock
+          Ann          on time
+          Ann (spare)  not matched: it could be on time or 4 h ahead
+          Bo           on time
+          To settle one, name a dive's outing with --corrections, or write a boat time in its recording.
+
+        """,
+    }
+  })
+}
+
+test "wrong watches are still matched, if their own times tell no other story" with scenarios {
+  with_tool(() => {
+    write_usual_roster("Ann + Bo + Cy", 4)
+    write_recording("Ann", [
+      ("2027-01-04 08:00", flat(18)),
+      ("2027-01-04 12:00", flat(25)),
+      ("2027-01-05 08:00", flat(14)),
+      ("2027-01-05 12:00", flat(21)),
+    ])
+    write_recording("Bo", [
+      ("2027-01-05 08:00", flat(18)),
+      ("2027-01-06 08:00", flat(14)),
+      ("2027-01-06 12:00", flat(21)),
+    ])
+    write_recording("Cy", [("2027-01-04 13:00", flat(25))])
+    expect run_command("roster.csv Ann.csv Bo.csv Cy.csv") == CommandResult {
+      stdout: """
+        LOGBOOKS
+
+        Ann: 4 dives, 3 h 00 min
+          Date        In     Site   With      Time     Max  Average        Break  Notes
+          2027-01-04  08:00  Reef   Bo, Cy  45 min  18.0 m   15.9 m            -
+          2027-01-04  12:00  Wall   Bo, Cy  45 min  25.0 m   21.8 m   3 h 15 min
+          2027-01-05  08:00  Wreck  Bo, Cy  45 min  14.0 m   12.5 m  19 h 15 min
+          2027-01-05  12:00  Bay    Bo, Cy  45 min  21.0 m   18.4 m   3 h 15 min
+
+        Bo: 3 dives, 2 h 15 min
+          Date        In     Site   With       Time     Max  Average        Break  Notes
+          2027-01-04  08:00  Reef   Ann, Cy  45 min  18.0 m   15.9 m            -
+          2027-01-04  -      Wall                                                  no dive recorded
+          2027-01-05  08:00  Wreck  Ann, Cy  45 min  14.0 m   12.5 m  23 h 15 min
+          2027-01-05  12:00  Bay    Ann, Cy  45 min  21.0 m   18.4 m   3 h 15 min
+
+        Cy: 1 dive, 45 min
+          Date        In     Site   With       Time     Max  Average  Break  Notes
+          2027-01-04  -      Reef                                            no dive recorded
+          2027-01-04  12:00  Wall   Ann, Bo  45 min  25.0 m   21.8 m      -
+          2027-01-05  -      Wreck                                           no dive recorded
+          2027-01-05  -      Bay                                             no dive recorded
+
+        FOR THE GUIDES
+
+        Ascents faster than 10.0 m/min
+          none
+
+        Partners over 5.0 m apart for 2 min or more
+          none
+
+        Not compared with their partners
+          2027-01-04 12:00  Wall   Bo  no dive recorded
+          2027-01-04 08:00  Reef   Cy  no dive recorded
+          2027-01-05 08:00  Wreck  Cy  no dive recorded
+          2027-01-05 12:00  Bay    Cy  no dive recorded
+
+        Watches, against the boat's clock
+          Ann  on time
+          Bo   1 d ahead
+          Cy   1 h ahead
+
+        """,
+    }
+  })
+}
