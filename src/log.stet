@@ -3,6 +3,7 @@ import ./clocks
 import ./dives { Dive }
 import ./matching { Outcome }
 import ./roster { Guest }
+import ./schedule { is_due }
 import ./trip { Trip }
 import ./units { Seconds, Time }
 
@@ -34,10 +35,30 @@ pub data DatedDive {
   is_continued: Bool = false,  // It may have gone on after a reset, likewise.
 }
 
+// If a watch's own times have every dive due on an outing, as a right watch's do on a true roster,
+// no dive is on any other outing. Only the operator's word can say otherwise.
+pub spec fn BoatLog.shifts_no_dive(self, at: Int) -> Bool {
+  series = @trip.series.get(at) else return false
+  :matched(chosen) = @outcomes[at] else return true
+  outings = @trip.roster.outings
+  looks_right = every dive in series.dives {
+    any outing in 0..outings.size { is_due(outings, series.guest, @leeway, outing, dive.start()) }
+  }
+
+  series.checked_offset is not none
+    or series.named.size > 0
+    or not looks_right
+    or every pair in chosen.pairs {
+      series.dives.get(pair.dive) is some(dive)
+        and is_due(outings, series.guest, @leeway, pair.outing, dive.start())
+    }
+}
+
 pub fn BoatLog.new(take trip: Trip, leeway: Seconds) -> BoatLog {
   claim result.trip == old trip
   claim matching.are_sound(result.trip, leeway, result.outcomes)
   claim matching.are_in_order(result.trip, result.outcomes)
+  claim every at in 0..result.trip.series.size { result.shifts_no_dive(at) }
 
   outcomes = matching.match_trip(trip, leeway)
   offsets = clocks.offsets(trip, outcomes.map(outcome => outcome.alignment()))

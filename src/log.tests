@@ -1,0 +1,50 @@
+// These tests go from recordings to the outings that their dives end up on.
+import ./fixtures { Plunge, record, stretch_with, trip_with_outings }
+import ./units { day, hour, minute }
+
+// Outings at 08:00 and 12:00 every day.
+fn start_of(outing: Int) -> Time { outing / 2 * day + [8, 12][outing.floor_mod(2)] * hour }
+
+fn trip_of_days(days: Size) -> Trip {
+  trip_with_outings(List.filled_by(days * 2, at => start_of(at)))
+}
+
+// There are few levels, so that a dive is often just like one on another outing.
+type Level = Int where 1 <= it <= 4
+
+// Each outing, from the first, has its level, or none if it was skipped.
+fn dives_at(levels: [Level?], first: Int = 0) -> List<Plunge> {
+  var plunges = List<Plunge>()
+  for at, level in levels {
+    depth = 700 * (level else continue)
+    plunges.push(Plunge { start: start_of(first + at), depth, minutes: 4 })
+  }
+
+  plunges
+}
+
+// Every way to skip some of four outings, and to dive the others at any level.
+fn every_pattern() -> List<List<Level?>> {
+  List.filled_by(625, pattern => [1, 5, 25, 125].map(place => Level.of(pattern / place % 5)))
+}
+
+// Says whether each matched dive is on the outing at which its watch has it.
+fn is_true_to_watches(boat_log: BoatLog) -> Bool {
+  for at, series in boat_log.trip.series {
+    pairs = boat_log.outcomes[at].alignment()?.pairs else []
+    if pairs.any(pair => series.dives[pair.dive].start() != start_of(pair.outing)) { return false }
+  }
+
+  true
+}
+
+test "whatever a guest skips and however deep they go, a right watch's dives are never shifted" {
+  device = each("Bo", "Ann (spare)")
+  for levels in every_pattern() {
+    var trip = trip_of_days(2)
+    record(edit trip, "Cy", [stretch_with(dives_at([1, 2, 3, 4]))])
+    record(edit trip, "Ann", [stretch_with(dives_at([1, none, none, 4]))])
+    record(edit trip, device, [stretch_with(dives_at(levels))])
+    expect is_true_to_watches(BoatLog(trip, 30 * minute))
+  }
+}
