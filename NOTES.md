@@ -6,7 +6,7 @@
 
 ## Rules that must always hold
 1. My dive computer gets one clock offset, unless a reset is recorded.
-2. If I skip a dive, my later dives are never shifted onto the wrong outings.
+2. If I skip a dive, my later dives are never shifted onto the wrong outings. With a right watch, a true roster and only this trip's dives, a skip never shifts any of my others.
 3. Each dive that I recorded matches at most one outing, and no outing gets two dives from my computer unless it was reset between them.
 4. No dive of mine is lost: unless it's left out by rule 9, it's in my logbook even if it matches nothing, and a brief surfacing doesn't make it two.
 5. The guides hear of every fast ascent, and of every long depth difference between assigned partners, or else that the partners couldn't be compared.
@@ -18,7 +18,9 @@
 11. My page never shows anyone else's logbook or fast ascents.
 
 ## Other rules
-- If two offsets fit a guest's dives equally well, and profiles don't settle it, the dives stay unmatched. That a watch looks right isn't evidence.
+- If two offsets fit a guest's dives equally well, and profiles don't settle it, the dives stay unmatched. That a watch looks right can't settle a match, but it can stop one.
+- A match is stopped if the watch's own times, as they stand, put a matched dive on another outing, and either fill at least as many outings or have every dive within an outing's leeway. Its row says what it "could be", by those two readings.
+- Matches are stopped for each watch between resets, and never if it has a boat time or a named dive. The others are then matched as if it had no dives. One that was unmatched before any was stopped stays so, and keeps its reason.
 - The roster is trusted, and a wrong date or a reset needs no boat time. Each computer is one guest's for the whole trip.
 - A diver is under water below 1 m. A dip that's shallower than 3 m and shorter than 3 minutes isn't a dive. A dive ends at its shallowest sample within 30 seconds of the last one under water, or else at the next, if that comes within 5 minutes.
 - A surfacing runs from one sample under water to the next, so a gap in the recording counts as one. A dive's time and average depth include its surfacings.

@@ -1,11 +1,12 @@
 // The boat's dive log: the trip's dives, matched to the roster and put on the boat's clock.
 import ./clocks
 import ./dives { Dive }
-import ./matching { Outcome }
+import ./matching { Doubt, Outcome }
 import ./roster { Guest }
 import ./schedule { is_due }
 import ./trip { Trip }
 import ./units { Seconds, Time }
+import ./vetting
 
 // Recordings that ever differ by more centimeters than this may be of different dives.
 const same_dive = 150
@@ -15,7 +16,7 @@ pub type BoatLog {
   pub readonly trip: Trip,
   pub readonly outcomes: List<Outcome>,
   pub readonly offsets: List<Seconds?>,
-  leeway: Seconds,
+  pub readonly leeway: Seconds,
 }
   claim @outcomes.size == @trip.series.size and @offsets.size == @trip.series.size
   claim every at, outcome in @outcomes { (outcome is :matched(_)) == (@offsets[at] is not none) }
@@ -54,13 +55,32 @@ pub spec fn BoatLog.shifts_no_dive(self, at: Int) -> Bool {
     }
 }
 
+// Others' matches may rest on one that vetting stops, so the trip is then matched again without it.
+// That comes to an end, since a series that was stopped, or unmatched at first, isn't tried again.
 pub fn BoatLog.new(take trip: Trip, leeway: Seconds) -> BoatLog {
   claim result.trip == old trip
   claim matching.are_sound(result.trip, leeway, result.outcomes)
   claim matching.are_in_order(result.trip, result.outcomes)
   claim every at in 0..result.trip.series.size { result.shifts_no_dive(at) }
 
-  outcomes = matching.match_trip(trip, leeway)
+  none_barred: List<Doubt?> = List.filled(trip.series.size, none)
+  var made = draft(trip, leeway, none_barred)
+  var barred = made.outcomes.map(outcome => outcome.doubt())
+  loop {
+    objections = vetting.objections(made)
+    if objections.is_empty() { return made }
+    for (at, objection) in objections { barred[at] = :stopped(objection) }
+    made = draft(take made.trip, leeway, barred)
+  }
+}
+
+fn draft(take trip: Trip, leeway: Seconds, barred: [Doubt?]) -> BoatLog {
+  proved require matching.are_sound_doubts(trip, leeway, barred)
+  claim result.trip == old trip and result.leeway == leeway
+  claim matching.are_sound(result.trip, leeway, result.outcomes)
+  claim matching.are_in_order(result.trip, result.outcomes)
+
+  outcomes = matching.match_trip(trip, leeway, barred)
   offsets = clocks.offsets(trip, outcomes.map(outcome => outcome.alignment()))
   BoatLog { trip, outcomes, offsets, leeway }
 }

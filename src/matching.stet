@@ -9,6 +9,7 @@ import ./schedule { Schedule }
 import ./shape { Shape }
 import ./trip { Series, Trip }
 import ./units { Centimeters, Seconds }
+import ./vetting { Objection }
 
 pub type Outcome = matched(Alignment) | unmatched(Doubt)
 
@@ -20,6 +21,7 @@ pub type Doubt =
   | foreign                     // The dives seem to be from another trip.
   | too_early                   // Its dates suggest an earlier trip, and no profile denies it.
   | adrift                      // It fits, but the rest of the boat's dives don't bear it out.
+  | stopped(Objection)          // It was matched, but the match didn't stand up to vetting.
 
 // Each list has an item for each of the trip's series.
 type Matcher {
@@ -31,16 +33,15 @@ type Matcher {
   is_roster_complete: Bool,  // Every series has an alignment that leaves no dive over.
   held: List<Alignment?>,    // The match so far.
   withdrawn: List<Doubt?>,   // Why a match was taken back. That series isn't tried again.
+  barred: List<Doubt?>,      // Why a series is withdrawn from the start.
 }
   claim @options.size == @trip.series.size and @held.size == @trip.series.size
   claim every at, options in @options {
     every option in options { is_fit(@trip, @leeway, at, option) }
   }
 
-  claim every at, withdrawn in @withdrawn {
-    if withdrawn is some(doubt) { is_sound(@trip, @leeway, at, :unmatched(doubt)) }
-  }
-
+  claim are_sound_doubts(@trip, @leeway, @withdrawn)
+  claim are_sound_doubts(@trip, @leeway, @barred)
   claim every at, held in @held {
     if held is some(chosen) { is_fit(@trip, @leeway, at, chosen) }
   }
@@ -64,6 +65,12 @@ spec fn is_sound(trip: Trip, leeway: Int, at: Int, outcome: Outcome) -> Bool {
 pub spec fn are_sound(trip: Trip, leeway: Int, outcomes: [Outcome]) -> Bool {
   outcomes.size == trip.series.size
     and every at, outcome in outcomes { is_sound(trip, leeway, at, outcome) }
+}
+
+pub spec fn are_sound_doubts(trip: Trip, leeway: Int, doubts: [Doubt?]) -> Bool {
+  every at, found in doubts {
+    if found is some(doubt) { is_sound(trip, leeway, at, :unmatched(doubt)) }
+  }
 }
 
 // Dives before a reset are never on later outings than dives after it.
@@ -90,12 +97,15 @@ spec fn Matcher.follows_earlier(self, at: Int, option: Alignment) -> Bool {
   }
 }
 
-// Returns an outcome for each of the trip's series.
-pub fn match_trip(trip: Trip, leeway: Seconds) -> List<Outcome> {
+// Returns an outcome for each of the trip's series. One that's barred stays unmatched, for the
+// reason given. If that's because it was stopped, the others are matched as if it had no dives.
+pub fn match_trip(trip: Trip, leeway: Seconds, barred: [Doubt?]) -> List<Outcome> {
+  require barred.size == trip.series.size
+  proved require are_sound_doubts(trip, leeway, barred)
   claim are_sound(trip, leeway, result)
   claim are_in_order(trip, result)
 
-  var matcher = Matcher(trip, leeway)
+  var matcher = Matcher(trip, leeway, barred)
   outcomes = matcher.settle()
 
   // A named dive ties the others to the roster, and so does a checked watch that's on an outing.
@@ -114,13 +124,16 @@ pub fn match_trip(trip: Trip, leeway: Seconds) -> List<Outcome> {
   })
 }
 
-fn Matcher.new(trip: Trip, leeway: Seconds) -> Matcher {
+fn Matcher.new(trip: Trip, leeway: Seconds, barred: [Doubt?]) -> Matcher {
+  proved require are_sound_doubts(trip, leeway, barred)
   claim result.trip == trip and result.leeway == leeway
 
   schedules = trip.series.map(series => Schedule(trip.roster.outings, series.guest, leeway))
   count = trip.series.size
   options = List.filled_by(count, at => {
-    if trip.series[at].is_named() {
+    if barred[at] is some(:stopped(_)) {
+      List<Alignment>()
+    } else if trip.series[at].is_named() {
       named.stories(trip, at, leeway)
     } else {
       options_for(trip.series[at], schedules[at])
@@ -143,7 +156,11 @@ fn Matcher.new(trip: Trip, leeway: Seconds) -> Matcher {
     )
   }
 
-  leftovers = List.filled_by(count, at => trip.series[at].dives.size - most_pairs(options[at]))
+  leftovers = List.filled_by(count, at => {
+    if barred[at] is some(:stopped(_)) { return 0 }
+    trip.series[at].dives.size - most_pairs(options[at])
+  })
+
   var matcher = Matcher {
     trip,
     leeway,
@@ -152,7 +169,8 @@ fn Matcher.new(trip: Trip, leeway: Seconds) -> Matcher {
     shapes: trip.series.map(series => series.dives.map(dive => Shape(dive))),
     is_roster_complete: leftovers.sum() == 0,
     held: List.filled(count, none),
-    withdrawn: List.filled(count, none),
+    withdrawn: barred,
+    barred,
   }
 
   matcher.start_again()
@@ -184,7 +202,10 @@ fn Matcher.try_each_story(edit self) -> List<Outcome>? {
     are_sound(@trip, @leeway, outcomes) and are_in_order(@trip, outcomes)
   }
 
-  first = try @options.find_max_by(options => most_pairs(options))
+  first = try List
+    .filled_by(@options.size, at => at)
+    .filter(at => @barred[at] is none)
+    .max_by(at => most_pairs(@options[at]))
   @forget()
   contenders = match @judge(first) {
     :matched(only) => List.filled(1, only)
@@ -217,7 +238,7 @@ fn Matcher.is_borne_out(self) -> Bool {
 }
 
 fn Matcher.forget(edit self) {
-  @withdrawn = List.filled(@withdrawn.size, none)
+  @withdrawn = @barred
   @start_again()
 }
 
@@ -234,6 +255,10 @@ fn options_for(series: Series, schedule: Schedule) -> List<Alignment> {
 
 pub fn Outcome.alignment(self) -> Alignment? {
   if self is :matched(chosen) { chosen } else { none }
+}
+
+pub fn Outcome.doubt(self) -> Doubt? {
+  if self is :unmatched(doubt) { doubt } else { none }
 }
 
 fn Outcome.is_on_roster(self) -> Bool { self is :matched(chosen) and chosen.pairs.size > 0 }

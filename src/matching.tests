@@ -1,4 +1,5 @@
 import ./fixtures { Plunge, checked_stretch_with, record, stretch_with, trip_with_outings }
+import ./log { BoatLog }
 import ./recording { Stretch }
 import ./units { Time, day, hour, minute }
 
@@ -16,7 +17,7 @@ fn dives_on(outings: [Int]) -> List<Plunge> {
 // Gives the outing of each series's dives, with a dash for none, or the reason that it has none.
 fn outcomes(trip: Trip) -> List<Text> {
   var found = List<Text>()
-  for at, outcome in match_trip(trip, 30 * minute) {
+  for at, outcome in BoatLog(trip, 30 * minute).outcomes {
     found.push(match outcome {
       :matched(chosen) => List
         .filled_by(trip.series[at].dives.size, dive => {
@@ -30,6 +31,7 @@ fn outcomes(trip: Trip) -> List<Text> {
       :unmatched(:foreign) => "foreign"
       :unmatched(:too_early) => "too early"
       :unmatched(:adrift) => "adrift"
+      :unmatched(:stopped(:own_times(_))) => "own times"
     })
   }
 
@@ -135,20 +137,29 @@ test "with any skips and resets, no dive is matched to the wrong outing" (steps:
     if step is not :skip { dived[dived.size - 1].push(outing) }
   }
 
+  // A watch that's whole days slow shows the times of earlier outings, unless they're too early.
+  error = each(0, 90 * minute)
+  has_rival = List.filled_by(dived.size, at => {
+    error == 0 and at > 0 and dived[at].first() is some(first) and first >= 3 * at
+  })
+
   var trip = trip_of_days(3)
   record(
     edit trip,
     "Ann",
-    List.filled_by(dived.size, at => stretch_with(dives_on(dived[at]), -at * day)),
+    List.filled_by(dived.size, at => stretch_with(dives_on(dived[at]), error - at * day)),
   )
   for at, outcome in outcomes(trip) {
     truth = if dived[at].is_empty() {
       "no dives"
+    } else if has_rival[at] {
+      "own times"
     } else {
       dived[at].map(outing => "{outing}").join(" ")
     }
 
-    expect outcome == truth or (outcome == "ambiguous" and steps.has(:skip))
+    expect outcome == truth
+      or (outcome == "ambiguous" and (steps.has(:skip) or has_rival.has(true)))
   }
 }
 
@@ -164,12 +175,14 @@ fn trip_with_witness() -> Trip {
   trip
 }
 
-test "profiles settle which outings were skipped, even against a watch that looks right" {
+test "profiles settle which outings were skipped, unless the watch's own times fill as many" {
+  error = each(0, 90 * minute)
   for pattern in 1..512 by 3 {
     dived = List.filled_by(9, at => at).filter(outing => (pattern >> outing) % 2 == 1)
     var trip = trip_with_witness()
-    record(edit trip, "Ann", [stretch_with(shaped_dives_on(dived, below: 60), -day)])
-    expect outcomes(trip)[0] == dived.map(outing => "{outing}").join(" ")
+    record(edit trip, "Ann", [stretch_with(shaped_dives_on(dived, below: 60), error - day)])
+    truth = dived.map(outing => "{outing}").join(" ")
+    expect outcomes(trip)[0] == if error == 0 and dived[0] >= 3 { "own times" } else { truth }
   }
 }
 
@@ -225,11 +238,12 @@ test "a recording of only another trip isn't matched" {
 }
 
 test "one checked watch settles its own dives, and its partners' by their profiles" {
+  (offset, cy) = each((-2 * day, "3 5"), (-day, "own times"))
   var trip = trip_of_days(3)
   record(edit trip, "Ann", [checked_stretch_with(shaped_dives_on([3, 4, 5]), day)])
   record(edit trip, "Bo", [checked_stretch_with(shaped_dives_on([0, 1, 2, 6, 7, 8]), 0)])
-  record(edit trip, "Cy", [stretch_with(shaped_dives_on([3, 5]), -day)])
-  expect outcomes(trip) == ["3 4 5", "0 1 2 6 7 8", "3 5"]
+  record(edit trip, "Cy", [stretch_with(shaped_dives_on([3, 5]), offset)])
+  expect outcomes(trip) == ["3 4 5", "0 1 2 6 7 8", cy]
 }
 
 test "a check on one side of a reset narrows the other, and checks can't turn time back" {
@@ -252,10 +266,11 @@ test "an unlisted dive doesn't shift a guest who skipped the last day" {
 }
 
 test "guests who skip opposite ends of the trip settle each other" {
+  (offset, expected) = each((2 * day, "3 4 5 6 7 8, 0 1 2 3 4 5"), (day, "own times, own times"))
   var trip = trip_of_days(3)
-  record(edit trip, "Ann", [stretch_with(shaped_dives_on([3, 4, 5, 6, 7, 8]), -day)])
-  record(edit trip, "Bo", [stretch_with(shaped_dives_on([0, 1, 2, 3, 4, 5]), day)])
-  expect outcomes(trip) == ["3 4 5 6 7 8", "0 1 2 3 4 5"]
+  record(edit trip, "Ann", [stretch_with(shaped_dives_on([3, 4, 5, 6, 7, 8]), -offset)])
+  record(edit trip, "Bo", [stretch_with(shaped_dives_on([0, 1, 2, 3, 4, 5]), offset)])
+  expect outcomes(trip).join(", ") == expected
 }
 
 test "guests who skip the same end of the trip don't" {
@@ -354,7 +369,7 @@ test "wherever a reset falls in an outing, no dive is matched to the wrong one" 
     "Ann",
     List.filled_by(series.size, at => stretch_of_parts(series[at], -at * day)),
   )
-  for at, outcome in match_trip(trip, 30 * minute) {
+  for at, outcome in BoatLog(trip, 30 * minute).outcomes {
     for pair in (outcome.alignment() else continue).pairs {
       expect pair.outing == series[at][pair.dive].outing
     }
@@ -429,7 +444,7 @@ test "whatever two partners' computers still hold, each match is of this trip's 
     record(edit trip, name, parts.map(plunges => stretch_with(plunges)))
   }
 
-  for at, outcome in match_trip(trip, 30 * minute) {
+  for at, outcome in BoatLog(trip, 30 * minute).outcomes {
     dives = trip.series[at].dives
     pairs = outcome.alignment()?.pairs else []
     expect pairs.all(pair => dives[pair.dive].start() == start_of(pair.outing))
@@ -513,4 +528,29 @@ test "others' profiles can settle which outings follow a named dive" {
   shallow = [12, 15, 18].map(at => Plunge { start: at * hour, depth: 600 })
   record(edit trip, "Cy", [checked_stretch_with(shallow, 0)])
   expect outcomes(trip) == ["0 1 3 5", "0 1 3 5", "2 4 6"]
+}
+
+test "a watch that its own times stop settles no other, and leaves a doubt as it was" {
+  var trip = trip_of_days(3)
+  record(edit trip, "Ann", [checked_stretch_with(shaped_dives_on([0, 1, 2, 3, 4, 6, 7, 8]), 0)])
+  (offset, expected) = each((-2 * day, "3 4 5, 5"), (-day, "own times, ambiguous"))
+  record(edit trip, "Bo", [stretch_with(shaped_dives_on([3, 4, 5]), offset)])
+  record(edit trip, "Cy", [stretch_with(shaped_dives_on([5]), 90 * minute)])
+  record(edit trip, "Cy (rental)", [stretch_with([Plunge { start: start_of(0), depth: 2150 }])])
+  expect outcomes(trip)[1..].join(", ") == "{expected}, ambiguous"
+}
+
+test "a watch's own times don't stop a match that has a boat time or a named dive" {
+  var trip = trip_of_days(2)
+  record(edit trip, "Ann", [checked_stretch_with(dives_on([0, 1]), day)])
+  record(edit trip, "Bo", [stretch_with(dives_on([0, 1]), day)])
+  trip.series[1].name_dive(0, 0)
+  expect outcomes(trip) == ["0 1", "0 1"]
+}
+
+test "a false start doesn't push a right watch's dive onto the next outing, which was skipped" {
+  var trip = trip_with_outings([8 * hour, 9 * hour + 15 * minute])
+  plunges = [Plunge { start: 8 * hour, minutes: 4 }, Plunge { start: 8 * hour + 25 * minute }]
+  record(edit trip, "Ann", [stretch_with(plunges)])
+  expect outcomes(trip) == ["own times"]
 }

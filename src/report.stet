@@ -303,7 +303,8 @@ fn doubt_text(boat_log: BoatLog, series: Series, doubt: Doubt) -> Text {
   match doubt {
     :no_dives => "no dives"
     :no_outings => "not matched: its guest sat out every outing"
-    :ambiguous(options) => "not matched: it could be {offsets_text(boat_log, series, options)}"
+    :ambiguous(options) | :stopped(:own_times(options)) =>
+      "not matched: it could be {offsets_text(boat_log, series, options)}"
     :out_of_order => "not matched: it doesn't fit in order with the dives across a reset"
     :foreign => "not matched: both its dates and its profiles seem to be from another trip"
     :too_early => "not matched: by its dates, it may be from an earlier trip"

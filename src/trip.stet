@@ -120,6 +120,9 @@ pub fn Series.name_dive(edit self, position: Size, outing: Size) {
 
 pub fn Series.is_named(self) -> Bool { @named.size > 0 }
 
+// Says whether the operator tied the series to the boat's clock or to the roster.
+pub fn Series.is_vouched_for(self) -> Bool { @checked_offset is not none or @is_named() }
+
 pub fn Trip.sit_out(edit self, guest: Guest, outing: Size) {
   for series in @series {
     if series.guest == guest and series.named.any(pair => pair.outing == outing) {

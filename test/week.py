@@ -20,6 +20,7 @@ class Truth:
     bolts: set = field(default_factory=set)  # (guest, site)
     drifts: set = field(default_factory=set)  # (the first of two partners, site)
     irregular: set = field(default_factory=set)  # the sites that the roster lacks or mistimes
+    doubtful: set = field(default_factory=set)  # (guest, site), where a watch has to be unmatched
     corrections: list = field(default_factory=list)  # a true row for each guest on each outing
 
 
@@ -58,6 +59,22 @@ def diver_depths(rng, course, step, event):
     return depths
 
 
+def tells_another_story(dives, listed):
+    """Says whether a wrong watch's own times fill as many of the listed outings as its dives do.
+
+    Both map a site to a time: the dive's by the watch, and the outing's on the roster.
+    """
+    leeway = timedelta(minutes=30)
+    due = {
+        site: other
+        for site, shown in dives.items()
+        for other, planned in listed.items()
+        if abs(shown - planned) <= leeway
+    }
+    is_moved = any(site != other for site, other in due.items())
+    return is_moved and len(due) >= len(dives.keys() & listed.keys())
+
+
 def make_trip(rng, folder, pair_count, steps, skip_chance, sloppiness, misreading):
     """With the chance `sloppiness` each, an outing is left off the roster, or is 90 minutes late.
 
@@ -77,6 +94,7 @@ def make_trip(rng, folder, pair_count, steps, skip_chance, sloppiness, misreadin
     day_off = {pair: rng.choice([0, 6, None, None, None]) for pair in pairs}
     rows = {guest: ["time,depth_m,clock"] for guest in guests}
     roster = ["start,site,divers"]
+    listed, watches = {}, {(guest, resets): {} for guest in guests for resets in (0, 1)}
 
     for number, (day, hour) in enumerate(outings):
         site, planned = f"Site{number}", FIRST_DAY + timedelta(days=day, hours=hour)
@@ -84,6 +102,8 @@ def make_trip(rng, folder, pair_count, steps, skip_chance, sloppiness, misreadin
         is_listed, is_late = rng.random() >= sloppiness, rng.random() < sloppiness
         if not is_listed or is_late:
             truth.irregular.add(site)
+        if is_listed:
+            listed[site] = planned
         delay += 5400 * is_late
         for pair in pairs:
             if is_listed:
@@ -111,9 +131,16 @@ def make_trip(rng, folder, pair_count, steps, skip_chance, sloppiness, misreadin
                 own_event = event if guest == pair[1] else None
                 depths = diver_depths(rng, team_course, step[guest], own_event)
                 truth.dives[guest, site] = max(depths)
+                shown = start + timedelta(seconds=offset[guest])
+                watches[guest, int(reset[guest] <= number)][site] = shown
                 for at, depth in enumerate(depths):
                     shown = start + timedelta(seconds=offset[guest] + at * step[guest])
                     rows[guest].append(f"{shown},{depth},")
+
+    for (guest, resets), dives in watches.items():
+        has_boat_time = misreading is not None and resets == int(reset[guest] < len(outings))
+        if not has_boat_time and tells_another_story(dives, listed):
+            truth.doubtful |= {(guest, site) for site in dives}
 
     if misreading is not None:
         evening = FIRST_DAY + timedelta(days=7)
@@ -142,6 +169,7 @@ def check(truth, report):
 
     wrong = [key for key, deepest in matched.items() if truth.dives.get(key) != deepest]
     assert not wrong, f"these dives are on the wrong outings: {wrong}"
+    assert not truth.doubtful & matched.keys(), "a watch was matched against its own times"
     assert len(matched) + unmatched == len(truth.dives), "a dive was lost, or listed twice"
 
     ascents, drifts = review.split("\n\n")[:2]
@@ -185,6 +213,7 @@ def try_trip(seed, pair_count, steps, skip_chance, sloppiness=0, misreading=None
             rng, folder, pair_count, steps, skip_chance, sloppiness, misreading
         )
         if corrected:
+            truth.doubtful.clear()
             rows = [row for row in truth.corrections if rng.random() < corrected]
             rng.shuffle(rows)
             files += ["--corrections", os.path.join(folder, "fixes.csv")]
@@ -195,9 +224,9 @@ def try_trip(seed, pair_count, steps, skip_chance, sloppiness=0, misreading=None
         guest = f"{rng.choice('AB')}{rng.randrange(pair_count)}"
         check_page(guest, subprocess.check_output([*command, "--guest", guest], text=True), report)
     count = check(truth, report)
-    regular = sum(site not in truth.irregular for _, site in truth.dives)
+    regular = sum(site not in truth.irregular for _, site in truth.dives.keys() - truth.doubtful)
     print(f"{count} of {regular} dives matched")
-    return count / regular
+    return count / regular if regular else 0
 
 
 if __name__ == "__main__":
