@@ -1366,3 +1366,155 @@ test "wrong watches are still matched, if their own times tell no other story" w
     }
   })
 }
+
+test "last week's dives aren't logged as this trip's, though they fill more outings"
+    with scenarios {
+  with_tool(() => {
+    write_usual_roster("Ann + Bo", 4)
+    write_recording("Ann", [
+      ("2026-12-28 08:00", flat(35)),
+      ("2026-12-28 12:00", flat(35)),
+      ("2026-12-29 08:00", flat(35)),
+      ("2026-12-29 12:00", flat(35)),
+      ("2027-01-04 08:00", flat(18)),
+      ("2027-01-05 08:00", flat(14)),
+      ("2027-01-05 12:00", flat(21)),
+    ])
+    write_recording("Bo", [
+      ("2026-12-28 09:00", flat(35)),
+      ("2026-12-28 13:00", flat(35)),
+      ("2026-12-29 09:00", flat(35)),
+      ("2026-12-29 13:00", flat(35)),
+      ("2027-01-04 09:00", flat(18)),
+      ("2027-01-05 09:00", flat(14)),
+      ("2027-01-05 13:00", flat(21)),
+    ])
+    expect run_command("roster.csv Ann.csv Bo.csv") == CommandResult {
+      stdout: """
+        LOGBOOKS
+
+        Ann: 0 dives, 0 min, and 7 unmatched
+          Date        In  Site   With  Time  Max  Average  Break  Notes
+          2027-01-04  -   Reef                                    no dive matched
+          2027-01-04  -   Wall                                    no dive matched
+          2027-01-05  -   Wreck                                   no dive matched
+          2027-01-05  -   Bay                                     no dive matched
+          Unmatched dives from Ann, by the watch's own clock:
+          Date        In       Time     Max  Average         Break  Notes
+          2026-12-28  08:00  45 min  35.0 m   30.2 m             ?
+          2026-12-28  12:00  45 min  35.0 m   30.2 m    3 h 15 min
+          2026-12-29  08:00  45 min  35.0 m   30.2 m   19 h 15 min
+          2026-12-29  12:00  45 min  35.0 m   30.2 m    3 h 15 min
+          2027-01-04  08:00  45 min  18.0 m   15.9 m  139 h 15 min
+          2027-01-05  08:00  45 min  14.0 m   12.5 m   23 h 15 min
+          2027-01-05  12:00  45 min  21.0 m   18.4 m    3 h 15 min
+
+        Bo: 0 dives, 0 min, and 7 unmatched
+          Date        In  Site   With  Time  Max  Average  Break  Notes
+          2027-01-04  -   Reef                                    no dive matched
+          2027-01-04  -   Wall                                    no dive matched
+          2027-01-05  -   Wreck                                   no dive matched
+          2027-01-05  -   Bay                                     no dive matched
+          Unmatched dives from Bo, by the watch's own clock:
+          Date        In       Time     Max  Average         Break  Notes
+          2026-12-28  09:00  45 min  35.0 m   30.2 m             ?
+          2026-12-28  13:00  45 min  35.0 m   30.2 m    3 h 15 min
+          2026-12-29  09:00  45 min  35.0 m   30.2 m   19 h 15 min
+          2026-12-29  13:00  45 min  35.0 m   30.2 m    3 h 15 min
+          2027-01-04  09:00  45 min  18.0 m   15.9 m  139 h 15 min
+          2027-01-05  09:00  45 min  14.0 m   12.5 m   23 h 15 min
+          2027-01-05  13:00  45 min  21.0 m   18.4 m    3 h 15 min
+
+        FOR THE GUIDES
+
+        Ascents faster than 10.0 m/min
+          none
+
+        Partners over 5.0 m apart for 2 min or more
+          none
+
+        Not compared with their partners
+          every outing    Ann  no dive matched
+          every outing    Bo   no dive matched
+
+        Watches, against the boat's clock
+          Ann  not matched: it may hold dives from another trip
+          Bo   not matched: it may hold dives from another trip
+          To settle one, name a dive's outing with --corrections, or write a boat time in its recording.
+
+        """,
+    }
+  })
+}
+
+test "the day before's dives aren't logged as this trip's, though they fill more outings"
+    with scenarios {
+  with_tool(() => {
+    write_usual_roster("Ann + Bo", 4)
+    write_recording("Ann", [
+      ("2027-01-03 08:00", flat(35)),
+      ("2027-01-03 12:00", flat(35)),
+      ("2027-01-04 08:00", flat(18)),
+      ("2027-01-04 12:00", flat(25)),
+      ("2027-01-05 08:00", flat(14)),
+    ])
+    write_recording("Bo", [
+      ("2027-01-03 08:00", flat(35)),
+      ("2027-01-03 12:00", flat(35)),
+      ("2027-01-04 08:00", flat(18)),
+      ("2027-01-04 12:00", flat(25)),
+      ("2027-01-05 08:00", flat(14)),
+    ])
+    expect run_command("roster.csv Ann.csv Bo.csv") == CommandResult {
+      stdout: """
+        LOGBOOKS
+
+        Ann: 0 dives, 0 min, and 5 unmatched
+          Date        In  Site   With  Time  Max  Average  Break  Notes
+          2027-01-04  -   Reef                                    no dive matched
+          2027-01-04  -   Wall                                    no dive matched
+          2027-01-05  -   Wreck                                   no dive matched
+          2027-01-05  -   Bay                                     no dive matched
+          Unmatched dives from Ann, by the watch's own clock:
+          Date        In       Time     Max  Average        Break  Notes
+          2027-01-03  08:00  45 min  35.0 m   30.2 m            ?
+          2027-01-03  12:00  45 min  35.0 m   30.2 m   3 h 15 min
+          2027-01-04  08:00  45 min  18.0 m   15.9 m  19 h 15 min
+          2027-01-04  12:00  45 min  25.0 m   21.8 m   3 h 15 min
+          2027-01-05  08:00  45 min  14.0 m   12.5 m  19 h 15 min
+
+        Bo: 0 dives, 0 min, and 5 unmatched
+          Date        In  Site   With  Time  Max  Average  Break  Notes
+          2027-01-04  -   Reef                                    no dive matched
+          2027-01-04  -   Wall                                    no dive matched
+          2027-01-05  -   Wreck                                   no dive matched
+          2027-01-05  -   Bay                                     no dive matched
+          Unmatched dives from Bo, by the watch's own clock:
+          Date        In       Time     Max  Average        Break  Notes
+          2027-01-03  08:00  45 min  35.0 m   30.2 m            ?
+          2027-01-03  12:00  45 min  35.0 m   30.2 m   3 h 15 min
+          2027-01-04  08:00  45 min  18.0 m   15.9 m  19 h 15 min
+          2027-01-04  12:00  45 min  25.0 m   21.8 m   3 h 15 min
+          2027-01-05  08:00  45 min  14.0 m   12.5 m  19 h 15 min
+
+        FOR THE GUIDES
+
+        Ascents faster than 10.0 m/min
+          none
+
+        Partners over 5.0 m apart for 2 min or more
+          none
+
+        Not compared with their partners
+          every outing    Ann  no dive matched
+          every outing    Bo   no dive matched
+
+        Watches, against the boat's clock
+          Ann  not matched: it may hold dives from another trip
+          Bo   not matched: it may hold dives from another trip
+          To settle one, name a dive's outing with --corrections, or write a boat time in its recording.
+
+        """,
+    }
+  })
+}
