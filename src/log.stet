@@ -55,6 +55,29 @@ pub spec fn BoatLog.shifts_no_dive(self, at: Int) -> Bool {
     }
 }
 
+// The time is on the roster's first day, its last or one in between.
+spec fn is_during_trip(trip: Trip, time: Int) -> Bool {
+  date = time.floor_div(86_400)
+  trip.roster.outings.first() is some(first)
+    and trip.roster.outings.last() is some(last)
+    and first.start.floor_div(86_400) <= date <= last.start.floor_div(86_400)
+}
+
+// A dive that its watch dates during the trip is on an outing, or is still dated during the trip.
+// Here too, only the operator's word can say otherwise.
+pub spec fn BoatLog.evicts_no_dive(self, at: Int) -> Bool {
+  series = @trip.series.get(at) else return false
+  :matched(chosen) = @outcomes[at] else return true
+  offset = @offsets[at] else return false
+  series.checked_offset is not none
+    or series.named.size > 0
+    or every position, dive in series.dives {
+      if is_during_trip(@trip, dive.start()) and not is_during_trip(@trip, dive.start() - offset) {
+        any pair in chosen.pairs { pair.dive == position }
+      }
+    }
+}
+
 // Others' matches may rest on one that vetting stops, so the trip is then matched again without it.
 // That comes to an end, since a series that was stopped, or unmatched at first, isn't tried again.
 pub fn BoatLog.new(take trip: Trip, leeway: Seconds) -> BoatLog {
@@ -62,6 +85,7 @@ pub fn BoatLog.new(take trip: Trip, leeway: Seconds) -> BoatLog {
   claim matching.are_sound(result.trip, leeway, result.outcomes)
   claim matching.are_in_order(result.trip, result.outcomes)
   claim every at in 0..result.trip.series.size { result.shifts_no_dive(at) }
+  claim every at in 0..result.trip.series.size { result.evicts_no_dive(at) }
 
   none_barred: List<Doubt?> = List.filled(trip.series.size, none)
   var made = draft(trip, leeway, none_barred)

@@ -3,7 +3,9 @@ import ./fixtures { Plunge, record, stretch_with, trip_with_outings }
 import ./units { day, hour, minute }
 
 // Outings at 08:00 and 12:00 every day.
-fn start_of(outing: Int) -> Time { outing / 2 * day + [8, 12][outing.floor_mod(2)] * hour }
+fn start_of(outing: Int) -> Time {
+  outing.floor_div(2) * day + [8, 12][outing.floor_mod(2)] * hour
+}
 
 fn trip_of_days(days: Size) -> Trip {
   trip_with_outings(List.filled_by(days * 2, at => start_of(at)))
@@ -45,6 +47,31 @@ test "whatever a guest skips and however deep they go, a right watch's dives are
     record(edit trip, "Cy", [stretch_with(dives_at([1, 2, 3, 4]))])
     record(edit trip, "Ann", [stretch_with(dives_at([1, none, none, 4]))])
     record(edit trip, device, [stretch_with(dives_at(levels))])
+    expect is_true_to_watches(BoatLog(trip, 30 * minute))
+  }
+}
+
+// With no dive on the last day, nothing would be left over to show the shift.
+test "whatever came before the trip, partners who dived on its last day get no earlier dives" {
+  days_before = each(1, 2, 7, 14)
+  has_witness = each(false, true)
+  for pattern in 4..16 {
+    levels = [1, 2, 3, 4].map(level => if (pattern >> (level - 1)) % 2 == 1 {
+      Level.of(level)
+    } else {
+      none
+    })
+
+    earlier = dives_at([4, 3, 2, 1], -2 * days_before).filter(plunge => plunge.start < 0)
+    var trip = trip_of_days(2)
+    for name in ["Ann", "Bo"] {
+      record(edit trip, name, [stretch_with(earlier + dives_at(levels))])
+    }
+
+    if has_witness {
+      record(edit trip, "Cy", [stretch_with(dives_at([1, 2, 3, 4]))])
+    }
+
     expect is_true_to_watches(BoatLog(trip, 30 * minute))
   }
 }
