@@ -19,7 +19,8 @@
 
 ## Other rules
 - If two offsets fit a guest's dives equally well, and profiles don't settle it, the dives stay unmatched. That a watch looks right can't settle a match, but it can stop one.
-- A match is stopped if the watch's own times, as they stand, put a matched dive on another outing, and either fill at least as many outings or have every dive within an outing's leeway. Its row says what it "could be", by those two readings.
+- A match is stopped as "it may hold dives from another trip" if it leaves a dive off the roster and dated outside the roster's days, which the watch dates within them. A dive's date is that of its start, and the trip's days run from the first outing's to the last's, whoever was on them.
+- Otherwise, it's stopped if the watch's own times, as they stand, put a matched dive on another outing, and either fill at least as many outings or have every dive within an outing's leeway. Its row says what it "could be", by those two readings.
 - Matches are stopped for each watch between resets, and never if it has a boat time or a named dive. The others are then matched as if it had no dives. One that was unmatched before any was stopped stays so, and keeps its reason.
 - The roster is trusted, and a wrong date or a reset needs no boat time. Each computer is one guest's for the whole trip.
 - A diver is under water below 1 m. A dip that's shallower than 3 m and shorter than 3 minutes isn't a dive. A dive ends at its shallowest sample within 30 seconds of the last one under water, or else at the next, if that comes within 5 minutes.

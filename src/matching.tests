@@ -31,6 +31,7 @@ fn outcomes(trip: Trip) -> List<Text> {
       :unmatched(:foreign) => "foreign"
       :unmatched(:too_early) => "too early"
       :unmatched(:adrift) => "adrift"
+      :unmatched(:stopped(:other_trip)) => "other trip"
       :unmatched(:stopped(:own_times(_))) => "own times"
     })
   }
@@ -553,4 +554,39 @@ test "a false start doesn't push a right watch's dive onto the next outing, whic
   plunges = [Plunge { start: 8 * hour, minutes: 4 }, Plunge { start: 8 * hour + 25 * minute }]
   record(edit trip, "Ann", [stretch_with(plunges)])
   expect outcomes(trip) == ["own times"]
+}
+
+// All of last week's outings, and all but one of this week's.
+fn two_weeks() -> List<Plunge> {
+  last_week = dives_on([0, 1, 2, 3, 4, 5])
+    .map(plunge => Plunge { start: plunge.start - 7 * day, depth: 3500 })
+  last_week + shaped_dives_on([0, 2, 3, 4, 5])
+}
+
+test "watches that hold another trip don't take the match from guests who have only this one" {
+  var trip = trip_of_days(2)
+  for name in ["Ann", "Bo"] { record(edit trip, name, [stretch_with(two_weeks())]) }
+  record(edit trip, "Cy", [stretch_with(shaped_dives_on([0, 1, 2, 3, 4, 5]))])
+  expect outcomes(trip) == ["other trip", "other trip", "0 1 2 3 4 5"]
+}
+
+test "a boat time or a named dive can put a dive from the trip's days outside them" {
+  var trip = trip_of_days(2)
+  record(edit trip, "Ann", [checked_stretch_with(two_weeks(), 0)])
+  record(edit trip, "Bo", [stretch_with(two_weeks())])
+  trip.series[1].name_dive(0, 0)
+  expect outcomes(trip)[1] == "0 1 2 3 4 5 - - - - -"
+
+  var checked = stretch_with(two_weeks())
+  checked.checked_offset = -7 * day
+  record(edit trip, "Cy", [checked])
+  expect outcomes(trip)[2] == "0 1 2 3 4 5 - - - - -"
+}
+
+test "a dive that's off the roster stops a match only if it leaves the trip's days" {
+  (start, expected) =
+    each((23 * hour, "0 1 2 -"), (25 * hour, "other trip"), (27 * hour, "0 1 2 -"))
+  var trip = trip_of_days(1)
+  record(edit trip, "Ann", [stretch_with(dives_on([0, 1, 2]) + [Plunge { start }], -2 * hour)])
+  expect outcomes(trip) == [expected]
 }

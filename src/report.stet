@@ -308,6 +308,7 @@ fn doubt_text(boat_log: BoatLog, series: Series, doubt: Doubt) -> Text {
     :out_of_order => "not matched: it doesn't fit in order with the dives across a reset"
     :foreign => "not matched: both its dates and its profiles seem to be from another trip"
     :too_early => "not matched: by its dates, it may be from an earlier trip"
+    :stopped(:other_trip) => "not matched: it may hold dives from another trip"
     :adrift => "not matched: taken together, the boat's dives don't clearly fit the roster"
   }
 }

@@ -1,7 +1,7 @@
 // The boat's roster: when and where each outing was, and who was to dive with whom.
 import unicode
 import ./sheet { Sheet }
-import ./units { Time }
+import ./units { Time, day }
 
 // A position in the roster's guests.
 pub type Guest = Size
@@ -66,6 +66,13 @@ pub fn Roster.find_owner(self, device: Str) -> Guest? {
   if @find_guest(device) is some(guest) { return guest }
   (name, label) = device.cut_last('(')
   if (try label).ends_with(")") { @find_guest(name) } else { none }
+}
+
+// Says whether the time is on the first outing's day, the last's or one in between.
+pub fn Roster.spans(self, time: Time) -> Bool {
+  first = @outings.first() else return false
+  last = @outings[@outings.size - 1]
+  first.start.floor_div(day) <= time.floor_div(day) <= last.start.floor_div(day)
 }
 
 pub fn Outing.has(self, guest: Guest) -> Bool { @teams.any(team => team.has(guest)) }

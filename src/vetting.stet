@@ -6,27 +6,48 @@ import ./matching
 import ./schedule { Schedule, due_is_in_window, is_due }
 
 pub type Objection =
+  | other_trip                  // The match pushes a dive from the trip's days out of them.
   | own_times(List<Alignment>)  // The watch's own times tell another story. This has both.
 
 // Lists the matched series that have to be stopped.
 pub fn objections(boat_log: BoatLog) -> List<(Size, Objection)> {
   proved require matching.are_sound(boat_log.trip, boat_log.leeway, boat_log.outcomes)
   claim if result.is_empty() {
-    every at in 0..boat_log.trip.series.size { boat_log.shifts_no_dive(at) }
+    every at in 0..boat_log.trip.series.size {
+      boat_log.evicts_no_dive(at) and boat_log.shifts_no_dive(at)
+    }
   }
 
   var found = List<(Size, Objection)>()
   for at, series in boat_log.trip.series {
-    invariant found.size > 0 or every done in 0..at { boat_log.shifts_no_dive(done) }
+    invariant found.size > 0 or every done in 0..at {
+      boat_log.evicts_no_dive(done) and boat_log.shifts_no_dive(done)
+    }
 
     :matched(chosen) = boat_log.outcomes[at] else continue
     if series.is_vouched_for() { continue }
-    if rival_by_own_times(boat_log, at, chosen) is some(rival) {
+    if evicts_a_dive(boat_log, at, chosen) {
+      found.push((at, :other_trip))
+    } else if rival_by_own_times(boat_log, at, chosen) is some(rival) {
       found.push((at, :own_times([rival, chosen])))
     }
   }
 
   found
+}
+
+// Says whether a dive that the watch dates during the trip is left off the roster, on another date.
+fn evicts_a_dive(boat_log: BoatLog, at: Size, chosen: Alignment) -> Bool {
+  claim if not result and boat_log.outcomes[at] == :matched(chosen) { boat_log.evicts_no_dive(at) }
+
+  offset = boat_log.offsets[at] else panic("a matched series has an offset")
+  roster = boat_log.trip.roster
+  for position, dive in boat_log.trip.series[at].dives {
+    if chosen.outing_of(position) is not none { continue }
+    if roster.spans(dive.start()) and not roster.spans(dive.start() - offset) { return true }
+  }
+
+  false
 }
 
 // Returns the alignment that the watch's times give as they stand, if it puts a matched dive on
