@@ -1518,3 +1518,50 @@ test "the day before's dives aren't logged as this trip's, though they fill more
     }
   })
 }
+
+test "a partner who comes up early from level dives isn't said to have gone down late"
+    with scenarios {
+  with_tool(() => {
+    write_usual_roster("Ann + Bo", 2)
+    write_recording("Ann", [
+      ("2027-01-04 08:00", flat(18, minutes: 55)),
+      ("2027-01-04 12:00", flat(25, minutes: 55)),
+    ])
+    write_recording("Bo", [
+      ("2027-01-04 07:00", flat(18, minutes: 35)),
+      ("2027-01-04 11:00", flat(25, minutes: 30)),
+    ])
+    expect run_command("roster.csv Ann.csv Bo.csv") == CommandResult {
+      stdout: """
+        LOGBOOKS
+
+        Ann: 2 dives, 1 h 50 min
+          Date        In     Site  With    Time     Max  Average       Break  Notes
+          2027-01-04  08:00  Reef  Bo    55 min  18.0 m   16.2 m           -
+          2027-01-04  12:00  Wall  Bo    55 min  25.0 m   22.4 m  3 h 05 min
+
+        Bo: 2 dives, 1 h 05 min
+          Date        In     Site  With    Time     Max  Average       Break  Notes
+          2027-01-04  08:00  Reef  Ann   35 min  18.0 m   15.2 m           -
+          2027-01-04  12:00  Wall  Ann   30 min  25.0 m   20.2 m  3 h 25 min
+
+        FOR THE GUIDES
+
+        Ascents faster than 10.0 m/min
+          none
+
+        Partners over 5.0 m apart for 2 min or more
+          2027-01-04 08:28  Reef  Ann and Bo  22 min 27 s, at worst Ann at 18.0 m and Bo at the surface
+          2027-01-04 12:23  Wall  Ann and Bo  27 min 59 s, at worst Ann at 25.0 m and Bo at the surface
+
+        Not compared with their partners
+          none
+
+        Watches, against the boat's clock
+          Ann  on time
+          Bo   1 h behind
+
+        """,
+    }
+  })
+}
