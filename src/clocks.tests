@@ -157,3 +157,82 @@ test "a dive that partners shared in full outweighs one that they didn't" {
   record(edit trip, "Bo", [stretch_with([alone] + dives_at([(9, 0)]), hour)])
   expect BoatLog(trip, 30 * minute).offsets == [0, hour]
 }
+
+type Bottom = Int where 8 <= it <= 40
+type Slope = Int where 0 <= it <= 4
+type Steady = Int where -2 <= it <= 2
+type Early = Int where 3 <= it <= 30
+data Habit { is_slow: Bool, has_deep_stop: Bool, has_safety_stop: Bool }
+
+// The samples of a dive that leaves the bottom after some minutes. The bottom rises by `slope`
+// meters in 40 minutes.
+fn bottom_dive(
+  start: Int,
+  meters: Int,
+  slope: Int,
+  minutes: Int,
+  habit: Habit,
+) -> List<(Int, Int)> {
+  left_at = 100 * meters - 100 * slope * (minutes - 2) / 40
+  var corners: List<(Int, Int)> = [
+    (0, 150),
+    (2 * minute, 100 * meters),
+    (minutes * minute, left_at),
+  ]
+  var stops = List<(Int, Seconds)>()
+  if habit.has_deep_stop and left_at > 1800 { stops.push((left_at / 2, 2 * minute)) }
+  if habit.has_safety_stop and left_at > 500 { stops.push((500, 3 * minute)) }
+  rate = if habit.is_slow { 300 } else { 900 }
+  for (depth, length) in stops + [(0, 10)] {
+    (time, from) = corners[corners.size - 1]
+    arrives = time + (from - depth) * minute / rate + 1
+    corners.extend([(arrives, depth), (arrives + length, depth)])
+  }
+
+  course = dive_of(corners)
+  List.filled_by(course.end() / 10 + 2, at => (start + at * 10, course.depth_at(at * 10)))
+}
+
+const by_the_book = Habit { is_slow: false, has_deep_stop: false, has_safety_stop: true }
+
+test "partners who go down together are lined up by that, whenever and however one comes up" (
+  dives: [(Bottom, Slope, Steady, Early, Habit); 2],
+  lead: i16,
+) {
+  var trip = trip_with_outings([8 * hour, 11 * hour])
+  var ann = List<(Int, Int)>(), bo = List<(Int, Int)>()
+  for at, (meters, slope, steady, early, habit) in dives {
+    start = trip.roster.outings[at].start
+    ann.append(bottom_dive(start, meters, slope, 40, habit))
+    bo.append(bottom_dive(start + lead, meters + steady, slope, 39 - early, habit))
+  }
+
+  record(edit trip, "Ann", [stretch_of(ann)])
+  record(edit trip, "Bo", [stretch_of(bo)])
+  expect BoatLog(trip, 30 * minute).offsets == [0, Int(lead)]
+}
+
+// Ann stays down for 40 minutes on two level dives. Both watches are right, and both have a boat
+// time. Bo's is out by `error`.
+fn checked_offsets(late: Int, minutes: Int, error: Seconds) -> List<Seconds?> {
+  starts: List<Int> = [8 * hour, 11 * hour]
+  var trip = trip_with_outings(starts)
+  for (name, delay, length, offset) in [("Ann", 0, 40, 0), ("Bo", late, minutes, error)] {
+    var stretch = stretch_of(
+      starts.flat_map(start => bottom_dive(start + delay * minute, 20, 0, length, by_the_book))
+    )
+    stretch.checked_offset = offset
+    record(edit trip, name, [stretch])
+  }
+
+  BoatLog(trip, 30 * minute).offsets
+}
+
+test "boat times tell a late start from an early end, and are fine-tuned by either" {
+  (missed, error) = (each(3, 4, 5, 20), each(0, 50))
+  expect checked_offsets(each(0, missed), 40 - missed, error) == [0, 0]
+}
+
+test "boat times show that a partner who came up early also went down late" {
+  expect checked_offsets(each(3, 4, 10), 20, 0) == [0, 0]
+}
