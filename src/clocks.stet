@@ -5,6 +5,7 @@
 // that's wrong from a diver who went down late, so they may only fine-tune a watch that was
 // checked.
 import ./alignment { Alignment }
+import ./dives { Dive }
 import ./recording { reading_error }
 import ./shape
 import ./trip { Series, Trip }
@@ -167,19 +168,39 @@ fn links_of(trip: Trip, matches: [Alignment?], at: Size) -> List<Link> {
       if series.device == own.device or not companions.has(series.guest) { continue }
       theirs = (matches[other] else continue).dive_on(pair.outing) else continue
       (dive, their_dive) = (own.dives[pair.dive], series.dives[theirs])
-      are_checked = own.checked_offset is not none and series.checked_offset is not none
-      if are_checked and not shape.share_an_end(dive, their_dive) { continue }
+      written = written_lead(own, series)
+      if written is not none and not shape.share_an_end(dive, their_dive) { continue }
 
       links.push(Link {
         other,
         outing: pair.outing,
-        ahead: shape.clock_lead(dive, their_dive),
-        is_whole_dive: (dive.length() - their_dive.length()).abs() <= length_error,
+        ahead: lead_by_dive(dive, their_dive, written),
+        is_whole_dive: is_shared_in_full(dive, their_dive),
       })
     }
   }
 
   links
+}
+
+// How far one watch is ahead of another by their boat times, if both have one.
+fn written_lead(own: Series, other: Series) -> Seconds? {
+  (try own.checked_offset) - (try other.checked_offset)
+}
+
+fn is_shared_in_full(dive: Dive, other: Dive) -> Bool {
+  (dive.length() - other.length()).abs() <= length_error
+}
+
+// On a level dive, coming up early looks just like going down late. It's taken to be the first,
+// unless boat times say otherwise.
+fn lead_by_dive(dive: Dive, other: Dive, written: Seconds?) -> Seconds {
+  overall = shape.clock_lead(dive, other)
+  if is_shared_in_full(dive, other) { return overall }
+  together = shape.lead_by_descent(dive, other) else return overall
+  expected = written else return together
+  error = (together - expected).abs()
+  if error <= min(rounding_error, (overall - expected).abs()) { together } else { overall }
 }
 
 // Given how far some watches are ahead of one clock, adds the series that links lead to from them.

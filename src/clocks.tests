@@ -180,8 +180,8 @@ fn bottom_dive(
     (minutes * minute, left_at),
   ]
   var stops = List<(Int, Seconds)>()
-  if habit.has_deep_stop and left_at > 1800 { stops.push((left_at / 2, 2 * minute)) }
-  if habit.has_safety_stop and left_at > 500 { stops.push((500, 3 * minute)) }
+  if habit.has_deep_stop { stops.push((left_at * 2 / 3, 2 * minute)) }
+  if habit.has_safety_stop { stops.push((min(500, left_at / 2), 3 * minute)) }
   rate = if habit.is_slow { 300 } else { 900 }
   for (depth, length) in stops + [(0, 10)] {
     (time, from) = corners[corners.size - 1]
@@ -189,8 +189,7 @@ fn bottom_dive(
     corners.extend([(arrives, depth), (arrives + length, depth)])
   }
 
-  course = dive_of(corners)
-  List.filled_by(course.end() / 10 + 2, at => (start + at * 10, course.depth_at(at * 10)))
+  fixtures.samples_along(corners, 10).map(((time, depth)) => (start + time, depth))
 }
 
 const by_the_book = Habit { is_slow: false, has_deep_stop: false, has_safety_stop: true }
@@ -209,6 +208,9 @@ test "partners who go down together are lined up by that, whenever and however o
 
   record(edit trip, "Ann", [stretch_of(ann)])
   record(edit trip, "Bo", [stretch_of(bo)])
+
+  // Profiles this different may leave the outings in doubt. A named dive doesn't set a clock.
+  for edit series in trip.series { series.name_dive(0, 0) }
   expect BoatLog(trip, 30 * minute).offsets == [0, Int(lead)]
 }
 

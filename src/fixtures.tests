@@ -21,6 +21,20 @@ pub fn dive_of(points: [(Time, Int)]) -> Dive {
   dive
 }
 
+// A sample every `step` seconds, on the straight lines between these corners.
+pub fn samples_along(corners: [(Time, Int)], step: Int) -> List<(Time, Int)> {
+  var points = List<(Time, Int)>(), time = corners[0].0
+  for at in 1..corners.size {
+    ((start, from), (end, to)) = (corners[at - 1], corners[at])
+    while time <= end {
+      points.push((time, from + (to - from) * (time - start) / (end - start)))
+      time += step
+    }
+  }
+
+  points
+}
+
 // A dive that stays at one depth for this many minutes.
 pub data Plunge { start: Time, depth: Int = 1800, minutes: Int = 45 }
 

@@ -15,6 +15,18 @@ const descent_length = 3 * minute
 // One partner may keep this far below the other all through a dive.
 const most_steady = 300
 
+// On average, a part of a dive surely fits another if they're this close, and can't if they're
+// further apart than this.
+const close_fit = 50
+const loose_fit = 150
+
+// No safety stop is deeper than this.
+const deepest_stop = 700
+
+// A diver is on a level, and not on the way up, if they've risen no more than this in this long.
+const level_rise = 200
+const level_length = 4 * minute
+
 // A dive's depth at even steps from its start.
 pub type Shape { depths: List<Centimeters> }
 
@@ -48,7 +60,8 @@ pub fn clock_lead(first: Dive, second: Dive) -> Seconds {
   // is then its own, and is left out. A mere bounce would look like the end of any dive.
   spare = second.length() - first.length()
   is_late = first.length() > descent_length
-    and 2 * unlikeness(first, second, spare) < unlikeness(first, second, 0)
+    and 2 * unlikeness(first, second, spare, 0, first.length())
+      < unlikeness(first, second, 0, 0, first.length())
   (delay, from) = if is_late {
     (spare, min(descent_length, first.length() / 2))
   } else if first.starts_at_depth() {
@@ -64,6 +77,44 @@ pub fn clock_lead(first: Dive, second: Dive) -> Seconds {
     second.length() + most_lag
   }
 
+  fine_lead(first, second, delay, from, until)
+}
+
+// Returns the lead that has two divers going down together, if the shorter dive has its way down
+// and fits the start of the longer until its last ascent. That ascent is left out, since a diver
+// who leaves early comes up just as the other will.
+pub fn lead_by_descent(first: Dive, second: Dive) -> Seconds? {
+  if first.length() > second.length() { return -(try lead_by_descent(second, first)) }
+  if first.starts_at_depth() { return none }
+
+  // A level dive fits both ends of the longer, but a loose fit has to hold against the other end.
+  until = time_until_last_ascent(first)
+  from = min(descent_length, until / 2)
+  count = (until - from) / step_seconds + 1
+  at_start = unlikeness(first, second, 0, from, until)
+  at_end = unlikeness(first, second, second.length() - first.length(), from, until)
+  fits = at_start <= close_fit * count or (at_start <= loose_fit * count and at_start <= 2 * at_end)
+  if fits { fine_lead(first, second, 0, -most_lag, until - step_seconds) } else { none }
+}
+
+// Returns how long after its start a dive leaves its last level. A stop on the way up is no level.
+fn time_until_last_ascent(dive: Dive) -> Seconds {
+  depths = Shape(dive).depths
+  deepest = depths.max() else panic("a shape has a depth")
+  shallowest_level = min(deepest_stop, deepest - 100)
+  for at, depth in reverse depths {
+    recent = depths[..=at].last_items(level_length / step_seconds + 1)
+    if depth > shallowest_level and recent.all(before => before - depth <= level_rise) {
+      return at * step_seconds
+    }
+  }
+
+  panic("a dive's deepest point is on a level")
+}
+
+// Given that the first dive began about `delay` after the second, lines up the part of it between
+// two times from its start.
+fn fine_lead(first: Dive, second: Dive, delay: Seconds, from: Seconds, until: Seconds) -> Seconds {
   reach = most_lag / fine_step_seconds
   count = if until > from { (until - from) / fine_step_seconds } else { 0 }
   fixed = depth_changes(first, from, count)
@@ -79,11 +130,17 @@ pub fn clock_lead(first: Dive, second: Dive) -> Seconds {
   first.start() - second.start() - delay - (best - reach) * fine_step_seconds
 }
 
-// Adds up how far a dive is from the part of a longer one that begins after `delay`, apart from a
+// Adds up how far a part of a dive is from a longer one that began `delay` earlier, apart from a
 // small, steady difference in depth.
-fn unlikeness(shorter: Dive, longer: Dive, delay: Seconds) -> Centimeters {
-  differences = List.filled_by(shorter.length() / step_seconds + 1, at => {
-    time = at * step_seconds
+fn unlikeness(
+  shorter: Dive,
+  longer: Dive,
+  delay: Seconds,
+  from: Seconds,
+  until: Seconds,
+) -> Centimeters {
+  differences = List.filled_by((until - from) / step_seconds + 1, at => {
+    time = from + at * step_seconds
     shorter.depth_at(shorter.start() + time) - longer.depth_at(longer.start() + delay + time)
   })
 
