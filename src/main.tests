@@ -1565,3 +1565,61 @@ test "a partner who comes up early from level dives isn't said to have gone down
     }
   })
 }
+
+const deep_part =
+  "2 8.6 15.2 21.8 28.4 35*16 32.9 30.8 28.7 26.6 24.5 22.4 20.3 18.2 16.1 14*2 13.9*2"
+
+const shallow_part = """
+  13.8*3 13.7*2 13.6*3 13.5*2 13.4*3 13.3*2 13.2*3 13.1*2 13*3 12.9*2 12.8*3 12.7*2 12.6*3 12.5*2
+  12.4*3 12.3*2 12.2*3 12.1*2 12*2 11.3 10.6 9.9 9.2 8.5 7.8 7.1 6.4 5.7 5*9 2.5 0
+  """
+
+test "a dive that's split between two computers is logged whole" with scenarios {
+  with_tool(() => {
+    write_usual_roster("Ann + Bo", 2)
+    write_recording("Ann", [
+      ("2027-01-04 08:00", flat(18)),
+      ("2027-01-04 12:00", "{deep_part} 13.8*3 13.7*2 13.6*2"),
+    ])
+    write_recording("Ann (backup)", [
+      ("2027-01-04 09:00", flat(18)),
+      ("2027-01-04 13:17", shallow_part),
+    ])
+    write_recording("Bo", [
+      ("2027-01-04 08:00", flat(18)),
+      ("2027-01-04 12:00", "{deep_part} {shallow_part}"),
+    ])
+    expect run_command("roster.csv Ann.csv 'Ann (backup).csv' Bo.csv") == CommandResult {
+      stdout: """
+        LOGBOOKS
+
+        Ann: 2 dives, 1 h 35 min
+          Date        In     Site  With    Time     Max  Average       Break  Notes
+          2027-01-04  08:00  Reef  Bo    45 min  18.0 m   15.9 m           -
+          2027-01-04  12:00  Wall  Bo    50 min  35.0 m   16.4 m  3 h 15 min
+
+        Bo: 2 dives, 1 h 35 min
+          Date        In     Site  With    Time     Max  Average       Break  Notes
+          2027-01-04  08:00  Reef  Ann   45 min  18.0 m   15.9 m           -
+          2027-01-04  12:00  Wall  Ann   50 min  35.0 m   16.4 m  3 h 15 min
+
+        FOR THE GUIDES
+
+        Ascents faster than 10.0 m/min
+          none
+
+        Partners over 5.0 m apart for 2 min or more
+          none
+
+        Not compared with their partners
+          none
+
+        Watches, against the boat's clock
+          Ann           on time
+          Ann (backup)  1 h ahead
+          Bo            on time
+
+        """,
+    }
+  })
+}
