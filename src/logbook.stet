@@ -27,6 +27,12 @@ spec fn stands_for(
     and dive.start() - offset <= logged.dive.end() - logged.offset
 }
 
+spec fn shows_depth_of(logged: DatedDive, dated: DatedDive) -> Bool {
+  logged.dive.start() - logged.offset <= dated.dive.end() - dated.offset
+    and dated.dive.start() - dated.offset <= logged.dive.end() - logged.offset
+    and every sample in dated.dive.samples { sample.depth <= logged.dive.max_depth() + 150 }
+}
+
 pub fn entries(boat_log: BoatLog, guest: Guest) -> List<Entry> {
   // No dive is lost. Those with no offset are left to `undated_series`.
   claim every at, series in boat_log.trip.series {
@@ -36,6 +42,13 @@ pub fn entries(boat_log: BoatLog, guest: Guest) -> List<Entry> {
           entry is :dived(logged, _) and stands_for(boat_log, logged, at, dive, offset)
         }
       }
+    }
+  }
+
+  // No recording is over 1.5 m deeper than a row that's shown for its time.
+  claim every dated in boat_log.dated_dives(guest) {
+    any entry in result {
+      entry is :dived(logged, _) and shows_depth_of(logged, dated)
     }
   }
 

@@ -187,3 +187,36 @@ fn is_partners_row(row: Str, name: Str, boat_log: BoatLog, plans: [Plan; 4]) -> 
 
   false
 }
+
+type Meters = Int where 7 <= it <= 40
+type Minute = Int where 4 <= it <= 30
+
+// Ann's logbook, if her computers have these samples. Her second dive is on all of them.
+fn logbook_from(recordings: [List<(Int, Int)>]) -> List<Text> {
+  var trip = trip_with_outings(starts[..2])
+  for at, points in recordings {
+    var stretch = stretch_of(
+      (points + steep_dive(starts[1], 10)).map(((time, depth)) => (time + at * day, depth))
+    )
+    stretch.checked_offset = at * day
+    record(edit trip, "Ann ({at})", [stretch])
+  }
+
+  logbook_text(BoatLog(trip, 30 * minute), 0).lines().map(row => "{row}")
+}
+
+// Two or three computers take over from each other, or one fills another's pause.
+test "however a dive is split between computers, it's logged as if one had it all" (
+  levels: [Meters; 8],
+  handovers: [Minute; 2],
+) {
+  middle = List.filled_by(8, at => (starts[0] + (2 + 5 * at) * minute, 100 * levels[at]))
+  whole = fixtures.samples_along([(starts[0], 150)] + middle + [(starts[0] + 45 * minute, 0)], 10)
+  (first, second) = (6 * handovers[0], 6 * (handovers[0] + 3 + handovers[1] / 4))
+  parts: List<List<(Int, Int)>> = each(
+    [copy whole[..=first], copy whole[first - 1..]],
+    [copy whole[..=first], copy whole[first - 1..=second], copy whole[second - 1..]],
+    [whole[..=first] + whole[second..], copy whole[first - 1..=second + 1]],
+  )
+  expect logbook_from(parts) == logbook_from([whole])
+}
