@@ -16,6 +16,7 @@
 9. A dive is left out only when the operator says so, and the logbook then counts it.
 10. My page never disagrees with the full report on a time, a depth, an outing or a watch.
 11. My page never shows anyone else's logbook or fast ascents.
+12. My other computer never hides a plainly different dive, or a dive's deepest part.
 
 ## Other rules
 - If two offsets fit a guest's dives equally well, and profiles don't settle it, the dives stay unmatched. That a watch looks right can't settle a match, but it can stop one.
@@ -35,7 +36,9 @@
 - With no boat time, the leeway only limits how far a watch's dives are from each other. So one that's up to twice the leeway later than the rest is still matched.
 - If two of a computer's dives start within an outing's leeway, the longer is matched, unless a correction names one. The other is logged as not on the roster, as is any dive that fits no outing.
 - A dive that isn't on the roster is listed as not compared, if it's within a day of an outing on which its diver had a partner. So are two partners who have no recorded dives at all. Otherwise, an outing on which neither has a dive is taken to be skipped.
-- A dive that two computers recorded is logged once, from the recording that's on an outing, or else the longer. A named dive gives way only to a recording on the same outing, which is named too or is within 1.5 m of its every sample. Two computers' dives that are named for different outings are both logged. Where their fast ascents overlap, the faster is noted, and so is the other if it rises at least 3 m further.
+- A dive that two computers recorded is logged once, from the recording that's on an outing, or else the longer. A named dive gives way only to a recording on the same outing, which is named too or is within 1.5 m of its every sample. Two computers' dives are both logged if they're named for different outings, or if they're over 3 m apart on average while both recorded. Where their fast ascents overlap, the faster is noted, and so is the other if it rises at least 3 m further.
+- If the recording that isn't logged has over 2 minutes that the logged one lacks, or is over 1.5 m deeper, the row covers both. It runs from the earlier start to the later end, with the deeper maximum. The average uses the logged recording wherever that has a depth, and else the other. Breaks, totals and the row's notes follow from the whole. A recording has no depth in a pause, even one that would be taken for a surfacing.
+- A third recording that overlaps only the covered one is part of the same dive too, unless it's on another outing. A named dive that was recorded whole takes no extra time from a recording that runs on into another of its computer's dives.
 - A break is the time since the last recorded dive ended. It's shown as ? if that end wasn't recorded, if this dive starts at depth and isn't the first, or if an unmatched dive may lie in between, or on an outing before the first logged dive.
 - Dives before a reset are never on later outings than dives after it. If the last dive before a reset ends under water, or is no longer than the leeway, the next may be the rest of the same outing. The dives between two resets are only matched if one is named, or if they fill an outing that the computer's others don't.
 - A watch that seems over two weeks wrong may hold an earlier trip. Unless a dive is named, that reading isn't matched if three or more profiles are, on average, unlike every other computer's. If the computer also has dives with the right date, or a later reset, it needs profiles that are like other computers', or a match before an earlier reset.

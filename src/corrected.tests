@@ -314,9 +314,13 @@ test "any rows, in either order, are refused or are all true on the page" (
         row => row.starts_with("{devices[1 - owner]},")
           and row.ends_with(units.time_text(starts[outing]))
       )
+
+    // Her other computer may have the same dive at another time, and the row then covers both.
+    may_be_longer = owner < 2 and computers[1 - owner].turns[turn].delay is not none
+    length = if may_be_longer { " min" } else { "7 min" }
     expect logbook_in(printed, owner).lines().any(line => {
       line.contains("Site{outing}")
-        and line.contains(if is_twice { "7 min" } else { "7 min {10 + 5 * turn}.0 m" })
+        and line.contains(if is_twice { "{length}" } else { "{length} {10 + 5 * turn}.0 m" })
     })
   }
 
@@ -349,9 +353,9 @@ test "true rows are refused only for a doubt, and never if every dive is named" 
   expect printed.starts_with("LOGBOOKS") or printed.contains("still in doubt")
 }
 
-test "a different dive, which a second computer has on the outing, doesn't hide a named one" {
+test "a deeper recording, which a second computer has on the outing, adds only its maximum" {
   var trip = one_day()
   record(edit trip, "Ann", [stretch_with(at_hours([8, 17]))])
   record(edit trip, "Ann (backup)", [stretch_with([Plunge { start: hour, depth: 1640 }])])
-  expect page(trip, ["Ann (backup),@01:00,@08:00"]).contains("Reef Bo, Cy 45 min 16.4 m")
+  expect page(trip, ["Ann (backup),@01:00,@08:00"]).contains("Reef Bo, Cy 45 min 18.0 m 16.2 m")
 }

@@ -3,7 +3,7 @@ import ./recording { Sample, Stretch }
 import ./units { Centimeters, Depth, Seconds, Time, minute }
 
 // Waves move a computer that's at the surface by about this much.
-const surface_depth = 100
+pub const surface_depth = 100
 
 // A dip that's both shallower and shorter than this, such as a look at the mooring, isn't a dive.
 const dip_depth = 300
@@ -25,6 +25,10 @@ pub type Dive {
   claim every later in 0..@samples.size {
     every earlier in 0..later { @samples[earlier].time < @samples[later].time }
   }
+
+// What a recording shows of the time between two samples, from the most to the least. In a pause,
+// the diver either surfaced or was lost at depth.
+pub type Coverage = recorded | surfaced | lost
 
 // The positions of a dive's first and last samples under water.
 data Span { first: Size, last: Size }
@@ -229,6 +233,22 @@ fn find_holes(samples: [Sample], step: Seconds) -> List<(Time, Time)> {
 pub fn Dive.has_hole(self) -> Bool { @holes.size > 0 }
 
 pub fn Dive.has_hole_at(self, time: Time) -> Bool { @holes.any(((from, to)) => from < time < to) }
+
+// The depth at this time, unless it's outside the dive or in a pause.
+pub fn Dive.recorded_depth(self, time: Time) -> Centimeters? {
+  at = @samples.partition_point(sample => sample.time < time)
+  to = try @samples.get(at)
+  if to.time == time { return to.depth }
+  if is_pause(try @samples.get(at - 1), to, @step) { none } else { @depth_at(time) }
+}
+
+// Says what's known of the second that begins at this time, if that's during the dive.
+pub fn Dive.coverage_after(self, time: Time) -> Coverage? {
+  at = @samples.partition_point(sample => sample.time <= time)
+  (from, to) = (try @samples.get(at - 1), try @samples.get(at))
+  if not is_pause(from, to, @step) { return :recorded }
+  if stops_at_depth(from, @step) { :lost } else { :surfaced }
+}
 
 pub fn Dive.start(self) -> Time { @samples[0].time }
 pub fn Dive.end(self) -> Time { @samples[@samples.size - 1].time }

@@ -1,15 +1,18 @@
 // The boat's dive log: the trip's dives, matched to the roster and put on the boat's clock.
 import ./clocks
-import ./dives { Dive }
+import ./dives { Coverage, Dive }
 import ./matching { Doubt, Outcome }
 import ./roster { Guest }
 import ./schedule { is_due }
 import ./trip { Trip }
-import ./units { Seconds, Time }
+import ./units { Centimeters, Seconds, Time }
 import ./vetting
 
 // Recordings that ever differ by more centimeters than this may be of different dives.
-const same_dive = 150
+pub const same_dive = 150
+
+// Recordings that are further apart than this on average are plainly of different dives.
+const different_dives = 300
 
 // There's an outcome and an offset for each of the trip's series. An unmatched one has no offset.
 pub type BoatLog {
@@ -196,8 +199,15 @@ pub fn BoatLog.undated_series(self, guest: Guest) -> List<Size> {
   found
 }
 
+pub spec fn BoatLog.was_named(self, dated: DatedDive) -> Bool {
+  @trip.series.get(dated.series) is some(series)
+    and any pair in series.named { dated.outing == pair.outing }
+}
+
 // Says whether the operator gave this dive its outing. A series has just one dive on each.
 pub fn BoatLog.is_named(self, dated: DatedDive) -> Bool {
+  claim result == @was_named(dated)
+
   @trip.series[dated.series].named.any(pair => dated.outing == pair.outing)
 }
 
@@ -214,14 +224,37 @@ pub spec fn BoatLog.are_two_devices(self, first: Int, second: Int) -> Bool {
 pub fn DatedDive.start(self) -> Time { @dive.start() - @offset }
 pub fn DatedDive.end(self) -> Time { @dive.end() - @offset }
 
+pub fn DatedDive.depth_at(self, time: Time) -> Centimeters { @dive.depth_at(time + @offset) }
+
+pub fn DatedDive.coverage_after(self, time: Time) -> Coverage? {
+  @dive.coverage_after(time + @offset)
+}
+
 pub fn DatedDive.overlaps(self, other: DatedDive) -> Bool {
   @start() <= other.end() and other.start() <= @end()
+}
+
+// The average difference in depth while both were recording, rounded up, if they ever both were.
+pub fn DatedDive.distance_from(self, other: DatedDive) -> Centimeters? {
+  var total = 0, seconds = 0
+  for time in max(@start(), other.start())..=min(@end(), other.end()) {
+    own = @dive.recorded_depth(time + @offset) else continue
+    theirs = other.dive.recorded_depth(time + other.offset) else continue
+    total += (own - theirs).abs()
+    seconds += 1
+  }
+
+  if seconds == 0 { none } else { total.ceil_div(seconds) }
+}
+
+pub fn DatedDive.differs_from(self, other: DatedDive) -> Bool {
+  @distance_from(other) is some(distance) and distance > different_dives
 }
 
 // Says whether this recording shows all that the other does, and on the same outing.
 pub fn DatedDive.retraces(self, other: DatedDive) -> Bool {
   @outing == other.outing and other.dive.samples.all(sample => {
-    (@dive.depth_at(sample.time - other.offset + @offset) - sample.depth).abs() <= same_dive
+    (@depth_at(sample.time - other.offset) - sample.depth).abs() <= same_dive
   })
 }
 

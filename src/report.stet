@@ -3,12 +3,12 @@ import printf
 import unicode { Align }
 import ./alignment { Alignment }
 import ./clocks
-import ./dives { Dive }
-import ./log { BoatLog, DatedDive }
+import ./log { BoatLog }
 import ./logbook { Break }
 import ./matching { Doubt }
 import ./review { AscentNote, Limits }
 import ./roster { Guest, Outing }
+import ./row { Row, Summary }
 import ./scope { Scope }
 import ./trip { Series }
 import ./units {
@@ -70,9 +70,9 @@ fn logbook_text(boat_log: BoatLog, guest: Guest) -> Text {
   undated = boat_log.undated_series(guest)
   for entry in logbook.entries(boat_log, guest) {
     match entry {
-      :dived(dated, before) => {
-        rows.push(dated_row(boat_log, guest, dated, before))
-        lengths.push(dated.dive.length())
+      :dived(logged, before) => {
+        rows.push(dated_row(boat_log, guest, logged, before))
+        lengths.push(logged.summary.length())
       }
       :missed(outing) =>
         rows.push(missed_row(boat_log.trip.roster.outings[outing], missed_text(boat_log, guest)))
@@ -105,17 +105,17 @@ fn left_out_text(boat_log: BoatLog, guest: Guest) -> Text {
   lines.join("")
 }
 
-fn dated_row(boat_log: BoatLog, guest: Guest, dated: DatedDive, before: Break) -> List<Text> {
+fn dated_row(boat_log: BoatLog, guest: Guest, logged: Row, before: Break) -> List<Text> {
   var site = off_roster, partners = List<Text>()
-  if dated.outing is some(at) {
+  if logged.outing() is some(at) {
     outing = boat_log.trip.roster.outings[at]
     site = outing.site
     partners = outing.partners_of(guest).map(partner => boat_log.trip.roster.guests[partner])
   }
 
-  start = dated.start()
+  start = logged.summary.start
   [date_text(start), time_of_day_text(start), site, partners.join(", ")]
-    + dive_cells(dated.dive, before)
+    + dive_cells(logged.summary, before)
 }
 
 fn missed_text(boat_log: BoatLog, guest: Guest) -> Text {
@@ -128,28 +128,29 @@ fn missed_row(outing: Outing, note: Str) -> List<Text> {
 
 fn undated_text(series: Series) -> Text {
   var rows: List<List<Text>> = [headings[..2] + headings[4..]]
-  for at, dive in series.dives {
-    before = if series.dives.get(at - 1) is some(last) {
-      logbook.break_between(last, dive, dive.start() - last.end())
+  dives = series.dives.map(dive => Summary(dive))
+  for at, dive in dives {
+    before = if dives.get(at - 1) is some(last) {
+      logbook.break_between(last, dive)
     } else {
       :unknown
     }
 
-    rows.push([date_text(dive.start()), time_of_day_text(dive.start())] + dive_cells(dive, before))
+    rows.push([date_text(dive.start), time_of_day_text(dive.start)] + dive_cells(dive, before))
   }
 
   line("  Unmatched dives from {series.name()}, by the watch's own clock:")
     + indented_table(rows, columns[2..])
 }
 
-fn dive_cells(dive: Dive, before: Break) -> List<Text> {
+fn dive_cells(dive: Summary, before: Break) -> List<Text> {
   var notes = List<Text>()
-  if dive.surfacings() > 0 {
-    notes.push(dive.surfacings().with_noun("surfacing", "surfacings"))
+  if dive.surfacings > 0 {
+    notes.push(dive.surfacings.with_noun("surfacing", "surfacings"))
   }
 
-  if dive.starts_at_depth() { notes.push(starts_at_depth) }
-  if dive.is_cut_short() or dive.has_hole() { notes.push(cut_short) }
+  if dive.starts_at_depth { notes.push(starts_at_depth) }
+  if dive.is_cut_short or dive.has_hole { notes.push(cut_short) }
   break_text = match before {
     :first_dive => "-"
     :lasted(length) => minutes_text(length)
@@ -158,8 +159,8 @@ fn dive_cells(dive: Dive, before: Break) -> List<Text> {
 
   [
     minutes_text(dive.length()),
-    depth_text(dive.max_depth()),
-    depth_text(dive.average_depth()),
+    depth_text(dive.max_depth),
+    depth_text(dive.average_depth),
     break_text,
     notes.join(", "),
   ]
@@ -230,9 +231,9 @@ fn gaps_text(boat_log: BoatLog, scope: Scope) -> Text {
   for guest, name in boat_log.trip.roster.guests {
     rows.append(gap_rows(boat_log, guest, name, scope))
     if not scope.has(guest) { continue }
-    for dated in review.unlisted_dives(boat_log, guest) {
-      length = minutes_text(dated.dive.length())
-      rows.push([units.time_text(dated.start()), off_roster, name, "a dive of {length}"])
+    for logged in review.unlisted_dives(boat_log, guest) {
+      length = minutes_text(logged.summary.length())
+      rows.push([units.time_text(logged.summary.start), off_roster, name, "a dive of {length}"])
     }
   }
 

@@ -5,6 +5,7 @@ import ./drift { Drift }
 import ./log { BoatLog, DatedDive }
 import ./logbook
 import ./roster { Guest }
+import ./row { Row }
 import ./units { Centimeters, Seconds, Time, day }
 
 // Partners have drifted if their depths differ by more than `apart` for `apart_for` or longer.
@@ -302,21 +303,22 @@ fn may_have_dived(boat_log: BoatLog, outing: Size, guest: Guest) -> Bool {
 
 // Lists the guest's dives that aren't on the roster, and so have no partners to be compared with,
 // such as a false start or an outing that ran very late. Those of another trip are left out.
-pub fn unlisted_dives(boat_log: BoatLog, guest: Guest) -> List<DatedDive> {
-  claim every dated in logbook.logged_dives(boat_log, guest) {
+pub fn unlisted_dives(boat_log: BoatLog, guest: Guest) -> List<Row> {
+  claim every logged in logbook.rows(boat_log, guest) {
     every outing in boat_log.trip.roster.outings {
-      if dated.outing is none
-          and (dated.dive.start() - dated.offset - outing.start).abs() <= 86_400
+      if logged.outing() is none
+          and (logged.summary.start - outing.start).abs() <= 86_400
           and any partner: Guest { outing.are_partners(guest, partner) } {
-        result.has(dated)
+        result.has(logged)
       }
     }
   }
 
   shared = boat_log.trip.roster.outings.filter(outing => outing.partners_of(guest).size > 0)
-  logbook.logged_dives(boat_log, guest)
-    .filter(dated => {
-      dated.outing is none and shared.any(outing => (dated.start() - outing.start).abs() <= day)
+  logbook.rows(boat_log, guest)
+    .filter(logged => {
+      logged.outing() is none
+        and shared.any(outing => (logged.summary.start - outing.start).abs() <= day)
     })
-    .sorted_by(dated => dated.start())
+    .sorted_by(logged => logged.summary.start)
 }

@@ -92,7 +92,7 @@ test "a false start and a very late dive are listed as not compared, but last mo
     record(edit trip, device, [checked_stretch_with(plunges, hour)])
   }
 
-  expect unlisted_dives(BoatLog(trip, 30 * minute), 0).map(dated => dated.start())
+  expect unlisted_dives(BoatLog(trip, 30 * minute), 0).map(logged => logged.summary.start)
     == [8 * hour, 12 * hour]
 
   for edit outing in trip.roster.outings { outing.teams = [[0], [1, 2]] }
