@@ -1623,3 +1623,70 @@ test "a dive that's split between two computers is logged whole" with scenarios 
     }
   })
 }
+
+test "an unworn backup's old dives don't replace a guest's real ones" with scenarios {
+  with_tool(() => {
+    write_usual_roster("Ann + Bo", 4)
+    write_recording("Ann", [
+      ("2027-01-04 08:00", flat(18)),
+      ("2027-01-04 12:00", flat(25)),
+      ("2027-01-05 08:00", flat(14)),
+      ("2027-01-05 12:00", flat(21)),
+    ])
+    write_recording("Ann (backup)", [
+      ("2026-12-28 08:00", flat(8, minutes: 60)),
+      ("2026-12-28 12:00", flat(8, minutes: 60)),
+      ("2026-12-29 08:00", flat(8, minutes: 60)),
+      ("2026-12-29 12:00", flat(8, minutes: 60)),
+    ])
+    write_recording("Bo", [
+      ("2027-01-04 08:00", flat(18)),
+      ("2027-01-04 12:00", flat(25)),
+      ("2027-01-05 08:00", flat(14)),
+      ("2027-01-05 12:00", flat(21)),
+    ])
+    expect run_command("roster.csv Ann.csv 'Ann (backup).csv' Bo.csv") == CommandResult {
+      stdout: """
+        LOGBOOKS
+
+        Ann: 4 dives, 3 h 00 min, and 4 unmatched
+          Date        In     Site   With    Time     Max  Average        Break  Notes
+          2027-01-04  08:00  Reef   Bo    45 min  18.0 m   15.9 m            -
+          2027-01-04  12:00  Wall   Bo    45 min  25.0 m   21.8 m   3 h 15 min
+          2027-01-05  08:00  Wreck  Bo    45 min  14.0 m   12.5 m  19 h 15 min
+          2027-01-05  12:00  Bay    Bo    45 min  21.0 m   18.4 m   3 h 15 min
+          Unmatched dives from Ann (backup), by the watch's own clock:
+          Date        In           Time    Max  Average        Break  Notes
+          2026-12-28  08:00  1 h 00 min  8.0 m    7.6 m            ?
+          2026-12-28  12:00  1 h 00 min  8.0 m    7.6 m   3 h 00 min
+          2026-12-29  08:00  1 h 00 min  8.0 m    7.6 m  19 h 00 min
+          2026-12-29  12:00  1 h 00 min  8.0 m    7.6 m   3 h 00 min
+
+        Bo: 4 dives, 3 h 00 min
+          Date        In     Site   With    Time     Max  Average        Break  Notes
+          2027-01-04  08:00  Reef   Ann   45 min  18.0 m   15.9 m            -
+          2027-01-04  12:00  Wall   Ann   45 min  25.0 m   21.8 m   3 h 15 min
+          2027-01-05  08:00  Wreck  Ann   45 min  14.0 m   12.5 m  19 h 15 min
+          2027-01-05  12:00  Bay    Ann   45 min  21.0 m   18.4 m   3 h 15 min
+
+        FOR THE GUIDES
+
+        Ascents faster than 10.0 m/min
+          none
+
+        Partners over 5.0 m apart for 2 min or more
+          none
+
+        Not compared with their partners
+          none
+
+        Watches, against the boat's clock
+          Ann           on time
+          Ann (backup)  not matched: it disagrees with its guest's other computer
+          Bo            on time
+          To settle one, name a dive's outing with --corrections, or write a boat time in its recording.
+
+        """,
+    }
+  })
+}
