@@ -49,13 +49,10 @@ pub spec fn BoatLog.shifts_no_dive(self, at: Int) -> Bool {
     any outing in 0..outings.size { is_due(outings, series.guest, @leeway, outing, dive.start()) }
   }
 
-  series.checked_offset is not none
-    or series.named.size > 0
-    or not looks_right
-    or every pair in chosen.pairs {
-      series.dives.get(pair.dive) is some(dive)
-        and is_due(outings, series.guest, @leeway, pair.outing, dive.start())
-    }
+  @has_operators_word(at) or not looks_right or every pair in chosen.pairs {
+    series.dives.get(pair.dive) is some(dive)
+      and is_due(outings, series.guest, @leeway, pair.outing, dive.start())
+  }
 }
 
 // The time is on the roster's first day, its last or one in between.
@@ -72,13 +69,24 @@ pub spec fn BoatLog.evicts_no_dive(self, at: Int) -> Bool {
   series = @trip.series.get(at) else return false
   :matched(chosen) = @outcomes[at] else return true
   offset = @offsets[at] else return false
-  series.checked_offset is not none
-    or series.named.size > 0
-    or every position, dive in series.dives {
-      if is_during_trip(@trip, dive.start()) and not is_during_trip(@trip, dive.start() - offset) {
-        any pair in chosen.pairs { pair.dive == position }
-      }
+  @has_operators_word(at) or every position, dive in series.dives {
+    if is_during_trip(@trip, dive.start()) and not is_during_trip(@trip, dive.start() - offset) {
+      any pair in chosen.pairs { pair.dive == position }
     }
+  }
+}
+
+// The dives are from two computers, neither of which has a boat time or a named dive.
+pub spec fn BoatLog.may_not_differ(self, a: DatedDive, b: DatedDive) -> Bool {
+  a.series < b.series
+    and @are_two_devices(a.series, b.series)
+    and not @has_operators_word(a.series)
+    and not @has_operators_word(b.series)
+}
+
+pub spec fn BoatLog.has_operators_word(self, at: Int) -> Bool {
+  @trip.series.get(at) is some(series)
+    and (series.checked_offset is not none or series.named.size > 0)
 }
 
 // Others' matches may rest on one that vetting stops, so the trip is then matched again without it.
@@ -89,6 +97,15 @@ pub fn BoatLog.new(take trip: Trip, leeway: Seconds) -> BoatLog {
   claim matching.are_in_order(result.trip, result.outcomes)
   claim every at in 0..result.trip.series.size { result.shifts_no_dive(at) }
   claim every at in 0..result.trip.series.size { result.evicts_no_dive(at) }
+
+  // A guest is never at two depths at once, unless the operator vouched for one of the computers.
+  claim every guest in 0..result.trip.roster.guests.size {
+    every a in result.dated_dives(guest) {
+      every b in result.dated_dives(guest) {
+        if result.may_not_differ(a, b) { not a.differs_from(b) }
+      }
+    }
+  }
 
   none_barred: List<Doubt?> = List.filled(trip.series.size, none)
   var made = draft(trip, leeway, none_barred)

@@ -1,5 +1,6 @@
 // These tests go from recordings to the outings that their dives end up on.
 import ./fixtures { Plunge, record, stretch_with, trip_with_outings }
+import ./logbook
 import ./units { day, hour, minute }
 
 // Outings at 08:00 and 12:00 every day.
@@ -73,5 +74,20 @@ test "whatever came before the trip, partners who dived on its last day get no e
     }
 
     expect is_true_to_watches(BoatLog(trip, 30 * minute))
+  }
+}
+
+test "whatever an unworn backup holds, a guest's logbook has no dive that they didn't make" {
+  days_before = each(7, 200)
+  for levels in every_pattern().filter(levels => levels.count(level => level is none) < 2) {
+    var trip = trip_of_days(2)
+    for name in ["Ann", "Bo"] {
+      record(edit trip, name, [stretch_with(dives_at([1, 2, 3, 4]))])
+    }
+
+    record(edit trip, "Ann (backup)", [stretch_with(dives_at(levels, -2 * days_before))])
+    logged = logbook.rows(BoatLog(trip, 30 * minute), 0).sorted_by(row => row.summary.start)
+    expect logged.map(row => (row.outing(), row.summary.max_depth))
+      == [(0, 700), (1, 1400), (2, 2100), (3, 2800)]
   }
 }
