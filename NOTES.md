@@ -1,8 +1,8 @@
 # Notes
 
 ## Open questions
-- **Does a partner's "not compared" row belong on a guest's page?** It's there if it's for an outing on which the two were partners. Otherwise the page would say "none" twice of a dive that was never compared, against rule 5.
-- **Does a partner's dive that isn't on the roster belong there too?** It's left off, since it's on no outing and so has no partners. If it leaves the guest's own dive uncompared, the partner's row for that outing says so.
+- **If the computer that's less like the partners' has a boat time or a named dive, and the other has neither, should the other be unmatched?** It isn't. The ticket only stops the one that's less alike, so both keep their matches and both dives are logged.
+- **Should a named dive's row always cover a longer recording?** It doesn't if the named dive was recorded whole and the other runs on into that computer's next dive, unless the other is over 1.5 m deeper. Covering it would undo the correction, against rule 8.
 
 ## Rules that must always hold
 1. My dive computer gets one clock offset, unless a reset is recorded.
@@ -22,6 +22,8 @@
 - If two offsets fit a guest's dives equally well, and profiles don't settle it, the dives stay unmatched. That a watch looks right can't settle a match, but it can stop one.
 - A match is stopped as "it may hold dives from another trip" if it leaves a dive off the roster and dated outside the roster's days, which the watch dates within them. A dive's date is that of its start, and the trip's days run from the first outing's to the last's, whoever was on them.
 - Otherwise, it's stopped if the watch's own times, as they stand, put a matched dive on another outing, and either fill at least as many outings or have every dive within an outing's leeway. Its row says what it "could be", by those two readings.
+- Of the matches that are left, a guest's two computers disagree if they have dives at the same time, on the roster or not, that are over 3 m apart on average while both recorded. The one that's further from the nearest assigned partner, by 0.5 m or more, is stopped. That goes by the dives that differ, or by all of them if no partner recorded those. If that doesn't settle it, both are stopped.
+- A partner's computer that's in such a dispute itself is only asked if no others settle it, and then the loser has to be over 1.5 m from every partner.
 - Matches are stopped for each watch between resets, and never if it has a boat time or a named dive. The others are then matched as if it had no dives. One that was unmatched before any was stopped stays so, and keeps its reason.
 - The roster is trusted, and a wrong date or a reset needs no boat time. Each computer is one guest's for the whole trip.
 - A diver is under water below 1 m. A dip that's shallower than 3 m and shorter than 3 minutes isn't a dive. A dive ends at its shallowest sample within 30 seconds of the last one under water, or else at the next, if that comes within 5 minutes.
@@ -56,5 +58,6 @@
 - "Sat out" isn't refused if a boat time or a named dive puts one of the guest's dives at that hour. That dive is logged as not on the roster.
 - "No partner dived" is never said of a guest with no recorded dives.
 - For corrections, the order across a reset covers dives that are on no outing: rows are refused if they'd have any dive before a reset start over 5 minutes later than one after it.
+- A partner's "not compared" row is on a guest's page if it's for an outing on which the two were partners. Their dive that isn't on the roster is left off.
 - A partner's "every outing" row is on a guest's page, unchanged, if it stands for an outing that they shared. A guest who sat out is nobody's partner on that outing, so its rows aren't on their page.
 - The name after `--guest` is looked up last, so a mistake in a file is reported before a wrong name.

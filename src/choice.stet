@@ -5,11 +5,11 @@ import ./units { Centimeters }
 
 // Two profiles are alike if they're this close on average, and unlike if they're further apart than
 // this.
-const alike = 150
+pub const alike = 150
 const unlike = 400
 
 // If one profile is closer than another by less than this, it may be only a sensor's error.
-const smallest_gain = 50
+pub const smallest_gain = 50
 
 // What profiles have to score to settle a close call. See `points`.
 const convincing_points = 5

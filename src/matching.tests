@@ -32,6 +32,7 @@ fn outcomes(trip: Trip) -> List<Text> {
       :unmatched(:too_early) => "too early"
       :unmatched(:adrift) => "adrift"
       :unmatched(:stopped(:other_trip)) => "other trip"
+      :unmatched(:stopped(:disagrees)) => "disagrees"
       :unmatched(:stopped(:own_times(_))) => "own times"
     })
   }
@@ -589,4 +590,23 @@ test "a dive that's off the roster stops a match only if it leaves the trip's da
   var trip = trip_of_days(1)
   record(edit trip, "Ann", [stretch_with(dives_on([0, 1, 2]) + [Plunge { start }], -2 * hour)])
   expect outcomes(trip) == [expected]
+}
+
+test "a computer that disagrees with its guest's other one settles no partner's" {
+  var trip = trip_of_days(1)
+  old_dives = shaped_dives_on([0, 1, 2], below: 2000)
+  record(edit trip, "Ann", [stretch_with(shaped_dives_on([0, 1, 2]))])
+  record(edit trip, "Ann (backup)", [stretch_with(old_dives, -7 * day)])
+  record(edit trip, "Bo", [stretch_with(shaped_dives_on([0, 1, 2]))])
+  record(edit trip, "Cy", [stretch_with(old_dives[1..2], -7 * day)])
+  trip.roster.outings[1].teams = [[0, 1], [2]]
+  expect outcomes(trip) == ["0 1 2", "disagrees", "0 1 2", "ambiguous"]
+}
+
+test "a computer that another rule stops leaves its guest's other one matched" {
+  var trip = trip_of_days(2)
+  record(edit trip, "Ann", [stretch_with(shaped_dives_on([0, 1, 2, 3, 4, 5]))])
+  record(edit trip, "Ann (backup)", [stretch_with(two_weeks())])
+  record(edit trip, "Bo", [stretch_with(two_weeks())])
+  expect outcomes(trip) == ["0 1 2 3 4 5", "other trip", "other trip"]
 }

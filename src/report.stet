@@ -310,6 +310,7 @@ fn doubt_text(boat_log: BoatLog, series: Series, doubt: Doubt) -> Text {
     :foreign => "not matched: both its dates and its profiles seem to be from another trip"
     :too_early => "not matched: by its dates, it may be from an earlier trip"
     :stopped(:other_trip) => "not matched: it may hold dives from another trip"
+    :stopped(:disagrees) => "not matched: it disagrees with its guest's other computer"
     :adrift => "not matched: taken together, the boat's dives don't clearly fit the roster"
   }
 }

@@ -1,6 +1,7 @@
 // Looks for matches that fit the roster best, but may well be wrong. What a watch shows is never
 // enough to settle a match, but it can stop one.
 import ./alignment { Alignment }
+import ./disputes
 import ./log { BoatLog }
 import ./matching
 import ./schedule { Schedule, due_is_in_window, is_due }
@@ -8,13 +9,25 @@ import ./schedule { Schedule, due_is_in_window, is_due }
 pub type Objection =
   | other_trip                  // The match pushes a dive from the trip's days out of them.
   | own_times(List<Alignment>)  // The watch's own times tell another story. This has both.
+  | disagrees                   // Its guest's other computer has different dives at those times.
 
-// Lists the matched series that have to be stopped.
+// Lists matched series that have to be stopped. Two computers are only compared with each other
+// once every match stands up by itself.
 pub fn objections(boat_log: BoatLog) -> List<(Size, Objection)> {
   proved require matching.are_sound(boat_log.trip, boat_log.leeway, boat_log.outcomes)
   claim if result.is_empty() {
     every at in 0..boat_log.trip.series.size {
       boat_log.evicts_no_dive(at) and boat_log.shifts_no_dive(at)
+    }
+  }
+
+  claim if result.is_empty() {
+    every guest in 0..boat_log.trip.roster.guests.size {
+      every a in boat_log.dated_dives(guest) {
+        every b in boat_log.dated_dives(guest) {
+          if boat_log.may_not_differ(a, b) { not a.differs_from(b) }
+        }
+      }
     }
   }
 
@@ -33,7 +46,8 @@ pub fn objections(boat_log: BoatLog) -> List<(Size, Objection)> {
     }
   }
 
-  found
+  if found.size > 0 { return found }
+  disputes.losers(boat_log).map(at => (at, Objection.disagrees))
 }
 
 // Says whether a dive that the watch dates during the trip is left off the roster, on another date.
