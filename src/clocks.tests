@@ -238,3 +238,23 @@ test "boat times tell a late start from an early end, and are fine-tuned by eith
 test "boat times show that a partner who came up early also went down late" {
   expect checked_offsets(each(3, 4, 10), 20, 0) == [0, 0]
 }
+
+test "a dive that's split between two computers doesn't undo partners' going down together" {
+  whole = each(multilevel(8 * hour), bottom_dive(8 * hour, 18, 0, 40, by_the_book))
+  var trip = trip_with_outings([8 * hour])
+  record(edit trip, "Ann", [stretch_of(whole[..20 * 6])])
+  record(edit trip, "Ann (backup)", [stretch_of(whole[17 * 6..])])
+  record(edit trip, "Bo", [stretch_of(whole)])
+  expect BoatLog(trip, 30 * minute).offsets == [0, 0, 0]
+}
+
+test "going down together outweighs another dive that partners didn't share in full" {
+  var trip = trip_with_outings([8 * hour, 11 * hour])
+  ann = [8, 11].flat_map(start => bottom_dive(start * hour, 30, 0, 40, by_the_book))
+  bo = bottom_dive(8 * hour, 30, 0, 20, by_the_book)
+    + bottom_dive(11 * hour + 10 * minute, 12, 0, 15, by_the_book)
+  record(edit trip, "Ann", [stretch_of(ann)])
+  record(edit trip, "Bo", [stretch_of(bo)])
+  for edit series in trip.series { series.name_dive(0, 0) }
+  expect BoatLog(trip, 30 * minute).offsets == [0, 0]
+}
