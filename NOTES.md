@@ -46,7 +46,7 @@
 - A watch that seems over two weeks wrong may hold an earlier trip. Unless a dive is named, that reading isn't matched if three or more profiles are, on average, unlike every other computer's. If the computer also has dives with the right date, or a later reset, it needs profiles that are like other computers', or a match before an earlier reset.
 - Dives before a reset may be from before the trip. They don't settle the dives after it until they, or earlier ones, are matched.
 - Two boat times in a recording, with no reset between them, have to agree within 5 minutes. With no boat time in a group of partners, clocks are set so that the typical dive starts when the roster says.
-- Watches are lined up by shared dives whose lengths are within 2 minutes, and by others only where there are none. If the shorter has its way down and fits the start of the longer until its last ascent, the two went down together, unless both have boat times that say otherwise. Any other is taken to start with the longer too, unless it's plainly more like the longer's end.
+- Watches are lined up by shared dives whose lengths are within 2 minutes, and by others only where there are none: first those on which the two went down together, and last those whose recordings share neither end. If the shorter has its way down and fits the start of the longer until its last ascent, the two went down together, unless both have boat times that say otherwise. Any other is taken to start with the longer too, unless it's plainly more like the longer's end.
 - A dive's last ascent begins at its last level: a depth below 7 m, or within 1 m of its deepest, that's at most 2 m above any of the 4 minutes before. The part between the way down and that "fits" within 0.5 m on average, apart from a steady difference of up to 3 m. It also fits within 1.5 m, unless it's over twice as close to the longer's end.
 - Partners' profiles may move a watch from its boat time by under 2 minutes, which allows for times written to the minute. That becomes 5 minutes, for all whose dives are linked, if two outings show a boat time to be 2 to 5 minutes out from a partner's. Where profiles ask for more, the boat time stands. Two watches with boat times aren't lined up by a dive if it starts at depth in either recording and also ends at depth in either.
 - A partner who has surfaced is compared as being at 0 m. Coming back within the limit for up to 30 seconds doesn't end a time apart.

@@ -17,8 +17,11 @@ const rounding_error = 2 * minute - 1
 // Recordings of a dive that was shared from start to end differ in length by no more than this.
 const length_error = 2 * minute
 
+// What two recordings of a dive have in common to be lined up by, from the surest.
+type Evidence = whole_dive | descent | one_end | no_end
+
 // By the dive that they shared on this outing, a series's watch is this far ahead of the other's.
-data Link { other: Size, outing: Size, ahead: Seconds, is_whole_dive: Bool }
+data Link { other: Size, outing: Size, ahead: Seconds, evidence: Evidence }
 
 spec fn is_matched(matches: [Alignment?], at: Int) -> Bool {
   0 <= at < matches.size and matches[at] is not none
@@ -171,12 +174,8 @@ fn links_of(trip: Trip, matches: [Alignment?], at: Size) -> List<Link> {
       written = written_lead(own, series)
       if written is not none and not shape.share_an_end(dive, their_dive) { continue }
 
-      links.push(Link {
-        other,
-        outing: pair.outing,
-        ahead: lead_by_dive(dive, their_dive, written),
-        is_whole_dive: is_shared_in_full(dive, their_dive),
-      })
+      (ahead, evidence) = lead_by_dive(dive, their_dive, written)
+      links.push(Link { other, outing: pair.outing, ahead, evidence })
     }
   }
 
@@ -188,24 +187,27 @@ fn written_lead(own: Series, other: Series) -> Seconds? {
   (try own.checked_offset) - (try other.checked_offset)
 }
 
-fn is_shared_in_full(dive: Dive, other: Dive) -> Bool {
-  (dive.length() - other.length()).abs() <= length_error
-}
-
 // On a level dive, coming up early looks just like going down late. It's taken to be the first,
 // unless boat times say otherwise.
-fn lead_by_dive(dive: Dive, other: Dive, written: Seconds?) -> Seconds {
+fn lead_by_dive(dive: Dive, other: Dive, written: Seconds?) -> (Seconds, Evidence) {
   overall = shape.clock_lead(dive, other)
-  if is_shared_in_full(dive, other) { return overall }
-  together = shape.lead_by_descent(dive, other) else return overall
-  expected = written else return together
-  error = (together - expected).abs()
-  if error <= min(rounding_error, (overall - expected).abs()) { together } else { overall }
+  if (dive.length() - other.length()).abs() <= length_error { return (overall, :whole_dive) }
+
+  partial: Evidence = if shape.share_an_end(dive, other) { :one_end } else { :no_end }
+  if shape.lead_by_descent(dive, other) is some(together) {
+    expected = written else together
+    if (together - expected).abs() <= min(rounding_error, (overall - expected).abs()) {
+      has_both_descents = not (dive.starts_at_depth() or other.starts_at_depth())
+      return (together, if has_both_descents { :descent } else { partial })
+    }
+  }
+
+  (overall, partial)
 }
 
 // Given how far some watches are ahead of one clock, adds the series that links lead to from them.
-// The best linked joins next, and the median keeps one odd dive from moving a clock. Dives
-// that were shared only in part are the last resort, since one of just two would move the median.
+// The best linked joins next, and the median keeps one odd dive from moving a clock. Only the
+// surest kind of link is used each time, since a rough one of just two would move the median.
 fn spread(take known: Map<Size, Seconds>, links: [List<Link>]) -> Map<Size, Seconds> {
   claim every member, ahead in old known { result.get(member) == ahead }
   claim every member, _ in result {
@@ -214,12 +216,12 @@ fn spread(take known: Map<Size, Seconds>, links: [List<Link>]) -> Map<Size, Seco
 
   var group = known
   loop {
-    has_whole_dive = group.any((member, _) => {
-      links[member].any(link => link.is_whole_dive and not group.has(link.other))
-    })
+    surest = Evidence.all.first_where(evidence => group.any((member, _) => {
+      links[member].any(link => link.evidence == evidence and not group.has(link.other))
+    })) else return group
 
     estimates = List.filled_by(links.size, at => {
-      links[at].filter_map(link => if group.has(at) or (has_whole_dive and not link.is_whole_dive) {
+      links[at].filter_map(link => if group.has(at) or link.evidence != surest {
         none
       } else {
         (try group.get(link.other)) + link.ahead
