@@ -47,6 +47,8 @@ A recording may have only part of a dive. Its logbook row then says so, and the 
 | recording starts at depth | the first sample is deeper than both 6 m and 1 m for every 2 s | below 6 m | below 15 m |
 | recording stops at depth | it ends or pauses deeper than 1 m for every 5 s, but at least 3 m and at most 6 m | below 3 m | below 6 m |
 
+A dive that two computers recorded is logged once. If the second has over 2 minutes that the first lacks, or is over 1.5 m deeper, the row covers both.
+
 ## Correcting the log
 
 `--corrections FILE` tells it what the recordings don't show. The file is read like the roster, and its rows may come in any order:
@@ -88,9 +90,19 @@ It exits with 0 once the report is printed, even if some dives are unmatched. It
 
 ## How it matches
 
-A watch's dives are slid along the guest's outings as one piece, so a skipped outing leaves a gap. The offset that fills the most outings wins. A close call goes to the offset whose profiles look most like the other divers' on those outings. If that doesn't settle it, the dives are listed as unmatched, by the watch's own times. Partners' clocks are then lined up by their profiles, before their depths are compared, though a watch with a boat time is only fine-tuned.
+A watch's dives are slid along the guest's outings as one piece, so a skipped outing leaves a gap. The offset that fills the most outings wins. A close call goes to the offset whose profiles look most like the other divers' on those outings. If that doesn't settle it, the dives are listed as unmatched, by the watch's own times. Partners' clocks are then lined up by their profiles, before their depths are compared, though a watch with a boat time is only fine-tuned. If the shorter of two dives fits the start of the longer until its last ascent, the two went down together, unless boat times or dives that they shared in full say otherwise.
 
-This relies on the roster. If it leaves out outings or is more than the leeway out, a shifted week can fit better than the true one. The program then asks for more evidence, but can still be misled, mostly by a small party or by guests who skipped most dives. In made-up weeks with such a roster, 7 of 600 had a wrong match. With a true roster and only this trip's dives, each recorded whole, none of 600 did. Dives from before the trip, or a false start before a reset, gave a wrong match in up to 8 of 500 made-up trips, so it's best to export only this trip's dives, or to mark the others `before trip`.
+A match is then stopped for the first of these reasons that applies. Each judges a watch between resets, and a boat time or a named dive keeps its match. The other watches are matched again without the ones that were stopped.
+
+| "Not matched: …" | When |
+|-|-|
+| it may hold dives from another trip | the watch dates a dive within the roster's days, and the match leaves it off the roster and outside them |
+| it could be … or … | the watch's own times put a matched dive on another outing, and fill as many outings or have every dive at one |
+| it disagrees with its guest's other computer | the two have dives at the same time that are over 3 m apart on average, and this one is less like the partners' dives, or those don't settle it |
+
+If two computers disagree and both keep their matches, both dives are logged.
+
+This relies on the roster. If it leaves out outings or is more than the leeway out, a shifted week can fit better than the true one. The program then asks for more evidence, but can still be misled, mostly by a small party or by guests who skipped most dives. In made-up weeks with such a roster, 4 of 600 had a wrong match. With a true roster and only this trip's dives, each recorded whole, none of 600 did. When every computer also held the week before, none of 100 did if the watches were right, but 9 of 100 did if they had never been set. So it's best to export only this trip's dives, or to mark the others `before trip`.
 
 ## What it can't tell
 
@@ -99,7 +111,11 @@ This relies on the roster. If it leaves out outings or is more than the leeway o
 - **A late partner can look like a wrong watch.** Without a boat time in both recordings, the same profile some minutes later is taken to be the watch, unless other shared dives say otherwise. So a dive that's late from start to end goes unnoted if it's partners' only shared one. If it's one of just two, the delay is split between both, which can give a false note on the other.
 - **A late partner can also look like a misread boat time.** With both boat times, a delay of under 2 minutes is put down to rounding, and one of up to 5 minutes on two outings to misreading. Any other is a late start, so a boat time that's misread by 2 minutes or more can give a false note, if that watch shared only one dive.
 - **Part of a dive may not line two watches up.** If partners' only shared dive starts at depth, and they didn't record coming up together, a watch can be set minutes wrong and give a false note. Boat times in both recordings keep that to the allowances above.
-- **Dives from before the trip** can look like those of a watch that was never set. A guest who made no dive on this trip can be given their last one's, and a lone dive before a reset, or a false start, can fill an earlier outing that they skipped.
+- **A partner who is late on a level dive** and comes up with the other looks just like one who left early, and is taken for that. It takes boat times in both recordings, or a dive that they shared in full, to show it. Dives within 2 minutes of each other's length count as shared in full, so leaving that early can still move a watch by as much.
+- **A watch that's wrong by the time between two outings,** such as a day, can look right. If its own times fill as many outings, it's unmatched whatever its profiles show, and so are the watches that only it settled. In made-up weeks where a third of the watches were a day out, that left 9% fewer dives matched. If its own times fill fewer, or a watch is wrong by any other amount, a guest who skips a dive and is far from their partner on the next can still be shifted.
+- **Two computers within 3 m of each other** on average are taken to have the same dive, so an unworn backup's similar dive can lengthen or deepen a row. A row can lack up to 2 minutes and 1.5 m of the other recording. Where two different dives are both logged, partners are compared with just one of them at a time.
+- **Two computers that are lined up wrongly** give a row that's too long or too short, or seem to disagree. That's likeliest if they share no whole dive, and a boat time in each prevents it.
+- **Dives from before the trip** can look like those of a watch that was never set. They're only noticed if the match pushes a dive out of the trip's days. That doesn't happen if the watch's date is wrong, or if a guest dived the day before the trip and skipped its last. A guest who made no dive on this trip can be given their last one's, and a lone dive before a reset, or a false start, can fill an earlier outing that they skipped.
 - **A correction that's wrong but possible** is believed, and can mislead other watches too. And a row speaks for one recording: if you name a short dive over a longer one, name it for each computer that has both, or their clocks may be lined up by different dives.
 
 ## What's proved, and what's tested
@@ -113,6 +129,13 @@ The proofs run from the samples that were read to the logbooks and notes that ar
 - Between resets, one offset puts each matched dive within the leeway of an outing that its guest is listed for. If a boat time was written, the offset is the one that it gives.
 - At that offset, a dive can only go to the nearest of its guest's outings. If it starts within that outing's leeway, the outing isn't left empty. The exception is where a correction names that dive, or one that it would be out of order with.
 
+Also proved, of the finished log, for watches with no boat time and no named dive:
+- If a watch's own times have each of its dives within the leeway of one of its guest's outings, and nearer to that than to any other, no dive is matched to another outing. So with a right watch, a true roster and only this trip's dives, a skip shifts nothing.
+- A dive that its watch dates within the roster's days is never logged off the roster and outside them.
+- No two such computers of a guest's are both matched with dives that are found to be over 3 m apart. Measuring that is only tested.
+
+Leaving every watch unmatched would meet those three. It's only tested that no others are stopped, which reason is given, which of two computers is stopped, and that a stopped watch settles no others.
+
 It's only tested that the right offset is chosen, or any at all. Just one step of that choice is proved: with no other computer's profiles to go by, it doesn't pick between offsets that disagree and fill as many outings. Telling whether they disagree is only tested.
 
 **Corrections.** Proved, of the rows as they were read, whenever a log is made:
@@ -123,9 +146,9 @@ It's only tested that the right offset is chosen, or any at all. Just one step o
 
 It's only tested that a row finds the dive that it means, that rows which can hold are accepted, which line is refused, that their order doesn't change the report, and that the page shows each correction.
 
-**Clocks.** The report's offset is worked out after matching, and may differ from the one above. Proved: between resets, the logbook and the notes time all of a computer's dives by one offset, or else list them all as unmatched. That offset is never more than 5 minutes from what a written boat time gives. With no boat time, no limit is proved, and a dive's printed start can be outside its outing's leeway. The tighter limit in NOTES.md, and how the offset is worked out from partners' profiles and the roster, are only tested.
+**Clocks.** The report's offset is worked out after matching, and may differ from the one above. Proved: between resets, the logbook and the notes time all of a computer's dives by one offset, or else list them all as unmatched. That offset is never more than 5 minutes from what a written boat time gives. With no boat time, no limit is proved, and a dive's printed start can be outside its outing's leeway. The tighter limit in NOTES.md, and how the offset is worked out from partners' profiles and the roster, are only tested. That includes who went down together.
 
-**Logbooks.** Proved: each dive is in its guest's logbook or among their unmatched dives, unless an overlapping recording from their other computer is logged in its place. Any overlap is enough, so the one that's logged may lack the deepest part of the dive. A logbook has nobody else's dives. That none is there twice, which of two recordings is kept, and the breaks are only tested.
+**Logbooks.** Proved: each dive is in its guest's logbook or among their unmatched dives, unless a row has an overlapping recording from their other computer in its place. That recording is never one that's found to be over 3 m from it, and the row's maximum is never more than 1.5 m short of the dive's. A row spans all the recordings that it's made from, and a logbook has nobody else's dives. Measuring how far apart two recordings are is only tested. So are that no dive is there twice, which recording is logged, that a row covers one with over 2 minutes more, and the averages, notes and breaks.
 
 **Fast ascents.** Proved, for matched and unmatched dives alike:
 - Wherever a dive's samples show a rise of 3 m or more that's too fast, at least part of it is noted for the guides. The note may instead be of an overlapping ascent on the diver's other computer, which is at least as fast and less than 3 m shorter.
@@ -149,4 +172,4 @@ The rest of which depths count as known is only tested, including the usual step
 
 It's only tested that the page asks about every partner, that it lists every such outing, and that the name finds the right guest. That the printed page agrees with the full report is only tested too, on generated trips and made-up weeks.
 
-**Only tested:** reading the files and options, comparing profiles, and printing the report. That a skipped dive never shifts the later ones is tested on every pattern of skips over three days, and on made-up weeks whose truth is known (test/week.py). That wrong watches don't put partners apart is tested on those weeks and on generated clocks. No real dive computer's data has been tried. A week of 40 guests, sampled every second, takes about a second and 65 MB, even with a correction for every guest on every outing.
+**Only tested:** reading the files and options, comparing profiles, and printing the report. With a wrong watch, that a skipped dive doesn't shift the later ones is tested on every pattern of skips over three days, and on made-up weeks whose truth is known (test/week.py). That wrong watches don't put partners apart is tested on those weeks and on generated clocks. No real dive computer's data has been tried. A week of 40 guests, sampled every second, takes 1 to 2 seconds and 65 MB, even with a correction for every guest on every outing. With a second such computer for every guest, it takes 7 seconds and 110 MB.

@@ -1,5 +1,7 @@
 # Reviews
 
+Bugs 1, 2, 3, 6 and 7 have since been fixed. The others are open.
+
 ## 2027-01-08, at a0928ec
 
 Tried about 30 trips made by hand, on skips, resets, partial recordings, second computers, odd names and each gap that README.md names. Also tried 12,000 random trips of 2 to 6 guests, with changing partners and both true and false corrections. Those gave no panic, wrong outing or refused true correction, and reversing the files and the corrections changed nothing. On each, one guest's page agreed with the full report: no bug was found in `--guest`. With 24 guests and hundreds of old dives on their computers, a run took at most 12 s.
