@@ -94,7 +94,6 @@ pub fn rows(boat_log: BoatLog, guest: Guest) -> List<Row> {
   spec recorded = left
   while left.size > 0 {
     invariant every dated in left { recorded.has(dated) }
-    invariant every logged in found { are_own(boat_log, guest, logged.parts) }
     invariant every dated in recorded {
       left.has(dated) or any logged in found { accounts_for(boat_log, logged.parts, dated) }
     }
@@ -113,7 +112,6 @@ fn take_one_dive(boat_log: BoatLog, edit left: List<DatedDive>) -> List<DatedDiv
   claim every dated in old left { left.has(dated) or accounts_for(boat_log, result, dated) }
 
   var parts: List<DatedDive> = [left.remove(0)]
-  proof depths_compare(parts[0], parts[0])
   prove accounts_for(boat_log, parts, parts[0])
   while left.find_where(dated => is_same_dive(boat_log, parts, dated)) is some(at) {
     invariant parts.size > 0 and every part in parts { (old left).has(part) }

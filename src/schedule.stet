@@ -96,19 +96,6 @@ pub fn Schedule.outing_at(self, time: Time) -> Size? {
   @windows.first_where(window => window.from <= time <= window.to)?.outing
 }
 
-// The time is in the window of the outing that it's due on.
-pub proof fn due_is_in_window(
-  schedule: Schedule,
-  outings: [Outing],
-  guest: Int,
-  leeway: Int,
-  at: Int,
-  time: Int,
-) {
-  require schedule.is_for(outings, guest, leeway), is_due(outings, guest, leeway, at, time)
-  claim any window in schedule.windows { window.outing == at and window.holds(time) }
-}
-
 test "a guest has a window for each of their outings, and close ones meet halfway" {
   outings = [(0, 0), (500, 1), (1000, 0), (1100, 0)].map(((start, guest)) => {
     Outing { start, site: "Reef", teams: [[guest]] }

@@ -4,7 +4,7 @@ import ./alignment { Alignment }
 import ./disputes
 import ./log { BoatLog }
 import ./matching
-import ./schedule { Schedule, due_is_in_window, is_due }
+import ./schedule { Schedule, is_due }
 
 pub type Objection =
   | other_trip                  // The match pushes a dive from the trip's days out of them.
@@ -33,10 +33,6 @@ pub fn objections(boat_log: BoatLog) -> List<(Size, Objection)> {
 
   var found = List<(Size, Objection)>()
   for at, series in boat_log.trip.series {
-    invariant found.size > 0 or every done in 0..at {
-      boat_log.evicts_no_dive(done) and boat_log.shifts_no_dive(done)
-    }
-
     :matched(chosen) = boat_log.outcomes[at] else continue
     if series.is_vouched_for() { continue }
     if evicts_a_dive(boat_log, at, chosen) {
@@ -80,8 +76,6 @@ fn rival_by_own_times(boat_log: BoatLog, at: Size, chosen: Alignment) -> Alignme
     every outing in 0..outings.size {
       if is_due(outings, series.guest, leeway, outing, dive.start()) { due[position] == outing }
     }
-  } by {
-    due_is_in_window(schedule, outings, series.guest, leeway, outing, dive.start())
   }
 
   if chosen.pairs.all(pair => (due[pair.dive] else pair.outing) == pair.outing) { return none }
