@@ -114,7 +114,7 @@ This relies on the roster. If it leaves out outings or is more than the leeway o
 - **A partner who is late on a level dive** and comes up with the other looks just like one who left early, and is taken for that. It takes boat times in both recordings, or a dive that they shared in full, to show it. Dives within 2 minutes of each other's length count as shared in full, so leaving that early can still move a watch by as much.
 - **A watch that's wrong by the time between two outings,** such as a day, can look right. If its own times fill as many outings, it's unmatched whatever its profiles show, and so are the watches that only it settled. In made-up weeks where a third of the watches were a day out, that left 9% fewer dives matched. If its own times fill fewer, or a watch is wrong by any other amount, a guest who skips a dive and is far from their partner on the next can still be shifted.
 - **Two computers within 3 m of each other** on average are taken to have the same dive, so an unworn backup's similar dive can lengthen or deepen a row. A row can lack up to 2 minutes and 1.5 m of the other recording. Where two different dives are both logged, partners are compared with just one of them at a time.
-- **Two computers that are lined up wrongly** give a row that's too long or too short, or seem to disagree. That's likeliest if they share no whole dive, and a boat time in each prevents it.
+- **Two computers that are lined up wrongly** give a row that's too long or too short, or seem to disagree. That's likeliest if they share no whole dive, and boat times in both keep it to the allowances above.
 - **Dives from before the trip** can look like those of a watch that was never set. They're only noticed if the match pushes a dive out of the trip's days. That doesn't happen if the watch's date is wrong, or if a guest dived the day before the trip and skipped its last. A guest who made no dive on this trip can be given their last one's, and a lone dive before a reset, or a false start, can fill an earlier outing that they skipped.
 - **A correction that's wrong but possible** is believed, and can mislead other watches too. And a row speaks for one recording: if you name a short dive over a longer one, name it for each computer that has both, or their clocks may be lined up by different dives.
 

@@ -187,8 +187,8 @@ fn written_lead(own: Series, other: Series) -> Seconds? {
   (try own.checked_offset) - (try other.checked_offset)
 }
 
-// On a level dive, coming up early looks just like going down late. It's taken to be the first,
-// unless boat times say otherwise.
+// On a level dive, coming up early looks just like going down late. The divers are taken to have
+// gone down together, unless boat times say otherwise.
 fn lead_by_dive(dive: Dive, other: Dive, written: Seconds?) -> (Seconds, Evidence) {
   overall = shape.clock_lead(dive, other)
   if (dive.length() - other.length()).abs() <= length_error { return (overall, :whole_dive) }
