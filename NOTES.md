@@ -1,9 +1,5 @@
 # Notes
 
-## Open questions
-- **If the computer that's less like the partners' has a boat time or a named dive, and the other has neither, should the other be unmatched?** It isn't. The ticket only stops the one that's less alike, so both keep their matches and both dives are logged.
-- **Should a named dive's row always cover a longer recording?** It doesn't if the named dive was recorded whole and the other runs on into that computer's next dive, unless the other is over 1.5 m deeper. Covering it would undo the correction, against rule 8.
-
 ## Rules that must always hold
 1. My dive computer gets one clock offset, unless a reset is recorded.
 2. If I skip a dive, my later dives are never shifted onto the wrong outings. With a right watch, a true roster and only this trip's dives, a skip never shifts any of my others.
@@ -22,7 +18,7 @@
 - If two offsets fit a guest's dives equally well, and profiles don't settle it, the dives stay unmatched. That a watch looks right can't settle a match, but it can stop one.
 - A match is stopped as "it may hold dives from another trip" if it leaves a dive off the roster and dated outside the roster's days, which the watch dates within them. A dive's date is that of its start, and the trip's days run from the first outing's to the last's, whoever was on them.
 - Otherwise, it's stopped if the watch's own times, as they stand, put a matched dive on another outing, and either fill at least as many outings or have every dive within an outing's leeway. Its row says what it "could be", by those two readings.
-- Of the matches that are left, a guest's two computers disagree if they have dives at the same time, on the roster or not, that are over 3 m apart on average while both recorded. The one that's further from the nearest assigned partner, by 0.5 m or more, is stopped. That goes by the dives that differ, or by all of them if no partner recorded those. If that doesn't settle it, both are stopped.
+- Of the matches that are left, a guest's two computers disagree if they have dives at the same time, on the roster or not, that are over 3 m apart on average while both recorded. The one that's further from the nearest assigned partner, by 0.5 m or more, is stopped. That goes by the dives that differ, or by all of them if no partner recorded those. If that doesn't settle it, both are stopped. If the further one has a boat time or a named dive, neither is.
 - A partner's computer that's in such a dispute itself is only asked if no others settle it, and then the loser has to be over 1.5 m from every partner.
 - Matches are stopped for each watch between resets, and never if it has a boat time or a named dive. The others are then matched as if it had no dives. One that was unmatched before any was stopped stays so, and keeps its reason.
 - The roster is trusted, and a wrong date or a reset needs no boat time. Each computer is one guest's for the whole trip.
@@ -40,7 +36,7 @@
 - A dive that isn't on the roster is listed as not compared, if it's within a day of an outing on which its diver had a partner. So are two partners who have no recorded dives at all. Otherwise, an outing on which neither has a dive is taken to be skipped.
 - A dive that two computers recorded is logged once, from the recording that's on an outing, or else the longer. A named dive gives way only to a recording on the same outing, which is named too or is within 1.5 m of its every sample. Two computers' dives are both logged if they're named for different outings, or if they're over 3 m apart on average while both recorded. Where their fast ascents overlap, the faster is noted, and so is the other if it rises at least 3 m further.
 - If the recording that isn't logged has over 2 minutes that the logged one lacks, or is over 1.5 m deeper, the row covers both. It runs from the earlier start to the later end, with the deeper maximum. The average uses the logged recording wherever that has a depth, and else the other. Breaks, totals and the row's notes follow from the whole. A recording has no depth in a pause, even one that would be taken for a surfacing.
-- A third recording that overlaps only the covered one is part of the same dive too, unless it's on another outing. A named dive that was recorded whole takes no extra time from a recording that runs on into another of its computer's dives.
+- A third recording that overlaps only the covered one is part of the same dive too, unless it's on another outing. A named dive that was recorded whole takes no extra time from a recording that runs on into another of its computer's dives, unless that recording is over 1.5 m deeper.
 - A break is the time since the last recorded dive ended. It's shown as ? if that end wasn't recorded, if this dive starts at depth and isn't the first, or if an unmatched dive may lie in between, or on an outing before the first logged dive.
 - Dives before a reset are never on later outings than dives after it. If the last dive before a reset ends under water, or is no longer than the leeway, the next may be the rest of the same outing. The dives between two resets are only matched if one is named, or if they fill an outing that the computer's others don't.
 - A watch that seems over two weeks wrong may hold an earlier trip. Unless a dive is named, that reading isn't matched if three or more profiles are, on average, unlike every other computer's. If the computer also has dives with the right date, or a later reset, it needs profiles that are like other computers', or a match before an earlier reset.
