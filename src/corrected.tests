@@ -1,16 +1,12 @@
 // These tests go from a file's rows to the printed page.
-import ./fixtures { Plunge, checked_stretch_with, record, stretch_with, trip_with_outings }
+import ./fixtures {
+  Plunge, Timetable, at_hours, checked_stretch_with, limits, not_compared, record, section_of,
+  stretch_with, trip_with_outings,
+}
 import ./report
-import ./review { Limits }
 import ./units { day, hour, minute }
 
-const limits = Limits { ascent_rate: 1000, apart: 500, apart_for: 2 * minute }
-
-fn one_day() -> Trip {
-  trip_with_outings([8 * hour, 11 * hour, 14 * hour, 17 * hour])
-}
-
-fn at_hours(hours: [Int]) -> List<Plunge> { hours.map(start => Plunge { start: start * hour }) }
+const daily = Timetable { hours: [8, 11, 14, 17] }
 
 // Returns the report with single spaces, or the mistake. In both the rows and the answer, an @
 // stands for the first day's date.
@@ -24,44 +20,37 @@ fn page(trip: Trip, rows: [Str]) -> Text {
   lines.join("\n").replace("1970-01-01 ", "@")
 }
 
-fn not_compared(trip: Trip, rows: [Str]) -> List<Text> {
-  printed = page(trip, rows)
-  part = printed.split_text("\n\n").first_where(part => part.starts_with("Not compared"))
-    else panic("there's no report")
-  part.lines()[1..].map(row => "{row}")
-}
-
 test "a guest who sat out needs no recording, and is nobody's partner there" {
   var trip = trip_with_outings([8 * hour])
   for name in ["Ann", "Bo"] { record(edit trip, name, [stretch_with(at_hours([8]))]) }
-  expect not_compared(trip, []) == ["@08:00 Reef Cy no dive recorded"]
+  expect not_compared(page(trip, [])) == ["@08:00 Reef Cy no dive recorded"]
 
   rows = ["cy,SAT OUT,@08:00", "Cy,sat out,@08:00"]
-  expect not_compared(trip, rows) == ["none"]
+  expect not_compared(page(trip, rows)) == ["none"]
   expect page(trip, rows).contains("@08:00 Reef Bo 45 min")
   expect page(trip, rows).count("@- Reef sat out\n") == 1
 }
 
 test "no partner dived is said of one who dived, if they had partners and all sat out" {
-  var trip = one_day()
+  var trip = daily.trip(days: 1)
   trip.roster.outings[2].teams = [[0], [1, 2]]
   trip.roster.outings[0].teams = [[0, 1], [0, 2]]
   record(edit trip, "Ann", [checked_stretch_with(at_hours([8, 11, 14]), day)])
   rows = ["08", "11", "14", "17"].map(start => "Bo,sat out,@{start}:00")
     + ["08", "14", "17"].map(start => "Cy,sat out,@{start}:00")
-  expect not_compared(trip, [rows.join("\n")])
+  expect not_compared(page(trip, [rows.join("\n")]))
     == ["@08:00 Reef Ann no partner dived", "@11:00 Reef Cy no dive recorded"]
 }
 
 test "no partner dived keeps its own row, for one whose dives are all unmatched" {
-  var trip = one_day()
+  var trip = daily.trip(days: 1)
   for name in ["Ann", "Bo"] { record(edit trip, name, [stretch_with(at_hours([8]))]) }
-  expect not_compared(trip, ["Bo,sat out,@11:00", "Cy,sat out,@11:00"])[..2]
+  expect not_compared(page(trip, ["Bo,sat out,@11:00", "Cy,sat out,@11:00"]))[..2]
     == ["every outing Ann no dive matched", "@11:00 Reef Ann no partner dived"]
 }
 
 test "an outing that was sat out can't hide an unmatched dive in a break" {
-  var trip = one_day()
+  var trip = daily.trip(days: 1)
   record(edit trip, "Ann", [checked_stretch_with(at_hours([8, 14]), 0)])
   record(edit trip, "Ann (rental)", [stretch_with([Plunge { start: 0, depth: 700 }])])
   expect page(trip, []).contains("@14:00 Reef Bo, Cy 45 min 18.0 m 17.8 m ?")
@@ -79,7 +68,7 @@ test "the dives of a guest who sat out everything are still logged" {
 }
 
 test "a sat out row has to name a guest, and one of their outings" {
-  var trip = one_day()
+  var trip = daily.trip(days: 1)
   trip.roster.outings[0].teams = [[1, 2]]
   expect page(trip, ["Ann (backup),sat out,@11:00"])
     == `2: no guest on the roster is named "Ann (backup)"`
@@ -91,7 +80,7 @@ test "a sat out row has to name a guest, and one of their outings" {
 }
 
 test "before trip leaves out a computer's earlier dives, across resets, and counts them" {
-  var trip = one_day(), clean = one_day()
+  var trip = daily.trip(days: 1), clean = daily.trip(days: 1)
   (stale, fresh) = (at_hours([8, 11]), at_hours([32, 35, 41]))
   record(edit trip, "Ann", [stretch_with(stale + fresh)])
   record(edit trip, "Ann (backup)", [stretch_with(stale), stretch_with(stale + fresh)])
@@ -112,7 +101,7 @@ test "before trip leaves out a computer's earlier dives, across resets, and coun
 }
 
 test "a dive is named by any time from the minute that it starts until its end" {
-  var trip = one_day()
+  var trip = daily.trip(days: 1)
   record(edit trip, "Ann", [stretch_with(at_hours([8]), 40)])
   expect page(trip, ["Ann,@{each("08:00", "08:45:40")},before trip"]).contains("Left out")
   time = each("07:59:59", "08:45:41")
@@ -120,7 +109,7 @@ test "a dive is named by any time from the minute that it starts until its end" 
 }
 
 test "a row has to name a recording, and exactly one of its dives" {
-  var trip = one_day()
+  var trip = daily.trip(days: 1)
   record(edit trip, "Ann", [stretch_with(at_hours([8])), stretch_with(at_hours([8]))])
   record(edit trip, "Bo (backup)", [stretch_with(at_hours([8]))])
   expect page(trip, ["Bo,@08:00,before trip"]) == `2: no recording is named "Bo"`
@@ -132,7 +121,7 @@ test "a row has to name a recording, and exactly one of its dives" {
 }
 
 test "of two rows that can't hold together, the second is refused, before any later mistake" {
-  var trip = one_day()
+  var trip = daily.trip(days: 1)
   record(edit trip, "Ann", [stretch_with(at_hours([1, 4])), stretch_with(at_hours([9]))])
   (row, clash) = each(
     ("Ann,@01:00,@14:00", Clash.two_outings),
@@ -151,7 +140,7 @@ test "of two rows that can't hold together, the second is refused, before any la
 }
 
 test "named dives may be up to twice the leeway from each other, and once from a boat time" {
-  var trip = one_day()
+  var trip = daily.trip(days: 1)
   excess = each(0, 1)
   plunges = [
     Plunge { start: 7 * hour + 30 * minute - excess },
@@ -174,7 +163,7 @@ test "a dive can be named for an outing, though its boat time puts it nearer to 
 }
 
 test "a row can't go against a boat time across a reset, unless those dives are left out" {
-  var trip = one_day()
+  var trip = daily.trip(days: 1)
   record(edit trip, "Ann", [checked_stretch_with(at_hours([14]), 0), stretch_with(at_hours([1]))])
   rows = ["Ann,@01:00,@11:00", "Ann,@14:00,before trip"]
   expect page(trip, rows[..1]) == "2: {Clash.across_reset.message}"
@@ -183,7 +172,7 @@ test "a row can't go against a boat time across a reset, unless those dives are 
 }
 
 test "a dive isn't pushed off the roster to keep the order across a reset" {
-  var trip = one_day()
+  var trip = daily.trip(days: 1)
   plunges = [Plunge { start: 8 * hour }, Plunge { start: 14 * hour + 10 * minute }]
   record(edit trip, "Ann", [stretch_with(plunges), stretch_with(at_hours([1]))])
   expect page(trip, ["Ann,@08:00,@08:00", "Ann,@01:00,@11:00"]) == "3: {Clash.across_reset.message}"
@@ -276,11 +265,6 @@ fn row_for(wish: Wish, computers: [Computer]) -> Text? {
   "{devices[owner]},{units.time_text(start)},{outing}"
 }
 
-fn logbook_in(printed: Str, owner: Owner) -> Str {
-  printed.split_text("\n\n").first_where(part => part.starts_with("{owners[owner]}:"))
-    else panic("there's no such logbook")
-}
-
 test "any rows, in either order, are refused or are all true on the page" (
   computers: [Computer; 3],
   wishes: Wishes,
@@ -297,8 +281,8 @@ test "any rows, in either order, are refused or are all true on the page" (
       :truly(who, at) => (who, at, at)
       :dived(who, at, other) => (who, at, other)
       :sat_out(who, at) => {
-        expect logbook_in(printed, who).count("Site{at}") == 1
-        expect logbook_in(printed, who).contains("Site{at} sat out")
+        expect section_of(printed, "{owners[who]}:").count("Site{at}") == 1
+        expect section_of(printed, "{owners[who]}:").contains("Site{at} sat out")
         continue
       }
       :before_trip(who, at) => {
@@ -318,7 +302,7 @@ test "any rows, in either order, are refused or are all true on the page" (
     // Her other computer may have the same dive at another time, and the row then covers both.
     may_be_longer = owner < 2 and computers[1 - owner].turns[turn].delay is not none
     length = if may_be_longer { " min" } else { "7 min" }
-    expect logbook_in(printed, owner).lines().any(line => {
+    expect section_of(printed, "{owners[owner]}:").lines().any(line => {
       line.contains("Site{outing}")
         and line.contains(if is_twice { "{length}" } else { "{length} {10 + 5 * turn}.0 m" })
     })
@@ -354,7 +338,7 @@ test "true rows are refused only for a doubt, and never if every dive is named" 
 }
 
 test "a deeper recording, which a second computer has on the outing, adds only its maximum" {
-  var trip = one_day()
+  var trip = daily.trip(days: 1)
   record(edit trip, "Ann", [stretch_with(at_hours([8, 17]))])
   record(edit trip, "Ann (backup)", [stretch_with([Plunge { start: hour, depth: 1640 }])])
   expect page(trip, ["Ann (backup),@01:00,@08:00"]).contains("Reef Bo, Cy 45 min 18.0 m 16.2 m")

@@ -1,16 +1,9 @@
 // These tests go from recordings to the outings that their dives end up on.
-import ./fixtures { Plunge, record, stretch_with, trip_with_outings }
+import ./fixtures { Plunge, Timetable, record, stretch_with }
 import ./logbook
 import ./units { day, hour, minute }
 
-// Outings at 08:00 and 12:00 every day.
-fn start_of(outing: Int) -> Time {
-  outing.floor_div(2) * day + [8, 12][outing.floor_mod(2)] * hour
-}
-
-fn trip_of_days(days: Size) -> Trip {
-  trip_with_outings(List.filled_by(days * 2, at => start_of(at)))
-}
+const daily = Timetable { hours: [8, 12] }
 
 // There are few levels, so that a dive is often just like one on another outing.
 type Level = Int where 1 <= it <= 4
@@ -20,7 +13,7 @@ fn dives_at(levels: [Level?], first: Int = 0) -> List<Plunge> {
   var plunges = List<Plunge>()
   for at, level in levels {
     depth = 700 * (level else continue)
-    plunges.push(Plunge { start: start_of(first + at), depth, minutes: 4 })
+    plunges.push(Plunge { start: daily.start_of(first + at), depth, minutes: 4 })
   }
 
   plunges
@@ -35,7 +28,9 @@ fn every_pattern() -> List<List<Level?>> {
 fn is_true_to_watches(boat_log: BoatLog) -> Bool {
   for at, series in boat_log.trip.series {
     pairs = boat_log.outcomes[at].alignment()?.pairs else []
-    if pairs.any(pair => series.dives[pair.dive].start() != start_of(pair.outing)) { return false }
+    if pairs.any(pair => series.dives[pair.dive].start() != daily.start_of(pair.outing)) {
+      return false
+    }
   }
 
   true
@@ -44,7 +39,7 @@ fn is_true_to_watches(boat_log: BoatLog) -> Bool {
 test "whatever a guest skips and however deep they go, a right watch's dives are never shifted" {
   device = each("Bo", "Ann (spare)")
   for levels in every_pattern() {
-    var trip = trip_of_days(2)
+    var trip = daily.trip(days: 2)
     record(edit trip, "Cy", [stretch_with(dives_at([1, 2, 3, 4]))])
     record(edit trip, "Ann", [stretch_with(dives_at([1, none, none, 4]))])
     record(edit trip, device, [stretch_with(dives_at(levels))])
@@ -64,7 +59,7 @@ test "whatever came before the trip, partners who dived on its last day get no e
     })
 
     earlier = dives_at([4, 3, 2, 1], -2 * days_before).filter(plunge => plunge.start < 0)
-    var trip = trip_of_days(2)
+    var trip = daily.trip(days: 2)
     for name in ["Ann", "Bo"] {
       record(edit trip, name, [stretch_with(earlier + dives_at(levels))])
     }
@@ -80,7 +75,7 @@ test "whatever came before the trip, partners who dived on its last day get no e
 test "whatever an unworn backup holds, a guest's logbook has no dive that they didn't make" {
   days_before = each(7, 200)
   for levels in every_pattern().filter(levels => levels.count(level => level is none) < 2) {
-    var trip = trip_of_days(2)
+    var trip = daily.trip(days: 2)
     for name in ["Ann", "Bo"] {
       record(edit trip, name, [stretch_with(dives_at([1, 2, 3, 4]))])
     }

@@ -1,14 +1,11 @@
 import ./fixtures {
-  Plunge, checked_stretch_with, record, stretch_of, stretch_with, trip_with_outings,
+  Plunge, Timetable, at_hours, checked_stretch_with, record, stretch_of, stretch_with,
+  trip_with_outings,
 }
 import ./trip { Trip }
 import ./units { day, hour, minute }
 
-fn one_day() -> Trip {
-  trip_with_outings([8 * hour, 11 * hour, 15 * hour, 20 * hour])
-}
-
-fn at_hours(hours: [Int]) -> List<Plunge> { hours.map(start => Plunge { start: start * hour }) }
+const daily = Timetable { hours: [8, 11, 15, 20] }
 
 // Describes each entry of Ann's logbook by its start, its length and the break before it.
 fn describe(trip: Trip) -> List<Text> {
@@ -29,19 +26,19 @@ fn describe(trip: Trip) -> List<Text> {
 }
 
 test "a break runs from one recorded dive to the next, even one that isn't on the roster" {
-  var trip = one_day()
+  var trip = daily.trip(days: 1)
   record(edit trip, "Ann", [stretch_with(at_hours([8, 15, 17, 20]), 5 * day + 77)])
   expect describe(trip) == ["08:00 45 -", "missed 1", "15:00 45 375", "17:00 45 75", "20:00 45 135"]
 }
 
 test "a break across a reset is by the boat's clock" {
-  var trip = one_day()
+  var trip = daily.trip(days: 1)
   record(edit trip, "Ann", [stretch_with(at_hours([8, 11]), day), stretch_with(at_hours([15, 20]))])
   expect describe(trip) == ["08:00 45 -", "11:00 45 135", "15:00 45 195", "20:00 45 255"]
 }
 
 test "a dive with two computers is listed once, from the longer recording" {
-  var trip = one_day()
+  var trip = daily.trip(days: 1)
   record(edit trip, "Ann", [stretch_with(at_hours([8, 11, 15]), hour)])
   longer = Plunge { start: 11 * hour, minutes: 50 }
   record(edit trip, "Ann (backup)", [stretch_with([longer] + at_hours([15, 20]), -day)])
@@ -49,7 +46,7 @@ test "a dive with two computers is listed once, from the longer recording" {
 }
 
 test "a break is unknown if an undated dive may be inside it" {
-  var trip = one_day()
+  var trip = daily.trip(days: 1)
   record(edit trip, "Ann", [stretch_with(at_hours([8, 15, 20]))])
   record(edit trip, "Ann (rental)", [stretch_with([Plunge { start: 0, depth: 700 }])])
   expect describe(trip) == ["08:00 45 -", "missed 1", "15:00 45 ?", "20:00 45 255"]
@@ -73,7 +70,7 @@ test "of two recordings of a dive, one that's on an outing is logged before a lo
 }
 
 test "a dive isn't shown as the first if an undated one may have come before it" {
-  var trip = one_day()
+  var trip = daily.trip(days: 1)
   record(edit trip, "Ann", [
     stretch_with(at_hours([11])),
     checked_stretch_with(at_hours([15, 20]), 0),
@@ -97,7 +94,7 @@ test "whichever dives are undated, each break is the true one or is unknown" (wo
     previous = start
   }
 
-  var trip = one_day()
+  var trip = daily.trip(days: 1)
   record(edit trip, "Ann", [checked_stretch_with(at_hours(own), day)])
   record(edit trip, "Ann (rental)", [stretch_with(at_hours(rental))])
   for entry in describe(trip).filter(entry => not entry.starts_with("missed")) {
@@ -156,7 +153,7 @@ test "a row counts a surfacing that either computer saw, but not one's ending fi
 }
 
 test "a break runs from the end of a whole row, to the start of one" {
-  var trip = one_day()
+  var trip = daily.trip(days: 1)
   record(edit trip, "Ann", [checked_stretch_with(at_hours([8, 11]), 0)])
   ends = [
     Plunge { start: 8 * hour + 25 * minute, minutes: 30 },

@@ -1,5 +1,6 @@
 // These tests run the real main on a simulated machine.
 import server/scenarios { CommandResult, run_command, write_file }
+import ./fixtures { not_compared }
 import ./units
 
 const one_outing = "start,site,divers\n2027-01-04 08:00,Reef,Ann + Bo\n"
@@ -1106,12 +1107,6 @@ test "a mistake in someone else's file leaves a guest with no page" with scenari
   })
 }
 
-fn not_compared(result: CommandResult) -> List<Text> {
-  part = result.stdout.split_text("\n\n").first_where(part => part.starts_with("Not compared"))
-    else panic("there's no report")
-  part.lines()[1..].map(row => "{row.trim()}")
-}
-
 test "a guest hears that a partner wasn't compared, only where they were partners" with scenarios {
   with_tool(() => {
     write_file(
@@ -1127,9 +1122,9 @@ test "a guest hears that a partner wasn't compared, only where they were partner
     for name in ["Ann", "Cy"] { write_checked(name, [to_10_m, to_20_m]) }
     write_checked("Bo", ["2 6 10*5"])
     files = "roster.csv Ann.csv Bo.csv Cy.csv"
-    expect not_compared(run_command("--guest Ann {files}"))
+    expect not_compared(run_command("--guest Ann {files}").stdout)
       == ["2027-01-04 08:00  Reef  Bo  recording stops at depth or at a reset"]
-    expect not_compared(run_command("--guest Cy {files}"))
+    expect not_compared(run_command("--guest Cy {files}").stdout)
       == ["2027-01-04 11:00  Long Wall  Bo  no dive recorded"]
   })
 }
@@ -1150,12 +1145,12 @@ test "a guide's row for every outing is on the pages of those whom it stands for
     write_checked("Bo", [to_10_m, to_20_m])
     files = "roster.csv Ann.csv Bo.csv Cy.csv"
     for option in ["", "--guest Ann", "--guest Bo", "--guest Guide"] {
-      expect not_compared(run_command("{option} {files}"))
+      expect not_compared(run_command("{option} {files}").stdout)
         == ["every outing    Guide  no dive recorded"]
     }
 
     // Cy skipped their one outing with the guide.
-    expect not_compared(run_command("--guest Cy {files}")) == ["none"]
+    expect not_compared(run_command("--guest Cy {files}").stdout) == ["none"]
   })
 }
 
@@ -1166,7 +1161,7 @@ test "a guest's page shows their corrections, and no row of an outing that they 
     write_recording("Bo", [("2026-03-10 11:00", to_10_m)])
     rows = ["Bo,2026-03-10 11:00,before trip", "Bo,sat out,2027-01-04 08:00"]
     ann = run_corrected("Ann.csv Bo.csv --guest Ann", rows)
-    expect not_compared(ann) == ["2027-01-04 08:00  Shark Reef  Ann  no partner dived"]
+    expect not_compared(ann.stdout) == ["2027-01-04 08:00  Shark Reef  Ann  no partner dived"]
     expect not ann.stdout.contains("Bo")
 
     bo = run_corrected("Ann.csv Bo.csv --guest Bo", rows)
@@ -1179,9 +1174,9 @@ test "a dive that isn't on the roster is only on its own diver's page" with scen
   with_tool(() => {
     write_checked("Ann", [to_10_m])
     write_file("Bo.csv", checked_header + rows_from("2027-01-04 09:00", 30, to_10_m))
-    expect not_compared(run_command("--guest Ann roster.csv Ann.csv Bo.csv"))
+    expect not_compared(run_command("--guest Ann roster.csv Ann.csv Bo.csv").stdout)
       == ["2027-01-04 08:00  Reef  Bo  no dive recorded"]
-    expect not_compared(run_command("--guest Bo roster.csv Ann.csv Bo.csv")) == [
+    expect not_compared(run_command("--guest Bo roster.csv Ann.csv Bo.csv").stdout) == [
       "2027-01-04 08:00  Reef                 Bo  no dive recorded",
       "2027-01-04 09:00  (not on the roster)  Bo  a dive of 10 min",
     ]

@@ -1,17 +1,14 @@
-import ./fixtures { Plunge, checked_stretch_with, record, stretch_with, trip_with_outings }
+import ./fixtures {
+  Plunge, Timetable, checked_stretch_with, record, stretch_with, trip_with_outings,
+}
 import ./log { BoatLog }
 import ./recording { Stretch }
 import ./units { Time, day, hour, minute }
 
-// Outings at 08:00, 11:00 and 15:00 every day.
-fn start_of(outing: Int) -> Time { outing / 3 * day + [8, 11, 15][outing % 3] * hour }
-
-fn trip_of_days(days: Size) -> Trip {
-  trip_with_outings(List.filled_by(days * 3, at => start_of(at)))
-}
+const daily = Timetable { hours: [8, 11, 15] }
 
 fn dives_on(outings: [Int]) -> List<Plunge> {
-  outings.map(outing => Plunge { start: start_of(outing) })
+  outings.map(outing => Plunge { start: daily.start_of(outing) })
 }
 
 // Gives the outing of each series's dives, with a dash for none, or the reason that it has none.
@@ -42,7 +39,7 @@ fn outcomes(trip: Trip) -> List<Text> {
 
 test "skipped dives leave gaps, whatever the watch says" {
   offset = each(0, 3 * hour, -4 * hour, day, -9000 * day + 17)
-  var trip = trip_of_days(2)
+  var trip = daily.trip(days: 2)
   record(edit trip, "Ann", [stretch_with(dives_on([0, 2, 3, 5]), offset)])
   record(edit trip, "Bo", [stretch_with(dives_on([1, 2, 3, 4, 5]), -offset)])
   record(edit trip, "Cy", [stretch_with([])])
@@ -50,19 +47,19 @@ test "skipped dives leave gaps, whatever the watch says" {
 }
 
 test "skipping the first day looks like skipping the last, so neither is guessed" {
-  var trip = trip_of_days(3)
+  var trip = daily.trip(days: 3)
   record(edit trip, "Ann", [stretch_with(dives_on([3, 4, 5, 6, 7, 8]))])
   expect outcomes(trip) == ["ambiguous"]
 }
 
 test "a dive that isn't on the roster doesn't disturb the others" {
-  var trip = trip_of_days(1)
+  var trip = daily.trip(days: 1)
   record(edit trip, "Ann", [stretch_with(dives_on([0, 1, 2]) + [Plunge { start: 21 * hour }])])
   expect outcomes(trip) == ["0 1 2 -"]
 }
 
 test "a false start doesn't take the outing, or cast doubt on the rest" {
-  var trip = trip_of_days(1)
+  var trip = daily.trip(days: 1)
   false_start = Plunge { start: 8 * hour, minutes: 4 }
   second_try = Plunge { start: 8 * hour + 20 * minute }
   record(edit trip, "Ann", [stretch_with([false_start, second_try] + dives_on([1, 2]))])
@@ -70,7 +67,7 @@ test "a false start doesn't take the outing, or cast doubt on the rest" {
 }
 
 test "a clock that jumps with no reset recorded still gets one offset" {
-  var trip = trip_of_days(2)
+  var trip = daily.trip(days: 2)
   after_jump =
     shaped_dives_on([4, 5]).map(plunge => Plunge { ..plunge, start: plunge.start + 90 * minute })
   record(edit trip, "Ann", [stretch_with(shaped_dives_on([0, 1, 2, 3]) + after_jump)])
@@ -86,7 +83,7 @@ test "a clock that jumps with no reset recorded still gets one offset" {
 test "whichever dives are skipped, none is matched to the wrong outing" {
   for pattern in 1..512 {
     dived = List.filled_by(9, at => at).filter(outing => (pattern >> outing) % 2 == 1)
-    var trip = trip_of_days(3)
+    var trip = daily.trip(days: 3)
     record(edit trip, "Ann", [stretch_with(dives_on(dived), 3 * hour)])
     [outcome] = outcomes(trip) else panic("there's one series")
     expect outcome == "ambiguous" or outcome == dived.map(outing => "{outing}").join(" ")
@@ -95,7 +92,7 @@ test "whichever dives are skipped, none is matched to the wrong outing" {
 }
 
 test "each side of a reset gets its own offset, and their order settles both" {
-  var trip = trip_of_days(3)
+  var trip = daily.trip(days: 3)
   record(edit trip, "Ann", [
     stretch_with(dives_on([0, 1, 2]), hour),
     stretch_with([]),
@@ -106,16 +103,16 @@ test "each side of a reset gets its own offset, and their order settles both" {
 }
 
 test "a day skipped beside a reset could be on either side of it, so neither side is guessed" {
-  var trip = trip_of_days(4)
+  var trip = daily.trip(days: 4)
   before_reset = stretch_with(dives_on([0, 1, 2, 3, 4, 5]))
   record(edit trip, "Ann", [before_reset, stretch_with(dives_on([9, 10, 11]))])
   expect outcomes(trip) == ["ambiguous", "ambiguous"]
 }
 
 test "a reset in the water doesn't push the later dives on by a day" {
-  var trip = trip_of_days(3)
-  first_half = Plunge { start: start_of(4), minutes: 20 }
-  second_half = Plunge { start: start_of(4) + 21 * minute, minutes: 20 }
+  var trip = daily.trip(days: 3)
+  first_half = Plunge { start: daily.start_of(4), minutes: 20 }
+  second_half = Plunge { start: daily.start_of(4) + 21 * minute, minutes: 20 }
   record(edit trip, "Ann", [
     stretch_with(dives_on([0, 1, 2, 3]) + [first_half]),
     stretch_with([second_half] + dives_on([5, 6, 7, 8]), -9000 * day),
@@ -124,7 +121,7 @@ test "a reset in the water doesn't push the later dives on by a day" {
 }
 
 test "dives before a reset aren't matched if the later ones need every outing" {
-  var trip = trip_of_days(2)
+  var trip = daily.trip(days: 2)
   pool_dive = stretch_with([Plunge { start: -5 * day, depth: 400 }])
   record(edit trip, "Ann", [pool_dive, stretch_with(dives_on([0, 1, 2, 3, 4, 5]))])
   expect outcomes(trip) == ["out of order", "0 1 2 3 4 5"]
@@ -145,7 +142,7 @@ test "with any skips and resets, no dive is matched to the wrong outing" (steps:
     error == 0 and at > 0 and dived[at].first() is some(first) and first >= 3 * at
   })
 
-  var trip = trip_of_days(3)
+  var trip = daily.trip(days: 3)
   record(
     edit trip,
     "Ann",
@@ -167,12 +164,12 @@ test "with any skips and resets, no dive is matched to the wrong outing" (steps:
 
 // Each outing has its own depth, and the diver stays this far below it.
 fn shaped_dives_on(outings: [Int], below: Int = 0) -> List<Plunge> {
-  outings.map(outing => Plunge { start: start_of(outing), depth: 800 + 300 * outing + below })
+  outings.map(outing => Plunge { start: daily.start_of(outing), depth: 800 + 300 * outing + below })
 }
 
 // Bo dives every outing of three days, so his timing alone matches him.
 fn trip_with_witness() -> Trip {
-  var trip = trip_of_days(3)
+  var trip = daily.trip(days: 3)
   record(edit trip, "Bo", [stretch_with(shaped_dives_on([0, 1, 2, 3, 4, 5, 6, 7, 8]), -hour)])
   trip
 }
@@ -189,7 +186,7 @@ test "profiles settle which outings were skipped, unless the watch's own times f
 }
 
 test "a match by profile is evidence for the next" {
-  var trip = trip_of_days(3)
+  var trip = daily.trip(days: 3)
   record(edit trip, "Ann", [stretch_with(shaped_dives_on([0, 1, 2, 3, 5, 6, 7, 8]))])
   record(edit trip, "Bo", [stretch_with(shaped_dives_on([3, 4, 5, 6]))])
   record(edit trip, "Cy", [stretch_with(shaped_dives_on([4]))])
@@ -197,13 +194,13 @@ test "a match by profile is evidence for the next" {
 }
 
 test "profiles settle nothing if they're all the same, or if an outing has nobody to compare with" {
-  var same = trip_of_days(2)
+  var same = daily.trip(days: 2)
   record(edit same, "Ann", [stretch_with(dives_on([4]))])
   record(edit same, "Bo", [stretch_with(dives_on([0, 1, 2, 3, 4, 5]))])
   expect outcomes(same)[0] == "ambiguous"
 
   // Ann was alone on outing 4, and happened to dive just as Bo did on outing 1.
-  var alone = trip_of_days(2)
+  var alone = daily.trip(days: 2)
   record(edit alone, "Ann", [stretch_with(shaped_dives_on([1]), day)])
   record(edit alone, "Bo", [stretch_with(shaped_dives_on([0, 1, 2, 3, 5]))])
   expect outcomes(alone)[0] == "ambiguous"
@@ -241,7 +238,7 @@ test "a recording of only another trip isn't matched" {
 
 test "one checked watch settles its own dives, and its partners' by their profiles" {
   (offset, cy) = each((-2 * day, "3 5"), (-day, "own times"))
-  var trip = trip_of_days(3)
+  var trip = daily.trip(days: 3)
   record(edit trip, "Ann", [checked_stretch_with(shaped_dives_on([3, 4, 5]), day)])
   record(edit trip, "Bo", [checked_stretch_with(shaped_dives_on([0, 1, 2, 6, 7, 8]), 0)])
   record(edit trip, "Cy", [stretch_with(shaped_dives_on([3, 5]), offset)])
@@ -249,7 +246,7 @@ test "one checked watch settles its own dives, and its partners' by their profil
 }
 
 test "a check on one side of a reset narrows the other, and checks can't turn time back" {
-  var trip = trip_of_days(3)
+  var trip = daily.trip(days: 3)
   last_day = stretch_with(dives_on([6, 7, 8]))
   record(edit trip, "Ann", [checked_stretch_with(dives_on([3, 4, 5]), day), last_day])
   record(edit trip, "Bo", [
@@ -261,7 +258,7 @@ test "a check on one side of a reset narrows the other, and checks can't turn ti
 
 test "an unlisted dive doesn't shift a guest who skipped the last day" {
   // Outing 3 was left off the roster. A day later, every dive that Ann made would have an outing.
-  var trip = trip_with_outings([0, 1, 2, 4, 5, 6, 7, 8].map(outing => start_of(outing)))
+  var trip = trip_with_outings([0, 1, 2, 4, 5, 6, 7, 8].map(outing => daily.start_of(outing)))
   record(edit trip, "Ann", [stretch_with(shaped_dives_on([1, 2, 3, 4, 5]))])
   record(edit trip, "Bo", [stretch_with(shaped_dives_on([0, 1, 2, 3, 4, 5, 6, 7, 8]))])
   expect outcomes(trip) == ["1 2 - 3 4", "0 1 2 - 3 4 5 6 7"]
@@ -269,21 +266,21 @@ test "an unlisted dive doesn't shift a guest who skipped the last day" {
 
 test "guests who skip opposite ends of the trip settle each other" {
   (offset, expected) = each((2 * day, "3 4 5 6 7 8, 0 1 2 3 4 5"), (day, "own times, own times"))
-  var trip = trip_of_days(3)
+  var trip = daily.trip(days: 3)
   record(edit trip, "Ann", [stretch_with(shaped_dives_on([3, 4, 5, 6, 7, 8]), -offset)])
   record(edit trip, "Bo", [stretch_with(shaped_dives_on([0, 1, 2, 3, 4, 5]), offset)])
   expect outcomes(trip).join(", ") == expected
 }
 
 test "guests who skip the same end of the trip don't" {
-  var trip = trip_of_days(3)
+  var trip = daily.trip(days: 3)
   record(edit trip, "Ann", [stretch_with(shaped_dives_on([3, 4, 5, 6, 7, 8]))])
   record(edit trip, "Bo", [stretch_with(shaped_dives_on([3, 4, 5, 6, 7, 8]))])
   expect outcomes(trip) == ["ambiguous", "ambiguous"]
 }
 
 test "nobody is matched if the boat's dives would fill the roster just as well a day later" {
-  var trip = trip_of_days(2)
+  var trip = daily.trip(days: 2)
   week = shaped_dives_on([0, 1, 2, 3, 4, 5])
   day_before = dives_on([0, 1, 2]).map(plunge => Plunge { start: plunge.start - day, depth: 3500 })
   record(edit trip, "Ann", [stretch_with(week)])
@@ -292,7 +289,7 @@ test "nobody is matched if the boat's dives would fill the roster just as well a
 }
 
 test "a roster of one day isn't given another day's dives" {
-  var trip = trip_of_days(1)
+  var trip = daily.trip(days: 1)
   record(edit trip, "Ann", [stretch_with(shaped_dives_on([0, 1, 3, 4, 5]))])
   record(edit trip, "Bo", [stretch_with(shaped_dives_on([0, 1, 2, 3, 4, 5]))])
   expect outcomes(trip) == ["adrift", "adrift"]
@@ -309,9 +306,9 @@ test "a guide's dives from the week before don't cast doubt on the guests'" {
 }
 
 test "the second half of a dive, after a reset, isn't put on an outing that was skipped" {
-  var trip = trip_of_days(1)
-  first_half = Plunge { start: start_of(1), minutes: 20 }
-  second_half = Plunge { start: start_of(1) + 21 * minute, minutes: 20 }
+  var trip = daily.trip(days: 1)
+  first_half = Plunge { start: daily.start_of(1), minutes: 20 }
+  second_half = Plunge { start: daily.start_of(1) + 21 * minute, minutes: 20 }
   record(edit trip, "Ann", [
     stretch_with(dives_on([0]) + [first_half]),
     stretch_with([second_half], -9000 * day),
@@ -337,7 +334,7 @@ fn parts_of(turns: [Turn]) -> List<List<Part>> {
       else => none
     }
 
-    var plunge = Plunge { start: start_of(outing) }
+    var plunge = Plunge { start: daily.start_of(outing) }
     if split is some((minutes, last_depth)) {
       series[series.size - 1].push(Part {
         outing,
@@ -365,7 +362,7 @@ fn stretch_of_parts(parts: [Part], offset: Int) -> Stretch {
 
 test "wherever a reset falls in an outing, no dive is matched to the wrong one" (turns: [Turn; 6]) {
   series = parts_of(turns)
-  var trip = trip_of_days(2)
+  var trip = daily.trip(days: 2)
   record(
     edit trip,
     "Ann",
@@ -379,14 +376,14 @@ test "wherever a reset falls in an outing, no dive is matched to the wrong one" 
 }
 
 test "a dive from before the trip doesn't push a guest who skipped the last day on by a day" {
-  var trip = trip_of_days(2)
+  var trip = daily.trip(days: 2)
   at_home = stretch_with([Plunge { start: -5 * day }])
   record(edit trip, "Ann", [at_home, stretch_with(dives_on([0, 1, 2]))])
   expect outcomes(trip) == ["ambiguous", "ambiguous"]
 }
 
 test "last year's trip doesn't take the place of this year's, if the watches were set in between" {
-  var trip = trip_of_days(2)
+  var trip = daily.trip(days: 2)
   last_year = stretch_with(dives_on([0, 1, 2, 3, 4, 5]), -364 * day)
   for name in ["Ann", "Bo"] {
     record(edit trip, name, [last_year, stretch_with(shaped_dives_on([0, 1, 2, 4, 5]))])
@@ -406,7 +403,7 @@ test "a dive with an old date, before a reset, only fills an outing if its profi
 }
 
 test "partners' old dives don't vouch for each other against dives with the right date" {
-  var trip = trip_of_days(2)
+  var trip = daily.trip(days: 2)
   last_year = shaped_dives_on([0, 1, 2, 3, 4, 5], below: 2000)
     .map(plunge => Plunge { ..plunge, start: plunge.start - 364 * day })
   for name in ["Ann", "Bo"] {
@@ -431,7 +428,7 @@ test "whatever two partners' computers still hold, each match is of this trip's 
   last_year = shaped_dives_on(every_outing[..old_count], below: 2000)
     .map(plunge => Plunge { ..plunge, start: plunge.start - 364 * day })
 
-  var trip = trip_of_days(2)
+  var trip = daily.trip(days: 2)
   if has_witness {
     record(edit trip, "Cy", [stretch_with(shaped_dives_on(every_outing))])
   }
@@ -449,7 +446,7 @@ test "whatever two partners' computers still hold, each match is of this trip's 
   for at, outcome in BoatLog(trip, 30 * minute).outcomes {
     dives = trip.series[at].dives
     pairs = outcome.alignment()?.pairs else []
-    expect pairs.all(pair => dives[pair.dive].start() == start_of(pair.outing))
+    expect pairs.all(pair => dives[pair.dive].start() == daily.start_of(pair.outing))
 
     // Dives from the first outing to the last fit only one way, and the witness bears them out.
     if has_witness and dived.has(0) and dived.has(5) {
@@ -459,7 +456,7 @@ test "whatever two partners' computers still hold, each match is of this trip's 
 }
 
 test "a checked watch that's on no outing doesn't let another day's dives onto the roster" {
-  var trip = trip_of_days(1)
+  var trip = daily.trip(days: 1)
   record(edit trip, "Ann", [stretch_with(shaped_dives_on([0, 1, 3, 4, 5]))])
   record(edit trip, "Bo", [stretch_with(shaped_dives_on([0, 1, 2, 3, 4, 5]))])
   record(edit trip, "Cy", [checked_stretch_with(dives_on([9]), 0)])
@@ -468,7 +465,7 @@ test "a checked watch that's on no outing doesn't let another day's dives onto t
 
 test "a checked watch that's on no outing is no evidence for the others" (is_dived: [Bool; 6]) {
   every_outing = List.filled_by(6, at => at)
-  var trip = trip_of_days(1)
+  var trip = daily.trip(days: 1)
   record(edit trip, "Ann", [stretch_with(shaped_dives_on(every_outing.filter(at => is_dived[at])))])
   record(edit trip, "Bo", [stretch_with(shaped_dives_on(every_outing))])
   without_cy = outcomes(trip)
@@ -479,7 +476,7 @@ test "a checked watch that's on no outing is no evidence for the others" (is_div
 test "whichever dives are skipped, naming one puts them all on their outings" {
   for pattern in 1..512 {
     dived = List.filled_by(9, at => at).filter(outing => (pattern >> outing) % 2 == 1)
-    var trip = trip_of_days(3)
+    var trip = daily.trip(days: 3)
     record(edit trip, "Ann", [stretch_with(dives_on(dived), -9000 * day)])
     trip.series[0].name_dive(pattern % dived.size, dived[pattern % dived.size])
     expect outcomes(trip) == [dived.map(outing => "{outing}").join(" ")]
@@ -495,7 +492,7 @@ test "a named dive is matched whatever its dates, its profile and the other dive
 }
 
 test "a named dive settles the dives across a reset, or leaves them no room" {
-  var trip = trip_of_days(2)
+  var trip = daily.trip(days: 2)
   record(edit trip, "Ann", [stretch_with(dives_on([0])), stretch_with(dives_on([3, 4, 5]))])
   trip.series[0].name_dive(0, 2)
   expect outcomes(trip) == ["2", "3 4 5"]
@@ -506,7 +503,7 @@ test "a named dive settles the dives across a reset, or leaves them no room" {
 }
 
 test "dives on both sides of a reset can be named for one outing" {
-  var trip = trip_of_days(1)
+  var trip = daily.trip(days: 1)
   half = stretch_with([Plunge { start: 0, minutes: 20 }])
   record(edit trip, "Ann", [half, half])
   for edit series in trip.series { series.name_dive(0, 1) }
@@ -533,17 +530,19 @@ test "others' profiles can settle which outings follow a named dive" {
 }
 
 test "a watch that its own times stop settles no other, and leaves a doubt as it was" {
-  var trip = trip_of_days(3)
+  var trip = daily.trip(days: 3)
   record(edit trip, "Ann", [checked_stretch_with(shaped_dives_on([0, 1, 2, 3, 4, 6, 7, 8]), 0)])
   (offset, expected) = each((-2 * day, "3 4 5, 5"), (-day, "own times, ambiguous"))
   record(edit trip, "Bo", [stretch_with(shaped_dives_on([3, 4, 5]), offset)])
   record(edit trip, "Cy", [stretch_with(shaped_dives_on([5]), 90 * minute)])
-  record(edit trip, "Cy (rental)", [stretch_with([Plunge { start: start_of(0), depth: 2150 }])])
+  record(edit trip, "Cy (rental)", [
+    stretch_with([Plunge { start: daily.start_of(0), depth: 2150 }]),
+  ])
   expect outcomes(trip)[1..].join(", ") == "{expected}, ambiguous"
 }
 
 test "a watch's own times don't stop a match that has a boat time or a named dive" {
-  var trip = trip_of_days(2)
+  var trip = daily.trip(days: 2)
   record(edit trip, "Ann", [checked_stretch_with(dives_on([0, 1]), day)])
   record(edit trip, "Bo", [stretch_with(dives_on([0, 1]), day)])
   trip.series[1].name_dive(0, 0)
@@ -565,14 +564,14 @@ fn two_weeks() -> List<Plunge> {
 }
 
 test "watches that hold another trip don't take the match from guests who have only this one" {
-  var trip = trip_of_days(2)
+  var trip = daily.trip(days: 2)
   for name in ["Ann", "Bo"] { record(edit trip, name, [stretch_with(two_weeks())]) }
   record(edit trip, "Cy", [stretch_with(shaped_dives_on([0, 1, 2, 3, 4, 5]))])
   expect outcomes(trip) == ["other trip", "other trip", "0 1 2 3 4 5"]
 }
 
 test "a boat time or a named dive can put a dive from the trip's days outside them" {
-  var trip = trip_of_days(2)
+  var trip = daily.trip(days: 2)
   record(edit trip, "Ann", [checked_stretch_with(two_weeks(), 0)])
   record(edit trip, "Bo", [stretch_with(two_weeks())])
   trip.series[1].name_dive(0, 0)
@@ -587,13 +586,13 @@ test "a boat time or a named dive can put a dive from the trip's days outside th
 test "a dive that's off the roster stops a match only if it leaves the trip's days" {
   (start, expected) =
     each((23 * hour, "0 1 2 -"), (25 * hour, "other trip"), (27 * hour, "0 1 2 -"))
-  var trip = trip_of_days(1)
+  var trip = daily.trip(days: 1)
   record(edit trip, "Ann", [stretch_with(dives_on([0, 1, 2]) + [Plunge { start }], -2 * hour)])
   expect outcomes(trip) == [expected]
 }
 
 test "a computer that disagrees with its guest's other one settles no partner's" {
-  var trip = trip_of_days(1)
+  var trip = daily.trip(days: 1)
   old_dives = shaped_dives_on([0, 1, 2], below: 2000)
   record(edit trip, "Ann", [stretch_with(shaped_dives_on([0, 1, 2]))])
   record(edit trip, "Ann (backup)", [stretch_with(old_dives, -7 * day)])
@@ -604,7 +603,7 @@ test "a computer that disagrees with its guest's other one settles no partner's"
 }
 
 test "a computer that another rule stops leaves its guest's other one matched" {
-  var trip = trip_of_days(2)
+  var trip = daily.trip(days: 2)
   record(edit trip, "Ann", [stretch_with(shaped_dives_on([0, 1, 2, 3, 4, 5]))])
   record(edit trip, "Ann (backup)", [stretch_with(two_weeks())])
   record(edit trip, "Bo", [stretch_with(two_weeks())])

@@ -1,10 +1,12 @@
 // The proofs stop short of the printed page, and say nothing of a run that panics. These tests go
 // from recordings to the page.
-import ./fixtures { Plunge, record, stretch_of, stretch_with, trip_with_outings }
+import ./fixtures {
+  Plunge, limits, lines_under, not_compared, record, section_of, stretch_of, stretch_with,
+  trip_with_outings,
+}
 import ./recording { Stretch }
 import ./units { day, hour, minute }
 
-const limits = Limits { ascent_rate: 1000, apart: 500, apart_for: 2 * minute }
 const names: List<Text> = ["Ann", "Bo", "Cy"]
 
 // The last two are close enough for their windows to meet.
@@ -50,13 +52,6 @@ fn stretches_of(diver: Diver) -> List<Stretch> {
   })
 }
 
-// Returns the lines below the one that starts with this text, up to the next blank line.
-fn lines_under(page: Str, heading: Str) -> List<Text> {
-  part = page.split_text("\n\n").first_where(part => part.starts_with(heading))
-    else panic("there's no such heading")
-  part.lines()[1..].map(row => "{row}")
-}
-
 test "every dive and every fast ascent is printed once, whatever the clocks say" (
   divers: [Diver; 3],
 ) {
@@ -98,8 +93,8 @@ test "partners who stay together never drift apart, however wrong their watches 
   }
 
   page = text(BoatLog(trip, 30 * minute), limits)
-  expect lines_under(page, "Partners") == ["  none"]
-  expect lines_under(page, "Not compared").all(row => row.contains("Cy"))
+  expect section_of(page, "Partners").lines()[1..] == ["  none"]
+  expect not_compared(page).all(row => row.contains("Cy"))
 }
 
 test "a start at depth is noted between the other notes, and hides the break, matched or not" {
@@ -146,7 +141,7 @@ fn planned_log(divers: [Diver?; 3], plans: [Plan; 4]) -> BoatLog {
   BoatLog(trip, 30 * minute)
 }
 
-// The same lines, whatever their columns' widths.
+// The lines below a heading, whatever their columns' widths.
 fn rows_under(page: Str, heading: Str) -> List<Text> {
   lines_under(page, heading).map(row => row.words().list().join(" "))
 }
@@ -160,8 +155,7 @@ test "a guest's page is the part of the full report that concerns them" (
   full = text(boat_log, limits)
   for guest, name in names {
     page = text(boat_log, limits, :guest(guest))
-    book = full.split_text("\n\n").first_where(part => part.starts_with("{name}: "))
-      else panic("there's no logbook")
+    book = section_of(full, "{name}: ")
     expect page.starts_with("LOGBOOKS\n\n{book}\n\nFOR THE GUIDES\n")
 
     for heading in ["Ascents", "Partners", "Not compared", "Watches"] {

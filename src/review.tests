@@ -1,10 +1,8 @@
 import ./fixtures {
-  Plunge, checked_stretch_with, record, stretch_of, stretch_with, trip_with_outings,
+  Plunge, checked_stretch_with, limits, record, stretch_of, stretch_with, trip_with_outings,
 }
 import ./recording { Stretch }
 import ./units { day, hour, minute }
-
-const limits = Limits { ascent_rate: 1000, apart: 500, apart_for: 2 * minute }
 
 // A plunge comes up in one minute, so it's too fast from any deeper than 10 m.
 test "a fast ascent is noted once, whether its dive is matched, unlisted or undated" {
