@@ -15,6 +15,75 @@ fn refusal(exit_code: u8, message: Str) -> CommandResult {
   CommandResult { exit_code, stderr: "divelog: {message}\n" }
 }
 
+// Outings, each with its start and its site. A test takes as many as it needs.
+const one_day: List<Text> = [
+  "2027-01-04 08:00,Shark Reef",
+  "2027-01-04 11:00,Jackson Reef",
+  "2027-01-04 14:00,Thistlegorm",
+  "2027-01-04 17:00,Dunraven",
+  "2027-01-04 20:00,Ras Ghozlani",
+]
+
+const two_days: List<Text> = [
+  "2027-01-04 08:00,Reef",
+  "2027-01-04 12:00,Wall",
+  "2027-01-05 08:00,Wreck",
+  "2027-01-05 12:00,Bay",
+]
+
+// Puts each of the teams on each of the outings.
+fn write_roster(outings: [Text], teams: [Text]) {
+  rows = outings.flat_map(outing => teams.map(team => "{outing},{team}\n"))
+  write_file("roster.csv", "start,site,divers\n" + rows.join(""))
+}
+
+const both_on_time: List<Text> = ["Ann  on time", "Bo   on time"]
+
+const advice =
+  "To settle one, name a dive's outing with --corrections, or write a boat time in its recording."
+
+// A run that prints these logbooks, and these rows for the guides.
+fn report_of(
+  logbooks: Str,
+  ascents: [Text] = [],
+  apart: [Text] = [],
+  not_compared: [Text] = [],
+  watches: [Text] = [],
+) -> CommandResult {
+  CommandResult {
+    stdout: "LOGBOOKS\n\n{logbooks}\n\n" + guides_part(ascents, apart, not_compared, watches),
+  }
+}
+
+// The guides' part of a report with the default limits.
+fn guides_part(
+  ascents: [Text] = [],
+  apart: [Text] = [],
+  not_compared: [Text] = [],
+  watches: [Text] = [],
+) -> Text {
+  """
+    FOR THE GUIDES
+
+    Ascents faster than 10.0 m/min
+      {listed(ascents)}
+
+    Partners over 5.0 m apart for 2 min or more
+      {listed(apart)}
+
+    Not compared with their partners
+      {listed(not_compared)}
+
+    Watches, against the boat's clock
+      {listed(watches)}
+
+    """
+}
+
+fn listed(rows: [Text]) -> Text {
+  if rows.is_empty() { "none" } else { rows.join("\n  ") }
+}
+
 test "each guest gets a logbook, whether or not their dives are matched" with scenarios {
   with_tool(() => {
     write_file(
@@ -208,20 +277,6 @@ test "the guides hear of partners who both handed in no recording" with scenario
   })
 }
 
-const two_outings = """
-  start,site,divers
-  2027-01-04 08:00,Shark Reef,Ann + Bo
-  2027-01-04 11:00,Jackson Reef,Ann + Bo
-  """
-
-const four_outings_alone = """
-  start,site,divers
-  2027-01-04 08:00,Shark Reef,Ann
-  2027-01-04 11:00,Jackson Reef,Ann
-  2027-01-04 14:00,Thistlegorm,Ann
-  2027-01-04 17:00,Dunraven,Ann
-  """
-
 const checked_header = "time,depth_m,clock\n2027-01-04 07:00,,2027-01-04 07:00\n"
 
 // A row for each of the depths, `step` seconds apart. "12*3" stands for "12 12 12".
@@ -241,7 +296,7 @@ fn rows_from(start: Str, step: Int, depths: Str) -> Text {
 // Ann and Bo make the first dive together. These are their rows of the second.
 fn report_on_second_dive(ann: Str, bo: Str) -> CommandResult {
   first = rows_from("2027-01-04 08:00", 10, "0 2 4 6 8 10 12*25 11 10 9 8 7 6 5 4 3 2 1 0")
-  write_file("roster.csv", two_outings)
+  write_roster(one_day[..2], ["Ann + Bo"])
   write_file("Ann.csv", checked_header + first + ann)
   write_file("Bo.csv", checked_header + first + bo)
   run_command("roster.csv Ann.csv Bo.csv")
@@ -255,34 +310,12 @@ fn whole_second_dive() -> Text {
   rows_from("2027-01-04 11:00", 10, "{way_down} 20*37 {to_the_stop} 5.4*31 {from_the_stop}")
 }
 
-// The guides' part of a report on watches that are right, with no fast ascent or drift.
-fn quiet_review(not_compared: Str, watches: Str = "Ann  on time\n  Bo   on time") -> Text {
-  """
-    FOR THE GUIDES
-
-    Ascents faster than 10.0 m/min
-      none
-
-    Partners over 5.0 m apart for 2 min or more
-      none
-
-    Not compared with their partners
-      {not_compared}
-
-    Watches, against the boat's clock
-      {watches}
-
-    """
-}
-
 const bo_stops = "2027-01-04 11:00  Jackson Reef  Bo  recording stops at depth or at a reset"
 
 test "a computer that dies at the safety stop isn't taken to have surfaced" with scenarios {
   with_tool(() => {
     bo = rows_from("2027-01-04 11:00", 10, "{way_down} 20*37 {to_the_stop} 5.4*3")
     logbooks = """
-      LOGBOOKS
-
       Ann: 2 dives, 23 min
         Date        In     Site          With    Time     Max  Average       Break  Notes
         2027-01-04  08:00  Shark Reef    Bo     7 min  12.0 m    9.6 m           -
@@ -292,11 +325,9 @@ test "a computer that dies at the safety stop isn't taken to have surfaced" with
         Date        In     Site          With    Time     Max  Average       Break  Notes
         2027-01-04  08:00  Shark Reef    Ann    7 min  12.0 m    9.6 m           -
         2027-01-04  11:00  Jackson Reef  Ann   10 min  20.0 m   16.4 m  2 h 53 min  recording stops at depth
-
-
       """
     expect report_on_second_dive(whole_second_dive(), bo)
-      == CommandResult { stdout: logbooks + quiet_review(bo_stops) }
+      == report_of(logbooks, not_compared: [bo_stops], watches: both_on_time)
   })
 }
 
@@ -305,8 +336,6 @@ test "the guides hear of a computer that dies on a shallow dive" with scenarios 
     ann = rows_from("2027-01-04 11:00", 10, "0 0.8 1.5 2.2 3 3.8 4.5*85 3.8 3 2.2 1.5 0.8 0")
     bo = rows_from("2027-01-04 11:00", 10, "0 0.8 1.5 2.2 3 3.8 4.5*25")
     logbooks = """
-      LOGBOOKS
-
       Ann: 2 dives, 23 min
         Date        In     Site          With    Time     Max  Average       Break  Notes
         2027-01-04  08:00  Shark Reef    Bo     7 min  12.0 m    9.6 m           -
@@ -316,11 +345,9 @@ test "the guides hear of a computer that dies on a shallow dive" with scenarios 
         Date        In     Site          With   Time     Max  Average       Break  Notes
         2027-01-04  08:00  Shark Reef    Ann   7 min  12.0 m    9.6 m           -
         2027-01-04  11:00  Jackson Reef  Ann   5 min   4.5 m    4.3 m  2 h 53 min  recording stops at depth
-
-
       """
     expect report_on_second_dive(ann, bo)
-      == CommandResult { stdout: logbooks + quiet_review(bo_stops) }
+      == report_of(logbooks, not_compared: [bo_stops], watches: both_on_time)
   })
 }
 
@@ -329,8 +356,6 @@ test "a pause at the safety stop isn't a surfacing" with scenarios {
     bo = rows_from("2027-01-04 11:00", 10, "{way_down} 20*37 {to_the_stop} 5.4*3")
       + rows_from("2027-01-04 11:14:20", 10, "5.4*5 {from_the_stop}")
     logbooks = """
-      LOGBOOKS
-
       Ann: 2 dives, 23 min
         Date        In     Site          With    Time     Max  Average       Break  Notes
         2027-01-04  08:00  Shark Reef    Bo     7 min  12.0 m    9.6 m           -
@@ -340,17 +365,15 @@ test "a pause at the safety stop isn't a surfacing" with scenarios {
         Date        In     Site          With    Time     Max  Average       Break  Notes
         2027-01-04  08:00  Shark Reef    Ann    7 min  12.0 m    9.6 m           -
         2027-01-04  11:00  Jackson Reef  Ann   16 min  20.0 m   12.3 m  2 h 53 min  recording stops at depth
-
-
       """
     expect report_on_second_dive(whole_second_dive(), bo)
-      == CommandResult { stdout: logbooks + quiet_review(bo_stops) }
+      == report_of(logbooks, not_compared: [bo_stops], watches: both_on_time)
   })
 }
 
 test "how deep a sound recording may end depends on its step" with scenarios {
   with_tool(() => {
-    write_file("roster.csv", four_outings_alone)
+    write_roster(one_day[..4], ["Ann"])
     write_file(
       "Ann.csv",
       checked_header
@@ -360,19 +383,14 @@ test "how deep a sound recording may end depends on its step" with scenarios {
         + rows_from("2027-01-04 17:00", 30, "2 5 8*3 7 6"),
     )
     logbooks = """
-      LOGBOOKS
-
       Ann: 4 dives, 12 min
         Date        In     Site          With   Time    Max  Average       Break  Notes
         2027-01-04  08:00  Shark Reef          3 min  8.0 m    6.3 m           -
         2027-01-04  11:00  Jackson Reef        3 min  8.0 m    6.4 m  2 h 57 min  recording stops at depth
         2027-01-04  14:00  Thistlegorm         3 min  8.0 m    6.2 m           ?
         2027-01-04  17:00  Dunraven            3 min  8.0 m    6.7 m  2 h 57 min
-
-
       """
-    expect run_command("roster.csv Ann.csv")
-      == CommandResult { stdout: logbooks + quiet_review("none", "Ann  on time") }
+    expect run_command("roster.csv Ann.csv") == report_of(logbooks, watches: ["Ann  on time"])
   })
 }
 
@@ -381,8 +399,6 @@ test "a computer that wakes late isn't taken to have just gone down" with scenar
     bo = rows_from("2027-01-04 11:05", 10, "20*19 {to_the_stop} 5.4*31 {from_the_stop}")
     bo_starts = "2027-01-04 11:00  Jackson Reef  Bo  recording starts at depth"
     logbooks = """
-      LOGBOOKS
-
       Ann: 2 dives, 23 min
         Date        In     Site          With    Time     Max  Average       Break  Notes
         2027-01-04  08:00  Shark Reef    Bo     7 min  12.0 m    9.6 m           -
@@ -392,11 +408,9 @@ test "a computer that wakes late isn't taken to have just gone down" with scenar
         Date        In     Site          With    Time     Max  Average  Break  Notes
         2027-01-04  08:00  Shark Reef    Ann    7 min  12.0 m    9.6 m      -
         2027-01-04  11:05  Jackson Reef  Ann   11 min  20.0 m   10.5 m      ?  recording starts at depth
-
-
       """
     expect report_on_second_dive(whole_second_dive(), bo)
-      == CommandResult { stdout: logbooks + quiet_review(bo_starts) }
+      == report_of(logbooks, not_compared: [bo_starts], watches: both_on_time)
   })
 }
 
@@ -404,7 +418,7 @@ test "how deep a sound recording may start depends on its step" with scenarios {
   with_tool(() => {
     rise = "4.7 4.3 4 3.7 3.3 3 2.7 2.3 2 1.7 1.3 1 0.7 0.3 0"
     deeper_rise = "4.7 4.4 4.1 3.7 3.4 3 2.7 2.4 2 1.7 1.4 1 0.7 0.3 0"
-    write_file("roster.csv", four_outings_alone)
+    write_roster(one_day[..4], ["Ann"])
     write_file(
       "Ann.csv",
       checked_header
@@ -414,19 +428,14 @@ test "how deep a sound recording may start depends on its step" with scenarios {
         + rows_from("2027-01-04 17:00", 30, "15.1*3 12.6 10.1 7.6 5 2.5 0"),
     )
     logbooks = """
-      LOGBOOKS
-
       Ann: 4 dives, 16 min
         Date        In     Site          With   Time     Max  Average       Break  Notes
         2027-01-04  08:00  Shark Reef          4 min   6.1 m    4.0 m           -  recording starts at depth
         2027-01-04  11:00  Jackson Reef        4 min   6.0 m    3.9 m  2 h 56 min
         2027-01-04  14:00  Thistlegorm         4 min  15.0 m    9.4 m  2 h 56 min
         2027-01-04  17:00  Dunraven            4 min  15.1 m    9.4 m           ?  recording starts at depth
-
-
       """
-    expect run_command("roster.csv Ann.csv")
-      == CommandResult { stdout: logbooks + quiet_review("none", "Ann  on time") }
+    expect run_command("roster.csv Ann.csv") == report_of(logbooks, watches: ["Ann  on time"])
   })
 }
 
@@ -453,20 +462,15 @@ test "a boat time that was read after the watch was set back is refused" with sc
 
 test "a boat time can be added without filling the clock column of the other rows" with scenarios {
   with_tool(() => {
-    write_file("roster.csv", "start,site,divers\n2027-01-04 08:00,Shark Reef,Ann\n")
+    write_roster(one_day[..1], ["Ann"])
     rows = rows_from("2027-01-04 08:00", 30, "0 6 12*9 9.6 7.2 4.8 2.4 0").replace(",\n", "\n")
     write_file("Ann.csv", "time,depth_m,clock\n{rows}2027-01-04 08:07,,2027-01-04 08:07\n")
     logbooks = """
-      LOGBOOKS
-
       Ann: 1 dive, 7 min
         Date        In     Site        With   Time     Max  Average  Break  Notes
         2027-01-04  08:00  Shark Reef        7 min  12.0 m    9.6 m      -
-
-
       """
-    expect run_command("roster.csv Ann.csv")
-      == CommandResult { stdout: logbooks + quiet_review("none", "Ann  on time") }
+    expect run_command("roster.csv Ann.csv") == report_of(logbooks, watches: ["Ann  on time"])
   })
 }
 
@@ -479,12 +483,10 @@ test "a start at depth doesn't hide a drift on the outing before" with scenarios
       rows_from("2027-01-04 08:00", 30, "2 6.5 11 15.5 20*{count} 17.5 15 12.5 10 7.5 5 2.5 0")
     }) else panic("there are two")
 
-    write_file("roster.csv", two_outings)
+    write_roster(one_day[..2], ["Ann + Bo"])
     write_file("Ann.csv", checked_header + long + rows_from("2027-01-04 11:00", 30, to_20_m))
     write_file("Bo.csv", checked_header + short + rows_from("2027-01-04 11:05", 30, slope))
-    stdout = """
-      LOGBOOKS
-
+    logbooks = """
       Ann: 2 dives, 43 min
         Date        In     Site          With    Time     Max  Average       Break  Notes
         2027-01-04  08:00  Shark Reef    Bo    29 min  20.0 m   18.0 m           -
@@ -494,37 +496,20 @@ test "a start at depth doesn't hide a drift on the outing before" with scenarios
         Date        In     Site          With    Time     Max  Average  Break  Notes
         2027-01-04  08:00  Shark Reef    Ann   14 min  20.0 m   15.9 m      -
         2027-01-04  11:05  Jackson Reef  Ann    9 min  19.3 m   15.4 m      ?  recording starts at depth
-
-      FOR THE GUIDES
-
-      Ascents faster than 10.0 m/min
-        none
-
-      Partners over 5.0 m apart for 2 min or more
-        2027-01-04 08:11  Shark Reef  Ann and Bo  16 min 59 s, at worst Ann at 20.0 m and Bo at the surface
-
-      Not compared with their partners
-        2027-01-04 11:00  Jackson Reef  Bo  recording starts at depth
-
-      Watches, against the boat's clock
-        Ann  on time
-        Bo   on time
-
       """
-    expect run_command("roster.csv Ann.csv Bo.csv") == CommandResult { stdout }
+    expect run_command("roster.csv Ann.csv Bo.csv") == report_of(
+      logbooks,
+      apart: [
+        "2027-01-04 08:11  Shark Reef  Ann and Bo  16 min 59 s, at worst Ann at 20.0 m and Bo at the surface",
+      ],
+      not_compared: ["2027-01-04 11:00  Jackson Reef  Bo  recording starts at depth"],
+      watches: both_on_time,
+    )
   })
 }
 
 const to_10_m = "2 6 10*15 7.5 5 2.5 0"
 const to_28_m = "2 8.5 15 21.5 28*9 25.1 22.2 19.4 16.5 13.6 10.8 7.9 5*3 2.5 0"
-
-// One team has an outing every three hours from 08:00.
-fn write_roster(team: Str, count: Size) {
-  sites = ["Shark Reef", "Jackson Reef", "Thistlegorm", "Dunraven", "Ras Ghozlani"]
-  rows =
-    List.filled_by(count, at => "2027-01-04 {(8 + 3 * at).zero_pad(2)}:00,{sites[at]},{team}\n")
-  write_file("roster.csv", "start,site,divers\n" + rows.join(""))
-}
 
 // Each dive is its start and its depths.
 fn write_recording(name: Str, dives: [(Str, Str)]) {
@@ -549,7 +534,7 @@ test "corrections may have no rows, but have to be readable and have their colum
 
 test "guests who sat out are matched and compared as if not on the outing" with scenarios {
   with_tool(() => {
-    write_roster("Ann + Bo + Cy", 3)
+    write_roster(one_day[..3], ["Ann + Bo + Cy"])
     write_recording("Ann", [
       ("2027-01-04 08:00", to_28_m),
       ("2027-01-04 11:00", to_10_m),
@@ -562,9 +547,7 @@ test "guests who sat out are matched and compared as if not on the outing" with 
       "Cy,sat out,2027-01-04 11:00",
       "Bo,Sat out,2027-01-04 11:00",
     ]
-    stdout = """
-      LOGBOOKS
-
+    logbooks = """
       Ann: 3 dives, 36 min
         Date        In     Site          With      Time     Max  Average       Break  Notes
         2027-01-04  08:00  Shark Reef    Bo      12 min  28.0 m   18.0 m           -
@@ -582,69 +565,40 @@ test "guests who sat out are matched and compared as if not on the outing" with 
         2027-01-04  -      Shark Reef                                             sat out
         2027-01-04  -      Jackson Reef                                           sat out
         2027-01-04  14:00  Thistlegorm   Ann, Bo  14 min  20.0 m   15.7 m      -
-
-      FOR THE GUIDES
-
-      Ascents faster than 10.0 m/min
-        none
-
-      Partners over 5.0 m apart for 2 min or more
-        none
-
-      Not compared with their partners
-        2027-01-04 11:00  Jackson Reef  Ann  no partner dived
-
-      Watches, against the boat's clock
-        Ann  on time
-        Bo   1 h ahead
-        Cy   3 h behind
-
       """
-    expect run_corrected("Ann.csv Bo.csv Cy.csv", rows) == CommandResult { stdout }
+    expect run_corrected("Ann.csv Bo.csv Cy.csv", rows)
+      == report_of(
+        logbooks,
+        not_compared: ["2027-01-04 11:00  Jackson Reef  Ann  no partner dived"],
+        watches: ["Ann  on time", "Bo   1 h ahead", "Cy   3 h behind"],
+      )
   })
 }
 
 test "dives from before the trip are left out, and counted" with scenarios {
   with_tool(() => {
-    write_roster("Ann", 2)
+    write_roster(one_day[..2], ["Ann"])
     write_recording("Ann", [
       ("2026-03-10 08:00", "2 8.5 15*9 0"),
       ("2026-03-10 11:00", to_10_m),
       ("2027-01-04 11:00", to_20_m),
     ])
     rows = ["Ann,2026-03-10 11:00,before trip", "Ann,sat out,2027-01-04 08:00"]
-    stdout = """
-      LOGBOOKS
-
+    logbooks = """
       Ann: 1 dive, 14 min
         Date        In     Site          With    Time     Max  Average  Break  Notes
         2027-01-04  -      Shark Reef                                          sat out
         2027-01-04  11:00  Jackson Reef        14 min  20.0 m   15.7 m      -
         Left out from Ann: 2 dives before the trip
-
-      FOR THE GUIDES
-
-      Ascents faster than 10.0 m/min
-        none
-
-      Partners over 5.0 m apart for 2 min or more
-        none
-
-      Not compared with their partners
-        none
-
-      Watches, against the boat's clock
-        Ann  on time
-
       """
-    expect run_corrected("Ann.csv", rows) == CommandResult { stdout }
+    expect run_corrected("Ann.csv", rows) == report_of(logbooks, watches: ["Ann  on time"])
   })
 }
 
 const to_5_m = "2 3.5 5*13 2.5 0"
 
 fn write_two_dives_of_four() {
-  write_roster("Ann + Bo", 4)
+  write_roster(one_day[..4], ["Ann + Bo"])
   write_recording("Ann", [("2027-01-04 12:00", to_10_m), ("2027-01-04 15:00", to_20_m)])
   write_recording("Bo", [("2027-01-04 08:57", to_10_m), ("2027-01-04 11:57", to_20_m)])
 }
@@ -653,9 +607,7 @@ test "one named dive settles its watch, and a partner's" with scenarios {
   with_tool(() => {
     write_two_dives_of_four()
     rows = ["Ann,2027-01-04 12:00,2027-01-04 11:00"]
-    stdout = """
-      LOGBOOKS
-
+    logbooks = """
       Ann: 2 dives, 24 min
         Date        In     Site          With    Time     Max  Average       Break  Notes
         2027-01-04  -      Shark Reef                                               no dive recorded
@@ -669,24 +621,9 @@ test "one named dive settles its watch, and a partner's" with scenarios {
         2027-01-04  11:00  Jackson Reef  Ann   10 min  10.0 m    8.6 m           -
         2027-01-04  14:00  Thistlegorm   Ann   14 min  20.0 m   15.7 m  2 h 50 min
         2027-01-04  -      Dunraven                                                 no dive recorded
-
-      FOR THE GUIDES
-
-      Ascents faster than 10.0 m/min
-        none
-
-      Partners over 5.0 m apart for 2 min or more
-        none
-
-      Not compared with their partners
-        none
-
-      Watches, against the boat's clock
-        Ann  1 h ahead
-        Bo   2 h 3 min behind
-
       """
-    expect run_corrected("Ann.csv Bo.csv", rows) == CommandResult { stdout }
+    expect run_corrected("Ann.csv Bo.csv", rows)
+      == report_of(logbooks, watches: ["Ann  1 h ahead", "Bo   2 h 3 min behind"])
   })
 }
 
@@ -707,7 +644,7 @@ test "rows that need two offsets are refused at the second" with scenarios {
 
 test "a named dive isn't a boat time, and its row may be repeated" with scenarios {
   with_tool(() => {
-    write_roster("Ann + Bo", 5)
+    write_roster(one_day, ["Ann + Bo"])
     write_recording("Ann", [
       ("2027-01-04 12:20", to_10_m),
       ("2027-01-04 15:00", to_20_m),
@@ -723,9 +660,7 @@ test "a named dive isn't a boat time, and its row may be repeated" with scenario
       "bo,2027-01-05 16:55:30,2027-01-04 17:00",
       "Ann,2027-01-04 12:20,2027-01-04 11:00",
     ]
-    stdout = """
-      LOGBOOKS
-
+    logbooks = """
       Ann: 3 dives, 32 min
         Date        In     Site          With    Time     Max  Average       Break  Notes
         2027-01-04  -      Shark Reef                                               no dive recorded
@@ -741,30 +676,15 @@ test "a named dive isn't a boat time, and its row may be repeated" with scenario
         2027-01-04  14:00  Thistlegorm   Ann   14 min  20.0 m   15.7 m  2 h 30 min
         2027-01-04  16:50  Dunraven      Ann    8 min   5.0 m    4.5 m  2 h 36 min
         2027-01-04  -      Ras Ghozlani                                             no dive recorded
-
-      FOR THE GUIDES
-
-      Ascents faster than 10.0 m/min
-        none
-
-      Partners over 5.0 m apart for 2 min or more
-        none
-
-      Not compared with their partners
-        none
-
-      Watches, against the boat's clock
-        Ann  1 h ahead
-        Bo   1 d ahead
-
       """
-    expect run_corrected("Ann.csv Bo.csv", rows) == CommandResult { stdout }
+    expect run_corrected("Ann.csv Bo.csv", rows)
+      == report_of(logbooks, watches: ["Ann  1 h ahead", "Bo   1 d ahead"])
   })
 }
 
 test "a named dive takes its outing from a longer one" with scenarios {
   with_tool(() => {
-    write_roster("Ann + Bo", 2)
+    write_roster(one_day[..2], ["Ann + Bo"])
     write_recording("Ann", [
       ("2027-01-04 08:00", to_5_m),
       ("2027-01-04 08:20", to_28_m),
@@ -772,9 +692,7 @@ test "a named dive takes its outing from a longer one" with scenarios {
     ])
     write_recording("Bo", [("2027-01-04 09:00", to_5_m), ("2027-01-04 12:00", to_10_m)])
     rows = ["Ann,2027-01-04 08:00,2027-01-04 08:00"]
-    stdout = """
-      LOGBOOKS
-
+    logbooks = """
       Ann: 3 dives, 30 min
         Date        In     Site                 With    Time     Max  Average       Break  Notes
         2027-01-04  08:00  Shark Reef           Bo     8 min   5.0 m    4.5 m           -
@@ -785,30 +703,19 @@ test "a named dive takes its outing from a longer one" with scenarios {
         Date        In     Site          With    Time     Max  Average       Break  Notes
         2027-01-04  08:00  Shark Reef    Ann    8 min   5.0 m    4.5 m           -
         2027-01-04  11:00  Jackson Reef  Ann   10 min  10.0 m    8.6 m  2 h 52 min
-
-      FOR THE GUIDES
-
-      Ascents faster than 10.0 m/min
-        none
-
-      Partners over 5.0 m apart for 2 min or more
-        none
-
-      Not compared with their partners
-        2027-01-04 08:20  (not on the roster)  Ann  a dive of 12 min
-
-      Watches, against the boat's clock
-        Ann  on time
-        Bo   1 h ahead
-
       """
-    expect run_corrected("Ann.csv Bo.csv", rows) == CommandResult { stdout }
+    expect run_corrected("Ann.csv Bo.csv", rows)
+      == report_of(
+        logbooks,
+        not_compared: ["2027-01-04 08:20  (not on the roster)  Ann  a dive of 12 min"],
+        watches: ["Ann  on time", "Bo   1 h ahead"],
+      )
   })
 }
 
 test "the reset column tells apart two dives at the same watch time" with scenarios {
   with_tool(() => {
-    write_roster("Bo", 4)
+    write_roster(one_day[..4], ["Bo"])
     dives = [to_28_m, to_20_m].map(depths => rows_from("2000-01-01 00:10", 30, depths))
     write_file("Bo.csv", "time,depth_m,clock\n" + dives.join(",,reset\n"))
     fixes = """
@@ -817,33 +724,19 @@ test "the reset column tells apart two dives at the same watch time" with scenar
       Bo,2000-01-01 00:10,2027-01-04 08:00,0
       """
     write_file("fixes.csv", fixes)
-    stdout = """
-      LOGBOOKS
-
+    logbooks = """
       Bo: 2 dives, 26 min
         Date        In     Site          With    Time     Max  Average       Break  Notes
         2027-01-04  08:00  Shark Reef          12 min  28.0 m   18.0 m           -
         2027-01-04  -      Jackson Reef                                             no dive recorded
         2027-01-04  14:00  Thistlegorm         14 min  20.0 m   15.7 m  5 h 48 min
         2027-01-04  -      Dunraven                                                 no dive recorded
-
-      FOR THE GUIDES
-
-      Ascents faster than 10.0 m/min
-        none
-
-      Partners over 5.0 m apart for 2 min or more
-        none
-
-      Not compared with their partners
-        none
-
-      Watches, against the boat's clock
-        Bo                 9865 d 7 h 50 min behind
-        Bo, after reset 1  9865 d 13 h 50 min behind
-
       """
-    expect run_command("--corrections fixes.csv roster.csv Bo.csv") == CommandResult { stdout }
+    expect run_command("--corrections fixes.csv roster.csv Bo.csv")
+      == report_of(logbooks, watches: [
+        "Bo                 9865 d 7 h 50 min behind",
+        "Bo, after reset 1  9865 d 13 h 50 min behind",
+      ])
   })
 }
 
@@ -857,22 +750,13 @@ fn write_checked(name: Str, dives: [Str]) {
   write_file("{name}.csv", rows)
 }
 
-fn write_two_teams(first: Str, second: Str) {
-  var rows = "start,site,divers\n"
-  for outing in ["2027-01-04 08:00,Shark Reef", "2027-01-04 11:00,Jackson Reef"] {
-    rows.add("{outing},{first}\n{outing},{second}\n")
-  }
-
-  write_file("roster.csv", rows)
-}
-
 const from_20_m = "17.5 15 12.5 10 7.5 5 2.5 0"
 const bolt = "2 8.5 15*9 5*7 2.5 0"
 const two_pairs = "roster.csv Ann.csv Bo.csv Cy.csv Dee.csv"
 
 // Bo comes up long before Ann. Cy and Dee come up too fast, and Dee has no second dive.
 fn write_two_pairs() {
-  write_two_teams("Ann + Bo", "Cy + Dee")
+  write_roster(one_day[..2], ["Ann + Bo", "Cy + Dee"])
   write_checked("Ann", ["2 6.5 11 15.5 20*47 {from_20_m}", to_20_m])
   write_checked("Bo", ["2 6.5 11 15.5 20*17 {from_20_m}", to_20_m])
   write_checked("Cy", [bolt, to_10_m])
@@ -882,101 +766,65 @@ fn write_two_pairs() {
 test "a guest's page has their time apart, and nothing of another team's" with scenarios {
   with_tool(() => {
     write_two_pairs()
-    stdout = """
-      LOGBOOKS
-
+    logbooks = """
       Bo: 2 dives, 28 min
         Date        In     Site          With    Time     Max  Average       Break  Notes
         2027-01-04  08:00  Shark Reef    Ann   14 min  20.0 m   15.9 m           -
         2027-01-04  11:00  Jackson Reef  Ann   14 min  20.0 m   15.7 m  2 h 46 min
-
-      FOR THE GUIDES
-
-      Ascents faster than 10.0 m/min
-        none
-
-      Partners over 5.0 m apart for 2 min or more
-        2027-01-04 08:11  Shark Reef  Ann and Bo  16 min 59 s, at worst Ann at 20.0 m and Bo at the surface
-
-      Not compared with their partners
-        none
-
-      Watches, against the boat's clock
-        Bo  on time
-
       """
-    expect run_command("--guest Bo {two_pairs}") == CommandResult { stdout }
+    expect run_command("--guest Bo {two_pairs}")
+      == report_of(
+        logbooks,
+        apart: [
+          "2027-01-04 08:11  Shark Reef  Ann and Bo  16 min 59 s, at worst Ann at 20.0 m and Bo at the surface",
+        ],
+        watches: ["Bo  on time"],
+      )
   })
 }
 
 test "a guest's page has their own fast ascent, and not their partner's" with scenarios {
   with_tool(() => {
     write_two_pairs()
-    stdout = """
-      LOGBOOKS
-
+    logbooks = """
       Dee: 1 dive, 10 min
         Date        In     Site          With    Time     Max  Average  Break  Notes
         2027-01-04  08:00  Shark Reef    Cy    10 min  15.0 m    9.6 m      -
         2027-01-04  -      Jackson Reef                                        no dive recorded
-
-      FOR THE GUIDES
-
-      Ascents faster than 10.0 m/min
-        2027-01-04 08:05  Shark Reef  Dee  15.0 m to 5.0 m in 30 s, at up to 20.0 m/min
-
-      Partners over 5.0 m apart for 2 min or more
-        none
-
-      Not compared with their partners
-        2027-01-04 11:00  Jackson Reef  Dee  no dive recorded
-
-      Watches, against the boat's clock
-        Dee  on time
-
       """
-    expect run_command("--guest dee {two_pairs}") == CommandResult { stdout }
+    expect run_command("--guest dee {two_pairs}")
+      == report_of(
+        logbooks,
+        ascents: [
+          "2027-01-04 08:05  Shark Reef  Dee  15.0 m to 5.0 m in 30 s, at up to 20.0 m/min",
+        ],
+        not_compared: ["2027-01-04 11:00  Jackson Reef  Dee  no dive recorded"],
+        watches: ["Dee  on time"],
+      )
   })
 }
 
 test "a time apart between a guest's two partners isn't on their page" with scenarios {
   with_tool(() => {
-    write_roster("Ann + Bo + Cy", 1)
+    write_roster(one_day[..1], ["Ann + Bo + Cy"])
     write_checked("Ann", ["2 5.5 9 12.5 16*13 14 12 10 8 6 4 2 0"])
     write_checked("Bo", ["2 6.5 11 15.5 20*13 {from_20_m}"])
     write_checked("Cy", ["2 4.5 7 9.5 12*13 10.5 9 7.5 6 4.5 3 1.5 0"])
     files = "roster.csv Ann.csv Bo.csv Cy.csv"
     expect run_command(files).stdout.contains("Bo and Cy")
-    stdout = """
-      LOGBOOKS
-
+    logbooks = """
       Ann: 1 dive, 12 min
         Date        In     Site        With      Time     Max  Average  Break  Notes
         2027-01-04  08:00  Shark Reef  Bo, Cy  12 min  16.0 m   12.2 m      -
-
-      FOR THE GUIDES
-
-      Ascents faster than 10.0 m/min
-        none
-
-      Partners over 5.0 m apart for 2 min or more
-        none
-
-      Not compared with their partners
-        none
-
-      Watches, against the boat's clock
-        Ann  on time
-
       """
-    expect run_command("--guest Ann {files}") == CommandResult { stdout }
+    expect run_command("--guest Ann {files}") == report_of(logbooks, watches: ["Ann  on time"])
   })
 }
 
 const ann_and_anna = "roster.csv Ann.csv 'Ann (backup).csv' Anna.csv"
 
 fn write_ann_and_anna() {
-  write_two_teams("Ann", "Anna")
+  write_roster(one_day[..2], ["Ann", "Anna"])
   write_recording("Ann", [("2027-01-04 09:00", to_28_m), ("2027-01-04 12:00", to_10_m)])
   write_recording("Ann (backup)", [("2027-01-04 06:00", to_28_m), ("2027-01-04 09:00", to_10_m)])
   write_recording("Anna", [("2027-01-04 09:00", "2 6 10 14 18*37 15 12 9 6 3 0")])
@@ -985,40 +833,21 @@ fn write_ann_and_anna() {
 test "a guest's page has all their watches, and no advice on another's" with scenarios {
   with_tool(() => {
     write_ann_and_anna()
-    stdout = """
-      LOGBOOKS
-
+    logbooks = """
       Ann: 2 dives, 22 min
         Date        In     Site          With    Time     Max  Average       Break  Notes
         2027-01-04  08:00  Shark Reef          12 min  28.0 m   18.0 m           -
         2027-01-04  11:00  Jackson Reef        10 min  10.0 m    8.6 m  2 h 48 min
-
-      FOR THE GUIDES
-
-      Ascents faster than 10.0 m/min
-        none
-
-      Partners over 5.0 m apart for 2 min or more
-        none
-
-      Not compared with their partners
-        none
-
-      Watches, against the boat's clock
-        Ann           1 h ahead
-        Ann (backup)  2 h behind
-
       """
-    expect run_command("--guest Ann {ann_and_anna}") == CommandResult { stdout }
+    expect run_command("--guest Ann {ann_and_anna}")
+      == report_of(logbooks, watches: ["Ann           1 h ahead", "Ann (backup)  2 h behind"])
   })
 }
 
 test "a guest's page has their unmatched dives, and the advice" with scenarios {
   with_tool(() => {
     write_ann_and_anna()
-    stdout = """
-      LOGBOOKS
-
+    logbooks = """
       Anna: 0 dives, 0 min, and 1 unmatched
         Date        In  Site          With  Time  Max  Average  Break  Notes
         2027-01-04  -   Shark Reef                                     no dive matched
@@ -1026,24 +855,11 @@ test "a guest's page has their unmatched dives, and the advice" with scenarios {
         Unmatched dives from Anna, by the watch's own clock:
         Date        In       Time     Max  Average  Break  Notes
         2027-01-04  09:00  23 min  18.0 m   16.1 m      ?
-
-      FOR THE GUIDES
-
-      Ascents faster than 10.0 m/min
-        none
-
-      Partners over 5.0 m apart for 2 min or more
-        none
-
-      Not compared with their partners
-        none
-
-      Watches, against the boat's clock
-        Anna  not matched: it could be 1 h ahead or 2 h behind
-        To settle one, name a dive's outing with --corrections, or write a boat time in its recording.
-
       """
-    expect run_command("--guest Anna {ann_and_anna}") == CommandResult { stdout }
+    expect run_command("--guest Anna {ann_and_anna}") == report_of(logbooks, watches: [
+      "Anna  not matched: it could be 1 h ahead or 2 h behind",
+      advice,
+    ])
   })
 }
 
@@ -1051,32 +867,16 @@ test "a partner's correction settles the watch on a guest's page" with scenarios
   with_tool(() => {
     write_two_dives_of_four()
     rows = ["Ann,2027-01-04 12:00,2027-01-04 11:00"]
-    stdout = """
-      LOGBOOKS
-
+    logbooks = """
       Bo: 2 dives, 24 min
         Date        In     Site          With    Time     Max  Average       Break  Notes
         2027-01-04  -      Shark Reef                                               no dive recorded
         2027-01-04  11:00  Jackson Reef  Ann   10 min  10.0 m    8.6 m           -
         2027-01-04  14:00  Thistlegorm   Ann   14 min  20.0 m   15.7 m  2 h 50 min
         2027-01-04  -      Dunraven                                                 no dive recorded
-
-      FOR THE GUIDES
-
-      Ascents faster than 10.0 m/min
-        none
-
-      Partners over 5.0 m apart for 2 min or more
-        none
-
-      Not compared with their partners
-        none
-
-      Watches, against the boat's clock
-        Bo  2 h 3 min behind
-
       """
-    expect run_corrected("Ann.csv Bo.csv --guest Bo", rows) == CommandResult { stdout }
+    expect run_corrected("Ann.csv Bo.csv --guest Bo", rows)
+      == report_of(logbooks, watches: ["Bo  2 h 3 min behind"])
   })
 }
 
@@ -1090,7 +890,7 @@ test "only a guest on the roster has a page, and they needn't have a recording" 
 
     page = run_command("--guest ANNA roster.csv Ann.csv").stdout
     expect page.starts_with("LOGBOOKS\n\nAnna: no recording\n")
-    expect page.ends_with(quiet_review("none", watches: "none"))
+    expect page.ends_with(guides_part())
   })
 }
 
@@ -1157,7 +957,7 @@ test "a guide's row for every outing is on the pages of those whom it stands for
 test "a guest's page shows their corrections, and no row of an outing that they sat out"
     with scenarios {
   with_tool(() => {
-    write_roster("Ann + Bo", 1)
+    write_roster(one_day[..1], ["Ann + Bo"])
     write_recording("Bo", [("2026-03-10 11:00", to_10_m)])
     rows = ["Bo,2026-03-10 11:00,before trip", "Bo,sat out,2027-01-04 08:00"]
     ann = run_corrected("Ann.csv Bo.csv --guest Ann", rows)
@@ -1166,7 +966,7 @@ test "a guest's page shows their corrections, and no row of an outing that they 
 
     bo = run_corrected("Ann.csv Bo.csv --guest Bo", rows)
     expect bo.stdout.contains("sat out\n  Left out from Bo: 1 dive before the trip\n")
-    expect bo.stdout.ends_with(quiet_review("none", watches: "Bo  no dives"))
+    expect bo.stdout.ends_with(guides_part(watches: ["Bo  no dives"]))
   })
 }
 
@@ -1181,13 +981,6 @@ test "a dive that isn't on the roster is only on its own diver's page" with scen
       "2027-01-04 09:00  (not on the roster)  Bo  a dive of 10 min",
     ]
   })
-}
-
-// One team has outings at 08:00 and 12:00, for up to two days.
-fn write_usual_roster(team: Str, count: Size) {
-  outings = ["04 08:00,Reef", "04 12:00,Wall", "05 08:00,Wreck", "05 12:00,Bay"]
-  rows = outings[..count].map(outing => "2027-01-{outing},{team}\n")
-  write_file("roster.csv", "start,site,divers\n" + rows.join(""))
 }
 
 // The depths, in meters, of a diver who takes these many steps to reach `to`.
@@ -1209,98 +1002,72 @@ fn flat(meters: Int, minutes: Int = 45) -> Text {
 test "a dive that's like the skipped one isn't moved there from a right watch's time"
     with scenarios {
   with_tool(() => {
-    write_usual_roster("Ann + Bo", 2)
+    write_roster(two_days[..2], ["Ann + Bo"])
     write_recording("Ann", [("2027-01-04 08:00", flat(18)), ("2027-01-04 12:00", flat(28))])
     write_recording("Bo", [("2027-01-04 12:00", flat(18))])
-    expect run_command("roster.csv Ann.csv Bo.csv") == CommandResult {
-      stdout: """
-        LOGBOOKS
+    logbooks = """
+      Ann: 2 dives, 1 h 30 min
+        Date        In     Site  With    Time     Max  Average       Break  Notes
+        2027-01-04  08:00  Reef  Bo    45 min  18.0 m   15.9 m           -
+        2027-01-04  12:00  Wall  Bo    45 min  28.0 m   24.3 m  3 h 15 min
 
-        Ann: 2 dives, 1 h 30 min
-          Date        In     Site  With    Time     Max  Average       Break  Notes
-          2027-01-04  08:00  Reef  Bo    45 min  18.0 m   15.9 m           -
-          2027-01-04  12:00  Wall  Bo    45 min  28.0 m   24.3 m  3 h 15 min
-
-        Bo: 0 dives, 0 min, and 1 unmatched
-          Date        In  Site  With  Time  Max  Average  Break  Notes
-          2027-01-04  -   Reef                                   no dive matched
-          2027-01-04  -   Wall                                   no dive matched
-          Unmatched dives from Bo, by the watch's own clock:
-          Date        In       Time     Max  Average  Break  Notes
-          2027-01-04  12:00  45 min  18.0 m   15.9 m      ?
-
-        FOR THE GUIDES
-
-        Ascents faster than 10.0 m/min
-          none
-
-        Partners over 5.0 m apart for 2 min or more
-          none
-
-        Not compared with their partners
-          every outing    Bo  no dive matched
-
-        Watches, against the boat's clock
-          Ann  on time
-          Bo   not matched: it could be on time or 4 h ahead
-          To settle one, name a dive's outing with --corrections, or write a boat time in its recording.
-
-        """,
-    }
+      Bo: 0 dives, 0 min, and 1 unmatched
+        Date        In  Site  With  Time  Max  Average  Break  Notes
+        2027-01-04  -   Reef                                   no dive matched
+        2027-01-04  -   Wall                                   no dive matched
+        Unmatched dives from Bo, by the watch's own clock:
+        Date        In       Time     Max  Average  Break  Notes
+        2027-01-04  12:00  45 min  18.0 m   15.9 m      ?
+      """
+    expect run_command("roster.csv Ann.csv Bo.csv")
+      == report_of(logbooks, not_compared: ["every outing    Bo  no dive matched"], watches: [
+        "Ann  on time",
+        "Bo   not matched: it could be on time or 4 h ahead",
+        advice,
+      ])
   })
 }
 
 test "a spare's only dive isn't moved onto the outing before, and lost" with scenarios {
   with_tool(() => {
-    write_usual_roster("Ann + Bo", 2)
+    write_roster(two_days[..2], ["Ann + Bo"])
     write_recording("Ann", [("2027-01-04 08:00", flat(18))])
     write_recording("Ann (spare)", [("2027-01-04 12:00", flat(19))])
     write_recording("Bo", [
       ("2027-01-04 08:00", flat(18)),
       ("2027-01-04 12:00", flat(19, minutes: 35)),
     ])
-    expect run_command("roster.csv Ann.csv 'Ann (spare).csv' Bo.csv") == CommandResult {
-      stdout: """
-        LOGBOOKS
+    logbooks = """
+      Ann: 1 dive, 45 min, and 1 unmatched
+        Date        In     Site  With    Time     Max  Average  Break  Notes
+        2027-01-04  08:00  Reef  Bo    45 min  18.0 m   15.9 m      -
+        2027-01-04  -      Wall                                        no dive matched
+        Unmatched dives from Ann (spare), by the watch's own clock:
+        Date        In       Time     Max  Average  Break  Notes
+        2027-01-04  12:00  45 min  19.0 m   16.7 m      ?
 
-        Ann: 1 dive, 45 min, and 1 unmatched
-          Date        In     Site  With    Time     Max  Average  Break  Notes
-          2027-01-04  08:00  Reef  Bo    45 min  18.0 m   15.9 m      -
-          2027-01-04  -      Wall                                        no dive matched
-          Unmatched dives from Ann (spare), by the watch's own clock:
-          Date        In       Time     Max  Average  Break  Notes
-          2027-01-04  12:00  45 min  19.0 m   16.7 m      ?
-
-        Bo: 2 dives, 1 h 20 min
-          Date        In     Site  With    Time     Max  Average       Break  Notes
-          2027-01-04  08:00  Reef  Ann   45 min  18.0 m   15.9 m           -
-          2027-01-04  12:00  Wall  Ann   35 min  19.0 m   16.0 m  3 h 15 min
-
-        FOR THE GUIDES
-
-        Ascents faster than 10.0 m/min
-          none
-
-        Partners over 5.0 m apart for 2 min or more
-          none
-
-        Not compared with their partners
-          2027-01-04 12:00  Wall  Ann  no dive matched
-
-        Watches, against the boat's clock
-          Ann          on time
-          Ann (spare)  not matched: it could be on time or 4 h ahead
-          Bo           on time
-          To settle one, name a dive's outing with --corrections, or write a boat time in its recording.
-
-        """,
-    }
+      Bo: 2 dives, 1 h 20 min
+        Date        In     Site  With    Time     Max  Average       Break  Notes
+        2027-01-04  08:00  Reef  Ann   45 min  18.0 m   15.9 m           -
+        2027-01-04  12:00  Wall  Ann   35 min  19.0 m   16.0 m  3 h 15 min
+      """
+    expect run_command("roster.csv Ann.csv 'Ann (spare).csv' Bo.csv")
+      == report_of(
+        logbooks,
+        not_compared: ["2027-01-04 12:00  Wall  Ann  no dive matched"],
+        watches: [
+          "Ann          on time",
+          "Ann (spare)  not matched: it could be on time or 4 h ahead",
+          "Bo           on time",
+          advice,
+        ],
+      )
   })
 }
 
 test "wrong watches are still matched, if their own times tell no other story" with scenarios {
   with_tool(() => {
-    write_usual_roster("Ann + Bo + Cy", 4)
+    write_roster(two_days, ["Ann + Bo + Cy"])
     write_recording("Ann", [
       ("2027-01-04 08:00", flat(18)),
       ("2027-01-04 12:00", flat(25)),
@@ -1313,59 +1080,46 @@ test "wrong watches are still matched, if their own times tell no other story" w
       ("2027-01-06 12:00", flat(21)),
     ])
     write_recording("Cy", [("2027-01-04 13:00", flat(25))])
-    expect run_command("roster.csv Ann.csv Bo.csv Cy.csv") == CommandResult {
-      stdout: """
-        LOGBOOKS
+    logbooks = """
+      Ann: 4 dives, 3 h 00 min
+        Date        In     Site   With      Time     Max  Average        Break  Notes
+        2027-01-04  08:00  Reef   Bo, Cy  45 min  18.0 m   15.9 m            -
+        2027-01-04  12:00  Wall   Bo, Cy  45 min  25.0 m   21.8 m   3 h 15 min
+        2027-01-05  08:00  Wreck  Bo, Cy  45 min  14.0 m   12.5 m  19 h 15 min
+        2027-01-05  12:00  Bay    Bo, Cy  45 min  21.0 m   18.4 m   3 h 15 min
 
-        Ann: 4 dives, 3 h 00 min
-          Date        In     Site   With      Time     Max  Average        Break  Notes
-          2027-01-04  08:00  Reef   Bo, Cy  45 min  18.0 m   15.9 m            -
-          2027-01-04  12:00  Wall   Bo, Cy  45 min  25.0 m   21.8 m   3 h 15 min
-          2027-01-05  08:00  Wreck  Bo, Cy  45 min  14.0 m   12.5 m  19 h 15 min
-          2027-01-05  12:00  Bay    Bo, Cy  45 min  21.0 m   18.4 m   3 h 15 min
+      Bo: 3 dives, 2 h 15 min
+        Date        In     Site   With       Time     Max  Average        Break  Notes
+        2027-01-04  08:00  Reef   Ann, Cy  45 min  18.0 m   15.9 m            -
+        2027-01-04  -      Wall                                                  no dive recorded
+        2027-01-05  08:00  Wreck  Ann, Cy  45 min  14.0 m   12.5 m  23 h 15 min
+        2027-01-05  12:00  Bay    Ann, Cy  45 min  21.0 m   18.4 m   3 h 15 min
 
-        Bo: 3 dives, 2 h 15 min
-          Date        In     Site   With       Time     Max  Average        Break  Notes
-          2027-01-04  08:00  Reef   Ann, Cy  45 min  18.0 m   15.9 m            -
-          2027-01-04  -      Wall                                                  no dive recorded
-          2027-01-05  08:00  Wreck  Ann, Cy  45 min  14.0 m   12.5 m  23 h 15 min
-          2027-01-05  12:00  Bay    Ann, Cy  45 min  21.0 m   18.4 m   3 h 15 min
-
-        Cy: 1 dive, 45 min
-          Date        In     Site   With       Time     Max  Average  Break  Notes
-          2027-01-04  -      Reef                                            no dive recorded
-          2027-01-04  12:00  Wall   Ann, Bo  45 min  25.0 m   21.8 m      -
-          2027-01-05  -      Wreck                                           no dive recorded
-          2027-01-05  -      Bay                                             no dive recorded
-
-        FOR THE GUIDES
-
-        Ascents faster than 10.0 m/min
-          none
-
-        Partners over 5.0 m apart for 2 min or more
-          none
-
-        Not compared with their partners
-          2027-01-04 12:00  Wall   Bo  no dive recorded
-          2027-01-04 08:00  Reef   Cy  no dive recorded
-          2027-01-05 08:00  Wreck  Cy  no dive recorded
-          2027-01-05 12:00  Bay    Cy  no dive recorded
-
-        Watches, against the boat's clock
-          Ann  on time
-          Bo   1 d ahead
-          Cy   1 h ahead
-
-        """,
-    }
+      Cy: 1 dive, 45 min
+        Date        In     Site   With       Time     Max  Average  Break  Notes
+        2027-01-04  -      Reef                                            no dive recorded
+        2027-01-04  12:00  Wall   Ann, Bo  45 min  25.0 m   21.8 m      -
+        2027-01-05  -      Wreck                                           no dive recorded
+        2027-01-05  -      Bay                                             no dive recorded
+      """
+    expect run_command("roster.csv Ann.csv Bo.csv Cy.csv")
+      == report_of(
+        logbooks,
+        not_compared: [
+          "2027-01-04 12:00  Wall   Bo  no dive recorded",
+          "2027-01-04 08:00  Reef   Cy  no dive recorded",
+          "2027-01-05 08:00  Wreck  Cy  no dive recorded",
+          "2027-01-05 12:00  Bay    Cy  no dive recorded",
+        ],
+        watches: ["Ann  on time", "Bo   1 d ahead", "Cy   1 h ahead"],
+      )
   })
 }
 
 test "last week's dives aren't logged as this trip's, though they fill more outings"
     with scenarios {
   with_tool(() => {
-    write_usual_roster("Ann + Bo", 4)
+    write_roster(two_days, ["Ann + Bo"])
     write_recording("Ann", [
       ("2026-12-28 08:00", flat(35)),
       ("2026-12-28 12:00", flat(35)),
@@ -1384,68 +1138,59 @@ test "last week's dives aren't logged as this trip's, though they fill more outi
       ("2027-01-05 09:00", flat(14)),
       ("2027-01-05 13:00", flat(21)),
     ])
-    expect run_command("roster.csv Ann.csv Bo.csv") == CommandResult {
-      stdout: """
-        LOGBOOKS
+    logbooks = """
+      Ann: 0 dives, 0 min, and 7 unmatched
+        Date        In  Site   With  Time  Max  Average  Break  Notes
+        2027-01-04  -   Reef                                    no dive matched
+        2027-01-04  -   Wall                                    no dive matched
+        2027-01-05  -   Wreck                                   no dive matched
+        2027-01-05  -   Bay                                     no dive matched
+        Unmatched dives from Ann, by the watch's own clock:
+        Date        In       Time     Max  Average         Break  Notes
+        2026-12-28  08:00  45 min  35.0 m   30.2 m             ?
+        2026-12-28  12:00  45 min  35.0 m   30.2 m    3 h 15 min
+        2026-12-29  08:00  45 min  35.0 m   30.2 m   19 h 15 min
+        2026-12-29  12:00  45 min  35.0 m   30.2 m    3 h 15 min
+        2027-01-04  08:00  45 min  18.0 m   15.9 m  139 h 15 min
+        2027-01-05  08:00  45 min  14.0 m   12.5 m   23 h 15 min
+        2027-01-05  12:00  45 min  21.0 m   18.4 m    3 h 15 min
 
-        Ann: 0 dives, 0 min, and 7 unmatched
-          Date        In  Site   With  Time  Max  Average  Break  Notes
-          2027-01-04  -   Reef                                    no dive matched
-          2027-01-04  -   Wall                                    no dive matched
-          2027-01-05  -   Wreck                                   no dive matched
-          2027-01-05  -   Bay                                     no dive matched
-          Unmatched dives from Ann, by the watch's own clock:
-          Date        In       Time     Max  Average         Break  Notes
-          2026-12-28  08:00  45 min  35.0 m   30.2 m             ?
-          2026-12-28  12:00  45 min  35.0 m   30.2 m    3 h 15 min
-          2026-12-29  08:00  45 min  35.0 m   30.2 m   19 h 15 min
-          2026-12-29  12:00  45 min  35.0 m   30.2 m    3 h 15 min
-          2027-01-04  08:00  45 min  18.0 m   15.9 m  139 h 15 min
-          2027-01-05  08:00  45 min  14.0 m   12.5 m   23 h 15 min
-          2027-01-05  12:00  45 min  21.0 m   18.4 m    3 h 15 min
-
-        Bo: 0 dives, 0 min, and 7 unmatched
-          Date        In  Site   With  Time  Max  Average  Break  Notes
-          2027-01-04  -   Reef                                    no dive matched
-          2027-01-04  -   Wall                                    no dive matched
-          2027-01-05  -   Wreck                                   no dive matched
-          2027-01-05  -   Bay                                     no dive matched
-          Unmatched dives from Bo, by the watch's own clock:
-          Date        In       Time     Max  Average         Break  Notes
-          2026-12-28  09:00  45 min  35.0 m   30.2 m             ?
-          2026-12-28  13:00  45 min  35.0 m   30.2 m    3 h 15 min
-          2026-12-29  09:00  45 min  35.0 m   30.2 m   19 h 15 min
-          2026-12-29  13:00  45 min  35.0 m   30.2 m    3 h 15 min
-          2027-01-04  09:00  45 min  18.0 m   15.9 m  139 h 15 min
-          2027-01-05  09:00  45 min  14.0 m   12.5 m   23 h 15 min
-          2027-01-05  13:00  45 min  21.0 m   18.4 m    3 h 15 min
-
-        FOR THE GUIDES
-
-        Ascents faster than 10.0 m/min
-          none
-
-        Partners over 5.0 m apart for 2 min or more
-          none
-
-        Not compared with their partners
-          every outing    Ann  no dive matched
-          every outing    Bo   no dive matched
-
-        Watches, against the boat's clock
-          Ann  not matched: it may hold dives from another trip
-          Bo   not matched: it may hold dives from another trip
-          To settle one, name a dive's outing with --corrections, or write a boat time in its recording.
-
-        """,
-    }
+      Bo: 0 dives, 0 min, and 7 unmatched
+        Date        In  Site   With  Time  Max  Average  Break  Notes
+        2027-01-04  -   Reef                                    no dive matched
+        2027-01-04  -   Wall                                    no dive matched
+        2027-01-05  -   Wreck                                   no dive matched
+        2027-01-05  -   Bay                                     no dive matched
+        Unmatched dives from Bo, by the watch's own clock:
+        Date        In       Time     Max  Average         Break  Notes
+        2026-12-28  09:00  45 min  35.0 m   30.2 m             ?
+        2026-12-28  13:00  45 min  35.0 m   30.2 m    3 h 15 min
+        2026-12-29  09:00  45 min  35.0 m   30.2 m   19 h 15 min
+        2026-12-29  13:00  45 min  35.0 m   30.2 m    3 h 15 min
+        2027-01-04  09:00  45 min  18.0 m   15.9 m  139 h 15 min
+        2027-01-05  09:00  45 min  14.0 m   12.5 m   23 h 15 min
+        2027-01-05  13:00  45 min  21.0 m   18.4 m    3 h 15 min
+      """
+    expect run_command("roster.csv Ann.csv Bo.csv")
+      == report_of(
+        logbooks,
+        not_compared: [
+          "every outing    Ann  no dive matched",
+          "every outing    Bo   no dive matched",
+        ],
+        watches: [
+          "Ann  not matched: it may hold dives from another trip",
+          "Bo   not matched: it may hold dives from another trip",
+          advice,
+        ],
+      )
   })
 }
 
 test "the day before's dives aren't logged as this trip's, though they fill more outings"
     with scenarios {
   with_tool(() => {
-    write_usual_roster("Ann + Bo", 4)
+    write_roster(two_days, ["Ann + Bo"])
     write_recording("Ann", [
       ("2027-01-03 08:00", flat(35)),
       ("2027-01-03 12:00", flat(35)),
@@ -1460,64 +1205,55 @@ test "the day before's dives aren't logged as this trip's, though they fill more
       ("2027-01-04 12:00", flat(25)),
       ("2027-01-05 08:00", flat(14)),
     ])
-    expect run_command("roster.csv Ann.csv Bo.csv") == CommandResult {
-      stdout: """
-        LOGBOOKS
+    logbooks = """
+      Ann: 0 dives, 0 min, and 5 unmatched
+        Date        In  Site   With  Time  Max  Average  Break  Notes
+        2027-01-04  -   Reef                                    no dive matched
+        2027-01-04  -   Wall                                    no dive matched
+        2027-01-05  -   Wreck                                   no dive matched
+        2027-01-05  -   Bay                                     no dive matched
+        Unmatched dives from Ann, by the watch's own clock:
+        Date        In       Time     Max  Average        Break  Notes
+        2027-01-03  08:00  45 min  35.0 m   30.2 m            ?
+        2027-01-03  12:00  45 min  35.0 m   30.2 m   3 h 15 min
+        2027-01-04  08:00  45 min  18.0 m   15.9 m  19 h 15 min
+        2027-01-04  12:00  45 min  25.0 m   21.8 m   3 h 15 min
+        2027-01-05  08:00  45 min  14.0 m   12.5 m  19 h 15 min
 
-        Ann: 0 dives, 0 min, and 5 unmatched
-          Date        In  Site   With  Time  Max  Average  Break  Notes
-          2027-01-04  -   Reef                                    no dive matched
-          2027-01-04  -   Wall                                    no dive matched
-          2027-01-05  -   Wreck                                   no dive matched
-          2027-01-05  -   Bay                                     no dive matched
-          Unmatched dives from Ann, by the watch's own clock:
-          Date        In       Time     Max  Average        Break  Notes
-          2027-01-03  08:00  45 min  35.0 m   30.2 m            ?
-          2027-01-03  12:00  45 min  35.0 m   30.2 m   3 h 15 min
-          2027-01-04  08:00  45 min  18.0 m   15.9 m  19 h 15 min
-          2027-01-04  12:00  45 min  25.0 m   21.8 m   3 h 15 min
-          2027-01-05  08:00  45 min  14.0 m   12.5 m  19 h 15 min
-
-        Bo: 0 dives, 0 min, and 5 unmatched
-          Date        In  Site   With  Time  Max  Average  Break  Notes
-          2027-01-04  -   Reef                                    no dive matched
-          2027-01-04  -   Wall                                    no dive matched
-          2027-01-05  -   Wreck                                   no dive matched
-          2027-01-05  -   Bay                                     no dive matched
-          Unmatched dives from Bo, by the watch's own clock:
-          Date        In       Time     Max  Average        Break  Notes
-          2027-01-03  08:00  45 min  35.0 m   30.2 m            ?
-          2027-01-03  12:00  45 min  35.0 m   30.2 m   3 h 15 min
-          2027-01-04  08:00  45 min  18.0 m   15.9 m  19 h 15 min
-          2027-01-04  12:00  45 min  25.0 m   21.8 m   3 h 15 min
-          2027-01-05  08:00  45 min  14.0 m   12.5 m  19 h 15 min
-
-        FOR THE GUIDES
-
-        Ascents faster than 10.0 m/min
-          none
-
-        Partners over 5.0 m apart for 2 min or more
-          none
-
-        Not compared with their partners
-          every outing    Ann  no dive matched
-          every outing    Bo   no dive matched
-
-        Watches, against the boat's clock
-          Ann  not matched: it may hold dives from another trip
-          Bo   not matched: it may hold dives from another trip
-          To settle one, name a dive's outing with --corrections, or write a boat time in its recording.
-
-        """,
-    }
+      Bo: 0 dives, 0 min, and 5 unmatched
+        Date        In  Site   With  Time  Max  Average  Break  Notes
+        2027-01-04  -   Reef                                    no dive matched
+        2027-01-04  -   Wall                                    no dive matched
+        2027-01-05  -   Wreck                                   no dive matched
+        2027-01-05  -   Bay                                     no dive matched
+        Unmatched dives from Bo, by the watch's own clock:
+        Date        In       Time     Max  Average        Break  Notes
+        2027-01-03  08:00  45 min  35.0 m   30.2 m            ?
+        2027-01-03  12:00  45 min  35.0 m   30.2 m   3 h 15 min
+        2027-01-04  08:00  45 min  18.0 m   15.9 m  19 h 15 min
+        2027-01-04  12:00  45 min  25.0 m   21.8 m   3 h 15 min
+        2027-01-05  08:00  45 min  14.0 m   12.5 m  19 h 15 min
+      """
+    expect run_command("roster.csv Ann.csv Bo.csv")
+      == report_of(
+        logbooks,
+        not_compared: [
+          "every outing    Ann  no dive matched",
+          "every outing    Bo   no dive matched",
+        ],
+        watches: [
+          "Ann  not matched: it may hold dives from another trip",
+          "Bo   not matched: it may hold dives from another trip",
+          advice,
+        ],
+      )
   })
 }
 
 test "a partner who comes up early from level dives isn't said to have gone down late"
     with scenarios {
   with_tool(() => {
-    write_usual_roster("Ann + Bo", 2)
+    write_roster(two_days[..2], ["Ann + Bo"])
     write_recording("Ann", [
       ("2027-01-04 08:00", flat(18, minutes: 55)),
       ("2027-01-04 12:00", flat(25, minutes: 55)),
@@ -1526,38 +1262,26 @@ test "a partner who comes up early from level dives isn't said to have gone down
       ("2027-01-04 07:00", flat(18, minutes: 35)),
       ("2027-01-04 11:00", flat(25, minutes: 30)),
     ])
-    expect run_command("roster.csv Ann.csv Bo.csv") == CommandResult {
-      stdout: """
-        LOGBOOKS
+    logbooks = """
+      Ann: 2 dives, 1 h 50 min
+        Date        In     Site  With    Time     Max  Average       Break  Notes
+        2027-01-04  08:00  Reef  Bo    55 min  18.0 m   16.2 m           -
+        2027-01-04  12:00  Wall  Bo    55 min  25.0 m   22.4 m  3 h 05 min
 
-        Ann: 2 dives, 1 h 50 min
-          Date        In     Site  With    Time     Max  Average       Break  Notes
-          2027-01-04  08:00  Reef  Bo    55 min  18.0 m   16.2 m           -
-          2027-01-04  12:00  Wall  Bo    55 min  25.0 m   22.4 m  3 h 05 min
-
-        Bo: 2 dives, 1 h 05 min
-          Date        In     Site  With    Time     Max  Average       Break  Notes
-          2027-01-04  08:00  Reef  Ann   35 min  18.0 m   15.2 m           -
-          2027-01-04  12:00  Wall  Ann   30 min  25.0 m   20.2 m  3 h 25 min
-
-        FOR THE GUIDES
-
-        Ascents faster than 10.0 m/min
-          none
-
-        Partners over 5.0 m apart for 2 min or more
-          2027-01-04 08:28  Reef  Ann and Bo  22 min 27 s, at worst Ann at 18.0 m and Bo at the surface
-          2027-01-04 12:23  Wall  Ann and Bo  27 min 59 s, at worst Ann at 25.0 m and Bo at the surface
-
-        Not compared with their partners
-          none
-
-        Watches, against the boat's clock
-          Ann  on time
-          Bo   1 h behind
-
-        """,
-    }
+      Bo: 2 dives, 1 h 05 min
+        Date        In     Site  With    Time     Max  Average       Break  Notes
+        2027-01-04  08:00  Reef  Ann   35 min  18.0 m   15.2 m           -
+        2027-01-04  12:00  Wall  Ann   30 min  25.0 m   20.2 m  3 h 25 min
+      """
+    expect run_command("roster.csv Ann.csv Bo.csv")
+      == report_of(
+        logbooks,
+        apart: [
+          "2027-01-04 08:28  Reef  Ann and Bo  22 min 27 s, at worst Ann at 18.0 m and Bo at the surface",
+          "2027-01-04 12:23  Wall  Ann and Bo  27 min 59 s, at worst Ann at 25.0 m and Bo at the surface",
+        ],
+        watches: ["Ann  on time", "Bo   1 h behind"],
+      )
   })
 }
 
@@ -1571,7 +1295,7 @@ const shallow_part = """
 
 test "a dive that's split between two computers is logged whole" with scenarios {
   with_tool(() => {
-    write_usual_roster("Ann + Bo", 2)
+    write_roster(two_days[..2], ["Ann + Bo"])
     write_recording("Ann", [
       ("2027-01-04 08:00", flat(18)),
       ("2027-01-04 12:00", "{deep_part} 13.8*3 13.7*2 13.6*2"),
@@ -1584,44 +1308,29 @@ test "a dive that's split between two computers is logged whole" with scenarios 
       ("2027-01-04 08:00", flat(18)),
       ("2027-01-04 12:00", "{deep_part} {shallow_part}"),
     ])
-    expect run_command("roster.csv Ann.csv 'Ann (backup).csv' Bo.csv") == CommandResult {
-      stdout: """
-        LOGBOOKS
+    logbooks = """
+      Ann: 2 dives, 1 h 35 min
+        Date        In     Site  With    Time     Max  Average       Break  Notes
+        2027-01-04  08:00  Reef  Bo    45 min  18.0 m   15.9 m           -
+        2027-01-04  12:00  Wall  Bo    50 min  35.0 m   16.4 m  3 h 15 min
 
-        Ann: 2 dives, 1 h 35 min
-          Date        In     Site  With    Time     Max  Average       Break  Notes
-          2027-01-04  08:00  Reef  Bo    45 min  18.0 m   15.9 m           -
-          2027-01-04  12:00  Wall  Bo    50 min  35.0 m   16.4 m  3 h 15 min
-
-        Bo: 2 dives, 1 h 35 min
-          Date        In     Site  With    Time     Max  Average       Break  Notes
-          2027-01-04  08:00  Reef  Ann   45 min  18.0 m   15.9 m           -
-          2027-01-04  12:00  Wall  Ann   50 min  35.0 m   16.4 m  3 h 15 min
-
-        FOR THE GUIDES
-
-        Ascents faster than 10.0 m/min
-          none
-
-        Partners over 5.0 m apart for 2 min or more
-          none
-
-        Not compared with their partners
-          none
-
-        Watches, against the boat's clock
-          Ann           on time
-          Ann (backup)  1 h ahead
-          Bo            on time
-
-        """,
-    }
+      Bo: 2 dives, 1 h 35 min
+        Date        In     Site  With    Time     Max  Average       Break  Notes
+        2027-01-04  08:00  Reef  Ann   45 min  18.0 m   15.9 m           -
+        2027-01-04  12:00  Wall  Ann   50 min  35.0 m   16.4 m  3 h 15 min
+      """
+    expect run_command("roster.csv Ann.csv 'Ann (backup).csv' Bo.csv")
+      == report_of(logbooks, watches: [
+        "Ann           on time",
+        "Ann (backup)  1 h ahead",
+        "Bo            on time",
+      ])
   })
 }
 
 test "an unworn backup's old dives don't replace a guest's real ones" with scenarios {
   with_tool(() => {
-    write_usual_roster("Ann + Bo", 4)
+    write_roster(two_days, ["Ann + Bo"])
     write_recording("Ann", [
       ("2027-01-04 08:00", flat(18)),
       ("2027-01-04 12:00", flat(25)),
@@ -1640,48 +1349,33 @@ test "an unworn backup's old dives don't replace a guest's real ones" with scena
       ("2027-01-05 08:00", flat(14)),
       ("2027-01-05 12:00", flat(21)),
     ])
-    expect run_command("roster.csv Ann.csv 'Ann (backup).csv' Bo.csv") == CommandResult {
-      stdout: """
-        LOGBOOKS
+    logbooks = """
+      Ann: 4 dives, 3 h 00 min, and 4 unmatched
+        Date        In     Site   With    Time     Max  Average        Break  Notes
+        2027-01-04  08:00  Reef   Bo    45 min  18.0 m   15.9 m            -
+        2027-01-04  12:00  Wall   Bo    45 min  25.0 m   21.8 m   3 h 15 min
+        2027-01-05  08:00  Wreck  Bo    45 min  14.0 m   12.5 m  19 h 15 min
+        2027-01-05  12:00  Bay    Bo    45 min  21.0 m   18.4 m   3 h 15 min
+        Unmatched dives from Ann (backup), by the watch's own clock:
+        Date        In           Time    Max  Average        Break  Notes
+        2026-12-28  08:00  1 h 00 min  8.0 m    7.6 m            ?
+        2026-12-28  12:00  1 h 00 min  8.0 m    7.6 m   3 h 00 min
+        2026-12-29  08:00  1 h 00 min  8.0 m    7.6 m  19 h 00 min
+        2026-12-29  12:00  1 h 00 min  8.0 m    7.6 m   3 h 00 min
 
-        Ann: 4 dives, 3 h 00 min, and 4 unmatched
-          Date        In     Site   With    Time     Max  Average        Break  Notes
-          2027-01-04  08:00  Reef   Bo    45 min  18.0 m   15.9 m            -
-          2027-01-04  12:00  Wall   Bo    45 min  25.0 m   21.8 m   3 h 15 min
-          2027-01-05  08:00  Wreck  Bo    45 min  14.0 m   12.5 m  19 h 15 min
-          2027-01-05  12:00  Bay    Bo    45 min  21.0 m   18.4 m   3 h 15 min
-          Unmatched dives from Ann (backup), by the watch's own clock:
-          Date        In           Time    Max  Average        Break  Notes
-          2026-12-28  08:00  1 h 00 min  8.0 m    7.6 m            ?
-          2026-12-28  12:00  1 h 00 min  8.0 m    7.6 m   3 h 00 min
-          2026-12-29  08:00  1 h 00 min  8.0 m    7.6 m  19 h 00 min
-          2026-12-29  12:00  1 h 00 min  8.0 m    7.6 m   3 h 00 min
-
-        Bo: 4 dives, 3 h 00 min
-          Date        In     Site   With    Time     Max  Average        Break  Notes
-          2027-01-04  08:00  Reef   Ann   45 min  18.0 m   15.9 m            -
-          2027-01-04  12:00  Wall   Ann   45 min  25.0 m   21.8 m   3 h 15 min
-          2027-01-05  08:00  Wreck  Ann   45 min  14.0 m   12.5 m  19 h 15 min
-          2027-01-05  12:00  Bay    Ann   45 min  21.0 m   18.4 m   3 h 15 min
-
-        FOR THE GUIDES
-
-        Ascents faster than 10.0 m/min
-          none
-
-        Partners over 5.0 m apart for 2 min or more
-          none
-
-        Not compared with their partners
-          none
-
-        Watches, against the boat's clock
-          Ann           on time
-          Ann (backup)  not matched: it disagrees with its guest's other computer
-          Bo            on time
-          To settle one, name a dive's outing with --corrections, or write a boat time in its recording.
-
-        """,
-    }
+      Bo: 4 dives, 3 h 00 min
+        Date        In     Site   With    Time     Max  Average        Break  Notes
+        2027-01-04  08:00  Reef   Ann   45 min  18.0 m   15.9 m            -
+        2027-01-04  12:00  Wall   Ann   45 min  25.0 m   21.8 m   3 h 15 min
+        2027-01-05  08:00  Wreck  Ann   45 min  14.0 m   12.5 m  19 h 15 min
+        2027-01-05  12:00  Bay    Ann   45 min  21.0 m   18.4 m   3 h 15 min
+      """
+    expect run_command("roster.csv Ann.csv 'Ann (backup).csv' Bo.csv")
+      == report_of(logbooks, watches: [
+        "Ann           on time",
+        "Ann (backup)  not matched: it disagrees with its guest's other computer",
+        "Bo            on time",
+        advice,
+      ])
   })
 }
