@@ -1,7 +1,9 @@
 // These tests run the real main on a simulated machine. The ones here are about the report's
 // layout, the options and the files, and scenes/ has a file for each other subject.
 import server/scenarios { CommandResult, run_command, write_file }
-import ./scenes/helpers { one_day, refusal, report_of, rows_from, write_roster }
+import ./scenes/helpers {
+  checked_header, one_day, refusal, report_of, rows_from, two_days, write_recording, write_roster,
+}
 
 const one_outing = "start,site,divers\n2027-01-04 08:00,Reef,Ann + Bo\n"
 const one_dive = "time,depth_m\n2027-01-04 08:00,0\n2027-01-04 08:01,12\n"
@@ -121,6 +123,77 @@ test "how brief a surfacing is, and how late a dive may start, can be changed" w
     expect printed.contains("Ann: 1 dive,") and printed.contains("08:20  Reef")
     expect run_command("roster.csv Ann.csv --surfacing 7m").stdout.contains("Ann: 2 dives,")
     expect run_command("roster.csv Ann.csv --leeway 19m").stdout.contains("08:20  (not on the")
+  })
+}
+
+test "a recording in feet is compared with one in meters, by the limits that are given"
+    with scenarios {
+  with_tool(() => {
+    first = "6.56 14.76 22.97 31.17 39.37*17 33.79 28.54 22.97 17.39 12.14 6.56"
+    second = "6.56 13.12 19.69 26.25 32.81*17 26.25 19.69 13.12 6.56 0.00"
+    in_feet = rows_from("2027-01-04 09:00", 30, first) + rows_from("2027-01-04 09:18", 30, second)
+
+    // Ann's software writes semicolons and decimal commas, and nothing at the surface.
+    write_file(
+      "Ann.csv",
+      "time;depth_ft\n" + in_feet.replace(",\n", "\n").replace(",", ";").replace(".", ","),
+    )
+    write_recording("Bo", [
+      ("2027-01-04 08:00", "2 4.5 7 9.5 12*6 16*3 12*8 10.3 8.7 7 5.3 3.7 2 0*9"),
+      ("2027-01-04 08:18", "2 4 6 8 10*17 8 6 4 2 0"),
+    ])
+    stdout = """
+      LOGBOOKS
+
+      Ann: 1 dive, 31 min
+        Date        In     Site  With    Time     Max  Average  Break  Notes
+        2027-01-04  08:00  Reef  Bo    31 min  12.0 m    7.7 m      -  1 surfacing
+
+      Bo: 1 dive, 31 min
+        Date        In     Site  With    Time     Max  Average  Break  Notes
+        2027-01-04  08:00  Reef  Ann   31 min  16.0 m    8.0 m      -  1 surfacing
+
+      FOR THE GUIDES
+
+      Ascents faster than 7.0 m/min
+        2027-01-04 08:06  Reef  Bo  16.0 m to 12.0 m in 30 s, at up to 8.0 m/min
+
+      Partners over 3.0 m apart for 1 min or more
+        2027-01-04 08:04  Reef  Ann and Bo  1 min 15 s, at worst Ann at 12.0 m and Bo at 16.0 m
+
+      Not compared with their partners
+        none
+
+      Watches, against the boat's clock
+        Ann  1 h ahead
+        Bo   on time
+
+      """
+    expect run_command("--ascent-rate 7 --apart 3 --apart-for 1m roster.csv Ann.csv Bo.csv")
+      == CommandResult { stdout }
+  })
+}
+
+test "a dive may start at the very end of the leeway, and a longer surfacing ends it"
+    with scenarios {
+  with_tool(() => {
+    write_roster(two_days[..1], ["Ann"])
+    write_recording(
+      "Ann",
+      [
+        ("2027-01-04 08:40", "2 4.5 7 9.5 12*17 10.3 8.7 7 5.3 3.7 2"),
+        ("2027-01-04 08:58", "2 4 6 8 10*17 8 6 4 2 0"),
+      ],
+      checked_header,
+    )
+    logbooks = """
+      Ann: 2 dives, 26 min
+        Date        In     Site                 With    Time     Max  Average  Break  Notes
+        2027-01-04  08:40  Reef                       13 min  12.0 m   10.1 m      -
+        2027-01-04  08:58  (not on the roster)        13 min  10.0 m    8.4 m  5 min
+      """
+    expect run_command("--surfacing 4m --leeway 40m roster.csv Ann.csv")
+      == report_of(logbooks, watches: ["Ann  on time"])
   })
 }
 

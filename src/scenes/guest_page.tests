@@ -6,7 +6,7 @@ import ./helpers {
   advice, checked_header, guides_part, one_day, refusal, report_of, rows_from, run_corrected,
   write_checked, write_recording, write_roster, write_two_dives_of_four,
 }
-import ./profiles { to_10_m, to_20_m, to_28_m }
+import ./profiles { flat, to_10_m, to_20_m, to_28_m }
 
 const from_20_m = "17.5 15 12.5 10 7.5 5 2.5 0"
 const bolt = "2 8.5 15*9 5*7 2.5 0"
@@ -209,6 +209,42 @@ test "a guide's row for every outing is on the pages of those whom it stands for
 
     // Cy skipped their one outing with the guide.
     expect not_compared(run_command("--guest Cy {files}").stdout) == ["none"]
+  })
+}
+
+test "a guest's page has both a guide's row for every outing and their own dive alone"
+    with scenarios {
+  with_tool(() => {
+    write_file(
+      "roster.csv",
+      """
+        start,site,divers
+        2027-01-04 08:00,Reef,Ann + Guide
+        2027-01-04 12:00,Wall,Ann + Guide
+        2027-01-05 08:00,Wreck,Ann + Bo
+        """,
+    )
+    write_recording("Ann", [
+      ("2027-01-04 08:00", flat(18)),
+      ("2027-01-04 12:00", flat(25)),
+      ("2027-01-05 08:00", flat(14)),
+    ])
+    logbooks = """
+      Ann: 3 dives, 2 h 15 min
+        Date        In     Site   With     Time     Max  Average        Break  Notes
+        2027-01-04  08:00  Reef   Guide  45 min  18.0 m   15.9 m            -
+        2027-01-04  12:00  Wall   Guide  45 min  25.0 m   21.8 m   3 h 15 min
+        2027-01-05  08:00  Wreck         45 min  14.0 m   12.5 m  19 h 15 min
+      """
+    expect run_corrected("Ann.csv --guest Ann", ["Bo,sat out,2027-01-05 08:00"])
+      == report_of(
+        logbooks,
+        not_compared: [
+          "2027-01-05 08:00  Wreck  Ann    no partner dived",
+          "every outing             Guide  no dive recorded",
+        ],
+        watches: ["Ann  on time"],
+      )
   })
 }
 

@@ -25,8 +25,13 @@ pub fn write_roster(outings: [Text], teams: [Text]) {
   write_file("roster.csv", "start,site,divers\n" + rows.join(""))
 }
 
-// The top of a recording, with a boat time that shows its watch to be right.
-pub const checked_header = "time,depth_m,clock\n2027-01-04 07:00,,2027-01-04 07:00\n"
+// The top of a recording whose watch showed this time when the boat's clock showed 07:00.
+pub fn header_showing(time: Str) -> Text {
+  "time,depth_m,clock\n2027-01-04 {time},,2027-01-04 07:00\n"
+}
+
+// The same, for a watch that's right.
+pub const checked_header = header_showing("07:00")
 
 // A row for each of the depths, `step` seconds apart. "12*3" stands for "12 12 12".
 pub fn rows_from(start: Str, step: Int, depths: Str) -> Text {
@@ -43,9 +48,9 @@ pub fn rows_from(start: Str, step: Int, depths: Str) -> Text {
 }
 
 // Each dive is its start and its depths.
-pub fn write_recording(name: Str, dives: [(Str, Str)]) {
+pub fn write_recording(name: Str, dives: [(Str, Str)], header: Str = "time,depth_m,clock\n") {
   rows = dives.map(((start, depths)) => rows_from(start, 30, depths))
-  write_file("{name}.csv", "time,depth_m,clock\n" + rows.join(""))
+  write_file("{name}.csv", header + rows.join(""))
 }
 
 // Each dive is its depths. They're three hours apart from 08:00, by a watch that has a boat time.

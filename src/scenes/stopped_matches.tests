@@ -33,6 +33,30 @@ test "a dive that's like the skipped one isn't moved there from a right watch's 
   })
 }
 
+test "a false start doesn't push the dive itself onto the next outing" with scenarios {
+  with_tool(() => {
+    write_roster(["2027-01-04 08:00,Reef", "2027-01-04 09:10,Wall"], ["Ann"])
+    write_recording("Ann", [
+      ("2027-01-04 08:00", "2 3.5 5*5 2.5 0"),
+      ("2027-01-04 08:25", flat(18, minutes: 30)),
+    ])
+    logbooks = """
+      Ann: 0 dives, 0 min, and 2 unmatched
+        Date        In  Site  With  Time  Max  Average  Break  Notes
+        2027-01-04  -   Reef                                   no dive matched
+        2027-01-04  -   Wall                                   no dive matched
+        Unmatched dives from Ann, by the watch's own clock:
+        Date        In       Time     Max  Average   Break  Notes
+        2027-01-04  08:00   4 min   5.0 m    4.0 m       ?
+        2027-01-04  08:25  30 min  18.0 m   14.8 m  21 min
+      """
+    expect run_command("roster.csv Ann.csv") == report_of(logbooks, watches: [
+      "Ann  not matched: it could be 22 min 30 s behind or 25 min ahead",
+      advice,
+    ])
+  })
+}
+
 test "wrong watches are still matched, if their own times tell no other story" with scenarios {
   with_tool(() => {
     write_roster(two_days, ["Ann + Bo + Cy"])
