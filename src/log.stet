@@ -8,9 +8,6 @@ import ./trip { Trip }
 import ./units { Centimeters, Seconds, Time }
 import ./vetting
 
-// Recordings that ever differ by more centimeters than this may be of different dives.
-pub const same_dive = 150
-
 // Recordings that are further apart than this on average are plainly of different dives.
 const different_dives = 300
 
@@ -266,13 +263,6 @@ pub fn DatedDive.distance_from(self, other: DatedDive) -> Centimeters? {
 
 pub fn DatedDive.differs_from(self, other: DatedDive) -> Bool {
   @distance_from(other) is some(distance) and distance > different_dives
-}
-
-// Says whether this recording shows all that the other does, and on the same outing.
-pub fn DatedDive.retraces(self, other: DatedDive) -> Bool {
-  @outing == other.outing and other.dive.samples.all(sample => {
-    (@depth_at(sample.time - other.offset) - sample.depth).abs() <= same_dive
-  })
 }
 
 pub fn DatedDive.recorded_until(self, time: Time) -> Time? {
