@@ -1,7 +1,7 @@
 // The boat's dive log: the trip's dives, matched to the roster and put on the boat's clock.
 import ./clocks
 import ./dives { Coverage, Dive }
-import ./matching { Doubt, Outcome }
+import ./matching { Outcome, Standing }
 import ./roster { Guest }
 import ./schedule { is_due }
 import ./trip { Trip }
@@ -104,24 +104,24 @@ pub fn BoatLog.new(take trip: Trip, leeway: Seconds) -> BoatLog {
     }
   }
 
-  none_barred: List<Doubt?> = List.filled(trip.series.size, none)
-  var made = draft(trip, leeway, none_barred)
-  var barred = made.outcomes.map(outcome => outcome.doubt())
+  all_open = List.filled(trip.series.size, Standing.open)
+  var made = draft(trip, leeway, all_open)
+  var standings = made.outcomes.map(outcome => outcome.standing())
   loop {
     objections = vetting.objections(made)
     if objections.is_empty() { return made }
-    for (at, objection) in objections { barred[at] = :stopped(objection) }
-    made = draft(take made.trip, leeway, barred)
+    for (at, objection) in objections { standings[at] = :stopped(objection) }
+    made = draft(take made.trip, leeway, standings)
   }
 }
 
-fn draft(take trip: Trip, leeway: Seconds, barred: [Doubt?]) -> BoatLog {
-  proved require matching.are_sound_doubts(trip, leeway, barred)
+fn draft(take trip: Trip, leeway: Seconds, standings: [Standing]) -> BoatLog {
+  proved require matching.are_sound_standings(trip, leeway, standings)
   claim result.trip == old trip and result.leeway == leeway
   claim matching.are_sound(result.trip, leeway, result.outcomes)
   claim matching.are_in_order(result.trip, result.outcomes)
 
-  outcomes = matching.match_trip(trip, leeway, barred)
+  outcomes = matching.match_trip(trip, leeway, standings)
   offsets = clocks.offsets(trip, outcomes.map(outcome => outcome.alignment()))
   BoatLog { trip, outcomes, offsets, leeway }
 }

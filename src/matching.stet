@@ -23,17 +23,24 @@ pub type Doubt =
   | adrift                      // It fits, but the rest of the boat's dives don't bear it out.
   | stopped(Objection)          // It was matched, but the match didn't stand up to vetting.
 
+// The trip is matched again whenever vetting stops a match. This is what the earlier passes have
+// made of a series, and only one that's open can be matched.
+pub type Standing =
+  | open
+  | never_matched(Doubt)  // It keeps this reason, and its dives still count in judging the roster.
+  | stopped(Objection)    // The others are matched as if it had no dives.
+
 // Each list has an item for each of the trip's series.
 type Matcher {
   trip: read Trip,
   leeway: Seconds,
+  standings: [Standing],
   schedules: List<Schedule>,
   options: List<List<Alignment>>,
   shapes: List<List<Shape>>,
   is_roster_complete: Bool,  // Every series has an alignment that leaves no dive over.
   held: List<Alignment?>,    // The match so far.
   withdrawn: List<Doubt?>,   // Why a match was taken back. That series isn't tried again.
-  barred: List<Doubt?>,      // Why a series is withdrawn from the start.
 }
   claim @options.size == @trip.series.size and @held.size == @trip.series.size
   claim every at, options in @options {
@@ -41,7 +48,7 @@ type Matcher {
   }
 
   claim are_sound_doubts(@trip, @leeway, @withdrawn)
-  claim are_sound_doubts(@trip, @leeway, @barred)
+  claim are_sound_standings(@trip, @leeway, @standings)
   claim every at, held in @held {
     if held is some(chosen) { is_fit(@trip, @leeway, at, chosen) }
   }
@@ -67,9 +74,15 @@ pub spec fn are_sound(trip: Trip, leeway: Int, outcomes: [Outcome]) -> Bool {
     and every at, outcome in outcomes { is_sound(trip, leeway, at, outcome) }
 }
 
-pub spec fn are_sound_doubts(trip: Trip, leeway: Int, doubts: [Doubt?]) -> Bool {
+spec fn are_sound_doubts(trip: Trip, leeway: Int, doubts: [Doubt?]) -> Bool {
   every at, found in doubts {
     if found is some(doubt) { is_sound(trip, leeway, at, :unmatched(doubt)) }
+  }
+}
+
+pub spec fn are_sound_standings(trip: Trip, leeway: Int, standings: [Standing]) -> Bool {
+  every at, standing in standings {
+    if standing is :never_matched(doubt) { is_sound(trip, leeway, at, :unmatched(doubt)) }
   }
 }
 
@@ -97,15 +110,14 @@ spec fn Matcher.follows_earlier(self, at: Int, option: Alignment) -> Bool {
   }
 }
 
-// Returns an outcome for each of the trip's series. One that's barred stays unmatched, for the
-// reason given. If that's because it was stopped, the others are matched as if it had no dives.
-pub fn match_trip(trip: Trip, leeway: Seconds, barred: [Doubt?]) -> List<Outcome> {
-  require barred.size == trip.series.size
-  proved require are_sound_doubts(trip, leeway, barred)
+// Returns an outcome for each of the trip's series.
+pub fn match_trip(trip: Trip, leeway: Seconds, standings: [Standing]) -> List<Outcome> {
+  require standings.size == trip.series.size
+  proved require are_sound_standings(trip, leeway, standings)
   claim are_sound(trip, leeway, result)
   claim are_in_order(trip, result)
 
-  var matcher = Matcher(trip, leeway, barred)
+  var matcher = Matcher(trip, leeway, standings)
   outcomes = matcher.settle()
 
   // A named dive ties the others to the roster, and so does a checked watch that's on an outing.
@@ -124,57 +136,68 @@ pub fn match_trip(trip: Trip, leeway: Seconds, barred: [Doubt?]) -> List<Outcome
   })
 }
 
-fn Matcher.new(trip: Trip, leeway: Seconds, barred: [Doubt?]) -> Matcher {
-  proved require are_sound_doubts(trip, leeway, barred)
+fn Matcher.new(trip: Trip, leeway: Seconds, standings: [Standing]) -> Matcher {
+  proved require are_sound_standings(trip, leeway, standings)
   claim result.trip == trip and result.leeway == leeway
 
   schedules = trip.series.map(series => Schedule(trip.roster.outings, series.guest, leeway))
   count = trip.series.size
-  options = List.filled_by(count, at => {
-    if barred[at] is some(:stopped(_)) {
-      List<Alignment>()
-    } else if trip.series[at].is_named() {
-      named.stories(trip, at, leeway)
-    } else {
-      options_for(trip.series[at], schedules[at])
-    }
-  })
+  var options = List.filled(count, List<Alignment>()), is_roster_complete = true
+  for at, series in trip.series {
+    if standings[at] is :stopped(_) { continue }
+    options[at] = options_for(trip, leeway, at, schedules[at])
+    if most_pairs(options[at]) < series.dives.size { is_roster_complete = false }
+  }
 
-  prove every at, series in trip.series {
-    every option in options[at] {
-      if not series.is_named() { is_fit(trip, leeway, at, option) }
-    }
-  } by {
+  var matcher = Matcher {
+    trip,
+    leeway,
+    standings,
+    schedules,
+    options,
+    shapes: trip.series.map(series => series.dives.map(dive => Shape(dive))),
+    is_roster_complete,
+    held: List.filled(count, none),
+    withdrawn: List.filled(count, none),
+  }
+
+  matcher.hold_only_given()
+  matcher
+}
+
+fn options_for(trip: Trip, leeway: Seconds, at: Size, schedule: Schedule) -> List<Alignment> {
+  proved require at < trip.series.size
+    and schedule.is_for(trip.roster.outings, trip.series[at].guest, leeway)
+  claim every option in result { is_fit(trip, leeway, at, option) }
+
+  series = trip.series[at]
+  if series.is_named() { return named.stories(trip, at, leeway) }
+
+  options = options_by_timing(series, schedule)
+  prove every option in options { is_fit(trip, leeway, at, option) } by {
     alignment.following_is_layout(
       option,
       series.dives,
       [],
-      schedules[at],
+      schedule,
       trip.roster.outings,
       series.guest,
       leeway,
     )
   }
 
-  leftovers = List.filled_by(count, at => {
-    if barred[at] is some(:stopped(_)) { return 0 }
-    trip.series[at].dives.size - most_pairs(options[at])
-  })
+  options
+}
 
-  var matcher = Matcher {
-    trip,
-    leeway,
-    schedules,
-    options,
-    shapes: trip.series.map(series => series.dives.map(dive => Shape(dive))),
-    is_roster_complete: leftovers.sum() == 0,
-    held: List.filled(count, none),
-    withdrawn: barred,
-    barred,
+fn options_by_timing(series: Series, schedule: Schedule) -> List<Alignment> {
+  claim every option in result {
+    option.follows(series.dives, [], schedule)
+      and (series.checked_offset else option.offset) == option.offset
   }
 
-  matcher.start_again()
-  matcher
+  if series.dives.is_empty() { return [] }
+  offset = series.checked_offset else return alignment.candidates(series.dives, schedule)
+  [alignment.at_offset(series.dives, schedule, offset)]
 }
 
 fn most_pairs(options: [Alignment]) -> Int { options.map(option => option.pairs.size).max() else 0 }
@@ -204,9 +227,9 @@ fn Matcher.try_each_story(edit self) -> List<Outcome>? {
 
   first = try List
     .filled_by(@options.size, at => at)
-    .filter(at => @barred[at] is none)
+    .filter(at => @standings[at] is :open)
     .max_by(at => most_pairs(@options[at]))
-  @forget()
+  @return_to_start()
   contenders = match @judge(first) {
     :matched(only) => List.filled(1, only)
     :unmatched(:ambiguous(several)) => several
@@ -218,7 +241,7 @@ fn Matcher.try_each_story(edit self) -> List<Outcome>? {
     // Partners who made an earlier trip together would bear each other out.
     if @may_be_before_trip(first, story) { continue }
 
-    @forget()
+    @return_to_start()
     @held[first] = story
     _ = @settle(supposed: first)
     outcomes = @settle()
@@ -237,28 +260,13 @@ fn Matcher.is_borne_out(self) -> Bool {
     and pooling.is_pinned(@trip, @schedules, on_roster, @is_roster_complete)
 }
 
-fn Matcher.forget(edit self) {
-  @withdrawn = @barred
-  @start_again()
-}
-
-fn options_for(series: Series, schedule: Schedule) -> List<Alignment> {
-  claim every option in result {
-    option.follows(series.dives, [], schedule)
-      and (series.checked_offset else option.offset) == option.offset
-  }
-
-  if series.dives.is_empty() { return [] }
-  offset = series.checked_offset else return alignment.candidates(series.dives, schedule)
-  [alignment.at_offset(series.dives, schedule, offset)]
-}
-
 pub fn Outcome.alignment(self) -> Alignment? {
   if self is :matched(chosen) { chosen } else { none }
 }
 
-pub fn Outcome.doubt(self) -> Doubt? {
-  if self is :unmatched(doubt) { doubt } else { none }
+// What the first pass's outcome leaves a series for the later ones.
+pub fn Outcome.standing(self) -> Standing {
+  if self is :unmatched(doubt) { :never_matched(doubt) } else { :open }
 }
 
 fn Outcome.is_on_roster(self) -> Bool { self is :matched(chosen) and chosen.pairs.size > 0 }
@@ -278,7 +286,7 @@ fn Matcher.adopt(edit self, outcomes: [Outcome]) -> Bool {
 
   // Other matches may have rested on one that was withdrawn.
   if has_withdrawn {
-    @start_again()
+    @hold_only_given()
     return true
   }
 
@@ -288,12 +296,27 @@ fn Matcher.adopt(edit self, outcomes: [Outcome]) -> Bool {
   has_changed
 }
 
-// Keeps only the matches of the watches that were checked against the boat's clock, or that named
-// dives settle.
-fn Matcher.start_again(edit self) {
+// Undoes all that the rounds did, including their withdrawals.
+fn Matcher.return_to_start(edit self) {
+  @withdrawn = List.filled(@held.size, none)
+  @hold_only_given()
+}
+
+// Holds only the matches of the watches that were checked against the boat's clock, or that named
+// dives settle. A series that was withdrawn stays so.
+fn Matcher.hold_only_given(edit self) {
   for at in 0..@held.size {
-    is_known = @is_given(at) and @withdrawn[at] is none
+    is_known = @is_given(at) and @ruled_out_by(at) is none
     @held[at] = if is_known { @options[at].first() } else { none }
+  }
+}
+
+// Says why the series isn't to be tried, if an earlier pass or an earlier round decided that.
+fn Matcher.ruled_out_by(self, at: Size) -> Doubt? {
+  match @standings[at] {
+    :open => @withdrawn[at]
+    :never_matched(doubt) => doubt
+    :stopped(objection) => Doubt.stopped(objection)
   }
 }
 
@@ -315,7 +338,7 @@ fn Matcher.judge(self, at: Size) -> Outcome {
   claim is_sound(@trip, @leeway, at, result)
   claim if result is :matched(chosen) { @follows_earlier(at, chosen) }
 
-  if @withdrawn[at] is some(doubt) { return :unmatched(doubt) }
+  if @ruled_out_by(at) is some(doubt) { return :unmatched(doubt) }
   if @trip.series[at].dives.is_empty() { return :unmatched(:no_dives) }
 
   is_named = @trip.series[at].is_named()
