@@ -67,7 +67,7 @@ pub fn contenders(ranked: [Candidate], lead: Lead) -> List<Alignment> {
 // Says whether the dives seem to be from another trip, by both their dates and their profiles. One
 // or two odd dives don't show that, since they may be just the drifts that the guides should hear
 // of.
-pub fn Candidate.is_foreign(self) -> Bool {
+pub fn Candidate.is_old_and_unlike(self) -> Bool {
   known = @known_mismatches()
   @alignment.may_be_old_trip() and known.size > 2 and known.sum() > unlike * known.size
 }

@@ -17,15 +17,7 @@ data Verdict { basis: Basis, losers: List<Size> }
 // Lists the series that lose by the surest verdicts. The other disputes wait, since they may look
 // different once those series are stopped.
 pub fn losers(boat_log: BoatLog) -> List<Size> {
-  claim if result.is_empty() {
-    every guest in 0..boat_log.trip.roster.guests.size {
-      every a in boat_log.dated_dives(guest) {
-        every b in boat_log.dated_dives(guest) {
-          if boat_log.may_not_differ(a, b) { not a.differs_from(b) }
-        }
-      }
-    }
-  }
+  claim if result.is_empty() { boat_log.has_nobody_at_two_depths() }
 
   disputes = find_disputes(boat_log)
   disputed = disputes.flat_map(dispute => stoppable(boat_log, [dispute.first, dispute.second]))

@@ -73,6 +73,17 @@ pub spec fn BoatLog.evicts_no_dive(self, at: Int) -> Bool {
   }
 }
 
+// A guest is never at two depths at once, unless the operator vouched for one of the computers.
+pub spec fn BoatLog.has_nobody_at_two_depths(self) -> Bool {
+  every guest in 0..@trip.roster.guests.size {
+    every a in @dated_dives(guest) {
+      every b in @dated_dives(guest) {
+        if @may_not_differ(a, b) { not a.differs_from(b) }
+      }
+    }
+  }
+}
+
 // The dives are from two computers, neither of which has a boat time or a named dive.
 pub spec fn BoatLog.may_not_differ(self, a: DatedDive, b: DatedDive) -> Bool {
   a.series < b.series
@@ -94,15 +105,7 @@ pub fn BoatLog.new(take trip: Trip, leeway: Seconds) -> BoatLog {
   claim matching.are_in_order(result.trip, result.outcomes)
   claim every at in 0..result.trip.series.size { result.shifts_no_dive(at) }
   claim every at in 0..result.trip.series.size { result.evicts_no_dive(at) }
-
-  // A guest is never at two depths at once, unless the operator vouched for one of the computers.
-  claim every guest in 0..result.trip.roster.guests.size {
-    every a in result.dated_dives(guest) {
-      every b in result.dated_dives(guest) {
-        if result.may_not_differ(a, b) { not a.differs_from(b) }
-      }
-    }
-  }
+  claim result.has_nobody_at_two_depths()
 
   all_open = List.filled(trip.series.size, Standing.open)
   var made = draft(trip, leeway, all_open)

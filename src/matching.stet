@@ -18,17 +18,16 @@ pub type Doubt =
   | no_outings                  // Its guest sat out all of theirs.
   | ambiguous(List<Alignment>)  // None of these is clearly the best.
   | out_of_order                // The device's other series leave no room for this one.
-  | foreign                     // The dives seem to be from another trip.
-  | too_early                   // Its dates suggest an earlier trip, and no profile denies it.
+  | old_and_unlike              // Its dates are weeks out, and its profiles are unlike others'.
+  | old_and_unconfirmed         // Its dates are weeks out, and no profile confirms the match.
   | adrift                      // It fits, but the rest of the boat's dives don't bear it out.
   | stopped(Objection)          // It was matched, but the match didn't stand up to vetting.
 
 // The trip is matched again whenever vetting stops a match. This is what the earlier passes have
 // made of a series, and only one that's open can be matched.
-pub type Standing =
-  | open
-  | never_matched(Doubt)  // It keeps this reason, and its dives still count in judging the roster.
-  | stopped(Objection)    // The others are matched as if it had no dives.
+// The others are matched as if a stopped one had no dives, but the dives of one that never matched
+// still count in judging the roster.
+pub type Standing = open | never_matched(Doubt) | stopped(Objection)
 
 // Each list has an item for each of the trip's series.
 type Matcher {
@@ -371,9 +370,9 @@ fn Matcher.judge(self, at: Size) -> Outcome {
   }) else return :unmatched(:ambiguous(choice.contenders(candidates, lead)))
 
   if is_named { return :matched(winner.alignment) }
-  if winner.is_foreign() { return :unmatched(:foreign) }
+  if winner.is_old_and_unlike() { return :unmatched(:old_and_unlike) }
   if @may_be_before_trip(at, winner.alignment) and not winner.looks_alike() {
-    return :unmatched(:too_early)
+    return :unmatched(:old_and_unconfirmed)
   }
 
   :matched(winner.alignment)

@@ -25,10 +25,10 @@ fn outcomes(trip: Trip) -> List<Text> {
       :unmatched(:no_outings) => "no outings"
       :unmatched(:ambiguous(_)) => "ambiguous"
       :unmatched(:out_of_order) => "out of order"
-      :unmatched(:foreign) => "foreign"
-      :unmatched(:too_early) => "too early"
+      :unmatched(:old_and_unlike) => "old and unlike"
+      :unmatched(:old_and_unconfirmed) => "old and unconfirmed"
       :unmatched(:adrift) => "adrift"
-      :unmatched(:stopped(:other_trip)) => "other trip"
+      :unmatched(:stopped(:evicts_a_dive)) => "evicts a dive"
       :unmatched(:stopped(:disagrees)) => "disagrees"
       :unmatched(:stopped(:own_times(_))) => "own times"
     })
@@ -233,7 +233,7 @@ test "last year's trip doesn't take the place of this year's, even on two partne
 test "a recording of only another trip isn't matched" {
   var trip = trip_with_witness()
   record(edit trip, "Ann", [stretch_with(dives_on([0, 1, 2, 3, 4, 5, 6, 7, 8]), -364 * day)])
-  expect outcomes(trip) == ["foreign", "0 1 2 3 4 5 6 7 8"]
+  expect outcomes(trip) == ["old and unlike", "0 1 2 3 4 5 6 7 8"]
 }
 
 test "one checked watch settles its own dives, and its partners' by their profiles" {
@@ -393,7 +393,7 @@ test "last year's trip doesn't take the place of this year's, if the watches wer
 }
 
 test "a dive with an old date, before a reset, only fills an outing if its profile belongs there" {
-  (below, expected) = each((0, "0"), (-400, "too early"))
+  (below, expected) = each((0, "0"), (-400, "old and unconfirmed"))
   var trip = trip_with_witness()
   record(edit trip, "Ann", [
     stretch_with(shaped_dives_on([0], below), -364 * day),
@@ -567,7 +567,7 @@ test "watches that hold another trip don't take the match from guests who have o
   var trip = daily.trip(days: 2)
   for name in ["Ann", "Bo"] { record(edit trip, name, [stretch_with(two_weeks())]) }
   record(edit trip, "Cy", [stretch_with(shaped_dives_on([0, 1, 2, 3, 4, 5]))])
-  expect outcomes(trip) == ["other trip", "other trip", "0 1 2 3 4 5"]
+  expect outcomes(trip) == ["evicts a dive", "evicts a dive", "0 1 2 3 4 5"]
 }
 
 test "a boat time or a named dive can put a dive from the trip's days outside them" {
@@ -585,7 +585,7 @@ test "a boat time or a named dive can put a dive from the trip's days outside th
 
 test "a dive that's off the roster stops a match only if it leaves the trip's days" {
   (start, expected) =
-    each((23 * hour, "0 1 2 -"), (25 * hour, "other trip"), (27 * hour, "0 1 2 -"))
+    each((23 * hour, "0 1 2 -"), (25 * hour, "evicts a dive"), (27 * hour, "0 1 2 -"))
   var trip = daily.trip(days: 1)
   record(edit trip, "Ann", [stretch_with(dives_on([0, 1, 2]) + [Plunge { start }], -2 * hour)])
   expect outcomes(trip) == [expected]
@@ -607,5 +607,5 @@ test "a computer that another rule stops leaves its guest's other one matched" {
   record(edit trip, "Ann", [stretch_with(shaped_dives_on([0, 1, 2, 3, 4, 5]))])
   record(edit trip, "Ann (backup)", [stretch_with(two_weeks())])
   record(edit trip, "Bo", [stretch_with(two_weeks())])
-  expect outcomes(trip) == ["0 1 2 3 4 5", "other trip", "other trip"]
+  expect outcomes(trip) == ["0 1 2 3 4 5", "evicts a dive", "evicts a dive"]
 }

@@ -307,9 +307,9 @@ fn doubt_text(boat_log: BoatLog, series: Series, doubt: Doubt) -> Text {
     :ambiguous(options) | :stopped(:own_times(options)) =>
       "not matched: it could be {offsets_text(boat_log, series, options)}"
     :out_of_order => "not matched: it doesn't fit in order with the dives across a reset"
-    :foreign => "not matched: both its dates and its profiles seem to be from another trip"
-    :too_early => "not matched: by its dates, it may be from an earlier trip"
-    :stopped(:other_trip) => "not matched: it may hold dives from another trip"
+    :old_and_unlike => "not matched: both its dates and its profiles seem to be from another trip"
+    :old_and_unconfirmed => "not matched: by its dates, it may be from an earlier trip"
+    :stopped(:evicts_a_dive) => "not matched: it may hold dives from another trip"
     :stopped(:disagrees) => "not matched: it disagrees with its guest's other computer"
     :adrift => "not matched: taken together, the boat's dives don't clearly fit the roster"
   }

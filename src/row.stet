@@ -1,8 +1,8 @@
 // What a logbook says of one dive, which may be pieced together from several computers.
 import ./dives { Dive, surface_depth }
+import ./log { DatedDive }
 import ./merging { Leg, MergedDive }
 import ./units { Centimeters, Seconds, Time }
-import ./log { DatedDive }
 
 pub data Summary {
   start: Time,

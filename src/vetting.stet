@@ -7,7 +7,7 @@ import ./matching
 import ./schedule { Schedule, is_due }
 
 pub type Objection =
-  | other_trip                  // The match pushes a dive from the trip's days out of them.
+  | evicts_a_dive               // The match pushes a dive from the trip's days out of them.
   | own_times(List<Alignment>)  // The watch's own times tell another story. This has both.
   | disagrees                   // Its guest's other computer has different dives at those times.
 
@@ -21,22 +21,14 @@ pub fn objections(boat_log: BoatLog) -> List<(Size, Objection)> {
     }
   }
 
-  claim if result.is_empty() {
-    every guest in 0..boat_log.trip.roster.guests.size {
-      every a in boat_log.dated_dives(guest) {
-        every b in boat_log.dated_dives(guest) {
-          if boat_log.may_not_differ(a, b) { not a.differs_from(b) }
-        }
-      }
-    }
-  }
+  claim if result.is_empty() { boat_log.has_nobody_at_two_depths() }
 
   var found = List<(Size, Objection)>()
   for at, series in boat_log.trip.series {
     :matched(chosen) = boat_log.outcomes[at] else continue
     if series.is_vouched_for() { continue }
     if evicts_a_dive(boat_log, at, chosen) {
-      found.push((at, :other_trip))
+      found.push((at, :evicts_a_dive))
     } else if rival_by_own_times(boat_log, at, chosen) is some(rival) {
       found.push((at, :own_times([rival, chosen])))
     }
