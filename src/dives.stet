@@ -19,16 +19,21 @@ const last_meter_length = 30
 // Their times are by the watch.
 pub type Dive {
   pub readonly samples: List<Sample>,
-  step: Seconds,              // The usual time between two samples.
-  holes: List<(Time, Time)>,  // The pauses that begin at depth.
+  step: Seconds,  // The usual time between two samples.
+  pub readonly has_hole: Bool,
 } where samples.size > 0
   claim every later in 0..@samples.size {
     every earlier in 0..later { @samples[earlier].time < @samples[later].time }
   }
 
-// What a recording shows of the time between two samples, from the most to the least. In a pause,
-// the diver either surfaced or was lost at depth.
-pub type Coverage = recorded | surfaced | lost
+// What a recording shows of the time between two samples, from the most to the least.
+pub type Coverage =
+  | recorded
+  | surfaced  // It pauses in shallow water, so the diver is taken to have come up.
+  | hole      // It pauses at depth, and nothing is known until it goes on.
+
+// The time from one of a dive's samples to the next, and the usual step that it's judged by.
+data Interval { from: Sample, to: Sample, step: Seconds }
 
 // The positions of a dive's first and last samples under water.
 data Span { first: Size, last: Size }
@@ -170,7 +175,8 @@ fn dive_in(stretch: Stretch, span: Span) -> Dive {
 
   kept = copy stretch.samples[span.first..top_of_rise(stretch, span.last) + 1]
   step = usual_step(kept)
-  Dive { samples: kept, step, holes: find_holes(kept, step) }
+  has_hole = contains_hole(kept, step)
+  Dive { samples: kept, step, has_hole }
 }
 
 // Given a dive's last sample under water, finds where it ends. The last meter has to be kept, as it
@@ -202,8 +208,25 @@ fn usual_step(samples: [Sample]) -> Seconds {
   steps.sorted()[steps.size / 2]
 }
 
-fn is_pause(from: Sample, to: Sample, step: Seconds) -> Bool {
-  to.time - from.time > max(2 * step, minute)
+fn Interval.length(self) -> Seconds { @to.time - @from.time }
+
+// This alone decides what's a pause, and of which kind.
+fn Interval.coverage(self) -> Coverage {
+  is_pause = @length() > max(2 * @step, minute)
+  if not is_pause { return :recorded }
+  if stops_at_depth(@from, @step) { :hole } else { :surfaced }
+}
+
+// The sample that ends a pause was itself recorded.
+fn Interval.coverage_at(self, time: Time) -> Coverage {
+  if time == @to.time { :recorded } else { @coverage() }
+}
+
+// Draws a straight line between the samples, unless the diver surfaced in between.
+fn Interval.depth_at(self, time: Time) -> Centimeters {
+  if time == @to.time { return @to.depth }
+  if @coverage() is :surfaced { return 0 }
+  @from.depth + (@to.depth - @from.depth) * (time - @from.time) / @length()
 }
 
 // Says whether a recording that ends or pauses after this sample leaves the diver too deep to have
@@ -214,40 +237,39 @@ fn stops_at_depth(last: Sample, step: Seconds) -> Bool {
   last.depth > 20 * step.clamp(15, 30)
 }
 
-// As at the end of a dive, a recording that pauses in shallow water means that the diver came up.
-fn Dive.surfaces_between(self, from: Sample, to: Sample) -> Bool {
-  is_pause(from, to, @step) and not stops_at_depth(from, @step)
-}
-
-// If it pauses at depth, nothing is known until it goes on.
-fn find_holes(samples: [Sample], step: Seconds) -> List<(Time, Time)> {
-  var holes = List<(Time, Time)>()
+fn contains_hole(samples: [Sample], step: Seconds) -> Bool {
   for at in 1..samples.size {
-    (from, to) = (samples[at - 1], samples[at])
-    if is_pause(from, to, step) and stops_at_depth(from, step) { holes.push((from.time, to.time)) }
+    interval = Interval { from: samples[at - 1], to: samples[at], step }
+    if interval.coverage() is :hole { return true }
   }
 
-  holes
+  false
 }
 
-pub fn Dive.has_hole(self) -> Bool { @holes.size > 0 }
+fn Dive.interval_before(self, at: Size) -> Interval {
+  Interval { from: @samples[at - 1], to: @samples[at], step: @step }
+}
 
-pub fn Dive.has_hole_at(self, time: Time) -> Bool { @holes.any(((from, to)) => from < time < to) }
+// Returns the interval that begins before this time, and ends at it or after it.
+fn Dive.interval_reaching(self, time: Time) -> Interval? {
+  if not @start() < time <= @end() { return none }
+  @interval_before(@samples.partition_point(sample => sample.time < time))
+}
+
+pub fn Dive.has_hole_at(self, time: Time) -> Bool {
+  @has_hole and @interval_reaching(time)?.coverage_at(time) == :hole
+}
 
 // The depth at this time, unless it's outside the dive or in a pause.
 pub fn Dive.recorded_depth(self, time: Time) -> Centimeters? {
-  at = @samples.partition_point(sample => sample.time < time)
-  to = try @samples.get(at)
-  if to.time == time { return to.depth }
-  if is_pause(try @samples.get(at - 1), to, @step) { none } else { @depth_at(time) }
+  if time == @start() { return @samples[0].depth }
+  interval = try @interval_reaching(time)
+  if interval.coverage_at(time) is :recorded { interval.depth_at(time) } else { none }
 }
 
 // Says what's known of the second that begins at this time, if that's during the dive.
 pub fn Dive.coverage_after(self, time: Time) -> Coverage? {
-  at = @samples.partition_point(sample => sample.time <= time)
-  (from, to) = (try @samples.get(at - 1), try @samples.get(at))
-  if not is_pause(from, to, @step) { return :recorded }
-  if stops_at_depth(from, @step) { :lost } else { :surfaced }
+  @interval_reaching(time + 1)?.coverage()
 }
 
 pub fn Dive.start(self) -> Time { @samples[0].time }
@@ -266,9 +288,9 @@ pub fn Dive.average_depth(self) -> Centimeters {
   if @length() == 0 { return @samples[0].depth }
   var twice_area = 0
   for at in 1..@samples.size {
-    (from, to) = (@samples[at - 1], @samples[at])
-    if @surfaces_between(from, to) { continue }
-    twice_area += (from.depth + to.depth) * (to.time - from.time)
+    interval = @interval_before(at)
+    if interval.coverage() is :surfaced { continue }
+    twice_area += (interval.from.depth + interval.to.depth) * interval.length()
   }
 
   twice_area / (2 * @length())
@@ -278,10 +300,9 @@ pub fn Dive.average_depth(self) -> Centimeters {
 pub fn Dive.surfacings(self) -> Int {
   var count = 0
   for at in 1..@samples.size {
-    (from, to) = (@samples[at - 1], @samples[at])
-    if is_under_water(to) and (not is_under_water(from) or @surfaces_between(from, to)) {
-      count += 1
-    }
+    interval = @interval_before(at)
+    was_up = not is_under_water(interval.from) or interval.coverage() is :surfaced
+    if was_up and is_under_water(interval.to) { count += 1 }
   }
 
   count
@@ -301,9 +322,9 @@ pub fn Dive.recorded_until(self, time: Time) -> Time? {
   claim if result is some(until) { until <= min(time, @end()) }
 
   if time == @start() and not @starts_at_depth() { return time }
-  at = @samples.partition_point(sample => sample.time < time)
-  from = try @samples.get(at - 1)
-  if @samples.get(at) is some(to) and not is_pause(from, to, @step) { time } else { from.time }
+  if time > @end() { return @end() }
+  interval = try @interval_reaching(time)
+  if interval.coverage() is :recorded { time } else { interval.from.time }
 }
 
 // Says whether a reset after this dive may have come during its outing: under water, or with time
@@ -340,11 +361,7 @@ pub spec fn Dive.reads(self, time: Int, depth: Int) -> Bool {
 pub fn Dive.depth_at(self, time: Time) -> Centimeters {
   claim if @start() <= time <= @end() { @reads(time, result) } else { result == 0 }
 
-  if not @start() <= time <= @end() { return 0 }
-  at = @samples.partition_point(sample => sample.time < time)
-  to = @samples[at]
-  if to.time == time { return to.depth }
-  from = @samples[at - 1]
-  if @surfaces_between(from, to) { return 0 }
-  from.depth + (to.depth - from.depth) * (time - from.time) / (to.time - from.time)
+  if time == @start() { return @samples[0].depth }
+  interval = @interval_reaching(time) else return 0
+  interval.depth_at(time)
 }

@@ -68,6 +68,19 @@ test "a surfacing counts even if the computer records nothing during it" {
   expect dive.surfacings() == 1 and dive.depth_at(300) == 0 and dive.average_depth() == 166
 }
 
+test "a pause leaves out the time between its two samples, but not the samples" {
+  (depth, pause) = each((300, Coverage.surfaced), (301, Coverage.hole))
+  dive = dive_of([0, 10, 71, 81].map(time => (time, depth)))
+  moments = [-1, 0, 10, 11, 70, 71, 81, 82]
+  expect moments.map(time => dive.recorded_depth(time))
+    == [none, depth, depth, none, none, depth, depth, none]
+  expect moments.map(time => dive.recorded_until(time)) == [none, 0, 10, 10, 10, 10, 81, 81]
+  expect moments.filter(time => dive.coverage_after(time) == pause) == [10, 11, 70]
+  for time in moments {
+    expect dive.has_hole_at(time) == (pause is :hole and 10 < time < 71)
+  }
+}
+
 test stops_at_depth {
   Sample { time: 0, depth: 300 }, 0  => false
   Sample { time: 0, depth: 301 }, 15 => true

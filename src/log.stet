@@ -275,5 +275,5 @@ pub fn DatedDive.recorded_until(self, time: Time) -> Time? {
 pub fn DatedDive.has_unknown_end(self) -> Bool { @is_continued or @dive.is_cut_short() }
 
 pub fn DatedDive.is_incomplete(self) -> Bool {
-  @is_resumed or @dive.starts_at_depth() or @has_unknown_end() or @dive.has_hole()
+  @is_resumed or @dive.starts_at_depth() or @has_unknown_end() or @dive.has_hole
 }

@@ -34,7 +34,7 @@ pub fn Summary.new(dive: Dive, offset: Seconds = 0) -> Summary {
     surfacings: dive.surfacings(),
     starts_at_depth: dive.starts_at_depth(),
     is_cut_short: dive.is_cut_short(),
-    has_hole: dive.has_hole(),
+    has_hole: dive.has_hole,
   }
 }
 
@@ -82,7 +82,7 @@ fn join(merged: MergedDive) -> Summary {
     surfacings: count_surfacings(merged, legs),
     starts_at_depth: parts.all(part => part.start() > start or part.dive.starts_at_depth()),
     is_cut_short: parts.all(part => part.end() < end or part.dive.is_cut_short()),
-    has_hole: legs.any(leg => leg.coverage is :lost),
+    has_hole: legs.any(leg => leg.coverage is :hole),
   }
 }
 
