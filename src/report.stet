@@ -6,7 +6,7 @@ import ./clocks
 import ./log { BoatLog }
 import ./logbook { Break }
 import ./matching { Doubt }
-import ./review { AscentNote, Limits }
+import ./review { AscentNote, Gap, GapNote, Limits }
 import ./roster { Guest, Outing }
 import ./row { Row, Summary }
 import ./scope { Scope }
@@ -22,7 +22,7 @@ const headings: List<Text> = [
 const columns: List<Align> = [:left, :left, :left, :left, :right, :right, :right, :right]
 const off_roster = "(not on the roster)"
 const starts_at_depth = "recording starts at depth"
-const cut_short = "recording stops at depth"
+const stops_at_depth = "recording stops at depth"
 
 const how_to_settle = "  To settle one, name a dive's outing with --corrections, or write a boat time in its recording.\n"
 
@@ -150,7 +150,7 @@ fn dive_cells(dive: Summary, before: Break) -> List<Text> {
   }
 
   if dive.starts_at_depth { notes.push(starts_at_depth) }
-  if dive.is_cut_short or dive.has_hole { notes.push(cut_short) }
+  if dive.is_cut_short or dive.has_hole { notes.push(stops_at_depth) }
   break_text = match before {
     :first_dive => "-"
     :lasted(length) => minutes_text(length)
@@ -250,32 +250,29 @@ fn gap_rows(boat_log: BoatLog, guest: Guest, name: Str, scope: Scope) -> List<Li
     }
   }
 
-  var rows = List<List<Text>>(), alone = List<List<Text>>()
-  var with_partners = 0  // This counts the whole boat's, so every scope words a row the same way.
-  for at, outing in boat_log.trip.roster.outings {
-    gap = review.gap(boat_log, at, guest) else continue
-    if gap is not :no_partner { with_partners += 1 }
-    if not scope.has_gap_of(guest, outing) { continue }
+  outings = boat_log.trip.roster.outings
+  review.gap_notes(boat_log, guest)
+    .filter(note => note.outings().any(at => scope.has_gap_of(guest, outings[at])))
+    .map(note => not_compared_row(boat_log, guest, name, note))
+}
 
-    reason = match gap {
-      :no_dive => missed_text(boat_log, guest)
-      :cut_short => "{cut_short} or at a reset"
-      :starts_at_depth => starts_at_depth
-      :no_partner => "no partner dived"
+fn not_compared_row(boat_log: BoatLog, guest: Guest, name: Str, note: GapNote) -> List<Text> {
+  match note {
+    :one_outing(at, gap) => {
+      outing = boat_log.trip.roster.outings[at]
+      [units.time_text(outing.start), outing.site, name, reason_text(boat_log, guest, gap)]
     }
-
-    row: List<Text> = [units.time_text(outing.start), outing.site, name, reason]
-    rows.push(row)
-    if gap is :no_partner { alone.push(row) }
+    :every_outing(_) => ["every outing", "", name, reason_text(boat_log, guest, :no_dive)]
   }
+}
 
-  // A guide with no computer would otherwise take a row for each outing.
-  if with_partners > 1 and rows.size > alone.size and boat_log.dated_dives(guest).is_empty() {
-    rows = [["every outing", "", name, missed_text(boat_log, guest)]]
-    rows.append(alone)
+fn reason_text(boat_log: BoatLog, guest: Guest, gap: Gap) -> Text {
+  match gap {
+    :no_partner => "no partner dived"
+    :no_dive => missed_text(boat_log, guest)
+    :interrupted => "{stops_at_depth} or at a reset"
+    :starts_at_depth => starts_at_depth
   }
-
-  rows
 }
 
 fn clocks_text(boat_log: BoatLog, scope: Scope) -> Text {

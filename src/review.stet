@@ -213,10 +213,50 @@ fn time_on(dives: [DatedDive], outing: Size) -> (Time, Time)? {
   (try matched.map(dated => dated.start()).min(), try matched.map(dated => dated.end()).max())
 }
 
-// Why a guest couldn't be compared with a partner who dived, or may have, or else that none did.
-pub type Gap = no_dive | cut_short | starts_at_depth | no_partner
+// Why a guest wasn't compared on an outing. Only the first that applies is given. With no partner,
+// it doesn't matter what the recording lacks, and a missing dive hides more than a part of one.
+// An interruption outranks a start at depth, so that the latter means that only a start is missing.
+pub type Gap =
+  | no_partner       // All their partners sat out.
+  | no_dive          // None of their dives is matched to the outing.
+  | interrupted      // The recording ends or pauses at depth, or a reset hides part of the dive.
+  | starts_at_depth  // The recording began after they went down.
 
-// Without these, the guides would take the lack of a drift to mean that all was well.
+// A gap on one outing, or the lack of a dive on each of several.
+pub type GapNote = one_outing(outing: Size, Gap) | every_outing(outings: List<Size>)
+
+pub fn GapNote.outings(self) -> List<Size> {
+  match self {
+    :one_outing(outing, _) => [outing]
+    :every_outing(outings) => outings
+  }
+}
+
+// A guest with no dated dive, such as a guide with no computer, would get the same note for each
+// outing, so several are made one. That no partner dived is still noted by itself.
+pub fn gap_notes(boat_log: BoatLog, guest: Guest) -> List<GapNote> {
+  claim every outing in 0..boat_log.trip.roster.outings.size {
+    if gap(boat_log, outing, guest) is not none {
+      any note in result { note.outings().has(outing) }
+    }
+  }
+
+  var notes = List<GapNote>()
+  for outing in 0..boat_log.trip.roster.outings.size {
+    if gap(boat_log, outing, guest) is some(found) { notes.push(:one_outing(outing, found)) }
+  }
+
+  missed =
+    notes.filter_map(note => if note is :one_outing(outing, :no_dive) { outing } else { none })
+  if missed.size > 1 and boat_log.dated_dives(guest).is_empty() {
+    notes.retain(note => note is not :one_outing(_, :no_dive))
+    notes.insert(0, :every_outing(missed))
+  }
+
+  notes
+}
+
+// Without a gap, the guides would take the lack of a drift to mean that all was well.
 pub fn gap(boat_log: BoatLog, outing: Size, guest: Guest) -> Gap? {
   require outing < boat_log.trip.roster.outings.size
 
@@ -255,37 +295,48 @@ pub fn gap(boat_log: BoatLog, outing: Size, guest: Guest) -> Gap? {
     result == :no_partner
   }
 
-  if boat_log.trip.roster.outings[outing].is_left_alone(guest)
-      and may_have_dived(boat_log, outing, guest) {
-    return :no_partner
+  if dived_alone(boat_log, outing, guest) { return :no_partner }
+  if is_comparison_due(boat_log, outing, guest) {
+    gap_in_recording(boat_log, outing, guest)
+  } else {
+    none
   }
+}
 
-  partners = boat_log.trip.roster.outings[outing].partners_of(guest)
-  if not boat_log.trip.has_dives(guest)
-      and partners.any(partner => not boat_log.trip.has_dives(partner)) {
-    return :no_dive
-  }
+fn dived_alone(boat_log: BoatLog, outing: Size, guest: Guest) -> Bool {
+  boat_log.trip.roster.outings[outing].is_left_alone(guest)
+    and may_have_dived(boat_log, outing, guest)
+}
 
-  if not partners.any(partner => may_have_dived(boat_log, outing, partner)) { return none }
+// An outing on which no partner may have dived is taken to be skipped. That needs a recording from
+// one of the two, though, or there's nothing to show it.
+fn is_comparison_due(boat_log: BoatLog, outing: Size, guest: Guest) -> Bool {
+  trip = boat_log.trip
+  trip.roster.outings[outing].partners_of(guest).any(partner => {
+    may_have_dived(boat_log, outing, partner)
+      or not (trip.has_dives(guest) or trip.has_dives(partner))
+  })
+}
 
+// Says what the guest's own recordings lack. A dive that stops or starts at depth is a gap even if
+// the partner's recording lacks the same time, since the two were under water for it.
+fn gap_in_recording(boat_log: BoatLog, outing: Size, guest: Guest) -> Gap? {
   own = boat_log.dated_dives(guest)
   matched = own.filter(dated => dated.outing == outing)
   last = matched.max_by(dated => dated.end()) else return :no_dive
-  if last.dive.is_cut_short() { return :cut_short }
+  if last.dive.is_cut_short() { return :interrupted }
 
-  // A recording may also stop at depth and start again. That reason outranks a start at depth.
-  compared =
-    partners.filter_map(partner => time_compared(own, boat_log.dated_dives(partner), outing))
-  incomplete = compared.filter(((from, to)) => not drift.is_recorded(own, outing, from, to))
+  // The times compared with each partner, where the guest's depth isn't always known.
+  incomplete = boat_log.trip.roster.outings[outing].partners_of(guest)
+    .filter_map(partner => time_compared(own, boat_log.dated_dives(partner), outing))
+    .filter(((from, to)) => not drift.is_recorded(own, outing, from, to))
   if incomplete.any(((from, to)) => drift.is_interrupted(own, outing, from, to)) {
-    return :cut_short
+    :interrupted
+  } else if incomplete.size > 0 or matched.any(dated => is_start_missed(boat_log, dated, own)) {
+    :starts_at_depth
+  } else {
+    none
   }
-
-  if incomplete.size > 0 or matched.any(dated => is_start_missed(boat_log, dated, own)) {
-    return :starts_at_depth
-  }
-
-  none
 }
 
 // Says whether the dive starts at depth, at a time that no other computer of the guest's recorded.

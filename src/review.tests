@@ -41,7 +41,7 @@ test "a partner with no dive, or with half of one, is a gap and not a drift" {
   boat_log = BoatLog(trip, 30 * minute)
   expect drifts(boat_log, 0, limits).is_empty()
   expect gap(boat_log, 0, 0) is none
-  expect gap(boat_log, 0, 1) == :no_dive and gap(boat_log, 0, 2) == :cut_short
+  expect gap(boat_log, 0, 1) == :no_dive and gap(boat_log, 0, 2) == :interrupted
 }
 
 test "partners who are both unmatched are a gap too" {
@@ -72,7 +72,7 @@ test "a recording that stops at depth and starts again leaves a gap, unless a ba
   broken.checked_offset = -8 * hour
   record(edit trip, "Ann", [whole])
   record(edit trip, "Bo", [broken])
-  expect gap(BoatLog(trip, 30 * minute), 0, 1) == :cut_short
+  expect gap(BoatLog(trip, 30 * minute), 0, 1) == :interrupted
 
   record(edit trip, "Bo (backup)", [whole])
   expect gap(BoatLog(trip, 30 * minute), 0, 1) is none
@@ -111,7 +111,7 @@ test "partners whose recordings stop at depth together are both gaps" {
     record(edit trip, name, [stretch_of([(0, 1800), (600, 1800)])])
   }
 
-  expect gap(BoatLog(trip, 30 * minute), 0, each(0, 1)) == :cut_short
+  expect gap(BoatLog(trip, 30 * minute), 0, each(0, 1)) == :interrupted
 }
 
 test "a guest's ascents are in order of time, whichever computer recorded them" {
@@ -129,7 +129,7 @@ test "the unmatched half of a dive, before a reset, isn't taken for time at the 
   record(edit trip, "Bo", [checked_stretch_with([Plunge { start: 8 * hour }], 0)])
   boat_log = BoatLog(trip, 30 * minute)
   expect boat_log.offsets == [none, -day, 0]
-  expect drifts(boat_log, 0, limits).is_empty() and gap(boat_log, 0, 0) == :cut_short
+  expect drifts(boat_log, 0, limits).is_empty() and gap(boat_log, 0, 0) == :interrupted
 }
 
 // A checked watch's samples along these corners, which are in minutes from 08:00. It has none in
@@ -186,7 +186,7 @@ test "whatever part of a dive is lost, the guides hear of that, and not of a dri
 
   boat_log = log_of([sampled(corners)], bo)
   expect drifts(boat_log, 0, limits).is_empty()
-  expect gap(boat_log, 0, 0) is none and gap(boat_log, 0, 1) == :cut_short
+  expect gap(boat_log, 0, 0) is none and gap(boat_log, 0, 1) == :interrupted
 }
 
 test "partners who surface together aren't apart, if one's computer sleeps meanwhile" (
@@ -238,7 +238,7 @@ test "a recording that ends or pauses means a surfacing only if the surface was 
   bo = ann.filter(point => point.0 < 10 * minute or (is_pause and point.0 >= 15 * minute))
   boat_log = log_of([checked(ann)], [checked(bo)])
   is_at_depth = decimeters > 60 or (decimeters > 30 and 5 * decimeters > 10 * step)
-  expect (gap(boat_log, 0, 1) == :cut_short) == is_at_depth
+  expect (gap(boat_log, 0, 1) == :interrupted) == is_at_depth
   expect drifts(boat_log, 0, Limits { ..limits, apart: 100 }).is_empty() == is_at_depth
   expect boat_log.trip.series[1].dives[0].surfacings() == Int(is_pause and not is_at_depth)
 }
@@ -313,7 +313,7 @@ test "a backup that was asleep didn't record a start at depth" {
 test "a stop at depth is the reason given, if the recording also starts at depth" {
   late = sampled(level, lost: (0, 5)).samples.map(sample => (sample.time, Int(sample.depth)))
   bo = checked(each(copy late[..60], late[..60] + late[90..]))
-  expect gap(log_of([sampled(level)], [bo]), 0, 1) == :cut_short
+  expect gap(log_of([sampled(level)], [bo]), 0, 1) == :interrupted
 }
 
 test "a late start reaches back to the previous dive only if it's on no outing, and no further" {
@@ -352,7 +352,7 @@ test "a stop at depth on a false start isn't time at the surface, though one on 
 }
 
 test "after a false start that stops at depth, the reason is the way that the dive itself starts" {
-  (first_depth, reason) = each((150, Gap.cut_short), (2000, Gap.starts_at_depth))
+  (first_depth, reason) = each((150, Gap.interrupted), (2000, Gap.starts_at_depth))
   dive = [first_depth] + List.filled(90, 2000) + [0]
   bo = stepped([150, 900, 900], 10, -5 * minute) + stepped(dive, 10, 15 * minute)
   expect gap(log_of([sampled(level)], [checked(bo)]), 0, 1) == reason
