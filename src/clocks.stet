@@ -98,37 +98,71 @@ fn group_offsets(
   }
 
   group = spread(Map.of_pairs([(first, 0)]), links)
-  shift = group_offset(trip, matches, group)
-  seems_misread = group.any((member, _) => has_misread_check(trip, member, links[member]))
-  tolerance = if seems_misread { reading_error } else { rounding_error }
-
+  shift = shift_to_boat_clock(trip, matches, group)
+  tolerance = boat_time_tolerance(trip, links, group)
   prove tolerance <= most_error(trip, matches)
   prove every member, _ in group { is_matched(matches, member) }
 
-  var checked = Map<Size, Seconds>(), is_overruled = false
+  by_profiles = group.map((member, ahead) => (member, shift + ahead))
+  held_to_boat_times(trip, links, by_profiles, tolerance)
+}
+
+// Returns how far the group's first watch is ahead of the boat's clock, by the group's boat times,
+// or by the roster if it has none.
+fn shift_to_boat_clock(trip: Trip, matches: [Alignment?], group: Map<Size, Seconds>) -> Seconds {
+  checked = group.filter_map((member, ahead) => (try trip.series[member].checked_offset) - ahead)
+
+  // This isn't halfway between two boat times, since that would make both of them wrong.
+  if checked.size > 0 { return checked.sorted()[(checked.size - 1) / 2] }
+
+  var leads = List<Seconds>()
   for member, ahead in group {
-    invariant every done, its_ahead in group {
-      if not _rest.has(done)
-          and trip.series.get(done) is some(series)
-          and series.checked_offset is some(time) {
-        checked.get(done) is some(kept)
-          and (kept - time).abs() <= tolerance
-          and (is_overruled or kept == shift + its_ahead)
-      }
+    chosen = matches[member] else panic("only matched series are linked")
+    leads.append(leads_on_roster(trip, trip.series[member], chosen).map(lead => lead - ahead))
+  }
+
+  median(leads)
+}
+
+// How far profiles may move a watch of this group from its boat time.
+fn boat_time_tolerance(trip: Trip, links: [List<Link>], group: Map<Size, Seconds>) -> Seconds {
+  seems_misread = group.any((member, _) => has_misread_check(trip, member, links[member]))
+  if seems_misread { reading_error } else { rounding_error }
+}
+
+// Takes the offsets that profiles give a group. If one is too far from its watch's boat time, that
+// time stands, and the watches that weren't checked are set again from the ones that were.
+fn held_to_boat_times(
+  trip: Trip,
+  links: [List<Link>],
+  by_profiles: [(Size, Seconds)],
+  tolerance: Seconds,
+) -> List<(Size, Seconds)> {
+  proved require tolerance >= 0
+  claim result.size == by_profiles.size and every at, (member, offset) in result {
+    member == by_profiles[at].0 and is_near_boat_time(trip, member, offset, tolerance)
+  }
+
+  var checked = Map<Size, Seconds>(), is_overruled = false
+  for at, (member, offset) in by_profiles {
+    invariant every done, kept in checked { is_near_boat_time(trip, done, kept, tolerance) }
+    invariant every (done, proposed) in by_profiles[..at] {
+      trip.series.get(done) is some(series)
+        and (series.checked_offset is none or checked.has(done))
+        and (is_overruled or is_near_boat_time(trip, done, proposed, tolerance))
     }
 
     written = trip.series[member].checked_offset else continue
-    is_near = (shift + ahead - written).abs() <= tolerance
-    checked[member] = if is_near { shift + ahead } else { written }
+    is_near = (offset - written).abs() <= tolerance
+    checked[member] = if is_near { offset } else { written }
     if not is_near { is_overruled = true }
   }
 
-  if not is_overruled { return group.map((member, ahead) => (member, shift + ahead)) }
+  if not is_overruled { return by_profiles }
 
-  // The watches that weren't checked follow the ones that were.
   followed = spread(checked, links)
-  group.map(
-    (member, _) => (member, followed.get(member) else panic("every link has one that leads back"))
+  by_profiles.map(
+    ((member, _)) => (member, followed.get(member) else panic("every link has one that leads back"))
   )
 }
 
@@ -194,15 +228,19 @@ fn lead_by_dive(dive: Dive, other: Dive, written: Seconds?) -> (Seconds, Evidenc
   if (dive.length() - other.length()).abs() <= length_error { return (overall, :whole_dive) }
 
   partial: Evidence = if shape.share_an_end(dive, other) { :one_end } else { :no_end }
-  if shape.lead_by_descent(dive, other) is some(together) {
-    expected = written else together
-    if (together - expected).abs() <= min(rounding_error, (overall - expected).abs()) {
-      has_both_descents = not (dive.starts_at_depth() or other.starts_at_depth())
-      return (together, if has_both_descents { :descent } else { partial })
-    }
-  }
+  together = shape.lead_by_descent(dive, other) else return (overall, partial)
+  if not boat_times_allow(together, overall, written) { return (overall, partial) }
 
-  (overall, partial)
+  has_both_descents = not (dive.starts_at_depth() or other.starts_at_depth())
+  (together, if has_both_descents { :descent } else { partial })
+}
+
+// If both watches have a boat time, the lead that has the divers going down together has to agree
+// with those, apart from rounding, and at least as well as the lead by the whole profiles does.
+fn boat_times_allow(together: Seconds, overall: Seconds, written: Seconds?) -> Bool {
+  expected = written else return true
+  error = (together - expected).abs()
+  error <= rounding_error and error <= (overall - expected).abs()
 }
 
 // Given how far some watches are ahead of one clock, adds the series that links lead to from them.
@@ -232,22 +270,6 @@ fn spread(take known: Map<Size, Seconds>, links: [List<Link>]) -> Map<Size, Seco
     if estimates[next].is_empty() { return group }
     group[next] = median(estimates[next])
   }
-}
-
-// Returns how far the group's first watch is ahead of the boat's clock.
-fn group_offset(trip: Trip, matches: [Alignment?], group: Map<Size, Seconds>) -> Seconds {
-  checked = group.filter_map((member, ahead) => (try trip.series[member].checked_offset) - ahead)
-
-  // This isn't halfway between two boat times, since that would make both of them wrong.
-  if checked.size > 0 { return checked.sorted()[(checked.size - 1) / 2] }
-
-  var leads = List<Seconds>()
-  for member, ahead in group {
-    chosen = matches[member] else panic("only matched series are linked")
-    leads.append(leads_on_roster(trip, trip.series[member], chosen).map(lead => lead - ahead))
-  }
-
-  median(leads)
 }
 
 fn median(values: [Int]) -> Int {

@@ -20,8 +20,14 @@ const most_steady = 300
 const close_fit = 50
 const loose_fit = 150
 
+// A dive is plainly more like one end of a longer dive if it's over this many times as close to it.
+const plainly_closer = 2
+
 // No safety stop is deeper than this.
 const deepest_stop = 700
+
+// However shallow a dive is, a depth this near its deepest is the bottom, and not a stop.
+const bottom_margin = 100
 
 // A diver is on a level, and not on the way up, if they've risen no more than this in this long.
 const level_rise = 200
@@ -60,10 +66,12 @@ pub fn clock_lead(first: Dive, second: Dive) -> Seconds {
   // is then its own, and is left out. A mere bounce would look like the end of any dive.
   spare = second.length() - first.length()
   is_late = first.length() > descent_length
-    and 2 * unlikeness(first, second, spare, 0, first.length())
-      < unlikeness(first, second, 0, 0, first.length())
+    and is_plainly_the_end(
+      at_start: unlikeness(first, second, 0, 0, first.length()),
+      at_end: unlikeness(first, second, spare, 0, first.length()),
+    )
   (delay, from) = if is_late {
-    (spare, min(descent_length, first.length() / 2))
+    (spare, way_down_in(first.length()))
   } else if first.starts_at_depth() {
     (0, 0)  // The diver wasn't at the surface before it.
   } else {
@@ -89,19 +97,28 @@ pub fn lead_by_descent(first: Dive, second: Dive) -> Seconds? {
 
   // A level dive fits both ends of the longer, but a loose fit has to hold against the other end.
   until = time_until_last_ascent(first)
-  from = min(descent_length, until / 2)
+  from = way_down_in(until)
   count = (until - from) / step_seconds + 1
   at_start = unlikeness(first, second, 0, from, until)
   at_end = unlikeness(first, second, second.length() - first.length(), from, until)
-  fits = at_start <= close_fit * count or (at_start <= loose_fit * count and at_start <= 2 * at_end)
+  fits = at_start <= close_fit * count
+    or (at_start <= loose_fit * count and not is_plainly_the_end(at_start, at_end))
   if fits { fine_lead(first, second, 0, -most_lag, until - step_seconds) } else { none }
 }
+
+// Takes how unlike a dive is to each end of a longer one.
+fn is_plainly_the_end(at_start: Centimeters, at_end: Centimeters) -> Bool {
+  plainly_closer * at_end < at_start
+}
+
+// How much of this long a start is left out as the way down. At least half is kept to compare.
+fn way_down_in(length: Seconds) -> Seconds { min(descent_length, length / 2) }
 
 // Returns how long after its start a dive leaves its last level. A stop on the way up is no level.
 fn time_until_last_ascent(dive: Dive) -> Seconds {
   depths = Shape(dive).depths
   deepest = depths.max() else panic("a shape has a depth")
-  shallowest_level = min(deepest_stop, deepest - 100)
+  shallowest_level = min(deepest_stop, deepest - bottom_margin)
   for at, depth in reverse depths {
     recent = depths[..=at].last_items(level_length / step_seconds + 1)
     if depth > shallowest_level and recent.all(before => before - depth <= level_rise) {
@@ -116,11 +133,12 @@ fn time_until_last_ascent(dive: Dive) -> Seconds {
 // two times from its start.
 fn fine_lead(first: Dive, second: Dive, delay: Seconds, from: Seconds, until: Seconds) -> Seconds {
   reach = most_lag / fine_step_seconds
+  last_shift = 2 * reach  // The shifts run from `reach` steps early to as many late.
   count = if until > from { (until - from) / fine_step_seconds } else { 0 }
   fixed = depth_changes(first, from, count)
-  sliding = depth_changes(second, delay + from - most_lag, count + 2 * reach)
+  sliding = depth_changes(second, delay + from - most_lag, count + last_shift)
 
-  shifts = List.filled_by(2 * reach + 1, at => at)
+  shifts = List.filled_by(last_shift + 1, at => at)
   best = shifts.min_by(shift => {
     var total = 0
     for at, change in fixed { total += (change - sliding[at + shift]).abs() }
