@@ -6,7 +6,7 @@ const step_seconds = 30
 
 // Clocks are compared more finely, and partners are taken to go down, or else to come up, this
 // close together.
-const fine_step_seconds = 5
+const fine_step_seconds = 5  // This has to divide step_seconds.
 const most_lag = 5 * minute
 
 // A diver who goes down late has caught up after this long.
@@ -168,8 +168,8 @@ fn unlikeness(
 
 // Each change is over a whole step, so that it stands out from the sensor's noise.
 fn depth_changes(dive: Dive, from: Seconds, count: Size) -> List<Centimeters> {
-  List.filled_by(count, at => {
-    time = dive.start() + from + at * fine_step_seconds
-    dive.depth_at(time + step_seconds) - dive.depth_at(time)
-  })
+  span = step_seconds / fine_step_seconds
+  depths =
+    List.filled_by(count + span, at => dive.depth_at(dive.start() + from + at * fine_step_seconds))
+  List.filled_by(count, at => depths[at + span] - depths[at])
 }
