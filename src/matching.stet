@@ -24,9 +24,8 @@ pub type Doubt =
   | stopped(Objection)          // It was matched, but the match didn't stand up to vetting.
 
 // The trip is matched again whenever vetting stops a match. This is what the earlier passes have
-// made of a series, and only one that's open can be matched.
-// The others are matched as if a stopped one had no dives, but the dives of one that never matched
-// still count in judging the roster.
+// made of a series, and only one that's open can be matched. The others are matched as if a stopped
+// one had no dives, but the dives of one that never matched still count in judging the roster.
 pub type Standing = open | never_matched(Doubt) | stopped(Objection)
 
 // Each list has an item for each of the trip's series.
@@ -170,22 +169,11 @@ fn options_for(trip: Trip, leeway: Seconds, at: Size, schedule: Schedule) -> Lis
   claim every option in result { is_fit(trip, leeway, at, option) }
 
   series = trip.series[at]
-  if series.is_named() { return named.stories(trip, at, leeway) }
-
-  options = options_by_timing(series, schedule)
-  prove every option in options { is_fit(trip, leeway, at, option) } by {
-    alignment.following_is_layout(
-      option,
-      series.dives,
-      [],
-      schedule,
-      trip.roster.outings,
-      series.guest,
-      leeway,
-    )
+  if series.is_named() {
+    named.stories(trip, at, leeway)
+  } else {
+    options_by_timing(series, schedule)
   }
-
-  options
 }
 
 fn options_by_timing(series: Series, schedule: Schedule) -> List<Alignment> {

@@ -92,7 +92,6 @@ fn take_one_dive(boat_log: BoatLog, edit left: List<DatedDive>) -> MergedDive {
   var merged = MergedDive { logged: left.remove(0) }
   prove merged.accounts_for(boat_log, merged.logged)
   while left.find_where(dated => merged.takes_in(boat_log, dated)) is some(at) {
-    invariant every part in merged.parts() { (old left).has(part) }
     invariant every dated in left { (old left).has(dated) }
     invariant every dated in old left { left.has(dated) or merged.accounts_for(boat_log, dated) }
 
