@@ -6,6 +6,14 @@ example=$(dirname "$0")/../example
 "$PROGRAM" "$example/roster.csv" "$example"/recordings/*.csv > report
 diff "$example/report.txt" report
 
+# These are README.md's other two examples.
+"$PROGRAM" --guest Cy "$example/roster.csv" "$example"/recordings/*.csv > page
+test "$(grep ' dives, ' page)" = "Cy: 2 dives, 1 h 46 min"
+
+"$PROGRAM" --corrections "$example/corrections.csv" \
+  "$example/roster.csv" "$example"/recordings/*.csv > corrected
+test "$(grep -c 'sat out$' corrected)" = 2
+
 "$PROGRAM" --help | grep -q usage
 
 code=0
